@@ -1,0 +1,2 @@
+# woodcut
+Packs black-and-white pictures without losing a dot.
