@@ -36,3 +36,51 @@ table divisor(dots_seen: Int) -> Int {
   30..=61 => 32
   else    => 64
 }
+
+pub fn pack(width: Int, dots: Dots) -> List<u8> {
+  sizes = "WCT1".bytes + big_endian(i128(width), 4) + big_endian(i128(dots.size), 4)
+  rows = dots.flat_map(row => row_bytes(row))
+  packed = sizes + checksum(sizes) + coded(predictions(dots)) + checksum(rows)
+  packed + checksum(packed)
+}
+
+fn coded(predicted: [(Bool, Int)]) -> List<u8> {
+  top_byte = i128(1) << 56
+  var low = i128(0), high = 256 * top_byte - 1, bytes = List<u8>()
+  for (dot, chance) in predicted {
+    last_black = low + (high - low) / 65_536 * i128(chance)
+    if dot { high = last_black } else { low = last_black + 1 }
+    while low / top_byte == high / top_byte {
+      bytes.push(u8(low / top_byte))
+      low = low % top_byte * 256
+      high = high % top_byte * 256 + 255
+    }
+  }
+
+  bytes + big_endian(low, 8)
+}
+
+fn row_bytes(row: [Bool]) -> List<u8> {
+  var bytes = List<u8>()
+  for x, dot in row {
+    if x % 8 == 0 { bytes.push(0) }
+    if dot { bytes[x / 8] += u8(2.pow(7 - x % 8)) }
+  }
+
+  bytes
+}
+
+// CRC-32, a bit at a time.
+pub fn checksum(bytes: [u8]) -> List<u8> {
+  var register = u32(0xffff_ffff)
+  for byte in bytes {
+    register ^= u32(byte)
+    for _ in 0..8 { register = (register >> 1) ^ (register % 2 * 0xedb8_8320) }
+  }
+
+  big_endian(i128(~register), 4)
+}
+
+fn big_endian(number: i128, size: Size) -> List<u8> {
+  List.filled_by(size, i => u8((number >> (8 * (size - 1 - i))) % 256))
+}
