@@ -13,12 +13,38 @@ import ./picture { Side }
 
 const signature = "WCT1"
 
+pub const header_size = 16
+pub const trailer_size = 8
+
+// Why packed data was refused. Damage among the coded dots can show as any of the last three,
+// since it also hides where they end.
+pub type Damaged = bad_signature | truncated | bad_checksum | trailing_bytes
+
+pub Damaged is Shown {
+  fn text(self) -> Text {
+    match self {
+      :bad_signature => "the data is damaged, or isn't a packed woodcut"
+      :truncated => "the packed woodcut is damaged: it ends too soon"
+      :bad_checksum => "the packed woodcut is damaged: it fails its checksum"
+      :trailing_bytes => "the packed woodcut is damaged: there's more data after its end"
+    }
+  }
+}
+
 pub fn put_header(edit output: List<u8>, width: Side, height: Side) {
   start = output.size
   output.extend(signature)
   output.put_be32(u32(width))
   output.put_be32(u32(height))
   output.put_be32(crc.crc32(0, output[start..]))
+}
+
+// Returns the width and height from the header that `bytes` starts with.
+pub fn read_header(bytes: [u8]) -> (Side, Side) fails Damaged {
+  if not signature.starts_with(bytes.first_items(signature.size)) { fail :bad_signature }
+  if bytes.size < header_size { fail :truncated }
+  if bytes.load_be32(12) != crc.crc32(0, bytes[..12]) { fail :bad_checksum }
+  (Int(bytes.load_be32(4)), Int(bytes.load_be32(8)))
 }
 
 // The checksums of the rows and of the packed bytes so far.
@@ -36,4 +62,13 @@ pub fn Checksums.trailer(self) -> List<u8> {
   trailer.put_be32(@rows)
   trailer.put_be32(crc.crc32(@packed, trailer))
   trailer
+}
+
+// Returns what's wrong with `rest`, which is what follows the coded dots, or none if it's just the
+// trailer.
+pub fn Checksums.damage_in(self, rest: [u8]) -> Damaged? {
+  if rest.size < trailer_size { return :truncated }
+  if rest[..trailer_size] != @trailer() { return :bad_checksum }
+  if rest.size > trailer_size { return :trailing_bytes }
+  none
 }

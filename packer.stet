@@ -51,9 +51,9 @@ pub fn Packer.add_row(edit self, row: [u8]) -> List<u8> {
   replace(edit @output, [])
 }
 
-// Returns the last of the packed bytes. Every row has to have been added.
+// Returns the last of the packed bytes. Every row has to have been added, unless they're all empty.
 pub fn Packer.finish(take self) -> List<u8> {
-  require @rows_added == @height
+  require @rows_added == @height or @width == 0
 
   @encoder.finish(edit @output)
   @checksums.add_packed(@output)

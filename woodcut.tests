@@ -1,3 +1,4 @@
+import random
 import ./tests/plain
 import ./tests/samples { Sample }
 
@@ -20,4 +21,39 @@ test "bits past the right edge don't reach the packed data" {
   packed.extend(rows.add_row([0b010_10101]))
   packed.extend(rows.finish())
   expect packed == pack(Picture.drawn(3, 2, (x, y) => (x + y) % 2 == 0))
+}
+
+test "unpacking undoes packing" (sample: Sample) {
+  picture = sample.picture()
+  expect unpack(pack(picture)) == picture
+}
+
+test "blank, solid and noisy pictures come back, however narrow or short" {
+  for width in [0, 1, 2, 7, 8, 9, 16, 17] {
+    for height in [0, 1, 2, 3, 12] {
+      for percent_black in [0, 50, 100] {
+        picture = Sample { width, height, percent_black, seed: 7 }.picture()
+        expect unpack(pack(picture)) == picture
+      }
+    }
+  }
+}
+
+test "long rows and columns of noise come back" {
+  (width, height) = each((1, 5000), (2047, 3), (2048, 3), (2049, 3), (4100, 3))
+  var rng = random.new(1)
+  picture = Picture.drawn(width, height, (_, _) => rng.below(2) == 1)
+  expect unpack(pack(picture)) == picture
+}
+
+test "a picture with no dots comes back at once, however long its other side" {
+  (width, height) = each((0, 0xffff_ffff), (0xffff_ffff, 0))
+  picture = Picture.blank(width, height)
+  expect unpack(pack(picture), max_bytes: 0) == picture
+}
+
+test "a picture is refused just when it's over the caller's limit" {
+  packed = pack(Picture.blank(9, 5))
+  expect unpack(packed, max_bytes: 10) == Picture.blank(9, 5)
+  expect unpack(packed, max_bytes: 9) fails TooLarge { width: 9, height: 5, max_bytes: 9 }
 }

@@ -1,0 +1,117 @@
+// Unpacks a picture a row at a time.
+
+import streams
+import system
+import ./coder { Decoder, window_size }
+import ./container { Checksums, Damaged, header_size, trailer_size }
+import ./model { Model }
+import ./picture { Side, row_size }
+
+// A row is decoded in stretches of this many of its bytes. Before each, enough input is read for
+// the costliest dots there could be, so this sets how far ahead an Unpacker reads: 16 KB.
+const stretch_size = 256
+
+// The picture's rows would take more than `max_bytes`.
+pub data TooLarge { width: Side, height: Side, max_bytes: Size }
+
+pub TooLarge is Shown {
+  fn text(self) -> Text {
+    "a picture of {@width} by {@height} dots takes more than max_bytes, which is {@max_bytes}"
+  }
+}
+
+// An Unpacker gets the packed data from a `source`, which returns the next piece, of any size, or
+// none at the end. Pass the same source to every call. It holds only three rows, the estimates and
+// a little of the input.
+pub unique type Unpacker {
+  pub readonly width: Side,
+  pub readonly height: Side,
+  pub readonly rows_read: Side,
+  input: streams.Buffer,
+  model: Model,
+  decoder: Decoder,
+  checksums: Checksums,
+  damage: Damaged?,
+}
+
+// Reads the picture's size, and refuses one whose rows would take more than `max_bytes` in all.
+pub fn Unpacker.open<E>(
+  source: fn() -> List<u8>? fails E,
+  max_bytes: Size = system.default_decode_limit,
+) -> Unpacker fails Damaged | TooLarge | E {
+  var input = streams.Buffer.new()
+  _ = input.fill(header_size + window_size, source)
+  (width, height) = container.read_header(input.buffered())
+  if row_size(width) * height > max_bytes { fail TooLarge { width, height, max_bytes } }
+  number = input.buffered().be64(header_size) else fail Damaged.truncated
+
+  var unpacker = Unpacker {
+    width,
+    height,
+    rows_read: 0,
+    input,
+    model: Model.new(width),
+    decoder: Decoder.new(number),
+    checksums: Checksums.new(),
+    damage: none,
+  }
+
+  unpacker.consume(header_size + window_size)
+
+  // The trailer is checked right after the last dot, and this picture has none.
+  if width == 0 or height == 0 { unpacker.check_trailer(source) }
+  unpacker
+}
+
+// Returns the next row down, or none after the last.
+//
+// The checksums come at the end, and are checked before the last row is returned. So don't trust
+// any of the rows until you have them all. Once this has failed with Damaged, it always will. If
+// `source` fails, nothing is lost, and the call can be repeated.
+pub fn Unpacker.next_row<E>(edit self, source: fn() -> List<u8>? fails E) -> List<u8>?
+    fails Damaged | E {
+  if @damage is some(damage) { fail damage }
+  if @rows_read == @height { return none }
+
+  size = row_size(@width)
+  while @model.row.size < size {
+    stretch = min(size - @model.row.size, stretch_size)
+    _ = @input.fill(8 * stretch * window_size, source)
+    @decode_to(@model.row.size + stretch)
+  }
+
+  if @width > 0 and @rows_read == @height - 1 { @check_trailer(source) }
+  row = copy @model.row
+  @model.start_row()
+  @rows_read += 1
+  row
+}
+
+// Decodes the current row until it has `end` bytes. The input has to be buffered already.
+fn Unpacker.decode_to(edit self, end: Size) fails Damaged {
+  var decoder = @decoder, used: Size = 0  // Local copies can stay in registers.
+  input = @input.buffered()
+  @model.code_row(end, (chance, _) => decoder.decode(chance, input, edit used)) catch _ {
+    fail @refuse(:truncated)
+  }
+
+  @decoder = decoder
+  @consume(used)
+  if end == row_size(@width) { @checksums.add_row(@model.row) }
+}
+
+fn Unpacker.consume(edit self, size: Size) {
+  @checksums.add_packed(@input.buffered()[..size])
+  @input.skip(size)
+}
+
+fn Unpacker.check_trailer<E>(edit self, source: fn() -> List<u8>? fails E) fails Damaged | E {
+  _ = @input.fill(trailer_size + 1, source)  // One more byte shows whether the data ends there.
+  if @checksums.damage_in(@input.buffered()) is some(damage) { fail @refuse(damage) }
+}
+
+// Remembers the damage for later calls, and returns it.
+fn Unpacker.refuse(edit self, damage: Damaged) -> Damaged {
+  @damage = damage
+  damage
+}
