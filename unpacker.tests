@@ -1,0 +1,89 @@
+import random
+import ./picture { Picture }
+import ./tests/samples { Sample }
+import ./woodcut { pack }
+
+data Hiccup {}
+type PieceSize = Int where 1 <= it <= 50
+
+// A source that gives its bytes in pieces, with an empty piece and a failure before each.
+type Trickle {
+  bytes: List<u8>,
+  piece_size: Size,
+  at: Size = 0,
+  calls: Size = 0,
+  can_fail: Bool = false,
+}
+
+fn Trickle.next(edit self) -> List<u8>? {
+  @calls += 1
+  if @calls % 3 == 1 { return some([]) }
+  if @calls % 3 == 2 and @can_fail { fail Hiccup {} }
+  if @at == @bytes.size { return none }
+  piece = copy @bytes[@at..].first_items(@piece_size)
+  @at += piece.size
+  piece
+}
+
+fn expect_rows_from_trickle(picture: Picture, piece_size: Size) {
+  var source = Trickle { bytes: pack(picture), piece_size }
+  var rows = Unpacker.open(() => source.next())
+  source.can_fail = true  // Only `next_row` can be repeated after a failure.
+  expect (rows.width, rows.height) == (picture.width, picture.height)
+  for y in 0..picture.height {
+    loop {
+      row = rows.next_row(() => source.next()) catch Hiccup(_) { continue }
+      expect row == some(copy picture.row(y))
+      break
+    }
+  }
+
+  expect rows.next_row(() => source.next()) is none
+}
+
+fn noise(width: Side, height: Side) -> Picture {
+  var rng = random.new(1)
+  Picture.of_bytes(width, height, rng.bytes(row_size(width) * height))
+    else panic("the size is right")
+}
+
+test "rows come back from a source that trickles and fails" (sample: Sample, size: PieceSize) {
+  expect_rows_from_trickle(sample.picture(), size)
+}
+
+test "a source can fail in the middle of a long row" {
+  expect_rows_from_trickle(noise(4100, 40), 100)
+}
+
+test "a picture with no width has empty rows" {
+  packed = pack(Picture.blank(0, 2))
+  var at: Size = 0
+  var rows = Unpacker.open(() => streams.next_from(packed, edit at))
+  for _ in 0..2 {
+    expect rows.next_row(() => streams.next_from(packed, edit at)) == some([])
+  }
+
+  expect rows.next_row(() => streams.next_from(packed, edit at)) is none
+}
+
+test "damaged data never yields its last row, however often it's asked" {
+  packed = pack(noise(40, 2))
+  (bytes, damage) = each(
+    (copy packed[..31], Damaged.truncated),
+    (copy packed[..packed.size - 1], Damaged.truncated),
+    (packed[..packed.size - 1] + [~packed[packed.size - 1]], Damaged.bad_checksum),
+    (packed + [0], Damaged.trailing_bytes),
+  )
+
+  var at: Size = 0
+  var rows = Unpacker.open(() => streams.next_from(bytes, edit at))
+  expect rows.next_row(() => streams.next_from(bytes, edit at)) is not none
+  for _ in 0..3 {
+    _ = rows.next_row(() => streams.next_from(bytes, edit at)) catch failure {
+      expect failure == damage
+      continue
+    }
+
+    panic("the damage wasn't reported")
+  }
+}
