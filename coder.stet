@@ -32,12 +32,16 @@ inline fn Interval.drop_top_byte(edit self) {
 }
 
 pub type Encoder { interval: Interval }
+  // There's always a number for each color.
+  claim @interval.low < @interval.high
 
 pub fn Encoder.new() -> Encoder { Encoder { interval: Interval {} } }
 
 pub inline fn Encoder.encode(edit self, is_black: Bool, chance: Chance, edit output: List<u8>) {
   @interval.keep_share(@interval.split(chance), is_black)
   while @interval.is_top_byte_settled() {
+    invariant @interval.low <= @interval.high
+
     output.push(u8(@interval.low >> 56))
     @interval.drop_top_byte()
   }
@@ -50,6 +54,8 @@ pub data OutOfBytes {}
 
 // `number` has the bytes of the input that line up with the interval.
 pub type Decoder { interval: Interval, number: u64 }
+  // This holds for any input, damaged or not.
+  claim @interval.low <= @number <= @interval.high
 
 // Takes the first eight bytes that the encoder wrote, as a big-endian number.
 pub fn Decoder.new(number: u64) -> Decoder { Decoder { interval: Interval {}, number } }
@@ -61,6 +67,8 @@ pub inline fn Decoder.decode(edit self, chance: Chance, input: [u8], edit at: Si
   is_black = @number <= split
   @interval.keep_share(split, is_black)
   while @interval.is_top_byte_settled() {
+    invariant @interval.low <= @number <= @interval.high
+
     byte = input.get(at) else fail OutOfBytes {}
     at += 1
     @number = (@number <<% 8) | u64(byte)

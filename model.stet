@@ -44,7 +44,7 @@ inline fn Estimate.move_toward(edit self, is_black: Bool, shift: Int) {
 // `row` has as much of the current row as has been coded. The rows grow as they're coded, so a
 // width that's read from damaged data can't claim any memory by itself.
 pub type Model {
-  width: Side,
+  pub readonly width: Side,
   estimates: Box<[Estimate; 4096]>,
   two_above: List<u8>,
   above: List<u8>,
@@ -66,6 +66,9 @@ pub fn Model.start_row(edit self) {
 pub inline fn Model.code_row<E>(edit self, end: Size, code_dot: fn(Chance, Size) -> Bool fails E)
     fails E {
   require @row.size <= end <= row_size(@width)
+
+  claim @row.size <= end
+  claim if succeeds { @row.size == end }
 
   var left = byte_of(@row, @row.size - 1)
   for at in @row.size..end {

@@ -16,6 +16,7 @@ pub unique type Packer {
   checksums: Checksums,
   output: List<u8>,  // These bytes haven't been returned yet.
 }
+  claim @model.width == @width
 
 pub fn Packer.new(width: Side, height: Side) -> Packer {
   var output = List<u8>()

@@ -32,7 +32,8 @@ pub unique type Unpacker {
   decoder: Decoder,
   checksums: Checksums,
   damage: Damaged?,
-}
+} where rows_read <= height
+  claim @model.width == @width and @model.row.size <= row_size(@width)
 
 // Reads the picture's size, and refuses one whose rows would take more than `max_bytes` in all.
 pub fn Unpacker.open<E>(
@@ -70,11 +71,19 @@ pub fn Unpacker.open<E>(
 // `source` fails, nothing is lost, and the call can be repeated.
 pub fn Unpacker.next_row<E>(edit self, source: fn() -> List<u8>? fails E) -> List<u8>?
     fails Damaged | E {
+  claim if succeeds and result is some(row) {
+    row.size == row_size(@width) and @rows_read == old @rows_read + 1
+  }
+
+  claim if succeeds and result is none { @rows_read == old @rows_read == @height }
+
   if @damage is some(damage) { fail damage }
   if @rows_read == @height { return none }
 
   size = row_size(@width)
   while @model.row.size < size {
+    decreases size - @model.row.size
+
     stretch = min(size - @model.row.size, stretch_size)
     _ = @input.fill(8 * stretch * window_size, source)
     @decode_to(@model.row.size + stretch)
@@ -89,6 +98,10 @@ pub fn Unpacker.next_row<E>(edit self, source: fn() -> List<u8>? fails E) -> Lis
 
 // Decodes the current row until it has `end` bytes. The input has to be buffered already.
 fn Unpacker.decode_to(edit self, end: Size) fails Damaged {
+  require @model.row.size <= end <= row_size(@width)
+
+  claim if succeeds { @model.row.size == end }
+
   var decoder = @decoder, used: Size = 0  // Local copies can stay in registers.
   input = @input.buffered()
   @model.code_row(end, (chance, _) => decoder.decode(chance, input, edit used)) catch _ {
@@ -101,6 +114,8 @@ fn Unpacker.decode_to(edit self, end: Size) fails Damaged {
 }
 
 fn Unpacker.consume(edit self, size: Size) {
+  proved require size <= @input.size()
+
   @checksums.add_packed(@input.buffered()[..size])
   @input.skip(size)
 }

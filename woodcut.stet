@@ -2,6 +2,8 @@
 
 pub module
 
+must only panic explicitly
+
 import streams
 import system
 import ./container
@@ -22,6 +24,8 @@ pub fn row_size(width: Side) -> Size { pictures.row_size(width) }
 
 // Packs a whole picture. To pack one a row at a time, use a Packer.
 pub fn pack(picture: Picture) -> List<u8> {
+  claim never panics
+
   var rows = Packer.new(picture.width, picture.height), packed = List<u8>()
   if picture.width > 0 {
     for y in 0..picture.height { packed.extend(rows.add_row(picture.row(y))) }
@@ -35,12 +39,22 @@ pub fn pack(picture: Picture) -> List<u8> {
 // for a huge picture, so if the data is a stranger's, pass the most bytes that its rows may take.
 pub fn unpack(packed: [u8], max_bytes: Size = system.default_decode_limit) -> Picture
     fails Damaged | TooLarge {
+  claim terminates
+  claim never panics
+  claim if succeeds { result.bytes.size <= max_bytes }
+
   var at: Size = 0, bytes = List<u8>()
   var rows = Unpacker.open(() => streams.next_from(packed, edit at), max_bytes)
 
   // There's no need to collect what could be billions of empty rows.
   if rows.width == 0 { return Picture.blank(0, rows.height) }
 
-  while rows.next_row(() => streams.next_from(packed, edit at)) is some(row) { bytes.extend(row) }
+  while rows.next_row(() => streams.next_from(packed, edit at)) is some(row) {
+    invariant bytes.size == row_size(rows.width) * rows.rows_read
+    decreases rows.height - rows.rows_read
+
+    bytes.extend(row)
+  }
+
   Picture.of_bytes(rows.width, rows.height, bytes) else panic("every row has been unpacked")
 }
