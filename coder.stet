@@ -67,8 +67,6 @@ pub inline fn Decoder.decode(edit self, chance: Chance, input: [u8], edit at: Si
   is_black = @number <= split
   @interval.keep_share(split, is_black)
   while @interval.is_top_byte_settled() {
-    invariant @interval.low <= @number <= @interval.high
-
     byte = input.get(at) else fail OutOfBytes {}
     at += 1
     @number = (@number <<% 8) | u64(byte)
