@@ -21,8 +21,9 @@ pub TooLarge is Shown {
 }
 
 // An Unpacker gets the packed data from a `source`, which returns the next piece, of any size, or
-// none at the end. Pass the same source to every call. It holds only three rows, the estimates and
-// a little of the input.
+// none at the end. As in std/streams, an empty piece isn't the end, and the source is asked again.
+// Pass the same source to every call. An Unpacker holds only three rows, the estimates and a little
+// of the input.
 pub unique type Unpacker {
   pub readonly width: Side,
   pub readonly height: Side,
