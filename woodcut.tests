@@ -57,3 +57,9 @@ test "a picture is refused just when it's over the caller's limit" {
   expect unpack(packed, max_bytes: 10) == Picture.blank(9, 5)
   expect unpack(packed, max_bytes: 9) fails TooLarge { width: 9, height: 5, max_bytes: 9 }
 }
+
+test "a failure's message says what's wrong" {
+  for damage in Damaged.all { expect "{damage}".contains("is damaged") }
+  expect "{TooLarge { width: 9, height: 5, max_bytes: 9 }}"
+    == "a picture of 9 by 5 dots takes more than max_bytes, which is 9"
+}
