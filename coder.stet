@@ -5,6 +5,13 @@
 // ends of the interval agree on it. So a byte that's been written never changes, and there's no
 // carry to keep track of.
 
+import hint
+
+// A color is a mask, so that code can choose by it without a branch.
+pub type Color = i8 where -1 <= it <= 0
+pub const black: Color = -1
+pub const white: Color = 0
+
 // The chance that a dot is black, in 65536ths. It's never certain, so either color can be coded.
 pub type Chance = u64 where 1 <= it <= 0xffff
 
@@ -12,39 +19,67 @@ pub type Chance = u64 where 1 <= it <= 0xffff
 // first dot, the encoder writes this many after the last, and no dot takes more.
 pub const window_size = 8
 
-// Both ends are included.
-type Interval { low: u64 = 0, high: u64 = u64.max_value() }
+// The numbers from `low` to `low + range`, both included. Each dot has to wait for the last one's
+// range, so that's kept, and not the high end that it could be worked out from.
+type Interval { low: u64 = 0, range: u64 = u64.max_value() } where low + range <= u64.max_value()
 
-// Returns the last number of black's share, which is the lower one. If the interval straddles a
-// change of its top byte, it can shrink to as few as two numbers. The shares are then far from the
-// chance, which wastes a few bytes, but each color still has one.
-inline fn Interval.split(self, chance: Chance) -> u64 { @low + ((@high - @low) >> 16) * chance }
+// Returns the range of a color's share of an interval. Black's is the lower one. If the interval
+// straddles a change of its top byte, it can shrink to as few as two numbers. The shares are then
+// far from the chance, which wastes a few bytes, but each color still has one.
+inline fn share(range: u64, color: Color, chance: Chance) -> u64 {
+  require range > 0
 
-inline fn Interval.keep_share(edit self, split: u64, is_black: Bool) {
-  if is_black { @high = split } else { @low = split + 1 }
+  black_share = (range >> 16) * chance
+  if color == black { black_share } else { range - 1 - black_share }
 }
 
-inline fn Interval.is_top_byte_settled(self) -> Bool { (@low ^ @high) >> 56 == 0 }
+// For black, this takes the negated share from 0, which is why it wraps.
+inline fn share_without_branch(range: u64, color: Color, chance: Chance) -> u64 {
+  require range > 0
+  claim result < range
 
-inline fn Interval.drop_top_byte(edit self) {
-  @low = @low <<% 8
-  @high = (@high <<% 8) | 0xff
+  mask = u64.wrap(color)
+  ((range - 1) & ~mask) -% (range >> 16) *% ((chance ^ mask) -% mask)
 }
 
-pub type Encoder { interval: Interval }
-  // There's always a number for each color.
-  claim @interval.low < @interval.high
+// Returns the end of the interval that dots of this color leave where it is.
+inline fn Interval.kept_end(self, color: Color) -> u64 {
+  if color == black { @low } else { @low + @range }
+}
+
+inline fn Interval.from_kept_end(end: u64, color: Color, range: u64) -> Interval {
+  Interval { low: if color == black { end } else { end - range }, range }
+}
+
+// Returns the least range that dots of this color can leave without settling the top byte.
+inline fn least_unsettled(kept_end: u64, color: Color) -> u64 {
+  ((if color == black { ~kept_end } else { kept_end }) & 0x00ff_ffff_ffff_ffff) + 1
+}
+
+inline fn Interval.is_top_byte_settled(self) -> Bool { (@low ^ (@low + @range)) >> 56 == 0 }
+
+inline fn Interval.drop_top_byte(edit self) { (@low, @range) = (@low <<% 8, (@range <<% 8) | 0xff) }
+
+// There's always a number for each color.
+pub type Encoder { interval: Interval } where interval.range > 0
 
 pub fn Encoder.new() -> Encoder { Encoder { interval: Interval {} } }
 
-pub inline fn Encoder.encode(edit self, is_black: Bool, chance: Chance, edit output: List<u8>) {
-  @interval.keep_share(@interval.split(chance), is_black)
-  while @interval.is_top_byte_settled() {
-    invariant @interval.low <= @interval.high
-
-    output.push(u8(@interval.low >> 56))
-    @interval.drop_top_byte()
+// This doesn't branch on the color.
+pub inline fn Encoder.encode(edit self, color: Color, chance: Chance, edit output: List<u8>) {
+  range = share_without_branch(@interval.range, color, chance)
+  var interval = Interval {
+    low: @interval.low + ((@interval.range - range) & ~u64.wrap(color)),
+    range,
   }
+
+  while interval.is_top_byte_settled() {
+    hint.cold_path()
+    output.push(u8(interval.low >> 56))
+    interval.drop_top_byte()
+  }
+
+  @interval = interval
 }
 
 pub fn Encoder.finish(self, edit output: List<u8>) { output.put_be64(@interval.low) }
@@ -52,26 +87,71 @@ pub fn Encoder.finish(self, edit output: List<u8>) { output.put_be64(@interval.l
 // The decoder needed a byte, and the input had no more.
 pub data OutOfBytes {}
 
-// `number` has the bytes of the input that line up with the interval.
+// The packed bytes that have arrived, and how many of them the decoder has used. By the last dot,
+// it has used just the bytes that the encoder wrote, so their count isn't stored.
+pub data Input { bytes: [u8], used: Size }
+
+// `number` has the bytes of the input that line up with the interval. It's inside the interval for
+// any input, damaged or not.
 pub type Decoder { interval: Interval, number: u64 }
-  // This holds for any input, damaged or not.
-  claim @interval.low <= @number <= @interval.high
+  where interval.range > 0 and interval.low <= number <= interval.low + interval.range
 
 // Takes the first eight bytes that the encoder wrote, as a big-endian number.
 pub fn Decoder.new(number: u64) -> Decoder { Decoder { interval: Interval {}, number } }
 
-// Returns whether the next dot is black, and moves `at` past the bytes that it used. By the last
-// dot, the decoder has read just the bytes that the encoder wrote, so their count isn't stored.
-pub inline fn Decoder.decode(edit self, chance: Chance, input: [u8], edit at: Size) -> Bool {
-  split = @interval.split(chance)
-  is_black = @number <= split
-  @interval.keep_share(split, is_black)
-  while @interval.is_top_byte_settled() {
-    byte = input.get(at) else fail OutOfBytes {}
-    at += 1
-    @number = (@number <<% 8) | u64(byte)
-    @interval.drop_top_byte()
+// Decodes a streak of dots of one color, the first of them by `first_chance`. After each, it calls
+// `next_chance`, which returns none to stop. Otherwise the streak ends with a dot of the other
+// color, which is decoded too, and this returns true.
+//
+// One end of the interval stays put through a streak, so a dot only has to narrow the range and
+// compare it with two limits.
+pub inline fn Decoder.decode_streak(
+  edit self,
+  color: Color,
+  first_chance: Chance,
+  edit input: Input,
+  next_chance: fn() -> Chance?,
+) -> Bool {
+  var chance: Chance = first_chance, range = @interval.range, end = @interval.kept_end(color)
+  var gap = @gap(color), unsettled = least_unsettled(end, color)
+  loop {
+    narrowed = share(range, color, chance)
+    if narrowed < gap {
+      other_end = Interval.from_kept_end(end, color, range).kept_end(~color)
+      @move_to(Interval.from_kept_end(other_end, ~color, range - 1 - narrowed), edit input)
+      return true
+    }
+
+    range = narrowed
+    if range < unsettled {
+      hint.cold_path()
+      @move_to(Interval.from_kept_end(end, color, range), edit input)
+      (range, end) = (@interval.range, @interval.kept_end(color))
+      (gap, unsettled) = (@gap(color), least_unsettled(end, color))
+    }
+
+    chance = next_chance() else break
   }
 
-  is_black
+  @interval = Interval.from_kept_end(end, color, range)
+  false
+}
+
+// Returns how far the number is from the end of the interval that this color keeps.
+inline fn Decoder.gap(self, color: Color) -> u64 {
+  if color == black { @number - @interval.low } else { @interval.low + @interval.range - @number }
+}
+
+// Narrows the interval, and reads a byte for each that this settles.
+inline fn Decoder.move_to(edit self, take interval: Interval, edit input: Input) {
+  var number = @number
+  while interval.is_top_byte_settled() {
+    hint.cold_path()
+    byte = input.bytes.get(input.used) else fail OutOfBytes {}
+    input.used += 1
+    number = (number <<% 8) | u64(byte)
+    interval.drop_top_byte()
+  }
+
+  (@interval, @number) = (interval, number)
 }

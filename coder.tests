@@ -1,15 +1,31 @@
+inline fn color_of(is_black: Bool) -> Color {
+  if is_black { black } else { white }
+}
+
 fn encoded(dots: [(Bool, Chance)]) -> List<u8> {
   var encoder = Encoder.new(), bytes = List<u8>()
-  for (is_black, chance) in dots { encoder.encode(is_black, chance, edit bytes) }
+  for (is_black, chance) in dots { encoder.encode(color_of(is_black), chance, edit bytes) }
   encoder.finish(edit bytes)
   bytes
 }
 
 // Returns the dots, and how many bytes were read.
 fn decoded(bytes: [u8], chances: [Chance]) -> (List<(Bool, Chance)>, Size) {
-  var decoder = Decoder.new(bytes.be64(0) else fail OutOfBytes {}), at: Size = window_size
-  dots = chances.map(chance => (decoder.decode(chance, bytes, edit at), chance))
-  (dots, at)
+  var decoder = Decoder.new(bytes.be64(0) else fail OutOfBytes {})
+  var input = Input { bytes, used: window_size }, dots = List<(Bool, Chance)>(), is_black = false
+  while chances.get(dots.size) is some(first) {
+    has_changed = decoder.decode_streak(color_of(is_black), first, edit input, () => {
+      dots.push((is_black, chances[dots.size]))
+      chances.get(dots.size)
+    })
+
+    if has_changed {
+      is_black = not is_black
+      dots.push((is_black, chances[dots.size]))
+    }
+  }
+
+  (dots, input.used)
 }
 
 fn expect_round_trip(dots: List<(Bool, Chance)>) {
@@ -46,8 +62,8 @@ test "dots survive an interval that is too narrow to share out fairly" {
 
   var encoder = Encoder.new(), bytes = List<u8>(), narrowest = u64.max_value()
   for (is_black, chance) in dots {
-    encoder.encode(is_black, chance, edit bytes)
-    narrowest = min(narrowest, encoder.interval.high - encoder.interval.low)
+    encoder.encode(color_of(is_black), chance, edit bytes)
+    narrowest = min(narrowest, encoder.interval.range)
   }
 
   expect narrowest < 1 << 16
@@ -55,16 +71,19 @@ test "dots survive an interval that is too narrow to share out fairly" {
 }
 
 test "in the narrowest interval, either color can be coded, and takes a whole window" {
-  interval = Interval { low: (1 << 63) - 1, high: 1 << 63 }
+  interval = Interval { low: (1 << 63) - 1, range: 1 }
   (is_black, chance) = (each(true, false), Chance(each(1, 0xffff)))
   var encoder = Encoder { interval }, bytes = List<u8>()
-  encoder.encode(is_black, chance, edit bytes)
+  encoder.encode(color_of(is_black), chance, edit bytes)
   expect bytes.size == window_size
 
   encoder.finish(edit bytes)
-  var decoder = Decoder { interval, number: bytes.load_be64(0) }, at: Size = window_size
-  expect decoder.decode(chance, bytes, edit at) == is_black
-  expect at == bytes.size
+  var decoder = Decoder { interval, number: bytes.load_be64(0) }
+  var input = Input { bytes, used: window_size }
+  guess = each(true, false)
+  expect decoder.decode_streak(color_of(guess), chance, edit input, () => none)
+    == (guess != is_black)
+  expect input.used == bytes.size
 }
 
 test "the decoder makes up no bytes" (dots: List<(Bool, Chance)>) {

@@ -6,53 +6,49 @@
 //
 // Anything outside the picture counts as white. Each of the 4096 patterns has its own estimate of
 // the chance of black. Reaching two dots sideways in both rows above is what lets it follow fine
-// diagonal hatching.
+// diagonal hatching. The shape is part of the format.
 //
-// Packing and unpacking both walk the picture with this code, so they learn the same estimates.
-// All of it is part of the format: data that was packed before a change here couldn't be read
-// after.
+// A row is taken in blocks of 32 dots. Vector code works out the patterns for a span of blocks, and
+// then a tight loop codes the span's dots. encoding.stet and decoding.stet each have such a loop.
 
-import ./coder { Chance }
-import ./picture { Side, row_size }
+part decoding, encoding
 
-// A settled estimate moves 1/64 of the way toward each dot. On the made-up prints, 1/32 and 1/128
-// do about as well.
-const settled_shift = 6
-const settled_weight = 1 << settled_shift
+import hint
+import masks
+import ./coder { Color, Decoder, Encoder, Input, black, white }
+import ./estimates { Estimate, Estimates, Pattern, chance_of }
+import ./picture { Side, clear_spare_bits, row_size }
 
-// `black` is the chance of black, out of 2^32. `weight` is how many dots it stands for, counting an
-// imagined one of each color, so that a new estimate learns quickly.
-type Estimate { black: u32 = 1 << 31, weight: Weight = 2 }
-type Weight = u32 where 2 <= it <= settled_weight
+// In bytes.
+pub const block_size = 4
+const block_dots = 8 * block_size
 
-// Setting the lowest bit keeps the chance from 0, and treats both colors alike.
-inline fn Estimate.chance(self) -> Chance { u64(@black >> 16) | 1 }
-
-inline fn Estimate.learn(edit self, is_black: Bool) {
-  if @weight == settled_weight {
-    @move_toward(is_black, settled_shift)
-  } else {
-    @move_toward(is_black, @weight.bit_width() - 1)
-    @weight += 1
-  }
-}
-
-inline fn Estimate.move_toward(edit self, is_black: Bool, shift: Int) {
-  if is_black { @black += (u32.max_value() - @black) >> shift } else { @black -= @black >> shift }
-}
+// The most dots that a span has.
+const span_dots = 32 * block_dots
+type DotCount = Int where 0 <= it <= span_dots
 
 // `row` has as much of the current row as has been coded. The rows grow as they're coded, so a
 // width that's read from damaged data can't claim any memory by itself.
 pub type Model {
   pub readonly width: Side,
-  estimates: Box<[Estimate; 4096]>,
+  tables: Box<Tables>,
   two_above: List<u8>,
   above: List<u8>,
   pub readonly row: List<u8>,
 }
 
+// These share a box, so that the tight loops reach them all through one register. `patterns` and
+// `colors` have an item for each dot of the span. The decoder looks one pattern ahead.
+type Tables { estimates: Estimates, patterns: [Pattern; span_dots + 1], colors: [Color; span_dots] }
+
 pub fn Model.new(width: Side) -> Model {
-  Model { width, estimates: Box.of([Estimate {}; 4096]), two_above: [], above: [], row: [] }
+  tables = Box.of(Tables {
+    estimates: Estimates.new(),
+    patterns: [0; span_dots + 1],
+    colors: [white; span_dots],
+  })
+
+  Model { width, tables, two_above: [], above: [], row: [] }
 }
 
 pub fn Model.start_row(edit self) {
@@ -61,49 +57,26 @@ pub fn Model.start_row(edit self) {
   @row.clear()
 }
 
-// Codes the current row from where it left off until it has `end` bytes. `code_dot(chance, x)`
-// returns whether the dot in column x is black.
-pub inline fn Model.code_row<E>(edit self, end: Size, code_dot: fn(Chance, Size) -> Bool fails E)
-    fails E {
-  require @row.size <= end <= row_size(@width)
+// A block of one row in bits 47 down to 16, between the sixteen dots on either side of it.
+type Window = u64
 
-  claim @row.size <= end
-  claim if succeeds { @row.size == end }
+// Returns the window on the block that starts at byte `at`. Dots that the row doesn't have are
+// white.
+inline fn window(row: [u8], at: Size) -> Window { row.be64(at - 2) else window_at_edge(row, at) }
 
-  var left = byte_of(@row, @row.size - 1)
-  for at in @row.size..end {
-    var above = (bytes_around(@two_above, at) << 32) | bytes_around(@above, at)
-    stop = min(8 * at + 8, @width)
-    for x in 8 * at..stop {
-      edit estimate = @estimates[pattern(above, left)]
+fn window_at_edge(row: [u8], at: Size) -> Window {
+  hint.no_inline()
+  if row.size <= at - 2 { return 0 }
 
-      // In a print this branch is easy to predict, so the processor can run ahead to the next dot.
-      // Passing the color on as a value makes unpacking take twice as long.
-      if code_dot(estimate.chance(), x) {
-        estimate.learn(true)
-        left = (left <<% 1) | 1
-      } else {
-        estimate.learn(false)
-        left = left <<% 1
-      }
-
-      above = above <<% 1
-    }
-
-    @row.push(u8.wrap(left <<% (8 * at + 8 - stop)))
-  }
+  before = min(at, 2)
+  row[at - before..].first_items(6 + before).load_le64_padded().swap_bytes() >> (16 - 8 * before)
 }
 
-// Returns a dot's neighbours, as twelve bits in reading order. The dot just above it is bit 15 of
-// `above`, the one above that is bit 47, and the one to its left is bit 0 of `left`.
-inline fn pattern(above: u64, left: u64) -> Int {
-  Int(((above >> 38) & 0b11111_00000_00) | ((above >> 11) & 0b00000_11111_00) | (left & 0b11))
-}
+// Returns the dots around half of a block, with the second dot after it in bit 0. That fits a lane
+// of a vector, where a whole window wouldn't.
+inline fn around_half(dots: Window, half: Int) -> u32 { u32.wrap(dots >> (30 - 16 * half)) }
 
-// Returns a byte of a row in bits 8 to 15, between the bytes on either side of it.
-inline fn bytes_around(row: [u8], at: Int) -> u64 {
-  (byte_of(row, at - 1) << 16) | (byte_of(row, at) << 8) | byte_of(row, at + 1)
+// Returns the part of a pattern that comes from the two rows above, for dot `k` of half a block.
+inline fn pattern_above(two_above: u32, above: u32, k: Int) -> u32 {
+  (((two_above >> (15 - k)) & 0b11111) << 7) | (((above >> (15 - k)) & 0b11111) << 2)
 }
-
-// Returns eight dots of a row. Those beside the picture or above it are white.
-inline fn byte_of(row: [u8], at: Int) -> u64 { u64(row.get(at) else 0) }

@@ -1,42 +1,57 @@
+import ./coder { window_size }
+import ./picture { Picture }
 import ./tests/plain
-import ./tests/samples { Sample }
+import ./tests/samples { Sample, dots_of }
 
-type Stretch = Int where 1 <= it <= 6
+// In blocks.
+type Stretch = Int where 1 <= it <= 100
 
-// Codes each row `stretch` bytes at a time.
-fn predictions(sample: Sample, stretch: Stretch) -> List<(Bool, Int)> {
-  picture = sample.picture()
-  size = row_size(picture.width)
-  var model = Model.new(picture.width), predicted = List<(Bool, Int)>()
-  for y in 0..picture.height {
-    model.start_row()
-    while model.row.size < size {
-      model.code_row(min(model.row.size + stretch, size), (chance, x) => {
-        predicted.push((picture.is_black(x, y), Int(chance)))
-        picture.is_black(x, y)
-      })
-    }
-
-    expect model.row == picture.row(y)
-  }
-
-  predicted
+fn encoded(picture: Picture) -> List<u8> {
+  var model = Model.new(picture.width), encoder = Encoder.new(), bytes = List<u8>()
+  for y in 0..picture.height { model.encode_row(picture.row(y), edit encoder, edit bytes) }
+  encoder.finish(edit bytes)
+  bytes
 }
 
-test "the model predicts as the plain version does" (sample: Sample, stretch: Stretch) {
-  expect predictions(sample, stretch) == plain.predictions(sample.dots())
+// Decodes each row a stretch at a time. Returns the picture, and how many bytes were read.
+fn decoded(bytes: [u8], width: Side, height: Side, stretch: Stretch) -> (Picture, Size) {
+  var model = Model.new(width), decoder = Decoder.new(bytes.load_be64(0))
+  var input = Input { bytes, used: window_size }, rows = List<u8>()
+  for _ in 0..height {
+    model.start_row()
+    while model.row.size < row_size(width) {
+      end = min(model.row.size + stretch * block_size, row_size(width))
+      model.decode_to(end, edit decoder, edit input)
+    }
+
+    rows.extend(model.row)
+  }
+
+  picture = Picture.of_bytes(width, height, rows) else panic("every row is whole")
+  expect picture.bytes == rows  // So there were no bits past the right edge.
+  (picture, input.used)
+}
+
+fn plainly_encoded(picture: Picture) -> List<u8> {
+  plain.coded(plain.predictions(dots_of(picture)))
+}
+
+fn expect_same_as_plain(picture: Picture, stretch: Stretch) {
+  bytes = plainly_encoded(picture)
+  expect encoded(picture) == bytes
+  expect decoded(bytes, picture.width, picture.height, stretch) == (picture, bytes.size)
+}
+
+test "the model codes as the plain version does" (sample: Sample, stretch: Stretch) {
+  expect_same_as_plain(sample.picture(), stretch)
 }
 
 test "it does so at every width, wherever the row is broken off" {
-  sample = Sample { width: each(1..=26), height: 12, percent_black: each(5, 50, 95), seed: 1 }
-  expect predictions(sample, each(1, 4)) == plain.predictions(sample.dots())
+  sample = Sample { width: each(1..=40), height: 12, percent_black: each(5, 50, 95), seed: 1 }
+  expect_same_as_plain(sample.picture(), each(1, 4))
 }
 
-test "an estimate starts at evens, and learns either color fully without becoming certain" {
-  var estimate = Estimate {}
-  expect estimate.chance() == 0x8001
-  for _ in 0..2000 { estimate.learn(true) }
-  expect estimate.chance() == 0xffff
-  for _ in 0..2000 { estimate.learn(false) }
-  expect estimate.chance() == 1
+test "it does so where a row ends near the end of a later block, or of a span" {
+  width = each(64, 96, span_dots) + each(-9, -1, 0, 1, 2, 9, 17)
+  expect_same_as_plain(Picture.drawn(width, 4, (x, y) => (x * x + 3 * y) % 7 < 4), each(1, 64))
 }

@@ -37,15 +37,7 @@ pub fn Packer.new(width: Side, height: Side) -> Packer {
 pub fn Packer.add_row(edit self, row: [u8]) -> List<u8> {
   require row.size == row_size(@width), @rows_added < @height
 
-  var encoder = @encoder  // A local copy can stay in registers.
-  @model.start_row()
-  @model.code_row(row.size, (chance, x) => {
-    is_black = row[x / 8] <<% (x % 8) >= 0x80
-    encoder.encode(is_black, chance, edit @output)
-    is_black
-  })
-
-  @encoder = encoder
+  @model.encode_row(row, edit @encoder, edit @output)
   @rows_added += 1
   @checksums.add_row(@model.row)  // This has none of the spare bits that `row` may have.
   @checksums.add_packed(@output)

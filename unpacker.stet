@@ -2,14 +2,14 @@
 
 import streams
 import system
-import ./coder { Decoder, window_size }
+import ./coder { Decoder, Input, window_size }
 import ./container { Checksums, Damaged, header_size, trailer_size }
-import ./model { Model }
+import ./model { Model, block_size }
 import ./picture { Side, row_size }
 
 // A row is decoded in stretches of this many of its bytes. Before each, enough input is read for
 // the costliest dots there could be, so this sets how far ahead an Unpacker reads: 16 KB.
-const stretch_size = 256
+const stretch_size = 64 * block_size
 
 // The picture's rows would take more than `max_bytes`.
 pub data TooLarge { width: Side, height: Side, max_bytes: Size }
@@ -103,14 +103,9 @@ fn Unpacker.decode_to(edit self, end: Size) fails Damaged {
 
   claim if succeeds { @model.row.size == end }
 
-  var decoder = @decoder, used: Size = 0  // Local copies can stay in registers.
-  input = @input.buffered()
-  @model.code_row(end, (chance, _) => decoder.decode(chance, input, edit used)) catch _ {
-    fail @refuse(:truncated)
-  }
-
-  @decoder = decoder
-  @consume(used)
+  var input = Input { bytes: @input.buffered(), used: 0 }
+  @model.decode_to(end, edit @decoder, edit input) catch _ { fail @refuse(:truncated) }
+  @consume(input.used)
   if end == row_size(@width) { @checksums.add_row(@model.row) }
 }
 

@@ -44,7 +44,7 @@ pub fn pack(width: Int, dots: Dots) -> List<u8> {
   packed + checksum(packed)
 }
 
-fn coded(predicted: [(Bool, Int)]) -> List<u8> {
+pub fn coded(predicted: [(Bool, Int)]) -> List<u8> {
   top_byte = i128(1) << 56
   var low = i128(0), high = 256 * top_byte - 1, bytes = List<u8>()
   for (dot, chance) in predicted {

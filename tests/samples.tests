@@ -19,3 +19,7 @@ pub fn Sample.picture(self) -> Picture {
   dots = @dots()
   Picture.drawn(@width, @height, (x, y) => dots[y][x])
 }
+
+pub fn dots_of(picture: Picture) -> List<List<Bool>> {
+  List.filled_by(picture.height, y => List.filled_by(picture.width, x => picture.is_black(x, y)))
+}

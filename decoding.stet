@@ -1,0 +1,117 @@
+part of model
+
+// Decodes the current row from where it left off until it has `end` bytes, which is either all of
+// them or a whole number of blocks.
+pub simd fn Model.decode_to(edit self, end: Size, edit decoder: Decoder, edit input: Input) {
+  require @row.size <= end <= row_size(@width)
+
+  tested claim @row.size <= end
+  tested claim if succeeds { @row.size == end }
+
+  while @row.size < end {
+    start = @row.size
+    var at: Size = start, count = 0
+    while at < end and count <= span_dots - block_dots {
+      @tables.set_patterns_above(count, window(@two_above, at), window(@above, at))
+      count += block_dots
+      at += block_size
+    }
+
+    left = (@row.last() else 0) & 0b11
+    @tables.decode_span(min(count, @width - 8 * start), left, edit decoder, edit input)
+    for first in 0..count by block_dots { @row.put_be32(@tables.block(first)) }
+    if at >= end {
+      @row.truncate(end)
+      if end == row_size(@width) { clear_spare_bits(edit @row, @width) }
+    }
+  }
+}
+
+// Sets the patterns of the block that starts at dot `first` of the span, as if the two dots to the
+// left of each were white.
+inline fn Tables.set_patterns_above(edit self, first: Size, two_above: Window, above: Window) {
+  require first <= span_dots - block_dots
+
+  for half in 0..2 {
+    (top, middle) = (around_half(two_above, half), around_half(above, half))
+    for k in 0..16 {
+      @patterns[first + 16 * half + k] = u16(pattern_above(top, middle, k))
+    }
+  }
+}
+
+// Returns the colors of the block that starts at dot `first` of the span, as bits.
+inline fn Tables.block(self, first: Size) -> u32 {
+  require first <= span_dots - block_dots
+
+  masks.bitmask_x32(k => @colors[first + k] < 0).reverse_bits()
+}
+
+// Decodes the colors of a span. `left` has the two dots before it.
+//
+// There's a loop for each color, so the processor runs ahead as if the color won't change. That
+// measured faster than having no branch at all, or one on whether the likelier color came up.
+simd fn Tables.decode_span(
+  edit self,
+  count: DotCount,
+  left: u8,
+  edit decoder: Decoder,
+  edit input: Input,
+) {
+  require left <= 0b11
+
+  hint.no_inline()
+
+  var local = decoder  // A local copy can stay in registers.
+  pattern = @patterns[0] | u16(left)
+  var next = NextDot { at: 0, pattern, estimate: @estimates.get(pattern) }
+  if left & 1 == 1 {
+    @decode_streak(black, count, edit next, edit local, edit input)
+  }
+
+  while next.at < count {
+    @decode_streak(white, count, edit next, edit local, edit input)
+    @decode_streak(black, count, edit next, edit local, edit input)
+  }
+
+  decoder = local
+}
+
+type NextDot { at: DotCount, pattern: Pattern, estimate: Estimate }
+
+// Decodes dots until one isn't `color`, or the span ends. The dot before them has to be `color`.
+inline fn Tables.decode_streak(
+  edit self,
+  color: Color,
+  count: DotCount,
+  edit next: NextDot,
+  edit decoder: Decoder,
+  edit input: Input,
+) {
+  (same_left, changed_left) = if color == black {
+    (u16(0b11), u16(0b10))
+  } else {
+    (u16(0b00), u16(0b01))
+  }
+
+  if next.at >= count { return }
+
+  has_changed = decoder.decode_streak(color, chance_of(next.estimate), edit input, () => {
+    // Reading an estimate that was just written is slow, so the next is read before this one
+    // learns.
+    following = @patterns[next.at + 1] | same_left
+    stale = @estimates.get(following)
+    learned = @estimates.learn(next.pattern, next.estimate, color)
+    @colors[next.at] = color
+    estimate = if following == next.pattern { learned } else { stale }
+    next = NextDot { at: next.at + 1, pattern: following, estimate }
+    if next.at < count { chance_of(estimate) } else { none }
+  })
+
+  if has_changed {
+    @estimates.learn(next.pattern, next.estimate, ~color)
+    @colors[next.at] = ~color
+    following = @patterns[next.at + 1] | changed_left
+    next = NextDot { at: next.at + 1, pattern: following, estimate: @estimates.get(following) }
+  }
+}

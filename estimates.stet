@@ -1,0 +1,58 @@
+// A running estimate of the chance of black, for each pattern of neighbours.
+//
+// How they learn is part of the format: data that was packed before a change here couldn't be read
+// after.
+
+import hint
+import ./coder { Chance, Color }
+
+// A dot's twelve neighbours, as bits in reading order.
+pub type Pattern = u16 where it < pattern_count
+const pattern_count = 4096
+
+// A settled estimate moves 1/64 of the way toward each dot. On the made-up prints, 1/32 and 1/128
+// do about as well.
+const settled_shift = 6
+const settled_weight = 1 << settled_shift
+
+// The chance of black, out of 2^32.
+pub type Estimate = u32
+
+// How many dots an estimate stands for, counting an imagined one of each color, so that a new
+// estimate learns quickly.
+type Weight = u8 where 2 <= it <= settled_weight
+
+pub type Estimates { values: [Estimate; pattern_count], weights: [Weight; pattern_count] }
+
+pub inline fn Estimates.new() -> Estimates {
+  Estimates { values: [1 << 31; pattern_count], weights: [2; pattern_count] }
+}
+
+pub inline fn Estimates.get(self, pattern: Pattern) -> Estimate { @values[pattern] }
+
+// Returns the pattern's new estimate. `estimate` is its old one, which the caller has read already.
+pub inline fn Estimates.learn(
+  edit self,
+  pattern: Pattern,
+  estimate: Estimate,
+  color: Color,
+) -> ignorable Estimate {
+  var learned = moved_toward(estimate, color, settled_shift)
+  weight = @weights[pattern]
+  if weight != settled_weight {
+    hint.cold_path()
+    learned = moved_toward(estimate, color, weight.bit_width() - 1)
+    @weights[pattern] = weight + 1
+  }
+
+  @values[pattern] = learned
+  learned
+}
+
+// Setting the lowest bit keeps the chance from 0, and treats both colors alike.
+pub inline fn chance_of(estimate: Estimate) -> Chance { u64(estimate >> 16) | 1 }
+
+// Moves an estimate 1/2^shift of the way toward a color, with no branch.
+inline fn moved_toward(estimate: Estimate, color: Color, shift: Int) -> Estimate {
+  estimate - (estimate >> shift) + (u32.wrap(color) >> shift)
+}
