@@ -26,7 +26,7 @@ type Interval { low: u64 = 0, range: u64 = u64.max_value() } where low + range <
 // Returns the range of a color's share of an interval. Black's is the lower one. If the interval
 // straddles a change of its top byte, it can shrink to as few as two numbers. The shares are then
 // far from the chance, which wastes a few bytes, but each color still has one.
-inline fn share(range: u64, color: Color, chance: Chance) -> u64 {
+pub inline fn share(range: u64, color: Color, chance: Chance) -> u64 {
   require range > 0
 
   black_share = (range >> 16) * chance
@@ -82,6 +82,14 @@ pub inline fn Encoder.encode(edit self, color: Color, chance: Chance, edit outpu
   @interval = interval
 }
 
+// Encodes dots of one color all at once. `narrow` is given the range, and the least that it may be
+// without settling a byte, and returns the range after those dots.
+pub inline fn Encoder.encode_many(edit self, color: Color, narrow: fn(u64, u64) -> u64) {
+  end = @interval.kept_end(color)
+  @interval =
+    Interval.from_kept_end(end, color, narrow(@interval.range, least_unsettled(end, color)))
+}
+
 pub fn Encoder.finish(self, edit output: List<u8>) { output.put_be64(@interval.low) }
 
 // The decoder needed a byte, and the input had no more.
@@ -135,6 +143,14 @@ pub inline fn Decoder.decode_streak(
 
   @interval = Interval.from_kept_end(end, color, range)
   false
+}
+
+// Decodes dots of one color all at once, as `Encoder.encode_many` encodes them. While the range is
+// at least the limit, the number is still in the interval, so every dot really had that color.
+pub inline fn Decoder.decode_many(edit self, color: Color, narrow: fn(u64, u64) -> u64) {
+  end = @interval.kept_end(color)
+  least_range = max(@gap(color), least_unsettled(end, color))
+  @interval = Interval.from_kept_end(end, color, narrow(@interval.range, least_range))
 }
 
 // Returns how far the number is from the end of the interval that this color keeps.

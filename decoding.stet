@@ -1,7 +1,6 @@
 part of model
 
-// Decodes the current row from where it left off until it has `end` bytes, which is either all of
-// them or a whole number of blocks.
+// Decodes the current row from where it left off until it has `end` bytes.
 pub simd fn Model.decode_to(edit self, end: Size, edit decoder: Decoder, edit input: Input) {
   require @row.size <= end <= row_size(@width)
 
@@ -9,22 +8,52 @@ pub simd fn Model.decode_to(edit self, end: Size, edit decoder: Decoder, edit in
   tested claim if succeeds { @row.size == end }
 
   while @row.size < end {
-    start = @row.size
-    var at: Size = start, count = 0
-    while at < end and count <= span_dots - block_dots {
-      @tables.set_patterns_above(count, window(@two_above, at), window(@above, at))
-      count += block_dots
-      at += block_size
-    }
-
-    left = (@row.last() else 0) & 0b11
-    @tables.decode_span(min(count, @width - 8 * start), left, edit decoder, edit input)
-    for first in 0..count by block_dots { @row.put_be32(@tables.block(first)) }
-    if at >= end {
-      @row.truncate(end)
-      if end == row_size(@width) { clear_spare_bits(edit @row, @width) }
-    }
+    @decode_solid(end, edit decoder)
+    if @row.size < end { @decode_mixed(end, edit decoder, edit input) }
   }
+}
+
+// Returns the last two dots that were decoded in this row.
+inline fn Model.left(self) -> u8 { (@row.last() else 0) & 0b11 }
+
+// Decodes for as long as the row goes on in the color of a solid stretch above it.
+inline fn Model.decode_solid(edit self, end: Size, edit decoder: Decoder) {
+  color: Color = match @left() {
+    0b00 => white
+    0b11 => black
+    else => return
+  }
+
+  size = solid_size(@row.size, min(end, @width / 8), at => {
+    strays(window(@two_above, at), color) | strays(window(@above, at), color)
+  })
+
+  if size == 0 { return }
+  decoder.decode_many(color, (range, least_range) => {
+    crossed = @tables.cross(color, size, range, least_range)
+    @row.grow_by(crossed.bytes_done, u8.wrap(color))
+    crossed.range
+  })
+}
+
+// Decodes a span, up to the next solid stretch in the rows above.
+inline fn Model.decode_mixed(edit self, end: Size, edit decoder: Decoder, edit input: Input) {
+  start = @row.size
+  most = min(min(@width, 8 * end) - 8 * start, span_dots)
+  var count = 0
+  while count < most {
+    at = start + count / 8
+    (two_above, above) = (window(@two_above, at), window(@above, at))
+    color = first_color(above)
+    if count > 0 and strays(two_above, color) | strays(above, color) == 0 { break }
+    @tables.set_patterns_above(count, two_above, above)
+    count += block_dots
+  }
+
+  @tables.decode_span(min(count, most), @left(), edit decoder, edit input)
+  for first in 0..count by block_dots { @row.put_be32(@tables.block(first)) }
+  @row.truncate(end)
+  if @row.size == row_size(@width) { clear_spare_bits(edit @row, @width) }
 }
 
 // Sets the patterns of the block that starts at dot `first` of the span, as if the two dots to the
@@ -33,9 +62,9 @@ inline fn Tables.set_patterns_above(edit self, first: Size, two_above: Window, a
   require first <= span_dots - block_dots
 
   for half in 0..2 {
-    (top, middle) = (around_half(two_above, half), around_half(above, half))
+    (top, middle) = (around_each(two_above, half), around_each(above, half))
     for k in 0..16 {
-      @patterns[first + 16 * half + k] = u16(pattern_above(top, middle, k))
+      @patterns[first + 16 * half + k] = pattern_above(top[k], middle[k])
     }
   }
 }
@@ -44,7 +73,7 @@ inline fn Tables.set_patterns_above(edit self, first: Size, two_above: Window, a
 inline fn Tables.block(self, first: Size) -> u32 {
   require first <= span_dots - block_dots
 
-  masks.bitmask_x32(k => @colors[first + k] < 0).reverse_bits()
+  masks.bitmask_x32(k => @colors[first + 31 - k] < 0)
 }
 
 // Decodes the colors of a span. `left` has the two dots before it.

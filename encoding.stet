@@ -10,16 +10,54 @@ pub simd fn Model.encode_row(edit self, row: [u8], edit encoder: Encoder, edit o
 
   var at: Size = 0
   while at < row.size {
-    start = at
-    var count = 0
-    while at < row.size and count <= span_dots - block_dots {
-      @tables.set_block(count, window(@two_above, at), window(@above, at), window(@row, at))
-      count += block_dots
-      at += block_size
+    at += @encode_solid(at, edit encoder)
+    if at < row.size { at += @encode_mixed(at, edit encoder, edit output) }
+  }
+}
+
+// Encodes the solid stretch at byte `start`, if there is one, and returns its size.
+inline fn Model.encode_solid(edit self, start: Size, edit encoder: Encoder) -> Size {
+  color = first_color(window(@row, start))
+  size = solid_size(start, min(start + crossing_size, @width / 8), at => {
+    strays(window(@two_above, at), color)
+      | strays(window(@above, at), color)
+      | strays(window(@row, at), color)
+  })
+
+  if size == 0 { return 0 }
+  var done: Size = 0
+  encoder.encode_many(color, (range, least_range) => {
+    end = @tables.cross(color, size, range, least_range)
+    done = end.bytes_done
+    end.range
+  })
+
+  done
+}
+
+// Encodes a span from byte `start` up to the next solid stretch, and returns its size.
+inline fn Model.encode_mixed(
+  edit self,
+  start: Size,
+  edit encoder: Encoder,
+  edit output: List<u8>,
+) -> Size {
+  most = min(@width - 8 * start, span_dots)
+  var count = 0
+  while count < most {
+    at = start + count / 8
+    (two_above, above, own) = (window(@two_above, at), window(@above, at), window(@row, at))
+    color = first_color(own)
+    if count > 0 and strays(two_above, color) | strays(above, color) | strays(own, color) == 0 {
+      break
     }
 
-    @tables.encode_span(min(count, @width - 8 * start), edit encoder, edit output)
+    @tables.set_block(count, two_above, above, own)
+    count += block_dots
   }
+
+  @tables.encode_span(min(count, most), edit encoder, edit output)
+  count / 8
 }
 
 // Sets the patterns and colors of the block that starts at dot `first` of the span.
@@ -27,15 +65,15 @@ inline fn Tables.set_block(edit self, first: Size, two_above: Window, above: Win
   require first <= span_dots - block_dots
 
   for half in 0..2 {
-    (top, middle, own) =
-      (around_half(two_above, half), around_half(above, half), around_half(row, half))
+    top = around_each(two_above, half)
+    middle = around_each(above, half)
+    own = around_each(row, half)
     for k in 0..16 {
-      @patterns[first + 16 * half + k] =
-        u16(pattern_above(top, middle, k) | ((own >> (18 - k)) & 0b11))
+      @patterns[first + 16 * half + k] = pattern_above(top[k], middle[k]) | (own[k] >> 14)
     }
   }
 
-  dots = u32.wrap(row >> 16)
+  dots = u32.wrap(row >> 24)
   for k in 0..block_dots {
     @colors[first + k] = if dots & (u32(1) << (31 - k)) != 0 { black } else { white }
   }

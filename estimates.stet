@@ -30,6 +30,14 @@ pub inline fn Estimates.new() -> Estimates {
 
 pub inline fn Estimates.get(self, pattern: Pattern) -> Estimate { @values[pattern] }
 
+pub inline fn Estimates.set(edit self, pattern: Pattern, estimate: Estimate) {
+  @values[pattern] = estimate
+}
+
+pub inline fn Estimates.is_settled(self, pattern: Pattern) -> Bool {
+  @weights[pattern] == settled_weight
+}
+
 // Returns the pattern's new estimate. `estimate` is its old one, which the caller has read already.
 pub inline fn Estimates.learn(
   edit self,
@@ -37,7 +45,7 @@ pub inline fn Estimates.learn(
   estimate: Estimate,
   color: Color,
 ) -> ignorable Estimate {
-  var learned = moved_toward(estimate, color, settled_shift)
+  var learned = settled_step(estimate, color)
   weight = @weights[pattern]
   if weight != settled_weight {
     hint.cold_path()
@@ -51,6 +59,11 @@ pub inline fn Estimates.learn(
 
 // Setting the lowest bit keeps the chance from 0, and treats both colors alike.
 pub inline fn chance_of(estimate: Estimate) -> Chance { u64(estimate >> 16) | 1 }
+
+// Returns what a settled estimate becomes after a dot.
+pub inline fn settled_step(estimate: Estimate, color: Color) -> Estimate {
+  moved_toward(estimate, color, settled_shift)
+}
 
 // Moves an estimate 1/2^shift of the way toward a color, with no branch.
 inline fn moved_toward(estimate: Estimate, color: Color, shift: Int) -> Estimate {

@@ -8,8 +8,9 @@
 // the chance of black. Reaching two dots sideways in both rows above is what lets it follow fine
 // diagonal hatching. The shape is part of the format.
 //
-// A row is taken in blocks of 32 dots. Vector code works out the patterns for a span of blocks, and
-// then a tight loop codes the span's dots. encoding.stet and decoding.stet each have such a loop.
+// A row is taken as solid stretches, which solid.stet crosses, and the spans between them. Vector
+// code works out a span's patterns, in blocks of 32 dots, and then a tight loop codes its dots.
+// encoding.stet and decoding.stet each have such a loop.
 
 part decoding, encoding
 
@@ -18,13 +19,16 @@ import masks
 import ./coder { Color, Decoder, Encoder, Input, black, white }
 import ./estimates { Estimate, Estimates, Pattern, chance_of }
 import ./picture { Side, clear_spare_bits, row_size }
+import ./solid { Crossing }
 
-// In bytes.
-pub const block_size = 4
-const block_dots = 8 * block_size
+const block_dots = 32
 
 // The most dots that a span has.
 const span_dots = 32 * block_dots
+
+// The most bytes that are looked at ahead of a crossing, which may stop short of them.
+const crossing_size = 1024
+
 type DotCount = Int where 0 <= it <= span_dots
 
 // `row` has as much of the current row as has been coded. The rows grow as they're coded, so a
@@ -57,26 +61,77 @@ pub fn Model.start_row(edit self) {
   @row.clear()
 }
 
-// A block of one row in bits 47 down to 16, between the sixteen dots on either side of it.
+// Eight bytes of a row, as a big-endian number. The window at a byte starts one byte before it.
 type Window = u64
 
-// Returns the window on the block that starts at byte `at`. Dots that the row doesn't have are
-// white.
-inline fn window(row: [u8], at: Size) -> Window { row.be64(at - 2) else window_at_edge(row, at) }
+// Dots that the row doesn't have are white.
+inline fn window(row: [u8], at: Size) -> Window { row.be64(at - 1) else window_at_edge(row, at) }
 
 fn window_at_edge(row: [u8], at: Size) -> Window {
   hint.no_inline()
-  if row.size <= at - 2 { return 0 }
+  if at == 0 {
+    return row.first_items(7).load_le64_padded().swap_bytes() >> 8
+  }
 
-  before = min(at, 2)
-  row[at - before..].first_items(6 + before).load_le64_padded().swap_bytes() >> (16 - 8 * before)
+  if at > row.size { return 0 }
+  row[at - 1..].first_items(8).load_le64_padded().swap_bytes()
 }
 
-// Returns the dots around half of a block, with the second dot after it in bit 0. That fits a lane
-// of a vector, where a whole window wouldn't.
-inline fn around_half(dots: Window, half: Int) -> u32 { u32.wrap(dots >> (30 - 16 * half)) }
+// Returns a vector with a lane for each dot in one half of a window's block. A lane's top five bits
+// are the dots from two before that one to two after it.
+inline fn around_each(dots: Window, half: Int) -> [u16; 16] {
+  from_two_before = dots <<% 6
+  var lanes = [u16(0); 16]
+  for k in 0..16 {
+    lanes[k] = u16.wrap(from_two_before >> (48 - 16 * half - 8 * (k / 8)))
+  }
 
-// Returns the part of a pattern that comes from the two rows above, for dot `k` of half a block.
-inline fn pattern_above(two_above: u32, above: u32, k: Int) -> u32 {
-  (((two_above >> (15 - k)) & 0b11111) << 7) | (((above >> (15 - k)) & 0b11111) << 2)
+  for k in 0..16 { lanes[k] = lanes[k] *% lane_shifts[k] }
+  lanes
+}
+
+const lane_shifts: [u16; 16] = [1, 2, 4, 8, 16, 32, 64, 128, 1, 2, 4, 8, 16, 32, 64, 128]
+
+// Returns the part of a pattern that comes from the two rows above, given a lane for each.
+inline fn pattern_above(two_above: u16, above: u16) -> u16 {
+  ((two_above >> 4) & 0b11111_00000_00) | ((above >> 9) & 0b00000_11111_00)
+}
+
+// Returns a window's dots that aren't `color`.
+inline fn strays(dots: Window, color: Color) -> Window { dots ^ u64.wrap(color) }
+
+inline fn first_color(dots: Window) -> Color { i8(Int.wrap(dots) >> 63) }
+
+// Returns how many bytes from `start` to `limit` have no stray dot in them or in the bytes beside
+// them. `strays_at` returns the strays of all the rows that count, in the window at a byte.
+inline fn solid_size(start: Size, limit: Size, strays_at: fn(Size) -> Window) -> Size {
+  var at = start
+  while at < limit + 2 {
+    found = strays_at(at)
+    if found != 0 {
+      at += found.leading_zeros() / 8
+      break
+    }
+
+    at += 8
+  }
+
+  max(min(at - 2, limit) - start, 0)
+}
+
+// Crosses up to `size` solid bytes, from the coder's range down to no less than `least_range`.
+inline fn Tables.cross(
+  edit self,
+  color: Color,
+  size: Size,
+  range: u64,
+  least_range: u64,
+) -> Crossing {
+  pattern: Pattern = if color == black { 0xfff } else { 0 }
+  start = Crossing { estimate: @estimates.get(pattern), range }
+  if not @estimates.is_settled(pattern) { return start }
+
+  end = solid.cross(start, color, size, least_range)
+  @estimates.set(pattern, end.estimate)
+  end
 }

@@ -4,12 +4,12 @@ import streams
 import system
 import ./coder { Decoder, Input, window_size }
 import ./container { Checksums, Damaged, header_size, trailer_size }
-import ./model { Model, block_size }
+import ./model { Model }
 import ./picture { Side, row_size }
 
 // A row is decoded in stretches of this many of its bytes. Before each, enough input is read for
 // the costliest dots there could be, so this sets how far ahead an Unpacker reads: 16 KB.
-const stretch_size = 64 * block_size
+const stretch_size = 256
 
 // The picture's rows would take more than `max_bytes`.
 pub data TooLarge { width: Side, height: Side, max_bytes: Size }
