@@ -4,7 +4,7 @@
 // after.
 
 import hint
-import ./coder { Chance, Color }
+import ./coder { Chance, Color, black }
 
 // A dot's twelve neighbours, as bits in reading order.
 pub type Pattern = u16 where it < pattern_count
@@ -63,6 +63,29 @@ pub inline fn chance_of(estimate: Estimate) -> Chance { u64(estimate >> 16) | 1 
 // Returns what a settled estimate becomes after a dot.
 pub inline fn settled_step(estimate: Estimate, color: Color) -> Estimate {
   moved_toward(estimate, color, settled_shift)
+}
+
+// Returns the chance of black that favors this color the most.
+pub inline fn surest_chance(color: Color) -> Chance {
+  if color == black { 0xffff } else { 1 }
+}
+
+// An estimate stops moving this far from certainty, where its step rounds to 0. From wherever it
+// first gives the surest chance, it's there within 521 dots.
+const least_doubt = settled_weight - 1
+const bytes_to_least_doubt = 66
+
+// Returns what a settled estimate becomes after `size` bytes of a color that it's already surest
+// of.
+pub inline fn after_sure_bytes(estimate: Estimate, color: Color, size: Size) -> Estimate {
+  var doubt = estimate ^ u32.wrap(color)
+  if size >= bytes_to_least_doubt { doubt = min(doubt, least_doubt) }
+  for _ in 0..size {
+    if doubt <= least_doubt { break }
+    for _ in 0..8 { doubt -= doubt >> settled_shift }
+  }
+
+  doubt ^ u32.wrap(color)
 }
 
 // Moves an estimate 1/2^shift of the way toward a color, with no branch.
