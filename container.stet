@@ -52,9 +52,13 @@ pub type Checksums { rows: u32, packed: u32 }
 
 pub fn Checksums.new() -> Checksums { Checksums { rows: 0, packed: 0 } }
 
-pub fn Checksums.add_row(edit self, row: [u8]) { @rows = crc.crc32(@rows, row) }
+pub fn Checksums.add_rows(edit self, bytes: [u8]) { @rows = crc.crc32(@rows, bytes) }
 
 pub fn Checksums.add_packed(edit self, bytes: [u8]) { @packed = crc.crc32(@packed, bytes) }
+
+pub fn Checksums.of(rows: [u8], packed: [u8]) -> Checksums {
+  Checksums { rows: crc.crc32(0, rows), packed: crc.crc32(0, packed) }
+}
 
 // Returns the bytes that end the data.
 pub fn Checksums.trailer(self) -> List<u8> {

@@ -18,6 +18,8 @@ inline fn Model.left(self) -> u8 { (@row.last() else 0) & 0b11 }
 
 // Decodes for as long as the row goes on in the color of a solid stretch above it.
 inline fn Model.decode_solid(edit self, end: Size, edit decoder: Decoder) {
+  if end - @row.size < block_size { return }
+
   color: Color = match @left() {
     0b00 => white
     0b11 => black

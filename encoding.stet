@@ -17,8 +17,10 @@ pub simd fn Model.encode_row(edit self, row: [u8], edit encoder: Encoder, edit o
 
 // Encodes the solid stretch at byte `start`, if there is one, and returns its size.
 inline fn Model.encode_solid(edit self, start: Size, edit encoder: Encoder) -> Size {
+  if @row.size - start < block_size { return 0 }
+
   color = first_color(window(@row, start))
-  size = solid_size(start, min(start + crossing_size, @width / 8), at => {
+  size = solid_size(start, @width / 8, at => {
     strays(window(@two_above, at), color)
       | strays(window(@above, at), color)
       | strays(window(@row, at), color)

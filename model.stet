@@ -22,6 +22,7 @@ import ./picture { Side, clear_spare_bits, row_size }
 import ./solid { Crossing }
 
 const block_dots = 32
+const block_size = block_dots / 8
 
 // The most dots that a span has.
 const span_dots = 32 * block_dots
@@ -102,9 +103,10 @@ inline fn strays(dots: Window, color: Color) -> Window { dots ^ u64.wrap(color) 
 
 inline fn first_color(dots: Window) -> Color { i8(Int.wrap(dots) >> 63) }
 
-// Returns how many bytes from `start` to `limit` have no stray dot in them or in the bytes beside
+// Returns how many bytes from `start` to `end` have no stray dot in them or in the bytes beside
 // them. `strays_at` returns the strays of all the rows that count, in the window at a byte.
-inline fn solid_size(start: Size, limit: Size, strays_at: fn(Size) -> Window) -> Size {
+inline fn solid_size(start: Size, end: Size, strays_at: fn(Size) -> Window) -> Size {
+  limit = min(end, start + crossing_size)
   var at = start
   while at < limit + 2 {
     found = strays_at(at)

@@ -39,7 +39,7 @@ pub fn Packer.add_row(edit self, row: [u8]) -> List<u8> {
 
   @model.encode_row(row, edit @encoder, edit @output)
   @rows_added += 1
-  @checksums.add_row(@model.row)  // This has none of the spare bits that `row` may have.
+  @checksums.add_rows(@model.row)  // This has none of the spare bits that `row` may have.
   @checksums.add_packed(@output)
   replace(edit @output, [])
 }

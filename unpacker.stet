@@ -20,6 +20,17 @@ pub TooLarge is Shown {
   }
 }
 
+// How many bytes come before the first dot can be decoded.
+pub const start_size = header_size + window_size
+
+// Returns the width, the height and a decoder, from the bytes that packed data starts with.
+pub fn read_start(bytes: [u8], max_bytes: Size) -> (Side, Side, Decoder) fails Damaged | TooLarge {
+  (width, height) = container.read_header(bytes)
+  if row_size(width) * height > max_bytes { fail TooLarge { width, height, max_bytes } }
+  number = bytes.be64(header_size) else fail Damaged.truncated
+  (width, height, Decoder.new(number))
+}
+
 // An Unpacker gets the packed data from a `source`, which returns the next piece, of any size, or
 // none at the end. As in std/streams, an empty piece isn't the end, and the source is asked again.
 // Pass the same source to every call. An Unpacker holds only three rows, the estimates and a little
@@ -42,23 +53,20 @@ pub fn Unpacker.open<E>(
   max_bytes: Size = system.default_decode_limit,
 ) -> Unpacker fails Damaged | TooLarge | E {
   var input = streams.Buffer.new()
-  _ = input.fill(header_size + window_size, source)
-  (width, height) = container.read_header(input.buffered())
-  if row_size(width) * height > max_bytes { fail TooLarge { width, height, max_bytes } }
-  number = input.buffered().be64(header_size) else fail Damaged.truncated
-
+  _ = input.fill(start_size, source)
+  (width, height, decoder) = read_start(input.buffered(), max_bytes)
   var unpacker = Unpacker {
     width,
     height,
     rows_read: 0,
     input,
     model: Model.new(width),
-    decoder: Decoder.new(number),
+    decoder,
     checksums: Checksums.new(),
     damage: none,
   }
 
-  unpacker.consume(header_size + window_size)
+  unpacker.consume(start_size)
 
   // The trailer is checked right after the last dot, and this picture has none.
   if width == 0 or height == 0 { unpacker.check_trailer(source) }
@@ -106,7 +114,7 @@ fn Unpacker.decode_to(edit self, end: Size) fails Damaged {
   var input = Input { bytes: @input.buffered(), used: 0 }
   @model.decode_to(end, edit @decoder, edit input) catch _ { fail @refuse(:truncated) }
   @consume(input.used)
-  if end == row_size(@width) { @checksums.add_row(@model.row) }
+  if end == row_size(@width) { @checksums.add_rows(@model.row) }
 }
 
 fn Unpacker.consume(edit self, size: Size) {

@@ -4,9 +4,10 @@ pub module
 
 must only panic explicitly
 
-import streams
 import system
-import ./container
+import ./coder { Encoder, Input }
+import ./container { Checksums }
+import ./model { Model }
 import ./packer
 import ./picture as pictures
 import ./unpacker
@@ -26,12 +27,14 @@ pub fn row_size(width: Side) -> Size { pictures.row_size(width) }
 pub fn pack(picture: Picture) -> List<u8> {
   claim never panics
 
-  var rows = Packer.new(picture.width, picture.height), packed = List<u8>()
+  var model = Model.new(picture.width), encoder = Encoder.new(), packed = List<u8>()
+  container.put_header(edit packed, picture.width, picture.height)
   if picture.width > 0 {
-    for y in 0..picture.height { packed.extend(rows.add_row(picture.row(y))) }
+    for y in 0..picture.height { model.encode_row(picture.row(y), edit encoder, edit packed) }
   }
 
-  packed.extend(rows.finish())
+  encoder.finish(edit packed)
+  packed.extend(Checksums.of(picture.bytes, packed).trailer())
   packed
 }
 
@@ -43,18 +46,22 @@ pub fn unpack(packed: [u8], max_bytes: Size = system.default_decode_limit) -> Pi
   claim never panics
   claim if succeeds { result.bytes.size <= max_bytes }
 
-  var at: Size = 0, bytes = List<u8>()
-  var rows = Unpacker.open(() => streams.next_from(packed, edit at), max_bytes)
+  (width, height, start) = unpacker.read_start(packed, max_bytes)
+  var decoder = copy start, input = Input { bytes: packed, used: unpacker.start_size }
+  var model = Model.new(width), bytes = List<u8>()
 
-  // There's no need to collect what could be billions of empty rows.
-  if rows.width == 0 { return Picture.blank(0, rows.height) }
+  // There's no need to go through what could be billions of empty rows.
+  if width > 0 {
+    for y in 0..height {
+      invariant bytes.size == row_size(width) * y
 
-  while rows.next_row(() => streams.next_from(packed, edit at)) is some(row) {
-    invariant bytes.size == row_size(rows.width) * rows.rows_read
-    decreases rows.height - rows.rows_read
-
-    bytes.extend(row)
+      model.start_row()
+      model.decode_to(row_size(width), edit decoder, edit input) catch _ { fail Damaged.truncated }
+      bytes.extend(model.row)
+    }
   }
 
-  Picture.of_bytes(rows.width, rows.height, bytes) else panic("every row has been unpacked")
+  checksums = Checksums.of(bytes, packed[..input.used])
+  if checksums.damage_in(packed[input.used..]) is some(damage) { fail damage }
+  Picture.of_bytes(width, height, bytes) else panic("every row has been unpacked")
 }

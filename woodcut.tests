@@ -6,6 +6,14 @@ test "packing gives the plain version's bytes" (sample: Sample) {
   expect pack(sample.picture()) == plain.pack(sample.width, sample.dots())
 }
 
+test "so does packing a row at a time" (sample: Sample) {
+  picture = sample.picture()
+  var rows = Packer.new(picture.width, picture.height), packed = List<u8>()
+  for y in 0..picture.height { packed.extend(rows.add_row(picture.row(y))) }
+  packed.extend(rows.finish())
+  expect packed == plain.pack(sample.width, sample.dots())
+}
+
 test "one white dot, worked by hand" {
   // The first chance is 0x8001, so white's share starts at 0xffff_ffff_ffff * 0x8001 + 1.
   packed = pack(Picture.blank(1, 1))
@@ -50,12 +58,14 @@ test "a picture with no dots comes back at once, however long its other side" {
   (width, height) = each((0, 0xffff_ffff), (0xffff_ffff, 0))
   picture = Picture.blank(width, height)
   expect unpack(pack(picture), max_bytes: 0) == picture
+  if width == 0 { expect Packer.new(width, height).finish() == pack(picture) }
 }
 
 test "a picture is refused just when it's over the caller's limit" {
   packed = pack(Picture.blank(9, 5))
   expect unpack(packed, max_bytes: 10) == Picture.blank(9, 5)
   expect unpack(packed, max_bytes: 9) fails TooLarge { width: 9, height: 5, max_bytes: 9 }
+  expect Unpacker.open(() => some(copy packed), max_bytes: 9) fails TooLarge { .. }
 }
 
 test "a failure's message says what's wrong" {

@@ -1,4 +1,5 @@
-import ../woodcut { Damaged, Picture, pack, unpack }
+import streams
+import ../woodcut { Damaged, Picture, Unpacker, pack, unpack }
 import ./plain
 import ./samples { Sample }
 
@@ -7,7 +8,27 @@ fn small_picture() -> Picture {
   Sample { width, height, percent_black, seed: 1 }.picture()
 }
 
+// Unpacking whole and a row at a time have to find the same damage.
 fn damage_in(bytes: [u8]) -> Damaged? {
+  damage = damage_in_whole(bytes)
+  expect damage_in_rows(bytes) == damage
+  damage
+}
+
+fn damage_in_rows(bytes: [u8]) -> Damaged? {
+  var at: Size = 0
+  var rows = Unpacker.open(() => streams.next_from(bytes, edit at)) catch Damaged(damage) {
+    return damage
+  }
+
+  for _ in 0..rows.height {
+    _ = rows.next_row(() => streams.next_from(bytes, edit at)) catch damage { return damage }
+  }
+
+  none
+}
+
+fn damage_in_whole(bytes: [u8]) -> Damaged? {
   _ = unpack(bytes) catch Damaged(damage) { return damage }
   none
 }
