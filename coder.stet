@@ -36,10 +36,21 @@ pub inline fn share(range: u64, color: Color, chance: Chance) -> u64 {
 // For black, this takes the negated share from 0, which is why it wraps.
 inline fn share_without_branch(range: u64, color: Color, chance: Chance) -> u64 {
   require range > 0
-  claim result < range
+  claim result == share(range, color, chance) and result < range
 
   mask = u64.wrap(color)
-  ((range - 1) & ~mask) -% (range >> 16) *% ((chance ^ mask) -% mask)
+  (kept, factor) = ((range - 1) & ~mask, (chance ^ mask) -% mask)
+  prove if color == black {
+    kept == 0 and factor == 0 -% chance
+  } else {
+    kept == range - 1 and factor == chance
+  } by {
+    cases color == black
+  }
+
+  prove (range >> 16) *% (0 -% chance) == 0 -% (range >> 16) *% chance
+  prove (range >> 16) * chance < range
+  kept -% (range >> 16) *% factor
 }
 
 // Returns the end of the interval that dots of this color leave where it is.
@@ -97,7 +108,7 @@ pub data OutOfBytes {}
 
 // The packed bytes that have arrived, and how many of them the decoder has used. By the last dot,
 // it has used just the bytes that the encoder wrote, so their count isn't stored.
-pub data Input { bytes: [u8], used: Size }
+pub data Input { bytes: [u8], used: Size } where used <= bytes.size
 
 // `number` has the bytes of the input that line up with the interval. It's inside the interval for
 // any input, damaged or not.
@@ -123,6 +134,13 @@ pub inline fn Decoder.decode_streak(
   var chance: Chance = first_chance, range = @interval.range, end = @interval.kept_end(color)
   var gap = @gap(color), unsettled = least_unsettled(end, color)
   loop {
+    invariant range > 0 and unsettled > 0 and gap <= range
+    invariant if color == black {
+      end + gap == @number and end + range <= u64.max_value()
+    } else {
+      end - gap == @number and range <= end
+    }
+
     narrowed = share(range, color, chance)
     if narrowed < gap {
       other_end = Interval.from_kept_end(end, color, range).kept_end(~color)
@@ -160,8 +178,12 @@ inline fn Decoder.gap(self, color: Color) -> u64 {
 
 // Narrows the interval, and reads a byte for each that this settles.
 inline fn Decoder.move_to(edit self, take interval: Interval, edit input: Input) {
+  proved require interval.low <= @number <= interval.low + interval.range
+
   var number = @number
   while interval.is_top_byte_settled() {
+    invariant interval.low <= number <= interval.low + interval.range
+
     hint.cold_path()
     byte = input.bytes.get(input.used) else fail OutOfBytes {}
     input.used += 1

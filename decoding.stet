@@ -4,8 +4,8 @@ part of model
 pub simd fn Model.decode_to(edit self, end: Size, edit decoder: Decoder, edit input: Input) {
   require @row.size <= end <= row_size(@width)
 
-  tested claim @row.size <= end
-  tested claim if succeeds { @row.size == end }
+  claim @row.size <= end
+  claim if succeeds { @row.size == end }
 
   while @row.size < end {
     @decode_solid(end, edit decoder)
@@ -40,10 +40,14 @@ inline fn Model.decode_solid(edit self, end: Size, edit decoder: Decoder) {
 
 // Decodes a span, up to the next solid stretch in the rows above.
 inline fn Model.decode_mixed(edit self, end: Size, edit decoder: Decoder, edit input: Input) {
+  require @row.size < end <= row_size(@width)
+
   start = @row.size
   most = min(min(@width, 8 * end) - 8 * start, span_dots)
   var count = 0
   while count < most {
+    invariant count % block_dots == 0 and count < most + block_dots
+
     at = start + count / 8
     (two_above, above) = (window(@two_above, at), window(@above, at))
     color = first_color(above)

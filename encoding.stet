@@ -44,9 +44,13 @@ inline fn Model.encode_mixed(
   edit encoder: Encoder,
   edit output: List<u8>,
 ) -> Size {
+  require start < row_size(@width)
+
   most = min(@width - 8 * start, span_dots)
   var count = 0
   while count < most {
+    invariant count % block_dots == 0 and count < most + block_dots
+
     at = start + count / 8
     (two_above, above, own) = (window(@two_above, at), window(@above, at), window(@row, at))
     color = first_color(own)

@@ -19,7 +19,10 @@ pub data Crossing { estimate: Estimate, range: u64, bytes_done: Size = 0 }
 // Crosses `size` bytes of dots of one color. It stops before any byte that would take the range
 // below `least_range`, which is where the coder has more to do.
 pub simd fn cross(start: Crossing, color: Color, size: Size, least_range: u64) -> Crossing {
-  require 0 < least_range <= start.range
+  require least_range > 0, start.range > 0
+
+  claim min(least_range, start.range) <= result.range <= start.range
+  claim result.bytes_done <= max(size, start.bytes_done)
 
   hint.no_inline()
 
@@ -32,6 +35,11 @@ pub simd fn cross(start: Crossing, color: Color, size: Size, least_range: u64) -
 }
 
 inline fn cross_as(start: Crossing, color: Color, size: Size, least_range: u64) -> Crossing {
+  require least_range > 0, start.range > 0
+
+  claim min(least_range, start.range) <= result.range <= start.range
+  claim result.bytes_done <= max(size, start.bytes_done)
+
   var now = start
 
   // It takes some 400 dots for an estimate to get over a speck.
@@ -75,6 +83,6 @@ inline fn Crossing.after_leap(self, color: Color, size: Size, least_range: u64) 
 
   estimate = after_sure_bytes(@estimate, color, strides * stride_size)
   range = leap.leap(@range, color, strides)
-  if range < least_range { return none }
+  if not (least_range <= range < @range) { return none }
   Crossing { estimate, range, bytes_done: @bytes_done + strides * stride_size }
 }
