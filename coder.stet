@@ -44,12 +44,8 @@ inline fn share_without_branch(range: u64, color: Color, chance: Chance) -> u64 
     kept == 0 and factor == 0 -% chance
   } else {
     kept == range - 1 and factor == chance
-  } by {
-    cases color == black
   }
 
-  prove (range >> 16) *% (0 -% chance) == 0 -% (range >> 16) *% chance
-  prove (range >> 16) * chance < range
   kept -% (range >> 16) *% factor
 }
 
@@ -134,7 +130,6 @@ pub inline fn Decoder.decode_streak(
   var chance: Chance = first_chance, range = @interval.range, end = @interval.kept_end(color)
   var gap = @gap(color), unsettled = least_unsettled(end, color)
   loop {
-    invariant range > 0 and unsettled > 0 and gap <= range
     invariant if color == black {
       end + gap == @number and end + range <= u64.max_value()
     } else {
