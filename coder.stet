@@ -106,10 +106,11 @@ pub data OutOfBytes {}
 // it has used just the bytes that the encoder wrote, so their count isn't stored.
 pub data Input { bytes: [u8], used: Size } where used <= bytes.size
 
-// `number` has the bytes of the input that line up with the interval. It's inside the interval for
-// any input, damaged or not.
-pub type Decoder { interval: Interval, number: u64 }
-  where interval.range > 0 and interval.low <= number <= interval.low + interval.range
+// `number` has the bytes of the input that line up with the interval.
+pub type Decoder { interval: Interval, number: u64 } where interval.range > 0
+  // This holds for any input, damaged or not. As a `where`, it would be tested at each change of
+  // color.
+  claim @interval.low <= @number <= @interval.low + @interval.range
 
 // Takes the first eight bytes that the encoder wrote, as a big-endian number.
 pub fn Decoder.new(number: u64) -> Decoder { Decoder { interval: Interval {}, number } }
@@ -162,8 +163,10 @@ pub inline fn Decoder.decode_streak(
 // at least the limit, the number is still in the interval, so every dot really had that color.
 pub inline fn Decoder.decode_many(edit self, color: Color, narrow: fn(u64, u64) -> u64) {
   end = @interval.kept_end(color)
-  least_range = max(@gap(color), least_unsettled(end, color))
-  @interval = Interval.from_kept_end(end, color, narrow(@interval.range, least_range))
+  gap = @gap(color)
+  range = narrow(@interval.range, max(gap, least_unsettled(end, color)))
+  if range < gap { panic("the dots stop before the number leaves the interval") }
+  @interval = Interval.from_kept_end(end, color, range)
 }
 
 // Returns how far the number is from the end of the interval that this color keeps.
