@@ -1,10 +1,11 @@
 // Runs twenty million dots through the built package, and checks the memory and time that they
-// take.
+// take, and that they pack into the bytes that the first version wrote.
 
 import error
 import random
 import unix
 import woodcut { Packer, Picture, Unpacker }
+import ../bench/woodcuts { Woodcut }
 import ../examples/prints { Print }
 
 // The real figures are far lower. These leave room for a slow, busy machine.
@@ -14,9 +15,23 @@ const memory_limit = 1 << 20
 fn main() {
   // This comes first, before a whole picture has raised the peak.
   check_memory(5000, 4000)
-  for print in Print.all { check_time(print, 5000, 4000) }
-  check_time(:speckle, 1, 20_000_000)
-  check_time(:speckle, 20_000_000, 1)
+  for print in Print.all { check_print(print, 5000, 4000, first_checksum(print)) }
+  check_print(:speckle, 1, 20_000_000, 0x601c_2fa8)
+  check_print(:speckle, 20_000_000, 1, 0x55fe_8e7b)
+  check_woodcut("clean woodcut", false, 0x0782_691a)
+  check_woodcut("scanned woodcut", true, 0x4ced_8101)
+}
+
+// The checksum that ends the packed data, and covers all the rest. The first version worked these
+// out, a dot at a time. If one differs, mend the code and leave the number.
+table first_checksum(print: Print) -> u32 {
+  :landscape      => 0xc42d_4b2e
+  :hatching       => 0x7966_ce54
+  :cross_hatching => 0x6991_90e1
+  :rings          => 0x4f24_2e5f
+  :blank          => 0xb7ac_08e9
+  :solid          => 0x986a_e71a
+  :speckle        => 0x5df5_490a
 }
 
 // Feeds noise through a Packer straight into an Unpacker. The picture and its packed bytes are each
@@ -51,8 +66,18 @@ fn peak_memory() -> Int {
   peak
 }
 
-fn check_time(print: Print, width: woodcut.Side, height: woodcut.Side) {
+fn check_print(print: Print, width: woodcut.Side, height: woodcut.Side, checksum: u32) {
   picture = Picture.drawn(width, height, (x, y) => print.is_black(x, y, width, height))
+  check_picture(print.name, picture, checksum)
+}
+
+fn check_woodcut(name: Str, is_scan: Bool, checksum: u32) {
+  print = Woodcut.new(4999, 4001, is_scan, 1)
+  check_picture(name, Picture.drawn(4999, 4001, (x, y) => print.is_black(x, y)), checksum)
+}
+
+fn check_picture(name: Str, picture: Picture, checksum: u32) {
+  (width, height) = (picture.width, picture.height)
   start = Clock.monotonic()
   packed = woodcut.pack(picture)
   middle = Clock.monotonic()
@@ -61,7 +86,8 @@ fn check_time(print: Print, width: woodcut.Side, height: woodcut.Side) {
 
   bits = (F64(8 * packed.size) / F64(width * height)).to_fixed(4)
   times = "packs in {packing.ms()} ms, unpacks in {unpacking.ms()} ms"
-  Console.print("{print.name} {width} x {height}: {packed.size} bytes, {bits} bits a dot, {times}")
+  Console.print("{name} {width} x {height}: {packed.size} bytes, {bits} bits a dot, {times}")
   if unpacked != picture { fail error.other("the picture changed") }
+  if packed.be32(packed.size - 4) != checksum { fail error.other("the packed bytes changed") }
   if max(packing, unpacking) > time_limit { fail error.other("that's too slow") }
 }
