@@ -51,7 +51,8 @@ inline fn Model.decode_mixed(edit self, end: Size, edit decoder: Decoder, edit i
     at = start + count / 8
     (two_above, above) = (window(@two_above, at), window(@above, at))
     color = first_color(above)
-    if count > 0 and strays(two_above, color) | strays(above, color) == 0 { break }
+    is_solid_above = strays(two_above, color) | strays(above, color) == 0
+    if count > 0 and is_solid_above and @tables.is_likely_to_stay(color) { break }
     @tables.set_patterns_above(count, two_above, above)
     count += block_dots
   }
@@ -60,6 +61,12 @@ inline fn Model.decode_mixed(edit self, end: Size, edit decoder: Decoder, edit i
   for first in 0..count by block_dots { @row.put_be32(@tables.block(first)) }
   @row.truncate(end)
   if @row.size == row_size(@width) { clear_spare_bits(edit @row, @width) }
+}
+
+// Returns whether a solid area has lately gone on in its color for 15 dots out of 16. If it hasn't,
+// as when a noisy row lies under blank ones, it isn't worth ending a span to try a crossing.
+inline fn Tables.is_likely_to_stay(self, color: Color) -> Bool {
+  @estimates.get(solid_pattern(color)) ^ u32.wrap(color) < 1 << 28
 }
 
 // Sets the patterns of the block that starts at dot `first` of the span, as if the two dots to the

@@ -103,8 +103,9 @@ inline fn strays(dots: Window, color: Color) -> Window { dots ^ u64.wrap(color) 
 
 inline fn first_color(dots: Window) -> Color { i8(Int.wrap(dots) >> 63) }
 
-// Returns how many bytes from `start` to `end` have no stray dot in them or in the bytes beside
-// them. `strays_at` returns the strays of all the rows that count, in the window at a byte.
+// Returns how many bytes in a row from `start` have no stray dot in them or in the bytes beside
+// them, up to `end` or `crossing_size`. `strays_at` returns the strays of all the rows that count,
+// in the window at a byte.
 inline fn solid_size(start: Size, end: Size, strays_at: fn(Size) -> Window) -> Size {
   limit = min(end, start + crossing_size)
   var at = start
@@ -121,6 +122,10 @@ inline fn solid_size(start: Size, end: Size, strays_at: fn(Size) -> Window) -> S
   max(min(at - 2, limit) - start, 0)
 }
 
+inline fn solid_pattern(color: Color) -> Pattern {
+  if color == black { 0xfff } else { 0 }
+}
+
 // Crosses up to `size` solid bytes, from the coder's range down to no less than `least_range`.
 inline fn Tables.cross(
   edit self,
@@ -129,7 +134,7 @@ inline fn Tables.cross(
   range: u64,
   least_range: u64,
 ) -> Crossing {
-  pattern: Pattern = if color == black { 0xfff } else { 0 }
+  pattern = solid_pattern(color)
   start = Crossing { estimate: @estimates.get(pattern), range }
   if not @estimates.is_settled(pattern) { return start }
 

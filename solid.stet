@@ -83,6 +83,8 @@ inline fn Crossing.after_leap(self, color: Color, size: Size, least_range: u64) 
 
   estimate = after_sure_bytes(@estimate, color, strides * stride_size)
   range = leap.leap(@range, color, strides)
+
+  // The leap isn't proved. Unless it lands within these limits, the dots are taken one at a time.
   if not (least_range <= range < @range) { return none }
   Crossing { estimate, range, bytes_done: @bytes_done + strides * stride_size }
 }
