@@ -27,7 +27,8 @@ A few bytes can stand for a huge picture, so for a stranger's data, pass `max_by
 `Unpacker.open`. A picture whose rows would take more fails with `TooLarge`.
 
 ## A row at a time
-A Packer or an Unpacker holds three rows, 32 KB of estimates and a little of the packed data.
+A Packer or an Unpacker holds three rows, 23 KB of estimates and scratch space, and a little of the
+packed data.
 
 ```stet
 import codec
@@ -57,23 +58,30 @@ has to return none when its data ends. An empty piece only makes the Unpacker as
     tmp/pbm pack tmp/landscape.pbm tmp/landscape.wct
 
 ## Size and speed
-These are made-up prints of 5000 by 4000 dots (2,500,000 bytes), on one core of a Xeon server, from
+These are made-up prints of about 5000 by 4000 dots (2,500,000 bytes), on one core of a Xeon server, from
 test/full_size.stet. The format, which is described in container.stet, takes 32 of those bytes.
 
 | Print | Packed bytes | Bits a dot | Pack | Unpack |
 |-|-:|-:|-:|-:|
-| Blank | 87 | 0.00003 | 0.09 s | 0.08 s |
-| Cross-hatching | 1,682 | 0.0007 | 0.09 s | 0.07 s |
-| Landscape | 85,675 | 0.034 | 0.09 s | 0.08 s |
-| Rings | 196,577 | 0.079 | 0.10 s | 0.10 s |
-| Random speckle | 2,516,019 | 1.006 | 0.27 s | 0.30 s |
+| Blank | 87 | 0.00003 | 6 ms | 6 ms |
+| Cross-hatching | 1,682 | 0.0007 | 56 ms | 51 ms |
+| Landscape | 85,675 | 0.034 | 40 ms | 35 ms |
+| Rings | 196,577 | 0.079 | 72 ms | 65 ms |
+| Clean woodcut | 206,079 | 0.082 | 45 ms | 43 ms |
+| Scanned woodcut | 363,859 | 0.146 | 53 ms | 59 ms |
+| Random speckle | 2,516,019 | 1.006 | 110 ms | 225 ms |
+
+Each row also costs up to about 50 ns, which only shows in a picture that's a few dots wide. The
+package uses one core, so to get through an archive sooner, pack several pictures at once.
+
+    stet build bench/archive.stet && tmp/archive   # times forty woodcuts, packed and unpacked
 
 ## What's proved
 Short of running out of memory:
 - `unpack` always ends and never panics, whatever bytes it's given, and never returns a picture
-  that's larger than `max_bytes`. An Unpacker runs the same code, but the proofs don't cover a source
-  of your own.
-- `pack` never panics.
+  that's larger than `max_bytes`. The same holds for an Unpacker that reads from memory, but the
+  proofs don't cover a source of your own.
+- `pack` never panics, and nor does a Packer that's given a picture's rows.
 
 ## What's only tested
 - The picture that comes out is the one that went in. That's tested on generated pictures, and on
@@ -81,6 +89,7 @@ Short of running out of memory:
   checked on every unpacking, against a CRC-32 of the rows that were packed.
 - Damage is reported. That's tested for every cut, flipped bit, and lost or extra byte in small
   pictures. The checksums catch accidents, and not forgery.
-- The packed bytes match those of a slow, plain version, and a print that the first version packed
-  still unpacks.
+- The packed bytes match those of a slow, plain version, whole or a row at a time. That includes the
+  shortcuts across solid areas. Full-size prints pack into the bytes that the first version wrote,
+  going by their checksums, and a print that it packed still unpacks.
 - The sizes, the speed and the memory.
