@@ -5,8 +5,6 @@
 // ends of the interval agree on it. So a byte that's been written never changes, and there's no
 // carry to keep track of.
 
-import hint
-
 // A color is a mask, so that code can choose by it without a branch.
 pub type Color = i8 where -1 <= it <= 0
 pub const black: Color = -1
@@ -81,7 +79,6 @@ pub inline fn Encoder.encode(edit self, color: Color, chance: Chance, edit outpu
   }
 
   while interval.is_top_byte_settled() {
-    hint.cold_path()
     output.push(u8(interval.low >> 56))
     interval.drop_top_byte()
   }
@@ -146,7 +143,6 @@ pub inline fn Decoder.decode_streak(
 
     range = narrowed
     if range < unsettled {
-      hint.cold_path()
       @move_to(Interval.from_kept_end(end, color, range), edit input)
       (range, end) = (@interval.range, @interval.kept_end(color))
       (gap, unsettled) = (@gap(color), least_unsettled(end, color))
@@ -182,7 +178,6 @@ inline fn Decoder.move_to(edit self, take interval: Interval, edit input: Input)
   while interval.is_top_byte_settled() {
     invariant interval.low <= number <= interval.low + interval.range
 
-    hint.cold_path()
     byte = input.bytes.get(input.used) else fail OutOfBytes {}
     input.used += 1
     number = (number <<% 8) | u64(byte)

@@ -102,8 +102,6 @@ simd fn Tables.decode_span(
 ) {
   require left <= 0b11
 
-  hint.no_inline()
-
   var local = decoder  // A local copy can stay in registers.
   pattern = @patterns[0] | u16(left)
   var next = NextDot { at: 0, pattern, estimate: @estimates.get(pattern) }

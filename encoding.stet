@@ -92,8 +92,6 @@ simd fn Tables.encode_span(
   edit encoder: Encoder,
   edit output: List<u8>,
 ) {
-  hint.no_inline()
-
   var local = encoder  // A local copy can stay in registers.
   for i in 0..count {
     (pattern, color) = (@patterns[i], @colors[i])

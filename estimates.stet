@@ -3,7 +3,6 @@
 // How they learn is part of the format: data that was packed before a change here couldn't be read
 // after.
 
-import hint
 import ./coder { Chance, Color, black }
 
 // A dot's twelve neighbours, as bits in reading order.
@@ -48,7 +47,6 @@ pub inline fn Estimates.learn(
   var learned = settled_step(estimate, color)
   weight = @weights[pattern]
   if weight != settled_weight {
-    hint.cold_path()
     learned = moved_toward(estimate, color, weight.bit_width() - 1)
     @weights[pattern] = weight + 1
   }

@@ -14,7 +14,6 @@
 
 part decoding, encoding
 
-import hint
 import masks
 import ./coder { Color, Decoder, Encoder, Input, black, white }
 import ./estimates { Estimate, Estimates, Pattern, chance_of }
@@ -69,7 +68,6 @@ type Window = u64
 inline fn window(row: [u8], at: Size) -> Window { row.be64(at - 1) else window_at_edge(row, at) }
 
 fn window_at_edge(row: [u8], at: Size) -> Window {
-  hint.no_inline()
   if at == 0 {
     return row.first_items(7).load_le64_padded().swap_bytes() >> 8
   }

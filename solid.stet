@@ -3,7 +3,6 @@
 // Every dot there has the same pattern and the same color, so all that changes is one estimate and
 // the coder's range. Both come out exactly as they would a dot at a time.
 
-import hint
 import ./coder { Chance, Color, black, share, white }
 import ./estimates { Estimate, after_sure_bytes, chance_of, settled_step, surest_chance }
 import ./leap { least_leap_range, likely_strides, most_strides, stride_dots }
@@ -23,8 +22,6 @@ pub simd fn cross(start: Crossing, color: Color, size: Size, least_range: u64) -
 
   claim min(least_range, start.range) <= result.range <= start.range
   claim result.bytes_done <= max(size, start.bytes_done)
-
-  hint.no_inline()
 
   // Each color gets its own copy of the loops.
   if color == black {
