@@ -58,8 +58,9 @@ has to return none when its data ends. An empty piece only makes the Unpacker as
     tmp/pbm pack tmp/landscape.pbm tmp/landscape.wct
 
 ## Size and speed
-These are made-up prints of about 5000 by 4000 dots (2,500,000 bytes), on one core of a Xeon server, from
-test/full_size.stet. The format, which is described in container.stet, takes 32 of those bytes.
+These are made-up prints of about 5000 by 4000 dots (2,500,000 bytes), on one core of a Xeon server,
+from test/full_size.stet. The format, which is described in container.stet, takes 32 of the packed
+bytes.
 
 | Print | Packed bytes | Bits a dot | Pack | Unpack |
 |-|-:|-:|-:|-:|
