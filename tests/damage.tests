@@ -1,4 +1,4 @@
-import streams
+import random
 import ../woodcut { Damaged, Picture, Unpacker, pack, unpack }
 import ./plain
 import ./samples { Sample }
@@ -8,21 +8,40 @@ fn small_picture() -> Picture {
   Sample { width, height, percent_black, seed: 1 }.picture()
 }
 
-// Unpacking whole and a row at a time have to find the same damage.
+// Paper or ink with a few short marks. It packs into so few bytes that all of them can be damaged,
+// but it's mostly crossed by leaps. An Unpacker takes a row in two stretches, or in five, and the
+// longer row is more than one crossing too.
+fn wide_picture() -> Picture {
+  (width, height, is_ink) = each((2101, 6, false), (2101, 6, true), (8300, 3, false))
+  Picture.drawn(width, height, (x, y) => is_ink != (y > 0 and (x + 7 * y) % 2055 < 3 and x > 99))
+}
+
+fn any_picture() -> Picture {
+  if each(false, true) { wide_picture() } else { small_picture() }
+}
+
+// Unpacking whole and a row at a time have to find the same damage, however the bytes arrive.
 fn damage_in(bytes: [u8]) -> Damaged? {
   damage = damage_in_whole(bytes)
-  expect damage_in_rows(bytes) == damage
+  for piece_size in [7, 1 << 16] { expect damage_in_rows(bytes, piece_size) == damage }
   damage
 }
 
-fn damage_in_rows(bytes: [u8]) -> Damaged? {
+fn next_piece(bytes: [u8], edit at: Size, size: Size) -> List<u8>? {
+  if at == bytes.size { return none }
+  piece = copy bytes[at..].first_items(size)
+  at += piece.size
+  piece
+}
+
+fn damage_in_rows(bytes: [u8], piece_size: Size) -> Damaged? {
   var at: Size = 0
-  var rows = Unpacker.open(() => streams.next_from(bytes, edit at)) catch Damaged(damage) {
+  var rows = Unpacker.open(() => next_piece(bytes, edit at, piece_size)) catch Damaged(damage) {
     return damage
   }
 
   for _ in 0..rows.height {
-    _ = rows.next_row(() => streams.next_from(bytes, edit at)) catch damage { return damage }
+    _ = rows.next_row(() => next_piece(bytes, edit at, piece_size)) catch damage { return damage }
   }
 
   none
@@ -44,8 +63,14 @@ test "data that's cut short anywhere is truncated" (sample: Sample) {
   for size in 0..packed.size { expect damage_in(packed[..size]) == :truncated }
 }
 
+test "so is a wide, solid picture's" {
+  packed = pack(wide_picture())
+  expect damage_in(packed) is none
+  for size in 0..packed.size { expect damage_in(packed[..size]) == :truncated }
+}
+
 test "every flipped bit is reported" {
-  packed = pack(small_picture())
+  packed = pack(any_picture())
   for at in 0..packed.size {
     for bit in 0..8 {
       var damaged = copy packed
@@ -63,7 +88,7 @@ test "every flipped bit is reported" {
 }
 
 test "a lost or an extra byte is reported" {
-  packed = pack(small_picture())
+  packed = pack(any_picture())
   for at in 0..packed.size {
     expect damage_in(packed[..at] + packed[at + 1..]) is not none
     expect damage_in(concat([packed[..at], [packed[at]], packed[at..]])) is not none
@@ -72,6 +97,35 @@ test "a lost or an extra byte is reported" {
 
 test "data after the end is reported" (sample: Sample, extra: u8) {
   expect damage_in(pack(sample.picture()) + [extra]) == :trailing_bytes
+}
+
+// Each row has noise, paper and ink, and they pack into more than an Unpacker reads ahead.
+fn large_picture() -> Picture {
+  var rng = random.new(1), bytes = List<u8>()
+  for _ in 0..48 {
+    bytes.extend(rng.bytes(400))
+    for byte in [u8(0), 0xff] { bytes.grow_by(200, byte) }
+  }
+
+  Picture.of_bytes(6395, 48, bytes) else panic("the size is right")
+}
+
+test "damage is reported anywhere in more data than an Unpacker holds" (place: u32, flips: u8) {
+  packed = pack(large_picture())
+  expect packed.size > 18_000
+
+  at = Int(place *% 0x9e37_79b9) % packed.size
+  var flipped = copy packed
+  flipped[at] ^= max(flips, 1)
+  expect damage_in(flipped) is not none
+  expect damage_in(packed[..at] + packed[at + 1..]) is not none
+  expect damage_in(packed[..at]) == :truncated
+}
+
+test "that data is accepted whole, and not with a byte more" {
+  packed = pack(large_picture())
+  expect damage_in(packed) is none
+  expect damage_in(packed + [0]) == :trailing_bytes
 }
 
 test "the wrong dots are reported, even if the packed bytes pass their checksum" {
