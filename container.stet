@@ -31,7 +31,33 @@ pub Damaged is Shown {
   }
 }
 
+// Returns these bytes with their CRC-32 after them.
+pub spec fn sealed(bytes: [u8]) -> [u8] { bytes + big_endian_bytes(crc.crc32_of(0, bytes), 4) }
+
+pub spec fn header(width: Side, height: Side) -> [u8] {
+  claim result.size == 16
+
+  sealed("WCT1" + big_endian_bytes(width, 4) + big_endian_bytes(height, 4))
+}
+
+// Returns the whole of the data, given its header and coded dots.
+pub spec fn with_trailer(start: [u8], rows: [u8]) -> [u8] {
+  claim result.size == start.size + 8
+
+  sealed(start + big_endian_bytes(crc.crc32_of(0, rows), 4))
+}
+
+// The data starts with this size's header, and its last eight bytes are the checksums of these rows
+// and of all the rest.
+pub spec fn is_intact(packed: [u8], width: Side, height: Side, rows: [u8]) -> Bool {
+  packed.size >= 32
+    and packed[..16] == header(width, height)
+    and packed == with_trailer(packed[..packed.size - 8], rows)
+}
+
 pub fn put_header(edit output: List<u8>, width: Side, height: Side) {
+  claim output == old output + header(width, height)
+
   start = output.size
   output.extend(signature)
   output.put_be32(u32(width))
@@ -41,14 +67,51 @@ pub fn put_header(edit output: List<u8>, width: Side, height: Side) {
 
 // Returns the width and height from the header that `bytes` starts with.
 pub fn read_header(bytes: [u8]) -> (Side, Side) fails Damaged {
+  claim if succeeds {
+    bytes.size >= 16 and bytes[..16] == header(result.0, result.1)
+  }
+
   if not signature.starts_with(bytes.first_items(signature.size)) { fail :bad_signature }
   if bytes.size < header_size { fail :truncated }
   if bytes.load_be32(12) != crc.crc32(0, bytes[..12]) { fail :bad_checksum }
+  proof {
+    prove bytes[..4] == "WCT1"
+    word_is_its_bytes(bytes, 4)
+    word_is_its_bytes(bytes, 8)
+    word_is_its_bytes(bytes, 12)
+    prove bytes[..12] == bytes[..4] + bytes[4..8] + bytes[8..12]
+    prove bytes[..16] == bytes[..12] + bytes[12..16]
+  }
+
   (Int(bytes.load_be32(4)), Int(bytes.load_be32(8)))
+}
+
+proof fn word_is_its_bytes(bytes: [u8], at: Size) {
+  require at + 4 <= bytes.size
+  claim bytes[at..at + 4] == big_endian_bytes(bytes.load_be32(at), 4)
 }
 
 // The checksums of the rows and of the packed bytes so far.
 pub type Checksums { rows: u32, packed: u32 }
+
+pub spec fn Checksums.are_of(self, rows: [u8], packed: [u8]) -> Bool {
+  @rows == crc.crc32_of(0, rows) and @packed == crc.crc32_of(0, packed)
+}
+
+// The trailer that's worked out from running checksums is the one that the format asks for.
+pub proof fn trailer_is_right(checksums: Checksums, rows: [u8], packed: [u8]) {
+  require checksums.are_of(rows, packed)
+  claim packed + checksums.trailer_bytes() == with_trailer(packed, rows)
+
+  crc.crc32_of_concatenation(0, packed, big_endian_bytes(checksums.rows, 4))
+}
+
+pub spec fn Checksums.trailer_bytes(self) -> [u8] {
+  claim result.size == 8
+
+  first = big_endian_bytes(@rows, 4)
+  first + big_endian_bytes(crc.crc32_of(@packed, first), 4)
+}
 
 pub fn Checksums.new() -> Checksums { Checksums { rows: 0, packed: 0 } }
 
@@ -62,6 +125,8 @@ pub fn Checksums.of(rows: [u8], packed: [u8]) -> Checksums {
 
 // Returns the bytes that end the data.
 pub fn Checksums.trailer(self) -> List<u8> {
+  claim result == @trailer_bytes()
+
   var trailer = List<u8>()
   trailer.put_be32(@rows)
   trailer.put_be32(crc.crc32(@packed, trailer))
@@ -71,6 +136,8 @@ pub fn Checksums.trailer(self) -> List<u8> {
 // Returns what's wrong with `rest`, which is what follows the coded dots, or none if it's just the
 // trailer.
 pub fn Checksums.damage_in(self, rest: [u8]) -> Damaged? {
+  claim (result is none) == (rest == @trailer_bytes())
+
   if rest.size < trailer_size { return :truncated }
   if rest[..trailer_size] != @trailer() { return :bad_checksum }
   if rest.size > trailer_size { return :trailing_bytes }

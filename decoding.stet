@@ -4,10 +4,15 @@ part of model
 pub simd fn Model.decode_to(edit self, end: Size, edit decoder: Decoder, edit input: Input) {
   require @row.size <= end <= row_size(@width)
 
-  claim @row.size <= end
+  claim never panics
+  claim terminates
+  claim @row.size <= end and input.used >= old input.used
   claim if succeeds { @row.size == end }
+  claim if succeeds and old @row.size < end == row_size(@width) { is_clean(@row, @width) }
 
   while @row.size < end {
+    invariant if old @row.size < @row.size == row_size(@width) { is_clean(@row, @width) }
+
     @decode_solid(end, edit decoder)
     if @row.size < end { @decode_mixed(end, edit decoder, edit input) }
   }
@@ -58,7 +63,12 @@ inline fn Model.decode_mixed(edit self, end: Size, edit decoder: Decoder, edit i
   }
 
   @tables.decode_span(min(count, most), @left(), edit decoder, edit input)
-  for first in 0..count by block_dots { @row.put_be32(@tables.block(first)) }
+  for first in 0..count by block_dots {
+    invariant first % block_dots == 0 and @row.size == start + first / 8
+
+    @row.put_be32(@tables.block(first))
+  }
+
   @row.truncate(end)
   if @row.size == row_size(@width) { clear_spare_bits(edit @row, @width) }
 }

@@ -17,7 +17,7 @@ part decoding, encoding
 import masks
 import ./coder { Color, Decoder, Encoder, Input, black, white }
 import ./estimates { Estimate, Estimates, Pattern, chance_of }
-import ./picture { Side, clear_spare_bits, row_size }
+import ./picture { Side, clear_spare_bits, is_clean, row_size }
 import ./solid { Crossing }
 
 const block_dots = 32

@@ -7,10 +7,41 @@ pub type Side = Int where 0 <= it <= 0xffff_ffff
 // highest bit and 1 for black, as in a PBM file.
 pub fn row_size(width: Side) -> Size { (width + 7) / 8 }
 
+// Returns a row's byte. A row is white beyond both its ends.
+pub spec fn byte_at(row: [u8], at: Int) -> u8 {
+  if 0 <= at < row.size { row[at] } else { 0 }
+}
+
+// Returns whether a row's dot is black.
+pub spec fn dot_at(row: [u8], x: Int) -> Bool {
+  x >= 0 and (byte_at(row, x / 8) >> (7 - x % 8)) & 1 == 1
+}
+
+// The row has the right size, and no bit is set past its right edge.
+pub spec fn is_clean(row: [u8], width: Side) -> Bool {
+  row.size == (width + 7) / 8
+    and (width % 8 == 0 or row[width / 8] & (u8(0xff) >> (width % 8)) == 0)
+}
+
+// Returns one of the rows that `bytes` has one after another, or no bytes if it isn't there.
+pub spec fn row_in(bytes: [u8], width: Side, y: Int) -> [u8] {
+  start = y * ((width + 7) / 8)
+  end = start + (width + 7) / 8
+  if 0 <= start and end <= bytes.size { bytes[start..end] } else { [] }
+}
+
+pub spec fn are_clean(bytes: [u8], width: Side, height: Int) -> Bool {
+  every y in 0..height { is_clean(row_in(bytes, width, y), width) }
+}
+
 // Makes the bits past a row's right edge zero. They aren't dots, so they mustn't tell two pictures
 // apart.
 pub fn clear_spare_bits(edit row: [u8], width: Side) {
   require row.size == row_size(width)
+
+  claim is_clean(row, width)
+  claim if is_clean(old row, width) { row == old row }
+  claim every x in 0..width { dot_at(row, x) == dot_at(old row, x) }
 
   if width % 8 != 0 { row[width / 8] &= ~(u8(0xff) >> (width % 8)) }
 }
@@ -21,6 +52,7 @@ pub type Picture {
   pub readonly height: Side,
   pub readonly bytes: List<u8>,
 } where bytes.size == row_size(width) * height
+  claim are_clean(@bytes, @width, @height)
 
 pub Picture is Equal
 
@@ -42,10 +74,20 @@ pub fn Picture.drawn(width: Side, height: Side, is_black: fn(Int, Int) -> Bool) 
 // Returns the picture that has these rows, or none if there are too many bytes or too few. Bits
 // past the right edge are ignored.
 pub fn Picture.of_bytes(width: Side, height: Side, take bytes: List<u8>) -> Picture? {
+  claim (result is not none) == (bytes.size == row_size(width) * height)
+  claim if result is some(picture) {
+    picture.width == width
+      and picture.height == height
+      and (not are_clean(bytes, width, height) or picture.bytes == bytes)
+  }
+
   size = row_size(width)
   if bytes.size != size * height { return none }
   if width % 8 != 0 {
     for y in 0..height {
+      invariant bytes.size == size * height and are_clean(bytes, width, y)
+      invariant if are_clean(old bytes, width, height) { bytes == old bytes }
+
       clear_spare_bits(edit bytes[y * size..(y + 1) * size], width)
     }
   }
@@ -55,6 +97,8 @@ pub fn Picture.of_bytes(width: Side, height: Side, take bytes: List<u8>) -> Pict
 
 pub fn Picture.row(self, y: Int) -> [u8] {
   require 0 <= y < @height
+
+  claim result == row_in(@bytes, @width, y) and is_clean(result, @width)
 
   size = row_size(@width)
   @bytes[y * size..(y + 1) * size]

@@ -46,6 +46,10 @@ pub unique type Unpacker {
   damage: Damaged?,
 } where rows_read <= height
   claim @model.width == @width and @model.row.size <= row_size(@width)
+  // Once it has found damage, nothing about it changes.
+  claim every pub method {
+    if old @damage is not none { identical(self, old self) }
+  }
 
 // Reads the picture's size, and refuses one whose rows would take more than `max_bytes` in all.
 pub fn Unpacker.open<E>(
@@ -85,6 +89,10 @@ pub fn Unpacker.next_row<E>(edit self, source: fn() -> List<u8>? fails E) -> Lis
   }
 
   claim if succeeds and result is none { @rows_read == old @rows_read == @height }
+
+  // Damage is remembered, and from then on every call fails in the same way.
+  claim if fails Damaged(damage) { @damage == damage }
+  claim if old @damage is some(damage) { fails Damaged(again) and again == damage }
 
   if @damage is some(damage) { fail damage }
   if @rows_read == @height { return none }

@@ -46,6 +46,11 @@ pub fn unpack(packed: [u8], max_bytes: Size = system.default_decode_limit) -> Pi
   claim never panics
   claim if succeeds { result.bytes.size <= max_bytes }
 
+  // Data is only accepted if all three of its checksums match, and nothing follows them.
+  claim if succeeds {
+    container.is_intact(packed, result.width, result.height, result.bytes)
+  }
+
   (width, height, start) = unpacker.read_start(packed, max_bytes)
   var decoder = copy start, input = Input { bytes: packed, used: unpacker.start_size }
   var model = Model.new(width), bytes = List<u8>()
@@ -53,7 +58,8 @@ pub fn unpack(packed: [u8], max_bytes: Size = system.default_decode_limit) -> Pi
   // There's no need to go through what could be billions of empty rows.
   if width > 0 {
     for y in 0..height {
-      invariant bytes.size == row_size(width) * y
+      invariant bytes.size == row_size(width) * y and pictures.are_clean(bytes, width, y)
+      invariant input.used >= unpacker.start_size
 
       model.start_row()
       model.decode_to(row_size(width), edit decoder, edit input) catch _ { fail Damaged.truncated }
@@ -62,6 +68,7 @@ pub fn unpack(packed: [u8], max_bytes: Size = system.default_decode_limit) -> Pi
   }
 
   checksums = Checksums.of(bytes, packed[..input.used])
+  proof container.trailer_is_right(checksums, bytes, packed[..input.used])
   if checksums.damage_in(packed[input.used..]) is some(damage) { fail damage }
   Picture.of_bytes(width, height, bytes) else panic("every row has been unpacked")
 }
