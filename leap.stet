@@ -6,7 +6,18 @@
 // The starts are then corrected by what the lanes before took off, until each lane starts just
 // where the one before it ends. That nearly always takes two tries.
 
+part proofs/leap
+
 import ./coder { Color, black }
+
+// Returns what's left of a range after this many dots, each as likely as a dot can be.
+pub spec fn after_sure_dots(range: Int, is_black: Bool, count: Int) -> Int {
+  decreases count
+
+  if count <= 0 { return range }
+  before = after_sure_dots(range, is_black, count - 1)
+  if is_black { before / 65_536 * 65_535 } else { before - 1 - before / 65_536 }
+}
 
 const lanes = 16
 
@@ -58,6 +69,8 @@ pub inline fn likely_strides(range: u64, least_range: u64, limit: Strides) -> St
 pub inline fn leap(range: u64, color: Color, strides: Strides) -> u64 {
   require range >= least_leap_range, strides > 0
 
+  claim result == after_sure_dots(range, color == black, strides * stride_dots)
+
   if color != black { return leap_white(range, strides) }
 
   // Black leaves 65535 times the quotient `range >> 16`, and from one dot to the next, that
@@ -65,25 +78,50 @@ pub inline fn leap(range: u64, color: Color, strides: Strides) -> u64 {
   // quotient.
   quotient = range >> 16
   earlier = quotient + quotient.ceil_div(0xffff)
+  proof black_shrinks_like_white(range, earlier, strides * stride_dots)
   (leap_white(earlier - 1, strides) +% 1) *% 0xffff
 }
 
 simd fn leap_white(range: u64, strides: Strides) -> u64 {
+  proved require range >= 0x1_0000
+  claim result == after_sure_dots(range, false, strides * stride_dots)
+
   var starts = [u64(0); lanes], next = range
   for k in 0..lanes { starts[k] = guess(range, k * strides) }
+  prove starts[0] == range
 
   // Each try puts at least one more lane right.
-  for _ in 0..lanes {
+  for tries in 0..lanes {
+    invariant every k in 0..min(tries + 1, lanes) { starts[k] == true_start(range, strides, k) }
+    invariant if tries == lanes { next == true_start(range, strides, lanes) }
+
     var ends = copy starts
-    for _ in 0..strides {
-      for _ in 0..lane_dots {
+    for stride in 0..strides {
+      invariant every k in 0..lanes { ends[k] == in_lane(starts[k], lane_dots * stride) }
+
+      for dot in 0..lane_dots {
+        invariant every k in 0..lanes { ends[k] == in_lane(starts[k], lane_dots * stride + dot) }
+
         for k in 0..lanes { ends[k] = ends[k] -% 1 -% (ends[k] >> 16) }
       }
     }
 
+    spec tried = starts
     var errors = u64(0)
     next = range
     for k in 0..lanes {
+      invariant every j in k..lanes { starts[j] == tried[j] }
+      invariant every j in 0..min(k, tries + 2) { starts[j] == true_start(range, strides, j) }
+      invariant if errors == 0 or k <= tries + 1 { next == true_start(range, strides, k) }
+
+      proof {
+        next_lane(range, strides, k)
+        prove ends[k] == in_lane(tried[k], lane_dots * strides)
+        prove if errors | (starts[k] ^ next) == 0 { errors == 0 and starts[k] == next } by bits
+        prove if starts[k] == next { next -% (starts[k] -% ends[k]) == ends[k] }
+        prove if k <= tries { starts[k] == next }
+      }
+
       taken = starts[k] -% ends[k]
       errors |= starts[k] ^ next
       starts[k] = next
@@ -93,5 +131,6 @@ simd fn leap_white(range: u64, strides: Strides) -> u64 {
     if errors == 0 { break }
   }
 
+  proof lanes_never_wrap(range, strides * stride_dots)
   next
 }
