@@ -3,7 +3,10 @@
 // How they learn is part of the format: data that was packed before a change here couldn't be read
 // after.
 
+part proofs/estimates
+
 import ./coder { Chance, Color, black }
+import ./format { chance_from, moved }
 
 // A dot's twelve neighbours, as bits in reading order.
 pub type Pattern = u16 where it < pattern_count
@@ -56,11 +59,33 @@ pub inline fn Estimates.learn(
 }
 
 // Setting the lowest bit keeps the chance from 0, and treats both colors alike.
-pub inline fn chance_of(estimate: Estimate) -> Chance { u64(estimate >> 16) | 1 }
+pub inline fn chance_of(estimate: Estimate) -> Chance {
+  claim result == chance_from(estimate)
+
+  u64(estimate >> 16) | 1
+}
 
 // Returns what a settled estimate becomes after a dot.
 pub inline fn settled_step(estimate: Estimate, color: Color) -> Estimate {
+  claim result == moved(estimate, color == black, 64)
+
   moved_toward(estimate, color, settled_shift)
+}
+
+// Returns what a settled estimate becomes after this many dots of one color.
+pub spec fn estimate_after(estimate: u32, is_black: Bool, count: Int) -> u32 {
+  decreases count
+
+  if count <= 0 {
+    estimate
+  } else {
+    moved(estimate_after(estimate, is_black, count - 1), is_black, 64)
+  }
+}
+
+// The estimate favors this color as much as one can.
+pub spec fn is_sure(estimate: u32, is_black: Bool) -> Bool {
+  chance_from(estimate) == if is_black { 65_535 } else { 1 }
 }
 
 // Returns the chance of black that favors this color the most.
@@ -76,11 +101,23 @@ const bytes_to_least_doubt = 66
 // Returns what a settled estimate becomes after `size` bytes of a color that it's already surest
 // of.
 pub inline fn after_sure_bytes(estimate: Estimate, color: Color, size: Size) -> Estimate {
+  proved require is_sure(estimate, color == black)
+  claim result == estimate_after(estimate, color == black, 8 * size)
+
   var doubt = estimate ^ u32.wrap(color)
+  spec first = doubt
+  proof doubt_stands_for_estimate(estimate, color, 8 * size)
+  proof if size >= bytes_to_least_doubt { doubt_runs_out(doubt, 8 * size) }
   if size >= bytes_to_least_doubt { doubt = min(doubt, least_doubt) }
-  for _ in 0..size {
+  for done in 0..size {
+    invariant doubt_after(doubt, 8 * (size - done)) == doubt_after(first, 8 * size)
+
     if doubt <= least_doubt { break }
-    for _ in 0..8 { doubt -= doubt >> settled_shift }
+    for dot in 0..8 {
+      invariant doubt_after(doubt, 8 * (size - done) - dot) == doubt_after(first, 8 * size)
+
+      doubt -= doubt >> settled_shift
+    }
   }
 
   doubt ^ u32.wrap(color)

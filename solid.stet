@@ -3,8 +3,13 @@
 // Every dot there has the same pattern and the same color, so all that changes is one estimate and
 // the coder's range. Both come out exactly as they would a dot at a time.
 
+part proofs/solid
+
 import ./coder { Chance, Color, black, share, white }
-import ./estimates { Estimate, after_sure_bytes, chance_of, settled_step, surest_chance }
+import ./estimates {
+  Estimate, after_sure_bytes, chance_of, estimate_after, is_sure, settled_step, surest_chance,
+}
+import ./format { share_of }
 import ./leap { least_leap_range, likely_strides, most_strides, stride_dots }
 
 const stride_size = stride_dots / 8
@@ -15,6 +20,23 @@ const least_strides = 2
 // Where a crossing has got to. The estimate has to be a settled one.
 pub data Crossing { estimate: Estimate, range: u64, bytes_done: Size = 0 }
 
+// Returns what's left of a range after this many dots of one color, taken one at a time.
+pub spec fn range_after(start: Crossing, is_black: Bool, count: Int) -> u64 {
+  decreases count
+
+  if count <= 0 { return start.range }
+  estimate = estimate_after(start.estimate, is_black, count - 1)
+  share_of(range_after(start, is_black, count - 1), is_black, estimate)
+}
+
+// This is just where the dots since `start` would lead, taken one at a time.
+pub spec fn Crossing.follows(self, start: Crossing, color: Color) -> Bool {
+  count = 8 * (@bytes_done - start.bytes_done)
+  count >= 0
+    and @estimate == estimate_after(start.estimate, color == black, count)
+    and @range == range_after(start, color == black, count)
+}
+
 // Crosses `size` bytes of dots of one color. It stops before any byte that would take the range
 // below `least_range`, which is where the coder has more to do.
 pub simd fn cross(start: Crossing, color: Color, size: Size, least_range: u64) -> Crossing {
@@ -22,6 +44,8 @@ pub simd fn cross(start: Crossing, color: Color, size: Size, least_range: u64) -
 
   claim min(least_range, start.range) <= result.range <= start.range
   claim result.bytes_done <= max(size, start.bytes_done)
+  claim result.follows(start, color)
+  claim result.bytes_done >= size or range_after(result, color == black, 8) < least_range
 
   // Each color gets its own copy of the loops.
   if color == black {
@@ -36,18 +60,40 @@ inline fn cross_as(start: Crossing, color: Color, size: Size, least_range: u64) 
 
   claim min(least_range, start.range) <= result.range <= start.range
   claim result.bytes_done <= max(size, start.bytes_done)
+  claim result.follows(start, color)
+  claim result.bytes_done >= size or range_after(result, color == black, 8) < least_range
 
   var now = start
 
   // It takes some 400 dots for an estimate to get over a speck.
   while now.bytes_done < size and chance_of(now.estimate) != surest_chance(color) {
+    invariant now.follows(start, color)
+
+    proof crossings_join(start, now, color, 8)
     now = now.after_byte(color, least_range, chance_of) else return now
   }
 
-  while now.bytes_done < size { now = now.after_leap(color, size, least_range) else break }
+  while now.bytes_done < size {
+    invariant now.follows(start, color)
+    invariant now.bytes_done >= size or is_sure(now.estimate, color == black)
+
+    next = now.after_leap(color, size, least_range) else break
+    proof crossings_join(start, now, color, 8 * (next.bytes_done - now.bytes_done))
+    now = next
+  }
 
   // With a constant chance, a dot needs no multiplication.
   while now.bytes_done < size {
+    invariant now.follows(start, color)
+    invariant now.bytes_done >= size or is_sure(now.estimate, color == black)
+
+    proof crossings_join(start, now, color, 8)
+    prove every dot in 0..=8 {
+      is_sure(estimate_after(now.estimate, color == black, dot), color == black)
+    } by {
+      estimates.sure_stays_sure(now.estimate, color == black, dot)
+    }
+
     now = now.after_byte(color, least_range, _ => surest_chance(color)) else break
   }
 
@@ -61,8 +107,26 @@ inline fn Crossing.after_byte(
   least_range: u64,
   chance: fn(Estimate) -> Chance,
 ) -> Crossing? {
+  proved require @range > 0 and least_range > 0 and @bytes_done < 1 << 56
+  proved require every dot in 0..8 {
+    estimate = estimate_after(@estimate, color == black, dot)
+    chance(estimate) == format.chance_from(estimate)
+  }
+
+  claim match result {
+    some(next) => next.follows(self, color)
+      and next.bytes_done == @bytes_done + 1
+      and least_range <= next.range <= @range
+    none => range_after(self, color == black, 8) < least_range
+  }
+
   var estimate: Estimate = @estimate, range = @range
-  for _ in 0..8 {
+  for dot in 0..8 {
+    invariant estimate == estimate_after(@estimate, color == black, dot)
+    invariant range == range_after(self, color == black, dot) and 0 < range <= @range
+    invariant dot == 0 or range >= least_range
+
+    proof range_shrinks(self, color == black, dot + 1, 8)
     range = share(range, color, chance(estimate))
     if range < least_range { return none }
     estimate = settled_step(estimate, color)
@@ -73,6 +137,11 @@ inline fn Crossing.after_byte(
 
 // Returns none if there's no room for a leap. The estimate has to give the surest chance.
 inline fn Crossing.after_leap(self, color: Color, size: Size, least_range: u64) -> Crossing? {
+  proved require is_sure(@estimate, color == black)
+  claim if result is some(next) {
+    next.follows(self, color) and is_sure(next.estimate, color == black)
+  }
+
   if @range < least_leap_range { return none }
   strides =
     likely_strides(@range, least_range, min((size - @bytes_done) / stride_size, most_strides))
@@ -81,7 +150,9 @@ inline fn Crossing.after_leap(self, color: Color, size: Size, least_range: u64) 
   estimate = after_sure_bytes(@estimate, color, strides * stride_size)
   range = leap.leap(@range, color, strides)
 
-  // The leap isn't proved. Unless it lands within these limits, the dots are taken one at a time.
+  proof sure_dots_can_be_leapt(self, color == black, strides * stride_dots)
+
+  // The number of strides was only a guess. If it's too many, the dots are taken one at a time.
   if not (least_range <= range < @range) { return none }
   Crossing { estimate, range, bytes_done: @bytes_done + strides * stride_size }
 }
