@@ -5,6 +5,8 @@
 // ends of the interval agree on it. So a byte that's been written never changes, and there's no
 // carry to keep track of.
 
+import ./format { Bounds, Writer }
+
 // A color is a mask, so that code can choose by it without a branch.
 pub type Color = i8 where -1 <= it <= 0
 pub const black: Color = -1
@@ -20,6 +22,8 @@ pub const window_size = 8
 // The numbers from `low` to `low + range`, both included. Each dot has to wait for the last one's
 // range, so that's kept, and not the high end that it could be worked out from.
 type Interval { low: u64 = 0, range: u64 = u64.max_value() } where low + range <= u64.max_value()
+
+spec fn Interval.bounds(self) -> Bounds { Bounds { low: @low, range: @range } }
 
 // Returns the range of a color's share of an interval. Black's is the lower one. If the interval
 // straddles a change of its top byte, it can shrink to as few as two numbers. The shares are then
@@ -61,17 +65,33 @@ inline fn least_unsettled(kept_end: u64, color: Color) -> u64 {
   ((if color == black { ~kept_end } else { kept_end }) & 0x00ff_ffff_ffff_ffff) + 1
 }
 
-inline fn Interval.is_top_byte_settled(self) -> Bool { (@low ^ (@low + @range)) >> 56 == 0 }
+inline fn Interval.is_top_byte_settled(self) -> Bool {
+  claim result == @bounds().is_settled()
 
-inline fn Interval.drop_top_byte(edit self) { (@low, @range) = (@low <<% 8, (@range <<% 8) | 0xff) }
+  (@low ^ (@low + @range)) >> 56 == 0
+}
+
+inline fn Interval.drop_top_byte(edit self) {
+  claim if (old self).bounds().is_settled() { @bounds() == (old self).bounds().shifted() }
+
+  (@low, @range) = (@low <<% 8, (@range <<% 8) | 0xff)
+}
 
 // There's always a number for each color.
 pub type Encoder { interval: Interval } where interval.range > 0
+
+pub spec fn Encoder.bounds(self) -> Bounds { @interval.bounds() }
+
+pub spec fn Encoder.writer(self, output: [u8]) -> Writer {
+  Writer { bounds: @bounds(), bytes: output }
+}
 
 pub fn Encoder.new() -> Encoder { Encoder { interval: Interval {} } }
 
 // This doesn't branch on the color.
 pub inline fn Encoder.encode(edit self, color: Color, chance: Chance, edit output: List<u8>) {
+  claim @writer(output) == (old self).writer(old output).after(color == black, chance)
+
   range = share_without_branch(@interval.range, color, chance)
   var interval = Interval {
     low: @interval.low + ((@interval.range - range) & ~u64.wrap(color)),
@@ -79,6 +99,9 @@ pub inline fn Encoder.encode(edit self, color: Color, chance: Chance, edit outpu
   }
 
   while interval.is_top_byte_settled() {
+    invariant Writer { bounds: interval.bounds(), bytes: output }.flushed()
+      == (old self).writer(old output).after(color == black, chance)
+
     output.push(u8(interval.low >> 56))
     interval.drop_top_byte()
   }

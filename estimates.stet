@@ -6,7 +6,7 @@
 part proofs/estimates
 
 import ./coder { Chance, Color, black }
-import ./format { chance_from, moved }
+import ./format { Learned, chance_from, moved }
 
 // A dot's twelve neighbours, as bits in reading order.
 pub type Pattern = u16 where it < pattern_count
@@ -26,7 +26,11 @@ type Weight = u8 where 2 <= it <= settled_weight
 
 pub type Estimates { values: [Estimate; pattern_count], weights: [Weight; pattern_count] }
 
+pub spec fn Estimates.learned(self) -> Learned { Learned { estimates: @values, weights: @weights } }
+
 pub inline fn Estimates.new() -> Estimates {
+  claim result.learned() == Learned.at_first()
+
   Estimates { values: [1 << 31; pattern_count], weights: [2; pattern_count] }
 }
 
@@ -47,6 +51,10 @@ pub inline fn Estimates.learn(
   estimate: Estimate,
   color: Color,
 ) -> ignorable Estimate {
+  proved require estimate == @get(pattern)
+  claim @learned() == (old self).learned().after(pattern, color == black)
+  claim result == @get(pattern)
+
   var learned = settled_step(estimate, color)
   weight = @weights[pattern]
   if weight != settled_weight {

@@ -9,7 +9,7 @@ import ./coder { Chance, Color, black, share, white }
 import ./estimates {
   Estimate, after_sure_bytes, chance_of, estimate_after, is_sure, settled_step, surest_chance,
 }
-import ./format { share_of }
+import ./format { chance_from, share_of }
 import ./leap { least_leap_range, likely_strides, most_strides, stride_dots }
 
 const stride_size = stride_dots / 8
@@ -26,7 +26,7 @@ pub spec fn range_after(start: Crossing, is_black: Bool, count: Int) -> u64 {
 
   if count <= 0 { return start.range }
   estimate = estimate_after(start.estimate, is_black, count - 1)
-  share_of(range_after(start, is_black, count - 1), is_black, estimate)
+  share_of(range_after(start, is_black, count - 1), is_black, chance_from(estimate))
 }
 
 // This is just where the dots since `start` would lead, taken one at a time.
@@ -110,7 +110,7 @@ inline fn Crossing.after_byte(
   proved require @range > 0 and least_range > 0 and @bytes_done < 1 << 56
   proved require every dot in 0..8 {
     estimate = estimate_after(@estimate, color == black, dot)
-    chance(estimate) == format.chance_from(estimate)
+    chance(estimate) == chance_from(estimate)
   }
 
   claim match result {
