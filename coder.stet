@@ -77,6 +77,12 @@ inline fn Interval.drop_top_byte(edit self) {
   (@low, @range) = (@low <<% 8, (@range <<% 8) | 0xff)
 }
 
+proof fn least_unsettled_is_exact(interval: Interval, color: Color, range: u64) {
+  require range <= interval.range
+  claim interval.bounds().narrowed_to(color == black, range).is_settled()
+    == (range < least_unsettled(interval.kept_end(color), color))
+}
+
 // There's always a number for each color.
 pub type Encoder { interval: Interval } where interval.range > 0
 
@@ -113,8 +119,9 @@ pub inline fn Encoder.encode(edit self, color: Color, chance: Chance, edit outpu
 // without settling a byte, and returns the range after those dots.
 pub inline fn Encoder.encode_many(edit self, color: Color, narrow: fn(u64, u64) -> u64) {
   end = @interval.kept_end(color)
-  @interval =
-    Interval.from_kept_end(end, color, narrow(@interval.range, least_unsettled(end, color)))
+  range = narrow(@interval.range, least_unsettled(end, color))
+  proof least_unsettled_is_exact(@interval, color, range)
+  @interval = Interval.from_kept_end(end, color, range)
 }
 
 pub fn Encoder.finish(self, edit output: List<u8>) { output.put_be64(@interval.low) }

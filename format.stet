@@ -159,3 +159,11 @@ pub spec fn Packing.after(self, count: Int) -> Packing {
 
   if count <= 0 { self } else { @after(count - 1).next() }
 }
+
+pub spec fn Rows.moved_down(self, row: [u8]) -> Rows {
+  Rows { two_above: @above, above: @row, row }
+}
+
+pub spec fn Packing.after_row(self, row: [u8], width: Int) -> Packing {
+  Packing { ..self, rows: @rows.moved_down(row), x: 0 }.after(width)
+}

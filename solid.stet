@@ -23,6 +23,7 @@ pub data Crossing { estimate: Estimate, range: u64, bytes_done: Size = 0 }
 // Returns what's left of a range after this many dots of one color, taken one at a time.
 pub spec fn range_after(start: Crossing, is_black: Bool, count: Int) -> u64 {
   decreases count
+  claim result <= start.range
 
   if count <= 0 { return start.range }
   estimate = estimate_after(start.estimate, is_black, count - 1)
@@ -45,6 +46,7 @@ pub simd fn cross(start: Crossing, color: Color, size: Size, least_range: u64) -
   claim min(least_range, start.range) <= result.range <= start.range
   claim result.bytes_done <= max(size, start.bytes_done)
   claim result.follows(start, color)
+  claim result.bytes_done == start.bytes_done or result.range >= least_range
   claim result.bytes_done >= size or range_after(result, color == black, 8) < least_range
 
   // Each color gets its own copy of the loops.
@@ -61,6 +63,7 @@ inline fn cross_as(start: Crossing, color: Color, size: Size, least_range: u64) 
   claim min(least_range, start.range) <= result.range <= start.range
   claim result.bytes_done <= max(size, start.bytes_done)
   claim result.follows(start, color)
+  claim result.bytes_done == start.bytes_done or result.range >= least_range
   claim result.bytes_done >= size or range_after(result, color == black, 8) < least_range
 
   var now = start
@@ -68,6 +71,7 @@ inline fn cross_as(start: Crossing, color: Color, size: Size, least_range: u64) 
   // It takes some 400 dots for an estimate to get over a speck.
   while now.bytes_done < size and chance_of(now.estimate) != surest_chance(color) {
     invariant now.follows(start, color)
+    invariant now.bytes_done == start.bytes_done or now.range >= least_range
 
     proof crossings_join(start, now, color, 8)
     now = now.after_byte(color, least_range, chance_of) else return now
@@ -75,6 +79,7 @@ inline fn cross_as(start: Crossing, color: Color, size: Size, least_range: u64) 
 
   while now.bytes_done < size {
     invariant now.follows(start, color)
+    invariant now.bytes_done == start.bytes_done or now.range >= least_range
     invariant now.bytes_done >= size or is_sure(now.estimate, color == black)
 
     next = now.after_leap(color, size, least_range) else break
@@ -85,6 +90,7 @@ inline fn cross_as(start: Crossing, color: Color, size: Size, least_range: u64) 
   // With a constant chance, a dot needs no multiplication.
   while now.bytes_done < size {
     invariant now.follows(start, color)
+    invariant now.bytes_done == start.bytes_done or now.range >= least_range
     invariant now.bytes_done >= size or is_sure(now.estimate, color == black)
 
     proof crossings_join(start, now, color, 8)

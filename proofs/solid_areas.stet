@@ -1,0 +1,77 @@
+part of model
+
+// These bytes of the row, and the one on each side, are all of one color.
+spec fn is_solid(row: [u8], color: Color, start: Int, size: Int) -> Bool {
+  every at in start - 1..start + size + 1 { byte_at(row, at) == u8.wrap(color) }
+}
+
+proof fn solid_dots(row: [u8], color: Color, start: Size, size: Size, x: Int) {
+  require is_solid(row, color, start, size), 8 * start - 8 <= x < 8 * (start + size) + 8
+  claim dot_at(row, x) == (color == black)
+
+  prove byte_at(row, if x < 0 { -1 } else { x / 8 }) == u8.wrap(color)
+}
+
+proof fn solid_around(row: [u8], color: Color, start: Size, size: Size, x: Int) {
+  require is_solid(row, color, start, size), 8 * start <= x < 8 * (start + size)
+  claim around(row, x) == if color == black { 31 } else { 0 }
+
+  solid_dots(row, color, start, size, x - 2)
+  solid_dots(row, color, start, size, x - 1)
+  solid_dots(row, color, start, size, x)
+  solid_dots(row, color, start, size, x + 1)
+  solid_dots(row, color, start, size, x + 2)
+}
+
+// A byte has no strays in two rows together only if it has none in either.
+proof fn no_strays(first: Window, second: Window, color: Color, k: Int) {
+  require 0 <= k < 8
+  claim (byte_in(first | second, k) == 0)
+    == (byte_in(first, k) == 0 and byte_in(second, k) == 0) by bits
+  claim (byte_in(strays(first, color), k) == 0) == (byte_in(first, k) == u8.wrap(color)) by bits
+  claim (byte_in(strays(second, color), k) == 0) == (byte_in(second, k) == u8.wrap(color)) by bits
+}
+
+spec fn crossing_from(learned: Learned, range: u64, color: Color) -> Crossing {
+  Crossing { estimate: learned.estimates[solid_pattern(color)], range }
+}
+
+// `end` is where solid dots lead from these estimates and this range.
+spec fn is_crossed(learned: Learned, range: u64, color: Color, end: Crossing) -> Bool {
+  end.follows(crossing_from(learned, range, color), color)
+    and (end.bytes_done == 0 or learned.weights[solid_pattern(color)] == 64)
+}
+
+spec fn learned_by(learned: Learned, color: Color, estimate: u32) -> Learned {
+  Learned { ..learned, estimates: learned.estimates.with_item_at(solid_pattern(color), estimate) }
+}
+
+// Solid dots that settle no byte change just one estimate, and the range.
+proof fn packing_solid(start: Packing, color: Color, at: Size, size: Size, count: Int) {
+  spec crossing = crossing_from(start.learned, start.writer.bounds.range, color)
+  spec bounds =
+    start.writer.bounds.narrowed_to(color == black, range_after(crossing, color == black, count))
+
+  require start.x == 8 * at, 0 <= count <= 8 * size
+  require count == 0
+    or is_solid(start.rows.two_above, color, at, size)
+      and is_solid(start.rows.above, color, at, size)
+      and is_solid(start.rows.row, color, at, size)
+  require count == 0
+    or start.learned.weights[solid_pattern(color)] == 64 and not bounds.is_settled()
+
+  claim start.after(count).learned
+    == learned_by(start.learned, color, estimate_after(crossing.estimate, color == black, count))
+  claim start.after(count).writer == format.Writer { ..start.writer, bounds }
+
+  if count > 0 {
+    packing_solid(start, color, at, size, count - 1)
+    x = start.x + count - 1
+    solid_around(start.rows.two_above, color, at, size, x)
+    solid_around(start.rows.above, color, at, size, x)
+    solid_around(start.rows.row, color, at, size, x)
+    around_has_own_dots(start.rows, x)
+    prove start.rows.pattern(x) == solid_pattern(color)
+    prove dot_at(start.rows.row, x) == (color == black)
+  }
+}
