@@ -113,7 +113,19 @@ pub spec fn Checksums.trailer_bytes(self) -> [u8] {
   first + big_endian_bytes(crc.crc32_of(@packed, first), 4)
 }
 
-pub fn Checksums.new() -> Checksums { Checksums { rows: 0, packed: 0 } }
+// Checksums can be worked out a piece at a time.
+pub proof fn pieces_add_up(earlier: [u8], more: [u8]) {
+  claim crc.crc32_of(crc.crc32_of(0, earlier), more) == crc.crc32_of(0, earlier + more)
+
+  crc.crc32_of_concatenation(0, earlier, more)
+}
+
+pub fn Checksums.new() -> Checksums {
+  claim result.are_of([], [])
+
+  proof crc.crc32_of_concatenation(0, [], [])
+  Checksums { rows: 0, packed: 0 }
+}
 
 pub fn Checksums.add_rows(edit self, bytes: [u8]) { @rows = crc.crc32(@rows, bytes) }
 

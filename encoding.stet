@@ -5,7 +5,7 @@ pub spec fn Model.packing(self, encoder: Encoder, output: [u8]) -> Packing {
   Packing { learned: @learned(), writer: encoder.writer(output), rows: @rows(), x: 0 }
 }
 
-pub spec fn Model.is_at(self, packing: Packing, encoder: Encoder, output: [u8]) -> Bool {
+spec fn Model.is_at(self, packing: Packing, encoder: Encoder, output: [u8]) -> Bool {
   @learned() == packing.learned
     and @rows() == packing.rows
     and encoder.writer(output) == packing.writer
@@ -19,7 +19,8 @@ pub simd fn Model.encode_row(edit self, row: [u8], edit encoder: Encoder, edit o
   claim @width == old @width and is_clean(@row, @width)
   claim every x in 0..@width { dot_at(@row, x) == dot_at(row, x) }
   claim if is_clean(row, @width) { @row == row }
-  claim @is_at((old self).packing(old encoder, old output).after_row(@row, @width), encoder, output)
+  claim @packing(encoder, output)
+    == (old self).packing(old encoder, old output).after_row(@row, @width)
 
   @start_row()
   @row.extend(row)

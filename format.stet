@@ -5,7 +5,8 @@
 
 part proofs/format
 
-import ./picture { dot_at }
+import ./container
+import ./picture { Side, dot_at, row_in }
 
 // The row that's being coded, and the two before it.
 pub spec data Rows { two_above: List<u8>, above: List<u8>, row: List<u8> }
@@ -143,11 +144,14 @@ pub spec fn Writer.finished(self) -> [u8] { @bytes + big_endian_bytes(@bounds.lo
 // How far packing has got. The next dot is the one at `x`.
 pub spec data Packing { learned: Learned, writer: Writer, rows: Rows, x: Int }
 
+pub spec fn Packing.is_black(self) -> Bool { dot_at(@rows.row, @x) }
+
+pub spec fn Packing.chance(self) -> Odds { chance_from(@learned.estimates[@rows.pattern(@x)]) }
+
 pub spec fn Packing.next(self) -> Packing {
-  (pattern, is_black) = (@rows.pattern(@x), dot_at(@rows.row, @x))
   Packing {
-    learned: @learned.after(pattern, is_black),
-    writer: @writer.after(is_black, chance_from(@learned.estimates[pattern])),
+    learned: @learned.after(@rows.pattern(@x), @is_black()),
+    writer: @writer.after(@is_black(), @chance()),
     rows: @rows,
     x: @x + 1,
   }
@@ -165,5 +169,28 @@ pub spec fn Rows.moved_down(self, row: [u8]) -> Rows {
 }
 
 pub spec fn Packing.after_row(self, row: [u8], width: Int) -> Packing {
-  Packing { ..self, rows: @rows.moved_down(row), x: 0 }.after(width)
+  Packing { ..Packing { ..self, rows: @rows.moved_down(row), x: 0 }.after(width), x: 0 }
+}
+
+// `bytes` has the rows one after another.
+pub spec fn Packing.after_rows(self, bytes: [u8], width: Side, count: Int) -> Packing {
+  decreases count
+
+  if count <= 0 { return self }
+  @after_rows(bytes, width, count - 1).after_row(row_in(bytes, width, count - 1), width)
+}
+
+pub spec fn Packing.at_first(width: Side, height: Side) -> Packing {
+  Packing {
+    learned: Learned.at_first(),
+    writer: Writer { bounds: Bounds.at_first(), bytes: container.header(width, height) },
+    rows: Rows { two_above: [], above: [], row: [] },
+    x: 0,
+  }
+}
+
+// Returns the bytes that a picture packs into.
+pub spec fn packed_form(width: Side, height: Side, bytes: [u8]) -> [u8] {
+  end = Packing.at_first(width, height).after_rows(bytes, width, height)
+  container.with_trailer(end.writer.finished(), bytes)
 }

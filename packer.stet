@@ -2,8 +2,9 @@
 
 import ./coder { Encoder }
 import ./container { Checksums }
+import ./format { Packing }
 import ./model { Model }
-import ./picture { Side, row_size }
+import ./picture { Side, is_clean, row_size }
 
 // The packed data is what `add_row` returns for each row, and then what `finish` returns. A Packer
 // holds only three rows and the estimates.
@@ -15,10 +16,22 @@ pub unique type Packer {
   encoder: Encoder,
   checksums: Checksums,
   output: List<u8>,  // These bytes haven't been returned yet.
+  all_rows: ProofOnly<List<u8>>,
+  returned: ProofOnly<List<u8>>,
 }
-  claim @model.width == @width
+  claim @model.width == @width and @checksums.are_of(@all_rows, @returned)
+
+// This Packer has been given these rows, has returned these bytes, and has got this far.
+internal spec fn Packer.is_at(self, rows: [u8], returned: [u8], packing: Packing) -> Bool {
+  @all_rows == rows
+    and @returned == returned
+    and @model.packing(@encoder, @output).behind(returned) == packing
+}
 
 pub fn Packer.new(width: Side, height: Side) -> Packer {
+  claim result.width == width and result.height == height and result.rows_added == 0
+  claim result.is_at([], [], Packing.at_first(width, height))
+
   var output = List<u8>()
   container.put_header(edit output, width, height)
   Packer {
@@ -29,6 +42,8 @@ pub fn Packer.new(width: Side, height: Side) -> Packer {
     encoder: Encoder.new(),
     checksums: Checksums.new(),
     output,
+    all_rows: proof_only([]),
+    returned: proof_only([]),
   }
 }
 
@@ -37,10 +52,27 @@ pub fn Packer.new(width: Side, height: Side) -> Packer {
 pub fn Packer.add_row(edit self, row: [u8]) -> List<u8> {
   require row.size == row_size(@width), @rows_added < @height
 
+  spec before = (old self).model.packing(old @encoder, old @output)
+  claim @width == old @width and @height == old @height and @rows_added == old @rows_added + 1
+  claim if is_clean(row, @width) {
+    @is_at(
+      old @all_rows + row,
+      old @returned + result,
+      before.behind(old @returned).after_row(row, @width),
+    )
+  }
+
   @model.encode_row(row, edit @encoder, edit @output)
+  proof {
+    format.a_row_only_adds(before, @model.row, @width, @returned)
+    container.pieces_add_up(@all_rows, @model.row)
+    container.pieces_add_up(@returned, @output)
+  }
+
   @rows_added += 1
   @checksums.add_rows(@model.row)  // This has none of the spare bits that `row` may have.
   @checksums.add_packed(@output)
+  (@all_rows, @returned) = (proof_only(@all_rows + @model.row), proof_only(@returned + @output))
   replace(edit @output, [])
 }
 
@@ -48,8 +80,15 @@ pub fn Packer.add_row(edit self, row: [u8]) -> List<u8> {
 pub fn Packer.finish(take self) -> List<u8> {
   require @rows_added == @height or @width == 0
 
+  claim old @returned + result == container.with_trailer(
+    old @returned + (old @encoder).writer(old @output).finished(),
+    old @all_rows,
+  )
+
   @encoder.finish(edit @output)
   @checksums.add_packed(@output)
+  proof container.pieces_add_up(@returned, @output)
+  proof container.trailer_is_right(@checksums, @all_rows, @returned + @output)
   @output.extend(@checksums.trailer())
   @output
 }

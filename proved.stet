@@ -2,13 +2,26 @@
 // function that calls them as a user would.
 
 import streams
+import ./format
 import ./woodcut { Packer, Picture, Unpacker }
 
 pub fn pack_rows(picture: Picture) -> List<u8> {
   claim never panics
+  claim result == format.packed_form(picture.width, picture.height, picture.bytes)
 
+  spec first = format.Packing.at_first(picture.width, picture.height)
   var rows = Packer.new(picture.width, picture.height), packed = List<u8>()
-  for y in 0..picture.height { packed.extend(rows.add_row(picture.row(y))) }
+  for y in 0..picture.height {
+    invariant rows.width == picture.width and rows.height == picture.height and rows.rows_added == y
+    invariant rows.is_at(
+      picture.bytes[..y * woodcut.row_size(picture.width)],
+      packed,
+      first.after_rows(picture.bytes, picture.width, y),
+    )
+
+    packed.extend(rows.add_row(picture.row(y)))
+  }
+
   packed.extend(rows.finish())
   packed
 }

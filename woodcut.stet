@@ -7,6 +7,7 @@ must only panic explicitly
 import system
 import ./coder { Encoder, Input }
 import ./container { Checksums }
+import ./format
 import ./model { Model }
 import ./packer
 import ./picture as pictures
@@ -26,15 +27,25 @@ pub fn row_size(width: Side) -> Size { pictures.row_size(width) }
 // Packs a whole picture. To pack one a row at a time, use a Packer.
 pub fn pack(picture: Picture) -> List<u8> {
   claim never panics
+  claim result == format.packed_form(picture.width, picture.height, picture.bytes)
 
+  spec first = format.Packing.at_first(picture.width, picture.height)
   var model = Model.new(picture.width), encoder = Encoder.new(), packed = List<u8>()
   container.put_header(edit packed, picture.width, picture.height)
   if picture.width > 0 {
-    for y in 0..picture.height { model.encode_row(picture.row(y), edit encoder, edit packed) }
+    for y in 0..picture.height {
+      invariant model.width == picture.width
+      invariant model.packing(encoder, packed) == first.after_rows(picture.bytes, picture.width, y)
+
+      model.encode_row(picture.row(y), edit encoder, edit packed)
+    }
   }
 
+  proof format.empty_rows_write_nothing(first, picture.bytes, picture.height)
   encoder.finish(edit packed)
-  packed.extend(Checksums.of(picture.bytes, packed).trailer())
+  checksums = Checksums.of(picture.bytes, packed)
+  proof container.trailer_is_right(checksums, picture.bytes, packed)
+  packed.extend(checksums.trailer())
   packed
 }
 
