@@ -55,6 +55,39 @@ pub spec fn is_intact(packed: [u8], width: Side, height: Side, rows: [u8]) -> Bo
     and packed == with_trailer(packed[..packed.size - 8], rows)
 }
 
+pub spec fn width_in(packed: [u8]) -> Side {
+  if packed.size < 16 { 0 } else { big_endian(packed[4..8]) }
+}
+
+pub spec fn height_in(packed: [u8]) -> Side {
+  if packed.size < 16 { 0 } else { big_endian(packed[8..12]) }
+}
+
+pub spec fn damage_in_header(packed: [u8]) -> Damaged? {
+  if packed[..min(packed.size, 4)] != "WCT1".bytes[..min(packed.size, 4)] { return :bad_signature }
+  if packed.size < 16 { return :truncated }
+  if packed[..16] != header(width_in(packed), height_in(packed)) { return :bad_checksum }
+  none
+}
+
+// `left` is how many of the bytes come after the coded dots.
+pub spec fn damage_in_trailer(packed: [u8], left: Int, rows: [u8]) -> Damaged? {
+  if not (8 <= left <= packed.size) { return :truncated }
+  end = packed.size - left
+  if packed[..end + 8] != with_trailer(packed[..end], rows) { return :bad_checksum }
+  if left > 8 { return :trailing_bytes }
+  none
+}
+
+pub proof fn header_reads_back(packed: [u8], width: Side, height: Side) {
+  require packed.size >= 16, packed[..16] == header(width, height)
+  claim width_in(packed) == width and height_in(packed) == height
+  claim damage_in_header(packed) is none
+
+  prove packed[..4] == "WCT1"
+  prove packed[4..8] == big_endian_bytes(width, 4) and packed[8..12] == big_endian_bytes(height, 4)
+}
+
 pub fn put_header(edit output: List<u8>, width: Side, height: Side) {
   claim output == old output + header(width, height)
 

@@ -3,10 +3,10 @@
 // It calls none of the code that it judges, and keeps its own copy of each number. Packed data
 // depends on all of it, so if the code and this file disagree, mend the code.
 
-part proofs/format
+part proofs/format, proofs/round_trip
 
-import ./container
-import ./picture { Side, dot_at, row_in }
+import ./container { Damaged }
+import ./picture { Side, dot_at, is_clean, row_in }
 
 // The row that's being coded, and the two before it.
 pub spec data Rows { two_above: List<u8>, above: List<u8>, row: List<u8> }
@@ -129,7 +129,7 @@ pub spec data Writer { bounds: Bounds, bytes: List<u8> }
 
 pub spec fn Writer.flushed(self) -> Writer {
   decreases (1 << 64) - @bounds.range
-  claim not result.bounds.is_settled()
+  claim not result.bounds.is_settled() and result.bytes.size >= @bytes.size
 
   if not @bounds.is_settled() { return self }
   Writer { bounds: @bounds.shifted(), bytes: @bytes + [@bounds.top_byte()] }.flushed()
@@ -160,6 +160,7 @@ pub spec fn Packing.next(self) -> Packing {
 pub spec fn Packing.after(self, count: Int) -> Packing {
   decreases count
   claim result.rows == @rows and result.x == @x + max(count, 0)
+  claim result.writer.bytes.size >= @writer.bytes.size
 
   if count <= 0 { self } else { @after(count - 1).next() }
 }
@@ -193,4 +194,125 @@ pub spec fn Packing.at_first(width: Side, height: Side) -> Packing {
 pub spec fn packed_form(width: Side, height: Side, bytes: [u8]) -> [u8] {
   end = Packing.at_first(width, height).after_rows(bytes, width, height)
   container.with_trailer(end.writer.finished(), bytes)
+}
+
+// `number` has the eight bytes that line up with the bounds. A reader that has run out of bytes is
+// short, and what it reads from then on means nothing.
+pub spec data Reader { bounds: Bounds, number: u64, unread: List<u8>, is_short: Bool }
+
+pub spec fn Reader.shifted(self) -> Reader {
+  require @bounds.is_settled()
+
+  Reader {
+    bounds: @bounds.shifted(),
+    number: u64(@number % (1 << 56) * 256 + (@unread.first() else 0)),
+    unread: @unread[min(1, @unread.size)..],
+    is_short: @is_short or @unread.size == 0,
+  }
+}
+
+pub spec fn Reader.refilled(self) -> Reader {
+  decreases (1 << 64) - @bounds.range
+  claim if @is_short { result.is_short }
+
+  if @bounds.is_settled() { @shifted().refilled() } else { self }
+}
+
+pub spec fn Reader.is_black(self, chance: Odds) -> Bool {
+  @number <= @bounds.low + share_of(@bounds.range, true, chance)
+}
+
+pub spec fn Reader.after(self, chance: Odds) -> Reader {
+  Reader { ..self, bounds: @bounds.narrowed(@is_black(chance), chance) }.refilled()
+}
+
+// Returns a row of `x` dots with one more.
+pub spec fn with_dot(row: [u8], x: Int, is_black: Bool) -> [u8] {
+  opaque
+
+  require is_clean(row, x)
+  claim is_clean(result, x + 1) and dot_at(result, x) == is_black
+  claim every earlier in 0..x { dot_at(result, earlier) == dot_at(row, earlier) }
+
+  row[..x / 8] + [picture.byte_at(row, x / 8) | if is_black { u8(0x80) >> (x % 8) } else { 0 }]
+}
+
+// How far unpacking has got. The current row has just the `x` dots that have been read.
+pub spec data Unpacking { learned: Learned, reader: Reader, rows: Rows, x: Int }
+  where is_clean(rows.row, x)
+
+pub spec fn Unpacking.chance(self) -> Odds { chance_from(@learned.estimates[@rows.pattern(@x)]) }
+
+pub spec fn Unpacking.is_black(self) -> Bool { @reader.is_black(@chance()) }
+
+pub spec fn Unpacking.next(self) -> Unpacking {
+  Unpacking {
+    learned: @learned.after(@rows.pattern(@x), @is_black()),
+    reader: @reader.after(@chance()),
+    rows: Rows { ..@rows, row: with_dot(@rows.row, @x, @is_black()) },
+    x: @x + 1,
+  }
+}
+
+pub spec fn Unpacking.after(self, count: Int) -> Unpacking {
+  decreases count
+  claim result.x == @x + max(count, 0)
+  claim result.rows.two_above == @rows.two_above and result.rows.above == @rows.above
+
+  if count <= 0 { self } else { @after(count - 1).next() }
+}
+
+pub spec fn Unpacking.moved_down(self) -> Unpacking {
+  Unpacking { ..self, rows: @rows.moved_down([]), x: 0 }
+}
+
+// Returns how far unpacking has got at the start of row `y`.
+pub spec fn Unpacking.at_row(self, width: Side, y: Int) -> Unpacking {
+  decreases y
+  claim y <= 0 or result.x == 0
+
+  if y <= 0 { self } else { @at_row(width, y - 1).after(width).moved_down() }
+}
+
+// Returns the first rows, one after another.
+pub spec fn Unpacking.first_rows(self, width: Side, count: Int) -> [u8] {
+  decreases count
+
+  if count <= 0 { return [] }
+  @first_rows(width, count - 1) + @at_row(width, count - 1).after(width).rows.row
+}
+
+// Takes the coded dots, and whatever comes after them.
+pub spec fn Unpacking.at_first(coded: [u8]) -> Unpacking {
+  require coded.size >= 8
+
+  Unpacking {
+    learned: Learned.at_first(),
+    reader: Reader {
+      bounds: Bounds.at_first(),
+      number: u64(big_endian(coded[..8])),
+      unread: coded[8..],
+      is_short: false,
+    },
+    rows: Rows { two_above: [], above: [], row: [] },
+    x: 0,
+  }
+}
+
+// Returns the rows that some data holds, if it isn't damaged.
+pub spec fn rows_in(packed: [u8]) -> [u8] {
+  if packed.size < 24 { return [] }
+  Unpacking.at_first(packed[16..])
+    .first_rows(container.width_in(packed), container.height_in(packed))
+}
+
+// Returns what's wrong with some data, or none if it's a packed picture.
+pub spec fn damage_in(packed: [u8]) -> Damaged? {
+  if container.damage_in_header(packed) is some(damage) { return damage }
+  if packed.size < 24 { return :truncated }
+
+  end = Unpacking.at_first(packed[16..])
+    .at_row(container.width_in(packed), container.height_in(packed))
+  if end.reader.is_short { return :truncated }
+  container.damage_in_trailer(packed, end.reader.unread.size, rows_in(packed))
 }

@@ -18,8 +18,9 @@ pub spec fn dot_at(row: [u8], x: Int) -> Bool {
 }
 
 // The row has the right size, and no bit is set past its right edge.
-pub spec fn is_clean(row: [u8], width: Side) -> Bool {
-  row.size == (width + 7) / 8
+pub spec fn is_clean(row: [u8], width: Int) -> Bool {
+  width >= 0
+    and row.size == (width + 7) / 8
     and (width % 8 == 0 or row[width / 8] & (u8(0xff) >> (width % 8)) == 0)
 }
 
@@ -28,6 +29,21 @@ pub spec fn row_in(bytes: [u8], width: Side, y: Int) -> [u8] {
   start = y * ((width + 7) / 8)
   end = start + (width + 7) / 8
   if 0 <= start and end <= bytes.size { bytes[start..end] } else { [] }
+}
+
+// A row is no more than its dots.
+pub proof fn same_dots_same_row(first: [u8], second: [u8], width: Int) {
+  require is_clean(first, width), is_clean(second, width)
+  require every x in 0..width { dot_at(first, x) == dot_at(second, x) }
+  claim first == second
+
+  prove every at in 0..first.size { first[at] == second[at] } by {
+    prove every bit in 0..8 {
+      (first[at] >> (7 - bit)) & 1 == (second[at] >> (7 - bit)) & 1
+    } by {
+      prove dot_at(first, 8 * at + bit) == dot_at(second, 8 * at + bit)
+    }
+  }
 }
 
 pub spec fn are_clean(bytes: [u8], width: Side, height: Int) -> Bool {
