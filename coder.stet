@@ -5,7 +5,7 @@
 // ends of the interval agree on it. So a byte that's been written never changes, and there's no
 // carry to keep track of.
 
-import ./format { Bounds, Writer }
+import ./format { Bounds, Reader, Writer }
 
 // A color is a mask, so that code can choose by it without a branch.
 pub type Color = i8 where -1 <= it <= 0
@@ -133,56 +133,101 @@ pub data OutOfBytes {}
 // it has used just the bytes that the encoder wrote, so their count isn't stored.
 pub data Input { bytes: [u8], used: Size } where used <= bytes.size
 
+pub spec fn Input.unread(self) -> [u8] { @bytes[@used..] }
+
 // `number` has the bytes of the input that line up with the interval.
 pub type Decoder { interval: Interval, number: u64 } where interval.range > 0
   // This holds for any input, damaged or not. As a `where`, it would be tested at each change of
   // color.
   claim @interval.low <= @number <= @interval.low + @interval.range
 
+pub spec fn Decoder.reader(self, unread: [u8]) -> Reader {
+  Reader { bounds: @interval.bounds(), number: @number, unread, is_short: false }
+}
+
 // Takes the first eight bytes that the encoder wrote, as a big-endian number.
 pub fn Decoder.new(number: u64) -> Decoder { Decoder { interval: Interval {}, number } }
 
-// Decodes a streak of dots of one color, the first of them by `first_chance`. After each, it calls
-// `next_chance`, which returns none to stop. Otherwise the streak ends with a dot of the other
-// color, which is decoded too, and this returns true.
-//
-// One end of the interval stays put through a streak, so a dot only has to narrow the range and
-// compare it with two limits.
-pub inline fn Decoder.decode_streak(
+// A streak of dots of one color that's being decoded. One end of the interval stays put through a
+// streak, so a dot only has to narrow the range and compare it with two limits. Until the streak
+// ends, this stands in for its decoder's interval.
+pub type Streak { pub readonly color: Color, end: u64, range: u64, gap: u64, unsettled: u64 }
+  claim @gap <= @range and @range > 0 and @unsettled == least_unsettled(@end, @color)
+  claim if @color == black { @end + @range <= u64.max_value() } else { @range <= @end }
+
+spec fn Streak.interval(self) -> Interval { Interval.from_kept_end(@end, @color, @range) }
+
+pub spec fn Streak.belongs_to(self, decoder: Decoder) -> Bool {
+  decoder.number == if @color == black { @end + @gap } else { @end - @gap }
+}
+
+pub spec fn Streak.reader(self, decoder: Decoder, unread: [u8]) -> Reader {
+  Reader { ..decoder.reader(unread), bounds: @interval().bounds() }
+}
+
+pub inline fn Decoder.start_streak(self, color: Color) -> Streak {
+  claim result.color == color and result.belongs_to(self) and result.interval() == @interval
+
+  end = @interval.kept_end(color)
+  Streak {
+    color,
+    end,
+    range: @interval.range,
+    gap: @gap(color),
+    unsettled: least_unsettled(end, color),
+  }
+}
+
+// Decodes a dot, and returns whether it has the streak's color. If not, that has ended the streak.
+pub inline fn Decoder.extend_streak(
   edit self,
-  color: Color,
-  first_chance: Chance,
+  edit streak: Streak,
+  chance: Chance,
   edit input: Input,
-  next_chance: fn() -> Chance?,
 ) -> Bool {
-  var chance: Chance = first_chance, range = @interval.range, end = @interval.kept_end(color)
-  var gap = @gap(color), unsettled = least_unsettled(end, color)
-  loop {
-    invariant if color == black {
-      end + gap == @number and end + range <= u64.max_value()
-    } else {
-      end - gap == @number and range <= end
-    }
+  spec before = (old streak).reader(old self, (old input).unread())
 
-    narrowed = share(range, color, chance)
-    if narrowed < gap {
-      other_end = Interval.from_kept_end(end, color, range).kept_end(~color)
-      @move_to(Interval.from_kept_end(other_end, ~color, range - 1 - narrowed), edit input)
-      return true
-    }
-
-    range = narrowed
-    if range < unsettled {
-      @move_to(Interval.from_kept_end(end, color, range), edit input)
-      (range, end) = (@interval.range, @interval.kept_end(color))
-      (gap, unsettled) = (@gap(color), least_unsettled(end, color))
-    }
-
-    chance = next_chance() else break
+  proved require streak.belongs_to(self)
+  claim never panics
+  claim input.bytes == old input.bytes and streak.color == old streak.color
+  claim fails == before.after(chance).is_short
+  claim if succeeds {
+    result == (before.is_black(chance) == (streak.color == black))
   }
 
-  @interval = Interval.from_kept_end(end, color, range)
-  false
+  claim if succeeds {
+    if result {
+      streak.belongs_to(self) and streak.reader(self, input.unread()) == before.after(chance)
+    } else {
+      @reader(input.unread()) == before.after(chance)
+    }
+  }
+
+  Streak { color, end, range, gap, unsettled } = streak
+  narrowed = share(range, color, chance)
+  prove (narrowed < gap) == (before.is_black(chance) != (color == black))
+  if narrowed < gap {
+    other_end = Interval.from_kept_end(end, color, range).kept_end(~color)
+    @move_to(Interval.from_kept_end(other_end, ~color, range - 1 - narrowed), edit input)
+    return false
+  }
+
+  proof least_unsettled_is_exact(streak.interval(), color, narrowed)
+  if narrowed < unsettled {
+    @move_to(Interval.from_kept_end(end, color, narrowed), edit input)
+    streak = @start_streak(color)
+  } else {
+    streak.range = narrowed
+  }
+
+  true
+}
+
+// Ends a streak whose dots have all had its color.
+pub inline fn Decoder.end_streak(edit self, streak: Streak) {
+  proved require streak.belongs_to(self)
+
+  @interval = Interval.from_kept_end(streak.end, streak.color, streak.range)
 }
 
 // Decodes dots of one color all at once, as `Encoder.encode_many` encodes them. While the range is
@@ -192,6 +237,7 @@ pub inline fn Decoder.decode_many(edit self, color: Color, narrow: fn(u64, u64) 
   gap = @gap(color)
   range = narrow(@interval.range, max(gap, least_unsettled(end, color)))
   if range < gap { panic("the dots stop before the number leaves the interval") }
+  proof least_unsettled_is_exact(@interval, color, range)
   @interval = Interval.from_kept_end(end, color, range)
 }
 
@@ -202,11 +248,24 @@ inline fn Decoder.gap(self, color: Color) -> u64 {
 
 // Narrows the interval, and reads a byte for each that this settles.
 inline fn Decoder.move_to(edit self, take interval: Interval, edit input: Input) {
+  spec end =
+    Reader { ..(old self).reader((old input).unread()), bounds: (old interval).bounds() }.refilled()
+
   proved require interval.low <= @number <= interval.low + interval.range
+  claim never panics
+  claim input.bytes == old input.bytes and fails == end.is_short
+  claim if succeeds { @reader(input.unread()) == end }
 
   var number = @number
   while interval.is_top_byte_settled() {
     invariant interval.low <= number <= interval.low + interval.range
+      and input.bytes == old input.bytes
+    invariant Reader {
+      bounds: interval.bounds(),
+      number,
+      unread: input.unread(),
+      is_short: false,
+    }.refilled() == end
 
     byte = input.bytes.get(input.used) else fail OutOfBytes {}
     input.used += 1

@@ -13,16 +13,14 @@ fn encoded(dots: [(Bool, Chance)]) -> List<u8> {
 fn decoded(bytes: [u8], chances: [Chance]) -> (List<(Bool, Chance)>, Size) {
   var decoder = Decoder.new(bytes.be64(0) else fail OutOfBytes {})
   var input = Input { bytes, used: window_size }, dots = List<(Bool, Chance)>(), is_black = false
-  while chances.get(dots.size) is some(first) {
-    has_changed = decoder.decode_streak(color_of(is_black), first, edit input, () => {
-      dots.push((is_black, chances[dots.size]))
-      chances.get(dots.size)
-    })
-
-    if has_changed {
+  var streak = decoder.start_streak(white)
+  for chance in chances {
+    if not decoder.extend_streak(edit streak, chance, edit input) {
       is_black = not is_black
-      dots.push((is_black, chances[dots.size]))
+      streak = decoder.start_streak(color_of(is_black))
     }
+
+    dots.push((is_black, chance))
   }
 
   (dots, input.used)
@@ -81,8 +79,8 @@ test "in the narrowest interval, either color can be coded, and takes a whole wi
   var decoder = Decoder { interval, number: bytes.load_be64(0) }
   var input = Input { bytes, used: window_size }
   guess = each(true, false)
-  expect decoder.decode_streak(color_of(guess), chance, edit input, () => none)
-    == (guess != is_black)
+  var streak = decoder.start_streak(color_of(guess))
+  expect decoder.extend_streak(edit streak, chance, edit input) == (guess == is_black)
   expect input.used == bytes.size
 }
 

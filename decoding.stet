@@ -146,7 +146,10 @@ inline fn Tables.decode_streak(
 
   if next.at >= count { return }
 
-  has_changed = decoder.decode_streak(color, chance_of(next.estimate), edit input, () => {
+  var streak = decoder.start_streak(color)
+  loop {
+    if not decoder.extend_streak(edit streak, chance_of(next.estimate), edit input) { break }
+
     // Reading an estimate that was just written is slow, so the next is read before this one
     // learns.
     following = @patterns[next.at + 1] | same_left
@@ -155,13 +158,14 @@ inline fn Tables.decode_streak(
     @colors[next.at] = color
     estimate = if following == next.pattern { learned } else { stale }
     next = NextDot { at: next.at + 1, pattern: following, estimate }
-    if next.at < count { chance_of(estimate) } else { none }
-  })
-
-  if has_changed {
-    @estimates.learn(next.pattern, next.estimate, ~color)
-    @colors[next.at] = ~color
-    following = @patterns[next.at + 1] | changed_left
-    next = NextDot { at: next.at + 1, pattern: following, estimate: @estimates.get(following) }
+    if next.at >= count {
+      decoder.end_streak(streak)
+      return
+    }
   }
+
+  @estimates.learn(next.pattern, next.estimate, ~color)
+  @colors[next.at] = ~color
+  following = @patterns[next.at + 1] | changed_left
+  next = NextDot { at: next.at + 1, pattern: following, estimate: @estimates.get(following) }
 }
