@@ -1,28 +1,73 @@
 part of model
 
+// Returns how many dots there are in a row's first `size` bytes.
+pub spec fn Model.dots_in(self, size: Int) -> Int { min(8 * size, @width) }
+
+// Returns how far unpacking has got.
+pub spec fn Model.unpacking(self, decoder: Decoder, unread: [u8]) -> Unpacking {
+  Unpacking {
+    learned: @learned(),
+    reader: decoder.reader(unread),
+    rows: @rows(),
+    x: @dots_in(@row.size),
+  }
+}
+
 // Decodes the current row from where it left off until it has `end` bytes.
 pub simd fn Model.decode_to(edit self, end: Size, edit decoder: Decoder, edit input: Input) {
   require @row.size <= end <= row_size(@width)
 
+  spec first = (old self).unpacking(old decoder, (old input).unread())
+  spec last = first.after((old self).dots_in(end) - first.x)
+
   claim never panics
   claim terminates
-  claim @row.size <= end and input.used >= old input.used
-  claim if succeeds { @row.size == end }
-  claim if succeeds and old @row.size < end == row_size(@width) { is_clean(@row, @width) }
+  claim @width == old @width and input.bytes == old input.bytes
+  claim fails == last.reader.is_short
+  claim if succeeds {
+    @row.size == end and @unpacking(decoder, input.unread()) == last
+  }
 
   while @row.size < end {
-    invariant if old @row.size < @row.size == row_size(@width) { is_clean(@row, @width) }
+    invariant @width == old @width
+      and input.bytes == old input.bytes
+      and old @row.size <= @row.size <= end
+    invariant @unpacking(decoder, input.unread()) == first.after(@dots_in(@row.size) - first.x)
+    decreases end - @row.size
 
-    @decode_solid(end, edit decoder)
-    if @row.size < end { @decode_mixed(end, edit decoder, edit input) }
+    spec start = @dots_in(@row.size)
+    @decode_solid(end, edit decoder, proof_only(input.unread()))
+    proof format.unpackings_join(first, start - first.x, @dots_in(@row.size) - start)
+    if @row.size < end {
+      spec middle = @dots_in(@row.size)
+      proof format.unpackings_join(first, middle - first.x, @dots_in(end) - middle)
+      @decode_mixed(end, edit decoder, edit input)
+      proof format.unpackings_join(first, middle - first.x, @dots_in(@row.size) - middle)
+    }
   }
 }
 
 // Returns the last two dots that were decoded in this row.
-inline fn Model.left(self) -> u8 { (@row.last() else 0) & 0b11 }
+inline fn Model.left(self) -> u8 {
+  claim result == @rows().left(8 * @row.size)
+
+  (@row.last() else 0) & 0b11
+}
 
 // Decodes for as long as the row goes on in the color of a solid stretch above it.
-inline fn Model.decode_solid(edit self, end: Size, edit decoder: Decoder) {
+inline fn Model.decode_solid(
+  edit self,
+  end: Size,
+  edit decoder: Decoder,
+  unread: ProofOnly<List<u8>>,
+) {
+  spec before = (old self).unpacking(old decoder, unread)
+
+  proved require @row.size < end <= row_size(@width)
+  claim never panics
+  claim @width == old @width and old @row.size <= @row.size <= end
+  claim @unpacking(decoder, unread) == before.after(@dots_in(@row.size) - before.x)
+
   if end - @row.size < block_size { return }
 
   color: Color = match @left() {
@@ -36,22 +81,51 @@ inline fn Model.decode_solid(edit self, end: Size, edit decoder: Decoder) {
   })
 
   if size == 0 { return }
+  spec start = @row.size
+  prove every at in start - 1..start + size + 1 {
+    byte_at(@two_above, at) == u8.wrap(color) and byte_at(@above, at) == u8.wrap(color)
+  } by {
+    j = at - start + 1
+    (top, middle) = (window(@two_above, start + j / 8 * 8), window(@above, start + j / 8 * 8))
+    prove byte_in(strays(top, color) | strays(middle, color), j % 8) == 0
+    no_strays(strays(top, color), strays(middle, color), color, j % 8)
+    no_strays(top, middle, color, j % 8)
+  }
+
   decoder.decode_many(color, (range, least_range) => {
     crossed = @tables.cross(color, size, range, least_range)
     @row.grow_by(crossed.bytes_done, u8.wrap(color))
     crossed.range
   })
+
+  proof unpacking_solid(before, color, start, size, 8 * (@row.size - start))
+  proof solid_bytes_are_read(before, color, @row, @row.size - start)
 }
 
 // Decodes a span, up to the next solid stretch in the rows above.
 inline fn Model.decode_mixed(edit self, end: Size, edit decoder: Decoder, edit input: Input) {
   require @row.size < end <= row_size(@width)
 
+  spec before = (old self).unpacking(old decoder, (old input).unread())
+
+  claim never panics
+  claim terminates
+  claim @width == old @width and input.bytes == old input.bytes
+  claim if fails {
+    before.after((old self).dots_in(end) - before.x).reader.is_short
+  }
+
+  claim if succeeds { old @row.size < @row.size <= end }
+  claim if succeeds {
+    @unpacking(decoder, input.unread()) == before.after(@dots_in(@row.size) - before.x)
+  }
+
   start = @row.size
   most = min(min(@width, 8 * end) - 8 * start, span_dots)
   var count = 0
   while count < most {
     invariant count % block_dots == 0 and count < most + block_dots
+    invariant @learned() == before.learned and @tables.has_patterns_above(before, count)
 
     at = start + count / 8
     (two_above, above) = (window(@two_above, at), window(@above, at))
@@ -59,18 +133,39 @@ inline fn Model.decode_mixed(edit self, end: Size, edit decoder: Decoder, edit i
     is_solid_above = strays(two_above, color) | strays(above, color) == 0
     if count > 0 and is_solid_above and @tables.is_likely_to_stay(color) { break }
     @tables.set_patterns_above(count, two_above, above)
+    prove every i in count..count + block_dots {
+      @tables.patterns[i] == before.rows.pattern_above(before.x + i)
+    } by {
+      window_has_five(two_above, @two_above, at, i - count)
+      window_has_five(above, @above, at, i - count)
+    }
+
     count += block_dots
   }
 
-  @tables.decode_span(min(count, most), @left(), edit decoder, edit input)
+  spec read = min(count, most)
+  proof format.short_stays_short(before, read, @dots_in(end) - before.x)
+  @tables.decode_span(min(count, most), @left(), edit decoder, edit input, proof_only(before))
   for first in 0..count by block_dots {
     invariant first % block_dots == 0 and @row.size == start + first / 8
+    invariant @row[..start] == before.rows.row
+    invariant every i in 0..first { dot_at(@row, 8 * start + i) == (@tables.colors[i] == black) }
 
+    spec earlier = @row
     @row.put_be32(@tables.block(first))
+    prove every i in first..first + block_dots {
+      dot_at(@row, 8 * start + i) == (@tables.colors[i] == black)
+    } by {
+      block_has_dot(earlier, @tables.block(first), i - first)
+    }
   }
 
   @row.truncate(end)
+  prove every x in 0..8 * start { dot_at(@row, x) == dot_at(before.rows.row, x) }
+  prove every i in 0..read { dot_at(@row, 8 * start + i) == before.after(i).is_black() }
   if @row.size == row_size(@width) { clear_spare_bits(edit @row, @width) }
+  prove @dots_in(@row.size) == before.x + read
+  proof format.row_is_its_dots(before, read, @row)
 }
 
 // Returns whether a solid area has lately gone on in its color for 15 dots out of 16. If it hasn't,
@@ -79,10 +174,22 @@ inline fn Tables.is_likely_to_stay(self, color: Color) -> Bool {
   @estimates.get(solid_pattern(color)) ^ u32.wrap(color) < 1 << 28
 }
 
+spec fn Tables.has_patterns_above(self, before: Unpacking, count: Int) -> Bool {
+  count <= span_dots
+    and every i in 0..count { @patterns[i] == before.rows.pattern_above(before.x + i) }
+}
+
 // Sets the patterns of the block that starts at dot `first` of the span, as if the two dots to the
 // left of each were white.
 inline fn Tables.set_patterns_above(edit self, first: Size, two_above: Window, above: Window) {
   require first <= span_dots - block_dots
+
+  claim never panics
+  claim @estimates == old @estimates
+  claim every i in 0..first { @patterns[i] == old @patterns[i] }
+  claim every i in first..first + block_dots {
+    @patterns[i] == 128 * around_in(two_above, i - first) + 4 * around_in(above, i - first)
+  }
 
   for half in 0..2 {
     (top, middle) = (around_each(two_above, half), around_each(above, half))
@@ -95,6 +202,10 @@ inline fn Tables.set_patterns_above(edit self, first: Size, two_above: Window, a
 // Returns the colors of the block that starts at dot `first` of the span, as bits.
 inline fn Tables.block(self, first: Size) -> u32 {
   require first <= span_dots - block_dots
+
+  claim every i in 0..block_dots {
+    ((result >> (31 - i)) & 1 == 1) == (@colors[first + i] == black)
+  }
 
   masks.bitmask_x32(k => @colors[first + 31 - k] < 0)
 }
@@ -109,25 +220,59 @@ simd fn Tables.decode_span(
   left: u8,
   edit decoder: Decoder,
   edit input: Input,
+  before: ProofOnly<Unpacking>,
 ) {
   require left <= 0b11
+
+  proved require count > 0 and left == before.rows.left(before.x)
+  proved require @has_read(before, 0, count) and decoder.reader(input.unread()) == before.reader
+  claim never panics
+  claim terminates
+  claim input.bytes == old input.bytes
+  claim if fails { before.after(count).reader.is_short }
+  claim if succeeds {
+    @has_read(before, count, count) and decoder.reader(input.unread()) == before.after(count).reader
+  }
 
   var local = decoder  // A local copy can stay in registers.
   pattern = @patterns[0] | u16(left)
   var next = NextDot { at: 0, pattern, estimate: @estimates.get(pattern) }
+  proof left_fills_pattern(before.rows, before.x, @patterns[0], u16(left))
   if left & 1 == 1 {
-    @decode_streak(black, count, edit next, edit local, edit input)
+    @decode_streak(black, count, edit next, edit local, edit input, before)
   }
 
   while next.at < count {
-    @decode_streak(white, count, edit next, edit local, edit input)
-    @decode_streak(black, count, edit next, edit local, edit input)
+    invariant @is_ready(before, count, next, white) and input.bytes == old input.bytes
+    invariant local.reader(input.unread()) == before.after(next.at).reader
+    decreases count - next.at
+
+    @decode_streak(white, count, edit next, edit local, edit input, before)
+    @decode_streak(black, count, edit next, edit local, edit input, before)
   }
 
   decoder = local
 }
 
 type NextDot { at: DotCount, pattern: Pattern, estimate: Estimate }
+
+// The first `done` dots of a span of `count` have been decoded, and learned from.
+spec fn Tables.has_read(self, before: Unpacking, done: Int, count: Int) -> Bool {
+  done <= count
+    and @has_patterns_above(before, count)
+    and @estimates.learned() == before.after(done).learned
+    and every i in 0..done { (@colors[i] == black) == before.after(i).is_black() }
+}
+
+// The dots before `next` have been decoded. If the span goes on, the last of them has this color.
+spec fn Tables.is_ready(self, before: Unpacking, count: Int, next: NextDot, color: Color) -> Bool {
+  now = before.after(next.at)
+  @has_read(before, next.at, count)
+    and (next.at == count
+      or next.pattern == now.rows.pattern(now.x)
+        and next.estimate == @estimates.get(next.pattern)
+        and dot_at(now.rows.row, now.x - 1) == (color == black))
+}
 
 // Decodes dots until one isn't `color`, or the span ends. The dot before them has to be `color`.
 inline fn Tables.decode_streak(
@@ -137,7 +282,22 @@ inline fn Tables.decode_streak(
   edit next: NextDot,
   edit decoder: Decoder,
   edit input: Input,
+  before: ProofOnly<Unpacking>,
 ) {
+  proved require @is_ready(before, count, next, color)
+  proved require decoder.reader(input.unread()) == before.after(next.at).reader
+  claim never panics
+  claim terminates
+  claim input.bytes == old input.bytes
+  claim if fails { before.after(count).reader.is_short }
+  claim if succeeds {
+    @is_ready(before, count, next, ~color) and next.at >= min(old next.at + 1, count)
+  }
+
+  claim if succeeds {
+    decoder.reader(input.unread()) == before.after(next.at).reader
+  }
+
   (same_left, changed_left) = if color == black {
     (u16(0b11), u16(0b10))
   } else {
@@ -148,6 +308,21 @@ inline fn Tables.decode_streak(
 
   var streak = decoder.start_streak(color)
   loop {
+    invariant old next.at <= next.at < count and input.bytes == old input.bytes
+    invariant @is_ready(before, count, next, color)
+    invariant streak.color == color and streak.belongs_to(decoder)
+    invariant streak.reader(decoder, input.unread()) == before.after(next.at).reader
+    decreases count - next.at
+
+    proof {
+      format.short_stays_short(before, next.at + 1, count)
+      prove chance_of(next.estimate) == before.after(next.at).chance()
+      prove before.after(next.at + 1) == before.after(next.at).next()
+      if next.at + 1 < count {
+        next_pattern(before.after(next.at), @patterns[next.at + 1], color)
+      }
+    }
+
     if not decoder.extend_streak(edit streak, chance_of(next.estimate), edit input) { break }
 
     // Reading an estimate that was just written is slow, so the next is read before this one

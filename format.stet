@@ -213,7 +213,7 @@ pub spec fn Reader.shifted(self) -> Reader {
 
 pub spec fn Reader.refilled(self) -> Reader {
   decreases (1 << 64) - @bounds.range
-  claim if @is_short { result.is_short }
+  claim (result.is_short or not @is_short) and result.unread.size <= @unread.size
 
   if @bounds.is_settled() { @shifted().refilled() } else { self }
 }
@@ -257,6 +257,8 @@ pub spec fn Unpacking.next(self) -> Unpacking {
 pub spec fn Unpacking.after(self, count: Int) -> Unpacking {
   decreases count
   claim result.x == @x + max(count, 0)
+  claim result.reader.is_short or not @reader.is_short
+  claim result.reader.unread.size <= @reader.unread.size
   claim result.rows.two_above == @rows.two_above and result.rows.above == @rows.above
 
   if count <= 0 { self } else { @after(count - 1).next() }

@@ -17,7 +17,7 @@ part decoding, encoding, proofs/solid_areas, proofs/windows
 import masks
 import ./coder { Color, Decoder, Encoder, Input, black, white }
 import ./estimates { Estimate, Estimates, Pattern, chance_of, estimate_after }
-import ./format { Bounds, Learned, Packing, Rows, around, bit_at }
+import ./format { Bounds, Learned, Packing, Rows, Unpacking, around, bit_at }
 import ./picture { Side, byte_at, clear_spare_bits, dot_at, is_clean, row_size }
 import ./solid { Crossing, range_after }
 
@@ -41,6 +41,7 @@ pub type Model {
   above: List<u8>,
   pub readonly row: List<u8>,
 }
+  claim is_clean(@row, min(8 * @row.size, @width))
 
 // These share a box, so that the tight loops reach them all through one register. `patterns` and
 // `colors` have an item for each dot of the span. The decoder looks one pattern ahead.

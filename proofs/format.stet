@@ -50,3 +50,43 @@ pub proof fn a_row_only_adds(start: Packing, row: [u8], width: Side, earlier: [u
 
   dots_only_add(Packing { ..start, rows: start.rows.moved_down(row), x: 0 }, width, earlier)
 }
+
+pub proof fn unpackings_join(start: Unpacking, first: Int, second: Int) {
+  require first >= 0, second >= 0
+  claim start.after(first).after(second) == start.after(first + second)
+
+  if second > 0 { unpackings_join(start, first, second - 1) }
+}
+
+pub proof fn short_stays_short(start: Unpacking, fewer: Int, count: Int) {
+  require 0 <= fewer <= count
+  claim if start.after(fewer).reader.is_short { start.after(count).reader.is_short }
+
+  if count > fewer { short_stays_short(start, fewer, count - 1) }
+}
+
+proof fn a_dot_stays(start: Unpacking, count: Int, x: Int) {
+  require 0 <= x < start.x + count, count >= 0
+  claim dot_at(start.after(count).rows.row, x)
+    == if x < start.x { dot_at(start.rows.row, x) } else { start.after(x - start.x).is_black() }
+
+  if count > 0 and x < start.x + count - 1 { a_dot_stays(start, count - 1, x) }
+}
+
+pub proof fn row_is_its_dots(start: Unpacking, count: Int, row: [u8]) {
+  require count >= 0, is_clean(row, start.x + count)
+  require every x in 0..start.x { dot_at(row, x) == dot_at(start.rows.row, x) }
+  require every i in 0..count { dot_at(row, start.x + i) == start.after(i).is_black() }
+  claim row == start.after(count).rows.row
+
+  prove every x in 0..start.x + count {
+    dot_at(row, x) == dot_at(start.after(count).rows.row, x)
+  } by {
+    a_dot_stays(start, count, x)
+    if x >= start.x {
+      prove dot_at(row, start.x + (x - start.x)) == start.after(x - start.x).is_black()
+    }
+  }
+
+  picture.same_dots_same_row(row, start.after(count).rows.row, start.x + count)
+}

@@ -75,3 +75,47 @@ proof fn packing_solid(start: Packing, color: Color, at: Size, size: Size, count
     prove dot_at(start.rows.row, x) == (color == black)
   }
 }
+
+// While the number stays within the bounds, each dot under a solid area is read as its color.
+proof fn unpacking_solid(start: Unpacking, color: Color, at: Size, size: Size, count: Int) {
+  spec crossing = crossing_from(start.learned, start.reader.bounds.range, color)
+  spec bounds =
+    start.reader.bounds.narrowed_to(color == black, range_after(crossing, color == black, count))
+  spec end = start.after(count)
+
+  require start.x == 8 * at, 0 <= count <= 8 * size
+  require is_solid(start.rows.two_above, color, at, size),
+    is_solid(start.rows.above, color, at, size)
+  require start.rows.left(start.x) == solid_pattern(color) % 4
+  require count == 0
+    or start.learned.weights[solid_pattern(color)] == 64 and not bounds.is_settled()
+  require bounds.low <= start.reader.number <= bounds.low + bounds.range
+
+  claim end.learned
+    == learned_by(start.learned, color, estimate_after(crossing.estimate, color == black, count))
+  claim end.reader == format.Reader { ..start.reader, bounds }
+  claim end.rows.left(end.x) == solid_pattern(color) % 4
+  claim every i in 0..count { start.after(i).is_black() == (color == black) }
+
+  if count > 0 {
+    unpacking_solid(start, color, at, size, count - 1)
+    last = start.after(count - 1)
+    solid_around(start.rows.two_above, color, at, size, last.x)
+    solid_around(start.rows.above, color, at, size, last.x)
+    prove last.rows.pattern(last.x) == solid_pattern(color)
+    prove last.is_black() == (color == black)
+  }
+}
+
+proof fn solid_bytes_are_read(start: Unpacking, color: Color, row: [u8], size: Size) {
+  spec at = start.rows.row.size
+
+  require start.x == 8 * at, row.size == at + size, row[..at] == start.rows.row
+  require every i in at..at + size { row[i] == u8.wrap(color) }
+  require every i in 0..8 * size { start.after(i).is_black() == (color == black) }
+
+  claim row == start.after(8 * size).rows.row
+
+  prove every i in 0..8 * size { dot_at(row, start.x + i) == (color == black) }
+  format.row_is_its_dots(start, 8 * size, row)
+}
