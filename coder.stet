@@ -152,10 +152,14 @@ pub fn Decoder.new(number: u64) -> Decoder { Decoder { interval: Interval {}, nu
 // streak, so a dot only has to narrow the range and compare it with two limits. Until the streak
 // ends, this stands in for its decoder's interval.
 pub type Streak { pub readonly color: Color, end: u64, range: u64, gap: u64, unsettled: u64 }
-  claim @gap <= @range and @range > 0 and @unsettled == least_unsettled(@end, @color)
-  claim if @color == black { @end + @range <= u64.max_value() } else { @range <= @end }
+  where range > 0
+    and unsettled > 0
+    and if color == black { end + range <= u64.max_value() } else { range <= end }
+  claim @gap <= @range and @unsettled == least_unsettled(@end, @color)
 
-spec fn Streak.interval(self) -> Interval { Interval.from_kept_end(@end, @color, @range) }
+spec fn Streak.interval(self) -> Interval {
+  Interval { low: if @color == black { @end } else { u64(@end - @range) }, range: @range }
+}
 
 pub spec fn Streak.belongs_to(self, decoder: Decoder) -> Bool {
   decoder.number == if @color == black { @end + @gap } else { @end - @gap }

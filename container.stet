@@ -63,6 +63,9 @@ pub spec fn height_in(packed: [u8]) -> Side {
   if packed.size < 16 { 0 } else { big_endian(packed[8..12]) }
 }
 
+// Returns how many bytes the picture's rows would take.
+pub spec fn size_in(packed: [u8]) -> Int { (width_in(packed) + 7) / 8 * height_in(packed) }
+
 pub spec fn damage_in_header(packed: [u8]) -> Damaged? {
   if packed[..min(packed.size, 4)] != "WCT1".bytes[..min(packed.size, 4)] { return :bad_signature }
   if packed.size < 16 { return :truncated }
@@ -100,13 +103,13 @@ pub fn put_header(edit output: List<u8>, width: Side, height: Side) {
 
 // Returns the width and height from the header that `bytes` starts with.
 pub fn read_header(bytes: [u8]) -> (Side, Side) fails Damaged {
+  claim if fails Damaged(damage) { damage_in_header(bytes) == damage }
   claim if succeeds {
-    bytes.size >= 16 and bytes[..16] == header(result.0, result.1)
+    damage_in_header(bytes) is none and result == (width_in(bytes), height_in(bytes))
   }
 
   if not signature.starts_with(bytes.first_items(signature.size)) { fail :bad_signature }
   if bytes.size < header_size { fail :truncated }
-  if bytes.load_be32(12) != crc.crc32(0, bytes[..12]) { fail :bad_checksum }
   proof {
     prove bytes[..4] == "WCT1"
     word_is_its_bytes(bytes, 4)
@@ -114,8 +117,11 @@ pub fn read_header(bytes: [u8]) -> (Side, Side) fails Damaged {
     word_is_its_bytes(bytes, 12)
     prove bytes[..12] == bytes[..4] + bytes[4..8] + bytes[8..12]
     prove bytes[..16] == bytes[..12] + bytes[12..16]
+    prove width_in(bytes) == bytes.load_be32(4) and height_in(bytes) == bytes.load_be32(8)
+    prove header(width_in(bytes), height_in(bytes)) == sealed(bytes[..12])
   }
 
+  if bytes.load_be32(12) != crc.crc32(0, bytes[..12]) { fail :bad_checksum }
   (Int(bytes.load_be32(4)), Int(bytes.load_be32(8)))
 }
 
@@ -178,10 +184,28 @@ pub fn Checksums.trailer(self) -> List<u8> {
   trailer
 }
 
+pub spec fn Checksums.damage_after(self, rest: [u8]) -> Damaged? {
+  if rest.size < 8 { return :truncated }
+  if rest[..8] != @trailer_bytes() { return :bad_checksum }
+  if rest.size > 8 { return :trailing_bytes }
+  none
+}
+
+pub proof fn damage_is_found(checksums: Checksums, rows: [u8], packed: [u8], used: Int) {
+  require 0 <= used <= packed.size, checksums.are_of(rows, packed[..used])
+  claim checksums.damage_after(packed[used..])
+    == damage_in_trailer(packed, packed.size - used, rows)
+
+  trailer_is_right(checksums, rows, packed[..used])
+  if used + 8 <= packed.size {
+    prove packed[..used + 8] == packed[..used] + packed[used..][..8]
+  }
+}
+
 // Returns what's wrong with `rest`, which is what follows the coded dots, or none if it's just the
 // trailer.
 pub fn Checksums.damage_in(self, rest: [u8]) -> Damaged? {
-  claim (result is none) == (rest == @trailer_bytes())
+  claim result == @damage_after(rest)
 
   if rest.size < trailer_size { return :truncated }
   if rest[..trailer_size] != @trailer() { return :bad_checksum }

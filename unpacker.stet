@@ -4,6 +4,7 @@ import streams
 import system
 import ./coder { Decoder, Input, window_size }
 import ./container { Checksums, Damaged, header_size, trailer_size }
+import ./format { Unpacking }
 import ./model { Model }
 import ./picture { Side, row_size }
 
@@ -25,9 +26,28 @@ pub const start_size = header_size + window_size
 
 // Returns the width, the height and a decoder, from the bytes that packed data starts with.
 pub fn read_start(bytes: [u8], max_bytes: Size) -> (Side, Side, Decoder) fails Damaged | TooLarge {
+  claim if fails Damaged(damage) {
+    format.damage_in(bytes) == damage and (damage != :truncated or bytes.size < start_size)
+  }
+
+  claim (fails TooLarge)
+    == (container.damage_in_header(bytes) is none and container.size_in(bytes) > max_bytes)
+  claim if succeeds {
+    bytes.size >= start_size and container.damage_in_header(bytes) is none
+  }
+
+  claim if succeeds {
+    result.0 == container.width_in(bytes) and result.1 == container.height_in(bytes)
+  }
+
+  claim if succeeds {
+    result.2.reader(bytes[24..]) == Unpacking.at_first(bytes[16..]).reader
+  }
+
   (width, height) = container.read_header(bytes)
   if row_size(width) * height > max_bytes { fail TooLarge { width, height, max_bytes } }
   number = bytes.be64(header_size) else fail Damaged.truncated
+  prove bytes[16..][..8] == bytes[16..24] and number == big_endian(bytes[16..24])
   (width, height, Decoder.new(number))
 }
 

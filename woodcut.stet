@@ -62,24 +62,40 @@ pub fn unpack(packed: [u8], max_bytes: Size = system.default_decode_limit) -> Pi
     container.is_intact(packed, result.width, result.height, result.bytes)
   }
 
+  // It refuses just what the format refuses, or what's too large, and reads the rest as it says.
+  claim (fails TooLarge)
+    == (container.damage_in_header(packed) is none and container.size_in(packed) > max_bytes)
+  claim if fails Damaged(damage) { format.damage_in(packed) == damage }
+  claim if succeeds { format.holds(packed, result) }
+
   (width, height, start) = unpacker.read_start(packed, max_bytes)
   var decoder = copy start, input = Input { bytes: packed, used: unpacker.start_size }
   var model = Model.new(width), bytes = List<u8>()
+  spec first = format.Unpacking.at_first(packed[16..])
 
   // There's no need to go through what could be billions of empty rows.
   if width > 0 {
     for y in 0..height {
       invariant bytes.size == row_size(width) * y and pictures.are_clean(bytes, width, y)
-      invariant input.used >= unpacker.start_size
+      invariant model.width == width and model.row.size == 0 and input.bytes == packed
+      invariant model.unpacking(decoder, input.unread()) == first.at_row(width, y)
+      invariant bytes == first.first_rows(width, y) and input.used >= unpacker.start_size
 
-      model.start_row()
+      proof format.short_rows_stay_short(first, width, y + 1, height)
       model.decode_to(row_size(width), edit decoder, edit input) catch _ { fail Damaged.truncated }
       bytes.extend(model.row)
+      model.start_row()
     }
   }
 
   checksums = Checksums.of(bytes, packed[..input.used])
-  proof container.trailer_is_right(checksums, bytes, packed[..input.used])
+  proof {
+    format.empty_rows_read_nothing(first, height)
+    prove bytes == format.rows_in(packed)
+    prove first.at_row(width, height).reader == decoder.reader(packed[input.used..])
+    container.damage_is_found(checksums, bytes, packed, input.used)
+  }
+
   if checksums.damage_in(packed[input.used..]) is some(damage) { fail damage }
   Picture.of_bytes(width, height, bytes) else panic("every row has been unpacked")
 }

@@ -90,3 +90,17 @@ pub proof fn row_is_its_dots(start: Unpacking, count: Int, row: [u8]) {
 
   picture.same_dots_same_row(row, start.after(count).rows.row, start.x + count)
 }
+
+pub proof fn short_rows_stay_short(start: Unpacking, width: Side, fewer: Int, count: Int) {
+  require 0 <= fewer <= count
+  claim if start.at_row(width, fewer).reader.is_short { start.at_row(width, count).reader.is_short }
+
+  if count > fewer { short_rows_stay_short(start, width, fewer, count - 1) }
+}
+
+pub proof fn empty_rows_read_nothing(start: Unpacking, count: Int) {
+  require start.x == 0
+  claim start.at_row(0, count).reader == start.reader and start.first_rows(0, count) == []
+
+  if count > 0 { empty_rows_read_nothing(start, count - 1) }
+}
