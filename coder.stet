@@ -107,6 +107,7 @@ pub inline fn Encoder.encode(edit self, color: Color, chance: Chance, edit outpu
   while interval.is_top_byte_settled() {
     invariant Writer { bounds: interval.bounds(), bytes: output }.flushed()
       == (old self).writer(old output).after(color == black, chance)
+    decreases u64.max_value() - interval.range
 
     output.push(u8(interval.low >> 56))
     interval.drop_top_byte()

@@ -91,6 +91,44 @@ pub proof fn header_reads_back(packed: [u8], width: Side, height: Side) {
   prove packed[4..8] == big_endian_bytes(width, 4) and packed[8..12] == big_endian_bytes(height, 4)
 }
 
+pub proof fn header_with_more(packed: [u8], more: [u8]) {
+  require damage_in_header(packed) != :truncated
+  claim damage_in_header(packed + more) == damage_in_header(packed)
+  claim packed.size < 16
+    or width_in(packed + more) == width_in(packed) and height_in(packed + more) == height_in(packed)
+
+  if packed.size >= 16 {
+    prove (packed + more)[..16] == packed[..16]
+    prove (packed + more)[4..8] == packed[4..8] and (packed + more)[8..12] == packed[8..12]
+  }
+}
+
+pub proof fn a_changed_byte_shows(packed: [u8], at: Int, byte: u8, rows: [u8], other_rows: [u8]) {
+  spec changed = packed.with_item_at(at, byte)
+
+  require packed.size >= 8, 0 <= at < packed.size, byte != packed[at]
+  require packed == with_trailer(packed[..packed.size - 8], rows)
+
+  claim changed != with_trailer(changed[..packed.size - 8], other_rows)
+
+  end = packed.size - 4
+  prove big_endian(packed[end..]) == crc.crc32_of(0, packed[..end]) by {
+    prove packed == sealed(packed[..end])
+  }
+
+  if changed == with_trailer(changed[..packed.size - 8], other_rows) {
+    prove changed == sealed(changed[..end])
+    prove big_endian(changed[end..]) == crc.crc32_of(0, changed[..end])
+    if at < end {
+      crc.crc32_shows_change(0, packed[..end], at, byte)
+      prove changed[..end] == packed[..end].with_item_at(at, byte)
+        and changed[end..] == packed[end..]
+    } else {
+      prove changed[..end] == packed[..end]
+    }
+  }
+}
+
 pub fn put_header(edit output: List<u8>, width: Side, height: Side) {
   claim output == old output + header(width, height)
 

@@ -15,6 +15,7 @@ spec fn Model.is_at(self, packing: Packing, encoder: Encoder, output: [u8]) -> B
 pub simd fn Model.encode_row(edit self, row: [u8], edit encoder: Encoder, edit output: List<u8>) {
   require row.size == row_size(@width)
 
+  claim terminates
   claim never panics
   claim @width == old @width and is_clean(@row, @width)
   claim every x in 0..@width { dot_at(@row, x) == dot_at(row, x) }
@@ -30,6 +31,7 @@ pub simd fn Model.encode_row(edit self, row: [u8], edit encoder: Encoder, edit o
   var at: Size = 0
   while at < row.size {
     invariant @width == old @width and @is_at(first.after(min(8 * at, @width)), encoder, output)
+    decreases row.size - at
 
     spec before = at
     at += @encode_solid(at, edit encoder, proof_only(first.after(8 * at)))

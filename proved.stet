@@ -1,11 +1,70 @@
-// Claims about packing and unpacking a row at a time. Each takes several calls, so it's made of a
-// function that calls them as a user would.
+// The rules that a user relies on. Each takes several calls, and makes them as a user would.
 
 import streams
+import ./container
 import ./format
-import ./woodcut { Packer, Picture, Unpacker }
+import ./woodcut { Damaged, Packer, Picture, Unpacker, pack, unpack }
+
+// The picture that's unpacked is the very picture that was packed.
+pub proof fn a_picture_comes_back(picture: Picture, max_bytes: Size) {
+  require picture.bytes.size <= max_bytes
+  claim unpack(pack(picture), max_bytes) == picture
+
+  format.a_picture_reads_back(picture.width, picture.height, picture.bytes)
+}
+
+// Data that's cut short anywhere is reported as truncated.
+pub proof fn a_cut_is_reported(picture: Picture, size: Size, max_bytes: Size) {
+  spec packed = pack(picture)
+
+  require picture.bytes.size <= max_bytes, size < packed.size
+
+  claim unpack(packed[..size], max_bytes) fails Damaged(:truncated)
+
+  format.a_picture_reads_back(picture.width, picture.height, picture.bytes)
+  prove packed[..size] + packed[size..] == packed
+  if format.damage_in(packed[..size]) != :truncated {
+    format.damage_with_more(packed[..size], packed[size..])
+  }
+
+  if container.damage_in_header(packed[..size]) is none {
+    container.header_with_more(packed[..size], packed[size..])
+  }
+}
+
+// So are any bytes after the end.
+pub proof fn extra_bytes_are_reported(picture: Picture, longer: [u8], max_bytes: Size) {
+  spec packed = pack(picture)
+
+  require picture.bytes.size <= max_bytes,
+    longer.size > packed.size,
+    longer[..packed.size] == packed
+
+  claim unpack(longer, max_bytes) fails Damaged(:trailing_bytes)
+
+  format.a_picture_reads_back(picture.width, picture.height, picture.bytes)
+  prove packed + longer[packed.size..] == longer
+  format.damage_with_more(packed, longer[packed.size..])
+  container.header_with_more(packed, longer[packed.size..])
+}
+
+// Data with one byte changed, in any of its bits, never passes for a picture.
+pub proof fn a_changed_byte_is_refused(picture: Picture, changed: [u8], at: Size, max_bytes: Size) {
+  spec packed = pack(picture)
+
+  require at < changed.size == packed.size, changed != packed
+  require changed == packed.with_item_at(at, changed[at])
+
+  claim unpack(changed, max_bytes) fails
+
+  end = format.Packing.at_first(picture.width, picture.height)
+    .after_rows(picture.bytes, picture.width, picture.height)
+  prove packed[..packed.size - 8] == end.writer.finished()
+  container.a_changed_byte_shows(packed, at, changed[at], picture.bytes, format.rows_in(changed))
+}
 
 pub fn pack_rows(picture: Picture) -> List<u8> {
+  claim terminates
   claim never panics
   claim result == format.packed_form(picture.width, picture.height, picture.bytes)
 

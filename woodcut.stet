@@ -26,6 +26,7 @@ pub fn row_size(width: Side) -> Size { pictures.row_size(width) }
 
 // Packs a whole picture. To pack one a row at a time, use a Packer.
 pub fn pack(picture: Picture) -> List<u8> {
+  claim terminates
   claim never panics
   claim result == format.packed_form(picture.width, picture.height, picture.bytes)
 
