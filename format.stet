@@ -3,7 +3,7 @@
 // It calls none of the code that it judges, and keeps its own copy of each number. Packed data
 // depends on all of it, so if the code and this file disagree, mend the code.
 
-part proofs/format, proofs/more_data, proofs/round_trip
+part proofs/format, proofs/more_data, proofs/round_trip, proofs/streaming
 
 import ./container { Damaged }
 import ./picture { Picture, Side, dot_at, is_clean, row_in }

@@ -85,6 +85,37 @@ pub fn pack_rows(picture: Picture) -> List<u8> {
   packed
 }
 
+// Returns all the rows, one after another. However the source cuts the data into pieces, an
+// Unpacker comes to the same answer as `unpack` would for the bytes that it was given.
+pub fn read_rows<E>(edit rows: Unpacker, source: fn() -> List<u8>? fails E) -> List<u8>
+    fails Damaged | E {
+  require rows.rows_read == 0
+
+  claim if succeeds {
+    rows.has_source_ended() and format.damage_in(rows.received()) is none
+  }
+
+  claim if succeeds { result == format.rows_in(rows.received()) }
+  claim if succeeds {
+    rows.width == container.width_in(rows.received())
+      and rows.height == container.height_in(rows.received())
+  }
+
+  claim if fails Damaged(damage) {
+    format.damage_in(rows.received()) == damage
+      and (damage != :truncated or rows.has_source_ended())
+  }
+
+  var bytes = List<u8>()
+  while rows.next_row(source) is some(row) {
+    invariant bytes == rows.returned()
+
+    bytes.extend(row)
+  }
+
+  bytes
+}
+
 // Returns how many bytes the rows had.
 pub fn unpack_rows(packed: [u8], max_bytes: Size) -> Int {
   claim terminates

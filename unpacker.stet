@@ -1,10 +1,10 @@
 // Unpacks a picture a row at a time.
 
-import streams
 import system
 import ./coder { Decoder, Input, window_size }
-import ./container { Checksums, Damaged, header_size, trailer_size }
+import ./container { Damaged, header_size }
 import ./format { Unpacking }
+import ./intake { Intake }
 import ./model { Model }
 import ./picture { Side, row_size }
 
@@ -59,42 +59,96 @@ pub unique type Unpacker {
   pub readonly width: Side,
   pub readonly height: Side,
   pub readonly rows_read: Side,
-  input: streams.Buffer,
+  intake: Intake,
   model: Model,
   decoder: Decoder,
-  checksums: Checksums,
   damage: Damaged?,
 } where rows_read <= height
-  claim @model.width == @width and @model.row.size <= row_size(@width)
+  claim @model.width == @width
+  claim if @damage is some(damage) { @intake.shows(damage) } else { @is_on_track() }
   // Once it has found damage, nothing about it changes.
   claim every pub method {
     if old @damage is not none { identical(self, old self) }
   }
+
+// It has read just what the format says, and if it has read every dot, the data is whole.
+spec fn Unpacker.is_on_track(self) -> Bool {
+  consumed = @intake.consumed
+  is_row_done = @model.row.size == row_size(@width)
+  format.is_reached(consumed, @rows_read, @model.unpacking(@decoder, []))
+    and (@width, @height) == (container.width_in(consumed), container.height_in(consumed))
+    and @intake.rows == @returned() + (if is_row_done { @model.row } else { [] })
+    and (@width > 0 and @rows_read < @height
+      or @intake.is_whole() and format.ends_dots(consumed, @intake.rows) and @model.row.size == 0)
+}
+
+// Returns the rows that `next_row` has returned, one after another.
+internal spec fn Unpacker.returned(self) -> [u8] { format.rows_above(@intake.consumed, @rows_read) }
+
+// Returns all that the source has given.
+internal spec fn Unpacker.received(self) -> [u8] { @intake.received() }
+
+internal spec fn Unpacker.is_sound(self) -> Bool { @damage is none }
+
+internal spec fn Unpacker.has_source_ended(self) -> Bool { @intake.has_ended }
 
 // Reads the picture's size, and refuses one whose rows would take more than `max_bytes` in all.
 pub fn Unpacker.open<E>(
   source: fn() -> List<u8>? fails E,
   max_bytes: Size = system.default_decode_limit,
 ) -> Unpacker fails Damaged | TooLarge | E {
-  var input = streams.Buffer.new()
-  _ = input.fill(start_size, source)
-  (width, height, decoder) = read_start(input.buffered(), max_bytes)
-  var unpacker = Unpacker {
-    width,
-    height,
-    rows_read: 0,
-    input,
-    model: Model.new(width),
-    decoder,
-    checksums: Checksums.new(),
-    damage: none,
+  claim if succeeds {
+    result.is_sound()
+      and result.rows_read == 0
+      and row_size(result.width) * result.height <= max_bytes
   }
 
-  unpacker.consume(start_size)
+  var intake = Intake.new()
+  (width, height, decoder) = read_opening(edit intake, source, max_bytes)
+  Unpacker { width, height, rows_read: 0, intake, model: Model.new(width), decoder, damage: none }
+}
+
+// Consumes all that comes before the first dot.
+fn read_opening<E>(
+  edit intake: Intake,
+  source: fn() -> List<u8>? fails E,
+  max_bytes: Size,
+) -> (Side, Side, Decoder) fails Damaged | TooLarge | E {
+  proved require intake.consumed == [] and intake.rows == []
+  claim if fails Damaged(damage) { intake.shows(damage) }
+  claim if fails TooLarge(_) { container.size_in(intake.received()) > max_bytes }
+  claim if succeeds {
+    intake.rows == [] and intake.consumed.size == 24 and row_size(result.0) * result.1 <= max_bytes
+  }
+
+  claim if succeeds {
+    result.0 == container.width_in(intake.consumed)
+      and result.1 == container.height_in(intake.consumed)
+  }
+
+  claim if succeeds {
+    result.2.reader([]) == Unpacking.at_first(intake.consumed[16..]).reader
+  }
+
+  claim if succeeds {
+    format.is_reached(intake.consumed, 0, Unpacking.at_first(intake.consumed[16..]))
+  }
+
+  claim if succeeds and (result.0 == 0 or result.1 == 0) {
+    intake.is_whole() and format.ends_dots(intake.consumed, [])
+  }
+
+  intake.fill(start_size, source)
+  (width, height, decoder) = read_start(intake.buffered(), max_bytes)
+  proof format.the_start_is_read(intake.buffered())
+  intake.consume(start_size)
 
   // The trailer is checked right after the last dot, and this picture has none.
-  if width == 0 or height == 0 { unpacker.check_trailer(source) }
-  unpacker
+  if width == 0 or height == 0 {
+    if intake.damage_at_end(source) is some(damage) { fail damage }
+  }
+
+  (width, height, decoder)
 }
 
 // Returns the next row down, or none after the last.
@@ -104,61 +158,108 @@ pub fn Unpacker.open<E>(
 // `source` fails, nothing is lost, and the call can be repeated.
 pub fn Unpacker.next_row<E>(edit self, source: fn() -> List<u8>? fails E) -> List<u8>?
     fails Damaged | E {
-  claim if succeeds and result is some(row) {
-    row.size == row_size(@width) and @rows_read == old @rows_read + 1
+  claim @width == old @width and @height == old @height
+  claim (old self).received().is_prefix_of(@received())
+  claim if succeeds {
+    @width == container.width_in(@received()) and @height == container.height_in(@received())
   }
 
-  claim if succeeds and result is none { @rows_read == old @rows_read == @height }
+  claim if succeeds and result is some(row) {
+    row.size == row_size(@width)
+      and @rows_read == old @rows_read + 1
+      and @returned() == (old self).returned() + row
+  }
+
+  claim if succeeds and result is none {
+    @rows_read == old @rows_read == @height and @returned() == (old self).returned()
+  }
+
+  // The last row only comes once the source has ended, and only if the data is whole.
+  claim if succeeds and @rows_read == @height {
+    @has_source_ended()
+      and format.damage_in(@received()) is none
+      and @returned() == format.rows_in(@received())
+  }
+
+  // Damage is only reported if it's there.
+  claim if fails Damaged(damage) {
+    format.damage_in(@received()) == damage and (damage != :truncated or @has_source_ended())
+  }
 
   // Damage is remembered, and from then on every call fails in the same way.
   claim if fails Damaged(damage) { @damage == damage }
   claim if old @damage is some(damage) { fails Damaged(again) and again == damage }
+
+  // If only the source has failed, the next call takes up where this one left off.
+  claim if not fails Damaged(_) { @is_sound() }
+  claim if fails and @is_sound() {
+    @rows_read == old @rows_read and @returned() == (old self).returned()
+  }
 
   if @damage is some(damage) { fail damage }
   if @rows_read == @height { return none }
 
   size = row_size(@width)
   while @model.row.size < size {
+    invariant @is_sound() and @is_on_track() and @model.width == @width
+    invariant @returned() == (old self).returned()
+      and (old self).received().is_prefix_of(@received())
     decreases size - @model.row.size
 
     stretch = min(size - @model.row.size, stretch_size)
-    _ = @input.fill(8 * stretch * window_size, source)
+    @intake.fill(8 * stretch * window_size, source)
     @decode_to(@model.row.size + stretch)
   }
 
-  if @width > 0 and @rows_read == @height - 1 { @check_trailer(source) }
+  proof format.a_row_is_read(@intake.consumed, @rows_read, @model.unpacking(@decoder, []))
+  if @width > 0 and @rows_read == @height - 1 {
+    @damage = @intake.damage_at_end(source)
+    if @damage is some(damage) { fail damage }
+  }
+
   row = copy @model.row
   @model.start_row()
   @rows_read += 1
   row
 }
 
-// Decodes the current row until it has `end` bytes. The input has to be buffered already.
+// Decodes the current row until it has `end` bytes.
 fn Unpacker.decode_to(edit self, end: Size) fails Damaged {
-  require @model.row.size <= end <= row_size(@width)
+  require @model.row.size < end <= row_size(@width)
 
-  claim if succeeds { @model.row.size == end }
+  // If the bytes run out, it isn't for want of asking.
+  proved require @intake.has_ended or @intake.buffered().size >= 64 * (end - @model.row.size)
+  proved require @is_sound() and @rows_read < @height
+  claim @received() == (old self).received()
+  claim if fails Damaged(damage) { @damage == damage }
+  claim if succeeds {
+    @is_sound() and @model.row.size == end and @returned() == (old self).returned()
+  }
 
-  var input = Input { bytes: @input.buffered(), used: 0 }
-  @model.decode_to(end, edit @decoder, edit input) catch _ { fail @refuse(:truncated) }
-  @consume(input.used)
-  if end == row_size(@width) { @checksums.add_rows(@model.row) }
-}
+  spec now = @model.unpacking(@decoder, [])
+  proof format.running_short_is_truncation(
+    @intake.consumed,
+    @rows_read,
+    now,
+    @model.dots_in(end) - now.x,
+    @intake.buffered(),
+  )
+  prove @model.unpacking(@decoder, @intake.buffered()) == now.with_more(@intake.buffered())
 
-fn Unpacker.consume(edit self, size: Size) {
-  proved require size <= @input.size()
+  var input = Input { bytes: @intake.buffered(), used: 0 }
+  @model.decode_to(end, edit @decoder, edit input) catch _ {
+    @damage = :truncated
+    fail Damaged.truncated
+  }
 
-  @checksums.add_packed(@input.buffered()[..size])
-  @input.skip(size)
-}
-
-fn Unpacker.check_trailer<E>(edit self, source: fn() -> List<u8>? fails E) fails Damaged | E {
-  _ = @input.fill(trailer_size + 1, source)  // One more byte shows whether the data ends there.
-  if @checksums.damage_in(@input.buffered()) is some(damage) { fail @refuse(damage) }
-}
-
-// Remembers the damage for later calls, and returns it.
-fn Unpacker.refuse(edit self, damage: Damaged) -> Damaged {
-  @damage = damage
-  damage
+  proof format.a_stretch_is_read(
+    @intake.consumed,
+    @rows_read,
+    now,
+    @model.unpacking(@decoder, []),
+    @intake.buffered(),
+    input.used,
+  )
+  @intake.consume(input.used)
+  if end == row_size(@width) { @intake.add_row(@model.row) }
 }

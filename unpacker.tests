@@ -1,4 +1,5 @@
 import random
+import streams
 import ./picture { Picture }
 import ./tests/samples { Sample }
 import ./woodcut { pack }
