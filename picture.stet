@@ -50,6 +50,12 @@ pub spec fn are_clean(bytes: [u8], width: Side, height: Int) -> Bool {
   every y in 0..height { is_clean(row_in(bytes, width, y), width) }
 }
 
+spec fn has_same_dots(first: [u8], second: [u8], width: Side, y: Int) -> Bool {
+  every x in 0..width {
+    dot_at(row_in(first, width, y), x) == dot_at(row_in(second, width, y), x)
+  }
+}
+
 // Makes the bits past a row's right edge zero. They aren't dots, so they mustn't tell two pictures
 // apart.
 pub fn clear_spare_bits(edit row: [u8], width: Side) {
@@ -71,6 +77,8 @@ pub type Picture {
   claim are_clean(@bytes, @width, @height)
 
 pub Picture is Equal
+
+spec fn Picture.dot(self, x: Int, y: Int) -> Bool { dot_at(row_in(@bytes, @width, y), x) }
 
 // Returns a picture that's all white.
 pub fn Picture.blank(width: Side, height: Side) -> Picture {
@@ -97,14 +105,25 @@ pub fn Picture.of_bytes(width: Side, height: Side, take bytes: List<u8>) -> Pict
       and (not are_clean(bytes, width, height) or picture.bytes == bytes)
   }
 
+  claim if result is some(picture) {
+    every y in 0..height { has_same_dots(picture.bytes, bytes, width, y) }
+  }
+
   size = row_size(width)
   if bytes.size != size * height { return none }
   if width % 8 != 0 {
     for y in 0..height {
       invariant bytes.size == size * height and are_clean(bytes, width, y)
       invariant if are_clean(old bytes, width, height) { bytes == old bytes }
+      invariant every any_y in 0..height { has_same_dots(bytes, old bytes, width, any_y) }
 
+      spec before = bytes
       clear_spare_bits(edit bytes[y * size..(y + 1) * size], width)
+      prove every other in 0..height {
+        other == y or row_in(bytes, width, other) == row_in(before, width, other)
+      }
+
+      prove has_same_dots(bytes, before, width, y)
     }
   }
 
@@ -124,11 +143,20 @@ pub fn Picture.row(self, y: Int) -> [u8] {
 pub fn Picture.is_black(self, x: Int, y: Int) -> Bool {
   require 0 <= x < @width, 0 <= y < @height
 
+  claim result == @dot(x, y)
+
   @row(y)[x / 8] & bit_of(x) != 0
 }
 
 pub fn Picture.set(edit self, x: Int, y: Int, is_black: Bool) {
   require 0 <= x < @width, 0 <= y < @height
+
+  claim @width == old @width and @height == old @height and @dot(x, y) == is_black
+  claim every down in 0..@height {
+    every across in 0..@width {
+      (across, down) == (x, y) or @dot(across, down) == (old self).dot(across, down)
+    }
+  }
 
   at = y * row_size(@width) + x / 8
   @bytes[at] = if is_black { @bytes[at] | bit_of(x) } else { @bytes[at] & ~bit_of(x) }
