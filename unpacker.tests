@@ -2,7 +2,7 @@ import random
 import streams
 import ./picture { Picture }
 import ./tests/samples { Sample }
-import ./woodcut { pack }
+import ./woodcut { Packer, pack }
 
 data Hiccup {}
 type PieceSize = Int where 1 <= it <= 50
@@ -54,6 +54,27 @@ test "rows come back from a source that trickles and fails" (sample: Sample, siz
 
 test "a source can fail in the middle of a long row" {
   expect_rows_from_trickle(noise(4100, 40), 100)
+}
+
+test "an Unpacker reads at most 16 KB ahead, and to the end before its last row" {
+  picture = noise(4100, 60)
+  var source = Trickle { bytes: pack(picture), piece_size: 100 }
+  var rows = Unpacker.open(() => source.next())
+
+  // The decoder always holds eight bytes more than the encoder had written by the same dot.
+  var packer = Packer.new(4100, 60), needed = 8
+  for y in 0..60 {
+    expect rows.next_row(() => source.next()) == some(copy picture.row(y))
+    needed += packer.add_row(picture.row(y)).size
+    expect source.at < needed + 16_384 + source.piece_size
+  }
+
+  expect source.at == source.bytes.size > 30_000
+}
+
+test "a source's failure reaches the caller of `open`" {
+  var source = Trickle { bytes: pack(noise(8, 8)), piece_size: 5, can_fail: true }
+  expect Unpacker.open(() => source.next()) fails Hiccup {}
 }
 
 test "a picture with no width has empty rows" {

@@ -1,0 +1,50 @@
+// A caller's mistake has to panic. Otherwise it would write data that can't be unpacked, or reach
+// the wrong dot.
+
+import sim
+import tasks
+import ../woodcut { Packer, Picture }
+
+// Gives a Packer of 9 by 2 dots rows of these sizes, and returns whether it got through.
+fn can_pack(row_sizes: List<Size>, should_finish: Bool) -> Bool {
+  tasks.isolated(() => {
+    var packer = Packer.new(9, 2)
+    for size in row_sizes { _ = packer.add_row(List.filled(size, u8(0))) }
+    if should_finish { _ = packer.finish() }
+    true
+  }) catch _ {
+    false
+  }
+}
+
+test "a Packer only takes rows of the right size, and just as many as it was promised" {
+  sim.allow_panics(5)
+  expect can_pack([2, 2], true) and can_pack([2], false)
+  expect not can_pack([1], false) and not can_pack([3], false)
+  expect not can_pack([2, 2, 2], false)
+  expect not can_pack([2], true) and not can_pack([], true)
+}
+
+type Access = get_dot | set_dot | get_row
+
+fn can_reach(access: Access, x: Int, y: Int) -> Bool {
+  sim.allow_panics(1)
+  tasks.isolated(() => {
+    var picture = Picture.blank(9, 2)
+    match access {
+      :get_dot => _ = picture.is_black(x, y)
+      :set_dot => picture.set(x, y, true)
+      :get_row => _ = picture.row(y)
+    }
+
+    true
+  }) catch _ {
+    false
+  }
+}
+
+// Dot 9 is past the edge, though its row has a bit for it.
+test "a Picture only has the dots and rows within its edges" {
+  (access, x, y) = (each(Access.all), each(-1, 0, 8, 9), each(-1, 0, 1, 2))
+  expect can_reach(access, x, y) == (0 <= y < 2 and (access == :get_row or 0 <= x < 9))
+}
