@@ -77,12 +77,6 @@ inline fn Interval.drop_top_byte(edit self) {
   (@low, @range) = (@low <<% 8, (@range <<% 8) | 0xff)
 }
 
-proof fn least_unsettled_is_exact(interval: Interval, color: Color, range: u64) {
-  require range <= interval.range
-  claim interval.bounds().narrowed_to(color == black, range).is_settled()
-    == (range < least_unsettled(interval.kept_end(color), color))
-}
-
 // There's always a number for each color.
 pub type Encoder { interval: Interval } where interval.range > 0
 
@@ -121,7 +115,6 @@ pub inline fn Encoder.encode(edit self, color: Color, chance: Chance, edit outpu
 pub inline fn Encoder.encode_many(edit self, color: Color, narrow: fn(u64, u64) -> u64) {
   end = @interval.kept_end(color)
   range = narrow(@interval.range, least_unsettled(end, color))
-  proof least_unsettled_is_exact(@interval, color, range)
   @interval = Interval.from_kept_end(end, color, range)
 }
 
@@ -210,14 +203,12 @@ pub inline fn Decoder.extend_streak(
 
   Streak { color, end, range, gap, unsettled } = streak
   narrowed = share(range, color, chance)
-  prove (narrowed < gap) == (before.is_black(chance) != (color == black))
   if narrowed < gap {
     other_end = Interval.from_kept_end(end, color, range).kept_end(~color)
     @move_to(Interval.from_kept_end(other_end, ~color, range - 1 - narrowed), edit input)
     return false
   }
 
-  proof least_unsettled_is_exact(streak.interval(), color, narrowed)
   if narrowed < unsettled {
     @move_to(Interval.from_kept_end(end, color, narrowed), edit input)
     streak = @start_streak(color)
@@ -242,7 +233,6 @@ pub inline fn Decoder.decode_many(edit self, color: Color, narrow: fn(u64, u64) 
   gap = @gap(color)
   range = narrow(@interval.range, max(gap, least_unsettled(end, color)))
   if range < gap { panic("the dots stop before the number leaves the interval") }
-  proof least_unsettled_is_exact(@interval, color, range)
   @interval = Interval.from_kept_end(end, color, range)
 }
 
@@ -263,8 +253,6 @@ inline fn Decoder.move_to(edit self, take interval: Interval, edit input: Input)
 
   var number = @number
   while interval.is_top_byte_settled() {
-    invariant interval.low <= number <= interval.low + interval.range
-      and input.bytes == old input.bytes
     invariant Reader {
       bounds: interval.bounds(),
       number,

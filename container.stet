@@ -82,25 +82,11 @@ pub spec fn damage_in_trailer(packed: [u8], left: Int, rows: [u8]) -> Damaged? {
   none
 }
 
-pub proof fn header_reads_back(packed: [u8], width: Side, height: Side) {
-  require packed.size >= 16, packed[..16] == header(width, height)
-  claim width_in(packed) == width and height_in(packed) == height
-  claim damage_in_header(packed) is none
-
-  prove packed[..4] == "WCT1"
-  prove packed[4..8] == big_endian_bytes(width, 4) and packed[8..12] == big_endian_bytes(height, 4)
-}
-
 pub proof fn header_with_more(packed: [u8], more: [u8]) {
   require damage_in_header(packed) != :truncated
   claim damage_in_header(packed + more) == damage_in_header(packed)
   claim packed.size < 16
     or width_in(packed + more) == width_in(packed) and height_in(packed + more) == height_in(packed)
-
-  if packed.size >= 16 {
-    prove (packed + more)[..16] == packed[..16]
-    prove (packed + more)[4..8] == packed[4..8] and (packed + more)[8..12] == packed[8..12]
-  }
 }
 
 pub proof fn a_changed_byte_shows(packed: [u8], at: Int, byte: u8, rows: [u8], other_rows: [u8]) {
@@ -112,20 +98,9 @@ pub proof fn a_changed_byte_shows(packed: [u8], at: Int, byte: u8, rows: [u8], o
   claim changed != with_trailer(changed[..packed.size - 8], other_rows)
 
   end = packed.size - 4
-  prove big_endian(packed[end..]) == crc.crc32_of(0, packed[..end]) by {
-    prove packed == sealed(packed[..end])
-  }
 
   if changed == with_trailer(changed[..packed.size - 8], other_rows) {
-    prove changed == sealed(changed[..end])
-    prove big_endian(changed[end..]) == crc.crc32_of(0, changed[..end])
-    if at < end {
-      crc.crc32_shows_change(0, packed[..end], at, byte)
-      prove changed[..end] == packed[..end].with_item_at(at, byte)
-        and changed[end..] == packed[end..]
-    } else {
-      prove changed[..end] == packed[..end]
-    }
+    if at < end { crc.crc32_shows_change(0, packed[..end], at, byte) }
   }
 }
 
@@ -149,14 +124,9 @@ pub fn read_header(bytes: [u8]) -> (Side, Side) fails Damaged {
   if not signature.starts_with(bytes.first_items(signature.size)) { fail :bad_signature }
   if bytes.size < header_size { fail :truncated }
   proof {
-    prove bytes[..4] == "WCT1"
     word_is_its_bytes(bytes, 4)
     word_is_its_bytes(bytes, 8)
     word_is_its_bytes(bytes, 12)
-    prove bytes[..12] == bytes[..4] + bytes[4..8] + bytes[8..12]
-    prove bytes[..16] == bytes[..12] + bytes[12..16]
-    prove width_in(bytes) == bytes.load_be32(4) and height_in(bytes) == bytes.load_be32(8)
-    prove header(width_in(bytes), height_in(bytes)) == sealed(bytes[..12])
   }
 
   if bytes.load_be32(12) != crc.crc32(0, bytes[..12]) { fail :bad_checksum }
@@ -175,14 +145,6 @@ pub spec fn Checksums.are_of(self, rows: [u8], packed: [u8]) -> Bool {
   @rows == crc.crc32_of(0, rows) and @packed == crc.crc32_of(0, packed)
 }
 
-// The trailer that's worked out from running checksums is the one that the format asks for.
-pub proof fn trailer_is_right(checksums: Checksums, rows: [u8], packed: [u8]) {
-  require checksums.are_of(rows, packed)
-  claim packed + checksums.trailer_bytes() == with_trailer(packed, rows)
-
-  crc.crc32_of_concatenation(0, packed, big_endian_bytes(checksums.rows, 4))
-}
-
 pub spec fn Checksums.trailer_bytes(self) -> [u8] {
   claim result.size == 8
 
@@ -193,14 +155,11 @@ pub spec fn Checksums.trailer_bytes(self) -> [u8] {
 // Checksums can be worked out a piece at a time.
 pub proof fn pieces_add_up(earlier: [u8], more: [u8]) {
   claim crc.crc32_of(crc.crc32_of(0, earlier), more) == crc.crc32_of(0, earlier + more)
-
-  crc.crc32_of_concatenation(0, earlier, more)
 }
 
 pub fn Checksums.new() -> Checksums {
   claim result.are_of([], [])
 
-  proof crc.crc32_of_concatenation(0, [], [])
   Checksums { rows: 0, packed: 0 }
 }
 
@@ -233,11 +192,6 @@ pub proof fn damage_is_found(checksums: Checksums, rows: [u8], packed: [u8], use
   require 0 <= used <= packed.size, checksums.are_of(rows, packed[..used])
   claim checksums.damage_after(packed[used..])
     == damage_in_trailer(packed, packed.size - used, rows)
-
-  trailer_is_right(checksums, rows, packed[..used])
-  if used + 8 <= packed.size {
-    prove packed[..used + 8] == packed[..used] + packed[used..][..8]
-  }
 }
 
 // Returns what's wrong with `rest`, which is what follows the coded dots, or none if it's just the

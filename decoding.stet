@@ -29,9 +29,6 @@ pub simd fn Model.decode_to(edit self, end: Size, edit decoder: Decoder, edit in
   }
 
   while @row.size < end {
-    invariant @width == old @width
-      and input.bytes == old input.bytes
-      and old @row.size <= @row.size <= end
     invariant @unpacking(decoder, input.unread()) == first.after(@dots_in(@row.size) - first.x)
     decreases end - @row.size
 
@@ -87,7 +84,6 @@ inline fn Model.decode_solid(
   } by {
     j = at - start + 1
     (top, middle) = (window(@two_above, start + j / 8 * 8), window(@above, start + j / 8 * 8))
-    prove byte_in(strays(top, color) | strays(middle, color), j % 8) == 0
     no_strays(strays(top, color), strays(middle, color), color, j % 8)
     no_strays(top, middle, color, j % 8)
   }
@@ -125,6 +121,8 @@ inline fn Model.decode_mixed(edit self, end: Size, edit decoder: Decoder, edit i
   var count = 0
   while count < most {
     invariant count % block_dots == 0 and count < most + block_dots
+
+    // The patterns so far are the format's.
     invariant @learned() == before.learned and @tables.has_patterns_above(before, count)
 
     at = start + count / 8
@@ -136,6 +134,7 @@ inline fn Model.decode_mixed(edit self, end: Size, edit decoder: Decoder, edit i
     prove every i in count..count + block_dots {
       @tables.patterns[i] == before.rows.pattern_above(before.x + i)
     } by {
+      // Each of the two rows gives five of the pattern's dots.
       window_has_five(two_above, @two_above, at, i - count)
       window_has_five(above, @above, at, i - count)
     }
@@ -148,7 +147,6 @@ inline fn Model.decode_mixed(edit self, end: Size, edit decoder: Decoder, edit i
   @tables.decode_span(min(count, most), @left(), edit decoder, edit input, proof_only(before))
   for first in 0..count by block_dots {
     invariant first % block_dots == 0 and @row.size == start + first / 8
-    invariant @row[..start] == before.rows.row
     invariant every i in 0..first { dot_at(@row, 8 * start + i) == (@tables.colors[i] == black) }
 
     spec earlier = @row
@@ -164,7 +162,6 @@ inline fn Model.decode_mixed(edit self, end: Size, edit decoder: Decoder, edit i
   prove every x in 0..8 * start { dot_at(@row, x) == dot_at(before.rows.row, x) }
   prove every i in 0..read { dot_at(@row, 8 * start + i) == before.after(i).is_black() }
   if @row.size == row_size(@width) { clear_spare_bits(edit @row, @width) }
-  prove @dots_in(@row.size) == before.x + read
   proof format.row_is_its_dots(before, read, @row)
 }
 
@@ -244,7 +241,6 @@ simd fn Tables.decode_span(
 
   while next.at < count {
     invariant @is_ready(before, count, next, white) and input.bytes == old input.bytes
-    invariant local.reader(input.unread()) == before.after(next.at).reader
     decreases count - next.at
 
     @decode_streak(white, count, edit next, edit local, edit input, before)

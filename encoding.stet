@@ -37,9 +37,7 @@ pub simd fn Model.encode_row(edit self, row: [u8], edit encoder: Encoder, edit o
     at += @encode_solid(at, edit encoder, proof_only(first.after(8 * at)))
     proof format.packings_join(first, 8 * before, 8 * (at - before))
     if at < row.size {
-      spec middle = at
       at += @encode_mixed(at, edit encoder, edit output, proof_only(first.after(8 * at)))
-      proof format.packings_join(first, 8 * middle, min(8 * at, @width) - 8 * middle)
     }
   }
 }
@@ -75,7 +73,6 @@ inline fn Model.encode_solid(
     j = at - start + 1
     (top, middle) = (window(@two_above, start + j / 8 * 8), window(@above, start + j / 8 * 8))
     own = window(@row, start + j / 8 * 8)
-    prove byte_in(strays(top, color) | strays(middle, color) | strays(own, color), j % 8) == 0
     no_strays(strays(top, color) | strays(middle, color), strays(own, color), color, j % 8)
     no_strays(strays(top, color), strays(middle, color), color, j % 8)
     no_strays(top, middle, color, j % 8)
@@ -112,6 +109,8 @@ inline fn Model.encode_mixed(
   var count = 0
   while count < most {
     invariant count % block_dots == 0 and count < most + block_dots
+
+    // The patterns and colors so far are the format's.
     invariant @learned() == before.learned and @tables.has_dots(before.rows, before.x, count)
 
     at = start + count / 8
@@ -126,7 +125,6 @@ inline fn Model.encode_mixed(
       window_has_five(two_above, @two_above, at, i - count)
       window_has_five(above, @above, at, i - count)
       window_has_five(own, @row, at, i - count)
-      around_has_own_dots(before.rows, before.x + i)
     }
 
     count += block_dots
@@ -202,7 +200,6 @@ simd fn Tables.encode_span(
     invariant @estimates.learned() == before.after(i).learned
     invariant local.writer(output) == before.after(i).writer
 
-    prove @has_dot(before.rows, before.x, i)
     (pattern, color) = (@patterns[i], @colors[i])
     estimate = @estimates.get(pattern)
     @estimates.learn(pattern, estimate, color)

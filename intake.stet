@@ -56,7 +56,6 @@ pub fn Intake.consume(edit self, size: Size) {
   claim @consumed == old @consumed + (old self).buffered()[..size]
   claim @buffered() == (old self).buffered()[size..] and @rows == old @rows
 
-  proof container.pieces_add_up(@consumed, @buffered()[..size])
   @checksums.add_packed(@buffer.buffered()[..size])
   @consumed = proof_only(@consumed + @buffer.buffered()[..size])
   @buffer.skip(size)
@@ -66,7 +65,6 @@ pub fn Intake.add_row(edit self, row: [u8]) {
   claim @rows == old @rows + row and @consumed == old @consumed
   claim @buffered() == (old self).buffered()
 
-  proof container.pieces_add_up(@rows, row)
   @checksums.add_rows(row)
   @rows = proof_only(@rows + row)
 }
@@ -83,8 +81,6 @@ pub fn Intake.damage_at_end<E>(edit self, source: fn() -> List<u8>? fails E) -> 
   @fill(trailer_size + 1, source)  // One more byte shows whether the data ends there.
   proof {
     format.only_the_trailer_is_left(@consumed, @rows, @buffered())
-    prove @received()[..@consumed.size] == @consumed
-      and @received()[@consumed.size..] == @buffered()
     container.damage_is_found(@checksums, @rows, @received(), @consumed.size)
   }
 

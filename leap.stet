@@ -88,7 +88,6 @@ simd fn leap_white(range: u64, strides: Strides) -> u64 {
 
   var starts = [u64(0); lanes], next = range
   for k in 0..lanes { starts[k] = guess(range, k * strides) }
-  prove starts[0] == range
 
   // Each try puts at least one more lane right.
   for tries in 0..lanes {
@@ -97,8 +96,6 @@ simd fn leap_white(range: u64, strides: Strides) -> u64 {
 
     var ends = copy starts
     for stride in 0..strides {
-      invariant every k in 0..lanes { ends[k] == in_lane(starts[k], lane_dots * stride) }
-
       for dot in 0..lane_dots {
         invariant every k in 0..lanes { ends[k] == in_lane(starts[k], lane_dots * stride + dot) }
 
@@ -106,20 +103,15 @@ simd fn leap_white(range: u64, strides: Strides) -> u64 {
       }
     }
 
-    spec tried = starts
     var errors = u64(0)
     next = range
     for k in 0..lanes {
-      invariant every j in k..lanes { starts[j] == tried[j] }
       invariant every j in 0..min(k, tries + 2) { starts[j] == true_start(range, strides, j) }
       invariant if errors == 0 or k <= tries + 1 { next == true_start(range, strides, k) }
 
       proof {
         next_lane(range, strides, k)
-        prove ends[k] == in_lane(tried[k], lane_dots * strides)
         prove if errors | (starts[k] ^ next) == 0 { errors == 0 and starts[k] == next } by bits
-        prove if starts[k] == next { next -% (starts[k] -% ends[k]) == ends[k] }
-        prove if k <= tries { starts[k] == next }
       }
 
       taken = starts[k] -% ends[k]

@@ -150,11 +150,9 @@ inline fn solid_size(start: Size, end: Size, strays_at: fn(Size) -> Window) -> S
   var at = start
   while at < limit + 2 {
     invariant at >= start and (at - start) % 8 == 0
-    invariant every j in 0..at - start { byte_in(strays_at(start + j / 8 * 8), j % 8) == 0 }
 
     found = strays_at(at)
     if found != 0 {
-      prove every k in 0..8 { k >= found.leading_zeros() / 8 or byte_in(found, k) == 0 }
       at += found.leading_zeros() / 8
       break
     }

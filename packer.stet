@@ -63,12 +63,7 @@ pub fn Packer.add_row(edit self, row: [u8]) -> List<u8> {
   }
 
   @model.encode_row(row, edit @encoder, edit @output)
-  proof {
-    format.a_row_only_adds(before, @model.row, @width, @returned)
-    container.pieces_add_up(@all_rows, @model.row)
-    container.pieces_add_up(@returned, @output)
-  }
-
+  proof format.a_row_only_adds(before, @model.row, @width, @returned)
   @rows_added += 1
   @checksums.add_rows(@model.row)  // This has none of the spare bits that `row` may have.
   @checksums.add_packed(@output)
@@ -88,7 +83,6 @@ pub fn Packer.finish(take self) -> List<u8> {
   @encoder.finish(edit @output)
   @checksums.add_packed(@output)
   proof container.pieces_add_up(@returned, @output)
-  proof container.trailer_is_right(@checksums, @all_rows, @returned + @output)
   @output.extend(@checksums.trailer())
   @output
 }

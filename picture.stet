@@ -114,7 +114,6 @@ pub fn Picture.of_bytes(width: Side, height: Side, take bytes: List<u8>) -> Pict
   if width % 8 != 0 {
     for y in 0..height {
       invariant bytes.size == size * height and are_clean(bytes, width, y)
-      invariant if are_clean(old bytes, width, height) { bytes == old bytes }
       invariant every any_y in 0..height { has_same_dots(bytes, old bytes, width, any_y) }
 
       spec before = bytes

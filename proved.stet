@@ -43,9 +43,7 @@ pub proof fn extra_bytes_are_reported(picture: Picture, longer: [u8], max_bytes:
   claim unpack(longer, max_bytes) fails Damaged(:trailing_bytes)
 
   format.a_picture_reads_back(picture.width, picture.height, picture.bytes)
-  prove packed + longer[packed.size..] == longer
   format.damage_with_more(packed, longer[packed.size..])
-  container.header_with_more(packed, longer[packed.size..])
 }
 
 // Data with one byte changed, in any of its bits, never passes for a picture.
@@ -57,9 +55,6 @@ pub proof fn a_changed_byte_is_refused(picture: Picture, changed: [u8], at: Size
 
   claim unpack(changed, max_bytes) fails
 
-  end = format.Packing.at_first(picture.width, picture.height)
-    .after_rows(picture.bytes, picture.width, picture.height)
-  prove packed[..packed.size - 8] == end.writer.finished()
   container.a_changed_byte_shows(packed, at, changed[at], picture.bytes, format.rows_in(changed))
 }
 
@@ -71,7 +66,6 @@ pub fn pack_rows(picture: Picture) -> List<u8> {
   spec first = format.Packing.at_first(picture.width, picture.height)
   var rows = Packer.new(picture.width, picture.height), packed = List<u8>()
   for y in 0..picture.height {
-    invariant rows.width == picture.width and rows.height == picture.height and rows.rows_added == y
     invariant rows.is_at(
       picture.bytes[..y * woodcut.row_size(picture.width)],
       packed,
@@ -107,11 +101,7 @@ pub fn read_rows<E>(edit rows: Unpacker, source: fn() -> List<u8>? fails E) -> L
   }
 
   var bytes = List<u8>()
-  while rows.next_row(source) is some(row) {
-    invariant bytes == rows.returned()
-
-    bytes.extend(row)
-  }
+  while rows.next_row(source) is some(row) { bytes.extend(row) }
 
   bytes
 }

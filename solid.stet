@@ -70,15 +70,14 @@ inline fn cross_as(start: Crossing, color: Color, size: Size, least_range: u64) 
 
   // It takes some 400 dots for an estimate to get over a speck.
   while now.bytes_done < size and chance_of(now.estimate) != surest_chance(color) {
+    // Each of the three loops stays just where a dot at a time would be.
     invariant now.follows(start, color)
-    invariant now.bytes_done == start.bytes_done or now.range >= least_range
 
     proof crossings_join(start, now, color, 8)
     now = now.after_byte(color, least_range, chance_of) else return now
   }
 
   while now.bytes_done < size {
-    invariant now.follows(start, color)
     invariant now.bytes_done == start.bytes_done or now.range >= least_range
     invariant now.bytes_done >= size or is_sure(now.estimate, color == black)
 
@@ -91,14 +90,8 @@ inline fn cross_as(start: Crossing, color: Color, size: Size, least_range: u64) 
   while now.bytes_done < size {
     invariant now.follows(start, color)
     invariant now.bytes_done == start.bytes_done or now.range >= least_range
-    invariant now.bytes_done >= size or is_sure(now.estimate, color == black)
 
     proof crossings_join(start, now, color, 8)
-    prove every dot in 0..=8 {
-      is_sure(estimate_after(now.estimate, color == black, dot), color == black)
-    } by {
-      estimates.sure_stays_sure(now.estimate, color == black, dot)
-    }
 
     now = now.after_byte(color, least_range, _ => surest_chance(color)) else break
   }
@@ -130,7 +123,6 @@ inline fn Crossing.after_byte(
   for dot in 0..8 {
     invariant estimate == estimate_after(@estimate, color == black, dot)
     invariant range == range_after(self, color == black, dot) and 0 < range <= @range
-    invariant dot == 0 or range >= least_range
 
     proof range_shrinks(self, color == black, dot + 1, 8)
     range = share(range, color, chance(estimate))

@@ -35,7 +35,6 @@ pub fn pack(picture: Picture) -> List<u8> {
   container.put_header(edit packed, picture.width, picture.height)
   if picture.width > 0 {
     for y in 0..picture.height {
-      invariant model.width == picture.width
       invariant model.packing(encoder, packed) == first.after_rows(picture.bytes, picture.width, y)
 
       model.encode_row(picture.row(y), edit encoder, edit packed)
@@ -45,7 +44,6 @@ pub fn pack(picture: Picture) -> List<u8> {
   proof format.empty_rows_write_nothing(first, picture.bytes, picture.height)
   encoder.finish(edit packed)
   checksums = Checksums.of(picture.bytes, packed)
-  proof container.trailer_is_right(checksums, picture.bytes, packed)
   packed.extend(checksums.trailer())
   packed
 }

@@ -31,9 +31,7 @@ proof fn doubt_stands_for_estimate(estimate: u32, color: Color, count: Int) {
 
 proof fn one_step_of_doubt(doubt: u32, color: Color) {
   claim moved(doubt ^ u32.wrap(color), color == black, 64)
-      == u32(doubt - doubt / 64) ^ u32.wrap(color) by {
-    cases color == black
-  }
+    == u32(doubt - doubt / 64) ^ u32.wrap(color)
 }
 
 proof fn less_doubt_stays_less(less: u32, more: u32, fewer: Int, count: Int) {
@@ -50,12 +48,8 @@ proof fn doubt_runs_out(doubt: u32, count: Int) {
   require doubt < 0x2_0000, count >= 8 * bytes_to_least_doubt
   claim doubt_after(doubt, count) == min(doubt, least_doubt)
 
+  // Even the most doubt that a sure estimate can have is gone by then.
   prove doubt_after(0x1_ffff, 528) == least_doubt
 
   less_doubt_stays_less(doubt, 0x1_ffff, 528, count)
-}
-
-pub proof fn sure_stays_sure(estimate: u32, is_black: Bool, count: Int) {
-  require is_sure(estimate, is_black)
-  claim is_sure(estimate_after(estimate, is_black, count), is_black)
 }

@@ -83,9 +83,6 @@ pub proof fn row_is_its_dots(start: Unpacking, count: Int, row: [u8]) {
     dot_at(row, x) == dot_at(start.after(count).rows.row, x)
   } by {
     a_dot_stays(start, count, x)
-    if x >= start.x {
-      prove dot_at(row, start.x + (x - start.x)) == start.after(x - start.x).is_black()
-    }
   }
 
   picture.same_dots_same_row(row, start.after(count).rows.row, start.x + count)

@@ -82,6 +82,5 @@ pub proof fn damage_with_more(packed: [u8], more: [u8]) {
     rows_with_more(packed, width, height, more)
     left = Unpacking.at_first(packed[16..]).at_row(width, height).reader.unread.size
     prove (packed + more)[..packed.size - left] == packed[..packed.size - left]
-    prove (packed + more)[..packed.size - left + 8] == packed[..packed.size - left + 8]
   }
 }

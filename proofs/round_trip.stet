@@ -12,9 +12,6 @@ proof fn number_slides(packed: [u8], at: Int) {
   require 0 <= at <= packed.size - 9
   claim number_at(packed, at) / (1 << 56) == packed[at]
   claim number_at(packed, at + 1) == number_at(packed, at) % (1 << 56) * 256 + packed[at + 8]
-
-  big_endian_join([packed[at]], packed[at + 1..at + 8])
-  prove packed[at..at + 8] == [packed[at]] + packed[at + 1..at + 8]
 }
 
 // The data starts with what has been written, and goes on with a number within the bounds.
@@ -44,7 +41,6 @@ proof fn bytes_read_back(writer: Writer, packed: [u8]) {
 
     bytes_read_back(next, packed)
     number_slides(packed, writer.bytes.size)
-    prove writer.reader(packed).shifted() == next.reader(packed)
   }
 }
 
@@ -75,11 +71,9 @@ proof fn dots_read_back(packing: Packing, unpacking: Unpacking, count: Int, pack
 
   if count > 0 {
     (last, read) = (packing.after(count - 1), unpacking.after(count - 1))
-    prove last.writer.bounds.range > 0
     a_dot_reads_back(last.writer, last.is_black(), last.chance(), packed)
     dots_read_back(packing, unpacking, count - 1, packed)
     if read.mirrors(last, packed) {
-      prove read.rows.left(read.x) == last.rows.left(last.x)
       prove read.rows.pattern(read.x) == last.rows.pattern(last.x)
       prove read.next().mirrors(last.next(), packed)
     }
@@ -116,10 +110,7 @@ proof fn rows_read_back(width: Side, height: Side, bytes: [u8], count: Int, pack
     there_is_always_room(Packing.at_first(width, height), bytes, width, count - 1)
     dots_read_back(last, read, width, packed)
     rows_read_back(width, height, bytes, count - 1, packed)
-    prove read.mirrors(last, packed)
     picture.same_dots_same_row(read.after(width).rows.row, row, width)
-  } else {
-    prove packed[16..][..8] == packed[16..24]
   }
 }
 
@@ -133,13 +124,11 @@ pub proof fn a_picture_reads_back(width: Side, height: Side, bytes: [u8]) {
   claim container.width_in(packed) == width and container.height_in(packed) == height
   claim rows_in(packed) == bytes
 
-  end = Packing.at_first(width, height).after_rows(bytes, width, height).writer
   header_stays(width, height, bytes, height)
-  prove packed[..end.bytes.size + 8] == end.finished()
-  prove packed[end.bytes.size..end.bytes.size + 8] == big_endian_bytes(end.bounds.low, 8)
-  prove end.leads_to(packed)
+
+  // The last eight coded bytes are the low end of the last bounds, which is within them.
+  prove Packing.at_first(width, height).after_rows(bytes, width, height).writer.leads_to(packed)
   rows_read_back(width, height, bytes, height, packed)
-  container.header_reads_back(packed, width, height)
 }
 
 proof fn header_stays(width: Side, height: Side, bytes: [u8], count: Int) {

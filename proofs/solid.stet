@@ -26,6 +26,5 @@ proof fn sure_dots_can_be_leapt(start: Crossing, is_black: Bool, count: Int) {
   claim is_black or range_after(start, is_black, count) >= 0x1_0000 - 2 * count
   claim is_sure(estimate_after(start.estimate, is_black, count), is_black)
 
-  estimates.sure_stays_sure(start.estimate, is_black, count)
   if count > 0 { sure_dots_can_be_leapt(start, is_black, count - 1) }
 }

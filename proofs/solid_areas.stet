@@ -16,11 +16,10 @@ proof fn solid_around(row: [u8], color: Color, start: Size, size: Size, x: Int) 
   require is_solid(row, color, start, size), 8 * start <= x < 8 * (start + size)
   claim around(row, x) == if color == black { 31 } else { 0 }
 
-  solid_dots(row, color, start, size, x - 2)
-  solid_dots(row, color, start, size, x - 1)
-  solid_dots(row, color, start, size, x)
-  solid_dots(row, color, start, size, x + 1)
-  solid_dots(row, color, start, size, x + 2)
+  // All five dots are in the solid bytes, or the ones beside them.
+  prove every near in x - 2..=x + 2 { dot_at(row, near) == (color == black) } by {
+    solid_dots(row, color, start, size, near)
+  }
 }
 
 // A byte has no strays in two rows together only if it has none in either.
@@ -67,10 +66,11 @@ proof fn packing_solid(start: Packing, color: Color, at: Size, size: Size, count
   if count > 0 {
     packing_solid(start, color, at, size, count - 1)
     x = start.x + count - 1
+
+    // All three rows are solid around the dot.
     solid_around(start.rows.two_above, color, at, size, x)
     solid_around(start.rows.above, color, at, size, x)
     solid_around(start.rows.row, color, at, size, x)
-    around_has_own_dots(start.rows, x)
     prove start.rows.pattern(x) == solid_pattern(color)
     prove dot_at(start.rows.row, x) == (color == black)
   }
@@ -100,6 +100,8 @@ proof fn unpacking_solid(start: Unpacking, color: Color, at: Size, size: Size, c
   if count > 0 {
     unpacking_solid(start, color, at, size, count - 1)
     last = start.after(count - 1)
+
+    // Both rows above are solid around the dot.
     solid_around(start.rows.two_above, color, at, size, last.x)
     solid_around(start.rows.above, color, at, size, last.x)
     prove last.rows.pattern(last.x) == solid_pattern(color)
@@ -116,6 +118,5 @@ proof fn solid_bytes_are_read(start: Unpacking, color: Color, row: [u8], size: S
 
   claim row == start.after(8 * size).rows.row
 
-  prove every i in 0..8 * size { dot_at(row, start.x + i) == (color == black) }
   format.row_is_its_dots(start, 8 * size, row)
 }

@@ -42,7 +42,6 @@ pub proof fn reached_with_more(consumed: [u8], y: Int, now: Unpacking, more: [u8
   claim rows_above(all, y) == rows_above(consumed, y)
 
   width = container.width_in(consumed)
-  container.header_with_more(consumed, more)
   rows_with_more(consumed, width, y, more)
   dots_with_more(Unpacking.at_first(consumed[16..]).at_row(width, y), now.x, more)
 }
@@ -84,13 +83,7 @@ proof fn refilling_takes_few_bytes(start: Reader, most: Int) {
   decreases most
   claim not start.refilled().is_short and start.refilled().unread.size >= start.unread.size - most
 
-  if start.bounds.is_settled() {
-    prove most > 0 and start.shifted().bounds.range + 1 >= 1 << (64 - 8 * (most - 1)) by {
-      cases most
-    }
-
-    refilling_takes_few_bytes(start.shifted(), most - 1)
-  }
+  if start.bounds.is_settled() { refilling_takes_few_bytes(start.shifted(), most - 1) }
 }
 
 proof fn a_dot_takes_at_most_eight_bytes(start: Unpacking, count: Int) {
@@ -163,9 +156,5 @@ pub proof fn the_start_is_read(buffered: [u8]) {
     and first.with_more(buffered[24..]) == Unpacking.at_first(buffered[16..])
   claim container.size_in(buffered) > 0 or ends_dots(consumed, [])
 
-  prove consumed[..16] == buffered[..16]
-    and consumed[4..8] == buffered[4..8]
-    and consumed[8..12] == buffered[8..12]
-  prove consumed[16..][..8] == buffered[16..][..8]
   empty_rows_read_nothing(first, container.height_in(buffered))
 }

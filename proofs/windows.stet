@@ -4,7 +4,6 @@ proof fn window_has_dot(dots: Window, row: [u8], at: Size, j: Int) {
   require is_window(dots, row, at), 0 <= j < 64
   claim (dots >> (63 - j)) & 1 == bit_at(row, 8 * at - 8 + j)
 
-  prove byte_in(dots, j / 8) == byte_at(row, at - 1 + j / 8)
   prove (dots >> (63 - j)) & 1 == (byte_in(dots, j / 8) >> (7 - j % 8)) & 1 by bits
 }
 
@@ -17,17 +16,6 @@ proof fn window_has_five(dots: Window, row: [u8], at: Size, i: Int) {
   window_has_dot(dots, row, at, i + 8)
   window_has_dot(dots, row, at, i + 9)
   window_has_dot(dots, row, at, i + 10)
-  prove around_in(dots, i)
-    == 16 * ((dots >> (57 - i)) & 1)
-      + 8 * ((dots >> (56 - i)) & 1)
-      + 4 * ((dots >> (55 - i)) & 1)
-      + 2 * ((dots >> (54 - i)) & 1)
-      + ((dots >> (53 - i)) & 1) by bits
-}
-
-proof fn around_has_own_dots(rows: Rows, x: Int) {
-  claim around(rows.row, x) / 8 == rows.left(x)
-  claim (around(rows.row, x) / 4 % 2 == 1) == dot_at(rows.row, x)
 }
 
 proof fn block_has_dot(earlier: [u8], block: u32, i: Int) {
@@ -35,7 +23,6 @@ proof fn block_has_dot(earlier: [u8], block: u32, i: Int) {
   claim dot_at(earlier + big_endian_bytes(block, 4), 8 * earlier.size + i)
     == ((block >> (31 - i)) & 1 == 1)
 
-  prove big_endian_bytes(block, 4)[i / 8] == u8.wrap(block >> (24 - 8 * (i / 8))) by { cases i / 8 }
   prove (u8.wrap(block >> (24 - 8 * (i / 8))) >> (7 - i % 8)) & 1 == (block >> (31 - i)) & 1 by bits
 }
 
@@ -43,9 +30,6 @@ proof fn left_fills_pattern(rows: Rows, x: Int, above: u16, left: u16) {
   require above == rows.pattern_above(x), left == rows.left(x)
   claim above | left == rows.pattern(x)
   claim (left & 1 == 1) == dot_at(rows.row, x - 1)
-
-  prove above % 4 == 0 and left < 4
-  prove if above % 4 == 0 and left < 4 { above | left == above + left } by bits
 }
 
 // The dot before `now` has this color. So the pattern after it has one of two endings.
