@@ -78,19 +78,47 @@ package uses one core, so to get through an archive sooner, pack several picture
     stet build bench/archive.stet && tmp/archive   # times forty woodcuts, packed and unpacked
 
 ## What's proved
-Short of running out of memory:
-- `unpack` always ends and never panics, whatever bytes it's given, and never returns a picture
-  that's larger than `max_bytes`. The same holds for an Unpacker that reads from memory, but the
-  proofs don't cover a source of your own.
-- `pack` never panics, and nor does a Packer that's given a picture's rows.
+These are about the fast code that really runs, with its vector code, crossings and leaps. They
+assume that memory doesn't run out, and rely on the standard library's own claims, such as for
+CRC-32. proved.stet has the main ones.
+
+- **The picture comes back.** `unpack(pack(picture))` is that very picture, for every picture that's
+  within `max_bytes`.
+- **Damage is refused.** `unpack` only accepts data whose three checksums match, with nothing after
+  them. A packed picture with any one byte changed is refused. If it's within `max_bytes`, it's
+  `:truncated` when it's cut short anywhere, and has `:trailing_bytes` when any are added.
+- **Both always end, and never panic.** That's `pack` for any picture, and `unpack` for any bytes.
+  `unpack` never returns a picture that's larger than `max_bytes`.
+- **The shortcuts change nothing.** format.stet writes the format out a dot at a time. `pack` writes
+  just the bytes that it asks for, and `unpack` finds just the picture or the damage that it does,
+  unless the picture is over `max_bytes`.
+- **A Packer** that's given a Picture's rows writes the same bytes as `pack`, and never panics.
+- **An Unpacker** finds the same rows or the same damage as `unpack` would in the bytes that it has
+  received, however they were cut into pieces. It only returns the last row, or calls the data
+  truncated, once the source has ended. After it has found damage, every `next_row` fails in the
+  same way. If the source fails, `next_row` keeps its place and all that it has received.
+- **A Picture keeps its dots.** `set` changes one dot and no other, `is_black` reads it, and
+  `of_bytes` keeps every dot of the rows that it's given.
+
+Where the proofs stop:
+- For an Unpacker, they start at its buffer. That the buffer gets each piece that the source
+  returns, and only falls short at the source's end, is left to std/streams and to tests.
+- That an Unpacker ends and never panics is only proved for one that reads from memory.
+- Damage to more than one byte can pass the checksums by chance, and a forger can make it pass.
 
 ## What's only tested
-- The picture that comes out is the one that went in. That's tested on generated pictures, and on
-  blank, solid and noisy ones, from no dots to twenty million in one row or one column. It's also
-  checked on every unpacking, against a CRC-32 of the rows that were packed.
-- Damage is reported. That's tested for every cut, flipped bit, and lost or extra byte in small
-  pictures. The checksums catch accidents, and not forgery.
-- The packed bytes match those of a slow, plain version, whole or a row at a time. That includes the
-  shortcuts across solid areas. Full-size prints pack into the bytes that the first version wrote,
-  going by their checksums, and a print that it packed still unpacks.
+- Today's format is the first version's. A change to both the code and format.stet would pass every
+  proof. So the packed bytes are compared with those of a slow, plain version, full-size prints pack
+  into the bytes that the first version wrote, going by their checksums, and a print that it packed
+  still unpacks.
+- A lost or repeated byte in the middle is reported. That's tried at every place in small pictures
+  and in wide, solid ones, as are every cut and flipped bit. In a large picture, a lost byte, a cut
+  and a changed byte are tried at generated places. Each is unpacked whole and a row at a time.
+- Sources that trickle or fail, and how far an Unpacker reads ahead.
+- A Packer ignores bits past the right edge, and needn't be given rows that have no width.
+- `Picture.drawn` and `Picture.blank` make the dots that they say.
 - The sizes, the speed and the memory.
+
+## What's checked as it runs
+A caller's mistakes panic: a row of the wrong size, a row too many, `finish` before the last row, or
+a dot or a row that a Picture doesn't have.

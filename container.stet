@@ -98,10 +98,7 @@ pub proof fn a_changed_byte_shows(packed: [u8], at: Int, byte: u8, rows: [u8], o
   claim changed != with_trailer(changed[..packed.size - 8], other_rows)
 
   end = packed.size - 4
-
-  if changed == with_trailer(changed[..packed.size - 8], other_rows) {
-    if at < end { crc.crc32_shows_change(0, packed[..end], at, byte) }
-  }
+  if at < end { crc.crc32_shows_change(0, packed[..end], at, byte) }
 }
 
 pub fn put_header(edit output: List<u8>, width: Side, height: Side) {

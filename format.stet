@@ -1,5 +1,7 @@
 // What the coded dots mean, written out a dot at a time, for the claims to use. None of it runs.
 //
+// The header and the trailer are in container.stet.
+//
 // It calls none of the code that it judges, and keeps its own copy of each number. Packed data
 // depends on all of it, so if the code and this file disagree, mend the code.
 

@@ -58,10 +58,11 @@ pub proof fn a_changed_byte_is_refused(picture: Picture, changed: [u8], at: Size
   container.a_changed_byte_shows(packed, at, changed[at], picture.bytes, format.rows_in(changed))
 }
 
+// A Packer writes the same bytes as `pack`.
 pub fn pack_rows(picture: Picture) -> List<u8> {
   claim terminates
   claim never panics
-  claim result == format.packed_form(picture.width, picture.height, picture.bytes)
+  claim result == pack(picture)
 
   spec first = format.Packing.at_first(picture.width, picture.height)
   var rows = Packer.new(picture.width, picture.height), packed = List<u8>()
@@ -102,7 +103,6 @@ pub fn read_rows<E>(edit rows: Unpacker, source: fn() -> List<u8>? fails E) -> L
 
   var bytes = List<u8>()
   while rows.next_row(source) is some(row) { bytes.extend(row) }
-
   bytes
 }
 
