@@ -1,0 +1,31 @@
+#!/bin/sh
+# Adds the package to a new project, as a user would, and releases each of README.md's programs.
+#
+# A user's release proves some of the package's claims again, and doesn't get proofs/found/. So it
+# can fail even though `stet prove` passes here.
+set -eu
+
+package=$PWD
+scratch=$(mktemp -d)
+trap 'rm -rf "$scratch"' EXIT
+cd "$scratch"
+
+awk '/^```/ { file = /stet/ ? "readme" ++count ".stet" : ""; next } file { print > file }' \
+  "$package/README.md"
+
+stet new user tool empty
+cd user
+rm -f src/main.tests
+stet add "$package" prints/woodcut
+
+# Releases a program, runs it, and compares the last line that it prints.
+expect_release() {
+  cp "$1" src/main.stet
+  stet needs src/main.stet --fix
+  stet release
+  out/main > printed
+  [ "$(tail -n 1 printed)" = "$2" ] || { echo "$1 didn't end with: $2"; exit 1; }
+}
+
+expect_release ../readme1.stet "the same picture: true"
+expect_release ../readme2.stet "f0f0"
