@@ -1,5 +1,6 @@
 #!/bin/sh
-# Adds the package to a new project, as a user would, and releases each of README.md's programs.
+# Adds the package to a new project, as a user would, and releases programs that import it:
+# README.md's, and one that uses all of it.
 #
 # A user's release proves some of the package's claims again, and doesn't get proofs/found/. So it
 # can fail even though `stet prove` passes here.
@@ -12,6 +13,8 @@ cd "$scratch"
 
 awk '/^```/ { file = /stet/ ? "readme" ++count ".stet" : ""; next } file { print > file }' \
   "$package/README.md"
+sed 's|^import woodcut|import prints/woodcut|' "$package/test/importers/everything.stet" \
+  > everything.stet
 
 stet new user tool empty
 cd user
@@ -29,3 +32,4 @@ expect_release() {
 
 expect_release ../readme1.stet "the same picture: true"
 expect_release ../readme2.stet "f0f0"
+expect_release ../everything.stet "all the same: true"

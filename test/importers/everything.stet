@@ -1,0 +1,63 @@
+// A user's program that calls all of the package, with each kind of source, and has claims of its
+// own that rest on the package's. importers.sh releases it in a project of its own.
+
+must only panic explicitly
+
+import io
+import streams
+import woodcut { Packer, Picture, Unpacker }
+
+const max_bytes = 100
+
+fn main() {
+  var picture = Picture.blank(9, 2)
+  picture.set(8, 1, true)
+  save("print.wct", picture)
+
+  packed = pack(Picture.drawn(9, 2, (x, y) => picture.is_black(x, y)))
+  copies = [some(unpack(packed)), from_memory(packed), from_file("print.wct")]
+  Console.print("all the same: {copies.all(found => found == picture)}")
+}
+
+fn pack(picture: Picture) -> List<u8> {
+  claim terminates
+  claim never panics
+
+  woodcut.pack(picture)
+}
+
+fn unpack(packed: [u8]) -> Picture {
+  claim terminates
+  claim never panics
+  claim if succeeds { result.bytes.size <= max_bytes }
+
+  woodcut.unpack(packed, max_bytes)
+}
+
+fn save(path: Path, picture: Picture) {
+  var packer = Packer.new(picture.width, picture.height), packed = List<u8>()
+  for y in 0..picture.height { packed.extend(packer.add_row(picture.row(y))) }
+  io.save(path, packed + packer.finish())
+}
+
+// This source can't fail.
+fn from_memory(packed: [u8]) -> Picture? {
+  var at: Size = 0, bytes = List<u8>()
+  var rows = Unpacker.open(() => streams.next_from(packed, edit at), max_bytes)
+  while rows.next_row(() => streams.next_from(packed, edit at)) is some(row) { bytes.extend(row) }
+  Picture.of_bytes(rows.width, rows.height, bytes)
+}
+
+// This one can.
+fn from_file(path: Path) -> Picture? {
+  var file = io.reader(path), bytes = List<u8>()
+  var rows = Unpacker.open(() => file.next(), max_bytes)
+  while next_row(edit rows, edit file) is some(row) { bytes.extend(row) }
+  Picture.of_bytes(rows.width, rows.height, bytes)
+}
+
+fn next_row(edit rows: Unpacker, edit file: io.Reader) -> List<u8>? {
+  claim if succeeds and result is some(row) { row.size == woodcut.row_size(rows.width) }
+
+  rows.next_row(() => file.next())
+}
