@@ -262,9 +262,16 @@ inline fn Decoder.move_to(edit self, take interval: Interval, edit input: Input)
 
     byte = input.bytes.get(input.used) else fail OutOfBytes {}
     input.used += 1
-    number = (number <<% 8) | u64(byte)
+    number = with_next_byte(number, byte)
     interval.drop_top_byte()
   }
 
   (@interval, @number) = (interval, number)
+}
+
+// Drops a number's top byte, and brings in another at the bottom.
+inline fn with_next_byte(number: u64, byte: u8) -> u64 {
+  claim result == number % (1 << 56) * 256 + byte
+
+  (number <<% 8) | u64(byte)
 }

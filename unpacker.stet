@@ -211,7 +211,8 @@ pub fn Unpacker.next_row<E>(edit self, source: fn() -> List<u8>? fails E) -> Lis
     @decode_to(@model.row.size + stretch)
   }
 
-  proof format.a_row_is_read(@intake.consumed, @rows_read, @model.unpacking(@decoder, []))
+  spec row_end = @model.unpacking(@decoder, [])
+  proof format.a_row_is_read(@intake.consumed, @rows_read, row_end)
   if @width > 0 and @rows_read == @height - 1 {
     @damage = @intake.damage_at_end(source)
     if @damage is some(damage) { fail damage }
@@ -219,6 +220,9 @@ pub fn Unpacker.next_row<E>(edit self, source: fn() -> List<u8>? fails E) -> Lis
 
   row = copy @model.row
   @model.start_row()
+
+  // Without this step, each user's release would need a long search.
+  prove @model.unpacking(@decoder, []) == row_end.moved_down()
   @rows_read += 1
   row
 }
