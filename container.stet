@@ -73,6 +73,11 @@ pub spec fn damage_in_header(packed: [u8]) -> Damaged? {
   none
 }
 
+// A size only counts if its header is intact.
+pub spec fn is_too_large(packed: [u8], max_bytes: Size) -> Bool {
+  damage_in_header(packed) is none and size_in(packed) > max_bytes
+}
+
 // `left` is how many of the bytes come after the coded dots.
 pub spec fn damage_in_trailer(packed: [u8], left: Int, rows: [u8]) -> Damaged? {
   if not (8 <= left <= packed.size) { return :truncated }

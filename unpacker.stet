@@ -30,8 +30,7 @@ pub fn read_start(bytes: [u8], max_bytes: Size) -> (Side, Side, Decoder) fails D
     format.damage_in(bytes) == damage and (damage != :truncated or bytes.size < start_size)
   }
 
-  claim (fails TooLarge)
-    == (container.damage_in_header(bytes) is none and container.size_in(bytes) > max_bytes)
+  claim (fails TooLarge) == container.is_too_large(bytes, max_bytes)
   claim if succeeds {
     bytes.size >= start_size and container.damage_in_header(bytes) is none
   }
@@ -103,6 +102,10 @@ pub fn Unpacker.open<E>(
       and row_size(result.width) * result.height <= max_bytes
   }
 
+  // The bytes are gone if this fails, so it's `read_opening` that says when it may.
+  claim before read_opening(_, _, limit) { limit == max_bytes }
+  claim read_opening.calls.size == 1 and succeeds == (read_opening returned _)
+
   var intake = Intake.new()
   (width, height, decoder) = read_opening(edit intake, source, max_bytes)
   Unpacker { width, height, rows_read: 0, intake, model: Model.new(width), decoder, damage: none }
@@ -116,7 +119,10 @@ fn read_opening<E>(
 ) -> (Side, Side, Decoder) fails Damaged | TooLarge | E {
   proved require intake.consumed == [] and intake.rows == []
   claim if fails Damaged(damage) { intake.shows(damage) }
-  claim if fails TooLarge(_) { container.size_in(intake.received()) > max_bytes }
+  claim if fails Damaged(_) or fails TooLarge(_) {
+    (fails TooLarge) == container.is_too_large(intake.received(), max_bytes)
+  }
+
   claim if succeeds {
     intake.rows == [] and intake.consumed.size == 24 and row_size(result.0) * result.1 <= max_bytes
   }

@@ -1,11 +1,10 @@
 import random
 import streams
 import ./picture { Picture }
-import ./tests/samples { Sample }
+import ./tests/samples { PieceSize, Sample }
 import ./woodcut { Packer, pack }
 
 data Hiccup {}
-type PieceSize = Int where 1 <= it <= 50
 
 // A source that gives its bytes in pieces, with an empty piece and a failure before each.
 type Trickle {

@@ -62,8 +62,7 @@ pub fn unpack(packed: [u8], max_bytes: Size = system.default_decode_limit) -> Pi
   }
 
   // It refuses just what the format refuses, or what's too large, and reads the rest as it says.
-  claim (fails TooLarge)
-    == (container.damage_in_header(packed) is none and container.size_in(packed) > max_bytes)
+  claim (fails TooLarge) == container.is_too_large(packed, max_bytes)
   claim if fails Damaged(damage) { format.damage_in(packed) == damage }
   claim if succeeds { format.holds(packed, result) }
 

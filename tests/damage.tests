@@ -1,7 +1,7 @@
 import random
 import ../woodcut { Damaged, Picture, Unpacker, pack, unpack }
 import ./plain
-import ./samples { Sample }
+import ./samples { Sample, next_piece }
 
 fn small_picture() -> Picture {
   (width, height, percent_black) = each((13, 9, 30), (20, 12, 0), (1, 1, 100), (0, 3, 0), (3, 0, 0))
@@ -25,13 +25,6 @@ fn damage_in(bytes: [u8]) -> Damaged? {
   damage = damage_in_whole(bytes)
   for piece_size in [7, 1 << 16] { expect damage_in_rows(bytes, piece_size) == damage }
   damage
-}
-
-fn next_piece(bytes: [u8], edit at: Size, size: Size) -> List<u8>? {
-  if at == bytes.size { return none }
-  piece = copy bytes[at..].first_items(size)
-  at += piece.size
-  piece
 }
 
 fn damage_in_rows(bytes: [u8], piece_size: Size) -> Damaged? {

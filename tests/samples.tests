@@ -1,4 +1,4 @@
-// Pictures for tests with generated inputs.
+// Pictures and sources for tests with generated inputs.
 
 import random
 import ../picture { Picture }
@@ -22,4 +22,13 @@ pub fn Sample.picture(self) -> Picture {
 
 pub fn dots_of(picture: Picture) -> List<List<Bool>> {
   List.filled_by(picture.height, y => List.filled_by(picture.width, x => picture.is_black(x, y)))
+}
+
+pub type PieceSize = Int where 1 <= it <= 50
+
+pub fn next_piece(bytes: [u8], edit at: Size, size: Size) -> List<u8>? {
+  if at == bytes.size { return none }
+  piece = copy bytes[at..].first_items(size)
+  at += piece.size
+  piece
 }
