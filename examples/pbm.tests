@@ -37,3 +37,14 @@ test "bad input saves nothing" with scenarios {
     expect read_file_bytes("out") is none
   })
 }
+
+test "a picture with no dots is converted at once, however long its other side" with scenarios {
+  scenarios.run(main, autostart: false, () => {
+    for pbm in ["P4\n0 4294967295\n", "P4\n4294967295 0\n"] {
+      write_file("in.pbm", pbm)
+      expect run_command("pack in.pbm packed") == CommandResult {}
+      expect run_command("unpack packed out.pbm") == CommandResult {}
+      expect read_file_bytes("out.pbm") == some(copy pbm.bytes)
+    }
+  })
+}
