@@ -93,6 +93,7 @@ pub fn Picture.drawn(width: Side, height: Side, is_black: fn(Int, Int) -> Bool) 
   claim if width == 0 or height == 0 { cost.steps() <= 100 }
 
   var picture = Picture.blank(width, height)
+  if width == 0 { return picture }
   for y in 0..height {
     for x in 0..width { picture.set(x, y, is_black(x, y)) }
   }

@@ -92,6 +92,8 @@ internal spec fn Unpacker.is_sound(self) -> Bool { @damage is none }
 internal spec fn Unpacker.has_source_ended(self) -> Bool { @intake.has_ended }
 
 // Reads the picture's size, and refuses one whose rows would take more than `max_bytes` in all.
+// A picture with no width passes any limit, and may have billions of empty rows. Its data is
+// checked here, so those needn't be read.
 pub fn Unpacker.open<E>(
   source: fn() -> List<u8>? fails E,
   max_bytes: Size = system.default_decode_limit,
@@ -100,6 +102,10 @@ pub fn Unpacker.open<E>(
     result.is_sound()
       and result.rows_read == 0
       and row_size(result.width) * result.height <= max_bytes
+  }
+
+  claim if succeeds and (result.width == 0 or result.height == 0) {
+    result.has_source_ended() and format.damage_in(result.received()) is none
   }
 
   // The bytes are gone if this fails, so it's `read_opening` that says when it may.

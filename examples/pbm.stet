@@ -29,9 +29,12 @@ fn pack(from: Path, to: Path) {
   width = read_side(edit input)
   height = read_side(edit input)
   size = woodcut.row_size(width)
+
+  // There's no need to go through what could be billions of empty rows.
+  row_count = if width == 0 { 0 } else { height }
   io.save_with(to, add => {
     var packer = Packer.new(width, height)
-    for _ in 0..height {
+    for _ in 0..row_count {
       if input.fill(size) < size { fail error.other("the PBM file ends too soon") }
       add(packer.add_row(input.buffered()[..size]))
       input.skip(size)
@@ -51,6 +54,7 @@ fn unpack(from: Path, to: Path) {
   var unpacker = Unpacker.open(() => input.next())
   io.save_with(to, add => {
     add("P4\n{unpacker.width} {unpacker.height}\n")
+    if unpacker.width == 0 { return }  // Its rows are empty, and `open` has checked all the data.
     while unpacker.next_row(() => input.next()) is some(row) { add(row) }
   })
 }

@@ -21,7 +21,7 @@ test "a header may have comments, and a row may look like a space" with scenario
 }
 
 test "bad input saves nothing" with scenarios {
-  packed = woodcut.pack(woodcut.Picture.blank(8, 2))
+  packed = woodcut.pack(woodcut.Picture.blank(each(8, 0), 2))
   scenarios.run(main, autostart: false, () => {
     for pbm in ["P1\n1 1\n0", "P4\n8 x\n", "P4\n8 4294967296\n", "P4\n8 2\na", "P4\n8 2\nabc"] {
       write_file("in", pbm)
