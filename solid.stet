@@ -78,7 +78,6 @@ inline fn cross_as(start: Crossing, color: Color, size: Size, least_range: u64) 
   }
 
   while now.bytes_done < size {
-    invariant now.bytes_done == start.bytes_done or now.range >= least_range
     invariant now.bytes_done >= size or is_sure(now.estimate, color == black)
 
     next = now.after_leap(color, size, least_range) else break
@@ -88,7 +87,6 @@ inline fn cross_as(start: Crossing, color: Color, size: Size, least_range: u64) 
 
   // With a constant chance, a dot needs no multiplication.
   while now.bytes_done < size {
-    invariant now.follows(start, color)
     invariant now.bytes_done == start.bytes_done or now.range >= least_range
 
     proof crossings_join(start, now, color, 8)

@@ -67,10 +67,9 @@ proof fn packing_solid(start: Packing, color: Color, at: Size, size: Size, count
     packing_solid(start, color, at, size, count - 1)
     x = start.x + count - 1
 
-    // All three rows are solid around the dot.
-    solid_around(start.rows.two_above, color, at, size, x)
-    solid_around(start.rows.above, color, at, size, x)
-    solid_around(start.rows.row, color, at, size, x)
+    solid_around(start.rows.two_above, color, at, size, x)  // The top row is solid around the dot.
+    solid_around(start.rows.above, color, at, size, x)      // So is the next.
+    solid_around(start.rows.row, color, at, size, x)        // So is its own.
     prove start.rows.pattern(x) == solid_pattern(color)
     prove dot_at(start.rows.row, x) == (color == black)
   }
@@ -101,9 +100,9 @@ proof fn unpacking_solid(start: Unpacking, color: Color, at: Size, size: Size, c
     unpacking_solid(start, color, at, size, count - 1)
     last = start.after(count - 1)
 
-    // Both rows above are solid around the dot.
+    // The top row is solid around the dot.
     solid_around(start.rows.two_above, color, at, size, last.x)
-    solid_around(start.rows.above, color, at, size, last.x)
+    solid_around(start.rows.above, color, at, size, last.x)  // So is the next.
     prove last.rows.pattern(last.x) == solid_pattern(color)
     prove last.is_black() == (color == black)
   }
