@@ -1,7 +1,12 @@
 # Notes
 
 ## Open questions
-None.
+- Should `max_bytes` also limit a picture that has no width? Its rows take no bytes, so today it
+  passes any limit, and 32 bytes can keep a caller who reads every row busy for 100 s. Counting each
+  row as at least a byte would stop that, but would refuse some empty pictures that pass today.
+- Should `Unpacker.open` be repeatable after its source fails, as `next_row` is? Today it loses the
+  bytes that it had read, so a source that can't start over, such as a connection that timed out,
+  then looks damaged. Keeping them would take a second call, to make the Unpacker before it reads.
 
 ## What must always hold
 1. The picture that I unpack is the very picture that I packed, dot for dot, whether it's blank,
@@ -12,6 +17,7 @@ None.
 4. What I pack today can be unpacked by every later version.
 5. A print with solid areas, outlines and regular hatching costs me well under a bit a dot.
 6. Twenty million dots pack or unpack in seconds, in the memory of a few rows and the estimates.
+7. I can release a program that imports the package.
 
 ## Other rules
 - A row of the wrong size, a row too many, or `finish` before the last row is the caller's mistake,
@@ -19,8 +25,9 @@ None.
 - A picture may have no width or no height. One with no width unpacks as that many empty rows, and
   they needn't be added to a Packer.
 - Bytes after the end of a packed picture count as damage, so two can't be joined in one file.
-- Data that's cut short is always `:truncated`, even if it's empty.
-- An Unpacker reads up to 16 KB ahead of the row that it returns, and to the end of its source
-  before it returns the last.
+- Data that's cut short is `:truncated`, even if it's empty. But if its header is intact and says
+  that the picture is over `max_bytes`, it's `TooLarge`, whatever is wrong with the rest.
+- An Unpacker asks for pieces until it's up to 16 KB ahead of the row that it returns, and reads to
+  the end of its source before it returns the last.
 - Once an Unpacker has found damage, every later call fails in the same way. If its source fails,
   `next_row` can be called again and nothing is lost, but `open` has to start over.

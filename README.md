@@ -24,11 +24,13 @@ row has eight dots in each byte, with the leftmost in the highest bit and 1 for 
 file. Bits past the right edge are ignored, and come back as 0. Each side can be up to 2^32 - 1 dots.
 
 A few bytes can stand for a huge picture, so for a stranger's data, pass `max_bytes` to `unpack` or
-`Unpacker.open`. A picture whose rows would take more fails with `TooLarge`.
+`Unpacker.open`. A picture whose rows would take more fails with `TooLarge`. One with no width
+passes any limit, and 32 bytes can stand for four billion empty rows, so look at the width before
+you loop over the rows, as examples/pbm.stet does.
 
 ## A row at a time
 A Packer or an Unpacker holds three rows, 23 KB of estimates and scratch space, and a little of the
-packed data.
+packed data: a row's worth for a Packer, and some 16 KB and a piece of its source for an Unpacker.
 
 ```stet
 import codec
@@ -96,14 +98,20 @@ CRC-32. proved.stet has the main ones.
 - **An Unpacker** finds the same rows or the same damage as `unpack` would in the bytes that it has
   received, however they were cut into pieces. It only returns the last row, or calls the data
   truncated, once the source has ended. After it has found damage, every `next_row` fails in the
-  same way. If the source fails, `next_row` keeps its place and all that it has received.
+  same way. If the source fails, `next_row` keeps its place and all that it has received. If the
+  picture has no dots, `open` checks all of the data.
 - **A Picture keeps its dots.** `set` changes one dot and no other, `is_black` reads it, and
   `of_bytes` keeps every dot of the rows that it's given.
 
 Where the proofs stop:
 - For an Unpacker, they start at its buffer. That the buffer gets each piece that the source
   returns, and only falls short at the source's end, is left to std/streams and to tests.
+- `open` is proved to refuse only data that's damaged or over `max_bytes`. That its caller gets the
+  same failure as from `unpack`, and the right numbers in a `TooLarge`, is only tested.
 - That an Unpacker ends and never panics is only proved for one that reads from memory.
+- Your own function that calls `pack` or `unpack` can `claim never panics`, as in
+  test/importers/everything.stet. But a file that says `must not panic` can't call them or an
+  Unpacker. It can say `must only panic explicitly`.
 - Damage to more than one byte can pass the checksums by chance, and a forger can make it pass.
 
 ## What's only tested
@@ -118,6 +126,8 @@ Where the proofs stop:
 - A Packer ignores bits past the right edge, and needn't be given rows that have no width.
 - `Picture.drawn` and `Picture.blank` make the dots that they say.
 - The sizes, the speed and the memory.
+- A program that adds the package can be released. Its release proves some of the package's claims
+  again, so test/importers.sh tries the programs on this page, and one that calls every function.
 
 ## What's checked as it runs
 A caller's mistakes panic: a row of the wrong size, a row too many, `finish` before the last row, or
