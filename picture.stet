@@ -1,7 +1,5 @@
 // A black-and-white picture that's held whole in memory.
 
-import cost
-
 // A width or a height, in dots. The packed format has four bytes for each.
 pub type Side = Int where 0 <= it <= 0xffff_ffff
 
@@ -89,10 +87,9 @@ pub fn Picture.blank(width: Side, height: Side) -> Picture {
 
 // Returns the picture that's black wherever `is_black(x, y)` is true.
 pub fn Picture.drawn(width: Side, height: Side, is_black: fn(Int, Int) -> Bool) -> Picture {
-  // A picture with no dots takes no time, however long its other side.
-  claim if width == 0 or height == 0 { cost.steps() <= 100 }
-
   var picture = Picture.blank(width, height)
+
+  // There's no need to go through what could be billions of empty rows.
   if width == 0 { return picture }
   for y in 0..height {
     for x in 0..width { picture.set(x, y, is_black(x, y)) }

@@ -28,3 +28,11 @@ test "the wrong number of bytes is refused" {
   expect Picture.of_bytes(9, 2, [0, 0, 0, 0, 0]) is none
   expect Picture.of_bytes(0xffff_ffff, 0xffff_ffff, []) is none
 }
+
+test "a picture with no dots is made at once, however long its other side" (short_by: u16) {
+  side = 0xffff_ffff - Int(short_by)
+  (width, height) = each((0, side), (side, 0))
+  blank = Picture.blank(width, height)
+  expect Picture.drawn(width, height, (_, _) => true) == blank
+  expect Picture.of_bytes(width, height, []) == blank
+}
