@@ -110,8 +110,8 @@ Where the proofs stop:
   same failure as from `unpack`, and the right numbers in a `TooLarge`, is only tested.
 - That an Unpacker ends and never panics is only proved for one that reads from memory.
 - Your own function that calls `pack` or `unpack` can `claim never panics`, as in
-  test/importers/everything.stet. But a file that says `must not panic` can't call them or an
-  Unpacker. It can say `must only panic explicitly`.
+  slow/everything.stet. But a file that says `must not panic` can't call them or an Unpacker. It
+  can say `must only panic explicitly`.
 - Damage to more than one byte can pass the checksums by chance, and a forger can make it pass.
 
 ## What's only tested
@@ -127,7 +127,8 @@ Where the proofs stop:
 - `Picture.drawn` and `Picture.blank` make the dots that they say.
 - The sizes, the speed and the memory.
 - A program that adds the package can be released. Its release proves some of the package's claims
-  again, so test/importers.sh tries the programs on this page, and one that calls every function.
+  again, so test/importers.sh tries the programs on this page. slow/everything.sh, which the gate
+  doesn't run, tries one that calls every function.
 
 ## What's checked as it runs
 A caller's mistakes panic: a row of the wrong size, a row too many, `finish` before the last row, or

@@ -1,6 +1,6 @@
 #!/bin/sh
-# Adds the package to a new project, as a user would, and releases programs that import it:
-# README.md's, and one that uses all of it.
+# Adds the package to a new project, as a user would, and releases each of README.md's programs.
+# To try another in their place, pass its path and the last line that it should print.
 #
 # A user's release proves some of the package's claims again, and doesn't get proofs/found/. So it
 # can fail even though `stet prove` passes here.
@@ -13,8 +13,6 @@ cd "$scratch"
 
 awk '/^```/ { file = /stet/ ? "readme" ++count ".stet" : ""; next } file { print > file }' \
   "$package/README.md"
-sed 's|^import woodcut|import prints/woodcut|' "$package/test/importers/everything.stet" \
-  > everything.stet
 
 stet new user tool empty
 cd user
@@ -23,13 +21,16 @@ stet add "$package" prints/woodcut
 
 # Releases a program, runs it, and compares the last line that it prints.
 expect_release() {
-  cp "$1" src/main.stet
+  sed 's|^import woodcut|import prints/woodcut|' "$1" > src/main.stet
   stet needs src/main.stet --fix
   stet release
   out/main > printed
   [ "$(tail -n 1 printed)" = "$2" ] || { echo "$1 didn't end with: $2"; exit 1; }
 }
 
-expect_release ../readme1.stet "the same picture: true"
-expect_release ../readme2.stet "f0f0"
-expect_release ../everything.stet "all the same: true"
+if [ $# -gt 0 ]; then
+  expect_release "$package/$1" "$2"
+else
+  expect_release ../readme1.stet "the same picture: true"
+  expect_release ../readme2.stet "f0f0"
+fi

@@ -1,5 +1,5 @@
 // A user's program that calls all of the package, with each kind of source, and has claims of its
-// own that rest on the package's. importers.sh releases it in a project of its own.
+// own that rest on the package's. everything.sh releases it in a project of its own.
 
 must only panic explicitly
 
