@@ -1,3 +1,4 @@
+import codec
 import ../woodcut { Damaged, Picture, TooLarge, Unpacker, pack, unpack }
 import ./samples { PieceSize, Sample, next_piece }
 
@@ -52,4 +53,18 @@ test "a damaged size is damage, and not a picture that's too large" {
   var packed = pack(Picture.blank(9, 5))
   packed[each(4..12)] ^= 0x80
   expect outcome(packed, 10, 7) == :damaged(:bad_checksum)
+}
+
+// Returns a packed picture of 0 by 4294967295.
+fn tallest_with_no_width() -> List<u8> {
+  codec.from_hex("5743543100000000ffffffff2b92d842000000000000000000000000bf9d33bb")
+    else panic("it's hex")
+}
+
+test "32 bytes can't get four billion empty rows past a limit" {
+  packed = tallest_with_no_width()
+  refusal = TooLarge { width: 0, height: 0xffff_ffff, max_bytes: 1000 }
+  var at: Size = 0
+  expect Unpacker.open(() => next_piece(packed, edit at, 7), 1000) fails TooLarge { .. }
+  expect outcome(packed, 1000, 7) == :too_large(refusal)
 }
