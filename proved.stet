@@ -106,20 +106,25 @@ pub fn read_rows<E>(edit rows: Unpacker, source: fn() -> List<u8>? fails E) -> L
   bytes
 }
 
-// Returns how many bytes the rows had.
-pub fn unpack_rows(packed: [u8], max_bytes: Size) -> Int {
+// Whatever the data is, an Unpacker gives no more than `max_bytes` rows, or bytes of rows. Returns
+// how many of each it gave.
+pub fn unpack_rows(packed: [u8], max_bytes: Size) -> (Int, Int) {
   claim terminates
   claim never panics
-  claim if succeeds { result <= max_bytes }
+  claim if succeeds { result.0 <= max_bytes and result.1 <= max_bytes }
 
-  var at: Size = 0, size = 0
+  var at: Size = 0, count = 0, size = 0
   var rows = Unpacker.open(() => streams.next_from(packed, edit at), max_bytes)
   while rows.next_row(() => streams.next_from(packed, edit at)) is some(row) {
-    invariant size == woodcut.row_size(rows.width) * rows.rows_read
+    invariant count == rows.rows_read and size == woodcut.row_size(rows.width) * rows.rows_read
     decreases rows.height - rows.rows_read
 
+    count += 1
     size += row.size
+
+    // The limit holds at every row, so it also holds for data that turns out to be damaged.
+    prove count <= max_bytes and size <= max_bytes
   }
 
-  size
+  (count, size)
 }

@@ -102,6 +102,7 @@ pub fn Unpacker.open<E>(
     result.is_sound()
       and result.rows_read == 0
       and row_size(result.width) * result.height <= max_bytes
+      and result.height <= max_bytes
   }
 
   claim if succeeds and (result.width == 0 or result.height == 0) {
@@ -129,8 +130,9 @@ fn read_opening<E>(
     (fails TooLarge) == container.is_too_large(intake.received(), max_bytes)
   }
 
+  claim if succeeds { intake.rows == [] and intake.consumed.size == 24 }
   claim if succeeds {
-    intake.rows == [] and intake.consumed.size == 24 and row_size(result.0) * result.1 <= max_bytes
+    row_size(result.0) * result.1 <= max_bytes and result.1 <= max_bytes
   }
 
   claim if succeeds {

@@ -54,7 +54,9 @@ pub fn unpack(packed: [u8], max_bytes: Size = system.default_decode_limit) -> Pi
     fails Damaged | TooLarge {
   claim terminates
   claim never panics
-  claim if succeeds { result.bytes.size <= max_bytes }
+  claim if succeeds {
+    result.bytes.size <= max_bytes and result.height <= max_bytes
+  }
 
   // Data is only accepted if all three of its checksums match, and nothing follows them.
   claim if succeeds {

@@ -55,6 +55,15 @@ test "a damaged size is damage, and not a picture that's too large" {
   expect outcome(packed, 10, 7) == :damaged(:bad_checksum)
 }
 
+type Limit = Int where 0 <= it <= 30
+
+test "no caller gets more rows or more bytes than its limit" (sample: Sample, max_bytes: Limit) {
+  packed = pack(Sample { ..sample, width: each(0, 1, sample.width) }.picture())
+  if outcome(packed, max_bytes, 7) is :unpacked(picture) {
+    expect picture.height <= max_bytes and picture.bytes.size <= max_bytes
+  }
+}
+
 // Returns a packed picture of 0 by 4294967295.
 fn tallest_with_no_width() -> List<u8> {
   codec.from_hex("5743543100000000ffffffff2b92d842000000000000000000000000bf9d33bb")
