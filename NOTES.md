@@ -1,9 +1,6 @@
 # Notes
 
 ## Open questions
-- Should `max_bytes` also limit a picture that has no width? Its rows take no bytes, so today it
-  passes any limit, and 32 bytes can keep a caller who reads every row busy for 100 s. Counting each
-  row as at least a byte would stop that, but would refuse some empty pictures that pass today.
 - Should `Unpacker.open` be repeatable after its source fails, as `next_row` is? Today it loses the
   bytes that it had read, so a source that can't start over, such as a connection that timed out,
   then looks damaged. Keeping them would take a second call, to make the Unpacker before it reads.
@@ -18,6 +15,9 @@
 5. A print with solid areas, outlines and regular hatching costs me well under a bit a dot.
 6. Twenty million dots pack or unpack in seconds, in the memory of a few rows and the estimates.
 7. I can release a program that imports the package.
+8. If I pass `max_bytes`, I never get more than that many bytes of rows, nor more than that many
+   rows, whatever the data is.
+9. A good picture that's within my limit is never refused.
 
 ## Other rules
 - A row of the wrong size, a row too many, or `finish` before the last row is the caller's mistake,

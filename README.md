@@ -24,9 +24,12 @@ row has eight dots in each byte, with the leftmost in the highest bit and 1 for 
 file. Bits past the right edge are ignored, and come back as 0. Each side can be up to 2^32 - 1 dots.
 
 A few bytes can stand for a huge picture, so for a stranger's data, pass `max_bytes` to `unpack` or
-`Unpacker.open`. A picture whose rows would take more fails with `TooLarge`. One with no width
-passes any limit, and 32 bytes can stand for four billion empty rows, so look at the width before
-you loop over the rows, as examples/pbm.stet does.
+`Unpacker.open`. A picture whose rows would take more fails with `TooLarge`. Each row counts as at
+least one byte, so you never get more than `max_bytes` rows, even from a picture with no width. One
+with no height has no rows, and passes any limit.
+
+If you set no limit, 32 bytes can stand for four billion empty rows, so look at the width before you
+loop over the rows, as examples/pbm.stet does.
 
 ## A row at a time
 A Packer or an Unpacker holds three rows, 23 KB of estimates and scratch space, and a little of the
@@ -90,7 +93,9 @@ CRC-32. proved.stet has the main ones.
   them. A packed picture with any one byte changed is refused. If it's within `max_bytes`, it's
   `:truncated` when it's cut short anywhere, and has `:trailing_bytes` when any are added.
 - **Both always end, and never panic.** That's `pack` for any picture, and `unpack` for any bytes.
-  `unpack` never returns a picture that's larger than `max_bytes`.
+- **The limit holds.** Whatever the data is, neither `unpack` nor an Unpacker gives more than
+  `max_bytes` bytes of rows, or more than that many rows. `unpack` fails with `TooLarge` just when
+  an intact header asks for more of either.
 - **The shortcuts change nothing.** format.stet writes the format out a dot at a time. `pack` writes
   just the bytes that it asks for, and `unpack` finds just the picture or the damage that it does,
   unless the picture is over `max_bytes`.

@@ -73,9 +73,10 @@ pub spec fn damage_in_header(packed: [u8]) -> Damaged? {
   none
 }
 
-// A size only counts if its header is intact.
+// The limit is on both the bytes and the rows. A size only counts if its header is intact.
 pub spec fn is_too_large(packed: [u8], max_bytes: Size) -> Bool {
-  damage_in_header(packed) is none and size_in(packed) > max_bytes
+  damage_in_header(packed) is none
+    and (size_in(packed) > max_bytes or height_in(packed) > max_bytes)
 }
 
 // `left` is how many of the bytes come after the coded dots.

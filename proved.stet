@@ -5,9 +5,13 @@ import ./container
 import ./format
 import ./woodcut { Damaged, Packer, Picture, Unpacker, pack, unpack }
 
+spec fn is_within(picture: Picture, max_bytes: Size) -> Bool {
+  picture.bytes.size <= max_bytes and picture.height <= max_bytes
+}
+
 // The picture that's unpacked is the very picture that was packed.
 pub proof fn a_picture_comes_back(picture: Picture, max_bytes: Size) {
-  require picture.bytes.size <= max_bytes
+  require is_within(picture, max_bytes)
   claim unpack(pack(picture), max_bytes) == picture
 
   format.a_picture_reads_back(picture.width, picture.height, picture.bytes)
@@ -17,7 +21,7 @@ pub proof fn a_picture_comes_back(picture: Picture, max_bytes: Size) {
 pub proof fn a_cut_is_reported(picture: Picture, size: Size, max_bytes: Size) {
   spec packed = pack(picture)
 
-  require picture.bytes.size <= max_bytes, size < packed.size
+  require is_within(picture, max_bytes), size < packed.size
 
   claim unpack(packed[..size], max_bytes) fails Damaged(:truncated)
 
@@ -36,9 +40,7 @@ pub proof fn a_cut_is_reported(picture: Picture, size: Size, max_bytes: Size) {
 pub proof fn extra_bytes_are_reported(picture: Picture, longer: [u8], max_bytes: Size) {
   spec packed = pack(picture)
 
-  require picture.bytes.size <= max_bytes,
-    longer.size > packed.size,
-    longer[..packed.size] == packed
+  require is_within(picture, max_bytes), longer.size > packed.size, longer[..packed.size] == packed
 
   claim unpack(longer, max_bytes) fails Damaged(:trailing_bytes)
 

@@ -12,7 +12,7 @@ import ./picture { Side, row_size }
 // the costliest dots there could be, so this sets how far ahead an Unpacker reads: 16 KB.
 const stretch_size = 256
 
-// The picture's rows would take more than `max_bytes`.
+// The picture's rows would take more than `max_bytes`, with each counted as at least one byte.
 pub data TooLarge { width: Side, height: Side, max_bytes: Size }
 
 pub TooLarge is Shown {
@@ -44,7 +44,7 @@ pub fn read_start(bytes: [u8], max_bytes: Size) -> (Side, Side, Decoder) fails D
   }
 
   (width, height) = container.read_header(bytes)
-  if row_size(width) * height > max_bytes { fail TooLarge { width, height, max_bytes } }
+  if max(row_size(width), 1) * height > max_bytes { fail TooLarge { width, height, max_bytes } }
   number = bytes.be64(header_size) else fail Damaged.truncated
   prove bytes[16..][..8] == bytes[16..24] and number == big_endian(bytes[16..24])
   (width, height, Decoder.new(number))
@@ -92,8 +92,8 @@ internal spec fn Unpacker.is_sound(self) -> Bool { @damage is none }
 internal spec fn Unpacker.has_source_ended(self) -> Bool { @intake.has_ended }
 
 // Reads the picture's size, and refuses one whose rows would take more than `max_bytes` in all.
-// A picture with no width passes any limit, and may have billions of empty rows. Its data is
-// checked here, so those needn't be read.
+// Each row counts as at least one byte. With no limit, a picture with no width may have billions of
+// empty rows. Its data is checked here, so those needn't be read.
 pub fn Unpacker.open<E>(
   source: fn() -> List<u8>? fails E,
   max_bytes: Size = system.default_decode_limit,

@@ -50,6 +50,7 @@ pub fn pack(picture: Picture) -> List<u8> {
 
 // Unpacks a whole picture. To unpack one a row at a time, use an Unpacker. A few bytes can stand
 // for a huge picture, so if the data is a stranger's, pass the most bytes that its rows may take.
+// Each row counts as at least one byte.
 pub fn unpack(packed: [u8], max_bytes: Size = system.default_decode_limit) -> Picture
     fails Damaged | TooLarge {
   claim terminates

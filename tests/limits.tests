@@ -1,5 +1,6 @@
 import codec
-import ../woodcut { Damaged, Picture, TooLarge, Unpacker, pack, unpack }
+import system { no_limit }
+import ../woodcut { Damaged, Picture, Side, TooLarge, Unpacker, pack, unpack }
 import ./samples { PieceSize, Sample, next_piece }
 
 type Outcome = unpacked(Picture) | damaged(Damaged) | too_large(TooLarge)
@@ -9,6 +10,17 @@ fn outcome(bytes: [u8], max_bytes: Size, piece_size: Size) -> Outcome {
   whole = outcome_of(() => unpack(bytes, max_bytes))
   expect outcome_of(() => unpack_in_pieces(bytes, max_bytes, piece_size)) == whole
   whole
+}
+
+// The same, for data that an Unpacker has to refuse before it's asked for a row.
+fn refusal_at_open(bytes: [u8], max_bytes: Size) -> Outcome {
+  var at: Size = 0
+  expect Unpacker.open(() => next_piece(bytes, edit at, 7), max_bytes) fails
+  outcome(bytes, max_bytes, 7)
+}
+
+fn too_large(width: Side, height: Side, max_bytes: Size) -> Outcome {
+  :too_large(TooLarge { width, height, max_bytes })
 }
 
 fn outcome_of(unpacking: fn() -> Picture fails Damaged | TooLarge) -> Outcome {
@@ -21,27 +33,38 @@ fn outcome_of(unpacking: fn() -> Picture fails Damaged | TooLarge) -> Outcome {
 }
 
 fn unpack_in_pieces(bytes: [u8], max_bytes: Size, piece_size: Size) -> Picture {
-  var at: Size = 0, found = List<u8>()
+  var at: Size = 0, count = 0, found = List<u8>()
   var rows = Unpacker.open(() => next_piece(bytes, edit at, piece_size), max_bytes)
   while rows.next_row(() => next_piece(bytes, edit at, piece_size)) is some(row) {
+    count += 1
     found.extend(row)
   }
 
+  expect count == rows.height
   Picture.of_bytes(rows.width, rows.height, found) else panic("every row has been read")
 }
 
+// Tries the sample with no width and with one dot's, as well as with its own.
+fn in_each_width(sample: Sample) -> Picture {
+  Sample { ..sample, width: each(0, 1, sample.width) }.picture()
+}
+
+fn least_limit(picture: Picture) -> Size {
+  if picture.width == 0 { picture.height } else { picture.bytes.size }
+}
+
 test "a picture that just fits the limit comes back" (sample: Sample, piece_size: PieceSize) {
-  picture = sample.picture()
-  expect outcome(pack(picture), picture.bytes.size, piece_size) == :unpacked(picture)
+  picture = in_each_width(sample)
+  expect outcome(pack(picture), least_limit(picture), piece_size) == :unpacked(picture)
 }
 
 test "one that's a byte over is too large as soon as its header is whole" (
   sample: Sample,
   piece_size: PieceSize,
 ) {
-  picture = sample.picture()
-  max_bytes = Size.of(picture.bytes.size - 1) else return
-  refusal = TooLarge { width: sample.width, height: sample.height, max_bytes }
+  picture = in_each_width(sample)
+  max_bytes = Size.of(least_limit(picture) - 1) else return
+  refusal = TooLarge { width: picture.width, height: picture.height, max_bytes }
   packed = pack(picture)
   for size in 0..=packed.size {
     expected: Outcome = if size < 16 { :damaged(:truncated) } else { :too_large(refusal) }
@@ -58,8 +81,7 @@ test "a damaged size is damage, and not a picture that's too large" {
 type Limit = Int where 0 <= it <= 30
 
 test "no caller gets more rows or more bytes than its limit" (sample: Sample, max_bytes: Limit) {
-  packed = pack(Sample { ..sample, width: each(0, 1, sample.width) }.picture())
-  if outcome(packed, max_bytes, 7) is :unpacked(picture) {
+  if outcome(pack(in_each_width(sample)), max_bytes, 7) is :unpacked(picture) {
     expect picture.height <= max_bytes and picture.bytes.size <= max_bytes
   }
 }
@@ -71,9 +93,40 @@ fn tallest_with_no_width() -> List<u8> {
 }
 
 test "32 bytes can't get four billion empty rows past a limit" {
+  expect refusal_at_open(tallest_with_no_width(), 1000) == too_large(0, 0xffff_ffff, 1000)
+}
+
+test "with no limit, they're accepted at once" {
   packed = tallest_with_no_width()
-  refusal = TooLarge { width: 0, height: 0xffff_ffff, max_bytes: 1000 }
+  expect unpack(packed) == Picture.blank(0, 0xffff_ffff)
+
   var at: Size = 0
-  expect Unpacker.open(() => next_piece(packed, edit at, 7), 1000) fails TooLarge { .. }
-  expect outcome(packed, 1000, 7) == :too_large(refusal)
+  var rows = Unpacker.open(() => next_piece(packed, edit at, 7))
+  expect (rows.width, rows.height) == (0, 0xffff_ffff)
+  expect rows.next_row(() => next_piece(packed, edit at, 7)) == some([])
+}
+
+test "their height counts once the header is whole and intact, and before any later damage" {
+  var packed = tallest_with_no_width()
+  expect refusal_at_open(packed[..15], 1000) == :damaged(:truncated)
+  expect refusal_at_open(packed[..16], 1000) == too_large(0, 0xffff_ffff, 1000)
+  expect refusal_at_open(packed + [0], 1000) == too_large(0, 0xffff_ffff, 1000)
+  expect refusal_at_open(packed[..16], no_limit) == :damaged(:truncated)
+  expect refusal_at_open(packed + [0], no_limit) == :damaged(:trailing_bytes)
+
+  packed[8] = 0xfe
+  expect refusal_at_open(packed, 1000) == :damaged(:bad_checksum)
+}
+
+test "a row counts as its bytes, or as one if it has none" {
+  (width, height, limit) =
+    each((0, 1, 1), (0, 1000, 1000), (1, 1000, 1000), (8, 1000, 1000), (9, 5, 10))
+  picture = Picture.blank(width, height)
+  expect outcome(pack(picture), limit, 7) == :unpacked(picture)
+  expect refusal_at_open(pack(picture), limit - 1) == too_large(width, height, limit - 1)
+}
+
+test "a picture with no height passes any limit, however wide it is" {
+  picture = Picture.blank(each(0, 0xffff_ffff), 0)
+  expect outcome(pack(picture), 0, 7) == :unpacked(picture)
 }
