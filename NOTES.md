@@ -1,10 +1,5 @@
 # Notes
 
-## Open questions
-- Should `Unpacker.open` be repeatable after its source fails, as `next_row` is? Today it loses the
-  bytes that it had read, so a source that can't start over, such as a connection that timed out,
-  then looks damaged. Keeping them would take a second call, to make the Unpacker before it reads.
-
 ## What must always hold
 1. The picture that I unpack is the very picture that I packed, dot for dot, whether it's blank,
    pure noise or one dot wide.
@@ -29,5 +24,5 @@
   that the picture is over `max_bytes`, it's `TooLarge`, whatever is wrong with the rest.
 - An Unpacker asks for pieces until it's up to 16 KB ahead of the row that it returns, and reads to
   the end of its source before it returns the last.
-- Once an Unpacker has found damage, every later call fails in the same way. If its source fails,
-  `next_row` can be called again and nothing is lost, but `open` has to start over.
+- Once an Unpacker has found damage, every later call fails in the same way.
+- There's one packed format, and speed alone is no reason to add a second.

@@ -56,6 +56,9 @@ fn main() {
 The checksums come at the end, so **don't trust any row until you have the last one.** The source
 has to return none when its data ends. An empty piece only makes the Unpacker ask again.
 
+If the source fails, you get its own failure. `next_row` loses nothing, and can be called again. But
+`Unpacker.open` loses what it had read, so to try again, start the source from the first byte.
+
 ## Examples
     stet build examples/demo.stet && tmp/demo   # packs some made-up prints, and says what they cost
     stet build examples/pbm.stet                # converts PBM files, a row at a time
@@ -127,7 +130,8 @@ Where the proofs stop:
 - A lost or repeated byte in the middle is reported. That's tried at every place in small pictures
   and in wide, solid ones, as are every cut and flipped bit. In a large picture, a lost byte, a cut
   and a changed byte are tried at generated places. Each is unpacked whole and a row at a time.
-- Sources that trickle or fail, and how far an Unpacker reads ahead.
+- Sources that trickle or fail, starting again after `open` has failed, and how far an Unpacker
+  reads ahead.
 - A Packer ignores bits past the right edge, and needn't be given rows that have no width.
 - `Picture.drawn` and `Picture.blank` make the dots that they say.
 - The sizes, the speed and the memory.

@@ -94,6 +94,9 @@ internal spec fn Unpacker.has_source_ended(self) -> Bool { @intake.has_ended }
 // Reads the picture's size, and refuses one whose rows would take more than `max_bytes` in all.
 // Each row counts as at least one byte. With no limit, a picture with no width may have billions of
 // empty rows. Its data is checked here, so those needn't be read.
+//
+// If `source` fails, this passes its failure on, and what had been read is lost. To try again, use
+// a source that starts from the first byte.
 pub fn Unpacker.open<E>(
   source: fn() -> List<u8>? fails E,
   max_bytes: Size = system.default_decode_limit,

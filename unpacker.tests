@@ -76,6 +76,23 @@ test "a source's failure reaches the caller of `open`" {
   expect Unpacker.open(() => source.next()) fails Hiccup {}
 }
 
+test "after a source fails in the header, `open` works on one that starts again" {
+  packed = pack(Picture.blank(9, 5))
+  var at: Size = 0
+  expect Unpacker.open(
+    () => some(streams.next_from(packed[..10], edit at) else fail Hiccup {})
+  ) fails Hiccup {}
+  expect at == 10
+
+  at = 0
+  var rows = Unpacker.open(() => streams.next_from(packed, edit at))
+  for _ in 0..5 {
+    expect rows.next_row(() => streams.next_from(packed, edit at)) == some([0, 0])
+  }
+
+  expect rows.next_row(() => streams.next_from(packed, edit at)) is none
+}
+
 test "a picture with no width has empty rows" {
   packed = pack(Picture.blank(0, 2))
   var at: Size = 0
