@@ -1,5 +1,13 @@
 # Notes
 
+## Open questions
+- If bytes follow the last band, no band is damaged, so should an Unpacker give every row before it
+  fails? It holds back the very last row, as it does without bands. Otherwise a caller that asks for
+  just `height` rows would take damaged data for good.
+- Should `salvage` have a limit of its own? It has to make the whole picture, so with no
+  `max_bytes`, one forged header can ask for more memory than there is. For now it has no limit
+  unless it's given one, like `unpack`.
+
 ## What must always hold
 1. The picture that I unpack is the very picture that I packed, dot for dot, whether it's blank,
    pure noise or one dot wide.
@@ -9,20 +17,32 @@
 4. What I pack today can be unpacked by every later version.
 5. A print with solid areas, outlines and regular hatching costs me well under a bit a dot.
 6. Twenty million dots pack or unpack in seconds, in the memory of a few rows and the estimates.
+   With bands, it may take about one band more, as rows and as packed bytes.
 7. I can release a program that imports the package.
 8. If I pass `max_bytes`, I never get more than that many bytes of rows, nor more than that many
    rows, whatever the data is.
 9. A good picture that's within my limit is never refused.
+10. However a banded picture's own bytes are damaged, each row that I'm given, and not told is lost,
+    is the very row that I packed there.
+11. Salvage loses only the bands whose bytes were damaged, so one changed byte costs me one band at
+    most.
+12. All that must hold for a picture without bands holds for one with them, but for that band of
+    memory.
 
 ## Other rules
-- A row of the wrong size, a row too many, or `finish` before the last row is the caller's mistake,
-  and panics. So does asking a Picture for a dot or a row that it doesn't have.
+- A band height of zero, a row of the wrong size, a row too many, or `finish` before the last row is
+  the caller's mistake, and panics. So does asking a Picture for a dot or a row that it doesn't have.
 - A picture may have no width or no height. One with no width unpacks as that many empty rows, and
   they needn't be added to a Packer.
 - Bytes after the end of a packed picture count as damage, so two can't be joined in one file.
 - Data that's cut short is `:truncated`, even if it's empty. But if its header is intact and says
   that the picture is over `max_bytes`, it's `TooLarge`, whatever is wrong with the rest.
-- An Unpacker asks for pieces until it's up to 16 KB ahead of the row that it returns, and reads to
-  the end of its source before it returns the last.
+- An Unpacker asks for pieces until it's up to 16 KB ahead of the row that it returns, or with
+  bands, until it has that row's band. It reads to the end of its source before it returns the last.
 - Once an Unpacker has found damage, every later call fails in the same way.
-- There's one packed format, and speed alone is no reason to add a second.
+- There are two packed forms, with bands and without, and speed alone is no reason to add a third.
+- A Packer hands back all of a band's bytes with the band's last row, so `finish` has none left.
+- A picture with no dots packs into the same bytes with a band height as without one.
+- A band that's whole, but doesn't follow from the one before it, is `:bad_checksum`.
+- Any band's intact header gives salvage the picture's size, even if the rest of that band is lost.
+- For salvage, the header that counts against `max_bytes` is the one that gave the size.
