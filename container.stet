@@ -1,4 +1,4 @@
-// The bytes around the coded dots. Every number is big-endian.
+// The bytes around the coded dots of a picture without bands. Every number is big-endian.
 //
 //   4 bytes   "WCT1". A new format would get a new digit
 //   4 bytes   the width
@@ -142,7 +142,7 @@ proof fn word_is_its_bytes(bytes: [u8], at: Size) {
 }
 
 // The checksums of the rows and of the packed bytes so far.
-pub type Checksums { rows: u32, packed: u32 }
+pub type Checksums { pub readonly rows: u32, packed: u32 }
 
 pub spec fn Checksums.are_of(self, rows: [u8], packed: [u8]) -> Bool {
   @rows == crc.crc32_of(0, rows) and @packed == crc.crc32_of(0, packed)

@@ -1,5 +1,6 @@
 // Packs a picture a row at a time.
 
+import ./band { BandHeight, Edge }
 import ./coder { Encoder }
 import ./container { Checksums }
 import ./format { Packing }
@@ -7,11 +8,13 @@ import ./model { Model }
 import ./picture { Side, is_clean, row_size }
 
 // The packed data is what `add_row` returns for each row, and then what `finish` returns. A Packer
-// holds only three rows and the estimates.
+// holds only three rows, the estimates and, if it packs in bands, one band's packed bytes.
 pub unique type Packer {
   pub readonly width: Side,
   pub readonly height: Side,
   pub readonly rows_added: Side,
+  band_height: BandHeight?,
+  top: Edge,  // This is where the current band starts.
   model: Model,
   encoder: Encoder,
   checksums: Checksums,
@@ -28,16 +31,21 @@ internal spec fn Packer.is_at(self, rows: [u8], returned: [u8], packing: Packing
     and @model.packing(@encoder, @output).behind(returned) == packing
 }
 
-pub fn Packer.new(width: Side, height: Side) -> Packer {
+// With a `band_height`, it packs in bands of that many rows, so that damage only costs the bands
+// that it touches. A picture with no dots has no bands.
+pub fn Packer.new(width: Side, height: Side, band_height: BandHeight? = none) -> Packer {
   claim result.width == width and result.height == height and result.rows_added == 0
   claim result.is_at([], [], Packing.at_first(width, height))
 
+  has_bands = band_height is not none and width > 0 and height > 0
   var output = List<u8>()
-  container.put_header(edit output, width, height)
+  if not has_bands { container.put_header(edit output, width, height) }
   Packer {
     width,
     height,
     rows_added: 0,
+    band_height: if has_bands { band_height } else { none },
+    top: Edge.top_of(width, height),
     model: Model.new(width),
     encoder: Encoder.new(),
     checksums: Checksums.new(),
@@ -48,7 +56,7 @@ pub fn Packer.new(width: Side, height: Side) -> Packer {
 }
 
 // Packs the next row down, and returns the bytes that are ready, which may be none. Bits past the
-// row's right edge are ignored.
+// row's right edge are ignored. All of a band's bytes are returned with its last row.
 pub fn Packer.add_row(edit self, row: [u8]) -> List<u8> {
   require row.size == row_size(@width), @rows_added < @height
 
@@ -66,6 +74,15 @@ pub fn Packer.add_row(edit self, row: [u8]) -> List<u8> {
   proof format.a_row_only_adds(before, @model.row, @width, @returned)
   @rows_added += 1
   @checksums.add_rows(@model.row)  // This has none of the spare bits that `row` may have.
+  if @band_height is some(band_height) {
+    if @rows_added < min(@top.y + band_height, @height) { return [] }
+
+    bottom = Edge { ..@top, y: @rows_added, checksum: @checksums.rows }
+    @encoder.finish(edit @output)
+    @output = band.write(@top, bottom, @output)
+    (@top, @model, @encoder) = (bottom, Model.new(@width), Encoder.new())
+  }
+
   @checksums.add_packed(@output)
   (@all_rows, @returned) = (proof_only(@all_rows + @model.row), proof_only(@returned + @output))
   replace(edit @output, [])
@@ -79,6 +96,8 @@ pub fn Packer.finish(take self) -> List<u8> {
     old @returned + (old @encoder).writer(old @output).finished(),
     old @all_rows,
   )
+
+  if @band_height is not none { return [] }
 
   @encoder.finish(edit @output)
   @checksums.add_packed(@output)

@@ -5,6 +5,7 @@ pub module
 must only panic explicitly
 
 import system
+import ./band
 import ./coder { Encoder, Input }
 import ./container { Checksums }
 import ./format
@@ -15,6 +16,7 @@ import ./unpacker
 
 pub type Picture = pictures.Picture
 pub type Side = pictures.Side
+pub type BandHeight = band.BandHeight
 pub type Packer = packer.Packer
 pub type Unpacker = unpacker.Unpacker
 pub type Damaged = container.Damaged
@@ -24,8 +26,21 @@ pub type TooLarge = unpacker.TooLarge
 // highest bit and 1 for black, as in a PBM file.
 pub fn row_size(width: Side) -> Size { pictures.row_size(width) }
 
-// Packs a whole picture. To pack one a row at a time, use a Packer.
-pub fn pack(picture: Picture) -> List<u8> {
+// Packs a whole picture. To pack one a row at a time, use a Packer. With a `band_height`, it's
+// packed in bands of that many rows, so that damage only costs the bands that it touches.
+pub fn pack(picture: Picture, band_height: BandHeight? = none) -> List<u8> {
+  claim terminates
+  claim never panics
+
+  if band_height is none or picture.bytes.is_empty() { return pack_without_bands(picture) }
+
+  var rows = Packer.new(picture.width, picture.height, band_height), packed = List<u8>()
+  for y in 0..picture.height { packed.extend(rows.add_row(picture.row(y))) }
+  packed.extend(rows.finish())
+  packed
+}
+
+fn pack_without_bands(picture: Picture) -> List<u8> {
   claim terminates
   claim never panics
   claim result == format.packed_form(picture.width, picture.height, picture.bytes)

@@ -3,7 +3,7 @@
 
 import sim
 import tasks
-import ../woodcut { Packer, Picture }
+import ../woodcut { Packer, Picture, pack }
 
 // Gives a Packer of 9 by 2 dots rows of these sizes, and returns whether it got through.
 fn can_pack(row_sizes: List<Size>, should_finish: Bool) -> Bool {
@@ -23,6 +23,26 @@ test "a Packer only takes rows of the right size, and just as many as it was pro
   expect not can_pack([1], false) and not can_pack([3], false)
   expect not can_pack([2, 2, 2], false)
   expect not can_pack([2], true) and not can_pack([], true)
+}
+
+fn can_pack_in_bands(band_height: Int, is_whole: Bool) -> Bool {
+  sim.allow_panics(1)
+  tasks.isolated(() => {
+    if is_whole {
+      _ = pack(Picture.blank(9, 2), band_height)
+    } else {
+      _ = Packer.new(9, 2, band_height)
+    }
+
+    true
+  }) catch _ {
+    false
+  }
+}
+
+test "a band height is from 1 to 4294967295" {
+  band_height = each(-1, 0, 1, 4_294_967_295, 4_294_967_296)
+  expect can_pack_in_bands(band_height, each(false, true)) == (band_height is 1 | 4_294_967_295)
 }
 
 type Access = get_dot | set_dot | get_row

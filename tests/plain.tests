@@ -44,6 +44,29 @@ pub fn pack(width: Int, dots: Dots) -> List<u8> {
   packed + checksum(packed)
 }
 
+// Returns each band's bytes, for a picture that has some dots.
+pub fn bands(width: Int, dots: Dots, band_height: Int) -> List<List<u8>> {
+  List.filled_by(dots.size.ceil_div(band_height), number => {
+    (top, bottom) = (number * band_height, min((number + 1) * band_height, dots.size))
+    body = coded(predictions(copy dots[top..bottom])).replace("WCB", "WCB\0")
+    fields = concat([
+      "WCB2",
+      big_endian(i128(width), 4),
+      big_endian(i128(dots.size), 4),
+      edge_below(dots[..top]),
+      edge_below(dots[..bottom]),
+      big_endian(i128(body.size), 8),
+      checksum(body),
+    ])
+
+    concat([fields, checksum(fields), "WCB2", body])
+  })
+}
+
+fn edge_below(rows: [List<Bool>]) -> List<u8> {
+  big_endian(i128(rows.size), 4) + checksum(rows.flat_map(row => row_bytes(row)))
+}
+
 pub fn coded(predicted: [(Bool, Int)]) -> List<u8> {
   top_byte = i128(1) << 56
   var low = i128(0), high = 256 * top_byte - 1, bytes = List<u8>()

@@ -1,7 +1,7 @@
 // Pictures and sources for tests with generated inputs.
 
 import random
-import ../picture { Picture }
+import ../woodcut { BandHeight, Packer, Picture }
 
 // Sparse and dense pictures repeat their patterns, so that their estimates settle.
 pub data Sample { width: Width, height: Height, percent_black: Percent, seed: u32 }
@@ -20,8 +20,34 @@ pub fn Sample.picture(self) -> Picture {
   Picture.drawn(@width, @height, (x, y) => dots[y][x])
 }
 
+pub fn Sample.with_dots(self) -> Sample {
+  Sample { ..self, width: max(@width, 1), height: max(@height, 1) }
+}
+
 pub fn dots_of(picture: Picture) -> List<List<Bool>> {
   List.filled_by(picture.height, y => List.filled_by(picture.width, x => picture.is_black(x, y)))
+}
+
+// In bands of 32, this has three full bands and one of four rows.
+pub fn pattern() -> Picture { Picture.drawn(64, 100, (x, y) => (x * x + 3 * y) % 7 < 3) }
+
+pub fn negative(picture: Picture) -> Picture {
+  Picture.drawn(picture.width, picture.height, (x, y) => not picture.is_black(x, y))
+}
+
+// This goes just past the tallest Sample.
+pub type SmallBandHeight = Int where 1 <= it <= 13
+
+// Returns the bytes that a Packer hands back while each band's rows are added.
+pub fn bands_of(picture: Picture, band_height: BandHeight) -> List<List<u8>> {
+  var packer = Packer.new(picture.width, picture.height, band_height), bands = List<List<u8>>()
+  for y in 0..picture.height {
+    if y % band_height == 0 { bands.push([]) }
+    bands[y / band_height].extend(packer.add_row(picture.row(y)))
+  }
+
+  expect packer.finish() == []
+  bands
 }
 
 pub type PieceSize = Int where 1 <= it <= 50
