@@ -16,7 +16,9 @@
 //             stuffing.stet says
 
 import crc
-import ./picture { Side }
+import ./container { Damaged }
+import ./model { decode_rows }
+import ./picture { Side, row_size }
 import ./stuffing
 
 pub const signature = "WCB2"
@@ -48,4 +50,71 @@ pub fn write(top: Edge, bottom: Edge, coded: [u8]) -> List<u8> {
   output.extend(signature)
   output.extend(body)
   output
+}
+
+// Returns whether data is in the banded form, going by its first three bytes.
+pub fn starts(bytes: [u8]) -> Bool { bytes.starts_with(stuffing.marker) }
+
+pub data Header { top: Edge, bottom: Edge, body_size: u64, body_checksum: u32 }
+  where top.y < bottom.y <= top.height
+    and top.width == bottom.width
+    and top.height == bottom.height
+    and top.width > 0
+
+// Reads the header that `bytes` starts with.
+pub fn read_header(bytes: [u8]) -> Header fails Damaged {
+  if not signature.starts_with(bytes.first_items(signature.size)) { fail :bad_signature }
+  if bytes.size < header_size { fail :truncated }
+  if bytes.load_be32(40) != crc.crc32(0, bytes[..40]) { fail :bad_checksum }
+  if bytes[44..48] != signature.bytes { fail :bad_signature }
+
+  // Only a forged header can pass its checksum and describe a band that no Packer could write.
+  (top, bottom, body_size) = (read_edge(bytes, 12), read_edge(bytes, 20), bytes.load_be64(28))
+  if top.width == 0 or not (top.y < bottom.y <= top.height) { fail :bad_checksum }
+
+  // A dot takes at most 8 bytes, which stuffing can't double. A longer body could make an Unpacker
+  // hold any amount of its source, whatever its `max_bytes`.
+  if Int(body_size / 128) > row_size(top.width) * (bottom.y - top.y) { fail :bad_checksum }
+  Header { top, bottom, body_size, body_checksum: bytes.load_be32(36) }
+}
+
+fn read_edge(header: [u8], at: Size) -> Edge {
+  require 4 <= at <= header.size - 8
+
+  Edge {
+    width: Int(header.load_be32(4)),
+    height: Int(header.load_be32(8)),
+    y: Int(header.load_be32(at)),
+    checksum: header.load_be32(at + 4),
+  }
+}
+
+// Returns the body, unchecked, from bytes that start with this header, or none if they end too
+// soon.
+pub fn Header.body_in(self, bytes: [u8]) -> [u8]? {
+  if bytes.size < header_size or u64(bytes.size - header_size) < @body_size { return none }
+  bytes[header_size..header_size + Int(@body_size)]
+}
+
+pub fn Header.matches(self, body: [u8]) -> Bool { crc.crc32(0, body) == @body_checksum }
+
+// Returns the band's rows, or none if the body or the rows fail their checks.
+pub fn Header.decode(self, body: [u8]) -> List<u8>? {
+  if not @matches(body) { return none }
+  coded = stuffing.unstuff(body)
+  (rows, used) = try decode_rows(@top.width, @bottom.y - @top.y, coded)
+  if used != coded.size or crc.crc32(@top.checksum, rows) != @bottom.checksum { return none }
+  rows
+}
+
+// A band that has passed its checks. `size` is how many bytes it took.
+pub data Band { rows: List<u8>, bottom: Edge, size: Size }
+
+// Reads the band that `bytes` starts with, which has to be the one below `top`.
+pub fn read_below(bytes: [u8], top: Edge) -> Band fails Damaged {
+  header = read_header(bytes)
+  if header.top != top { fail :bad_checksum }
+  body = header.body_in(bytes) else fail :truncated
+  rows = header.decode(body) else fail :bad_checksum
+  Band { rows, bottom: header.bottom, size: header_size + body.size }
 }

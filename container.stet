@@ -9,7 +9,7 @@
 //   4 bytes   the CRC-32 of all the bytes before it, which shows damage even if no dot changed
 
 import crc
-import ./picture { Side }
+import ./picture { Side, row_size }
 
 const signature = "WCT1"
 
@@ -29,6 +29,19 @@ pub Damaged is Shown {
       :trailing_bytes => "the packed woodcut is damaged: there's more data after its end"
     }
   }
+}
+
+// The picture's rows would take more than `max_bytes`, with each counted as at least one byte.
+pub data TooLarge { width: Side, height: Side, max_bytes: Size }
+
+pub TooLarge is Shown {
+  fn text(self) -> Text {
+    "a picture of {@width} by {@height} dots takes more than max_bytes, which is {@max_bytes}"
+  }
+}
+
+pub fn check_limit(width: Side, height: Side, max_bytes: Size) fails TooLarge {
+  if max(row_size(width), 1) * height > max_bytes { fail TooLarge { width, height, max_bytes } }
 }
 
 // Returns these bytes with their CRC-32 after them.

@@ -13,6 +13,32 @@ pub spec fn Model.unpacking(self, decoder: Decoder, unread: [u8]) -> Unpacking {
   }
 }
 
+// Returns the rows that `coded` starts with and how many of its bytes they took, or none if it has
+// too few.
+pub fn decode_rows(width: Side, height: Side, coded: [u8]) -> (List<u8>, Size)? {
+  var decoder = Decoder.new(try coded.be64(0)), input = Input { bytes: coded, used: window_size }
+  var model = Model.new(width), bytes = List<u8>()
+  spec first = Unpacking.at_first(coded)
+
+  // There's no need to go through what could be billions of empty rows.
+  if width > 0 {
+    for y in 0..height {
+      invariant bytes.size == row_size(width) * y and are_clean(bytes, width, y)
+      invariant model.width == width and model.row.size == 0 and input.bytes == coded
+      invariant model.unpacking(decoder, input.unread()) == first.at_row(width, y)
+      invariant bytes == first.first_rows(width, y)
+
+      proof format.short_rows_stay_short(first, width, y + 1, height)
+      model.decode_to(row_size(width), edit decoder, edit input) catch _ { return none }
+      bytes.extend(model.row)
+      model.start_row()
+    }
+  }
+
+  proof format.empty_rows_read_nothing(first, height)
+  (bytes, input.used)
+}
+
 // Decodes the current row from where it left off until it has `end` bytes.
 pub simd fn Model.decode_to(edit self, end: Size, edit decoder: Decoder, edit input: Input) {
   require @row.size <= end <= row_size(@width)

@@ -2,7 +2,7 @@
 
 import system
 import ./coder { Decoder, Input, window_size }
-import ./container { Damaged, header_size }
+import ./container { Damaged, TooLarge, header_size }
 import ./format { Unpacking }
 import ./intake { Intake }
 import ./model { Model }
@@ -11,15 +11,6 @@ import ./picture { Side, row_size }
 // A row is decoded in stretches of this many of its bytes. Before each, enough input is read for
 // the costliest dots there could be, so this sets how far ahead an Unpacker reads: 16 KB.
 const stretch_size = 256
-
-// The picture's rows would take more than `max_bytes`, with each counted as at least one byte.
-pub data TooLarge { width: Side, height: Side, max_bytes: Size }
-
-pub TooLarge is Shown {
-  fn text(self) -> Text {
-    "a picture of {@width} by {@height} dots takes more than max_bytes, which is {@max_bytes}"
-  }
-}
 
 // How many bytes come before the first dot can be decoded.
 pub const start_size = header_size + window_size
@@ -44,7 +35,7 @@ pub fn read_start(bytes: [u8], max_bytes: Size) -> (Side, Side, Decoder) fails D
   }
 
   (width, height) = container.read_header(bytes)
-  if max(row_size(width), 1) * height > max_bytes { fail TooLarge { width, height, max_bytes } }
+  container.check_limit(width, height, max_bytes)
   number = bytes.be64(header_size) else fail Damaged.truncated
   prove bytes[16..][..8] == bytes[16..24] and number == big_endian(bytes[16..24])
   (width, height, Decoder.new(number))

@@ -6,10 +6,11 @@ must only panic explicitly
 
 import system
 import ./band
-import ./coder { Encoder, Input }
+import ./banded
+import ./coder { Encoder }
 import ./container { Checksums }
 import ./format
-import ./model { Model }
+import ./model { Model, decode_rows }
 import ./packer
 import ./picture as pictures
 import ./unpacker
@@ -20,7 +21,7 @@ pub type BandHeight = band.BandHeight
 pub type Packer = packer.Packer
 pub type Unpacker = unpacker.Unpacker
 pub type Damaged = container.Damaged
-pub type TooLarge = unpacker.TooLarge
+pub type TooLarge = container.TooLarge
 
 // Returns how many bytes a row takes. A row has eight dots in each byte, with the leftmost in the
 // highest bit and 1 for black, as in a PBM file.
@@ -63,9 +64,9 @@ fn pack_without_bands(picture: Picture) -> List<u8> {
   packed
 }
 
-// Unpacks a whole picture. To unpack one a row at a time, use an Unpacker. A few bytes can stand
-// for a huge picture, so if the data is a stranger's, pass the most bytes that its rows may take.
-// Each row counts as at least one byte.
+// Unpacks a whole picture, with bands or without. To unpack one a row at a time, use an Unpacker. A
+// few bytes can stand for a huge picture, so if the data is a stranger's, pass the most bytes that
+// its rows may take. Each row counts as at least one byte.
 pub fn unpack(packed: [u8], max_bytes: Size = system.default_decode_limit) -> Picture
     fails Damaged | TooLarge {
   claim terminates
@@ -84,34 +85,26 @@ pub fn unpack(packed: [u8], max_bytes: Size = system.default_decode_limit) -> Pi
   claim if fails Damaged(damage) { format.damage_in(packed) == damage }
   claim if succeeds { format.holds(packed, result) }
 
-  (width, height, start) = unpacker.read_start(packed, max_bytes)
-  var decoder = copy start, input = Input { bytes: packed, used: unpacker.start_size }
-  var model = Model.new(width), bytes = List<u8>()
-  spec first = format.Unpacking.at_first(packed[16..])
-
-  // There's no need to go through what could be billions of empty rows.
-  if width > 0 {
-    for y in 0..height {
-      invariant bytes.size == row_size(width) * y and pictures.are_clean(bytes, width, y)
-      invariant model.width == width and model.row.size == 0 and input.bytes == packed
-      invariant model.unpacking(decoder, input.unread()) == first.at_row(width, y)
-      invariant bytes == first.first_rows(width, y) and input.used >= unpacker.start_size
-
-      proof format.short_rows_stay_short(first, width, y + 1, height)
-      model.decode_to(row_size(width), edit decoder, edit input) catch _ { fail Damaged.truncated }
-      bytes.extend(model.row)
-      model.start_row()
-    }
+  (width, height, bytes) = if band.starts(packed) {
+    banded.unpack(packed, max_bytes)
+  } else {
+    unpack_without_bands(packed, max_bytes)
   }
 
-  checksums = Checksums.of(bytes, packed[..input.used])
-  proof {
-    format.empty_rows_read_nothing(first, height)
-    prove bytes == format.rows_in(packed)
-    prove first.at_row(width, height).reader == decoder.reader(packed[input.used..])
-    container.damage_is_found(checksums, bytes, packed, input.used)
-  }
-
-  if checksums.damage_in(packed[input.used..]) is some(damage) { fail damage }
   Picture.of_bytes(width, height, bytes) else panic("every row has been unpacked")
+}
+
+// Returns the width, the height and the rows.
+fn unpack_without_bands(packed: [u8], max_bytes: Size) -> (Side, Side, List<u8>)
+    fails Damaged | TooLarge {
+  (width, height) = container.read_header(packed)
+  container.check_limit(width, height, max_bytes)
+  (bytes, coded_size) =
+    decode_rows(width, height, packed[container.header_size..]) else fail Damaged.truncated
+
+  used = container.header_size + coded_size
+  checksums = Checksums.of(bytes, packed[..used])
+  proof container.damage_is_found(checksums, bytes, packed, used)
+  if checksums.damage_in(packed[used..]) is some(damage) { fail damage }
+  (width, height, bytes)
 }

@@ -1,6 +1,7 @@
 // Banded pictures that aren't damaged.
 
-import ../woodcut { Packer, Picture, pack }
+import random
+import ../woodcut { BandHeight, Packer, Picture, pack, unpack }
 import ./plain
 import ./samples { Sample, SmallBandHeight, bands_of, dots_of, pattern }
 
@@ -14,18 +15,35 @@ test "bands have the plain version's bytes, whole and by rows" (
   expect pack(sample.picture(), band_height) == expected.join([])
 }
 
-test "the pattern packs into the same bytes both ways, at any band height" {
+fn expect_to_come_back(picture: Picture, band_height: BandHeight) {
+  packed = pack(picture, band_height)
+  expect unpack(packed) == picture
+}
+
+test "a banded picture comes back" (sample: Sample, band_height: SmallBandHeight) {
+  expect_to_come_back(sample.picture(), band_height)
+}
+
+test "so does one that's blank, solid or noisy, however narrow or wide" {
+  (width, percent_black) = (each(1, 8, 9, 2049), each(0, 50, 100))
+  var rng = random.new(1)
+  expect_to_come_back(Picture.drawn(width, 7, (_, _) => rng.below(100) < percent_black), each(1, 3))
+}
+
+test "the pattern packs into the same bytes both ways and comes back, at any band height" {
   band_height = each(1, 32, 100, 4_294_967_295)
   expect pack(pattern(), band_height) == bands_of(pattern(), band_height).join([])
+  expect_to_come_back(pattern(), band_height)
 }
 
 test "with no band height, it packs as it always has" {
   expect pack(pattern()) == plain.pack(64, dots_of(pattern()))
 }
 
-test "a picture with no dots has no bands, and packs at once" {
+test "a picture with no dots has no bands, and comes back at once" {
   (width, height) = each((0, 4_294_967_295), (4_294_967_295, 0), (0, 0))
   packed = pack(Picture.blank(width, height), band_height: 1)
   expect packed.size < 100 and packed == pack(Picture.blank(width, height))
   expect Packer.new(width, height, band_height: 1).finish() == packed
+  expect unpack(packed) == Picture.blank(width, height)
 }
