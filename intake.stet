@@ -4,6 +4,10 @@ import streams
 import ./container { Checksums, Damaged, trailer_size }
 import ./format
 
+// What came of reading a row. Damage isn't a failure here, so that it can't be mistaken for one of
+// the source's.
+pub type RowOutcome = row(List<u8>) | damaged(Damaged)
+
 // `has_ended` says that the source ran out when it was last asked.
 pub unique type Intake {
   buffer: streams.Buffer,

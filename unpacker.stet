@@ -1,45 +1,11 @@
 // Unpacks a picture a row at a time.
 
 import system
-import ./coder { Decoder, Input, window_size }
-import ./container { Damaged, TooLarge, header_size }
-import ./format { Unpacking }
+import ./container { Damaged, TooLarge }
+import ./format
 import ./intake { Intake }
-import ./model { Model }
 import ./picture { Side, row_size }
-
-// A row is decoded in stretches of this many of its bytes. Before each, enough input is read for
-// the costliest dots there could be, so this sets how far ahead an Unpacker reads: 16 KB.
-const stretch_size = 256
-
-// How many bytes come before the first dot can be decoded.
-pub const start_size = header_size + window_size
-
-// Returns the width, the height and a decoder, from the bytes that packed data starts with.
-pub fn read_start(bytes: [u8], max_bytes: Size) -> (Side, Side, Decoder) fails Damaged | TooLarge {
-  claim if fails Damaged(damage) {
-    format.damage_in(bytes) == damage and (damage != :truncated or bytes.size < start_size)
-  }
-
-  claim (fails TooLarge) == container.is_too_large(bytes, max_bytes)
-  claim if succeeds {
-    bytes.size >= start_size and container.damage_in_header(bytes) is none
-  }
-
-  claim if succeeds {
-    result.0 == container.width_in(bytes) and result.1 == container.height_in(bytes)
-  }
-
-  claim if succeeds {
-    result.2.reader(bytes[24..]) == Unpacking.at_first(bytes[16..]).reader
-  }
-
-  (width, height) = container.read_header(bytes)
-  container.check_limit(width, height, max_bytes)
-  number = bytes.be64(header_size) else fail Damaged.truncated
-  prove bytes[16..][..8] == bytes[16..24] and number == big_endian(bytes[16..24])
-  (width, height, Decoder.new(number))
-}
+import ./unbanded { read_opening }
 
 // An Unpacker gets the packed data from a `source`, which returns the next piece, of any size, or
 // none at the end. As in std/streams, an empty piece isn't the end, and the source is asked again.
@@ -50,11 +16,10 @@ pub unique type Unpacker {
   pub readonly height: Side,
   pub readonly rows_read: Side,
   intake: Intake,
-  model: Model,
-  decoder: Decoder,
+  reader: unbanded.Reader,
   damage: Damaged?,
+  all_rows: ProofOnly<List<u8>>,
 } where rows_read <= height
-  claim @model.width == @width
   claim if @damage is some(damage) { @intake.shows(damage) } else { @is_on_track() }
   // Once it has found damage, nothing about it changes.
   claim every pub method {
@@ -63,17 +28,13 @@ pub unique type Unpacker {
 
 // It has read just what the format says, and if it has read every dot, the data is whole.
 spec fn Unpacker.is_on_track(self) -> Bool {
-  consumed = @intake.consumed
-  is_row_done = @model.row.size == row_size(@width)
-  format.is_reached(consumed, @rows_read, @model.unpacking(@decoder, []))
-    and (@width, @height) == (container.width_in(consumed), container.height_in(consumed))
-    and @intake.rows == @returned() + (if is_row_done { @model.row } else { [] })
-    and (@width > 0 and @rows_read < @height
-      or @intake.is_whole() and format.ends_dots(consumed, @intake.rows) and @model.row.size == 0)
+  @reader.is_at(@intake, @rows_read, @all_rows)
+    and (@width, @height)
+      == (container.width_in(@intake.consumed), container.height_in(@intake.consumed))
 }
 
 // Returns the rows that `next_row` has returned, one after another.
-internal spec fn Unpacker.returned(self) -> [u8] { format.rows_above(@intake.consumed, @rows_read) }
+internal spec fn Unpacker.returned(self) -> [u8] { @all_rows }
 
 // Returns all that the source has given.
 internal spec fn Unpacker.received(self) -> [u8] { @intake.received() }
@@ -108,55 +69,8 @@ pub fn Unpacker.open<E>(
   claim read_opening.calls.size == 1 and succeeds == (read_opening returned _)
 
   var intake = Intake.new()
-  (width, height, decoder) = read_opening(edit intake, source, max_bytes)
-  Unpacker { width, height, rows_read: 0, intake, model: Model.new(width), decoder, damage: none }
-}
-
-// Consumes all that comes before the first dot.
-fn read_opening<E>(
-  edit intake: Intake,
-  source: fn() -> List<u8>? fails E,
-  max_bytes: Size,
-) -> (Side, Side, Decoder) fails Damaged | TooLarge | E {
-  proved require intake.consumed == [] and intake.rows == []
-  claim if fails Damaged(damage) { intake.shows(damage) }
-  claim if fails Damaged(_) or fails TooLarge(_) {
-    (fails TooLarge) == container.is_too_large(intake.received(), max_bytes)
-  }
-
-  claim if succeeds { intake.rows == [] and intake.consumed.size == 24 }
-  claim if succeeds {
-    row_size(result.0) * result.1 <= max_bytes and result.1 <= max_bytes
-  }
-
-  claim if succeeds {
-    result.0 == container.width_in(intake.consumed)
-      and result.1 == container.height_in(intake.consumed)
-  }
-
-  claim if succeeds {
-    result.2.reader([]) == Unpacking.at_first(intake.consumed[16..]).reader
-  }
-
-  claim if succeeds {
-    format.is_reached(intake.consumed, 0, Unpacking.at_first(intake.consumed[16..]))
-  }
-
-  claim if succeeds and (result.0 == 0 or result.1 == 0) {
-    intake.is_whole() and format.ends_dots(intake.consumed, [])
-  }
-
-  intake.fill(start_size, source)
-  (width, height, decoder) = read_start(intake.buffered(), max_bytes)
-  proof format.the_start_is_read(intake.buffered())
-  intake.consume(start_size)
-
-  // The trailer is checked right after the last dot, and this picture has none.
-  if width == 0 or height == 0 {
-    if intake.damage_at_end(source) is some(damage) { fail damage }
-  }
-
-  (width, height, decoder)
+  (width, height, reader) = read_opening(edit intake, source, max_bytes)
+  Unpacker { width, height, rows_read: 0, intake, reader, damage: none, all_rows: proof_only([]) }
 }
 
 // Returns the next row down, or none after the last.
@@ -207,71 +121,15 @@ pub fn Unpacker.next_row<E>(edit self, source: fn() -> List<u8>? fails E) -> Lis
   if @damage is some(damage) { fail damage }
   if @rows_read == @height { return none }
 
-  size = row_size(@width)
-  while @model.row.size < size {
-    invariant @is_sound() and @is_on_track() and @model.width == @width
-    invariant @returned() == (old self).returned()
-      and (old self).received().is_prefix_of(@received())
-    decreases size - @model.row.size
+  match take @reader.read_row(edit @intake, @rows_read, @height, source) {
+    :damaged(damage) => {
+      @damage = damage
+      fail damage
+    }
 
-    stretch = min(size - @model.row.size, stretch_size)
-    @intake.fill(8 * stretch * window_size, source)
-    @decode_to(@model.row.size + stretch)
+    :row(row) => {
+      (@rows_read, @all_rows) = (@rows_read + 1, proof_only(@all_rows + row))
+      row
+    }
   }
-
-  spec row_end = @model.unpacking(@decoder, [])
-  proof format.a_row_is_read(@intake.consumed, @rows_read, row_end)
-  if @width > 0 and @rows_read == @height - 1 {
-    @damage = @intake.damage_at_end(source)
-    if @damage is some(damage) { fail damage }
-  }
-
-  row = copy @model.row
-  @model.start_row()
-
-  // Without this step, each user's release would need a long search.
-  prove @model.unpacking(@decoder, []) == row_end.moved_down()
-  @rows_read += 1
-  row
-}
-
-// Decodes the current row until it has `end` bytes.
-fn Unpacker.decode_to(edit self, end: Size) fails Damaged {
-  require @model.row.size < end <= row_size(@width)
-
-  // If the bytes run out, it isn't for want of asking.
-  proved require @intake.has_ended or @intake.buffered().size >= 64 * (end - @model.row.size)
-  proved require @is_sound() and @rows_read < @height
-  claim @received() == (old self).received()
-  claim if fails Damaged(damage) { @damage == damage }
-  claim if succeeds {
-    @is_sound() and @model.row.size == end and @returned() == (old self).returned()
-  }
-
-  spec now = @model.unpacking(@decoder, [])
-  proof format.running_short_is_truncation(
-    @intake.consumed,
-    @rows_read,
-    now,
-    @model.dots_in(end) - now.x,
-    @intake.buffered(),
-  )
-  prove @model.unpacking(@decoder, @intake.buffered()) == now.with_more(@intake.buffered())
-
-  var input = Input { bytes: @intake.buffered(), used: 0 }
-  @model.decode_to(end, edit @decoder, edit input) catch _ {
-    @damage = :truncated
-    fail Damaged.truncated
-  }
-
-  proof format.a_stretch_is_read(
-    @intake.consumed,
-    @rows_read,
-    now,
-    @model.unpacking(@decoder, []),
-    @intake.buffered(),
-    input.used,
-  )
-  @intake.consume(input.used)
-  if end == row_size(@width) { @intake.add_row(@model.row) }
 }

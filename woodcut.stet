@@ -10,9 +10,10 @@ import ./banded
 import ./coder { Encoder }
 import ./container { Checksums }
 import ./format
-import ./model { Model, decode_rows }
+import ./model { Model }
 import ./packer
 import ./picture as pictures
+import ./unbanded
 import ./unpacker
 
 pub type Picture = pictures.Picture
@@ -88,23 +89,8 @@ pub fn unpack(packed: [u8], max_bytes: Size = system.default_decode_limit) -> Pi
   (width, height, bytes) = if band.starts(packed) {
     banded.unpack(packed, max_bytes)
   } else {
-    unpack_without_bands(packed, max_bytes)
+    unbanded.unpack(packed, max_bytes)
   }
 
   Picture.of_bytes(width, height, bytes) else panic("every row has been unpacked")
-}
-
-// Returns the width, the height and the rows.
-fn unpack_without_bands(packed: [u8], max_bytes: Size) -> (Side, Side, List<u8>)
-    fails Damaged | TooLarge {
-  (width, height) = container.read_header(packed)
-  container.check_limit(width, height, max_bytes)
-  (bytes, coded_size) =
-    decode_rows(width, height, packed[container.header_size..]) else fail Damaged.truncated
-
-  used = container.header_size + coded_size
-  checksums = Checksums.of(bytes, packed[..used])
-  proof container.damage_is_found(checksums, bytes, packed, used)
-  if checksums.damage_in(packed[used..]) is some(damage) { fail damage }
-  (width, height, bytes)
 }

@@ -1,0 +1,183 @@
+// Unpacks a picture that has no bands.
+
+import ./coder { Decoder, Input, window_size }
+import ./container { Checksums, Damaged, TooLarge, header_size }
+import ./format { Unpacking }
+import ./intake { Intake, RowOutcome }
+import ./model { Model, decode_rows }
+import ./picture { Side, row_size }
+
+// Returns the width, the height and the rows.
+pub fn unpack(packed: [u8], max_bytes: Size) -> (Side, Side, List<u8>) fails Damaged | TooLarge {
+  (width, height) = container.read_header(packed)
+  container.check_limit(width, height, max_bytes)
+  (bytes, coded_size) =
+    decode_rows(width, height, packed[header_size..]) else fail Damaged.truncated
+
+  used = header_size + coded_size
+  checksums = Checksums.of(bytes, packed[..used])
+  proof container.damage_is_found(checksums, bytes, packed, used)
+  if checksums.damage_in(packed[used..]) is some(damage) { fail damage }
+  (width, height, bytes)
+}
+
+// A row is decoded in stretches of this many of its bytes. Before each, enough input is read for
+// the costliest dots there could be, so this sets how far ahead an Unpacker reads: 16 KB.
+const stretch_size = 256
+
+// How many bytes come before the first dot can be decoded.
+const start_size = header_size + window_size
+
+// Returns the width, the height and a decoder, from the bytes that packed data starts with.
+fn read_start(bytes: [u8], max_bytes: Size) -> (Side, Side, Decoder) fails Damaged | TooLarge {
+  claim if fails Damaged(damage) {
+    format.damage_in(bytes) == damage and (damage != :truncated or bytes.size < start_size)
+  }
+
+  claim (fails TooLarge) == container.is_too_large(bytes, max_bytes)
+  claim if succeeds {
+    bytes.size >= start_size and container.damage_in_header(bytes) is none
+  }
+
+  claim if succeeds {
+    result.0 == container.width_in(bytes) and result.1 == container.height_in(bytes)
+  }
+
+  claim if succeeds {
+    result.2.reader(bytes[24..]) == Unpacking.at_first(bytes[16..]).reader
+  }
+
+  (width, height) = container.read_header(bytes)
+  container.check_limit(width, height, max_bytes)
+  number = bytes.be64(header_size) else fail Damaged.truncated
+  prove bytes[16..][..8] == bytes[16..24] and number == big_endian(bytes[16..24])
+  (width, height, Decoder.new(number))
+}
+
+// How far an Unpacker has got.
+pub type Reader { model: Model, decoder: Decoder }
+
+// It has read just what the format says, down to row `y`, and if it has read every dot, the data is
+// whole. `returned` has the rows above.
+pub spec fn Reader.is_at(self, intake: Intake, y: Int, returned: [u8]) -> Bool {
+  consumed = intake.consumed
+  is_row_done = @model.row.size == row_size(@model.width)
+  format.is_reached(consumed, y, @model.unpacking(@decoder, []))
+    and @model.width == container.width_in(consumed)
+    and returned == format.rows_above(consumed, y)
+    and intake.rows == returned + (if is_row_done { @model.row } else { [] })
+    and (@model.width > 0 and y < container.height_in(consumed)
+      or intake.is_whole() and format.ends_dots(consumed, intake.rows) and @model.row.size == 0)
+}
+
+// Consumes all that comes before the first dot. Returns the width, the height and a Reader.
+pub fn read_opening<E>(
+  edit intake: Intake,
+  source: fn() -> List<u8>? fails E,
+  max_bytes: Size,
+) -> (Side, Side, Reader) fails Damaged | TooLarge | E {
+  proved require intake.consumed == [] and intake.rows == []
+  claim if fails Damaged(damage) { intake.shows(damage) }
+  claim if fails Damaged(_) or fails TooLarge(_) {
+    (fails TooLarge) == container.is_too_large(intake.received(), max_bytes)
+  }
+
+  claim if succeeds {
+    row_size(result.0) * result.1 <= max_bytes and result.1 <= max_bytes
+  }
+
+  claim if succeeds {
+    result.0 == container.width_in(intake.consumed)
+      and result.1 == container.height_in(intake.consumed)
+  }
+
+  claim if succeeds { result.2.is_at(intake, 0, []) }
+
+  intake.fill(start_size, source)
+  (width, height, decoder) = read_start(intake.buffered(), max_bytes)
+  proof format.the_start_is_read(intake.buffered())
+  intake.consume(start_size)
+
+  // The trailer is checked right after the last dot, and this picture has none.
+  if width == 0 or height == 0 {
+    if intake.damage_at_end(source) is some(damage) { fail damage }
+  }
+
+  (width, height, Reader { model: Model.new(width), decoder })
+}
+
+// Reads row `y`. If the source fails, this can be called again.
+pub fn Reader.read_row<E>(
+  edit self,
+  edit intake: Intake,
+  y: Side,
+  height: Side,
+  source: fn() -> List<u8>? fails E,
+) -> RowOutcome fails E {
+  spec returned = format.rows_above(old intake.consumed, y)
+
+  proved require @is_at(intake, y, returned) and y < height == container.height_in(intake.consumed)
+
+  size = row_size(@model.width)
+  while @model.row.size < size {
+    invariant @is_at(intake, y, returned)
+      and (old intake).received().is_prefix_of(intake.received())
+    decreases size - @model.row.size
+
+    stretch = min(size - @model.row.size, stretch_size)
+    intake.fill(8 * stretch * window_size, source)
+    @decode_to(@model.row.size + stretch, edit intake, proof_only(y)) catch _ {
+      return :damaged(:truncated)
+    }
+  }
+
+  spec row_end = @model.unpacking(@decoder, [])
+  proof format.a_row_is_read(intake.consumed, y, row_end)
+  if @model.width > 0 and y == height - 1 {
+    if intake.damage_at_end(source) is some(damage) { return :damaged(damage) }
+  }
+
+  row = copy @model.row
+  @model.start_row()
+
+  // Without this step, each user's release would need a long search.
+  prove @model.unpacking(@decoder, []) == row_end.moved_down()
+  :row(row)
+}
+
+// Decodes row `y` until it has `end` bytes. It fails if the data is truncated.
+fn Reader.decode_to(edit self, end: Size, edit intake: Intake, y: ProofOnly<Int>) {
+  require @model.row.size < end <= row_size(@model.width)
+
+  spec returned = format.rows_above(old intake.consumed, y)
+
+  // If the bytes run out, it isn't for want of asking.
+  proved require intake.has_ended or intake.buffered().size >= 64 * (end - @model.row.size)
+  proved require @is_at(intake, y, returned) and 0 <= y < container.height_in(intake.consumed)
+  claim intake.received() == (old intake).received()
+  claim if fails { intake.shows(:truncated) }
+  claim if succeeds { @is_at(intake, y, returned) and @model.row.size == end }
+
+  spec now = @model.unpacking(@decoder, [])
+  proof format.running_short_is_truncation(
+    intake.consumed,
+    y,
+    now,
+    @model.dots_in(end) - now.x,
+    intake.buffered(),
+  )
+  prove @model.unpacking(@decoder, intake.buffered()) == now.with_more(intake.buffered())
+
+  var input = Input { bytes: intake.buffered(), used: 0 }
+  @model.decode_to(end, edit @decoder, edit input)
+  proof format.a_stretch_is_read(
+    intake.consumed,
+    y,
+    now,
+    @model.unpacking(@decoder, []),
+    intake.buffered(),
+    input.used,
+  )
+  intake.consume(input.used)
+  if end == row_size(@model.width) { intake.add_row(@model.row) }
+}
