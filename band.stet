@@ -32,9 +32,8 @@ pub data Edge { width: Side, height: Side, y: Side, checksum: u32 }
 
 pub fn Edge.top_of(width: Side, height: Side) -> Edge { Edge { width, height, y: 0, checksum: 0 } }
 
-// Returns the bytes of the band between two edges, given its coded dots.
-pub fn write(top: Edge, bottom: Edge, coded: [u8]) -> List<u8> {
-  body = stuffing.stuff(coded)
+// Returns the bytes of the band between two edges, given its body.
+pub fn write(top: Edge, bottom: Edge, body: [u8]) -> List<u8> {
   var output = List<u8>()
   output.reserve(header_size + body.size)
   output.extend(signature)
@@ -55,7 +54,7 @@ pub fn write(top: Edge, bottom: Edge, coded: [u8]) -> List<u8> {
 // Returns whether data is in the banded form, going by its first three bytes.
 pub fn starts(bytes: [u8]) -> Bool { bytes.starts_with(stuffing.marker) }
 
-pub data Header { top: Edge, bottom: Edge, body_size: u64, body_checksum: u32 }
+pub data Header { top: Edge, bottom: Edge, body_size: Size, body_checksum: u32 }
   where top.y < bottom.y <= top.height
     and top.width == bottom.width
     and top.height == bottom.height
@@ -66,15 +65,16 @@ pub fn read_header(bytes: [u8]) -> Header fails Damaged {
   if not signature.starts_with(bytes.first_items(signature.size)) { fail :bad_signature }
   if bytes.size < header_size { fail :truncated }
   if bytes.load_be32(40) != crc.crc32(0, bytes[..40]) { fail :bad_checksum }
-  if bytes[44..48] != signature.bytes { fail :bad_signature }
+  if bytes[44..48] != signature.bytes { fail :bad_checksum }
 
   // Only a forged header can pass its checksum and describe a band that no Packer could write.
-  (top, bottom, body_size) = (read_edge(bytes, 12), read_edge(bytes, 20), bytes.load_be64(28))
+  (top, bottom) = (read_edge(bytes, 12), read_edge(bytes, 20))
+  body_size = Size.of(bytes.load_be64(28)) else fail :bad_checksum
   if top.width == 0 or not (top.y < bottom.y <= top.height) { fail :bad_checksum }
 
   // A dot takes at most 8 bytes, which stuffing can't double. A longer body could make an Unpacker
   // hold any amount of its source, whatever its `max_bytes`.
-  if Int(body_size / 128) > row_size(top.width) * (bottom.y - top.y) { fail :bad_checksum }
+  if body_size / 128 > row_size(top.width) * (bottom.y - top.y) { fail :bad_checksum }
   Header { top, bottom, body_size, body_checksum: bytes.load_be32(36) }
 }
 
@@ -92,8 +92,7 @@ fn read_edge(header: [u8], at: Size) -> Edge {
 // Returns the body, unchecked, from bytes that start with this header, or none if they end too
 // soon.
 pub fn Header.body_in(self, bytes: [u8]) -> [u8]? {
-  if bytes.size < header_size or u64(bytes.size - header_size) < @body_size { return none }
-  bytes[header_size..header_size + Int(@body_size)]
+  bytes.slice(header_size, header_size + @body_size)
 }
 
 pub fn Header.matches(self, body: [u8]) -> Bool { crc.crc32(0, body) == @body_checksum }
@@ -101,7 +100,16 @@ pub fn Header.matches(self, body: [u8]) -> Bool { crc.crc32(0, body) == @body_ch
 // Returns the band's rows, or none if the body or the rows fail their checks.
 pub fn Header.decode(self, body: [u8]) -> List<u8>? {
   if not @matches(body) { return none }
-  coded = stuffing.unstuff(body)
+
+  // Few bodies have any stuffing, and the rest needn't be copied.
+  if body.contains(stuffing.marker) {
+    @decode_dots(stuffing.unstuff(body))
+  } else {
+    @decode_dots(body)
+  }
+}
+
+fn Header.decode_dots(self, coded: [u8]) -> List<u8>? {
   (rows, used) = try decode_rows(@top.width, @bottom.y - @top.y, coded)
   if used != coded.size or crc.crc32(@top.checksum, rows) != @bottom.checksum { return none }
   rows
@@ -117,4 +125,11 @@ pub fn read_below(bytes: [u8], top: Edge) -> Band fails Damaged {
   body = header.body_in(bytes) else fail :truncated
   rows = header.decode(body) else fail :bad_checksum
   Band { rows, bottom: header.bottom, size: header_size + body.size }
+}
+
+// Returns how many bytes `read_below` needs, given at least the header's if there are that many.
+pub fn size_needed(bytes: [u8], top: Edge) -> Int {
+  header = read_header(bytes) catch _ { return header_size }
+  if header.top != top { return header_size }
+  header_size + header.body_size
 }

@@ -46,7 +46,7 @@ pub spec fn Intake.is_whole(self) -> Bool {
 }
 
 // Reads until `count` bytes are buffered, or the source ends.
-pub fn Intake.fill<E>(edit self, count: Size, source: fn() -> List<u8>? fails E) fails E {
+pub fn Intake.fill<E>(edit self, count: Int, source: fn() -> List<u8>? fails E) fails E {
   claim @consumed == old @consumed and @rows == old @rows
   claim (old self).buffered().is_prefix_of(@buffered())
   claim if succeeds { @has_ended == (@buffered().size < count) }

@@ -6,6 +6,7 @@ import ./container { Checksums }
 import ./format { Packing }
 import ./model { Model }
 import ./picture { Side, is_clean, row_size }
+import ./stuffing
 
 // The packed data is what `add_row` returns for each row, and then what `finish` returns. A Packer
 // holds only three rows, the estimates and, if it packs in bands, one band's packed bytes.
@@ -79,6 +80,7 @@ pub fn Packer.add_row(edit self, row: [u8]) -> List<u8> {
 
     bottom = Edge { ..@top, y: @rows_added, checksum: @checksums.rows }
     @encoder.finish(edit @output)
+    @output = stuffing.stuff(@output)
     @output = band.write(@top, bottom, @output)
     (@top, @model, @encoder) = (bottom, Model.new(@width), Encoder.new())
   }

@@ -1,22 +1,24 @@
 // Unpacks a picture a row at a time.
 
 import system
+import ./band
+import ./banded
 import ./container { Damaged, TooLarge }
 import ./format
-import ./intake { Intake }
+import ./intake { Intake, RowOutcome }
 import ./picture { Side, row_size }
-import ./unbanded { read_opening }
+import ./unbanded
 
 // An Unpacker gets the packed data from a `source`, which returns the next piece, of any size, or
 // none at the end. As in std/streams, an empty piece isn't the end, and the source is asked again.
 // Pass the same source to every call. An Unpacker holds only three rows, the estimates and a little
-// of the input.
+// of the input, or one band of a picture that has them.
 pub unique type Unpacker {
   pub readonly width: Side,
   pub readonly height: Side,
   pub readonly rows_read: Side,
   intake: Intake,
-  reader: unbanded.Reader,
+  reader: Reader,
   damage: Damaged?,
   all_rows: ProofOnly<List<u8>>,
 } where rows_read <= height
@@ -75,9 +77,12 @@ pub fn Unpacker.open<E>(
 
 // Returns the next row down, or none after the last.
 //
-// The checksums come at the end, and are checked before the last row is returned. So don't trust
-// any of the rows until you have them all. Once this has failed with Damaged, it always will. If
-// `source` fails, nothing is lost, and the call can be repeated.
+// Without bands, the checksums come at the end, and are checked before the last row is returned. So
+// don't trust any of the rows until you have them all. With bands, a row only comes once its band
+// has passed its checks. Either way, the last row waits until the source has ended.
+//
+// Once this has failed with Damaged, it always will. If `source` fails, nothing is lost, and the
+// call can be repeated.
 pub fn Unpacker.next_row<E>(edit self, source: fn() -> List<u8>? fails E) -> List<u8>?
     fails Damaged | E {
   claim @width == old @width and @height == old @height
@@ -132,4 +137,39 @@ pub fn Unpacker.next_row<E>(edit self, source: fn() -> List<u8>? fails E) -> Lis
       row
     }
   }
+}
+
+type Reader = banded(banded.Reader) | unbanded(unbanded.Reader)
+
+// Returns the width, the height and a Reader for whichever form the data has.
+fn read_opening<E>(
+  edit intake: Intake,
+  source: fn() -> List<u8>? fails E,
+  max_bytes: Size,
+) -> (Side, Side, Reader) fails Damaged | TooLarge | E {
+  intake.fill(band.signature.size, source)
+  if band.starts(intake.buffered()) {
+    (width, height, reader) = banded.read_opening(edit intake, source, max_bytes)
+    (width, height, :banded(reader))
+  } else {
+    (width, height, reader) = unbanded.read_opening(edit intake, source, max_bytes)
+    (width, height, :unbanded(reader))
+  }
+}
+
+fn Reader.read_row<E>(
+  edit self,
+  edit intake: Intake,
+  y: Side,
+  height: Side,
+  source: fn() -> List<u8>? fails E,
+) -> RowOutcome fails E {
+  match edit self {
+    :banded(reader) => reader.read_row(edit intake, y, source)
+    :unbanded(reader) => reader.read_row(edit intake, y, height, source)
+  }
+}
+
+spec fn Reader.is_at(self, intake: Intake, y: Int, returned: [u8]) -> Bool {
+  self is :unbanded(reader) and reader.is_at(intake, y, returned)
 }

@@ -1,8 +1,8 @@
 import random
 import streams
 import ./picture { Picture }
-import ./tests/samples { PieceSize, Sample }
-import ./woodcut { Packer, pack }
+import ./tests/samples { PieceSize, Sample, SmallBandHeight, bands_of }
+import ./woodcut { BandHeight, Packer, pack }
 
 data Hiccup {}
 
@@ -25,8 +25,8 @@ fn Trickle.next(edit self) -> List<u8>? {
   piece
 }
 
-fn expect_rows_from_trickle(picture: Picture, piece_size: Size) {
-  var source = Trickle { bytes: pack(picture), piece_size }
+fn expect_rows_from_trickle(picture: Picture, piece_size: Size, band_height: BandHeight? = none) {
+  var source = Trickle { bytes: pack(picture, band_height), piece_size }
   var rows = Unpacker.open(() => source.next())
   source.can_fail = true  // Only `next_row` can be repeated after a failure.
   expect (rows.width, rows.height) == (picture.width, picture.height)
@@ -51,6 +51,10 @@ test "rows come back from a source that trickles and fails" (sample: Sample, siz
   expect_rows_from_trickle(sample.picture(), size)
 }
 
+test "so do a banded picture's" (sample: Sample, size: PieceSize, band_height: SmallBandHeight) {
+  expect_rows_from_trickle(sample.picture(), size, band_height)
+}
+
 test "a source can fail in the middle of a long row" {
   expect_rows_from_trickle(noise(4100, 40), 100)
 }
@@ -69,6 +73,17 @@ test "an Unpacker reads at most 16 KB ahead, and to the end before its last row"
   }
 
   expect source.at == source.bytes.size > 30_000
+}
+
+test "with bands, it reads no further than the band of the row that it returns" {
+  picture = noise(100, 25)
+  bands = bands_of(picture, 10)
+  var source = Trickle { bytes: bands.join([]), piece_size: 1 }
+  var rows = Unpacker.open(() => source.next())
+  for y in 0..25 {
+    expect rows.next_row(() => source.next()) == some(copy picture.row(y))
+    expect source.at == bands[..y / 10 + 1].sum(bytes => bytes.size)
+  }
 }
 
 test "a source's failure reaches the caller of `open`" {
@@ -105,12 +120,15 @@ test "a picture with no width has empty rows" {
 }
 
 test "damaged data never yields its last row, however often it's asked" {
-  packed = pack(noise(40, 2))
+  (packed, bands) = (pack(noise(40, 2)), bands_of(noise(40, 2), 1))
   (bytes, damage) = each(
     (copy packed[..31], Damaged.truncated),
     (copy packed[..packed.size - 1], Damaged.truncated),
     (packed[..packed.size - 1] + [~packed[packed.size - 1]], Damaged.bad_checksum),
     (packed + [0], Damaged.trailing_bytes),
+    (copy bands[0], Damaged.truncated),
+    (bands[0] + bands[0], Damaged.bad_checksum),
+    (bands.join([]) + [0], Damaged.trailing_bytes),
   )
 
   var at: Size = 0

@@ -3,7 +3,7 @@
 import random
 import ../woodcut { BandHeight, Packer, Picture, pack, unpack }
 import ./plain
-import ./samples { Sample, SmallBandHeight, bands_of, dots_of, pattern }
+import ./samples { Sample, SmallBandHeight, bands_of, dots_of, pattern, read_by_rows }
 
 test "bands have the plain version's bytes, whole and by rows" (
   any_sample: Sample,
@@ -18,6 +18,7 @@ test "bands have the plain version's bytes, whole and by rows" (
 fn expect_to_come_back(picture: Picture, band_height: BandHeight) {
   packed = pack(picture, band_height)
   expect unpack(packed) == picture
+  expect read_by_rows(packed, 7) == (picture.bytes, none)
 }
 
 test "a banded picture comes back" (sample: Sample, band_height: SmallBandHeight) {

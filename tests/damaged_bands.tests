@@ -1,9 +1,24 @@
 // What unpacking makes of a banded picture that's damaged.
 
 import ../woodcut { Damaged, Picture, pack, unpack }
-import ./samples { Sample, SmallBandHeight, bands_of, negative, pattern }
+import ./plain
+import ./samples { Sample, SmallBandHeight, bands_of, negative, pattern, read_by_rows }
 
+// Unpacking whole and a row at a time have to find the same damage, however the bytes arrive.
 fn damage_in(bytes: [u8]) -> Damaged? {
+  damage = damage_in_whole(bytes)
+  for piece_size in [7, 1 << 16] { expect read_by_rows(bytes, piece_size).1 == damage }
+  damage
+}
+
+// Returns how many of the pattern's rows an Unpacker gives.
+fn good_rows_in(bytes: [u8]) -> Int {
+  (rows, _) = read_by_rows(bytes, 7)
+  expect pattern().bytes.starts_with(rows)
+  rows.size / 8
+}
+
+fn damage_in_whole(bytes: [u8]) -> Damaged? {
   _ = unpack(bytes) catch Damaged(damage) { return damage }
   none
 }
@@ -23,17 +38,32 @@ test "every flipped bit is reported" {
     for bit in 0..8 {
       var damaged = copy bands
       damaged[number][at] ^= u8(1) << bit
-      damage: Damaged = if at is 0..=3 | 44..=47 { :bad_signature } else { :bad_checksum }
+      damage: Damaged = if at < 4 { :bad_signature } else { :bad_checksum }
       expect damage_in(damaged.join([])) == damage
     }
   }
 }
 
-test "a band that's missing, repeated or out of order is reported" {
+test "a changed or lost byte fails after the rows above its band" {
+  var bands = bands_of(pattern(), 32)
+  middle = bands[1].size / 2
+  if each(false, true) { bands[1][middle] ^= 1 } else { _ = bands[1].remove(middle) }
+  expect damage_in(bands.join([])) == :bad_checksum
+  expect good_rows_in(bands.join([])) == 32
+}
+
+test "so does a band that's missing, repeated or out of order" {
   bands = bands_of(pattern(), 32)
-  orders: List<List<Int>> = [[1, 2, 3], [0, 2, 3], [0, 2, 1, 3], [0, 1, 1, 2, 3]]
-  for order in orders {
-    expect damage_in(order.flat_map(number => copy bands[number])) == :bad_checksum
+  cases: List<(List<Int>, Int)> = [
+    ([1, 2, 3], 0),
+    ([0, 2, 3], 32),
+    ([0, 2, 1, 3], 32),
+    ([0, 1, 1, 2, 3], 64),
+  ]
+  for (order, good_rows) in cases {
+    damaged = order.flat_map(number => copy bands[number])
+    expect damage_in(damaged) == :bad_checksum
+    expect good_rows_in(damaged) == good_rows
   }
 }
 
@@ -42,8 +72,52 @@ test "a band from another picture is reported" {
   number = each(0..4)
   bands[number] = bands_of(negative(pattern()), 32)[number]
   expect damage_in(bands.join([])) == :bad_checksum
+
+  // A first band can't be told from the start of its own picture.
+  if number > 0 { expect good_rows_in(bands.join([])) == 32 * number }
 }
 
-test "data after the last band is reported" {
-  expect damage_in(pack(pattern(), 32) + [0]) == :trailing_bytes
+test "so is one whose picture only differs by a dot, two bands higher" {
+  var bands = bands_of(pattern(), 32), other = pattern()
+  other.set(5, 5, not other.is_black(5, 5))
+  bands[2] = bands_of(other, 32)[2]
+  expect damage_in(bands.join([])) == :bad_checksum
+}
+
+test "a job that dies keeps the bands that it finished" {
+  kept = bands_of(pattern(), 32)[..2].join([])
+  expect damage_in(kept) == :truncated
+  expect good_rows_in(kept) == 64
+}
+
+test "data after the last band is reported in place of the last row" {
+  longer = pack(pattern(), 32) + [0]
+  expect damage_in(longer) == :trailing_bytes
+  expect good_rows_in(longer) == 99
+}
+
+// Returns a band with one of its header's words replaced, and a checksum to match.
+fn forged(band: [u8], at: Size, word: u32) -> List<u8> {
+  fields = concat([band[..at], word.be_bytes(), band[at + 4..40]])
+  concat([fields, plain.checksum(fields), band[44..]])
+}
+
+test "a forged header is refused" {
+  (at, word) = each(
+    (4, u32(0)),   // The picture has no width.
+    (8, u32(99)),  // The band ends below the picture.
+    (20, u32(0)),  // It has no rows.
+    (24, u32(0)),  // Its rows fail their checksum.
+    (28, u32(1)),  // Its body is longer than its dots could need.
+    (28, u32.max_value()),
+  )
+
+  damaged = forged(pack(pattern(), 100), at, word)
+  expect damage_in(damaged) == :bad_checksum
+  expect good_rows_in(damaged) == 0
+}
+
+test "a forged size takes only the work that its bytes pay for" {
+  expect damage_in(forged(pack(pattern(), 100), 4, u32.max_value())) == :bad_checksum
+  expect damage_in(forged(pack(pattern(), 100), 8, u32.max_value())) == :truncated
 }

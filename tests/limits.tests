@@ -1,7 +1,7 @@
 import codec
 import system { no_limit }
 import ../woodcut { Damaged, Picture, Side, TooLarge, Unpacker, pack, unpack }
-import ./samples { PieceSize, Sample, next_piece }
+import ./samples { PieceSize, Sample, SmallBandHeight, next_piece, pattern }
 
 type Outcome = unpacked(Picture) | damaged(Damaged) | too_large(TooLarge)
 
@@ -129,4 +129,24 @@ test "a row counts as its bytes, or as one if it has none" {
 test "a picture with no height passes any limit, however wide it is" {
   picture = Picture.blank(each(0, 0xffff_ffff), 0)
   expect outcome(pack(picture), 0, 7) == :unpacked(picture)
+}
+
+test "a banded picture has the same limit" (sample: Sample, band_height: SmallBandHeight) {
+  picture = in_each_width(sample)
+  packed = pack(picture, band_height)
+  expect outcome(packed, least_limit(picture), 7) == :unpacked(picture)
+
+  max_bytes = Size.of(least_limit(picture) - 1) else return
+  expect refusal_at_open(packed, max_bytes) == too_large(picture.width, picture.height, max_bytes)
+}
+
+test "it counts all the rows, as soon as the first band's header is whole" {
+  packed = pack(pattern(), 32)
+  expect outcome(packed, 800, 7) == :unpacked(pattern())
+  expect refusal_at_open(packed, 799) == too_large(64, 100, 799)
+  expect refusal_at_open(packed[..48], 799) == too_large(64, 100, 799)
+  expect refusal_at_open(packed[..47], 799) == :damaged(:truncated)
+
+  no_width = pack(Picture.blank(0, 0xffff_ffff), band_height: 1)
+  expect refusal_at_open(no_width, 1000) == too_large(0, 0xffff_ffff, 1000)
 }
