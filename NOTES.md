@@ -45,4 +45,4 @@
 - A picture with no dots packs into the same bytes with a band height as without one.
 - A band that's whole, but doesn't follow from the one before it, is `:bad_checksum`.
 - Any band's intact header gives salvage the picture's size, even if the rest of that band is lost.
-- For salvage, the header that counts against `max_bytes` is the one that gave the size.
+- Salvage is `TooLarge` whenever unpacking is, and also if the size that it finds is over the limit.

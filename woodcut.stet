@@ -13,6 +13,7 @@ import ./format
 import ./model { Model }
 import ./packer
 import ./picture as pictures
+import ./salvaging
 import ./unbanded
 import ./unpacker
 
@@ -23,6 +24,8 @@ pub type Packer = packer.Packer
 pub type Unpacker = unpacker.Unpacker
 pub type Damaged = container.Damaged
 pub type TooLarge = container.TooLarge
+pub type Salvaged = salvaging.Salvaged
+pub type RowRange = salvaging.RowRange
 
 // Returns how many bytes a row takes. A row has eight dots in each byte, with the leftmost in the
 // highest bit and 1 for black, as in a PBM file.
@@ -93,4 +96,16 @@ pub fn unpack(packed: [u8], max_bytes: Size = system.default_decode_limit) -> Pi
   }
 
   Picture.of_bytes(width, height, bytes) else panic("every row has been unpacked")
+}
+
+// Recovers every band whose bytes have survived, and says which rows are lost. It fails as `unpack`
+// does if the picture has no bands, or if nothing intact gives its size. `max_bytes` counts the
+// lost rows too, and one header can ask for a huge picture, so pass it if the data is a stranger's.
+pub fn salvage(packed: [u8], max_bytes: Size = system.default_decode_limit) -> Salvaged
+    fails Damaged | TooLarge {
+  picture = unpack(packed, max_bytes) catch Damaged(damage) {
+    return salvaging.recover(packed, max_bytes) else fail damage
+  }
+
+  Salvaged { picture, lost: [], is_damaged: false }
 }

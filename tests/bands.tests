@@ -1,7 +1,7 @@
 // Banded pictures that aren't damaged.
 
 import random
-import ../woodcut { BandHeight, Packer, Picture, pack, unpack }
+import ../woodcut { BandHeight, Packer, Picture, Salvaged, pack, salvage, unpack }
 import ./plain
 import ./samples { Sample, SmallBandHeight, bands_of, dots_of, pattern, read_by_rows }
 
@@ -19,6 +19,7 @@ fn expect_to_come_back(picture: Picture, band_height: BandHeight) {
   packed = pack(picture, band_height)
   expect unpack(packed) == picture
   expect read_by_rows(packed, 7) == (picture.bytes, none)
+  expect salvage(packed) == Salvaged { picture, lost: [], is_damaged: false }
 }
 
 test "a banded picture comes back" (sample: Sample, band_height: SmallBandHeight) {
@@ -47,4 +48,6 @@ test "a picture with no dots has no bands, and comes back at once" {
   expect packed.size < 100 and packed == pack(Picture.blank(width, height))
   expect Packer.new(width, height, band_height: 1).finish() == packed
   expect unpack(packed) == Picture.blank(width, height)
+  expect salvage(packed)
+    == Salvaged { picture: Picture.blank(width, height), lost: [], is_damaged: false }
 }

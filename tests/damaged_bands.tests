@@ -1,7 +1,7 @@
 // What unpacking makes of a banded picture that's damaged.
 
 import ../woodcut { Damaged, Picture, pack, unpack }
-import ./plain
+import ./plain { forged }
 import ./samples { Sample, SmallBandHeight, bands_of, negative, pattern, read_by_rows }
 
 // Unpacking whole and a row at a time have to find the same damage, however the bytes arrive.
@@ -94,12 +94,6 @@ test "data after the last band is reported in place of the last row" {
   longer = pack(pattern(), 32) + [0]
   expect damage_in(longer) == :trailing_bytes
   expect good_rows_in(longer) == 99
-}
-
-// Returns a band with one of its header's words replaced, and a checksum to match.
-fn forged(band: [u8], at: Size, word: u32) -> List<u8> {
-  fields = concat([band[..at], word.be_bytes(), band[at + 4..40]])
-  concat([fields, plain.checksum(fields), band[44..]])
 }
 
 test "a forged header is refused" {

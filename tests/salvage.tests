@@ -1,0 +1,108 @@
+import ../woodcut { Damaged, Picture, RowRange, Salvaged, TooLarge, pack, salvage }
+import ./plain { forged }
+import ./samples { bands_of, negative, pattern }
+
+// Returns what salvage should make of a damaged picture that has lost these ranges of rows.
+fn without(picture: Picture, ranges: List<(Int, Int)>) -> Salvaged {
+  Salvaged {
+    picture: Picture.drawn(picture.width, picture.height, (x, y) => {
+      picture.is_black(x, y) and not ranges.any(((first, last)) => first <= y <= last)
+    }),
+    lost: ranges.map(((first, last)) => RowRange { first, last }),
+    is_damaged: true,
+  }
+}
+
+test "any changed byte costs just its own band" {
+  (picture, number) = (pattern(), each(0..4))
+  bands = bands_of(picture, 32)
+  expected = without(picture, [(32 * number, min(32 * number + 31, 99))])
+  for at in 0..bands[number].size {
+    for bit in 0..8 {
+      var damaged = copy bands
+      damaged[number][at] ^= u8(1) << bit
+      expect salvage(damaged.join([])) == expected
+    }
+  }
+}
+
+test "so does any byte that's taken out of the second band" {
+  (bands, expected) = (bands_of(pattern(), 32), without(pattern(), [(32, 63)]))
+  for at in 0..bands[1].size {
+    var damaged = copy bands
+    _ = damaged[1].remove(at)
+    expect salvage(damaged.join([])) == expected
+  }
+}
+
+// The first band is zeroed, and the data is cut in the middle of the third.
+fn only_the_second_band() -> List<u8> {
+  bands = bands_of(pattern(), 32)
+  List.filled(bands[0].size, u8(0)) + bands[1] + bands[2][..bands[2].size / 2]
+}
+
+test "one band is enough, and lost ranges that touch are joined" {
+  expect salvage(only_the_second_band()) == without(pattern(), [(0, 31), (64, 99)])
+}
+
+test "swapped bands, a repeated one or an extra byte are damage that loses no rows" {
+  [a, b, c, d] = bands_of(pattern(), 32) else panic("there are four")
+  damaged = each(a + c + b + d, a + b + b + c + d, a + b + c + d + [0])
+  expect salvage(damaged) == without(pattern(), [])
+}
+
+test "so is a start that looks like a picture without bands" {
+  expect salvage(concat(["WCT1", pack(pattern(), 32)])) == without(pattern(), [])
+}
+
+test "a job that dies keeps the bands that it finished" {
+  expect salvage(bands_of(pattern(), 32)[..2].join([])) == without(pattern(), [(64, 99)])
+}
+
+test "an intact header gives the size, and with none, salvage fails" {
+  last = bands_of(pattern(), 32)[3]
+  expect salvage(last[..48]) == without(pattern(), [(0, 99)])
+  expect salvage(last[..47]) fails Damaged(:truncated)
+  expect salvage([]) fails Damaged(:truncated)
+  expect salvage(List.filled(1000, u8(0))) fails Damaged(:bad_signature)
+}
+
+test "the limit counts the lost rows too" {
+  packed = each(pack(pattern(), 32), only_the_second_band())
+  expect salvage(packed, 800) == salvage(packed)
+  expect salvage(packed, 799) fails TooLarge { width: 64, height: 100, max_bytes: 799 }
+}
+
+test "it counts empty rows as well" {
+  packed = pack(Picture.blank(0, 4_294_967_295), band_height: 1)
+  expect salvage(packed, 1000) fails TooLarge { width: 0, height: 4_294_967_295, max_bytes: 1000 }
+}
+
+test "a picture without bands comes whole, or not at all" {
+  var packed = pack(pattern())
+  expect salvage(packed) == Salvaged { picture: pattern(), lost: [], is_damaged: false }
+
+  packed[packed.size - 1] ^= 1
+  expect salvage(packed) fails Damaged(:bad_checksum)
+}
+
+test "a band whose rows fail their checksum is lost, though its bytes pass theirs" {
+  var bands = bands_of(pattern(), 32)
+  bands[3] = forged(bands[3], 24, 0)
+  expect salvage(bands.join([])) == without(pattern(), [(96, 99)])
+}
+
+test "a band is left out if it doesn't follow from the one just above" {
+  var bands = bands_of(pattern(), 32)
+  bands[1] = bands_of(negative(pattern()), 32)[1]
+  expect salvage(bands.join([])) == without(pattern(), [(32, 63)])
+}
+
+test "of two pictures, the first whole band's is the one that's meant" {
+  other = pack(each(negative(pattern()), Picture.blank(64, 200), Picture.blank(9, 100)), 20)
+  expect salvage(other[..50] + pack(pattern(), 32) + other) == without(pattern(), [])
+}
+
+test "bands aren't looked for after the header of a picture without them" {
+  expect salvage(pack(pattern()) + pack(pattern(), 32)) fails Damaged(:trailing_bytes)
+}
