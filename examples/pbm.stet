@@ -1,29 +1,35 @@
-// Converts between binary PBM files and packed woodcuts, a row at a time. Nothing is saved unless
-// the whole input is good.
+// Converts between binary PBM files and packed woodcuts. `pack` and `unpack` go a row at a time,
+// and save nothing unless the whole input is good. `salvage` saves what it can.
 
 import cli
 import error
 import io
-import woodcut { Packer, Side, Unpacker }
+import woodcut { BandHeight, Packer, Side, Unpacker }
 
-// Packs a black-and-white picture, or unpacks one.
+// Packs a black-and-white picture, unpacks one, or salvages one that's damaged.
 type Command =
-  | pack(pbm: cli.File, packed: cli.File)    // pack a binary PBM file
+  | pack(pbm: cli.File, packed: cli.File, PackOptions)  // pack a binary PBM file
   | unpack(packed: cli.File, pbm: cli.File)  // unpack to a binary PBM file
+  | salvage(packed: cli.File, pbm: cli.File)  // unpack what's left, and list the lost rows
+
+data PackOptions {
+  band_height: BandHeight?,  // pack in bands of this many rows, such as 256
+}
 
 Command is cli.Cli
 
 fn main() -> u8 {
   command = cli.read<Command>("pbm") catch e { return cli.report(e) }
   match command {
-    :pack(from, to) => pack(from.path(), to.path())
+    :pack(from, to, options) => pack(from.path(), to.path(), options.band_height)
     :unpack(from, to) => unpack(from.path(), to.path())
+    :salvage(from, to) => salvage(from.path(), to.path())
   }
 
   0
 }
 
-fn pack(from: Path, to: Path) {
+fn pack(from: Path, to: Path, band_height: BandHeight?) {
   var input = io.reader(from)
   if read_word(edit input) != "P4".bytes { fail error.other("that isn't a binary PBM file") }
   width = read_side(edit input)
@@ -33,7 +39,7 @@ fn pack(from: Path, to: Path) {
   // There's no need to go through what could be billions of empty rows.
   row_count = if width == 0 { 0 } else { height }
   io.save_with(to, add => {
-    var packer = Packer.new(width, height)
+    var packer = Packer.new(width, height, band_height)
     for _ in 0..row_count {
       if input.fill(size) < size { fail error.other("the PBM file ends too soon") }
       add(packer.add_row(input.buffered()[..size]))
@@ -53,11 +59,26 @@ fn unpack(from: Path, to: Path) {
   var input = io.reader(from)
   var unpacker = Unpacker.open(() => input.next())
   io.save_with(to, add => {
-    add("P4\n{unpacker.width} {unpacker.height}\n")
+    add(pbm_header(unpacker.width, unpacker.height))
     if unpacker.width == 0 { return }  // Its rows are empty, and `open` has checked all the data.
     while unpacker.next_row(() => input.next()) is some(row) { add(row) }
   })
 }
+
+fn salvage(from: Path, to: Path) {
+  salvaged = woodcut.salvage(io.read(from))
+  io.save_with(to, add => {
+    add(pbm_header(salvaged.picture.width, salvaged.picture.height))
+    add(salvaged.picture.bytes)
+  })
+
+  for rows in salvaged.lost { Console.print("lost rows {rows.first} to {rows.last}") }
+  if salvaged.is_damaged {
+    fail error.other("the packed woodcut is damaged, and what was left of it has been saved")
+  }
+}
+
+fn pbm_header(width: Side, height: Side) -> Text { "P4\n{width} {height}\n" }
 
 fn read_side(edit input: io.Reader) -> Side {
   number = read_word(edit input).parse_digits(10) else fail error.other("the PBM file has no size")

@@ -48,3 +48,40 @@ test "a picture with no dots is converted at once, however long its other side" 
     }
   })
 }
+
+test "a file that's packed in bands comes back, unpacked or salvaged" with scenarios {
+  command = each("unpack", "salvage")
+  scenarios.run(main, autostart: false, () => {
+    write_file("in.pbm", landscape)
+    expect run_command("pack --band-height 16 in.pbm packed") == CommandResult {}
+    expect run_command("{command} packed out.pbm") == CommandResult {}
+    expect read_file_bytes("out.pbm") == some(copy landscape)
+  })
+}
+
+test "salvage saves the picture, prints the lost rows, and fails if there's damage" with scenarios {
+  stderr = "error: the packed woodcut is damaged, and what was left of it has been saved\n"
+  scenarios.run(main, autostart: false, () => {
+    write_file("in.pbm", "P4\n8 5\nabcde")
+    expect run_command("pack --band-height 2 in.pbm packed") == CommandResult {}
+    packed = read_file_bytes("packed") else panic("it was just saved")
+
+    write_file("damaged", packed[1..packed.size - 1])
+    expect run_command("salvage damaged out.pbm")
+      == CommandResult { exit_code: 1, stdout: "lost rows 0 to 1\nlost rows 4 to 4\n", stderr }
+    expect read_file_bytes("out.pbm") == some(copy "P4\n8 5\n\0\0cd\0".bytes)
+
+    write_file("damaged", packed + [0])
+    expect run_command("salvage damaged out.pbm") == CommandResult { exit_code: 1, stderr }
+    expect read_file_bytes("out.pbm") == read_file_bytes("in.pbm")
+  })
+}
+
+test "a band height of zero, or data with nothing to salvage, saves nothing" with scenarios {
+  scenarios.run(main, autostart: false, () => {
+    write_file("in", landscape)
+    expect run_command("pack --band-height 0 in out").exit_code == 2
+    expect run_command("salvage in out").exit_code == 1
+    expect read_file_bytes("out") is none
+  })
+}
