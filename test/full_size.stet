@@ -1,10 +1,11 @@
 // Runs twenty million dots through the built package, and checks the memory and time that they
 // take, and that they pack into the bytes that the first version wrote.
 
+import crc
 import error
 import random
 import unix
-import woodcut { Packer, Picture, Unpacker }
+import woodcut { BandHeight, Packer, Picture, RowRange, Unpacker }
 import ../bench/woodcuts { Woodcut }
 import ../examples/prints { Print }
 
@@ -13,13 +14,16 @@ const time_limit = 20s
 const memory_limit = 1 << 20
 
 fn main() {
-  // This comes first, before a whole picture has raised the peak.
-  check_memory(5000, 4000)
+  // These come first, before a whole picture has raised the peak.
+  check_memory(5000, 4000, none)
+  check_memory(5000, 4000, 256)
   for print in Print.all { check_print(print, 5000, 4000, first_checksum(print)) }
   check_print(:speckle, 1, 20_000_000, 0x601c_2fa8)
   check_print(:speckle, 20_000_000, 1, 0x55fe_8e7b)
   check_woodcut("clean woodcut", false, 0x0782_691a)
   check_woodcut("scanned woodcut", true, 0x4ced_8101)
+  check_bands()
+  check_salvage_time()
 }
 
 // The checksum that ends the packed data, and covers all the rest. The first version worked these
@@ -36,9 +40,9 @@ table first_checksum(print: Print) -> u32 {
 
 // Feeds noise through a Packer straight into an Unpacker. The picture and its packed bytes are each
 // larger than the limit, so neither can be kept.
-fn check_memory(width: woodcut.Side, height: woodcut.Side) {
+fn check_memory(width: woodcut.Side, height: woodcut.Side, band_height: BandHeight?) {
   before = peak_memory()
-  var source = PackedNoise { packer: Packer.new(width, height), rng: random.new(1) }
+  var source = PackedNoise { packer: Packer.new(width, height, band_height), rng: random.new(1) }
   var expected = random.new(1)
   var unpacker = Unpacker.open(() => source.next())
   for y in 0..height {
@@ -47,7 +51,8 @@ fn check_memory(width: woodcut.Side, height: woodcut.Side) {
   }
 
   growth = peak_memory() - before
-  Console.print("streaming {width} x {height}: the peak memory grew by {growth / 1024} KB")
+  form = if band_height is some(rows) { "in bands of {rows}" } else { "without bands" }
+  Console.print("streaming {width} x {height} {form}: the peak memory grew by {growth / 1024} KB")
   if growth > memory_limit { fail error.other("that's too much memory") }
 }
 
@@ -90,4 +95,53 @@ fn check_picture(name: Str, picture: Picture, checksum: u32) {
   if unpacked != picture { fail error.other("the picture changed") }
   if packed.be32(packed.size - 4) != checksum { fail error.other("the packed bytes changed") }
   if max(packing, unpacking) > time_limit { fail error.other("that's too slow") }
+}
+
+// Checks what bands of 256 rows cost a scanned woodcut, and what a flipped bit does.
+fn check_bands() {
+  print = Woodcut.new(5000, 4000, true, 1)
+  picture = Picture.drawn(5000, 4000, (x, y) => print.is_black(x, y))
+  plain_size = woodcut.pack(picture).size
+  var packed = timed("packing in bands", () => woodcut.pack(picture, 256))
+  Console.print("{packed.size} bytes in bands, and {plain_size} without")
+  if 100 * packed.size > 103 * plain_size { fail error.other("bands cost too many bytes") }
+
+  // The first version with bands wrote these bytes. If they differ, mend the code.
+  if crc.crc32c(0, packed) != 0x7901_8b29 { fail error.other("the packed bytes changed") }
+
+  if timed("unpacking them", () => woodcut.unpack(packed)) != picture {
+    fail error.other("the picture changed")
+  }
+
+  packed[100] ^= 1
+  check_salvage("a flipped bit", packed, picture, [RowRange { first: 0, last: 255 }])
+}
+
+// Tries the damage that would make a careless search take quadratic time.
+fn check_salvage_time() {
+  noise = Picture.drawn(5000, 4000, (x, y) => Print.speckle.is_black(x, y, 5000, 4000))
+  band = woodcut.pack(noise, 4000)
+  check_salvage("a repeated header", band[..48].repeat(500_000) + band, noise, [])
+  check_salvage("a repeated signature", band[..4].repeat(1_000_000) + band, noise, [])
+
+  blank = Picture.blank(5000, 4000)
+  check_salvage("a repeated band", woodcut.pack(blank, 4000).repeat(50_000), blank, [])
+}
+
+fn check_salvage(name: Str, packed: [u8], picture: Picture, lost: [RowRange]) {
+  salvaged = timed("salvage after {name}", () => woodcut.salvage(packed))
+  if salvaged.lost != lost { fail error.other("the wrong rows were lost") }
+  for y in 0..picture.height {
+    if lost.any(rows => rows.first <= y <= rows.last) { continue }
+    if salvaged.picture.row(y) != picture.row(y) { fail error.other("row {y} changed") }
+  }
+}
+
+fn timed<T, E>(name: Str, work: fn() -> T fails E) -> T {
+  start = Clock.monotonic()
+  answer = work()
+  taken = Clock.monotonic() - start
+  Console.print("{name} takes {taken.ms()} ms")
+  if taken > time_limit { fail error.other("that's too slow") }
+  answer
 }
