@@ -16,9 +16,11 @@
 //             stuffing.stet says
 
 import crc
+import ./band_format { leads_down, rows_between, unstuffed }
 import ./container { Damaged }
+import ./forms
 import ./model { decode_rows }
-import ./picture { Side, row_size }
+import ./picture { Side, are_rows, row_size }
 import ./stuffing
 
 pub const signature = "WCB2"
@@ -34,6 +36,8 @@ pub fn Edge.top_of(width: Side, height: Side) -> Edge { Edge { width, height, y:
 
 // Returns the bytes of the band between two edges, given its body.
 pub fn write(top: Edge, bottom: Edge, body: [u8]) -> List<u8> {
+  claim result == band_format.band_form(top, bottom, body)
+
   var output = List<u8>()
   output.reserve(header_size + body.size)
   output.extend(signature)
@@ -52,7 +56,11 @@ pub fn write(top: Edge, bottom: Edge, body: [u8]) -> List<u8> {
 }
 
 // Returns whether data is in the banded form, going by its first three bytes.
-pub fn starts(bytes: [u8]) -> Bool { bytes.starts_with(stuffing.marker) }
+pub fn starts(bytes: [u8]) -> Bool {
+  claim result == forms.is_banded(bytes)
+
+  bytes.starts_with(stuffing.marker)
+}
 
 pub data Header { top: Edge, bottom: Edge, body_size: Size, body_checksum: u32 }
   where top.y < bottom.y <= top.height
@@ -62,6 +70,15 @@ pub data Header { top: Edge, bottom: Edge, body_size: Size, body_checksum: u32 }
 
 // Reads the header that `bytes` starts with.
 pub fn read_header(bytes: [u8]) -> Header fails Damaged {
+  claim if fails Damaged(damage) { band_format.damage_in_header(bytes) == damage }
+  claim if succeeds { band_format.damage_in_header(bytes) is none }
+  claim if succeeds {
+    result.top == band_format.top_in(bytes)
+      and result.bottom == band_format.bottom_in(bytes)
+      and 48 + result.body_size == band_format.size_in(bytes)
+      and result.body_checksum == band_format.word_at(bytes, 36)
+  }
+
   if not signature.starts_with(bytes.first_items(signature.size)) { fail :bad_signature }
   if bytes.size < header_size { fail :truncated }
   if bytes.load_be32(40) != crc.crc32(0, bytes[..40]) { fail :bad_checksum }
@@ -80,6 +97,7 @@ pub fn read_header(bytes: [u8]) -> Header fails Damaged {
 
 fn read_edge(header: [u8], at: Size) -> Edge {
   require 4 <= at <= header.size - 8
+  claim result == band_format.edge_at(header, at)
 
   Edge {
     width: Int(header.load_be32(4)),
@@ -99,17 +117,30 @@ pub fn Header.matches(self, body: [u8]) -> Bool { crc.crc32(0, body) == @body_ch
 
 // Returns the band's rows, or none if the body or the rows fail their checks.
 pub fn Header.decode(self, body: [u8]) -> List<u8>? {
+  claim (result is not none)
+    == (crc.crc32_of(0, body) == @body_checksum and leads_down(@top, @bottom, unstuffed(body)))
+  claim if result is some(rows) {
+    rows == rows_between(@top, @bottom, unstuffed(body))
+      and are_rows(rows, @top.width, @bottom.y - @top.y)
+  }
+
   if not @matches(body) { return none }
 
   // Few bodies have any stuffing, and the rest needn't be copied.
   if body.contains(stuffing.marker) {
     @decode_dots(stuffing.unstuff(body))
   } else {
+    proof band_format.unmarked_bytes_stay(body, body.size)
     @decode_dots(body)
   }
 }
 
 fn Header.decode_dots(self, coded: [u8]) -> List<u8>? {
+  claim (result is not none) == leads_down(@top, @bottom, coded)
+  claim if result is some(rows) {
+    rows == rows_between(@top, @bottom, coded) and are_rows(rows, @top.width, @bottom.y - @top.y)
+  }
+
   (rows, used) = try decode_rows(@top.width, @bottom.y - @top.y, coded)
   if used != coded.size or crc.crc32(@top.checksum, rows) != @bottom.checksum { return none }
   rows
@@ -120,6 +151,15 @@ pub data Band { rows: List<u8>, bottom: Edge, size: Size }
 
 // Reads the band that `bytes` starts with, which has to be the one below `top`.
 pub fn read_below(bytes: [u8], top: Edge) -> Band fails Damaged {
+  claim if fails Damaged(damage) { band_format.damage_in_band(bytes, top) == damage }
+  claim if succeeds { band_format.damage_in_band(bytes, top) is none }
+  claim if succeeds {
+    result.rows == band_format.rows_in_band(bytes)
+      and result.bottom == band_format.bottom_in(bytes)
+      and result.size == band_format.size_in(bytes)
+      and are_rows(result.rows, top.width, result.bottom.y - top.y)
+  }
+
   header = read_header(bytes)
   if header.top != top { fail :bad_checksum }
   body = header.body_in(bytes) else fail :truncated
@@ -127,9 +167,13 @@ pub fn read_below(bytes: [u8], top: Edge) -> Band fails Damaged {
   Band { rows, bottom: header.bottom, size: header_size + body.size }
 }
 
-// Returns how many bytes `read_below` needs, given at least the header's if there are that many.
-pub fn size_needed(bytes: [u8], top: Edge) -> Int {
-  header = read_header(bytes) catch _ { return header_size }
-  if header.top != top { return header_size }
+// Returns how many bytes that band takes, or none if its header is enough to refuse it.
+pub fn size_below(bytes: [u8], top: Edge) -> Int? {
+  claim (result is not none)
+    == (band_format.damage_in_header(bytes) is none and band_format.top_in(bytes) == top)
+  claim if result is some(size) { size == band_format.size_in(bytes) }
+
+  header = read_header(bytes) catch _ { return none }
+  if header.top != top { return none }
   header_size + header.body_size
 }

@@ -1,12 +1,19 @@
 // Unpacks a picture that has bands. Each has to follow from the one before it.
 
 import ./band { Band, Edge }
+import ./band_format { Progress }
 import ./container { Damaged, TooLarge }
 import ./intake { Intake, RowOutcome }
-import ./picture { Side, row_size }
+import ./picture { Side, are_rows, row_size }
 
 // Returns the top of the picture whose data starts with these bytes.
-pub fn read_start(bytes: [u8], max_bytes: Size) -> Edge fails Damaged | TooLarge {
+fn read_start(bytes: [u8], max_bytes: Size) -> Edge fails Damaged | TooLarge {
+  claim (fails TooLarge) == band_format.is_too_large(bytes, max_bytes)
+  claim if fails Damaged(damage) { band_format.damage_in_header(bytes) == damage }
+  claim if succeeds {
+    band_format.has_size_of(bytes, result) and result.y == 0 and result.checksum == 0
+  }
+
   Edge { width, height, .. } = band.read_header(bytes).top
   container.check_limit(width, height, max_bytes)
   Edge.top_of(width, height)
@@ -14,9 +21,30 @@ pub fn read_start(bytes: [u8], max_bytes: Size) -> Edge fails Damaged | TooLarge
 
 // Returns the width, the height and the rows.
 pub fn unpack(packed: [u8], max_bytes: Size) -> (Side, Side, List<u8>) fails Damaged | TooLarge {
+  claim terminates
+  claim never panics
+  claim (fails TooLarge) == band_format.is_too_large(packed, max_bytes)
+  claim if fails Damaged(damage) { band_format.damage_in(packed) == damage }
+  claim if succeeds {
+    band_format.damage_in(packed) is none
+      and result.0 == band_format.top_in(packed).width
+      and result.1 == band_format.top_in(packed).height
+      and result.2 == band_format.rows_in(packed)
+      and are_rows(result.2, result.0, result.1)
+  }
+
   var edge = read_start(packed, max_bytes), used: Size = 0, bytes = List<u8>()
   while edge.y < edge.height {
+    invariant used <= packed.size
+      and edge.y <= edge.height
+      and band_format.has_size_of(packed, edge)
+    invariant are_rows(bytes, edge.width, edge.y)
+    invariant Progress { edge, rows: bytes, unread: packed[used..] }.finished()
+      == band_format.end_of(packed)
+    decreases edge.height - edge.y
+
     next = band.read_below(packed[used..], edge)
+    proof picture.rows_join(bytes, next.rows, edge.width, edge.y, next.bottom.y - edge.y)
     bytes.extend(next.rows)
     (edge, used) = (next.bottom, used + next.size)
   }
@@ -26,7 +54,56 @@ pub fn unpack(packed: [u8], max_bytes: Size) -> (Side, Side, List<u8>) fails Dam
 }
 
 // How far an Unpacker has got. `rows` has the latest band, which ends at `edge`.
-pub type Reader { edge: Edge, rows: List<u8> }
+pub type Reader { pub readonly edge: Edge, rows: List<u8> }
+
+// Returns the rows from row `y` down to `edge`.
+spec fn Reader.waiting(self, y: Int) -> [u8] {
+  start = @rows.size - (@edge.y - y) * ((@edge.width + 7) / 8)
+  if 0 <= start <= @rows.size { @rows[start..] } else { [] }
+}
+
+// The intake has consumed just the good bands above `edge`, which have these rows.
+pub spec fn has_read(intake: Intake, edge: Edge, rows: [u8]) -> Bool {
+  intake.received().size >= 48
+    and band_format.has_size_of(intake.received()[..48], edge)
+    and band_format.is_reached(intake.consumed, edge, rows)
+}
+
+// It has returned these rows, which are those above row `y`, and holds the rest of their band.
+pub spec fn Reader.is_at(self, intake: Intake, y: Int, returned: [u8]) -> Bool {
+  y <= @edge.y <= @edge.height
+    and (@edge.y - y) * ((@edge.width + 7) / 8) <= @rows.size
+    and has_read(intake, @edge, returned + @waiting(y))
+    and (y < @edge.height or intake.has_ended and intake.buffered().size == 0)
+}
+
+// The data really has this damage. If it's in a band, these are all the rows above that band.
+pub spec fn shows(intake: Intake, damage: Damaged, returned: [u8]) -> Bool {
+  band_format.damage_in(intake.received()) == damage
+    and (damage != :truncated or intake.has_ended)
+    and (damage == :trailing_bytes or returned == band_format.rows_in(intake.received()))
+}
+
+pub proof fn only_good_rows_are_returned(reader: Reader, intake: Intake, y: Int, returned: [u8]) {
+  spec received = intake.received()
+
+  require reader.is_at(intake, y, returned)
+
+  claim band_format.has_size_of(received, reader.edge)
+  claim returned.is_prefix_of(band_format.rows_in(received))
+  claim if y == reader.edge.height {
+    intake.has_ended
+      and band_format.damage_in(received) is none
+      and returned == band_format.rows_in(received)
+  }
+
+  band_format.reached_with_more(
+    intake.consumed,
+    reader.edge,
+    returned + reader.waiting(y),
+    intake.buffered(),
+  )
+}
 
 // Reads the first band's header, and leaves it buffered. Returns the width, the height and a
 // Reader.
@@ -35,8 +112,27 @@ pub fn read_opening<E>(
   source: fn() -> List<u8>? fails E,
   max_bytes: Size,
 ) -> (Side, Side, Reader) fails Damaged | TooLarge | E {
+  proved require intake.consumed == []
+  claim (old intake).received().is_prefix_of(intake.received())
+  claim if fails Damaged(damage) { shows(intake, damage, []) }
+  claim if fails Damaged(_) or fails TooLarge(_) {
+    (fails TooLarge) == band_format.is_too_large(intake.received(), max_bytes)
+  }
+
+  claim if succeeds {
+    row_size(result.0) * result.1 <= max_bytes and result.1 <= max_bytes
+  }
+
+  claim if succeeds {
+    result.0 == result.2.edge.width > 0 and result.1 == result.2.edge.height > 0
+  }
+
+  claim if succeeds { result.2.is_at(intake, 0, []) }
+
   intake.fill(band.header_size, source)
+  prove intake.received() == intake.buffered()
   edge = read_start(intake.buffered(), max_bytes)
+  proof band_format.the_start_is_read(intake.buffered(), edge)
   (edge.width, edge.height, Reader { edge, rows: [] })
 }
 
@@ -45,26 +141,70 @@ pub fn Reader.read_row<E>(
   edit self,
   edit intake: Intake,
   y: Side,
+  returned: ProofOnly<List<u8>>,
   source: fn() -> List<u8>? fails E,
 ) -> RowOutcome fails E {
+  proved require @is_at(intake, y, returned) and y < @edge.height
+  claim (old intake).received().is_prefix_of(intake.received())
+  claim @edge.width == old @edge.width and @edge.height == old @edge.height
+  claim if fails { @is_at(intake, y, returned) }
+  claim if succeeds and result is :damaged(damage) { shows(intake, damage, returned) }
+  claim if succeeds and result is :row(row) {
+    row.size == row_size(@edge.width) and @is_at(intake, y + 1, returned + row)
+  }
+
   if y == @edge.y {
     @rows = []  // This frees one band before the next is read.
-    intake.fill(band.header_size, source)
-    intake.fill(band.size_needed(intake.buffered(), @edge), source)
-    @read_band(edit intake) catch damage { return :damaged(damage) }
+    buffer_band(edit intake, @edge, source)
+    @read_band(edit intake, returned) catch damage { return :damaged(damage) }
   }
 
   if y == @edge.height - 1 {
     intake.fill(1, source)
+    proof band_format.reached_with_more(
+      intake.consumed,
+      @edge,
+      returned + @waiting(y),
+      intake.buffered(),
+    )
     if not intake.buffered().is_empty() { return :damaged(:trailing_bytes) }
   }
 
   size = row_size(@edge.width)
-  :row(copy @rows[@rows.size - (@edge.y - y) * size..][..size])
+  start = @rows.size - (@edge.y - y) * size
+  row = @rows.slice(start, start + size) else panic("the latest band has this row")
+  prove returned + row + @waiting(y + 1) == returned + @waiting(y)
+  :row(row)
 }
 
-fn Reader.read_band(edit self, edit intake: Intake) fails Damaged {
+// Reads until the band below `edge` is buffered, or as much of it as is needed to refuse it.
+fn buffer_band<E>(edit intake: Intake, edge: Edge, source: fn() -> List<u8>? fails E) fails E {
+  claim intake.consumed == old intake.consumed
+  claim (old intake).buffered().is_prefix_of(intake.buffered())
+  claim if succeeds {
+    intake.has_ended or band_format.damage_in_band(intake.buffered(), edge) != :truncated
+  }
+
+  intake.fill(band.header_size, source)
+  spec start = intake.buffered()
+  size = band.size_below(intake.buffered(), edge) else return
+  intake.fill(size, source)
+  prove start + intake.buffered()[start.size..] == intake.buffered()
+  proof band_format.header_with_more(start, intake.buffered()[start.size..])
+}
+
+fn Reader.read_band(edit self, edit intake: Intake, above: ProofOnly<List<u8>>) fails Damaged {
+  proved require has_read(intake, @edge, above) and @edge.y < @edge.height
+  proved require intake.has_ended
+    or band_format.damage_in_band(intake.buffered(), @edge) != :truncated
+  claim intake.received() == (old intake).received()
+  claim @edge.width == old @edge.width and @edge.height == old @edge.height
+  claim if fails Damaged(damage) { shows(intake, damage, above) }
+  claim if succeeds { @edge.y > old @edge.y and @is_at(intake, old @edge.y, above) }
+
+  proof band_format.reached_with_more(intake.consumed, @edge, above, intake.buffered())
   Band { rows, bottom, size } = band.read_below(intake.buffered(), @edge)
+  proof band_format.a_band_is_read(intake.consumed, @edge, above, intake.buffered())
   intake.consume(size)
   (@edge, @rows) = (bottom, rows)
 }

@@ -16,9 +16,20 @@ pub spec fn Model.unpacking(self, decoder: Decoder, unread: [u8]) -> Unpacking {
 // Returns the rows that `coded` starts with and how many of its bytes they took, or none if it has
 // too few.
 pub fn decode_rows(width: Side, height: Side, coded: [u8]) -> (List<u8>, Size)? {
+  spec first = Unpacking.at_first(coded)
+
+  claim terminates
+  claim never panics
+  claim (result is none) == (coded.size < 8 or first.at_row(width, height).reader.is_short)
+  claim if result is some((rows, used)) {
+    rows == first.first_rows(width, height)
+      and are_rows(rows, width, height)
+      and used >= window_size
+      and used + first.at_row(width, height).reader.unread.size == coded.size
+  }
+
   var decoder = Decoder.new(try coded.be64(0)), input = Input { bytes: coded, used: window_size }
   var model = Model.new(width), bytes = List<u8>()
-  spec first = Unpacking.at_first(coded)
 
   // There's no need to go through what could be billions of empty rows.
   if width > 0 {
@@ -26,7 +37,7 @@ pub fn decode_rows(width: Side, height: Side, coded: [u8]) -> (List<u8>, Size)? 
       invariant bytes.size == row_size(width) * y and are_clean(bytes, width, y)
       invariant model.width == width and model.row.size == 0 and input.bytes == coded
       invariant model.unpacking(decoder, input.unread()) == first.at_row(width, y)
-      invariant bytes == first.first_rows(width, y)
+      invariant bytes == first.first_rows(width, y) and input.used >= window_size
 
       proof format.short_rows_stay_short(first, width, y + 1, height)
       model.decode_to(row_size(width), edit decoder, edit input) catch _ { return none }

@@ -8,7 +8,7 @@
 part proofs/format, proofs/more_data, proofs/round_trip, proofs/streaming
 
 import ./container { Damaged }
-import ./picture { Picture, Side, dot_at, is_clean, row_in }
+import ./picture { Side, dot_at, is_clean, row_in }
 
 // The row that's being coded, and the two before it.
 pub spec data Rows { two_above: List<u8>, above: List<u8>, row: List<u8> }
@@ -319,12 +319,4 @@ pub spec fn damage_in(packed: [u8]) -> Damaged? {
     .at_row(container.width_in(packed), container.height_in(packed))
   if end.reader.is_short { return :truncated }
   container.damage_in_trailer(packed, end.reader.unread.size, rows_in(packed))
-}
-
-// The data isn't damaged, and this is its picture.
-pub spec fn holds(packed: [u8], found: Picture) -> Bool {
-  damage_in(packed) is none
-    and found.width == container.width_in(packed)
-    and found.height == container.height_in(packed)
-    and found.bytes == rows_in(packed)
 }

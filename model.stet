@@ -18,7 +18,9 @@ import masks
 import ./coder { Color, Decoder, Encoder, Input, black, white, window_size }
 import ./estimates { Estimate, Estimates, Pattern, chance_of, estimate_after }
 import ./format { Bounds, Learned, Packing, Rows, Unpacking, around, bit_at }
-import ./picture { Side, are_clean, byte_at, clear_spare_bits, dot_at, is_clean, row_size }
+import ./picture {
+  Side, are_clean, are_rows, byte_at, clear_spare_bits, dot_at, is_clean, row_size,
+}
 import ./solid { Crossing, range_after }
 
 const block_dots = 32

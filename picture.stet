@@ -50,6 +50,21 @@ pub spec fn are_clean(bytes: [u8], width: Side, height: Int) -> Bool {
   every y in 0..height { is_clean(row_in(bytes, width, y), width) }
 }
 
+// The bytes are just this many clean rows.
+pub spec fn are_rows(bytes: [u8], width: Side, count: Int) -> Bool {
+  count >= 0 and bytes.size == (width + 7) / 8 * count and are_clean(bytes, width, count)
+}
+
+pub proof fn rows_join(upper: [u8], lower: [u8], width: Side, above: Int, below: Int) {
+  require are_rows(upper, width, above), are_rows(lower, width, below)
+  claim are_rows(upper + lower, width, above + below)
+
+  prove every y in 0..above + below { is_clean(row_in(upper + lower, width, y), width) } by {
+    prove row_in(upper + lower, width, y)
+      == if y < above { row_in(upper, width, y) } else { row_in(lower, width, y - above) }
+  }
+}
+
 spec fn has_same_dots(first: [u8], second: [u8], width: Side, y: Int) -> Bool {
   every x in 0..width {
     dot_at(row_in(first, width, y), x) == dot_at(row_in(second, width, y), x)

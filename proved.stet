@@ -3,6 +3,7 @@
 import streams
 import ./container
 import ./format
+import ./forms
 import ./woodcut { Damaged, Packer, Picture, Unpacker, pack, unpack }
 
 spec fn is_within(picture: Picture, max_bytes: Size) -> Bool {
@@ -57,6 +58,8 @@ pub proof fn a_changed_byte_is_refused(picture: Picture, changed: [u8], at: Size
 
   claim unpack(changed, max_bytes) fails
 
+  format.a_picture_reads_back(picture.width, picture.height, picture.bytes)
+  forms.a_changed_byte_keeps_the_form(packed, at, changed[at])
   container.a_changed_byte_shows(packed, at, changed[at], picture.bytes, format.rows_in(changed))
 }
 
@@ -89,18 +92,17 @@ pub fn read_rows<E>(edit rows: Unpacker, source: fn() -> List<u8>? fails E) -> L
   require rows.rows_read == 0
 
   claim if succeeds {
-    rows.has_source_ended() and format.damage_in(rows.received()) is none
+    rows.has_source_ended() and forms.damage_in(rows.received()) is none
   }
 
-  claim if succeeds { result == format.rows_in(rows.received()) }
+  claim if succeeds { result == forms.rows_in(rows.received()) }
   claim if succeeds {
-    rows.width == container.width_in(rows.received())
-      and rows.height == container.height_in(rows.received())
+    rows.width == forms.width_in(rows.received())
+      and rows.height == forms.height_in(rows.received())
   }
 
   claim if fails Damaged(damage) {
-    format.damage_in(rows.received()) == damage
-      and (damage != :truncated or rows.has_source_ended())
+    forms.damage_in(rows.received()) == damage and (damage != :truncated or rows.has_source_ended())
   }
 
   var bytes = List<u8>()

@@ -3,13 +3,19 @@
 // Coded dots can be any bytes at all, so some pictures' would spell out a whole band. Without this,
 // salvage would find that band, and give rows that were never packed.
 
+import ./band_format { ends_with_marker, stuffed, unstuffed }
+
 // The signature is these bytes and then a digit.
 pub const marker = "WCB"
 
 pub fn stuff(bytes: [u8]) -> List<u8> {
+  claim result == stuffed(bytes)
+
   var output = List<u8>()
   output.reserve(bytes.size)
   for at, byte in bytes {
+    invariant output == stuffed(bytes[..at])
+
     output.push(byte)
     if is_after_marker(bytes, at + 1) { output.push(0) }
   }
@@ -18,9 +24,13 @@ pub fn stuff(bytes: [u8]) -> List<u8> {
 }
 
 pub fn unstuff(bytes: [u8]) -> List<u8> {
+  claim result == unstuffed(bytes)
+
   var output = List<u8>()
   output.reserve(bytes.size)
   for at, byte in bytes {
+    invariant output == unstuffed(bytes[..at])
+
     if not is_after_marker(bytes, at) { output.push(byte) }
   }
 
@@ -29,6 +39,7 @@ pub fn unstuff(bytes: [u8]) -> List<u8> {
 
 inline fn is_after_marker(bytes: [u8], at: Size) -> Bool {
   require at <= bytes.size
+  claim result == ends_with_marker(bytes[..at])
 
   bytes[..at].ends_with(marker)
 }

@@ -5,10 +5,23 @@ import ./container { Checksums, Damaged, TooLarge, header_size }
 import ./format { Unpacking }
 import ./intake { Intake, RowOutcome }
 import ./model { Model, decode_rows }
-import ./picture { Side, row_size }
+import ./picture { Side, are_rows, row_size }
 
 // Returns the width, the height and the rows.
 pub fn unpack(packed: [u8], max_bytes: Size) -> (Side, Side, List<u8>) fails Damaged | TooLarge {
+  claim terminates
+  claim never panics
+  claim (fails TooLarge) == container.is_too_large(packed, max_bytes)
+  claim if fails Damaged(damage) { format.damage_in(packed) == damage }
+  claim if succeeds { container.is_intact(packed, result.0, result.1, result.2) }
+  claim if succeeds {
+    format.damage_in(packed) is none
+      and result.0 == container.width_in(packed)
+      and result.1 == container.height_in(packed)
+      and result.2 == format.rows_in(packed)
+      and are_rows(result.2, result.0, result.1)
+  }
+
   (width, height) = container.read_header(packed)
   container.check_limit(width, height, max_bytes)
   (bytes, coded_size) =
@@ -26,7 +39,7 @@ pub fn unpack(packed: [u8], max_bytes: Size) -> (Side, Side, List<u8>) fails Dam
 const stretch_size = 256
 
 // How many bytes come before the first dot can be decoded.
-const start_size = header_size + window_size
+pub const start_size = header_size + window_size
 
 // Returns the width, the height and a decoder, from the bytes that packed data starts with.
 fn read_start(bytes: [u8], max_bytes: Size) -> (Side, Side, Decoder) fails Damaged | TooLarge {
@@ -77,6 +90,9 @@ pub fn read_opening<E>(
   max_bytes: Size,
 ) -> (Side, Side, Reader) fails Damaged | TooLarge | E {
   proved require intake.consumed == [] and intake.rows == []
+  proved require intake.has_ended or intake.buffered().size >= start_size
+  claim (old intake).received().is_prefix_of(intake.received())
+  claim (old intake).buffered().size >= start_size or intake.received() == (old intake).received()
   claim if fails Damaged(damage) { intake.shows(damage) }
   claim if fails Damaged(_) or fails TooLarge(_) {
     (fails TooLarge) == container.is_too_large(intake.received(), max_bytes)
@@ -93,7 +109,6 @@ pub fn read_opening<E>(
 
   claim if succeeds { result.2.is_at(intake, 0, []) }
 
-  intake.fill(start_size, source)
   (width, height, decoder) = read_start(intake.buffered(), max_bytes)
   proof format.the_start_is_read(intake.buffered())
   intake.consume(start_size)
@@ -103,7 +118,11 @@ pub fn read_opening<E>(
     if intake.damage_at_end(source) is some(damage) { fail damage }
   }
 
-  (width, height, Reader { model: Model.new(width), decoder })
+  // Without these steps, each user's release would need a long search.
+  reader = Reader { model: Model.new(width), decoder }
+  prove reader.model.unpacking(decoder, []) == Unpacking.at_first(intake.consumed[16..])
+  prove format.rows_above(intake.consumed, 0) == []
+  (width, height, reader)
 }
 
 // Reads row `y`. If the source fails, this can be called again.
@@ -117,11 +136,19 @@ pub fn Reader.read_row<E>(
   spec returned = format.rows_above(old intake.consumed, y)
 
   proved require @is_at(intake, y, returned) and y < height == container.height_in(intake.consumed)
+  claim (old intake).received().is_prefix_of(intake.received())
+  claim @model.width == old @model.width and height == container.height_in(intake.consumed)
+  claim if fails { @is_at(intake, y, returned) }
+  claim if succeeds and result is :damaged(damage) { intake.shows(damage) }
+  claim if succeeds and result is :row(row) {
+    row.size == row_size(@model.width) and @is_at(intake, y + 1, returned + row)
+  }
 
   size = row_size(@model.width)
   while @model.row.size < size {
     invariant @is_at(intake, y, returned)
       and (old intake).received().is_prefix_of(intake.received())
+    invariant @model.width == old @model.width and height == container.height_in(intake.consumed)
     decreases size - @model.row.size
 
     stretch = min(size - @model.row.size, stretch_size)
@@ -155,6 +182,8 @@ fn Reader.decode_to(edit self, end: Size, edit intake: Intake, y: ProofOnly<Int>
   proved require intake.has_ended or intake.buffered().size >= 64 * (end - @model.row.size)
   proved require @is_at(intake, y, returned) and 0 <= y < container.height_in(intake.consumed)
   claim intake.received() == (old intake).received()
+  claim @model.width == old @model.width
+  claim container.height_in(intake.consumed) == container.height_in(old intake.consumed)
   claim if fails { intake.shows(:truncated) }
   claim if succeeds { @is_at(intake, y, returned) and @model.row.size == end }
 

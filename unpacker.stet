@@ -4,7 +4,7 @@ import system
 import ./band
 import ./banded
 import ./container { Damaged, TooLarge }
-import ./format
+import ./forms
 import ./intake { Intake, RowOutcome }
 import ./picture { Side, row_size }
 import ./unbanded
@@ -22,17 +22,25 @@ pub unique type Unpacker {
   damage: Damaged?,
   all_rows: ProofOnly<List<u8>>,
 } where rows_read <= height
-  claim if @damage is some(damage) { @intake.shows(damage) } else { @is_on_track() }
+  claim if @damage is some(damage) { shows(@intake, damage, @all_rows) } else { @is_on_track() }
+  claim @rows_read > 0 or @all_rows == []
   // Once it has found damage, nothing about it changes.
   claim every pub method {
     if old @damage is not none { identical(self, old self) }
   }
 
-// It has read just what the format says, and if it has read every dot, the data is whole.
+// The data really has this damage. It only counts as truncated if the source has no more. If it's
+// in a band, these are all the rows above that band.
+spec fn shows(intake: Intake, damage: Damaged, returned: [u8]) -> Bool {
+  if forms.is_banded(intake.received()) {
+    banded.shows(intake, damage, returned)
+  } else {
+    intake.shows(damage)
+  }
+}
+
 spec fn Unpacker.is_on_track(self) -> Bool {
-  @reader.is_at(@intake, @rows_read, @all_rows)
-    and (@width, @height)
-      == (container.width_in(@intake.consumed), container.height_in(@intake.consumed))
+  @reader.is_at(@intake, @width, @height, @rows_read, @all_rows)
 }
 
 // Returns the rows that `next_row` has returned, one after another.
@@ -63,7 +71,7 @@ pub fn Unpacker.open<E>(
   }
 
   claim if succeeds and (result.width == 0 or result.height == 0) {
-    result.has_source_ended() and format.damage_in(result.received()) is none
+    result.has_source_ended() and forms.damage_in(result.received()) is none
   }
 
   // The bytes are gone if this fails, so it's `read_opening` that says when it may.
@@ -72,6 +80,7 @@ pub fn Unpacker.open<E>(
 
   var intake = Intake.new()
   (width, height, reader) = read_opening(edit intake, source, max_bytes)
+  proof the_data_agrees(reader, intake, width, height, 0, [])
   Unpacker { width, height, rows_read: 0, intake, reader, damage: none, all_rows: proof_only([]) }
 }
 
@@ -88,7 +97,7 @@ pub fn Unpacker.next_row<E>(edit self, source: fn() -> List<u8>? fails E) -> Lis
   claim @width == old @width and @height == old @height
   claim (old self).received().is_prefix_of(@received())
   claim if succeeds {
-    @width == container.width_in(@received()) and @height == container.height_in(@received())
+    @width == forms.width_in(@received()) and @height == forms.height_in(@received())
   }
 
   claim if succeeds and result is some(row) {
@@ -104,13 +113,22 @@ pub fn Unpacker.next_row<E>(edit self, source: fn() -> List<u8>? fails E) -> Lis
   // The last row only comes once the source has ended, and only if the data is whole.
   claim if succeeds and @rows_read == @height {
     @has_source_ended()
-      and format.damage_in(@received()) is none
-      and @returned() == format.rows_in(@received())
+      and forms.damage_in(@received()) is none
+      and @returned() == forms.rows_in(@received())
+  }
+
+  // With bands, only the rows above the first damaged band are returned, and all of them are.
+  claim if succeeds and forms.is_banded(@received()) {
+    @returned().is_prefix_of(forms.rows_in(@received()))
+  }
+
+  claim if fails Damaged(damage) and forms.is_banded(@received()) {
+    damage == :trailing_bytes or @returned() == forms.rows_in(@received())
   }
 
   // Damage is only reported if it's there.
   claim if fails Damaged(damage) {
-    format.damage_in(@received()) == damage and (damage != :truncated or @has_source_ended())
+    forms.damage_in(@received()) == damage and (damage != :truncated or @has_source_ended())
   }
 
   // Damage is remembered, and from then on every call fails in the same way.
@@ -124,9 +142,10 @@ pub fn Unpacker.next_row<E>(edit self, source: fn() -> List<u8>? fails E) -> Lis
   }
 
   if @damage is some(damage) { fail damage }
+  proof the_data_agrees(@reader, @intake, @width, @height, @rows_read, @all_rows)
   if @rows_read == @height { return none }
 
-  match take @reader.read_row(edit @intake, @rows_read, @height, source) {
+  match take @reader.read_row(edit @intake, @rows_read, @height, @all_rows, source) {
     :damaged(damage) => {
       @damage = damage
       fail damage
@@ -134,6 +153,7 @@ pub fn Unpacker.next_row<E>(edit self, source: fn() -> List<u8>? fails E) -> Lis
 
     :row(row) => {
       (@rows_read, @all_rows) = (@rows_read + 1, proof_only(@all_rows + row))
+      proof the_data_agrees(@reader, @intake, @width, @height, @rows_read, @all_rows)
       row
     }
   }
@@ -147,7 +167,19 @@ fn read_opening<E>(
   source: fn() -> List<u8>? fails E,
   max_bytes: Size,
 ) -> (Side, Side, Reader) fails Damaged | TooLarge | E {
-  intake.fill(band.signature.size, source)
+  proved require intake.consumed == [] and intake.rows == []
+  claim if fails Damaged(damage) { shows(intake, damage, []) }
+  claim if fails Damaged(_) or fails TooLarge(_) {
+    (fails TooLarge) == forms.is_too_large(intake.received(), max_bytes)
+  }
+
+  claim if succeeds {
+    row_size(result.0) * result.1 <= max_bytes and result.1 <= max_bytes
+  }
+
+  claim if succeeds { result.2.is_at(intake, result.0, result.1, 0, []) }
+
+  intake.fill(unbanded.start_size, source)
   if band.starts(intake.buffered()) {
     (width, height, reader) = banded.read_opening(edit intake, source, max_bytes)
     (width, height, :banded(reader))
@@ -162,14 +194,65 @@ fn Reader.read_row<E>(
   edit intake: Intake,
   y: Side,
   height: Side,
+  returned: ProofOnly<List<u8>>,
   source: fn() -> List<u8>? fails E,
 ) -> RowOutcome fails E {
+  spec width = forms.width_in((old intake).received())
+
+  proved require @is_at(intake, width, height, y, returned) and y < height
+  claim (old intake).received().is_prefix_of(intake.received())
+  claim if fails { @is_at(intake, width, height, y, returned) }
+  claim if succeeds and result is :damaged(damage) { shows(intake, damage, returned) }
+  claim if succeeds and result is :row(row) {
+    row.size == row_size(width) and @is_at(intake, width, height, y + 1, returned + row)
+  }
+
   match edit self {
-    :banded(reader) => reader.read_row(edit intake, y, source)
+    :banded(reader) => reader.read_row(edit intake, y, returned, source)
     :unbanded(reader) => reader.read_row(edit intake, y, height, source)
   }
 }
 
-spec fn Reader.is_at(self, intake: Intake, y: Int, returned: [u8]) -> Bool {
-  self is :unbanded(reader) and reader.is_at(intake, y, returned)
+// It has read just what the format says, and has returned these rows, which are those above row
+// `y`.
+spec fn Reader.is_at(
+  self,
+  intake: Intake,
+  width: Side,
+  height: Side,
+  y: Int,
+  returned: [u8],
+) -> Bool {
+  intake.received().size >= 3
+    and forms.is_banded(intake.received()) == (self is :banded(_))
+    and match self {
+      :banded(reader) => reader.is_at(intake, y, returned)
+        and width == reader.edge.width
+        and height == reader.edge.height
+      :unbanded(reader) => reader.is_at(intake, y, returned)
+        and width == container.width_in(intake.consumed)
+        and height == container.height_in(intake.consumed)
+    }
+}
+
+proof fn the_data_agrees(
+  reader: Reader,
+  intake: Intake,
+  width: Side,
+  height: Side,
+  y: Int,
+  returned: [u8],
+) {
+  spec received = intake.received()
+
+  require reader.is_at(intake, width, height, y, returned)
+
+  claim width == forms.width_in(received) and height == forms.height_in(received)
+  claim if forms.is_banded(received) { returned.is_prefix_of(forms.rows_in(received)) }
+  claim if y == height or width == 0 { intake.has_ended and forms.damage_in(received) is none }
+  claim if y == height { returned == forms.rows_in(received) }
+
+  if reader is :banded(bands) {
+    banded.only_good_rows_are_returned(bands, intake, y, returned)
+  }
 }

@@ -6,10 +6,12 @@ must only panic explicitly
 
 import system
 import ./band
+import ./band_format
 import ./banded
 import ./coder { Encoder }
 import ./container { Checksums }
 import ./format
+import ./forms
 import ./model { Model }
 import ./packer
 import ./picture as pictures
@@ -36,11 +38,30 @@ pub fn row_size(width: Side) -> Size { pictures.row_size(width) }
 pub fn pack(picture: Picture, band_height: BandHeight? = none) -> List<u8> {
   claim terminates
   claim never panics
+  claim result == forms.packed_form(picture, band_height)
 
-  if band_height is none or picture.bytes.is_empty() { return pack_without_bands(picture) }
+  if band_height is some(rows) and picture.width > 0 and picture.height > 0 {
+    pack_in_bands(picture, rows)
+  } else {
+    pack_without_bands(picture)
+  }
+}
 
+fn pack_in_bands(picture: Picture, band_height: BandHeight) -> List<u8> {
+  proved require picture.width > 0 and picture.height > 0
+  claim terminates
+  claim never panics
+  claim result == band_format.packed_form(picture.width, picture.height, picture.bytes, band_height)
+
+  spec first = band_format.Banding.at_first(picture.width, picture.height, band_height)
   var rows = Packer.new(picture.width, picture.height, band_height), packed = List<u8>()
-  for y in 0..picture.height { packed.extend(rows.add_row(picture.row(y))) }
+  for y in 0..picture.height {
+    invariant rows.banding() == first.after_rows(picture.bytes, y)
+    invariant packed == first.after_rows(picture.bytes, y).written
+
+    packed.extend(rows.add_row(picture.row(y)))
+  }
+
   packed.extend(rows.finish())
   packed
 }
@@ -79,15 +100,15 @@ pub fn unpack(packed: [u8], max_bytes: Size = system.default_decode_limit) -> Pi
     result.bytes.size <= max_bytes and result.height <= max_bytes
   }
 
-  // Data is only accepted if all three of its checksums match, and nothing follows them.
-  claim if succeeds {
+  // Without bands, data is only accepted if all three checksums match, and nothing follows them.
+  claim if succeeds and not forms.is_banded(packed) {
     container.is_intact(packed, result.width, result.height, result.bytes)
   }
 
   // It refuses just what the format refuses, or what's too large, and reads the rest as it says.
-  claim (fails TooLarge) == container.is_too_large(packed, max_bytes)
-  claim if fails Damaged(damage) { format.damage_in(packed) == damage }
-  claim if succeeds { format.holds(packed, result) }
+  claim (fails TooLarge) == forms.is_too_large(packed, max_bytes)
+  claim if fails Damaged(damage) { forms.damage_in(packed) == damage }
+  claim if succeeds { forms.holds(packed, result) }
 
   (width, height, bytes) = if band.starts(packed) {
     banded.unpack(packed, max_bytes)

@@ -1,0 +1,75 @@
+// What packed data means, whichever of the two forms it has. This is for the claims to use.
+
+import ./band { BandHeight }
+import ./band_format
+import ./container { Damaged }
+import ./format
+import ./picture as pictures { Picture, Side }
+
+// A picture with no dots has no bands.
+pub spec fn packed_form(picture: Picture, band_height: BandHeight?) -> [u8] {
+  if band_height is some(rows) and picture.width > 0 and picture.height > 0 {
+    band_format.packed_form(picture.width, picture.height, picture.bytes, rows)
+  } else {
+    format.packed_form(picture.width, picture.height, picture.bytes)
+  }
+}
+
+pub spec fn is_banded(packed: [u8]) -> Bool {
+  packed.size >= 3 and packed[0] == 'W' and packed[1] == 'C' and packed[2] == 'B'
+}
+
+pub spec fn width_in(packed: [u8]) -> Side {
+  if is_banded(packed) { band_format.top_in(packed).width } else { container.width_in(packed) }
+}
+
+pub spec fn height_in(packed: [u8]) -> Side {
+  if is_banded(packed) { band_format.top_in(packed).height } else { container.height_in(packed) }
+}
+
+pub spec fn rows_in(packed: [u8]) -> [u8] {
+  if is_banded(packed) { band_format.rows_in(packed) } else { format.rows_in(packed) }
+}
+
+pub spec fn damage_in(packed: [u8]) -> Damaged? {
+  if is_banded(packed) { band_format.damage_in(packed) } else { format.damage_in(packed) }
+}
+
+pub spec fn is_too_large(packed: [u8], max_bytes: Size) -> Bool {
+  if is_banded(packed) {
+    band_format.is_too_large(packed, max_bytes)
+  } else {
+    container.is_too_large(packed, max_bytes)
+  }
+}
+
+// The data isn't damaged, and this is its picture.
+pub spec fn holds(packed: [u8], found: Picture) -> Bool {
+  damage_in(packed) is none
+    and found.width == width_in(packed)
+    and found.height == height_in(packed)
+    and found.bytes == rows_in(packed)
+}
+
+// The signatures differ in two bytes, so changing one can't make good data of the other form.
+pub proof fn a_changed_byte_keeps_the_form(packed: [u8], at: Int, byte: u8) {
+  spec changed = packed.with_item_at(at, byte)
+
+  require 0 <= at < packed.size, damage_in(packed) is none
+
+  claim is_banded(changed) == is_banded(packed) or damage_in(changed) is not none
+
+  good_data_has_its_digit(packed)
+  if damage_in(changed) is none { good_data_has_its_digit(changed) }
+}
+
+proof fn good_data_has_its_digit(packed: [u8]) {
+  require damage_in(packed) is none
+  claim packed.size >= 4 and packed[3] == if is_banded(packed) { '2' } else { '1' }
+
+  if is_banded(packed) {
+    prove band_format.damage_in_header(packed) is none
+  } else {
+    prove container.damage_in_header(packed) is none
+  }
+}
