@@ -4,13 +4,13 @@
 // Like format.stet, it calls none of the code that it judges, and keeps its own copy of each
 // number.
 
-part proofs/more_bands
+part proofs/band_round_trip, proofs/more_bands
 
 import crc
 import ./band { BandHeight, Edge }
 import ./container { Damaged, sealed }
 import ./format { Bounds, Packing, Unpacking, Writer }
-import ./picture { Side, row_in }
+import ./picture { Side, are_clean, are_rows, row_in }
 
 pub spec fn ends_with_marker(bytes: [u8]) -> Bool {
   end = bytes.size

@@ -1,5 +1,7 @@
 // What packed data means, whichever of the two forms it has. This is for the claims to use.
 
+part proofs/forms
+
 import ./band { BandHeight }
 import ./band_format
 import ./container { Damaged }
@@ -49,27 +51,4 @@ pub spec fn holds(packed: [u8], found: Picture) -> Bool {
     and found.width == width_in(packed)
     and found.height == height_in(packed)
     and found.bytes == rows_in(packed)
-}
-
-// The signatures differ in two bytes, so changing one can't make good data of the other form.
-pub proof fn a_changed_byte_keeps_the_form(packed: [u8], at: Int, byte: u8) {
-  spec changed = packed.with_item_at(at, byte)
-
-  require 0 <= at < packed.size, damage_in(packed) is none
-
-  claim is_banded(changed) == is_banded(packed) or damage_in(changed) is not none
-
-  good_data_has_its_digit(packed)
-  if damage_in(changed) is none { good_data_has_its_digit(changed) }
-}
-
-proof fn good_data_has_its_digit(packed: [u8]) {
-  require damage_in(packed) is none
-  claim packed.size >= 4 and packed[3] == if is_banded(packed) { '2' } else { '1' }
-
-  if is_banded(packed) {
-    prove band_format.damage_in_header(packed) is none
-  } else {
-    prove container.damage_in_header(packed) is none
-  }
 }

@@ -1,66 +1,81 @@
 // The rules that a user relies on. Each takes several calls, and makes them as a user would.
 
 import streams
-import ./container
+import ./band_format { Banding }
 import ./format
 import ./forms
-import ./woodcut { Damaged, Packer, Picture, Unpacker, pack, unpack }
+import ./woodcut { BandHeight, Damaged, Packer, Picture, Unpacker, pack, unpack }
 
 spec fn is_within(picture: Picture, max_bytes: Size) -> Bool {
   picture.bytes.size <= max_bytes and picture.height <= max_bytes
 }
 
 // The picture that's unpacked is the very picture that was packed.
-pub proof fn a_picture_comes_back(picture: Picture, max_bytes: Size) {
+pub proof fn a_picture_comes_back(picture: Picture, band_height: BandHeight?, max_bytes: Size) {
   require is_within(picture, max_bytes)
-  claim unpack(pack(picture), max_bytes) == picture
+  claim unpack(pack(picture, band_height), max_bytes) == picture
 
-  format.a_picture_reads_back(picture.width, picture.height, picture.bytes)
+  forms.a_picture_reads_back(picture, band_height, pack(picture, band_height))
 }
 
 // Data that's cut short anywhere is reported as truncated.
-pub proof fn a_cut_is_reported(picture: Picture, size: Size, max_bytes: Size) {
-  spec packed = pack(picture)
+pub proof fn a_cut_is_reported(
+  picture: Picture,
+  band_height: BandHeight?,
+  size: Size,
+  max_bytes: Size,
+) {
+  spec packed = pack(picture, band_height)
 
   require is_within(picture, max_bytes), size < packed.size
 
   claim unpack(packed[..size], max_bytes) fails Damaged(:truncated)
 
-  format.a_picture_reads_back(picture.width, picture.height, picture.bytes)
+  forms.a_picture_reads_back(picture, band_height, packed)
   prove packed[..size] + packed[size..] == packed
-  if format.damage_in(packed[..size]) != :truncated {
-    format.damage_with_more(packed[..size], packed[size..])
+  if forms.damage_in(packed[..size]) != :truncated {
+    forms.damage_with_more(packed[..size], packed[size..])
   }
 
-  if container.damage_in_header(packed[..size]) is none {
-    container.header_with_more(packed[..size], packed[size..])
-  }
+  forms.limit_with_more(packed[..size], packed[size..], max_bytes)
 }
 
 // So are any bytes after the end.
-pub proof fn extra_bytes_are_reported(picture: Picture, longer: [u8], max_bytes: Size) {
-  spec packed = pack(picture)
+pub proof fn extra_bytes_are_reported(
+  picture: Picture,
+  band_height: BandHeight?,
+  longer: [u8],
+  max_bytes: Size,
+) {
+  spec packed = pack(picture, band_height)
 
   require is_within(picture, max_bytes), longer.size > packed.size, longer[..packed.size] == packed
 
   claim unpack(longer, max_bytes) fails Damaged(:trailing_bytes)
 
-  format.a_picture_reads_back(picture.width, picture.height, picture.bytes)
-  format.damage_with_more(packed, longer[packed.size..])
+  forms.a_picture_reads_back(picture, band_height, packed)
+  prove packed + longer[packed.size..] == longer
+  forms.damage_with_more(packed, longer[packed.size..])
+  forms.limit_with_more(packed, longer[packed.size..], max_bytes)
 }
 
 // Data with one byte changed, in any of its bits, never passes for a picture.
-pub proof fn a_changed_byte_is_refused(picture: Picture, changed: [u8], at: Size, max_bytes: Size) {
-  spec packed = pack(picture)
+pub proof fn a_changed_byte_is_refused(
+  picture: Picture,
+  band_height: BandHeight?,
+  changed: [u8],
+  at: Size,
+  max_bytes: Size,
+) {
+  spec packed = pack(picture, band_height)
 
   require at < changed.size == packed.size, changed != packed
   require changed == packed.with_item_at(at, changed[at])
 
   claim unpack(changed, max_bytes) fails
 
-  format.a_picture_reads_back(picture.width, picture.height, picture.bytes)
-  forms.a_changed_byte_keeps_the_form(packed, at, changed[at])
-  container.a_changed_byte_shows(packed, at, changed[at], picture.bytes, format.rows_in(changed))
+  forms.a_picture_reads_back(picture, band_height, packed)
+  forms.a_changed_byte_shows(packed, at, changed[at])
 }
 
 // A Packer writes the same bytes as `pack`.
@@ -77,6 +92,30 @@ pub fn pack_rows(picture: Picture) -> List<u8> {
       packed,
       first.after_rows(picture.bytes, picture.width, y),
     )
+
+    packed.extend(rows.add_row(picture.row(y)))
+  }
+
+  packed.extend(rows.finish())
+  packed
+}
+
+// It also does with a band height. A picture with no dots then has no bands.
+pub fn pack_rows_in_bands(picture: Picture, band_height: BandHeight) -> List<u8> {
+  claim terminates
+  claim never panics
+  claim result == pack(picture, band_height)
+
+  spec first = format.Packing.at_first(picture.width, picture.height)
+  spec bands = Banding.at_first(picture.width, picture.height, band_height)
+  var rows = Packer.new(picture.width, picture.height, band_height), packed = List<u8>()
+  for y in 0..picture.height {
+    invariant if picture.width > 0 and picture.height > 0 {
+      rows.banding() == bands.after_rows(picture.bytes, y)
+        and packed == bands.after_rows(picture.bytes, y).written
+    } else {
+      rows.is_at([], packed, first.after_rows(picture.bytes, picture.width, y))
+    }
 
     packed.extend(rows.add_row(picture.row(y)))
   }

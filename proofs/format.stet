@@ -51,6 +51,57 @@ pub proof fn a_row_only_adds(start: Packing, row: [u8], width: Side, earlier: [u
   dots_only_add(Packing { ..start, rows: start.rows.moved_down(row), x: 0 }, width, earlier)
 }
 
+proof fn rows_only_add(start: Packing, bytes: [u8], width: Side, count: Int, earlier: [u8]) {
+  claim start.behind(earlier).after_rows(bytes, width, count)
+    == start.after_rows(bytes, width, count).behind(earlier)
+
+  if count > 0 {
+    rows_only_add(start, bytes, width, count - 1, earlier)
+    a_row_only_adds(
+      start.after_rows(bytes, width, count - 1),
+      row_in(bytes, width, count - 1),
+      width,
+      earlier,
+    )
+  }
+}
+
+// Each byte that's written makes the range 256 times as large, so a dot writes at most eight.
+proof fn flushing_writes_few_bytes(writer: Writer, most: Int) {
+  require 0 <= most <= 8, writer.bounds.range + 1 >= 1 << (64 - 8 * most)
+  decreases most
+  claim writer.flushed().bytes.size <= writer.bytes.size + most
+
+  if writer.bounds.is_settled() {
+    bytes = writer.bytes + [writer.bounds.top_byte()]
+    flushing_writes_few_bytes(Writer { bounds: writer.bounds.shifted(), bytes }, most - 1)
+  }
+}
+
+proof fn dots_write_few_bytes(start: Packing, count: Int) {
+  require count >= 0
+  claim start.after(count).writer.bytes.size <= start.writer.bytes.size + 8 * count
+
+  if count > 0 {
+    dots_write_few_bytes(start, count - 1)
+    last = start.after(count - 1)
+    bounds = last.writer.bounds.narrowed(last.is_black(), last.chance())
+    flushing_writes_few_bytes(Writer { ..last.writer, bounds }, 8)
+  }
+}
+
+pub proof fn rows_write_few_bytes(start: Packing, bytes: [u8], width: Side, count: Int) {
+  require count >= 0
+  claim start.after_rows(bytes, width, count).writer.bytes.size
+    <= start.writer.bytes.size + 64 * ((width + 7) / 8 * count)
+
+  if count > 0 {
+    rows_write_few_bytes(start, bytes, width, count - 1)
+    last = start.after_rows(bytes, width, count - 1)
+    dots_write_few_bytes(last.moved_down(row_in(bytes, width, count - 1)), width)
+  }
+}
+
 pub proof fn unpackings_join(start: Unpacking, first: Int, second: Int) {
   require first >= 0, second >= 0
   claim start.after(first).after(second) == start.after(first + second)

@@ -136,3 +136,23 @@ proof fn header_stays(width: Side, height: Side, bytes: [u8], count: Int) {
 
   if count > 0 { header_stays(width, height, bytes, count - 1) }
 }
+
+// A band's coded dots have no header before them, and read back just the same.
+pub proof fn bare_rows_read_back(start: Packing, bytes: [u8], width: Side, count: Int) {
+  spec coded = start.after_rows(bytes, width, count).writer.finished()
+  spec end = Unpacking.at_first(coded).at_row(width, count).reader
+
+  require start.behind(container.header(width, 0)) == Packing.at_first(width, 0)
+  require count >= 0,
+    picture.are_clean(bytes, width, count),
+    count * ((width + 7) / 8) <= bytes.size
+
+  claim not end.is_short and end.unread.size == 0
+  claim Unpacking.at_first(coded).first_rows(width, count) == bytes[..count * ((width + 7) / 8)]
+
+  packed = container.header(width, 0) + coded
+  rows_only_add(start, bytes, width, count, container.header(width, 0))
+  prove packed[16..] == coded
+  prove Packing.at_first(width, 0).after_rows(bytes, width, count).writer.leads_to(packed)
+  rows_read_back(width, 0, bytes, count, packed)
+}

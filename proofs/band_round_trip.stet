@@ -1,0 +1,183 @@
+part of band_format
+
+// Why the bands that are written read back, and why they don't once a byte has changed.
+
+// Stuffing leaves the start of a marker at the end alone, and never leaves a whole one there.
+proof fn stuffing_comes_out(bytes: [u8]) {
+  claim not ends_with_marker(stuffed(bytes))
+  claim ends_with_marker(stuffed(bytes) + "B") == ends_with_marker(bytes + "B")
+  claim ends_with_marker(stuffed(bytes) + "CB") == ends_with_marker(bytes + "CB")
+  claim unstuffed(stuffed(bytes)) == bytes
+
+  if bytes.last() is some(last) {
+    earlier = bytes[..bytes.size - 1]
+    stuffing_comes_out(earlier)
+    prove ends_with_marker(stuffed(earlier) + [last]) == ends_with_marker(bytes)
+    prove unstuffed(stuffed(earlier) + [last]) == bytes
+  }
+}
+
+proof fn fields_read_back(top: Edge, bottom: Edge, body: [u8]) {
+  spec bytes = band_form(top, bottom, body)
+
+  require top.width == bottom.width,
+    top.height == bottom.height,
+    is_possible(top, bottom, body.size)
+
+  claim top_in(bytes) == top and bottom_in(bytes) == bottom and size_in(bytes) == bytes.size
+  claim body_in(bytes) == body and word_at(bytes, 36) == crc.crc32_of(0, body)
+  claim damage_in_header(bytes) is none
+}
+
+// `below` has the band's rows, and may have more after them.
+proof fn a_band_reads_back(top: Edge, bottom: Edge, below: [u8]) {
+  spec count = bottom.y - top.y
+  spec rows = below[..count * ((top.width + 7) / 8)]
+  spec coded = fresh_packing().after_rows(below, top.width, count).writer.finished()
+  spec bytes = band_form(top, bottom, stuffed(coded))
+
+  require top.width == bottom.width > 0, top.y < bottom.y <= top.height == bottom.height
+  require are_clean(below, top.width, count), count * ((top.width + 7) / 8) <= below.size
+  require bottom.checksum == crc.crc32_of(top.checksum, rows), bytes.size <= 1 << 56
+
+  claim damage_in_band(bytes, top) is none and size_in(bytes) == bytes.size
+  claim bottom_in(bytes) == bottom and rows_in_band(bytes) == rows
+
+  format.rows_write_few_bytes(fresh_packing(), below, top.width, count)
+  fields_read_back(top, bottom, stuffed(coded))
+  stuffing_comes_out(coded)
+  format.bare_rows_read_back(fresh_packing(), below, top.width, count)
+}
+
+spec fn Banding.size_above(self) -> Int { @top.y * ((@top.width + 7) / 8) }
+
+// The bands so far hold the picture's rows above `top`, and the rows since then have been coded.
+spec fn Banding.follows(self, bytes: [u8]) -> Bool {
+  @top.width > 0
+    and 0 <= @size_above() <= @y * ((@top.width + 7) / 8) <= bytes.size
+    and @top.y <= @y
+    and (@y < min(@top.y + @band_height, @top.height) or @top.y == @y == @top.height)
+    and @rows == bytes[..@y * ((@top.width + 7) / 8)]
+    and @top.checksum == crc.crc32_of(0, bytes[..@size_above()])
+    and are_clean(bytes[@size_above()..], @top.width, @y - @top.y)
+    and @packing == fresh_packing().after_rows(bytes[@size_above()..], @top.width, @y - @top.y)
+    and is_reached(@written, @top, bytes[..@size_above()])
+}
+
+proof fn a_row_is_banded(now: Banding, bytes: [u8]) {
+  spec row = row_in(bytes, now.top.width, now.y)
+  spec next = now.after_row(row)
+
+  require are_rows(bytes, now.top.width, now.top.height), now.follows(bytes)
+  require now.y < now.top.height, next.written.size <= 1 << 56
+
+  claim next.follows(bytes)
+
+  (width, count) = (now.top.width, now.y + 1 - now.top.y)
+  (above, below) = (bytes[..now.size_above()], bytes[now.size_above()..])
+  prove count * ((width + 7) / 8) <= below.size
+  rows = below[..count * ((width + 7) / 8)]
+  prove row_in(below, width, count - 1) == row
+  prove are_clean(below, width, count)
+  prove next.rows == above + rows and next.rows == bytes[..next.y * ((width + 7) / 8)]
+  packing = now.packing.after_row(row, width)
+  prove packing == fresh_packing().after_rows(below, width, count)
+  if next.top.y > now.top.y {
+    added = band_form(now.top, next.top, stuffed(packing.writer.finished()))
+    container.pieces_add_up(above, rows)
+    a_band_reads_back(now.top, next.top, below)
+    a_band_is_read(now.written, now.top, above, added)
+    prove is_reached(next.written, next.top, next.rows)
+  }
+}
+
+proof fn rows_are_banded(first: Banding, bytes: [u8], count: Int) {
+  spec now = first.after_rows(bytes, count)
+
+  require are_rows(bytes, first.top.width, first.top.height), first.follows(bytes)
+  require first.y == 0 <= count <= first.top.height
+
+  claim now.y == count and now.top.width == first.top.width and now.top.height == first.top.height
+  claim if now.written.size <= 1 << 56 { now.follows(bytes) }
+
+  if count > 0 {
+    rows_are_banded(first, bytes, count - 1)
+    if now.written.size <= 1 << 56 { a_row_is_banded(first.after_rows(bytes, count - 1), bytes) }
+  }
+}
+
+// What a picture packs into isn't damaged, and holds that very picture. No list in memory is over
+// the size that this requires.
+pub proof fn a_picture_reads_back(width: Side, height: Side, bytes: [u8], band_height: BandHeight) {
+  spec packed = packed_form(width, height, bytes, band_height)
+
+  require width > 0, height > 0, are_rows(bytes, width, height), packed.size <= 1 << 56
+
+  claim damage_in(packed) is none and rows_in(packed) == bytes
+  claim top_in(packed).width == width and top_in(packed).height == height
+
+  rows_are_banded(Banding.at_first(width, height, band_height), bytes, height)
+  prove Progress.at_first(width, height, packed).can_go_on()
+}
+
+proof fn a_changed_header_shows(bytes: [u8], at: Int, byte: u8) {
+  spec changed = bytes.with_item_at(at, byte)
+
+  require 0 <= at < bytes.size, byte != bytes[at], damage_in_header(bytes) is none
+
+  claim if at < 48 {
+    damage_in_header(changed) is not none
+  } else {
+    top_in(changed) == top_in(bytes)
+      and size_in(changed) == size_in(bytes)
+      and word_at(changed, 36) == word_at(bytes, 36)
+  }
+
+  if at < 40 {
+    crc.crc32_shows_change(0, bytes[..40], at, byte)
+    prove changed[..40] == bytes[..40].with_item_at(at, byte)
+  } else {
+    big_endian_order(changed[40..44], bytes[40..44])
+    prove changed[..40] == bytes[..40]
+  }
+}
+
+proof fn a_changed_band_shows(start: Progress, at: Int, byte: u8) {
+  spec changed = Progress { ..start, unread: start.unread.with_item_at(at, byte) }
+
+  require 0 <= at < start.unread.size, byte != start.unread[at], start.finished().unread == []
+  decreases start.unread.size
+
+  claim changed.finished().unread != []
+
+  prove start.can_go_on()
+  size = size_in(start.unread)
+  if at < size {
+    a_changed_header_shows(start.unread, at, byte)
+    if at >= 48 {
+      crc.crc32_shows_change(0, body_in(start.unread), at - 48, byte)
+      prove body_in(changed.unread) == body_in(start.unread).with_item_at(at - 48, byte)
+    }
+
+    prove not changed.can_go_on()
+  } else {
+    band_alone(start.unread, start.edge)
+    prove start.unread[..size] + changed.unread[size..] == changed.unread
+    band_with_more(start.unread[..size], start.edge, changed.unread[size..])
+    next = start.next()
+    prove changed.next() == Progress { ..next, unread: next.unread.with_item_at(at - size, byte) }
+    a_changed_band_shows(next, at - size, byte)
+  }
+}
+
+pub proof fn a_changed_byte_shows(packed: [u8], at: Int, byte: u8) {
+  require 0 <= at < packed.size, byte != packed[at], damage_in(packed) is none
+  claim damage_in(packed.with_item_at(at, byte)) is not none
+
+  a_changed_header_shows(packed, at, byte)
+  a_changed_band_shows(
+    Progress.at_first(top_in(packed).width, top_in(packed).height, packed),
+    at,
+    byte,
+  )
+}
