@@ -68,16 +68,18 @@ pub data Header { top: Edge, bottom: Edge, body_size: Size, body_checksum: u32 }
     and top.height == bottom.height
     and top.width > 0
 
+pub spec fn Header.is_start_of(self, bytes: [u8]) -> Bool {
+  band_format.damage_in_header(bytes) is none
+    and @top == band_format.top_in(bytes)
+    and @bottom == band_format.bottom_in(bytes)
+    and 48 + @body_size == band_format.size_in(bytes)
+    and @body_checksum == band_format.word_at(bytes, 36)
+}
+
 // Reads the header that `bytes` starts with.
 pub fn read_header(bytes: [u8]) -> Header fails Damaged {
   claim if fails Damaged(damage) { band_format.damage_in_header(bytes) == damage }
-  claim if succeeds { band_format.damage_in_header(bytes) is none }
-  claim if succeeds {
-    result.top == band_format.top_in(bytes)
-      and result.bottom == band_format.bottom_in(bytes)
-      and 48 + result.body_size == band_format.size_in(bytes)
-      and result.body_checksum == band_format.word_at(bytes, 36)
-  }
+  claim if succeeds { result.is_start_of(bytes) }
 
   if not signature.starts_with(bytes.first_items(signature.size)) { fail :bad_signature }
   if bytes.size < header_size { fail :truncated }

@@ -1,8 +1,11 @@
 // Recovers the bands that damage has spared, wherever in the data they've ended up.
 
+part proofs/salvaging
+
 import ./band { Edge, Header }
+import ./band_format { bottom_in, top_in }
 import ./container { TooLarge }
-import ./picture { Picture, Side, row_size }
+import ./picture { Picture, Side, are_rows, row_in, row_size }
 
 // The rows from `first` to `last`, both included.
 pub data RowRange { first: Side, last: Side } where first <= last
@@ -11,18 +14,90 @@ pub data RowRange { first: Side, last: Side } where first <= last
 // no two ranges touch. The data may be damaged even if no row is lost.
 pub data Salvaged { picture: Picture, lost: List<RowRange>, is_damaged: Bool }
 
-// A band whose bytes pass their checksums.
-type Survivor { header: Header, body: [u8] }
+spec fn is_lost(lost: [RowRange], y: Int) -> Bool {
+  any range in lost { range.first <= y <= range.last }
+}
+
+// The ranges are above row `end`, go from the top down, and don't touch.
+spec fn are_apart(lost: [RowRange], end: Int) -> Bool {
+  every i in 0..lost.size {
+    lost[i].last < end and (i == 0 or lost[i - 1].last + 1 < lost[i].first)
+  }
+}
+
+// `bytes` starts with a band that passes all its checks, and says that this is row `y` of a picture
+// of this size.
+spec fn vouches_for(bytes: [u8], width: Side, height: Side, y: Int, row: [u8]) -> Bool {
+  top = top_in(bytes)
+  band_format.damage_in_band(bytes, top) is none
+    and top.width == width
+    and top.height == height
+    and top.y <= y < bottom_in(bytes).y
+    and row == row_in(band_format.rows_in_band(bytes), width, y - top.y)
+}
+
+spec fn is_found(packed: [u8], width: Side, height: Side, y: Int, row: [u8]) -> Bool {
+  opaque
+
+  any at in 0..packed.size { vouches_for(packed[at..], width, height, y, row) }
+}
+
+// Each row is either lost and white, or comes from a good band somewhere in the data.
+pub spec fn Salvaged.is_from(self, packed: [u8]) -> Bool {
+  are_apart(@lost, @picture.height)
+    and is_laid_out(packed, @picture.width, @picture.height, @picture.bytes, @lost, @picture.height)
+}
+
+// That's so above row `end`, and the rest are white.
+spec fn is_laid_out(
+  packed: [u8],
+  width: Side,
+  height: Side,
+  bytes: [u8],
+  lost: [RowRange],
+  end: Int,
+) -> Bool {
+  every y in 0..height {
+    if y >= end or is_lost(lost, y) {
+      is_white(row_in(bytes, width, y))
+    } else {
+      is_found(packed, width, height, y, row_in(bytes, width, y))
+    }
+  }
+}
+
+spec fn is_white(row: [u8]) -> Bool {
+  every byte in row { byte == 0 }
+}
+
+// A band whose bytes pass their checksums, and where it starts in the data.
+type Survivor { header: Header, body: [u8], at: ProofOnly<Int> }
+
+spec fn Survivor.is_in(self, packed: [u8]) -> Bool {
+  0 <= @at <= packed.size - 48 - @header.body_size
+    and @header.is_start_of(packed[@at..])
+    and @body == band_format.body_in(packed[@at..])
+}
 
 // Takes data that unpacking has called damaged. Returns none if it's a picture without bands, or if
 // no band's header is intact.
 pub fn recover(packed: [u8], max_bytes: Size) -> Salvaged? fails TooLarge {
+  claim terminates
+  claim never panics
+  claim if container.damage_in_header(packed) is none { succeeds and result is none }
+  claim if succeeds and result is some(found) {
+    found.is_damaged
+      and found.is_from(packed)
+      and found.picture.bytes.size <= max_bytes
+      and found.picture.height <= max_bytes
+  }
+
   if has_unbanded_header(packed) { return none }
 
   (first, survivors) = search(packed)
   Edge { width, height, .. } = (try first).top
   container.check_limit(width, height, max_bytes)
-  assemble(width, height, survivors)
+  assemble(width, height, survivors, proof_only(packed))
 }
 
 // Such a picture's dots aren't stuffed, so they could spell out a band, and mustn't be searched.
@@ -34,43 +109,66 @@ fn has_unbanded_header(packed: [u8]) -> Bool {
 // Returns the header that gives the picture's size, and the survivors in the order that they come.
 // That header is the first survivor's, or if there's none, the first that's intact.
 fn search(packed: [u8]) -> (Header?, List<Survivor>) {
+  claim terminates
+  claim every survivor in result.1 { survivor.is_in(packed) }
+
   var first: Header? = none, survivors = List<Survivor>(), at: Size = 0
   while packed[at..].find_bytes(band.signature) is some(offset) {
+    invariant at <= packed.size and every survivor in survivors { survivor.is_in(packed) }
     decreases packed.size - at
 
     // The search goes on from here, and not from the band's end. A band that has lost its last byte
     // can be made whole by the first byte of the next.
-    bytes = packed[at + offset..]
-    at += offset + band.signature.size
+    start = at + offset
+    at = start + band.signature.size
 
-    header = band.read_header(bytes) catch _ { continue }
+    header = band.read_header(packed[start..]) catch _ { continue }
     if first is none { first = header }
 
     // No real body has a signature in it. Looking for one first keeps the search linear, even if a
     // long band's header has been repeated thousands of times.
-    body = header.body_in(bytes) else continue
+    body = header.body_in(packed[start..]) else continue
     if body.contains(band.signature) or not header.matches(body) { continue }
 
     if survivors.is_empty() { first = header }
-    survivors.push(Survivor { header, body })
+    survivors.push(Survivor { header, body, at: proof_only(start) })
   }
 
   (first, survivors)
 }
 
 // Lays the survivors out from the top down. No row is decoded twice, however often its band comes.
-fn assemble(width: Side, height: Side, take survivors: List<Survivor>) -> Salvaged {
+fn assemble(
+  width: Side,
+  height: Side,
+  take survivors: List<Survivor>,
+  packed: ProofOnly<List<u8>>,
+) -> Salvaged {
+  require row_size(width) * height <= Size.largest()
+
+  proved require every survivor in survivors { survivor.is_in(packed) }
+  claim terminates
+  claim never panics
+  claim result.picture.width == width and result.picture.height == height
+  claim result.is_damaged and result.is_from(packed)
+
   size = row_size(width)
   var bytes = List.filled(size * height, u8(0)), lost = List<RowRange>()
   var edge = Edge.top_of(width, height)
   survivors.sort_by_int(survivor => survivor.header.top.y)
   for survivor in survivors {
+    invariant edge.width == width and edge.y <= edge.height == height
+    invariant are_rows(bytes, width, height) and are_apart(lost, edge.y)
+    invariant is_laid_out(packed, width, height, bytes, lost, edge.y)
+
     Header { top, bottom, .. } = survivor.header
     if not can_follow(edge, top) { continue }
 
     lose(edit lost, edge.y, top.y)
     if survivor.header.decode(survivor.body) is some(rows) {
+      spec before = bytes
       bytes[top.y * size..bottom.y * size].copy_from(rows)
+      proof a_band_is_laid(packed, survivor, before, bytes, lost)
     } else {
       lose(edit lost, top.y, bottom.y)
     }
@@ -92,6 +190,12 @@ fn can_follow(edge: Edge, top: Edge) -> Bool {
 // Adds the rows from `start` to just above `end`, if there are any.
 fn lose(edit lost: List<RowRange>, start: Side, end: Side) {
   require start <= end
+
+  proved require are_apart(lost, start)
+  claim are_apart(lost, end)
+  claim every y: Int {
+    is_lost(lost, y) == (is_lost(old lost, y) or start <= y < end)
+  }
 
   if start == end { return }
   if lost.last() is some(above) and above.last + 1 == start {

@@ -124,6 +124,26 @@ pub fn unpack(packed: [u8], max_bytes: Size = system.default_decode_limit) -> Pi
 // lost rows too, and one header can ask for a huge picture, so pass it if the data is a stranger's.
 pub fn salvage(packed: [u8], max_bytes: Size = system.default_decode_limit) -> Salvaged
     fails Damaged | TooLarge {
+  claim terminates
+  claim never panics
+  claim if succeeds {
+    result.picture.bytes.size <= max_bytes and result.picture.height <= max_bytes
+  }
+
+  // It finds damage just when `unpack` does, and otherwise comes to the same answer.
+  claim if succeeds { result.is_damaged == (forms.damage_in(packed) is not none) }
+  claim if fails Damaged(damage) { forms.damage_in(packed) == damage }
+  claim if forms.is_too_large(packed, max_bytes) {
+    fails TooLarge
+  } else if forms.damage_in(packed) is none {
+    succeeds and forms.holds(packed, result.picture) and result.lost == []
+  }
+
+  // It makes up no rows, and gives a picture without bands whole or not at all.
+  claim if succeeds and result.is_damaged {
+    result.is_from(packed) and container.damage_in_header(packed) is not none
+  }
+
   picture = unpack(packed, max_bytes) catch Damaged(damage) {
     return salvaging.recover(packed, max_bytes) else fail damage
   }
