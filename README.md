@@ -23,17 +23,67 @@ A Picture can also be made by `Picture.blank` and `set`, or from its rows by `Pi
 row has eight dots in each byte, with the leftmost in the highest bit and 1 for black, as in a PBM
 file. Bits past the right edge are ignored, and come back as 0. Each side can be up to 2^32 - 1 dots.
 
-A few bytes can stand for a huge picture, so for a stranger's data, pass `max_bytes` to `unpack` or
-`Unpacker.open`. A picture whose rows would take more fails with `TooLarge`. Each row counts as at
-least one byte, so you never get more than `max_bytes` rows, even from a picture with no width. One
-with no height has no rows, and passes any limit.
+A few bytes can stand for a huge picture, so for a stranger's data, pass `max_bytes` to `unpack`,
+`salvage` or `Unpacker.open`. A picture whose rows would take more fails with `TooLarge`. Each row
+counts as at least one byte, so you never get more than `max_bytes` rows, even from a picture with
+no width. One with no height has no rows, and passes any limit.
 
 If you set no limit, 32 bytes can stand for four billion empty rows, so look at the width before you
 loop over the rows, as examples/pbm.stet does.
 
+## Bands and salvage
+One flipped bit costs you the whole picture, unless you pack it in bands. **256 rows is a good band
+height,** and it can be from 1 to 4294967295. Unpacking takes either form, and refuses any damage.
+`salvage` then recovers every band whose bytes have survived, wherever in the data they are.
+
+```stet
+import prints/woodcut { Picture }
+
+fn main() {
+  hatching = Picture.drawn(800, 600, (x, y) => (x + y) % 6 < 2)
+  var packed = woodcut.pack(hatching, band_height: 256)
+  packed[0] ^= 1
+
+  salvaged = woodcut.salvage(packed)
+  Console.print("{salvaged.picture.height} rows, damaged: {salvaged.is_damaged}")
+  for rows in salvaged.lost { Console.print("lost rows {rows.first} to {rows.last}") }
+}
+```
+
+The picture has its full size, with the lost rows white. They're listed from the top down, as ranges
+that include both ends and never touch. `is_damaged` is true just when `unpack` would call the data
+damaged, even if no row is lost. If the picture has no bands, or no band's header is intact to give
+its size, `salvage` fails as `unpack` does. A picture with no dots has no bands.
+
+`salvage` has to make the lost rows too, so one forged header can ask it for more memory than there
+is. **Always give it `max_bytes` for a stranger's data.**
+
+### What bands cost
+A band takes at least 56 bytes and about a microsecond, and has to learn its estimates afresh. In
+bands of 256, a scanned woodcut of 5000 by 4000 takes 368,336 bytes in place of 363,823, which is
+1.2% more, and about the same time. Tiny bands cost far more. At worst, a picture of 1 by 20,000,000
+in bands of one row takes 1.1 GB, and 10 to 25 seconds to pack, unpack or salvage.
+
+### When two pictures are mixed
+A band is written before the rows below it are known, so it can only name its picture by the size
+and a checksum of the rows so far. Unpacking refuses a band that doesn't follow from those above it.
+But if another picture has the same size and the same rows above a band, as it always does above
+the first, its band only shows when the next one doesn't follow. By then an Unpacker has given you
+its rows.
+
+Salvage takes the size from the first whole band in the data, and lays bands of that size from the
+top down. It leaves one out if its place is taken, or if it doesn't follow from the band that was
+laid just above it. So another picture of the same size can get a band in, at the top, below lost
+rows or below rows that the two share, and then costs you your own band just below. Data that starts
+with the intact header of a picture without bands counts as that picture, whatever follows.
+
 ## A row at a time
 A Packer or an Unpacker holds three rows, 23 KB of estimates and scratch space, and a little of the
 packed data: a row's worth for a Packer, and some 16 KB and a piece of its source for an Unpacker.
+To pack in bands, write `Packer.new(width, height, band_height: 256)`. Each then holds about one
+band more, as rows and as packed bytes. A Packer hands back all of a band with its last row, so if
+you write the bytes out as they come, a job that dies keeps every band that it finished. The
+`io.save_with` below doesn't do that, since it saves a whole file or nothing.
 
 ```stet
 import codec
@@ -53,8 +103,11 @@ fn main() {
 }
 ```
 
-The checksums come at the end, so **don't trust any row until you have the last one.** The source
-has to return none when its data ends. An empty piece only makes the Unpacker ask again.
+Without bands, the checksums come at the end, so **don't trust any row until you have the last
+one.** With bands, a row only comes once its band has passed its checks, and you get all the rows
+above the first damaged band before the failure.
+
+The source has to return none when its data ends. An empty piece only makes the Unpacker ask again.
 
 If the source fails, you get its own failure. `next_row` loses nothing, and can be called again. But
 `Unpacker.open` loses what it had read, so to try again, start the source from the first byte.
@@ -64,11 +117,13 @@ If the source fails, you get its own failure. `next_row` loses nothing, and can 
     stet build examples/pbm.stet                # converts PBM files, a row at a time
     tmp/pbm unpack tests/kept/landscape.wct tmp/landscape.pbm
     tmp/pbm pack tmp/landscape.pbm tmp/landscape.wct
+    tmp/pbm pack --band-height 256 tmp/landscape.pbm tmp/banded.wct
+    tmp/pbm salvage tmp/banded.wct tmp/saved.pbm  # prints the lost rows, and exits with 1 on damage
 
 ## Size and speed
 These are made-up prints of about 5000 by 4000 dots (2,500,000 bytes), on one core of a Xeon server,
-from test/full_size.stet. The format, which is described in container.stet, takes 32 of the packed
-bytes.
+from test/full_size.stet. They have no bands. That format, which is described in container.stet,
+takes 32 of the packed bytes. band.stet describes the other.
 
 | Print | Packed bytes | Bits a dot | Pack | Unpack |
 |-|-:|-:|-:|-:|
@@ -88,30 +143,37 @@ package uses one core, so to get through an archive sooner, pack several picture
 ## What's proved
 These are about the fast code that really runs, with its vector code, crossings and leaps. They
 assume that memory doesn't run out, and rely on the standard library's own claims, such as for
-CRC-32. proved.stet has the main ones.
+CRC-32. proved.stet has the main ones. They hold with any band height, and with none.
 
 - **The picture comes back.** `unpack(pack(picture))` is that very picture, for every picture that's
   within `max_bytes`.
-- **Damage is refused.** `unpack` only accepts data whose three checksums match, with nothing after
-  them. A packed picture with any one byte changed is refused. If it's within `max_bytes`, it's
+- **Damage is refused.** `unpack` only accepts data whose checksums all match, with nothing after
+  its end. A packed picture with any one byte changed is refused. If it's within `max_bytes`, it's
   `:truncated` when it's cut short anywhere, and has `:trailing_bytes` when any are added.
 - **Both always end, and never panic.** That's `pack` for any picture, and `unpack` for any bytes.
 - **The limit holds.** Whatever the data is, neither `unpack` nor an Unpacker gives more than
   `max_bytes` bytes of rows, or more than that many rows. `unpack` fails with `TooLarge` just when
   an intact header asks for more of either.
-- **The shortcuts change nothing.** format.stet writes the format out a dot at a time. `pack` writes
-  just the bytes that it asks for, and `unpack` finds just the picture or the damage that it does,
-  unless the picture is over `max_bytes`.
+- **The shortcuts change nothing.** format.stet and band_format.stet write the formats out a dot at
+  a time. `pack` writes just the bytes that they ask for, and `unpack` finds just the picture or the
+  damage that they do, unless the picture is over `max_bytes`.
 - **A Packer** that's given a Picture's rows writes the same bytes as `pack`, and never panics.
 - **An Unpacker** finds the same rows or the same damage as `unpack` would in the bytes that it has
   received, however they were cut into pieces. It only returns the last row, or calls the data
   truncated, once the source has ended. After it has found damage, every `next_row` fails in the
   same way. If the source fails, `next_row` keeps its place and all that it has received. If the
-  picture has no dots, `open` checks all of the data.
+  picture has no dots, `open` checks all of the data. With bands, it only gives rows from above the
+  first band that fails its checks, and has given them all when it reports that band.
+- **Salvage makes up no rows.** Each row is either listed as lost and white, or comes from a band in
+  the data that passes all its checks and names that place in a picture of that size. The lost
+  ranges are in order, and don't touch. It always ends, never panics and keeps to `max_bytes`. It
+  says that the data is damaged just when `unpack` does, and gives an undamaged picture whole.
 - **A Picture keeps its dots.** `set` changes one dot and no other, `is_black` reads it, and
   `of_bytes` keeps every dot of the rows that it's given.
 
 Where the proofs stop:
+- That salvage finds every band that survives is only tested, as is just when it refuses damaged
+  data. That a band which passes its checks is the one that you packed rests on its checksums.
 - For an Unpacker, they start at its buffer. That the buffer gets each piece that the source
   returns, and only falls short at the source's end, is left to std/streams and to tests.
 - `open` is proved to refuse only data that's damaged or over `max_bytes`. That its caller gets the
@@ -130,15 +192,22 @@ Where the proofs stop:
 - A lost or repeated byte in the middle is reported. That's tried at every place in small pictures
   and in wide, solid ones, as are every cut and flipped bit. In a large picture, a lost byte, a cut
   and a changed byte are tried at generated places. Each is unpacked whole and a row at a time.
+- Salvage loses just the bands that damage touched, and neither it nor an Unpacker gives a wrong
+  row. That's tried with generated damage that changes, zeroes, drops, inserts, repeats and moves
+  bytes. Salvage is also tried with every flipped bit of one picture, and with dots that spell out a
+  band.
+- A band that's missing, repeated, out of order or from another picture is refused, and what
+  salvage makes of two pictures.
+- A Packer hands back each band by its last row.
 - Sources that trickle or fail, starting again after `open` has failed, and how far an Unpacker
   reads ahead.
 - A Packer ignores bits past the right edge, and needn't be given rows that have no width.
 - `Picture.drawn` and `Picture.blank` make the dots that they say.
 - The sizes, the speed and the memory.
 - A program that adds the package can be released. Its release proves some of the package's claims
-  again, so test/importers.sh tries the programs on this page. slow/everything.sh, which the gate
-  doesn't run, tries one that calls every function.
+  again, so test/importers.sh tries two programs on this page. slow/everything.sh, which the gate
+  doesn't run, tries the one that salvages, and one that calls every function.
 
 ## What's checked as it runs
-A caller's mistakes panic: a row of the wrong size, a row too many, `finish` before the last row, or
-a dot or a row that a Picture doesn't have.
+A caller's mistakes panic: a band height of zero, a row of the wrong size, a row too many, `finish`
+before the last row, or a dot or a row that a Picture doesn't have.

@@ -5,25 +5,29 @@ must only panic explicitly
 
 import io
 import streams
-import woodcut { Packer, Picture, Unpacker }
+import woodcut { BandHeight, Packer, Picture, Unpacker }
 
 const max_bytes = 100
 
 fn main() {
-  var picture = Picture.blank(9, 2)
-  picture.set(8, 1, true)
-  save("print.wct", picture)
-
-  packed = pack(Picture.drawn(9, 2, (x, y) => picture.is_black(x, y)))
-  copies = [some(unpack(packed)), from_memory(packed), from_file("print.wct")]
-  Console.print("all the same: {copies.all(found => found == picture)}")
+  Console.print("all the same: {comes_back(none) and comes_back(1)}")
 }
 
-fn pack(picture: Picture) -> List<u8> {
+fn comes_back(band_height: BandHeight?) -> Bool {
+  var picture = Picture.blank(9, 2)
+  picture.set(8, 1, true)
+  save("print.wct", picture, band_height)
+
+  packed = pack(Picture.drawn(9, 2, (x, y) => picture.is_black(x, y)), band_height)
+  copies = [some(unpack(packed)), salvage(packed), from_memory(packed), from_file("print.wct")]
+  copies.all(found => found == picture)
+}
+
+fn pack(picture: Picture, band_height: BandHeight?) -> List<u8> {
   claim terminates
   claim never panics
 
-  woodcut.pack(picture)
+  woodcut.pack(picture, band_height)
 }
 
 fn unpack(packed: [u8]) -> Picture {
@@ -34,8 +38,16 @@ fn unpack(packed: [u8]) -> Picture {
   woodcut.unpack(packed, max_bytes)
 }
 
-fn save(path: Path, picture: Picture) {
-  var packer = Packer.new(picture.width, picture.height), packed = List<u8>()
+fn salvage(packed: [u8]) -> Picture {
+  claim terminates
+  claim never panics
+  claim if succeeds { result.bytes.size <= max_bytes }
+
+  woodcut.salvage(packed, max_bytes).picture
+}
+
+fn save(path: Path, picture: Picture, band_height: BandHeight?) {
+  var packer = Packer.new(picture.width, picture.height, band_height), packed = List<u8>()
   for y in 0..picture.height { packed.extend(packer.add_row(picture.row(y))) }
   io.save(path, packed + packer.finish())
 }
