@@ -130,7 +130,6 @@ pub fn read_opening<E>(
   claim if succeeds { result.2.is_at(intake, 0, []) }
 
   intake.fill(band.header_size, source)
-  prove intake.received() == intake.buffered()
   edge = read_start(intake.buffered(), max_bytes)
   proof band_format.the_start_is_read(intake.buffered(), edge)
   (edge.width, edge.height, Reader { edge, rows: [] })
@@ -186,11 +185,8 @@ fn buffer_band<E>(edit intake: Intake, edge: Edge, source: fn() -> List<u8>? fai
   }
 
   intake.fill(band.header_size, source)
-  spec start = intake.buffered()
   size = band.size_below(intake.buffered(), edge) else return
   intake.fill(size, source)
-  prove start + intake.buffered()[start.size..] == intake.buffered()
-  proof band_format.header_with_more(start, intake.buffered()[start.size..])
 }
 
 fn Reader.read_band(edit self, edit intake: Intake, above: ProofOnly<List<u8>>) fails Damaged {

@@ -1,6 +1,5 @@
 // Packs a picture a row at a time.
 
-import crc
 import ./band { BandHeight, Edge }
 import ./band_format { Banding }
 import ./coder { Encoder }
@@ -107,7 +106,6 @@ pub fn Packer.add_row(edit self, row: [u8]) -> List<u8> {
     if @rows_added < end { return [] }
 
     bottom = Edge { ..@top, y: end, checksum: @checksums.rows }
-    prove bottom.checksum == crc.crc32_of(0, @all_rows)
     @encoder.finish(edit @output)
     prove @output == before.after_row(@model.row, @width).writer.finished()
     @output = stuffing.stuff(@output)

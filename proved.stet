@@ -54,7 +54,6 @@ pub proof fn extra_bytes_are_reported(
   claim unpack(longer, max_bytes) fails Damaged(:trailing_bytes)
 
   forms.a_picture_reads_back(picture, band_height, packed)
-  prove packed + longer[packed.size..] == longer
   forms.damage_with_more(packed, longer[packed.size..])
   forms.limit_with_more(packed, longer[packed.size..], max_bytes)
 }

@@ -114,7 +114,6 @@ fn search(packed: [u8]) -> (Header?, List<Survivor>) {
 
   var first: Header? = none, survivors = List<Survivor>(), at: Size = 0
   while packed[at..].find_bytes(band.signature) is some(offset) {
-    invariant at <= packed.size and every survivor in survivors { survivor.is_in(packed) }
     decreases packed.size - at
 
     // The search goes on from here, and not from the band's end. A band that has lost its last byte

@@ -14,8 +14,6 @@ pub fn stuff(bytes: [u8]) -> List<u8> {
   var output = List<u8>()
   output.reserve(bytes.size)
   for at, byte in bytes {
-    invariant output == stuffed(bytes[..at])
-
     output.push(byte)
     if is_after_marker(bytes, at + 1) { output.push(0) }
   }
@@ -29,8 +27,6 @@ pub fn unstuff(bytes: [u8]) -> List<u8> {
   var output = List<u8>()
   output.reserve(bytes.size)
   for at, byte in bytes {
-    invariant output == unstuffed(bytes[..at])
-
     if not is_after_marker(bytes, at) { output.push(byte) }
   }
 

@@ -118,11 +118,8 @@ pub fn read_opening<E>(
     if intake.damage_at_end(source) is some(damage) { fail damage }
   }
 
-  // Without these steps, each user's release would need a long search.
-  reader = Reader { model: Model.new(width), decoder }
-  prove reader.model.unpacking(decoder, []) == Unpacking.at_first(intake.consumed[16..])
   prove format.rows_above(intake.consumed, 0) == []
-  (width, height, reader)
+  (width, height, Reader { model: Model.new(width), decoder })
 }
 
 // Reads row `y`. If the source fails, this can be called again.
@@ -148,7 +145,6 @@ pub fn Reader.read_row<E>(
   while @model.row.size < size {
     invariant @is_at(intake, y, returned)
       and (old intake).received().is_prefix_of(intake.received())
-    invariant @model.width == old @model.width and height == container.height_in(intake.consumed)
     decreases size - @model.row.size
 
     stretch = min(size - @model.row.size, stretch_size)

@@ -80,7 +80,6 @@ pub fn Unpacker.open<E>(
 
   var intake = Intake.new()
   (width, height, reader) = read_opening(edit intake, source, max_bytes)
-  proof the_data_agrees(reader, intake, width, height, 0, [])
   Unpacker { width, height, rows_read: 0, intake, reader, damage: none, all_rows: proof_only([]) }
 }
 

@@ -12,8 +12,6 @@ proof fn stuffing_comes_out(bytes: [u8]) {
   if bytes.last() is some(last) {
     earlier = bytes[..bytes.size - 1]
     stuffing_comes_out(earlier)
-    prove ends_with_marker(stuffed(earlier) + [last]) == ends_with_marker(bytes)
-    prove unstuffed(stuffed(earlier) + [last]) == bytes
   }
 }
 
@@ -75,7 +73,6 @@ proof fn a_row_is_banded(now: Banding, bytes: [u8]) {
 
   (width, count) = (now.top.width, now.y + 1 - now.top.y)
   (above, below) = (bytes[..now.size_above()], bytes[now.size_above()..])
-  prove count * ((width + 7) / 8) <= below.size
   rows = below[..count * ((width + 7) / 8)]
   prove row_in(below, width, count - 1) == row
   prove are_clean(below, width, count)
@@ -87,7 +84,6 @@ proof fn a_row_is_banded(now: Banding, bytes: [u8]) {
     container.pieces_add_up(above, rows)
     a_band_reads_back(now.top, next.top, below)
     a_band_is_read(now.written, now.top, above, added)
-    prove is_reached(next.written, next.top, next.rows)
   }
 }
 
@@ -133,13 +129,7 @@ proof fn a_changed_header_shows(bytes: [u8], at: Int, byte: u8) {
       and word_at(changed, 36) == word_at(bytes, 36)
   }
 
-  if at < 40 {
-    crc.crc32_shows_change(0, bytes[..40], at, byte)
-    prove changed[..40] == bytes[..40].with_item_at(at, byte)
-  } else {
-    big_endian_order(changed[40..44], bytes[40..44])
-    prove changed[..40] == bytes[..40]
-  }
+  if at < 40 { crc.crc32_shows_change(0, bytes[..40], at, byte) }
 }
 
 proof fn a_changed_band_shows(start: Progress, at: Int, byte: u8) {
@@ -150,19 +140,14 @@ proof fn a_changed_band_shows(start: Progress, at: Int, byte: u8) {
 
   claim changed.finished().unread != []
 
-  prove start.can_go_on()
   size = size_in(start.unread)
   if at < size {
     a_changed_header_shows(start.unread, at, byte)
     if at >= 48 {
       crc.crc32_shows_change(0, body_in(start.unread), at - 48, byte)
-      prove body_in(changed.unread) == body_in(start.unread).with_item_at(at - 48, byte)
     }
-
-    prove not changed.can_go_on()
   } else {
     band_alone(start.unread, start.edge)
-    prove start.unread[..size] + changed.unread[size..] == changed.unread
     band_with_more(start.unread[..size], start.edge, changed.unread[size..])
     next = start.next()
     prove changed.next() == Progress { ..next, unread: next.unread.with_item_at(at - size, byte) }

@@ -8,18 +8,14 @@ pub proof fn a_picture_reads_back(picture: Picture, band_height: BandHeight?, pa
 
   if band_height is some(rows) and picture.width > 0 and picture.height > 0 {
     band_format.a_picture_reads_back(picture.width, picture.height, picture.bytes, rows)
-    prove band_format.damage_in_header(packed) is none and is_banded(packed)
   } else {
     format.a_picture_reads_back(picture.width, picture.height, picture.bytes)
-    prove container.damage_in_header(packed) is none and not is_banded(packed)
   }
 }
 
 pub proof fn damage_with_more(packed: [u8], more: [u8]) {
   require more.size > 0, damage_in(packed) != :truncated
   claim damage_in(packed + more) == (damage_in(packed) else :trailing_bytes)
-
-  prove is_banded(packed + more) == is_banded(packed)
 
   if is_banded(packed) {
     band_format.damage_with_more(packed, more)
@@ -34,7 +30,6 @@ pub proof fn limit_with_more(packed: [u8], more: [u8], max_bytes: Size) {
   }
 
   if band_format.damage_in_header(packed) is none { band_format.header_with_more(packed, more) }
-  if container.damage_in_header(packed) is none { container.header_with_more(packed, more) }
 }
 
 pub proof fn a_changed_byte_shows(packed: [u8], at: Int, byte: u8) {
@@ -45,10 +40,10 @@ pub proof fn a_changed_byte_shows(packed: [u8], at: Int, byte: u8) {
   claim damage_in(changed) is not none
 
   if damage_in(changed) is none {
-    // The signatures differ in two bytes, so changing one can't make good data of the other form.
     good_data_has_its_form(packed)
-    good_data_has_its_form(changed)
-    prove is_banded(changed) == is_banded(packed)
+
+    // The signatures differ in two bytes, so changing one can't make good data of the other form.
+    prove is_banded(changed) == is_banded(packed) by { good_data_has_its_form(changed) }
     if is_banded(packed) {
       band_format.a_changed_byte_shows(packed, at, byte)
     } else {
@@ -62,10 +57,4 @@ proof fn good_data_has_its_form(packed: [u8]) {
   claim packed.size >= 8 and packed[3] == if is_banded(packed) { '2' } else { '1' }
   claim is_banded(packed)
     or packed == container.with_trailer(packed[..packed.size - 8], rows_in(packed))
-
-  if is_banded(packed) {
-    prove band_format.damage_in_header(packed) is none
-  } else {
-    prove container.damage_in_header(packed) is none
-  }
 }

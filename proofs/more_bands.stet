@@ -40,9 +40,6 @@ pub proof fn band_with_more(bytes: [u8], top: Edge, more: [u8]) {
   }
 
   header_with_more(bytes, more)
-  prove if bytes.size >= size_in(bytes) {
-    body_in(all) == body_in(bytes) and word_at(all, 36) == word_at(bytes, 36)
-  }
 }
 
 // A good band is still good without what follows it.
@@ -53,10 +50,6 @@ proof fn band_alone(bytes: [u8], top: Edge) {
 
   claim damage_in_band(alone, top) is none and size_in(alone) == size_in(bytes)
   claim rows_in_band(alone) == rows_in_band(bytes) and bottom_in(alone) == bottom_in(bytes)
-
-  prove alone + bytes[size_in(bytes)..] == bytes
-  header_with_more(alone, bytes[size_in(bytes)..])
-  band_with_more(alone, top, bytes[size_in(bytes)..])
 }
 
 spec fn Progress.with_more(self, more: [u8]) -> Progress {
@@ -101,10 +94,6 @@ pub spec fn has_size_of(packed: [u8], edge: Edge) -> Bool {
 pub proof fn the_start_is_read(packed: [u8], edge: Edge) {
   require has_size_of(packed, edge), edge.y == 0, edge.checksum == 0
   claim packed.size >= 48 and has_size_of(packed[..48], edge) and is_reached([], edge, [])
-
-  prove packed[..48] + packed[48..] == packed
-
-  header_with_more(packed[..48], packed[48..])
 }
 
 pub proof fn reached_with_more(consumed: [u8], edge: Edge, rows: [u8], more: [u8]) {
@@ -114,8 +103,6 @@ pub proof fn reached_with_more(consumed: [u8], edge: Edge, rows: [u8], more: [u8
 
   claim has_size_of(all, edge) and end_of(all) == Progress { edge, rows, unread: more }.finished()
 
-  prove all[..48] + all[48..] == all
-  header_with_more(all[..48], all[48..])
   bands_with_more(Progress.at_first(edge.width, edge.height, consumed), more)
 }
 
@@ -129,7 +116,5 @@ pub proof fn damage_with_more(packed: [u8], more: [u8]) {
     end = end_of(packed)
     bands_with_more(Progress.at_first(top_in(packed).width, top_in(packed).height, packed), more)
     if end.edge.y < end.edge.height { band_with_more(end.unread, end.edge, more) }
-    prove not end.with_more(more).can_go_on()
-    prove end_of(packed + more) == end.with_more(more)
   }
 }

@@ -152,7 +152,5 @@ pub proof fn bare_rows_read_back(start: Packing, bytes: [u8], width: Side, count
 
   packed = container.header(width, 0) + coded
   rows_only_add(start, bytes, width, count, container.header(width, 0))
-  prove packed[16..] == coded
-  prove Packing.at_first(width, 0).after_rows(bytes, width, count).writer.leads_to(packed)
   rows_read_back(width, 0, bytes, count, packed)
 }
