@@ -38,7 +38,8 @@
 - Data that's cut short is `:truncated`, even if it's empty. But if its header is intact and says
   that the picture is over `max_bytes`, it's `TooLarge`, whatever is wrong with the rest.
 - An Unpacker asks for pieces until it's up to 16 KB ahead of the row that it returns, or with
-  bands, until it has that row's band. It reads to the end of its source before it returns the last.
+  bands, until it has that row's band. It reads to the end of its source before it returns the
+  last row.
 - Once an Unpacker has found damage, every later call fails in the same way.
 - There are two packed forms, with bands and without, and speed alone is no reason to add a third.
 - A Packer hands back all of a band's bytes with the band's last row, so `finish` has none left.
