@@ -205,8 +205,8 @@ Where the proofs stop:
 - `Picture.drawn` and `Picture.blank` make the dots that they say.
 - The sizes, the speed and the memory.
 - A program that adds the package can be released. Its release proves some of the package's claims
-  again, so test/importers.sh tries two programs on this page. slow/everything.sh, which the gate
-  doesn't run, tries the one that salvages, and one that calls every function.
+  again, so test/importers.sh tries the last program on this page. slow/everything.sh, which the
+  gate doesn't run, tries the other two, and one that calls every function.
 
 ## What's checked as it runs
 A caller's mistakes panic: a band height of zero, a row of the wrong size, a row too many, `finish`

@@ -1,7 +1,7 @@
 #!/bin/sh
-# Adds the package to a new project, as a user would, and releases two of README.md's programs.
-# To try another in their place, pass its full path and the last line that it should print. The
-# README's are ../readme1.stet and so on.
+# Adds the package to a new project, as a user would, and releases README.md's program that goes a
+# row at a time. To try another in its place, pass its full path and the last line that it should
+# print. The README's are ../readme1.stet and so on.
 #
 # A user's release proves some of the package's claims again, and doesn't get proofs/found/. So it
 # can fail even though `stet prove` passes here.
@@ -32,6 +32,5 @@ expect_release() {
 if [ $# -gt 0 ]; then
   expect_release "$1" "$2"
 else
-  expect_release ../readme1.stet "the same picture: true"
   expect_release ../readme3.stet "f0f0"
 fi
