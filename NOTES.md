@@ -1,12 +1,11 @@
 # Notes
 
 ## Open questions
-- If bytes follow the last band, no band is damaged, so should an Unpacker give every row before it
-  fails? It holds back the very last row, as it does without bands. Otherwise a caller that asks for
-  just `height` rows would take damaged data for good.
-- Should `salvage` have a limit of its own? It has to make the whole picture, so with no
-  `max_bytes`, one forged header can ask for more memory than there is. For now it has no limit
-  unless it's given one, like `unpack`.
+- Is it enough that a strip checks all the packed bytes, but not the dots that it skips? The ticket
+  doesn't mention damage, so rule 2 stands, and damage anywhere refuses a strip. But only decoding
+  can check the rows' own checksum, or without bands, find where the data should end, and decoding
+  it all would take as long as unpacking. So if damaged bytes still match their checksums, by
+  forgery or by a chance of one in four billion, a strip can pass where `unpack` refuses.
 
 ## What must always hold
 1. The picture that I unpack is the very picture that I packed, dot for dot, whether it's blank,
@@ -28,6 +27,7 @@
     most.
 12. All that must hold for a picture without bands holds for one with them, but for that band of
     memory.
+13. A strip has the very rows that I packed there, dot for dot, with any band height or none.
 
 ## Other rules
 - A band height of zero, a row of the wrong size, a row too many, or `finish` before the last row is
@@ -40,6 +40,7 @@
 - An Unpacker asks for pieces until it's up to 16 KB ahead of the row that it returns, or with
   bands, until it has that row's band. It reads to the end of its source before it returns the
   last row.
+- With bytes after the last band, an Unpacker fails in place of the very last row.
 - Once an Unpacker has found damage, every later call fails in the same way.
 - There are two packed forms, with bands and without, and speed alone is no reason to add a third.
 - A Packer hands back all of a band's bytes with the band's last row, so `finish` has none left.
@@ -47,3 +48,7 @@
 - A band that's whole, but doesn't follow from the one before it, is `:bad_checksum`.
 - Any band's intact header gives salvage the picture's size, even if the rest of that band is lost.
 - Salvage is `TooLarge` whenever unpacking is, and also if the size that it finds is over the limit.
+- Salvage has no limit unless it's given one.
+- A strip's first row can't be negative, which is the caller's mistake. Its rows have no upper limit.
+- Even a strip with no rows is refused if the data is damaged, or the picture is over the limit.
+- The converter takes a strip's first and last rows together, and refuses one without the other.
