@@ -5,6 +5,7 @@ import ./band_format { Progress }
 import ./container { Damaged, TooLarge }
 import ./intake { Intake, RowOutcome }
 import ./picture { Side, are_rows, row_size }
+import ./strip { Strip }
 
 // Returns the top of the picture whose data starts with these bytes.
 fn read_start(bytes: [u8], max_bytes: Size) -> Edge fails Damaged | TooLarge {
@@ -51,6 +52,14 @@ pub fn unpack(packed: [u8], max_bytes: Size) -> (Side, Side, List<u8>) fails Dam
 
   if used < packed.size { fail Damaged.trailing_bytes }
   (edge.width, edge.height, bytes)
+}
+
+// Returns the picture's width and height, and the strip's rows.
+pub fn unpack_strip(packed: [u8], strip: Strip, max_bytes: Size) -> (Side, Side, List<u8>)
+    fails Damaged | TooLarge {
+  (width, height, rows) = unpack(packed, max_bytes)
+  above = rows[..strip.depth_in(height) * row_size(width)]
+  (width, height, above.last_items(strip.count_above(height) * row_size(width)))
 }
 
 // How far an Unpacker has got. `rows` has the latest band, which ends at `edge`.

@@ -15,6 +15,7 @@ const signature = "WCT1"
 
 pub const header_size = 16
 pub const trailer_size = 8
+const least_size = header_size + 8 + trailer_size
 
 // Why packed data was refused. Damage among the coded dots can show as any of the last three,
 // since it also hides where they end.
@@ -154,6 +155,13 @@ proof fn word_is_its_bytes(bytes: [u8], at: Size) {
   claim bytes[at..at + 4] == big_endian_bytes(bytes.load_be32(at), 4)
 }
 
+// Returns whether the data is long enough for a picture, and ends with the checksum of all the
+// rest. A header by itself also ends that way.
+pub fn has_good_seal(packed: [u8]) -> Bool {
+  end = packed.size - 4
+  packed.size >= least_size and packed.load_be32(end) == crc.crc32(0, packed[..end])
+}
+
 // The checksums of the rows and of the packed bytes so far.
 pub type Checksums { pub readonly rows: u32, packed: u32 }
 
@@ -185,6 +193,11 @@ pub fn Checksums.add_packed(edit self, bytes: [u8]) { @packed = crc.crc32(@packe
 
 pub fn Checksums.of(rows: [u8], packed: [u8]) -> Checksums {
   Checksums { rows: crc.crc32(0, rows), packed: crc.crc32(0, packed) }
+}
+
+// The same, given the checksum of rows that weren't kept.
+pub fn Checksums.with_rows(rows: u32, packed: [u8]) -> Checksums {
+  Checksums { rows, packed: crc.crc32(0, packed) }
 }
 
 // Returns the bytes that end the data.

@@ -50,6 +50,23 @@ pub fn decode_rows(width: Side, height: Side, coded: [u8]) -> (List<u8>, Size)? 
   (bytes, input.used)
 }
 
+// Like `decode_rows`, but only keeps the strip's rows. It also returns the checksum of all the rows
+// that it decoded.
+pub fn decode_strip(width: Side, depth: Side, coded: [u8], strip: Strip) -> (List<u8>, Size, u32)? {
+  var decoder = Decoder.new(try coded.be64(0)), input = Input { bytes: coded, used: window_size }
+  var model = Model.new(width), bytes = List<u8>(), checksum: u32 = 0
+  if width > 0 {
+    for y in 0..depth {
+      model.decode_to(row_size(width), edit decoder, edit input) catch _ { return none }
+      checksum = crc.crc32(checksum, model.row)
+      if strip.first <= y <= strip.last { bytes.extend(model.row) }
+      model.start_row()
+    }
+  }
+
+  (bytes, input.used, checksum)
+}
+
 // Decodes the current row from where it left off until it has `end` bytes.
 pub simd fn Model.decode_to(edit self, end: Size, edit decoder: Decoder, edit input: Input) {
   require @row.size <= end <= row_size(@width)

@@ -14,6 +14,7 @@
 
 part decoding, encoding, proofs/solid_areas, proofs/windows
 
+import crc
 import masks
 import ./coder { Color, Decoder, Encoder, Input, black, white, window_size }
 import ./estimates { Estimate, Estimates, Pattern, chance_of, estimate_after }
@@ -22,6 +23,7 @@ import ./picture {
   Side, are_clean, are_rows, byte_at, clear_spare_bits, dot_at, is_clean, row_size,
 }
 import ./solid { Crossing, range_after }
+import ./strip { Strip }
 
 const block_dots = 32
 const block_size = block_dots / 8

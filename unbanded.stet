@@ -4,8 +4,9 @@ import ./coder { Decoder, Input, window_size }
 import ./container { Checksums, Damaged, TooLarge, header_size }
 import ./format { Unpacking }
 import ./intake { Intake, RowOutcome }
-import ./model { Model, decode_rows }
+import ./model { Model, decode_rows, decode_strip }
 import ./picture { Side, are_rows, row_size }
+import ./strip { Strip }
 
 // Returns the width, the height and the rows.
 pub fn unpack(packed: [u8], max_bytes: Size) -> (Side, Side, List<u8>) fails Damaged | TooLarge {
@@ -31,6 +32,28 @@ pub fn unpack(packed: [u8], max_bytes: Size) -> (Side, Side, List<u8>) fails Dam
   checksums = Checksums.of(bytes, packed[..used])
   proof container.damage_is_found(checksums, bytes, packed, used)
   if checksums.damage_in(packed[used..]) is some(damage) { fail damage }
+  (width, height, bytes)
+}
+
+// Returns the picture's width and height, and the strip's rows.
+pub fn unpack_strip(packed: [u8], strip: Strip, max_bytes: Size) -> (Side, Side, List<u8>)
+    fails Damaged | TooLarge {
+  (width, height) = container.read_header(packed)
+  container.check_limit(width, height, max_bytes)
+
+  // The last checksum vouches for the bytes below the strip. If it fails, only decoding them can
+  // tell what the damage is. With no width, there's no time to save.
+  can_stop_early = width > 0 and container.has_good_seal(packed)
+  depth = if can_stop_early { strip.depth_in(height) } else { height }
+  (bytes, coded_size, checksum) =
+    decode_strip(width, depth, packed[header_size..], strip) else fail Damaged.truncated
+
+  if depth == height {
+    used = header_size + coded_size
+    checksums = Checksums.with_rows(checksum, packed[..used])
+    if checksums.damage_in(packed[used..]) is some(damage) { fail damage }
+  }
+
   (width, height, bytes)
 }
 

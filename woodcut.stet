@@ -16,6 +16,7 @@ import ./model { Model }
 import ./packer
 import ./picture as pictures
 import ./salvaging
+import ./strip { Strip }
 import ./unbanded
 import ./unpacker
 
@@ -117,6 +118,29 @@ pub fn unpack(packed: [u8], max_bytes: Size = system.default_decode_limit) -> Pi
   }
 
   Picture.of_bytes(width, height, bytes) else panic("every row has been unpacked")
+}
+
+// Unpacks just the rows from `first` to `last`, which count from 0 and are both included. A strip
+// stops at the picture's bottom, so it may have no rows. It decodes no more than it has to, but
+// checks every byte, so damage outside the strip is refused too. `max_bytes` counts the full
+// picture.
+pub fn unpack_strip(
+  packed: [u8],
+  first: Int,
+  last: Int,
+  max_bytes: Size = system.default_decode_limit,
+) -> Picture fails Damaged | TooLarge {
+  require 0 <= first <= last
+
+  strip = Strip { first, last }
+  (width, height, bytes) = if band.starts(packed) {
+    banded.unpack_strip(packed, strip, max_bytes)
+  } else {
+    unbanded.unpack_strip(packed, strip, max_bytes)
+  }
+
+  Picture.of_bytes(width, strip.count_above(height), bytes)
+    else panic("each of its rows has been unpacked")
 }
 
 // Recovers every band whose bytes have survived, and says which rows are lost. It fails as `unpack`

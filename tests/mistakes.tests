@@ -3,7 +3,8 @@
 
 import sim
 import tasks
-import ../woodcut { Packer, Picture, pack }
+import ../woodcut { BandHeight, Packer, Picture, pack, unpack_strip }
+import ./samples { pattern }
 
 // Gives a Packer of 9 by 2 dots rows of these sizes, and returns whether it got through.
 fn can_pack(row_sizes: List<Size>, should_finish: Bool) -> Bool {
@@ -43,6 +44,22 @@ fn can_pack_in_bands(band_height: Int, is_whole: Bool) -> Bool {
 test "a band height is from 1 to 4294967295" {
   band_height = each(-1, 0, 1, 4_294_967_295, 4_294_967_296)
   expect can_pack_in_bands(band_height, each(false, true)) == (band_height is 1 | 4_294_967_295)
+}
+
+fn can_unpack_strip(first: Int, last: Int, band_height: BandHeight?) -> Bool {
+  sim.allow_panics(1)
+  tasks.isolated(() => {
+    _ = unpack_strip(pack(pattern(), band_height), first, last)
+    true
+  }) catch _ {
+    false
+  }
+}
+
+test "a strip's first row is from 0 to its last, even below the picture" {
+  band_height = each(none, some(1), some(32), some(100))
+  expect can_unpack_strip(5, 5, band_height) and not can_unpack_strip(5, 4, band_height)
+  expect not can_unpack_strip(201, 200, band_height) and not can_unpack_strip(-1, 4, band_height)
 }
 
 type Access = get_dot | set_dot | get_row
