@@ -21,6 +21,7 @@ import ./container { Damaged }
 import ./forms
 import ./model { decode_rows }
 import ./picture { Side, are_rows, row_size }
+import ./strip { Strip }
 import ./stuffing
 
 pub const signature = "WCB2"
@@ -162,11 +163,31 @@ pub fn read_below(bytes: [u8], top: Edge) -> Band fails Damaged {
       and are_rows(result.rows, top.width, result.bottom.y - top.y)
   }
 
+  (header, body) = parts_below(bytes, top)
+  rows = header.decode(body) else fail :bad_checksum
+  Band { rows, bottom: header.bottom, size: header_size + body.size }
+}
+
+// Like `read_below`, but only keeps the strip's rows. If the band has none of them, its bytes are
+// checked and not decoded.
+pub fn read_strip_below(bytes: [u8], top: Edge, strip: Strip) -> Band fails Damaged {
+  (header, body) = parts_below(bytes, top)
+  (bottom, size) = (header.bottom, header_size + body.size)
+  if strip.last < top.y or bottom.y <= strip.first {
+    if not header.matches(body) { fail :bad_checksum }
+    return Band { rows: [], bottom, size }
+  }
+
+  rows = header.decode(body) else fail :bad_checksum
+  Band { rows: strip.cut_from(rows, top.width, top.y, bottom.y), bottom, size }
+}
+
+// Returns that band's header, and its body, unchecked.
+fn parts_below(bytes: [u8], top: Edge) -> (Header, [u8]) fails Damaged {
   header = read_header(bytes)
   if header.top != top { fail :bad_checksum }
   body = header.body_in(bytes) else fail :truncated
-  rows = header.decode(body) else fail :bad_checksum
-  Band { rows, bottom: header.bottom, size: header_size + body.size }
+  (header, body)
 }
 
 // Returns how many bytes that band takes, or none if its header is enough to refuse it.

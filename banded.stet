@@ -57,9 +57,15 @@ pub fn unpack(packed: [u8], max_bytes: Size) -> (Side, Side, List<u8>) fails Dam
 // Returns the picture's width and height, and the strip's rows.
 pub fn unpack_strip(packed: [u8], strip: Strip, max_bytes: Size) -> (Side, Side, List<u8>)
     fails Damaged | TooLarge {
-  (width, height, rows) = unpack(packed, max_bytes)
-  above = rows[..strip.depth_in(height) * row_size(width)]
-  (width, height, above.last_items(strip.count_above(height) * row_size(width)))
+  var edge = read_start(packed, max_bytes), used: Size = 0, bytes = List<u8>()
+  while edge.y < edge.height {
+    next = band.read_strip_below(packed[used..], edge, strip)
+    bytes.extend(next.rows)
+    (edge, used) = (next.bottom, used + next.size)
+  }
+
+  if used < packed.size { fail Damaged.trailing_bytes }
+  (edge.width, edge.height, bytes)
 }
 
 // How far an Unpacker has got. `rows` has the latest band, which ends at `edge`.

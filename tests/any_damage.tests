@@ -2,7 +2,7 @@
 
 import random
 import ../model { decode_rows }
-import ../woodcut { Damaged, Picture, RowRange, pack, salvage, unpack }
+import ../woodcut { Damaged, Picture, RowRange, pack, salvage, unpack, unpack_strip }
 import ./samples { Sample, SmallBandHeight, bands_of, pattern, read_by_rows }
 
 type Kind = flip | zero | drop | cut | insert_noise | repeat | move
@@ -32,6 +32,12 @@ fn expect_no_more_harm(picture: Picture, band_height: SmallBandHeight, bytes: [u
   (rows, found) = read_by_rows(bytes, 7)
   expect picture.bytes.starts_with(rows) and (found is not none) == is_damaged
   expect (unpack(bytes) == picture) catch Damaged(failure) { found == failure }
+
+  middle = picture.height / 2
+  expect (unpack_strip(bytes, middle, middle).bytes == picture.row(middle)
+      and not is_damaged) catch Damaged(failure) {
+    found == failure
+  }
 
   if not bands.any(band => bytes.contains(band[..48])) {
     expect salvage(bytes) fails Damaged(_)
