@@ -1,20 +1,29 @@
-// Converts between binary PBM files and packed woodcuts. `pack` and `unpack` go a row at a time,
-// and save nothing unless the whole input is good. `salvage` saves what it can.
+// Converts between binary PBM files and packed woodcuts. `pack` and `unpack` save nothing unless
+// the whole input is good, and go a row at a time, but for a strip. `salvage` saves what it can.
 
 import cli
 import error
 import io
-import woodcut { BandHeight, Packer, Side, Unpacker }
+import woodcut { BandHeight, Packer, Picture, Side, Unpacker }
 
 // Packs a black-and-white picture, unpacks one, or salvages one that's damaged.
 type Command =
   | pack(pbm: cli.File, packed: cli.File, PackOptions)  // pack a binary PBM file
-  | unpack(packed: cli.File, pbm: cli.File)  // unpack to a binary PBM file
+  | unpack(packed: cli.File, pbm: cli.File, UnpackOptions)  // unpack to a binary PBM file
   | salvage(packed: cli.File, pbm: cli.File)  // unpack what's left, and list the lost rows
 
 data PackOptions {
   band_height: BandHeight?,  // pack in bands of this many rows, such as 256
 }
+
+data UnpackOptions {
+  first_row: RowNumber?,  // save just a strip, from this row, counting from 0
+  last_row: RowNumber?,   // to this row, which is included
+}
+  where (first_row is none) == (last_row is none), "--first-row and --last-row go together",
+    (first_row else 0) <= (last_row else 0), "--first-row can't be greater than --last-row"
+
+type RowNumber = Int where it >= 0
 
 Command is cli.Cli
 
@@ -22,7 +31,9 @@ fn main() -> u8 {
   command = cli.read<Command>("pbm") catch e { return cli.report(e) }
   match command {
     :pack(from, to, options) => pack(from.path(), to.path(), options.band_height)
-    :unpack(from, to) => unpack(from.path(), to.path())
+    :unpack(from, to, UnpackOptions { first_row: some(first), last_row: some(last) }) =>
+      unpack_strip(from.path(), to.path(), first, last)
+    :unpack(from, to, _) => unpack(from.path(), to.path())
     :salvage(from, to) => salvage(from.path(), to.path())
   }
 
@@ -65,17 +76,24 @@ fn unpack(from: Path, to: Path) {
   })
 }
 
+fn unpack_strip(from: Path, to: Path, first: RowNumber, last: RowNumber) {
+  save(to, woodcut.unpack_strip(io.read(from), first, last))
+}
+
 fn salvage(from: Path, to: Path) {
   salvaged = woodcut.salvage(io.read(from))
-  io.save_with(to, add => {
-    add(pbm_header(salvaged.picture.width, salvaged.picture.height))
-    add(salvaged.picture.bytes)
-  })
-
+  save(to, salvaged.picture)
   for rows in salvaged.lost { Console.print("lost rows {rows.first} to {rows.last}") }
   if salvaged.is_damaged {
     fail error.other("the packed woodcut is damaged, and what was left of it has been saved")
   }
+}
+
+fn save(to: Path, picture: Picture) {
+  io.save_with(to, add => {
+    add(pbm_header(picture.width, picture.height))
+    add(picture.bytes)
+  })
 }
 
 fn pbm_header(width: Side, height: Side) -> Text { "P4\n{width} {height}\n" }

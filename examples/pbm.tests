@@ -1,4 +1,6 @@
+import codec
 import server/scenarios { CommandResult, read_file_bytes, run_command, write_file }
+import ../tests/samples { pattern }
 
 const landscape: [u8] = embed "../tests/kept/landscape.pbm"
 
@@ -82,6 +84,44 @@ test "a band height of zero, or data with nothing to salvage, saves nothing" wit
     write_file("in", landscape)
     expect run_command("pack --band-height 0 in out").exit_code == 2
     expect run_command("salvage in out").exit_code == 1
+    expect read_file_bytes("out") is none
+  })
+}
+
+test "given a first and a last row, it saves just that strip" with scenarios {
+  packed = woodcut.pack(pattern(), each(none, some(1), some(32), some(100)))
+  rows = codec.from_hex("81020408102040813c78f1e3c78f1e3c") else panic("it's hex")
+  scenarios.run(main, autostart: false, () => {
+    write_file("in", packed)
+    expect run_command("unpack --first-row 31 --last-row 32 in out") == CommandResult {}
+    expect read_file_bytes("out") == some(concat(["P4\n64 2\n", rows]))
+    expect run_command("unpack --first-row 100 --last-row 4294967295 in out") == CommandResult {}
+    expect read_file_bytes("out") == some(copy "P4\n64 0\n".bytes)
+  })
+}
+
+test "rows that make no strip are refused with a message, and nothing is saved" with scenarios {
+  packed = woodcut.pack(pattern(), each(none, some(1), some(32), some(100)))
+  (options, message) = each(
+    ("--first-row 5 --last-row 4", "--first-row can't be greater than --last-row"),
+    ("--first-row 5", "--first-row and --last-row go together"),
+    ("--last-row 4", "--first-row and --last-row go together"),
+    ("--first-row=-1 --last-row 4", "--first-row"),
+  )
+
+  scenarios.run(main, autostart: false, () => {
+    write_file("in", packed)
+    refusal = run_command("unpack {options} in out")
+    expect refusal.exit_code == 2 and refusal.stderr.contains(message)
+    expect read_file_bytes("out") is none
+  })
+}
+
+test "a strip isn't saved if there's damage below it" with scenarios {
+  packed = woodcut.pack(pattern(), each(none, some(32)))
+  scenarios.run(main, autostart: false, () => {
+    write_file("in", packed[..packed.size - 1])
+    expect run_command("unpack --first-row 0 --last-row 0 in out").exit_code == 1
     expect read_file_bytes("out") is none
   })
 }
