@@ -24,6 +24,7 @@ fn main() {
   check_woodcut("scanned woodcut", true, 0x4ced_8101)
   check_bands()
   check_salvage_time()
+  check_strips()
 }
 
 // The checksum that ends the packed data, and covers all the rest. The first version worked these
@@ -135,6 +136,45 @@ fn check_salvage(name: Str, packed: [u8], picture: Picture, lost: [RowRange]) {
     if lost.any(rows => rows.first <= y <= rows.last) { continue }
     if salvaged.picture.row(y) != picture.row(y) { fail error.other("row {y} changed") }
   }
+}
+
+// Checks what share of the whole picture's time a strip of a scanned woodcut takes.
+fn check_strips() {
+  print = Woodcut.new(5000, 4000, true, 1)
+  picture = Picture.drawn(5000, 4000, (x, y) => print.is_black(x, y))
+
+  // The slowest 100 rows are among those that lie across two bands.
+  banded = woodcut.pack(picture, 256)
+  for edge in 256..4000 by 256 {
+    check_strip("in bands", banded, picture, edge - 1, edge + 98, 25)
+  }
+
+  plain = woodcut.pack(picture)
+  check_strip("without bands", plain, picture, 0, 99, 25)
+  check_strip("without bands", plain, picture, 3900, 3999, 150)
+  check_strip("without bands", plain, picture, 0, 3999, 150)
+}
+
+fn check_strip(form: Str, packed: [u8], picture: Picture, first: Int, last: Int, max_percent: Int) {
+  size = woodcut.row_size(picture.width)
+
+  // The two take turns, and each one's best time counts, so that a busy machine favors neither.
+  var strip_time = time_limit, whole_time = time_limit
+  for _ in 0..7 {
+    start = Clock.monotonic()
+    strip = woodcut.unpack_strip(packed, first, last)
+    middle = Clock.monotonic()
+    whole = woodcut.unpack(packed)
+    strip_time = min(strip_time, middle - start)
+    whole_time = min(whole_time, Clock.monotonic() - middle)
+    if whole != picture or strip.bytes != picture.bytes[first * size..(last + 1) * size] {
+      fail error.other("the rows changed")
+    }
+  }
+
+  percent = (100 * strip_time.micros()).ceil_div(whole_time.micros())
+  Console.print("rows {first} to {last} {form} take {strip_time.ms()} ms, {percent}% of the whole")
+  if percent > max_percent { fail error.other("that's too slow") }
 }
 
 fn timed<T, E>(name: Str, work: fn() -> T fails E) -> T {
