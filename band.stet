@@ -171,10 +171,27 @@ pub fn read_below(bytes: [u8], top: Edge) -> Band fails Damaged {
 // Like `read_below`, but only keeps the strip's rows. If the band has none of them, its bytes are
 // checked and not decoded.
 pub fn read_strip_below(bytes: [u8], top: Edge, strip: Strip) -> Band fails Damaged {
+  claim if fails Damaged(damage) { band_format.damage_in_band(bytes, top) == damage }
+  claim if succeeds {
+    band_format.is_sealed_band(bytes) and band_format.top_in(bytes) == top
+  }
+
+  claim if succeeds {
+    result.rows == strip.part_of(band_format.rows_in_band(bytes), top.width, top.y)
+      and result.bottom == band_format.bottom_in(bytes)
+      and result.size == band_format.size_in(bytes)
+      and are_rows(
+        result.rows,
+        top.width,
+        strip.count_above(result.bottom.y) - strip.count_above(top.y),
+      )
+  }
+
   (header, body) = parts_below(bytes, top)
   (bottom, size) = (header.bottom, header_size + body.size)
   if strip.last < top.y or bottom.y <= strip.first {
     if not header.matches(body) { fail :bad_checksum }
+    proof band_format.a_band_has_its_rows(bytes)
     return Band { rows: [], bottom, size }
   }
 

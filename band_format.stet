@@ -4,7 +4,7 @@
 // Like format.stet, it calls none of the code that it judges, and keeps its own copy of each
 // number.
 
-part proofs/band_round_trip, proofs/more_bands
+part proofs/band_round_trip, proofs/more_bands, proofs/skipped_bands
 
 import crc
 import ./band { BandHeight, Edge }
@@ -173,6 +173,13 @@ pub spec fn damage_in_band(bytes: [u8], top: Edge) -> Damaged? {
   if word_at(bytes, 36) != crc.crc32_of(0, body_in(bytes)) { return :bad_checksum }
   if not leads_down(top, bottom_in(bytes), unstuffed(body_in(bytes))) { return :bad_checksum }
   none
+}
+
+// The band's bytes are all there and pass their checksums, whatever its dots decode to.
+pub spec fn is_sealed_band(bytes: [u8]) -> Bool {
+  damage_in_header(bytes) is none
+    and size_in(bytes) <= bytes.size
+    and word_at(bytes, 36) == crc.crc32_of(0, body_in(bytes))
 }
 
 // How far unpacking has got. `rows` has all the rows above `edge`.

@@ -5,7 +5,7 @@ import ./band_format { Progress }
 import ./container { Damaged, TooLarge }
 import ./intake { Intake, RowOutcome }
 import ./picture { Side, are_rows, row_size }
-import ./strip { Strip }
+import ./strip { Strip, parts_join }
 
 // Returns the top of the picture whose data starts with these bytes.
 fn read_start(bytes: [u8], max_bytes: Size) -> Edge fails Damaged | TooLarge {
@@ -57,9 +57,54 @@ pub fn unpack(packed: [u8], max_bytes: Size) -> (Side, Side, List<u8>) fails Dam
 // Returns the picture's width and height, and the strip's rows.
 pub fn unpack_strip(packed: [u8], strip: Strip, max_bytes: Size) -> (Side, Side, List<u8>)
     fails Damaged | TooLarge {
+  claim terminates
+  claim never panics
+  claim (fails TooLarge) == band_format.is_too_large(packed, max_bytes)
+
+  // A band that's skipped may hide dots that fail their checksum.
+  spec may_be_hidden = band_format.damage_in(packed) == :bad_checksum
+  claim if fails Damaged(damage) { band_format.damage_in(packed) == damage or may_be_hidden }
+  claim if succeeds { band_format.damage_in(packed) is none or may_be_hidden }
+
+  claim if succeeds {
+    band_format.has_size_of(packed, Edge.top_of(result.0, result.1))
+      and are_rows(result.2, result.0, strip.count_above(result.1))
+  }
+
+  claim if succeeds and band_format.damage_in(packed) is none {
+    result.2 == strip.part_of(band_format.rows_in(packed), result.0, 0)
+  }
+
+  spec var rows: List<u8> = []
   var edge = read_start(packed, max_bytes), used: Size = 0, bytes = List<u8>()
   while edge.y < edge.height {
+    invariant used <= packed.size
+      and edge.y <= edge.height
+      and band_format.has_size_of(packed, edge)
+    invariant are_rows(bytes, edge.width, strip.count_above(edge.y))
+    invariant may_be_hidden
+      or Progress { edge, rows, unread: packed[used..] }.finished() == band_format.end_of(packed)
+        and rows.size == (edge.width + 7) / 8 * edge.y
+        and bytes == strip.part_of(rows, edge.width, 0)
+    decreases edge.height - edge.y
+
     next = band.read_strip_below(packed[used..], edge, strip)
+    proof {
+      count = strip.count_above(edge.y)
+      picture.rows_join(
+        bytes,
+        next.rows,
+        edge.width,
+        count,
+        strip.count_above(next.bottom.y) - count,
+      )
+      band_format.a_band_has_its_rows(packed[used..])
+      if not may_be_hidden {
+        parts_join(strip, rows, band_format.rows_in_band(packed[used..]), edge.width, edge.y)
+      }
+    }
+
+    spec rows = rows + band_format.rows_in_band(packed[used..])
     bytes.extend(next.rows)
     (edge, used) = (next.bottom, used + next.size)
   }

@@ -53,17 +53,43 @@ pub fn decode_rows(width: Side, height: Side, coded: [u8]) -> (List<u8>, Size)? 
 // Like `decode_rows`, but only keeps the strip's rows. It also returns the checksum of all the rows
 // that it decoded.
 pub fn decode_strip(width: Side, depth: Side, coded: [u8], strip: Strip) -> (List<u8>, Size, u32)? {
+  spec first = Unpacking.at_first(coded)
+
+  claim terminates
+  claim never panics
+  claim (result is none) == (coded.size < 8 or first.at_row(width, depth).reader.is_short)
+  claim if result is some((rows, used, checksum)) {
+    rows == strip.part_of(first.first_rows(width, depth), width, 0)
+      and are_rows(rows, width, strip.count_above(depth))
+      and used + first.at_row(width, depth).reader.unread.size == coded.size
+      and checksum == crc.crc32_of(0, first.first_rows(width, depth))
+  }
+
   var decoder = Decoder.new(try coded.be64(0)), input = Input { bytes: coded, used: window_size }
   var model = Model.new(width), bytes = List<u8>(), checksum: u32 = 0
   if width > 0 {
     for y in 0..depth {
+      invariant model.width == width and model.row.size == 0 and input.bytes == coded
+      invariant model.unpacking(decoder, input.unread()) == first.at_row(width, y)
+      invariant are_rows(bytes, width, strip.count_above(y))
+      invariant bytes == strip.part_of(first.first_rows(width, y), width, 0)
+      invariant checksum == crc.crc32_of(0, first.first_rows(width, y))
+
+      proof format.short_rows_stay_short(first, width, y + 1, depth)
       model.decode_to(row_size(width), edit decoder, edit input) catch _ { return none }
+      proof {
+        format.rows_only_grow(first, width, y, y)
+        parts_join(strip, first.first_rows(width, y), model.row, width, y)
+        picture.rows_join(bytes, model.row, width, strip.count_above(y), 1)
+      }
+
       checksum = crc.crc32(checksum, model.row)
       if strip.first <= y <= strip.last { bytes.extend(model.row) }
       model.start_row()
     }
   }
 
+  proof format.empty_rows_read_nothing(first, depth)
   (bytes, input.used, checksum)
 }
 

@@ -23,7 +23,7 @@ import ./picture {
   Side, are_clean, are_rows, byte_at, clear_spare_bits, dot_at, is_clean, row_size,
 }
 import ./solid { Crossing, range_after }
-import ./strip { Strip }
+import ./strip { Strip, parts_join }
 
 const block_dots = 32
 const block_size = block_dots / 8

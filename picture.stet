@@ -65,6 +65,15 @@ pub proof fn rows_join(upper: [u8], lower: [u8], width: Side, above: Int, below:
   }
 }
 
+pub proof fn rows_are_cut(bytes: [u8], width: Side, count: Int, start: Int, end: Int) {
+  spec cut = bytes[start * ((width + 7) / 8)..end * ((width + 7) / 8)]
+
+  require 0 <= start <= end <= count, bytes.size == (width + 7) / 8 * count
+
+  claim every y in 0..end - start { row_in(cut, width, y) == row_in(bytes, width, start + y) }
+  claim if are_rows(bytes, width, count) { are_rows(cut, width, end - start) }
+}
+
 spec fn has_same_dots(first: [u8], second: [u8], width: Side, y: Int) -> Bool {
   every x in 0..width {
     dot_at(row_in(first, width, y), x) == dot_at(row_in(second, width, y), x)

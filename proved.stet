@@ -4,7 +4,8 @@ import streams
 import ./band_format { Banding }
 import ./format
 import ./forms
-import ./woodcut { BandHeight, Damaged, Packer, Picture, Unpacker, pack, unpack }
+import ./picture as pictures
+import ./woodcut { BandHeight, Damaged, Packer, Picture, Unpacker, pack, unpack, unpack_strip }
 
 spec fn is_within(picture: Picture, max_bytes: Size) -> Bool {
   picture.bytes.size <= max_bytes and picture.height <= max_bytes
@@ -16,6 +17,33 @@ pub proof fn a_picture_comes_back(picture: Picture, band_height: BandHeight?, ma
   claim unpack(pack(picture, band_height), max_bytes) == picture
 
   forms.a_picture_reads_back(picture, band_height, pack(picture, band_height))
+}
+
+// A strip has the very rows that were packed there, and stops at the picture's bottom.
+pub fn a_strip_comes_back(
+  picture: Picture,
+  band_height: BandHeight?,
+  first: Int,
+  last: Int,
+  max_bytes: Size,
+) -> Picture {
+  proved require is_within(picture, max_bytes) and 0 <= first <= last
+
+  claim succeeds
+  claim if succeeds {
+    result.width == picture.width
+      and result.height == max(min(last + 1, picture.height) - first, 0)
+      and every y in 0..result.height { result.row(y) == picture.row(first + y) }
+  }
+
+  packed = pack(picture, band_height)
+  proof forms.a_picture_reads_back(picture, band_height, packed)
+  strip = unpack_strip(packed, first, last, max_bytes)
+  proof if strip.height > 0 {
+    pictures.rows_are_cut(picture.bytes, picture.width, picture.height, first, first + strip.height)
+  }
+
+  strip
 }
 
 // Data that's cut short anywhere is reported as truncated.

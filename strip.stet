@@ -1,6 +1,6 @@
 // The rows of a picture that a caller has asked for.
 
-import ./picture { Side, row_size }
+import ./picture { Side, are_rows, row_size }
 
 // The rows from `first` to `last`, both included. The picture needn't have them all, or any.
 pub data Strip { first: Int, last: Int } where 0 <= first <= last
@@ -19,6 +19,25 @@ pub fn Strip.depth_in(self, height: Side) -> Side {
 pub fn Strip.cut_from(self, rows: [u8], width: Side, top: Side, bottom: Side) -> [u8] {
   require top <= @last, max(@first, top) < bottom, rows.size == row_size(width) * (bottom - top)
 
+  claim result == @part_of(rows, width, top)
+  claim if are_rows(rows, width, bottom - top) {
+    are_rows(result, width, @count_above(bottom) - @count_above(top))
+  }
+
   (start, end) = (max(@first, top) - top, @depth_in(bottom) - top)
+  proof picture.rows_are_cut(rows, width, bottom - top, start, end)
   rows[start * row_size(width)..end * row_size(width)]
+}
+
+// Returns its part of `rows`, which start at row `top`.
+pub spec fn Strip.part_of(self, rows: [u8], width: Side, top: Int) -> [u8] {
+  start = max((@first - top) * ((width + 7) / 8), 0)
+  end = min((@last + 1 - top) * ((width + 7) / 8), rows.size)
+  if start < end { rows[start..end] } else { [] }
+}
+
+pub proof fn parts_join(strip: Strip, upper: [u8], lower: [u8], width: Side, y: Int) {
+  require upper.size == (width + 7) / 8 * y
+  claim strip.part_of(upper + lower, width, 0)
+    == strip.part_of(upper, width, 0) + strip.part_of(lower, width, y)
 }

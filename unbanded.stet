@@ -38,6 +38,18 @@ pub fn unpack(packed: [u8], max_bytes: Size) -> (Side, Side, List<u8>) fails Dam
 // Returns the picture's width and height, and the strip's rows.
 pub fn unpack_strip(packed: [u8], strip: Strip, max_bytes: Size) -> (Side, Side, List<u8>)
     fails Damaged | TooLarge {
+  claim terminates
+  claim never panics
+  claim (fails TooLarge) == container.is_too_large(packed, max_bytes)
+  claim if fails Damaged(damage) { format.damage_in(packed) == damage }
+  claim if succeeds {
+    container.damage_in_header(packed) is none
+      and result.0 == container.width_in(packed)
+      and result.1 == container.height_in(packed)
+      and result.2 == strip.part_of(format.rows_in(packed), result.0, 0)
+      and are_rows(result.2, result.0, strip.count_above(result.1))
+  }
+
   (width, height) = container.read_header(packed)
   container.check_limit(width, height, max_bytes)
 
@@ -45,12 +57,18 @@ pub fn unpack_strip(packed: [u8], strip: Strip, max_bytes: Size) -> (Side, Side,
   // tell what the damage is. With no width, there's no time to save.
   can_stop_early = width > 0 and container.has_good_seal(packed)
   depth = if can_stop_early { strip.depth_in(height) } else { height }
+  proof if packed.size >= 24 {
+    format.short_rows_stay_short(Unpacking.at_first(packed[16..]), width, depth, height)
+  }
+
   (bytes, coded_size, checksum) =
     decode_strip(width, depth, packed[header_size..], strip) else fail Damaged.truncated
 
+  proof format.rows_only_grow(Unpacking.at_first(packed[16..]), width, depth, height)
   if depth == height {
     used = header_size + coded_size
     checksums = Checksums.with_rows(checksum, packed[..used])
+    proof container.damage_is_found(checksums, format.rows_in(packed), packed, used)
     if checksums.damage_in(packed[used..]) is some(damage) { fail damage }
   }
 

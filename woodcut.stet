@@ -132,6 +132,21 @@ pub fn unpack_strip(
 ) -> Picture fails Damaged | TooLarge {
   require 0 <= first <= last
 
+  claim terminates
+  claim never panics
+  claim (fails TooLarge) == forms.is_too_large(packed, max_bytes)
+  claim if succeeds {
+    result.bytes.size <= max_bytes and result.height <= max_bytes
+  }
+
+  // Good data is never called damaged, and gives just the rows that were asked for.
+  claim if fails Damaged(_) { forms.damage_in(packed) is not none }
+  claim if succeeds and forms.damage_in(packed) is none {
+    result.width == forms.width_in(packed)
+      and result.height == max(min(last + 1, forms.height_in(packed)) - first, 0)
+      and result.bytes == Strip { first, last }.part_of(forms.rows_in(packed), result.width, 0)
+  }
+
   strip = Strip { first, last }
   (width, height, bytes) = if band.starts(packed) {
     banded.unpack_strip(packed, strip, max_bytes)

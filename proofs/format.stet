@@ -152,3 +152,14 @@ pub proof fn empty_rows_read_nothing(start: Unpacking, count: Int) {
 
   if count > 0 { empty_rows_read_nothing(start, count - 1) }
 }
+
+pub proof fn rows_only_grow(start: Unpacking, width: Side, fewer: Int, count: Int) {
+  require start.x == 0, 0 <= fewer <= count
+  claim start.first_rows(width, fewer).size == (width + 7) / 8 * fewer
+  claim start.first_rows(width, count).size == (width + 7) / 8 * count
+  claim start.first_rows(width, fewer).is_prefix_of(start.first_rows(width, count))
+
+  if count > 0 {
+    rows_only_grow(start, width, min(fewer, count - 1), count - 1)
+  }
+}
