@@ -182,6 +182,13 @@ pub spec fn is_sealed_band(bytes: [u8]) -> Bool {
     and word_at(bytes, 36) == crc.crc32_of(0, body_in(bytes))
 }
 
+// The data is such bands, and nothing else.
+pub spec fn is_sealed(bytes: [u8]) -> Bool {
+  decreases bytes.size
+
+  bytes.size == 0 or is_sealed_band(bytes) and is_sealed(bytes[size_in(bytes)..])
+}
+
 // How far unpacking has got. `rows` has all the rows above `edge`.
 pub spec data Progress { edge: Edge, rows: List<u8>, unread: List<u8> }
 

@@ -65,6 +65,7 @@ pub fn unpack_strip(packed: [u8], strip: Strip, max_bytes: Size) -> (Side, Side,
   spec may_be_hidden = band_format.damage_in(packed) == :bad_checksum
   claim if fails Damaged(damage) { band_format.damage_in(packed) == damage or may_be_hidden }
   claim if succeeds { band_format.damage_in(packed) is none or may_be_hidden }
+  claim if succeeds { band_format.is_sealed(packed) }
 
   claim if succeeds {
     band_format.has_size_of(packed, Edge.top_of(result.0, result.1))
@@ -82,6 +83,7 @@ pub fn unpack_strip(packed: [u8], strip: Strip, max_bytes: Size) -> (Side, Side,
       and edge.y <= edge.height
       and band_format.has_size_of(packed, edge)
     invariant are_rows(bytes, edge.width, strip.count_above(edge.y))
+    invariant band_format.is_sealed(packed[used..]) == band_format.is_sealed(packed)
     invariant may_be_hidden
       or Progress { edge, rows, unread: packed[used..] }.finished() == band_format.end_of(packed)
         and rows.size == (edge.width + 7) / 8 * edge.y

@@ -69,6 +69,14 @@ pub spec fn is_intact(packed: [u8], width: Side, height: Side, rows: [u8]) -> Bo
     and packed == with_trailer(packed[..packed.size - 8], rows)
 }
 
+// The data starts with an intact header, and ends with the checksum of all the rest, whatever its
+// dots decode to.
+pub spec fn is_sealed(packed: [u8]) -> Bool {
+  damage_in_header(packed) is none
+    and packed.size >= 32
+    and packed == sealed(packed[..packed.size - 4])
+}
+
 pub spec fn width_in(packed: [u8]) -> Side {
   if packed.size < 16 { 0 } else { big_endian(packed[4..8]) }
 }
@@ -121,6 +129,15 @@ pub proof fn a_changed_byte_shows(packed: [u8], at: Int, byte: u8, rows: [u8], o
   if at < end { crc.crc32_shows_change(0, packed[..end], at, byte) }
 }
 
+pub proof fn a_changed_byte_unseals(packed: [u8], at: Int, byte: u8) {
+  require packed.size >= 4, packed == sealed(packed[..packed.size - 4])
+  require 0 <= at < packed.size, byte != packed[at]
+  claim not is_sealed(packed.with_item_at(at, byte))
+
+  end = packed.size - 4
+  if at < end { crc.crc32_shows_change(0, packed[..end], at, byte) }
+}
+
 pub fn put_header(edit output: List<u8>, width: Side, height: Side) {
   claim output == old output + header(width, height)
 
@@ -158,7 +175,10 @@ proof fn word_is_its_bytes(bytes: [u8], at: Size) {
 // Returns whether the data is long enough for a picture, and ends with the checksum of all the
 // rest. A header by itself also ends that way.
 pub fn has_good_seal(packed: [u8]) -> Bool {
+  claim if damage_in_header(packed) is none { result == is_sealed(packed) }
+
   end = packed.size - 4
+  proof if end >= 0 { word_is_its_bytes(packed, end) }
   packed.size >= least_size and packed.load_be32(end) == crc.crc32(0, packed[..end])
 }
 

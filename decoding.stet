@@ -61,6 +61,7 @@ pub fn decode_strip(width: Side, depth: Side, coded: [u8], strip: Strip) -> (Lis
   claim if result is some((rows, used, checksum)) {
     rows == strip.part_of(first.first_rows(width, depth), width, 0)
       and are_rows(rows, width, strip.count_above(depth))
+      and used >= window_size
       and used + first.at_row(width, depth).reader.unread.size == coded.size
       and checksum == crc.crc32_of(0, first.first_rows(width, depth))
   }
@@ -74,6 +75,7 @@ pub fn decode_strip(width: Side, depth: Side, coded: [u8], strip: Strip) -> (Lis
       invariant are_rows(bytes, width, strip.count_above(y))
       invariant bytes == strip.part_of(first.first_rows(width, y), width, 0)
       invariant checksum == crc.crc32_of(0, first.first_rows(width, y))
+        and input.used >= window_size
 
       proof format.short_rows_stay_short(first, width, y + 1, depth)
       model.decode_to(row_size(width), edit decoder, edit input) catch _ { return none }

@@ -37,6 +37,11 @@ pub spec fn damage_in(packed: [u8]) -> Damaged? {
   if is_banded(packed) { band_format.damage_in(packed) } else { format.damage_in(packed) }
 }
 
+// The packed bytes pass their own checksums. Only decoding them can show whether their rows do.
+pub spec fn is_sealed(packed: [u8]) -> Bool {
+  if is_banded(packed) { band_format.is_sealed(packed) } else { container.is_sealed(packed) }
+}
+
 pub spec fn is_too_large(packed: [u8], max_bytes: Size) -> Bool {
   if is_banded(packed) {
     band_format.is_too_large(packed, max_bytes)

@@ -105,6 +105,27 @@ pub proof fn a_changed_byte_is_refused(
   forms.a_changed_byte_shows(packed, at, changed[at])
 }
 
+// Nor does it give a strip, however far the byte is from the strip's rows.
+pub proof fn a_changed_byte_refuses_a_strip(
+  picture: Picture,
+  band_height: BandHeight?,
+  changed: [u8],
+  at: Size,
+  first: Int,
+  last: Int,
+  max_bytes: Size,
+) {
+  spec packed = pack(picture, band_height)
+
+  require at < changed.size == packed.size, changed != packed, 0 <= first <= last
+  require changed == packed.with_item_at(at, changed[at])
+
+  claim unpack_strip(changed, first, last, max_bytes) fails
+
+  forms.a_picture_reads_back(picture, band_height, packed)
+  forms.a_changed_byte_unseals(packed, at, changed[at])
+}
+
 // A Packer writes the same bytes as `pack`.
 pub fn pack_rows(picture: Picture) -> List<u8> {
   claim terminates

@@ -43,7 +43,7 @@ pub fn unpack_strip(packed: [u8], strip: Strip, max_bytes: Size) -> (Side, Side,
   claim (fails TooLarge) == container.is_too_large(packed, max_bytes)
   claim if fails Damaged(damage) { format.damage_in(packed) == damage }
   claim if succeeds {
-    container.damage_in_header(packed) is none
+    container.is_sealed(packed)
       and result.0 == container.width_in(packed)
       and result.1 == container.height_in(packed)
       and result.2 == strip.part_of(format.rows_in(packed), result.0, 0)

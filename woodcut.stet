@@ -139,6 +139,9 @@ pub fn unpack_strip(
     result.bytes.size <= max_bytes and result.height <= max_bytes
   }
 
+  // Every byte is checked, even if it's far from the strip.
+  claim if succeeds { forms.is_sealed(packed) }
+
   // Good data is never called damaged, and gives just the rows that were asked for.
   claim if fails Damaged(_) { forms.damage_in(packed) is not none }
   claim if succeeds and forms.damage_in(packed) is none {

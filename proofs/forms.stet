@@ -52,6 +52,18 @@ pub proof fn a_changed_byte_shows(packed: [u8], at: Int, byte: u8) {
   }
 }
 
+pub proof fn a_changed_byte_unseals(packed: [u8], at: Int, byte: u8) {
+  require 0 <= at < packed.size, byte != packed[at], damage_in(packed) is none
+  claim not is_sealed(packed.with_item_at(at, byte))
+
+  good_data_has_its_form(packed)
+  if is_banded(packed) {
+    band_format.a_changed_byte_unseals(packed, at, byte)
+  } else {
+    container.a_changed_byte_unseals(packed, at, byte)
+  }
+}
+
 proof fn good_data_has_its_form(packed: [u8]) {
   require damage_in(packed) is none
   claim packed.size >= 8 and packed[3] == if is_banded(packed) { '2' } else { '1' }
