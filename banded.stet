@@ -82,7 +82,6 @@ pub fn unpack_strip(packed: [u8], strip: Strip, max_bytes: Size) -> (Side, Side,
     invariant used <= packed.size
       and edge.y <= edge.height
       and band_format.has_size_of(packed, edge)
-    invariant are_rows(bytes, edge.width, strip.count_above(edge.y))
     invariant band_format.is_sealed(packed[used..]) == band_format.is_sealed(packed)
     invariant may_be_hidden
       or Progress { edge, rows, unread: packed[used..] }.finished() == band_format.end_of(packed)

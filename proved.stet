@@ -4,7 +4,6 @@ import streams
 import ./band_format { Banding }
 import ./format
 import ./forms
-import ./picture as pictures
 import ./woodcut { BandHeight, Damaged, Packer, Picture, Unpacker, pack, unpack, unpack_strip }
 
 spec fn is_within(picture: Picture, max_bytes: Size) -> Bool {
@@ -38,12 +37,7 @@ pub fn a_strip_comes_back(
 
   packed = pack(picture, band_height)
   proof forms.a_picture_reads_back(picture, band_height, packed)
-  strip = unpack_strip(packed, first, last, max_bytes)
-  proof if strip.height > 0 {
-    pictures.rows_are_cut(picture.bytes, picture.width, picture.height, first, first + strip.height)
-  }
-
-  strip
+  unpack_strip(packed, first, last, max_bytes)
 }
 
 // Data that's cut short anywhere is reported as truncated.

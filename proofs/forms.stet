@@ -43,7 +43,10 @@ pub proof fn a_changed_byte_shows(packed: [u8], at: Int, byte: u8) {
     good_data_has_its_form(packed)
 
     // The signatures differ in two bytes, so changing one can't make good data of the other form.
-    prove is_banded(changed) == is_banded(packed) by { good_data_has_its_form(changed) }
+    prove is_banded(changed) == is_banded(packed) by {
+      good_data_has_its_form(changed)  // It would have to have the other form's fourth byte too.
+    }
+
     if is_banded(packed) {
       band_format.a_changed_byte_shows(packed, at, byte)
     } else {

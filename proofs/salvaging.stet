@@ -27,8 +27,8 @@ proof fn a_band_is_laid(
       == if top.y <= y < end { row_in(rows, width, y - top.y) } else { row_in(before, width, y) }
   }
 
-  // The survivor is the band that vouches for each of the new rows.
   prove every y in top.y..end { is_found(packed, width, height, y, row_in(after, width, y)) } by {
+    // The survivor is the band that vouches for each of the new rows.
     prove vouches_for(packed[survivor.at..], width, height, y, row_in(after, width, y))
   }
 }

@@ -31,7 +31,6 @@ proof fn a_changed_band_is_unsealed(start: Progress, at: Int, byte: u8) {
   a_changed_header_shows(start.unread, at, byte)
   if at >= size {
     next = start.next()
-    prove changed[size..] == next.unread.with_item_at(at - size, byte)
     a_changed_band_is_unsealed(next, at - size, byte)
   } else if at >= 48 {
     crc.crc32_shows_change(0, body_in(start.unread), at - 48, byte)
