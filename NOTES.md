@@ -49,6 +49,6 @@
 - Any band's intact header gives salvage the picture's size, even if the rest of that band is lost.
 - Salvage is `TooLarge` whenever unpacking is, and also if the size that it finds is over the limit.
 - Salvage has no limit unless it's given one.
-- A strip's first row can't be negative, which is the caller's mistake. Its rows have no upper limit.
+- A negative first row for a strip is the caller's mistake. Row numbers have no upper limit.
 - Even a strip with no rows is refused if the data is damaged, or the picture is over the limit.
 - The converter takes a strip's first and last rows together, and refuses one without the other.

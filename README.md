@@ -24,9 +24,9 @@ row has eight dots in each byte, with the leftmost in the highest bit and 1 for 
 file. Bits past the right edge are ignored, and come back as 0. Each side can be up to 2^32 - 1 dots.
 
 A few bytes can stand for a huge picture, so for a stranger's data, pass `max_bytes` to `unpack`,
-`salvage` or `Unpacker.open`. A picture whose rows would take more fails with `TooLarge`. Each row
-counts as at least one byte, so you never get more than `max_bytes` rows, even from a picture with
-no width. One with no height has no rows, and passes any limit.
+`unpack_strip`, `salvage` or `Unpacker.open`. A picture whose rows would take more fails with
+`TooLarge`. Each row counts as at least one byte, so you never get more than `max_bytes` rows, even
+from a picture with no width. One with no height has no rows, and passes any limit.
 
 If you set no limit, 32 bytes can stand for four billion empty rows, so look at the width before you
 loop over the rows, as examples/pbm.stet does.
@@ -77,6 +77,42 @@ laid just above it. So another picture of the same size can get a band in, at th
 rows or below rows that the two share, and then costs you your own band just below. Data that starts
 with the intact header of a picture without bands counts as that picture, whatever follows.
 
+## Just a strip
+For a quick look, `unpack_strip` takes packed bytes of either form, a first row and a last row. It
+gives a picture of the full width with just those rows. They count from 0, and both are included.
+
+```stet
+import prints/woodcut { Picture }
+
+fn main() {
+  hatching = Picture.drawn(800, 600, (x, y) => (x + y) % 6 < 2)
+  packed = woodcut.pack(hatching, band_height: 256)
+
+  title = woodcut.unpack_strip(packed, 500, 599)
+  Console.print("a strip of {title.width} by {title.height}")
+}
+```
+
+A strip that runs past the bottom stops there, and one that starts below it has no rows. `max_bytes`
+counts the full picture, as it does for `unpack`.
+
+Every packed byte is checked against its checksum, so damage refuses a strip even if it's far from
+those rows. But only decoding can check the rows themselves, or without bands, find where the data
+should end. So damage that still matches the bytes' checksums, by forgery or by a chance of one in
+four billion, can give a strip where `unpack` refuses. **To vouch for a print, unpack it whole.**
+
+### What a strip costs
+With bands, it decodes each band that the strip touches, in full. Without them, it decodes from the
+top down to the strip's last row, and may go to the bottom if the data is damaged. Checking the
+other bytes takes next to no time. These are for a scanned woodcut of 5000 by 4000, which unpacks
+whole in about 60 ms.
+
+| Packed | Strip | Time | Share of the whole |
+|-|-|-:|-:|
+| In bands of 256 | Any 100 rows | up to 10 ms | up to 16% |
+| Without bands | The top 100 rows | under 1 ms | 1% |
+| Without bands | The bottom 100 rows, or all of them | about 60 ms | about 100% |
+
 ## A row at a time
 A Packer or an Unpacker holds three rows, 23 KB of estimates and scratch space, and a little of the
 packed data: a row's worth for a Packer, and some 16 KB and a piece of its source for an Unpacker.
@@ -118,6 +154,7 @@ If the source fails, you get its own failure. `next_row` loses nothing, and can 
     tmp/pbm unpack tests/kept/landscape.wct tmp/landscape.pbm
     tmp/pbm pack tmp/landscape.pbm tmp/landscape.wct
     tmp/pbm pack --band-height 256 tmp/landscape.pbm tmp/banded.wct
+    tmp/pbm unpack --first-row 31 --last-row 32 tmp/banded.wct tmp/strip.pbm
     tmp/pbm salvage tmp/banded.wct tmp/saved.pbm  # prints the lost rows, and exits with 1 on damage
 
 ## Size and speed
@@ -164,6 +201,12 @@ CRC-32. proved.stet has the main ones. They hold with any band height, and with 
   same way. If the source fails, `next_row` keeps its place and all that it has received. If the
   picture has no dots, `open` checks all of the data. With bands, it only gives rows from above the
   first band that fails its checks, and has given them all when it reports that band.
+- **A strip has the rows that you packed there.** For every picture that's within `max_bytes`,
+  `unpack_strip` gives the full width and just the rows that you asked for, as far as the bottom.
+  It only accepts data whose packed bytes all match their checksums, so a packed picture with any
+  one byte changed is refused. It never calls good data damaged, and is `TooLarge` just when
+  `unpack` is. For any bytes, it ends, never panics and keeps to `max_bytes`, so long as the first
+  row is from 0 to the last.
 - **Salvage makes up no rows.** Each row is either listed as lost and white, or comes from a band in
   the data that passes all its checks and names that place in a picture of that size. The lost
   ranges are in order, and don't touch. It always ends, never panics and keeps to `max_bytes`. It
@@ -174,12 +217,14 @@ CRC-32. proved.stet has the main ones. They hold with any band height, and with 
 Where the proofs stop:
 - That salvage finds every band that survives is only tested, as is just when it refuses damaged
   data. That a band which passes its checks is the one that you packed rests on its checksums.
+- That a strip is refused if the data is cut short or has bytes added is only tested, as is that it
+  reports the same damage as `unpack`, and the right numbers in a `TooLarge`.
 - For an Unpacker, they start at its buffer. That the buffer gets each piece that the source
   returns, and only falls short at the source's end, is left to std/streams and to tests.
 - `open` is proved to refuse only data that's damaged or over `max_bytes`. That its caller gets the
   same failure as from `unpack`, and the right numbers in a `TooLarge`, is only tested.
 - That an Unpacker ends and never panics is only proved for one that reads from memory.
-- Your own function that calls `pack` or `unpack` can `claim never panics`, as in
+- Your own function that calls `pack`, `unpack` or `unpack_strip` can `claim never panics`, as in
   slow/everything.stet. But a file that says `must not panic` can't call them or an Unpacker. It
   can say `must only panic explicitly`.
 - Damage to more than one byte can pass the checksums by chance, and a forger can make it pass.
@@ -198,6 +243,8 @@ Where the proofs stop:
   band.
 - A band that's missing, repeated, out of order or from another picture is refused, and what
   salvage makes of two pictures.
+- A strip reports the same damage as `unpack`. That's tried with every cut, flipped bit and lost or
+  repeated byte of small pictures, with bands out of place, and with salvage's generated damage.
 - A Packer hands back each band by its last row.
 - Sources that trickle or fail, starting again after `open` has failed, and how far an Unpacker
   reads ahead.
@@ -206,8 +253,9 @@ Where the proofs stop:
 - The sizes, the speed and the memory.
 - A program that adds the package can be released. Its release proves some of the package's claims
   again, so test/importers.sh tries the last program on this page. slow/everything.sh, which the
-  gate doesn't run, tries the other two, and one that calls every function.
+  gate doesn't run, tries the other three, and one that calls every function.
 
 ## What's checked as it runs
 A caller's mistakes panic: a band height of zero, a row of the wrong size, a row too many, `finish`
-before the last row, or a dot or a row that a Picture doesn't have.
+before the last row, a dot or a row that a Picture doesn't have, or a strip whose first row is
+negative or greater than its last.

@@ -19,7 +19,13 @@ fn comes_back(band_height: BandHeight?) -> Bool {
   save("print.wct", picture, band_height)
 
   packed = pack(Picture.drawn(9, 2, (x, y) => picture.is_black(x, y)), band_height)
-  copies = [some(unpack(packed)), salvage(packed), from_memory(packed), from_file("print.wct")]
+  copies = [
+    some(unpack(packed)),
+    top_rows(packed),
+    salvage(packed),
+    from_memory(packed),
+    from_file("print.wct"),
+  ]
   copies.all(found => found == picture)
 }
 
@@ -36,6 +42,14 @@ fn unpack(packed: [u8]) -> Picture {
   claim if succeeds { result.bytes.size <= max_bytes }
 
   woodcut.unpack(packed, max_bytes)
+}
+
+fn top_rows(packed: [u8]) -> Picture {
+  claim terminates
+  claim never panics
+  claim if succeeds { result.bytes.size <= max_bytes }
+
+  woodcut.unpack_strip(packed, 0, 9, max_bytes)
 }
 
 fn salvage(packed: [u8]) -> Picture {

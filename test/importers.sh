@@ -32,5 +32,5 @@ expect_release() {
 if [ $# -gt 0 ]; then
   expect_release "$1" "$2"
 else
-  expect_release ../readme3.stet "f0f0"
+  expect_release ../readme4.stet "f0f0"
 fi
