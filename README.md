@@ -74,8 +74,10 @@ its rows.
 Salvage takes the size from the first whole band in the data, and lays bands of that size from the
 top down. It leaves one out if its place is taken, or if it doesn't follow from the band that was
 laid just above it. So another picture of the same size can get a band in, at the top, below lost
-rows or below rows that the two share, and then costs you your own band just below. Data that starts
-with the intact header of a picture without bands counts as that picture, whatever follows.
+rows or below rows that the two share, and then costs you your own band just below. If the rest of
+that picture is there too, it can replace all the rest of yours, with no row listed as lost. So
+**give salvage one print's bytes at a time.** Data that starts with the intact header of a picture
+without bands counts as that picture, whatever follows.
 
 ## Just a strip
 For a quick look, `unpack_strip` takes packed bytes of either form, a first row and a last row. It
@@ -98,8 +100,10 @@ counts the full picture, as it does for `unpack`.
 
 Every packed byte is checked against its checksum, so damage refuses a strip even if it's far from
 those rows. But only decoding can check the rows themselves, or without bands, find where the data
-should end. So damage that still matches the bytes' checksums, by forgery or by a chance of one in
-four billion, can give a strip where `unpack` refuses. **To vouch for a print, unpack it whole.**
+should end. So damage that still matches the bytes' checksums can give a strip where `unpack`
+refuses, and its rows may be wrong. That takes a forgery, or for random damage, a chance of one in
+four billion. But without bands, a header that's been replaced by another print's gets through about
+one time in 65,536. **To vouch for a print, unpack it whole.**
 
 ### What a strip costs
 With bands, it decodes each band that the strip touches, in full. Without them, it decodes from the
@@ -178,56 +182,58 @@ package uses one core, so to get through an archive sooner, pack several picture
     stet build bench/archive.stet && tmp/archive   # times forty woodcuts, packed and unpacked
 
 ## What's proved
-These are about the fast code that really runs, with its vector code, crossings and leaps. They
-assume that memory doesn't run out, and rely on the standard library's own claims, such as for
-CRC-32. proved.stet has the main ones. They hold with any band height, and with none.
+These hold for the fast code that really runs, with any band height and with none. They assume that
+memory doesn't run out, and rely on the standard library's own claims, such as for CRC-32. Where one
+promises a picture or names the damage, the picture has to be within `max_bytes`. proved.stet has
+the main claims.
 
-- **The picture comes back.** `unpack(pack(picture))` is that very picture, for every picture that's
-  within `max_bytes`.
+- **The picture comes back.** `unpack(pack(picture))` is that very picture.
 - **Damage is refused.** `unpack` only accepts data whose checksums all match, with nothing after
-  its end. A packed picture with any one byte changed is refused. If it's within `max_bytes`, it's
-  `:truncated` when it's cut short anywhere, and has `:trailing_bytes` when any are added.
-- **Both always end, and never panic.** That's `pack` for any picture, and `unpack` for any bytes.
-- **The limit holds.** Whatever the data is, neither `unpack` nor an Unpacker gives more than
-  `max_bytes` bytes of rows, or more than that many rows. `unpack` fails with `TooLarge` just when
-  an intact header asks for more of either.
+  its end. A packed picture with any one byte changed is refused. It's `:truncated` when it's cut
+  short anywhere, and has `:trailing_bytes` when any are added at its end.
+- **They always end, and never panic.** That's `pack` for any picture, and `unpack`, `unpack_strip`
+  and `salvage` for any bytes. A strip's first row has to be from 0 to its last.
+- **The limit holds.** Whatever the data is, you never get more than `max_bytes` bytes of rows, or
+  more than that many rows. `unpack` and `unpack_strip` fail with `TooLarge` just when an intact
+  header asks for more of either.
 - **The shortcuts change nothing.** format.stet and band_format.stet write the formats out a dot at
   a time. `pack` writes just the bytes that they ask for, and `unpack` finds just the picture or the
-  damage that they do, unless the picture is over `max_bytes`.
-- **A Packer** that's given a Picture's rows writes the same bytes as `pack`, and never panics.
-- **An Unpacker** finds the same rows or the same damage as `unpack` would in the bytes that it has
-  received, however they were cut into pieces. It only returns the last row, or calls the data
-  truncated, once the source has ended. After it has found damage, every `next_row` fails in the
-  same way. If the source fails, `next_row` keeps its place and all that it has received. If the
-  picture has no dots, `open` checks all of the data. With bands, it only gives rows from above the
-  first band that fails its checks, and has given them all when it reports that band.
-- **A strip has the rows that you packed there.** For every picture that's within `max_bytes`,
-  `unpack_strip` gives the full width and just the rows that you asked for, as far as the bottom.
-  It only accepts data whose packed bytes all match their checksums, so a packed picture with any
-  one byte changed is refused. It never calls good data damaged, and is `TooLarge` just when
-  `unpack` is. For any bytes, it ends, never panics and keeps to `max_bytes`, so long as the first
-  row is from 0 to the last.
+  damage that they do.
+- **A Packer writes the same bytes as `pack`** when it's given a Picture's rows, and doesn't panic.
+- **An Unpacker ends with the same answer as `unpack`,** however the data is cut into pieces. It
+  only returns the last row, or calls the data truncated, once the source has ended. If the picture
+  has no dots, `open` checks all of the data.
+- **An Unpacker remembers damage.** Once it has found some, every `next_row` fails in the same way.
+  With bands, you get all the rows above the first damaged band, and no others. If only the source
+  fails, `next_row` keeps its place and all that it has received.
+- **A strip has the rows that you packed there.** From undamaged data, `unpack_strip` gives the full
+  width and just the rows that you asked for, as far as the bottom. It only accepts packed bytes
+  that all match their checksums, and any one changed byte refuses it.
 - **Salvage makes up no rows.** Each row is either listed as lost and white, or comes from a band in
   the data that passes all its checks and names that place in a picture of that size. The lost
-  ranges are in order, and don't touch. It always ends, never panics and keeps to `max_bytes`. It
-  says that the data is damaged just when `unpack` does, and gives an undamaged picture whole.
+  ranges are in order, and don't touch. It says that the data is damaged just when `unpack` does,
+  and gives an undamaged picture whole.
 - **A Picture keeps its dots.** `set` changes one dot and no other, `is_black` reads it, and
   `of_bytes` keeps every dot of the rows that it's given.
 
 Where the proofs stop:
-- That salvage finds every band that survives is only tested, as is just when it refuses damaged
-  data. That a band which passes its checks is the one that you packed rests on its checksums.
-- That a strip is refused if the data is cut short or has bytes added is only tested, as is that it
-  reports the same damage as `unpack`, and the right numbers in a `TooLarge`.
-- For an Unpacker, they start at its buffer. That the buffer gets each piece that the source
-  returns, and only falls short at the source's end, is left to std/streams and to tests.
-- `open` is proved to refuse only data that's damaged or over `max_bytes`. That its caller gets the
-  same failure as from `unpack`, and the right numbers in a `TooLarge`, is only tested.
+- Damage to more than one byte can pass the checksums by chance, and a forger can make it pass. A
+  strip checks less than `unpack` does, as "Just a strip" says.
+- A band that passes its checks needn't be yours. It may be from another picture of the same size,
+  as "When two pictures are mixed" says.
+- Without bands, an Unpacker can give you wrong rows before it reports the damage.
+- For damaged data, it's only tested that salvage finds the picture's size and every band that
+  survives, and that it doesn't give up when it could save something.
+- It's only tested that a strip is refused if the data is cut short, has bytes added, or has bands
+  missing or out of order.
+- `unpack_strip` and `Unpacker.open` are proved to refuse only data that's damaged or too large.
+  That they name the same damage as `unpack` is only tested, as are the numbers in a `TooLarge`.
+- An Unpacker's proofs are about the bytes in its buffer. That the buffer gets every piece from the
+  source, up to the source's end, is left to std/streams and to tests.
 - That an Unpacker ends and never panics is only proved for one that reads from memory.
 - Your own function that calls `pack`, `unpack` or `unpack_strip` can `claim never panics`, as in
   slow/everything.stet. But a file that says `must not panic` can't call them or an Unpacker. It
   can say `must only panic explicitly`.
-- Damage to more than one byte can pass the checksums by chance, and a forger can make it pass.
 
 ## What's only tested
 - Today's format is the first version's. A change to both the code and format.stet would pass every
