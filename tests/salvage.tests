@@ -1,17 +1,6 @@
-import ../woodcut { Damaged, Picture, RowRange, Salvaged, TooLarge, pack, salvage }
+import ../woodcut { Damaged, Picture, Salvaged, TooLarge, pack, salvage }
 import ./plain { forged }
-import ./samples { bands_of, negative, pattern }
-
-// Returns what salvage should make of a damaged picture that has lost these ranges of rows.
-fn without(picture: Picture, ranges: List<(Int, Int)>) -> Salvaged {
-  Salvaged {
-    picture: Picture.drawn(picture.width, picture.height, (x, y) => {
-      picture.is_black(x, y) and not ranges.any(((first, last)) => first <= y <= last)
-    }),
-    lost: ranges.map(((first, last)) => RowRange { first, last }),
-    is_damaged: true,
-  }
-}
+import ./samples { bands_of, negative, pattern, without }
 
 test "any changed byte costs just its own band" {
   (picture, number) = (pattern(), each(0..4))

@@ -1,7 +1,7 @@
 // Pictures and sources for tests with generated inputs.
 
 import random
-import ../woodcut { BandHeight, Damaged, Packer, Picture, Unpacker }
+import ../woodcut { BandHeight, Damaged, Packer, Picture, RowRange, Salvaged, Unpacker }
 
 // Sparse and dense pictures repeat their patterns, so that their estimates settle.
 pub data Sample { width: Width, height: Height, percent_black: Percent, seed: u32 }
@@ -48,6 +48,18 @@ pub fn bands_of(picture: Picture, band_height: BandHeight) -> List<List<u8>> {
 
   expect packer.finish() == []
   bands
+}
+
+// Returns what salvage should make of a damaged picture that has lost these ranges of rows.
+pub fn without(picture: Picture, ranges: List<(Int, Int)>) -> Salvaged {
+  size = picture.bytes.size / picture.height
+  var bytes = copy picture.bytes
+  for (first, last) in ranges { bytes[first * size..(last + 1) * size].fill(0) }
+  Salvaged {
+    picture: Picture.of_bytes(picture.width, picture.height, bytes) else panic("the size is right"),
+    lost: ranges.map(((first, last)) => RowRange { first, last }),
+    is_damaged: true,
+  }
 }
 
 pub type PieceSize = Int where 1 <= it <= 50
