@@ -234,6 +234,15 @@ pub spec fn damage_in(packed: [u8]) -> Damaged? {
   damage_in_header(packed) else end_of(packed).damage()
 }
 
+// Returns where the band starts that has the byte at `at`, in data that isn't damaged.
+pub spec fn start_of_band(packed: [u8], at: Int) -> Int {
+  decreases packed.size
+  claim 0 <= result <= packed.size and (at < 0 or result <= at)
+
+  size = size_in(packed)
+  if at < size or packed.size < size { 0 } else { size + start_of_band(packed[size..], at - size) }
+}
+
 // The limit is on both the bytes and the rows. A size only counts if its header is intact.
 pub spec fn is_too_large(packed: [u8], max_bytes: Size) -> Bool {
   top = top_in(packed)

@@ -4,7 +4,10 @@ import streams
 import ./band_format { Banding }
 import ./format
 import ./forms
-import ./woodcut { BandHeight, Damaged, Packer, Picture, Unpacker, pack, unpack, unpack_strip }
+import ./salvaging { is_lost }
+import ./woodcut {
+  BandHeight, Damaged, Packer, Picture, Salvaged, Unpacker, pack, salvage, unpack, unpack_strip,
+}
 
 spec fn is_within(picture: Picture, max_bytes: Size) -> Bool {
   picture.bytes.size <= max_bytes and picture.height <= max_bytes
@@ -118,6 +121,38 @@ pub proof fn a_changed_byte_refuses_a_strip(
 
   forms.a_picture_reads_back(picture, band_height, packed)
   forms.a_changed_byte_unseals(packed, at, changed[at])
+}
+
+// Whatever the dots are, a changed byte loses just the band that it's in, and every other row is
+// the one that was packed there.
+pub fn a_changed_byte_costs_its_band(
+  picture: Picture,
+  band_height: BandHeight,
+  changed: [u8],
+  at: Size,
+  max_bytes: Size,
+) -> Salvaged {
+  spec packed = forms.packed_form(picture, band_height)
+  spec top = band_format.top_in(packed[band_format.start_of_band(packed, at)..]).y
+
+  proved require is_within(picture, max_bytes) and picture.width > 0 and picture.height > 0
+  proved require at < changed.size == packed.size and changed != packed
+  proved require changed == packed.with_item_at(at, changed[at])
+
+  // If it's in the header of the only band, nothing intact gives the picture's size.
+  claim fails == (at < 48 and picture.height <= band_height)
+  claim if succeeds {
+    result.picture.width == picture.width and result.picture.height == picture.height
+  }
+
+  claim if succeeds {
+    every y in 0..picture.height {
+      is_lost(result.lost, y) == (top <= y < top + band_height)
+        and (is_lost(result.lost, y) or result.picture.row(y) == picture.row(y))
+    }
+  }
+
+  salvage(changed, max_bytes)
 }
 
 // A Packer writes the same bytes as `pack`.

@@ -14,7 +14,7 @@ pub data RowRange { first: Side, last: Side } where first <= last
 // no two ranges touch. The data may be damaged even if no row is lost.
 pub data Salvaged { picture: Picture, lost: List<RowRange>, is_damaged: Bool }
 
-spec fn is_lost(lost: [RowRange], y: Int) -> Bool {
+pub spec fn is_lost(lost: [RowRange], y: Int) -> Bool {
   any range in lost { range.first <= y <= range.last }
 }
 
