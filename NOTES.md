@@ -24,7 +24,8 @@
 10. However a banded picture's own bytes are damaged, each row that I'm given, and not told is lost,
     is the very row that I packed there.
 11. Salvage loses only the bands whose bytes were damaged, so one changed byte costs me one band at
-    most.
+    most. Whatever the dots are, it costs only the band that it's in, and every other row is the
+    very row that I packed there.
 12. All that must hold for a picture without bands holds for one with them, but for that band of
     memory.
 13. A strip has the very rows that I packed there, dot for dot, with any band height or none.

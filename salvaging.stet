@@ -79,6 +79,12 @@ spec fn Survivor.is_in(self, packed: [u8]) -> Bool {
     and @body == band_format.body_in(packed[@at..])
 }
 
+// The first header that's intact, and the survivors in the order that they come.
+type Finds { first_header: Header? = none, survivors: List<Survivor> = [] }
+
+// The picture's size is the first survivor's, or if there's none, the first intact header's.
+fn Finds.sizing_edge(self) -> Edge? { @survivors.first()?.header.top else @first_header?.top }
+
 // Takes data that unpacking has called damaged. Returns none if it's a picture without bands, or if
 // no band's header is intact.
 pub fn recover(packed: [u8], max_bytes: Size) -> Salvaged? fails TooLarge {
@@ -94,10 +100,10 @@ pub fn recover(packed: [u8], max_bytes: Size) -> Salvaged? fails TooLarge {
 
   if has_unbanded_header(packed) { return none }
 
-  (first, survivors) = search(packed)
-  Edge { width, height, .. } = (try first).top
+  finds = walk(packed) else search(packed)
+  Edge { width, height, .. } = try finds.sizing_edge()
   container.check_limit(width, height, max_bytes)
-  assemble(width, height, survivors, proof_only(packed))
+  assemble(width, height, take finds.survivors, proof_only(packed))
 }
 
 // Such a picture's dots aren't stuffed, so they could spell out a band, and mustn't be searched.
@@ -106,13 +112,66 @@ fn has_unbanded_header(packed: [u8]) -> Bool {
   true
 }
 
-// Returns the header that gives the picture's size, and the survivors in the order that they come.
-// That header is the first survivor's, or if there's none, the first that's intact.
-fn search(packed: [u8]) -> (Header?, List<Survivor>) {
+// Steps from each band to the next, and never looks for one inside another, where dots could spell
+// it out. It always gets past one changed byte. It returns none for other damage that could have
+// put a real band where it doesn't look.
+fn walk(packed: [u8]) -> Finds? {
   claim terminates
-  claim every survivor in result.1 { survivor.is_in(packed) }
+  claim if result is some(finds) {
+    every survivor in finds.survivors { survivor.is_in(packed) }
+  }
 
-  var first: Header? = none, survivors = List<Survivor>(), at: Size = 0
+  // `y` is the row that the next band starts at, unless the last header was damaged.
+  var finds = Finds {}, at: Size = 0, y: Side? = 0, has_passed_damage = false
+  while at < packed.size {
+    decreases packed.size - at
+
+    header = band.read_header(packed[at..]) catch _ {
+      if has_passed_damage { return none }
+      at += try size_with_changed_header(packed[at..])
+      (y, has_passed_damage) = (none, true)
+      continue
+    }
+
+    if y is not none and y != header.top.y { return none }
+    if finds.first_header is none { finds.first_header = header }
+
+    body = try header.body_in(packed[at..])
+    if header.matches(body) {
+      finds.survivors.push(Survivor { header, body, at: proof_only(at) })
+    } else {
+      if has_passed_damage or has_two_signatures(body) { return none }
+      has_passed_damage = true
+    }
+
+    (at, y) = (at + band.header_size + body.size, header.bottom.y)
+  }
+
+  if y is not none and y != finds.first_header?.top.height { return none }
+  finds
+}
+
+// Returns how many bytes a band takes if a byte of its header has changed. That leaves one of the
+// header's signatures in place, and none in the body, so the next one starts the next band.
+fn size_with_changed_header(bytes: [u8]) -> Size? {
+  header = try bytes.slice(0, band.header_size)
+  if not (header.starts_with(band.signature) or header.ends_with(band.signature)) { return none }
+  rest = bytes[band.header_size..]
+  band.header_size + (rest.find_bytes(band.signature) else rest.size)
+}
+
+// A changed byte can only make one. A band that has been written over this body brings two.
+fn has_two_signatures(body: [u8]) -> Bool {
+  at = body.find_bytes(band.signature) else return false
+  body[at + band.signature.size..].contains(band.signature)
+}
+
+// Looks for bands at every signature in the data.
+fn search(packed: [u8]) -> Finds {
+  claim terminates
+  claim every survivor in result.survivors { survivor.is_in(packed) }
+
+  var finds = Finds {}, at: Size = 0
   while packed[at..].find_bytes(band.signature) is some(offset) {
     decreases packed.size - at
 
@@ -122,18 +181,17 @@ fn search(packed: [u8]) -> (Header?, List<Survivor>) {
     at = start + band.signature.size
 
     header = band.read_header(packed[start..]) catch _ { continue }
-    if first is none { first = header }
+    if finds.first_header is none { finds.first_header = header }
 
     // No real body has a signature in it. Looking for one first keeps the search linear, even if a
     // long band's header has been repeated thousands of times.
     body = header.body_in(packed[start..]) else continue
     if body.contains(band.signature) or not header.matches(body) { continue }
 
-    if survivors.is_empty() { first = header }
-    survivors.push(Survivor { header, body, at: proof_only(start) })
+    finds.survivors.push(Survivor { header, body, at: proof_only(start) })
   }
 
-  (first, survivors)
+  finds
 }
 
 // Lays the survivors out from the top down. No row is decoded twice, however often its band comes.

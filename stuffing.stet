@@ -1,7 +1,8 @@
 // Keeps a band's signature out of its coded dots, by putting a zero byte after each "WCB".
 //
 // Coded dots can be any bytes at all, so some pictures' would spell out a whole band. Without this,
-// salvage would find that band, and give rows that were never packed.
+// salvage would find that band, and give rows that were never packed. Dots can still spell out one
+// that borrows its signatures from real headers, or from damage, which is left to salvaging.stet.
 
 import ./band_format { ends_with_marker, stuffed, unstuffed }
 

@@ -1,6 +1,6 @@
 import ../woodcut { Damaged, Picture, Salvaged, TooLarge, pack, salvage }
 import ./plain { forged }
-import ./samples { bands_of, negative, pattern, without }
+import ./samples { Sample, bands_of, negative, pattern, without }
 
 test "any changed byte costs just its own band" {
   (picture, number) = (pattern(), each(0..4))
@@ -42,6 +42,41 @@ test "swapped bands, a repeated one or an extra byte are damage that loses no ro
 
 test "so is a start that looks like a picture without bands" {
   expect salvage(concat(["WCT1", pack(pattern(), 32)])) == without(pattern(), [])
+}
+
+test "so are a few bytes between two bands" {
+  (bands, number) = (bands_of(pattern(), 32), each(0..4))
+  for size in 1..=50 {
+    damaged = bands[..number].join([]) + List.filled(size, u8(0)) + bands[number..].join([])
+    expect salvage(damaged) == without(pattern(), [])
+  }
+}
+
+// The first band is 44 bytes longer than the last.
+fn long_and_short_bands() -> (Picture, List<List<u8>>) {
+  for seed in 0..1000 {
+    picture = Sample { width: 40, height: 11, percent_black: 50, seed: u32(seed) }.picture()
+    bands = bands_of(picture, 10)
+    if bands[0].size == bands[1].size + 44 { return (picture, bands) }
+  }
+
+  panic("no picture had such bands")
+}
+
+test "a real band is found inside another, even if it ends where that one should" {
+  (picture, bands) = long_and_short_bands()
+  for at in 1..=44 {
+    damaged = bands[0][..at] + bands[1] + bands[0][at + bands[1].size..]
+    expect salvage(damaged) == without(picture, [(0, 9)])
+  }
+}
+
+test "a real band is found if it has been moved to anywhere in another's place" {
+  [a, b, c, d] = bands_of(pattern(), 32) else panic("there are four")
+  for at in 0..=b.size - d.size {
+    damaged = a + b[..at] + d + b[at + d.size..] + c
+    expect salvage(damaged) == without(pattern(), [(32, 63)])
+  }
 }
 
 test "a job that dies keeps the bands that it finished" {
@@ -90,6 +125,14 @@ test "a band is left out if it doesn't follow from the one just above" {
 test "of two pictures, the first whole band's is the one that's meant" {
   other = pack(each(negative(pattern()), Picture.blank(64, 200), Picture.blank(9, 100)), 20)
   expect salvage(other[..50] + pack(pattern(), 32) + other) == without(pattern(), [])
+}
+
+test "that's so even if it has been written over the other's first band" {
+  other = Picture.blank(9, 2)
+  var packed = pack(pattern(), 100)
+  inner = pack(other, 2)
+  packed[48..48 + inner.size].copy_from(inner)
+  expect salvage(packed) == without(other, [])
 }
 
 test "bands aren't looked for after the header of a picture without them" {
