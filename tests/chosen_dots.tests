@@ -2,7 +2,7 @@
 
 import codec
 import ../woodcut { Picture, pack, salvage, unpack }
-import ./samples { without }
+import ./samples { bands_of, without }
 
 fn unpacked(hex: Str) -> Picture { unpack(codec.from_hex(hex) else panic("it's hex")) }
 
@@ -28,4 +28,30 @@ test "a changed byte costs just its own band, even if it completes a false one" 
     damaged[at] ^= 1
     expect salvage(damaged) == expected
   }
+}
+
+// In bands of 33, the second band's body is the middle of a false header. That has the signatures
+// on either side for its own, and some of the third band's header for its body.
+fn band_between_two_headers() -> Picture {
+  unpacked(
+    "574354310000138800000258a67bc883fce64bbaea6d702889bd64fb25f56fb6a72462c7d3d84dcefe750179"
+      + "5ed044c2d07e4958edfffffffffffffffd6f7ae93ed56afc66a4e8236dac34d4d8b5e77ee176d1a3ea1314d4"
+      + "80fb6dc2b323fffffffffffad5f8ab85a9ac8abebf84cb74e208fb"
+  )
+}
+
+test "a false band among whole ones doesn't take their place" {
+  picture = band_between_two_headers()
+  packed = pack(picture, 33)
+  expect packed.size == 1104 and bands_of(picture, 33)[0].size == 56
+
+  expected = without(picture, [(0, 32)])
+  for at in 0..56 {
+    var damaged = copy packed
+    damaged[at] ^= 1
+    expect salvage(damaged) == expected
+  }
+
+  expect salvage(List.filled(56, u8(0)) + packed[56..]) == expected
+  expect salvage(packed[56..]) == expected
 }
