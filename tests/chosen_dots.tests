@@ -55,3 +55,19 @@ test "a false band among whole ones doesn't take their place" {
   expect salvage(List.filled(56, u8(0)) + packed[56..]) == expected
   expect salvage(packed[56..]) == expected
 }
+
+test "nor does it wherever the data starts or ends" {
+  picture = band_between_two_headers()
+  packed = pack(picture, 33)
+
+  // The first three bands end at these bytes.
+  (first_end, second_end, third_end) = (56, 144, 208)
+  for start in first_end + 1..=third_end {
+    last_lost = if start <= second_end { 65 } else { 98 }
+    expect salvage(packed[start..]) == without(picture, [(0, last_lost)])
+  }
+
+  for end in second_end..third_end {
+    expect salvage(packed[first_end..end]) == without(picture, [(0, 32), (66, 599)])
+  }
+}
