@@ -22,10 +22,11 @@
    rows, whatever the data is.
 9. A good picture that's within my limit is never refused.
 10. However a banded picture's own bytes are damaged, each row that I'm given, and not told is lost,
-    is the very row that I packed there.
-11. Salvage loses only the bands whose bytes were damaged, so one changed byte costs me one band at
-    most. Whatever the dots are, it costs only the band that it's in, and every other row is the
-    very row that I packed there.
+    is the very row that I packed there. The limit is dots that were chosen to spell out a band,
+    with more than one byte damaged. Salvage may then take that false band for a real one.
+11. Salvage loses only the bands whose bytes were damaged, with the same limit, since a false band
+    can take their place. Whatever the dots are, one changed byte costs me only the band that it's
+    in, and every other row is the very row that I packed there.
 12. All that must hold for a picture without bands holds for one with them, but for that band of
     memory.
 13. A strip has the very rows that I packed there, dot for dot, with any band height or none.

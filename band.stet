@@ -27,6 +27,9 @@ import ./stuffing
 pub const signature = "WCB2"
 pub const header_size = 48
 
+// All the bands of a picture start with this many of the same bytes: the signature and the size.
+pub const shared_size = 12
+
 // How many rows each band has. The last may have fewer.
 pub type BandHeight = Int where 1 <= it <= 0xffff_ffff
 

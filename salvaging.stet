@@ -4,6 +4,7 @@ part proofs/salvaging
 
 import ./band { Edge, Header }
 import ./band_format { bottom_in, top_in }
+import ./coder { window_size }
 import ./container { TooLarge }
 import ./picture { Picture, Side, are_rows, row_in, row_size }
 
@@ -71,12 +72,21 @@ spec fn is_white(row: [u8]) -> Bool {
 }
 
 // A band whose bytes pass their checksums, and where it starts in the data.
-type Survivor { header: Header, body: [u8], at: ProofOnly<Int> }
+type Survivor { header: Header, body: [u8], at: Size }
 
 spec fn Survivor.is_in(self, packed: [u8]) -> Bool {
   0 <= @at <= packed.size - 48 - @header.body_size
     and @header.is_start_of(packed[@at..])
     and @body == band_format.body_in(packed[@at..])
+}
+
+fn Survivor.end(self) -> Int { @at + band.header_size + @body.size }
+
+// Returns whether what comes right after it starts as a band of the same picture would.
+fn Survivor.is_followed_in(self, packed: [u8]) -> Bool {
+  proved require @is_in(packed)
+
+  packed[@end()..].starts_with(packed[@at..@at + band.shared_size])
 }
 
 // The first header that's intact, and the survivors in the order that they come.
@@ -138,7 +148,7 @@ fn walk(packed: [u8]) -> Finds? {
 
     body = try header.body_in(packed[at..])
     if header.matches(body) {
-      finds.survivors.push(Survivor { header, body, at: proof_only(at) })
+      finds.survivors.push(Survivor { header, body, at })
     } else {
       if has_passed_damage or has_two_signatures(body) { return none }
       has_passed_damage = true
@@ -151,13 +161,25 @@ fn walk(packed: [u8]) -> Finds? {
   finds
 }
 
-// Returns how many bytes a band takes if a byte of its header has changed. That leaves one of the
-// header's signatures in place, and none in the body, so the next one starts the next band.
+// Returns how many bytes a band takes if one byte of its header has changed, or none if the
+// header's signatures show more damage than that. The body has no signature, so the next starts a
+// band.
 fn size_with_changed_header(bytes: [u8]) -> Size? {
   header = try bytes.slice(0, band.header_size)
-  if not (header.starts_with(band.signature) or header.ends_with(band.signature)) { return none }
+  if changes_in(header.first_items(4)) + changes_in(header.last_items(4)) > 1 { return none }
   rest = bytes[band.header_size..]
   band.header_size + (rest.find_bytes(band.signature) else rest.size)
+}
+
+fn changes_in(signature: [u8]) -> Size {
+  require signature.size == band.signature.size
+
+  var count = 0
+  for at, byte in band.signature.bytes {
+    if signature[at] != byte { count += 1 }
+  }
+
+  count
 }
 
 // A changed byte can only make one. A band that has been written over this body brings two.
@@ -183,12 +205,21 @@ fn search(packed: [u8]) -> Finds {
     header = band.read_header(packed[start..]) catch _ { continue }
     if finds.first_header is none { finds.first_header = header }
 
-    // No real body has a signature in it. Looking for one first keeps the search linear, even if a
-    // long band's header has been repeated thousands of times.
+    // No real body is that short, or has a signature in it. Looking for one first keeps the search
+    // linear, even if a long band's header has been repeated thousands of times.
     body = header.body_in(packed[start..]) else continue
-    if body.contains(band.signature) or not header.matches(body) { continue }
+    if body.size < window_size or body.contains(band.signature) { continue }
+    if not header.matches(body) { continue }
 
-    finds.survivors.push(Survivor { header, body, at: proof_only(start) })
+    // If this signature is inside the last survivor, one of the two was spelled out by dots. A
+    // false band ends inside a real header, and a real band that it overlaps ends where that one
+    // starts.
+    if finds.survivors.last() is some(earlier) and at <= earlier.end() {
+      if earlier.is_followed_in(packed) { continue }
+      _ = finds.survivors.pop()
+    }
+
+    finds.survivors.push(Survivor { header, body, at: start })
   }
 
   finds
