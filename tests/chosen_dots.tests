@@ -1,7 +1,7 @@
 // Salvage of pictures whose dots were chosen so that their packed bytes spell out a false band.
 
 import codec
-import ../woodcut { Picture, pack, salvage, unpack }
+import ../woodcut { Damaged, Picture, pack, salvage, unpack }
 import ./samples { bands_of, without }
 
 fn unpacked(hex: Str) -> Picture { unpack(codec.from_hex(hex) else panic("it's hex")) }
@@ -69,5 +69,28 @@ test "nor does it wherever the data starts or ends" {
 
   for end in second_end..third_end {
     expect salvage(packed[first_end..end]) == without(picture, [(0, 32), (66, 599)])
+  }
+}
+
+// Without bands, its coded dots start with a whole band, of a picture that's all black.
+fn band_in_plain_dots() -> Picture {
+  unpacked(
+    "574354310000138800000200c3cb1145574342320000138800000200000000000000000000000200a1fd47b5"
+      + "0000000000000012671bcf4d9e539591574342320000000000000000000000000000000000006c6b0854ab27"
+      + "aefffffffff8011883175bd023eea1eb5b18740cf8"
+  )
+}
+
+test "a picture without bands isn't searched when a byte of its header has changed" {
+  packed = pack(band_in_plain_dots())
+  expect packed.size == 109
+  for at in 0..16 {
+    var damaged = copy packed
+    damaged[at] ^= 1
+    damage: Damaged = if at < 4 { :bad_signature } else { :bad_checksum }
+    expect salvage(damaged) fails Damaged(damage)
+
+    // Nor does the false band's size count against a limit.
+    expect salvage(damaged, 1000) fails Damaged(damage)
   }
 }

@@ -42,6 +42,11 @@ test "swapped bands, a repeated one or an extra byte are damage that loses no ro
 
 test "so is a start that looks like a picture without bands" {
   expect salvage(concat(["WCT1", pack(pattern(), 32)])) == without(pattern(), [])
+
+  var unbanded = pack(pattern())
+  unbanded[5] ^= 1
+  expect salvage(unbanded + pack(pattern(), 32)) == without(pattern(), [])
+  expect salvage(unbanded + pack(pattern(), 32), 799) fails TooLarge { max_bytes: 799, .. }
 }
 
 test "so are a few bytes between two bands" {
