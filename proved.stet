@@ -6,7 +6,8 @@ import ./format
 import ./forms
 import ./salvaging { is_lost }
 import ./woodcut {
-  BandHeight, Damaged, Packer, Picture, Salvaged, Unpacker, pack, salvage, unpack, unpack_strip,
+  BandHeight, Damaged, Packer, Picture, Salvaged, TooLarge, Unpacker, pack, salvage, unpack,
+  unpack_strip,
 }
 
 spec fn is_within(picture: Picture, max_bytes: Size) -> Bool {
@@ -153,6 +154,28 @@ pub fn a_changed_byte_costs_its_band(
   }
 
   salvage(changed, max_bytes)
+}
+
+// Without bands, a changed byte makes salvage fail as `unpack` does, whatever the dots are.
+pub proof fn a_changed_byte_is_not_salvaged(
+  picture: Picture,
+  changed: [u8],
+  at: Size,
+  max_bytes: Size,
+) {
+  spec packed = pack(picture)
+
+  require at < changed.size == packed.size, changed != packed
+  require changed == packed.with_item_at(at, changed[at])
+
+  claim if unpack(changed, max_bytes) fails Damaged(damage) {
+    salvage(changed, max_bytes) fails Damaged(found) and found == damage
+  } else {
+    salvage(changed, max_bytes) fails TooLarge(_)
+  }
+
+  forms.a_picture_reads_back(picture, none, packed)
+  forms.a_changed_byte_shows(packed, at, changed[at])
 }
 
 // A Packer writes the same bytes as `pack`.
