@@ -6,6 +6,10 @@
   can check the rows' own checksum, or without bands, find where the data should end, and decoding
   it all would take as long as unpacking. So if damaged bytes still match their checksums, by
   forgery or by a chance of one in four billion, a strip can pass where `unpack` refuses.
+- Is a refusal right if the same bytes fit both rule 11 and rule 14? The two signatures are two
+  bytes apart, so "WCT2" and "WCB1" are one changed byte from each. If dots could be chosen so that
+  all the rest is a good picture in both forms, salvage couldn't keep both rules. It then fails,
+  since a wrong picture is worse than none. No such bytes are known.
 
 ## What must always hold
 1. The picture that I unpack is the very picture that I packed, dot for dot, whether it's blank,
@@ -30,6 +34,8 @@
 12. All that must hold for a picture without bands holds for one with them, but for that band of
     memory.
 13. A strip has the very rows that I packed there, dot for dot, with any band height or none.
+14. Whatever its dots are, a picture without bands that has one changed byte is never salvaged as
+    some other picture.
 
 ## Other rules
 - A band height of zero, a row of the wrong size, a row too many, or `finish` before the last row is

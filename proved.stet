@@ -140,8 +140,12 @@ pub fn a_changed_byte_costs_its_band(
   proved require at < changed.size == packed.size and changed != packed
   proved require changed == packed.with_item_at(at, changed[at])
 
-  // If it's in the header of the only band, nothing intact gives the picture's size.
-  claim fails == (at < 48 and picture.height <= band_height)
+  // It only fails if nothing intact gives the picture's size, or if the very same bytes are also a
+  // picture without bands whose signature has a changed byte.
+  spec is_in_only_header = at < 48 and picture.height <= band_height
+  spec is_either_form = (changed[..4] == "WCT2".bytes or changed[..4] == "WCB1".bytes)
+    and format.damage_in("WCT1" + changed[4..]) is none
+  claim fails == (is_in_only_header or is_either_form)
   claim if succeeds {
     result.picture.width == picture.width and result.picture.height == picture.height
   }

@@ -7,6 +7,7 @@ import ./band_format { bottom_in, top_in }
 import ./coder { window_size }
 import ./container { TooLarge }
 import ./picture { Picture, Side, are_rows, row_in, row_size }
+import ./unbanded
 
 // The rows from `first` to `last`, both included.
 pub data RowRange { first: Side, last: Side } where first <= last
@@ -112,6 +113,10 @@ pub fn recover(packed: [u8], max_bytes: Size) -> Salvaged? fails TooLarge {
 
   finds = walk(packed) else search(packed)
   Edge { width, height, .. } = try finds.sizing_edge()
+
+  // This may decode a whole picture, so it waits until there's a band to be wrong about.
+  if is_unbanded_but_for_a_byte(packed, max_bytes) { return none }
+
   container.check_limit(width, height, max_bytes)
   assemble(width, height, take finds.survivors, proof_only(packed))
 }
@@ -119,6 +124,32 @@ pub fn recover(packed: [u8], max_bytes: Size) -> Salvaged? fails TooLarge {
 // Such a picture's dots aren't stuffed, so they could spell out a band, and mustn't be searched.
 fn has_unbanded_header(packed: [u8]) -> Bool {
   _ = container.read_header(packed) catch _ { return false }
+  true
+}
+
+// Returns whether changing one byte of the header would make the data a good picture without bands.
+fn is_unbanded_but_for_a_byte(packed: [u8], max_bytes: Size) -> Bool {
+  size = container.header_size
+  var header = copy (packed.slice(0, size) else return false)
+  for at in 0..size {
+    for byte in 0..256 {
+      header[at] = u8(byte)
+      if has_unbanded_header(header) and is_unbanded(header + packed[size..], max_bytes) {
+        return true
+      }
+    }
+
+    header[at] = packed[at]
+  }
+
+  false
+}
+
+// A banded picture's dots can be chosen to pass the last checksum, so that's only taken as enough
+// if the picture is too large to unpack.
+fn is_unbanded(packed: [u8], max_bytes: Size) -> Bool {
+  if not container.has_good_seal(packed) { return false }
+  _ = unbanded.unpack(packed, max_bytes) catch failure { return failure is TooLarge(_) }
   true
 }
 

@@ -1,5 +1,5 @@
 import ../woodcut { Damaged, Picture, Salvaged, TooLarge, pack, salvage }
-import ./plain { forged }
+import ./plain { checksum, forged }
 import ./samples { Sample, bands_of, negative, pattern, without }
 
 test "any changed byte costs just its own band" {
@@ -15,7 +15,18 @@ test "any changed byte costs just its own band" {
   }
 }
 
-test "so does any byte that's taken out of the second band" {
+test "that's so even if it leaves the header one byte from that of a picture without bands" {
+  // For this size, such a header's checksum is 0, as are the same four bytes of a first band.
+  picture = Picture.blank(75, 240_584)
+  var packed = pack(picture, 200_000)
+  expect packed[4..16] == pack(picture)[4..16]
+
+  (at, byte) = each((2, u8('T')), (3, u8('1')))
+  packed[at] = byte
+  expect salvage(packed) == without(picture, [(0, 199_999)])
+}
+
+test "a byte that's taken out of the second band costs just that band" {
   (bands, expected) = (bands_of(pattern(), 32), without(pattern(), [(32, 63)]))
   for at in 0..bands[1].size {
     var damaged = copy bands
@@ -49,7 +60,14 @@ test "so is a start that looks like a picture without bands" {
   expect salvage(unbanded + pack(pattern(), 32), 799) fails TooLarge { max_bytes: 799, .. }
 }
 
-test "so are a few bytes between two bands" {
+test "that's so even if the data also ends with such a picture's last checksum" {
+  start = pack(pattern())[..16] + pack(pattern(), 32)
+  var packed = start + checksum(start)
+  packed[5] ^= 1
+  expect salvage(packed) == without(pattern(), [])
+}
+
+test "a few bytes between two bands lose no rows" {
   (bands, number) = (bands_of(pattern(), 32), each(0..4))
   for size in 1..=50 {
     damaged = bands[..number].join([]) + List.filled(size, u8(0)) + bands[number..].join([])
