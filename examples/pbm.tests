@@ -125,3 +125,31 @@ test "a strip isn't saved if there's damage below it" with scenarios {
     expect read_file_bytes("out") is none
   })
 }
+
+// A band's header, with no body, for a picture of 4294967295 by 100000.
+fn forged_header() -> List<u8> {
+  codec.from_hex(
+    "57434232ffffffff000186a00000000000000000000000010000000000000000000000080000000037df7bb5"
+      + "57434232"
+  ) else panic("it's hex")
+}
+
+fn refusal_of(size: Str, limit: Int) -> CommandResult {
+  stderr = "error: a picture of {size} is over the limit of {limit} bytes\n"
+  CommandResult { exit_code: 1, stderr }
+}
+
+test "unless it's given a limit, salvage has one and unpacking has none" with scenarios {
+  scenarios.run(main, autostart: false, () => {
+    write_file("in", forged_header())
+    expect run_command("salvage in out") == refusal_of("4294967295 by 100000", 1_073_741_824)
+    for options in ["", "--first-row 0 --last-row 0 "] {
+      expect run_command("unpack {options}in out") == CommandResult {
+        exit_code: 1,
+        stderr: "error: the packed woodcut is damaged: it ends too soon\n",
+      }
+    }
+
+    expect read_file_bytes("out") is none
+  })
+}
