@@ -25,10 +25,21 @@ data UnpackOptions {
 
 type RowNumber = Int where it >= 0
 
+// Salvage makes the lost rows too, so with no limit, one forged header could use up all memory.
+const default_salvage_limit = 1 << 30
+
 Command is cli.Cli
 
 fn main() -> u8 {
   command = cli.read<Command>("pbm") catch e { return cli.report(e) }
+  run(command)
+  0
+}
+
+fn run(command: Command) {
+  // The package proves that it keeps to the limit that it's given.
+  claim before woodcut.salvage(_, max_bytes) { max_bytes == default_salvage_limit }
+
   match command {
     :pack(from, to, options) => pack(from.path(), to.path(), options.band_height)
     :unpack(from, to, UnpackOptions { first_row: some(first), last_row: some(last) }) =>
@@ -36,8 +47,6 @@ fn main() -> u8 {
     :unpack(from, to, _) => unpack(from.path(), to.path())
     :salvage(from, to) => salvage(from.path(), to.path())
   }
-
-  0
 }
 
 fn pack(from: Path, to: Path, band_height: BandHeight?) {
