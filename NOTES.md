@@ -36,6 +36,7 @@
 13. A strip has the very rows that I packed there, dot for dot, with any band height or none.
 14. Whatever its dots are, a picture without bands that has one changed byte is never salvaged as
     some other picture.
+15. The converter's salvage never makes a picture that's over its limit.
 
 ## Other rules
 - A band height of zero, a row of the wrong size, a row too many, or `finish` before the last row is
@@ -56,7 +57,9 @@
 - A band that's whole, but doesn't follow from the one before it, is `:bad_checksum`.
 - Any band's intact header gives salvage the picture's size, even if the rest of that band is lost.
 - Salvage is `TooLarge` whenever unpacking is, and also if the size that it finds is over the limit.
-- Salvage has no limit unless it's given one.
+- The package's salvage has no limit unless it's given one.
 - A negative first row for a strip is the caller's mistake. Row numbers have no upper limit.
 - Even a strip with no rows is refused if the data is damaged, or the picture is over the limit.
 - The converter takes a strip's first and last rows together, and refuses one without the other.
+- The converter treats a `--max-bytes` that's negative, or over the package's 2^56, as a mistake in
+  its command line, and exits with 2.

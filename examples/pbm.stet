@@ -4,13 +4,15 @@
 import cli
 import error
 import io
-import woodcut { BandHeight, Packer, Picture, Side, Unpacker }
+import system
+import woodcut { BandHeight, Packer, Picture, Side, TooLarge, Unpacker }
 
 // Packs a black-and-white picture, unpacks one, or salvages one that's damaged.
 type Command =
-  | pack(pbm: cli.File, packed: cli.File, PackOptions)  // pack a binary PBM file
+  | pack(pbm: cli.File, packed: cli.File, PackOptions)      // pack a binary PBM file
   | unpack(packed: cli.File, pbm: cli.File, UnpackOptions)  // unpack to a binary PBM file
-  | salvage(packed: cli.File, pbm: cli.File)  // unpack what's left, and list the lost rows
+  // save what's left, and list lost rows
+  | salvage(packed: cli.File, pbm: cli.File, SalvageOptions)
 
 data PackOptions {
   band_height: BandHeight?,  // pack in bands of this many rows, such as 256
@@ -19,6 +21,7 @@ data PackOptions {
 data UnpackOptions {
   first_row: RowNumber?,  // save just a strip, from this row, counting from 0
   last_row: RowNumber?,   // to this row, which is included
+  max_bytes: Size?,       // refuse a picture whose rows take more bytes than this
 }
   where (first_row is none) == (last_row is none), "--first-row and --last-row go together",
     (first_row else 0) <= (last_row else 0), "--first-row can't be greater than --last-row"
@@ -26,26 +29,38 @@ data UnpackOptions {
 type RowNumber = Int where it >= 0
 
 // Salvage makes the lost rows too, so with no limit, one forged header could use up all memory.
-const default_salvage_limit = 1 << 30
+data SalvageOptions {
+  max_bytes: Size = 1_073_741_824,  // refuse a picture whose rows take more bytes than this
+}
 
 Command is cli.Cli
 
 fn main() -> u8 {
   command = cli.read<Command>("pbm") catch e { return cli.report(e) }
-  run(command)
+  run(command) catch TooLarge { width, height, max_bytes } {
+    fail error.other("a picture of {width} by {height} is over the limit of {max_bytes} bytes")
+  }
+
   0
 }
 
 fn run(command: Command) {
   // The package proves that it keeps to the limit that it's given.
-  claim before woodcut.salvage(_, max_bytes) { max_bytes == default_salvage_limit }
+  claim before woodcut.salvage(_, max_bytes) {
+    command is :salvage(_, _, options) and max_bytes == options.max_bytes
+  }
 
   match command {
     :pack(from, to, options) => pack(from.path(), to.path(), options.band_height)
-    :unpack(from, to, UnpackOptions { first_row: some(first), last_row: some(last) }) =>
-      unpack_strip(from.path(), to.path(), first, last)
-    :unpack(from, to, _) => unpack(from.path(), to.path())
-    :salvage(from, to) => salvage(from.path(), to.path())
+    :unpack(from, to, options) => {
+      max_bytes = options.max_bytes else system.no_limit
+      if options.first_row is some(first) and options.last_row is some(last) {
+        unpack_strip(from.path(), to.path(), first, last, max_bytes)
+      } else {
+        unpack(from.path(), to.path(), max_bytes)
+      }
+    }
+    :salvage(from, to, options) => salvage(from.path(), to.path(), options.max_bytes)
   }
 }
 
@@ -75,9 +90,9 @@ fn pack(from: Path, to: Path, band_height: BandHeight?) {
   })
 }
 
-fn unpack(from: Path, to: Path) {
+fn unpack(from: Path, to: Path, max_bytes: Size) {
   var input = io.reader(from)
-  var unpacker = Unpacker.open(() => input.next())
+  var unpacker = Unpacker.open(() => input.next(), max_bytes)
   io.save_with(to, add => {
     add(pbm_header(unpacker.width, unpacker.height))
     if unpacker.width == 0 { return }  // Its rows are empty, and `open` has checked all the data.
@@ -85,12 +100,12 @@ fn unpack(from: Path, to: Path) {
   })
 }
 
-fn unpack_strip(from: Path, to: Path, first: RowNumber, last: RowNumber) {
-  save(to, woodcut.unpack_strip(io.read(from), first, last))
+fn unpack_strip(from: Path, to: Path, first: RowNumber, last: RowNumber, max_bytes: Size) {
+  save(to, woodcut.unpack_strip(io.read(from), first, last, max_bytes))
 }
 
-fn salvage(from: Path, to: Path) {
-  salvaged = woodcut.salvage(io.read(from))
+fn salvage(from: Path, to: Path, max_bytes: Size) {
+  salvaged = woodcut.salvage(io.read(from), max_bytes)
   save(to, salvaged.picture)
   for rows in salvaged.lost { Console.print("lost rows {rows.first} to {rows.last}") }
   if salvaged.is_damaged {

@@ -153,3 +153,30 @@ test "unless it's given a limit, salvage has one and unpacking has none" with sc
     expect read_file_bytes("out") is none
   })
 }
+
+test "a picture is saved only if it's within --max-bytes" with scenarios {
+  packed = woodcut.pack(pattern(), each(none, some(32)))
+  (command, height) =
+    each(("salvage", 100), ("unpack", 100), ("unpack --first-row 0 --last-row 0", 1))
+
+  scenarios.run(main, autostart: false, () => {
+    write_file("in", packed)
+    expect run_command("{command} --max-bytes 799 in out") == refusal_of("64 by 100", 799)
+    refusal = run_command("{command} --max-bytes=-1 in out")
+    expect refusal.exit_code == 2 and refusal.stderr.contains("--max-bytes")
+    expect read_file_bytes("out") is none
+
+    expect run_command("{command} --max-bytes 800 in out") == CommandResult {}
+    expect read_file_bytes("out")
+      == some(concat(["P4\n64 {height}\n", pattern().bytes[..8 * height]]))
+  })
+}
+
+test "the limit counts lost rows, and nothing is saved over it" with scenarios {
+  packed = woodcut.pack(pattern(), 32)
+  scenarios.run(main, autostart: false, () => {
+    write_file("in", packed[1..])
+    expect run_command("salvage --max-bytes 799 in out") == refusal_of("64 by 100", 799)
+    expect read_file_bytes("out") is none
+  })
+}
