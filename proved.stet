@@ -143,7 +143,8 @@ pub fn a_changed_byte_costs_its_band(
   // It only fails if nothing intact gives the picture's size, or if the very same bytes are also a
   // picture without bands whose signature has a changed byte.
   spec is_in_only_header = at < 48 and picture.height <= band_height
-  spec is_either_form = (changed[..4] == "WCT2".bytes or changed[..4] == "WCB1".bytes)
+  spec is_either_form = changed.size >= 4
+    and (changed[..4] == "WCT2".bytes or changed[..4] == "WCB1".bytes)
     and format.damage_in("WCT1" + changed[4..]) is none
   claim fails == (is_in_only_header or is_either_form)
   claim if succeeds {
@@ -180,6 +181,12 @@ pub proof fn a_changed_byte_is_not_salvaged(
 
   forms.a_picture_reads_back(picture, none, packed)
   forms.a_changed_byte_shows(packed, at, changed[at])
+  prove changed.with_item_at(at, packed[at]) == packed
+  format.a_picture_reads_back(picture.width, picture.height, picture.bytes)
+  format.good_data_is_sealed(packed)
+  if at < 16 {
+    salvaging.a_byte_mends_it(changed, at, packed[at], max_bytes)
+  }
 }
 
 // A Packer writes the same bytes as `pack`.

@@ -6,6 +6,7 @@ import ./band { Edge, Header }
 import ./band_format { bottom_in, top_in }
 import ./coder { window_size }
 import ./container { TooLarge }
+import ./format
 import ./picture { Picture, Side, are_rows, row_in, row_size }
 import ./unbanded
 
@@ -96,12 +97,35 @@ type Finds { first_header: Header? = none, survivors: List<Survivor> = [] }
 // The picture's size is the first survivor's, or if there's none, the first intact header's.
 fn Finds.sizing_edge(self) -> Edge? { @survivors.first()?.header.top else @first_header?.top }
 
+// Changing one byte of the header gives a good picture without bands. If it's too large to unpack,
+// its bytes only have to pass their checksums.
+pub spec fn is_nearly_unbanded(packed: [u8], max_bytes: Size) -> Bool {
+  any at in 0..16 { can_be_mended_at(packed, at, max_bytes) }
+}
+
+spec fn can_be_mended_at(packed: [u8], at: Int, max_bytes: Size) -> Bool {
+  opaque
+
+  0 <= at < packed.size
+    and any byte: u8 { passes_as_unbanded(packed.with_item_at(at, byte), max_bytes) }
+}
+
+pub spec fn passes_as_unbanded(packed: [u8], max_bytes: Size) -> Bool {
+  opaque
+
+  container.is_sealed(packed)
+    and (container.is_too_large(packed, max_bytes) or format.damage_in(packed) is none)
+}
+
 // Takes data that unpacking has called damaged. Returns none if it's a picture without bands, or if
 // no band's header is intact.
 pub fn recover(packed: [u8], max_bytes: Size) -> Salvaged? fails TooLarge {
   claim terminates
   claim never panics
-  claim if container.damage_in_header(packed) is none { succeeds and result is none }
+  claim if container.damage_in_header(packed) is none or is_nearly_unbanded(packed, max_bytes) {
+    succeeds and result is none
+  }
+
   claim if succeeds and result is some(found) {
     found.is_damaged
       and found.is_from(packed)
@@ -127,14 +151,28 @@ fn has_unbanded_header(packed: [u8]) -> Bool {
   true
 }
 
-// Returns whether changing one byte of the header would make the data a good picture without bands.
+// Tries each change of one byte in the header, which is the only place that hides the form.
 fn is_unbanded_but_for_a_byte(packed: [u8], max_bytes: Size) -> Bool {
+  claim terminates
+  claim never panics
+  claim result == is_nearly_unbanded(packed, max_bytes)
+
   size = container.header_size
   var header = copy (packed.slice(0, size) else return false)
   for at in 0..size {
+    invariant header == packed[..size]
+    invariant every earlier in 0..at { not can_be_mended_at(packed, earlier, max_bytes) }
+
     for byte in 0..256 {
+      invariant header.size == size and header.with_item_at(at, packed[at]) == packed[..size]
+      invariant every lower: u8 {
+        lower >= byte or not passes_as_unbanded(packed.with_item_at(at, lower), max_bytes)
+      }
+
       header[at] = u8(byte)
-      if has_unbanded_header(header) and is_unbanded(header + packed[size..], max_bytes) {
+      prove header + packed[size..] == packed.with_item_at(at, u8(byte))
+      if is_unbanded(header, packed[size..], max_bytes) {
+        proof a_byte_mends_it(packed, at, u8(byte), max_bytes)
         return true
       }
     }
@@ -147,7 +185,15 @@ fn is_unbanded_but_for_a_byte(packed: [u8], max_bytes: Size) -> Bool {
 
 // A banded picture's dots can be chosen to pass the last checksum, so that's only taken as enough
 // if the picture is too large to unpack.
-fn is_unbanded(packed: [u8], max_bytes: Size) -> Bool {
+fn is_unbanded(header: [u8], rest: [u8], max_bytes: Size) -> Bool {
+  proved require header.size == 16
+  claim terminates
+  claim never panics
+  claim result == passes_as_unbanded(header + rest, max_bytes)
+
+  proof container.header_with_more(header, rest)
+  if not has_unbanded_header(header) { return false }
+  packed = concat([header, rest])
   if not container.has_good_seal(packed) { return false }
   _ = unbanded.unpack(packed, max_bytes) catch failure { return failure is TooLarge(_) }
   true

@@ -15,7 +15,7 @@ import ./forms
 import ./model { Model }
 import ./packer
 import ./picture as pictures
-import ./salvaging
+import ./salvaging { is_nearly_unbanded }
 import ./strip { Strip }
 import ./unbanded
 import ./unpacker
@@ -184,6 +184,12 @@ pub fn salvage(packed: [u8], max_bytes: Size = system.default_decode_limit) -> S
   // It makes up no rows, and gives a picture without bands whole or not at all.
   claim if succeeds and result.is_damaged {
     result.is_from(packed) and container.damage_in_header(packed) is not none
+  }
+
+  claim if not forms.is_too_large(packed, max_bytes)
+      and forms.damage_in(packed) is not none
+      and (container.damage_in_header(packed) is none or is_nearly_unbanded(packed, max_bytes)) {
+    fails Damaged
   }
 
   picture = unpack(packed, max_bytes) catch Damaged(damage) {

@@ -163,3 +163,17 @@ pub proof fn rows_only_grow(start: Unpacking, width: Side, fewer: Int, count: In
     rows_only_grow(start, width, min(fewer, count - 1), count - 1)
   }
 }
+
+proof fn rows_only_use_bytes(start: Unpacking, width: Side, count: Int) {
+  claim start.at_row(width, count).reader.unread.size <= start.reader.unread.size
+
+  if count > 0 { rows_only_use_bytes(start, width, count - 1) }
+}
+
+pub proof fn good_data_is_sealed(packed: [u8]) {
+  require damage_in(packed) is none
+  claim container.is_sealed(packed)
+
+  start = Unpacking.at_first(packed[16..])
+  rows_only_use_bytes(start, container.width_in(packed), container.height_in(packed))
+}

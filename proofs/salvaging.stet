@@ -32,3 +32,11 @@ proof fn a_band_is_laid(
     prove vouches_for(packed[survivor.at..], width, height, y, row_in(after, width, y))
   }
 }
+
+// This names the byte that `is_nearly_unbanded` says there is.
+pub proof fn a_byte_mends_it(packed: [u8], at: Int, byte: u8, max_bytes: Size) {
+  require 0 <= at < 16 <= packed.size, passes_as_unbanded(packed.with_item_at(at, byte), max_bytes)
+  claim is_nearly_unbanded(packed, max_bytes)
+
+  prove can_be_mended_at(packed, at, max_bytes)
+}
