@@ -4,6 +4,7 @@ import streams
 import ./band_format { Banding }
 import ./format
 import ./forms
+import ./mishap { Mishap }
 import ./salvaging { is_lost }
 import ./woodcut {
   BandHeight, Damaged, Packer, Picture, Salvaged, TooLarge, Unpacker, pack, salvage, unpack,
@@ -134,7 +135,8 @@ pub fn a_changed_byte_costs_its_band(
   max_bytes: Size,
 ) -> Salvaged {
   spec packed = forms.packed_form(picture, band_height)
-  spec top = band_format.top_in(packed[band_format.start_of_band(packed, at)..]).y
+  spec hit = packed[band_format.start_of_band(packed, at)..]
+  spec top = band_format.top_in(hit).y
 
   proved require is_within(picture, max_bytes) and picture.width > 0 and picture.height > 0
   proved require at < changed.size == packed.size and changed != packed
@@ -158,6 +160,17 @@ pub fn a_changed_byte_costs_its_band(
     }
   }
 
+  spec change = Mishap {
+    width: picture.width,
+    height: picture.height,
+    rows: picture.bytes,
+    original: packed,
+    at,
+    lost_top: top,
+    lost_bottom: band_format.bottom_in(hit).y,
+  }
+
+  proof mishap.any_change_is_one(change, band_height, changed)
   salvage(changed, max_bytes)
 }
 
