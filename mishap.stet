@@ -19,6 +19,8 @@ pub spec data Mishap {
 }
 
 pub spec fn Mishap.led_to(self, packed: [u8]) -> Bool {
+  opaque
+
   0 <= @at < packed.size == @original.size
     and packed[@at] != @original[@at]
     and packed == @original.with_item_at(@at, packed[@at])

@@ -1,12 +1,14 @@
 // Recovers the bands that damage has spared, wherever in the data they've ended up.
 
-part proofs/salvaging
+part proofs/salvaging, proofs/walking
 
+import crc
 import ./band { Edge, Header }
-import ./band_format { bottom_in, top_in }
+import ./band_format { body_in, bottom_in, size_in, top_in }
 import ./coder { window_size }
 import ./container { TooLarge }
 import ./format
+import ./mishap { Mishap }
 import ./picture { Picture, Side, are_rows, row_in, row_size }
 import ./unbanded
 
@@ -208,18 +210,30 @@ fn walk(packed: [u8]) -> Finds? {
     every survivor in finds.survivors { survivor.is_in(packed) }
   }
 
+  claim every mishap: Mishap {
+    if mishap.led_to(packed) { result is some(finds) and finds.are_all(mishap, packed) }
+  }
+
   // `y` is the row that the next band starts at, unless the last header was damaged.
   var finds = Finds {}, at: Size = 0, y: Side? = 0, has_passed_damage = false
   while at < packed.size {
+    invariant every mishap: Mishap {
+      if mishap.led_to(packed) { finds.are_above(at, y, has_passed_damage, mishap, packed) }
+    }
+
     decreases packed.size - at
 
     header = band.read_header(packed[at..]) catch _ {
+      proof a_header_is_passed(finds, at, y, has_passed_damage, packed)
       if has_passed_damage { return none }
       at += try size_with_changed_header(packed[at..])
       (y, has_passed_damage) = (none, true)
       continue
     }
 
+    spec before = finds
+    spec had_passed = has_passed_damage
+    proof a_band_is_passed(finds, at, y, has_passed_damage, header, packed)
     if y is not none and y != header.top.y { return none }
     if finds.first_header is none { finds.first_header = header }
 
@@ -231,6 +245,7 @@ fn walk(packed: [u8]) -> Finds? {
       has_passed_damage = true
     }
 
+    proof a_step_is_taken(before, finds, Survivor { header, body, at }, y, had_passed, packed)
     (at, y) = (at + band.header_size + body.size, header.bottom.y)
   }
 

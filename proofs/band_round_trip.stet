@@ -116,7 +116,7 @@ pub proof fn a_picture_reads_back(width: Side, height: Side, bytes: [u8], band_h
   prove Progress.at_first(width, height, packed).can_go_on()
 }
 
-proof fn a_changed_header_shows(bytes: [u8], at: Int, byte: u8) {
+pub proof fn a_changed_header_shows(bytes: [u8], at: Int, byte: u8) {
   spec changed = bytes.with_item_at(at, byte)
 
   require 0 <= at < bytes.size, byte != bytes[at], damage_in_header(bytes) is none

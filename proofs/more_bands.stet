@@ -43,7 +43,7 @@ pub proof fn band_with_more(bytes: [u8], top: Edge, more: [u8]) {
 }
 
 // A good band is still good without what follows it.
-proof fn band_alone(bytes: [u8], top: Edge) {
+pub proof fn band_alone(bytes: [u8], top: Edge) {
   spec alone = bytes[..size_in(bytes)]
 
   require damage_in_band(bytes, top) is none
