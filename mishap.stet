@@ -30,6 +30,10 @@ pub spec fn Mishap.led_to(self, packed: [u8]) -> Bool {
     and @has_bands_from(0)
 }
 
+pub spec fn Mishap.is_within(self, max_bytes: Size) -> Bool {
+  (@width + 7) / 8 * @height <= max_bytes and @height <= max_bytes
+}
+
 // The byte was in the only band's header, so nothing intact gives the picture's size.
 pub spec fn Mishap.hides_size(self) -> Bool { @at < 48 and @lost_bottom == @height }
 

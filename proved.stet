@@ -170,7 +170,13 @@ pub fn a_changed_byte_costs_its_band(
     lost_bottom: band_format.bottom_in(hit).y,
   }
 
-  proof mishap.any_change_is_one(change, band_height, changed)
+  proof {
+    mishap.any_change_is_one(change, band_height, changed)
+    forms.a_picture_reads_back(picture, band_height, packed)
+    forms.a_changed_byte_shows(packed, at, changed[at])
+    salvaging.the_form_is_seldom_in_doubt(packed, changed, at, max_bytes)
+  }
+
   salvage(changed, max_bytes)
 }
 

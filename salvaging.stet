@@ -8,6 +8,7 @@ import ./band_format { body_in, bottom_in, size_in, top_in }
 import ./coder { window_size }
 import ./container { TooLarge }
 import ./format
+import ./forms
 import ./mishap { Mishap }
 import ./picture { Picture, Side, are_rows, row_in, row_size }
 import ./unbanded
@@ -68,6 +69,24 @@ spec fn is_laid_out(
     } else {
       is_found(packed, width, height, y, row_in(bytes, width, y))
     }
+  }
+}
+
+// Just the changed byte's band is lost, and every other row is the one that was packed there.
+pub spec fn is_all_but_band(found: Salvaged, mishap: Mishap) -> Bool {
+  found.picture.width == mishap.width
+    and found.picture.height == mishap.height
+    and has_own_rows(mishap, found.picture.bytes, found.lost, mishap.height)
+}
+
+// That's so above row `end`.
+spec fn has_own_rows(mishap: Mishap, bytes: [u8], lost: [RowRange], end: Int) -> Bool {
+  opaque
+
+  every y in 0..end {
+    is_lost(lost, y) == (mishap.lost_top <= y < mishap.lost_bottom)
+      and (is_lost(lost, y)
+        or row_in(bytes, mishap.width, y) == row_in(mishap.rows, mishap.width, y))
   }
 }
 
@@ -133,6 +152,19 @@ pub fn recover(packed: [u8], max_bytes: Size) -> Salvaged? fails TooLarge {
       and found.is_from(packed)
       and found.picture.bytes.size <= max_bytes
       and found.picture.height <= max_bytes
+  }
+
+  claim every mishap: Mishap {
+    if mishap.led_to(packed)
+        and mishap.is_within(max_bytes)
+        and not is_nearly_unbanded(packed, max_bytes) {
+      succeeds
+        and if result is some(found) {
+          not mishap.hides_size() and is_all_but_band(found, mishap)
+        } else {
+          mishap.hides_size() or container.damage_in_header(packed) is none
+        }
+    }
   }
 
   if has_unbanded_header(packed) { return none }
@@ -331,16 +363,29 @@ fn assemble(
   claim never panics
   claim result.picture.width == width and result.picture.height == height
   claim result.is_damaged and result.is_from(packed)
+  claim every mishap: Mishap {
+    if are_all_spared(old survivors, width, height, mishap, packed) {
+      is_all_but_band(result, mishap)
+    }
+  }
 
   size = row_size(width)
   var bytes = List.filled(size * height, u8(0)), lost = List<RowRange>()
   var edge = Edge.top_of(width, height)
   survivors.sort_by_int(survivor => survivor.header.top.y)
-  for survivor in survivors {
+  proof sorting_moves_none(old survivors, survivors, packed)
+  for i, survivor in survivors {
     invariant edge.width == width and edge.y <= edge.height == height
     invariant are_rows(bytes, width, height) and are_apart(lost, edge.y)
     invariant is_laid_out(packed, width, height, bytes, lost, edge.y)
+    invariant every mishap: Mishap {
+      if are_all_spared(survivors, width, height, mishap, packed) {
+        edge == edge_below(mishap, survivors, i) and has_own_rows(mishap, bytes, lost, edge.y)
+      }
+    }
 
+    proof the_next_is_good(survivors, i, width, height, packed)
+    spec lost_before = lost
     Header { top, bottom, .. } = survivor.header
     if not can_follow(edge, top) { continue }
 
@@ -349,6 +394,7 @@ fn assemble(
       spec before = bytes
       bytes[top.y * size..bottom.y * size].copy_from(rows)
       proof a_band_is_laid(packed, survivor, before, bytes, lost)
+      proof own_rows_are_laid(packed, survivor, edge, before, bytes, lost_before, lost)
     } else {
       lose(edit lost, top.y, bottom.y)
     }
@@ -356,7 +402,9 @@ fn assemble(
     edge = bottom
   }
 
+  spec lost_before = lost
   lose(edit lost, edge.y, height)
+  proof the_rest_is_lost(survivors, edge, bytes, lost_before, lost, packed)
   found = Picture.of_bytes(width, height, bytes) else panic("it was made at its full size")
   Salvaged { picture: found, lost, is_damaged: true }
 }

@@ -1,5 +1,17 @@
 part of salvaging
 
+spec fn has_band_laid(packed: [u8], survivor: Survivor, before: [u8], after: [u8]) -> Bool {
+  Header { top, bottom, .. } = survivor.header
+  survivor.at <= packed.size and every y in 0..top.height {
+    row_in(after, top.width, y)
+      == if top.y <= y < bottom.y {
+        row_in(band_format.rows_in_band(packed[survivor.at..]), top.width, y - top.y)
+      } else {
+        row_in(before, top.width, y)
+      }
+  }
+}
+
 // Copying in a good band's rows leaves the others as they were.
 proof fn a_band_is_laid(
   packed: [u8],
@@ -20,12 +32,10 @@ proof fn a_band_is_laid(
 
   claim are_rows(after, top.width, top.height)
   claim is_laid_out(packed, top.width, top.height, after, lost, end)
+  claim has_band_laid(packed, survivor, before, after)
 
   (width, height) = (top.width, top.height)
-  prove every y in 0..height {
-    row_in(after, width, y)
-      == if top.y <= y < end { row_in(rows, width, y - top.y) } else { row_in(before, width, y) }
-  }
+  prove has_band_laid(packed, survivor, before, after)
 
   prove every y in top.y..end { is_found(packed, width, height, y, row_in(after, width, y)) } by {
     // The survivor is the band that vouches for each of the new rows.
@@ -39,4 +49,144 @@ pub proof fn a_byte_mends_it(packed: [u8], at: Int, byte: u8, max_bytes: Size) {
   claim is_nearly_unbanded(packed, max_bytes)
 
   prove can_be_mended_at(packed, at, max_bytes)
+}
+
+// The picture's own bands are already in order.
+proof fn sorting_moves_none(survivors: [Survivor], sorted: [Survivor], packed: [u8]) {
+  require is_permutation(sorted, survivors)
+  require sorted.sorted((a, b) => a.header.top.y < b.header.top.y)
+
+  claim every mishap: Mishap {
+    if mishap.led_to(packed) and are_spared(survivors, mishap.height, mishap, packed) {
+      identical(sorted, survivors)
+    }
+  } by {
+    prove every i in 1..survivors.size {
+      survivors[i - 1].header.top.y < survivors[i].header.top.y
+    } by {
+      prove survivors[i].is_next(survivors[i - 1].header.bottom, mishap, packed)
+    }
+
+    permutation_sorted(sorted, survivors, (a, b) => a.header.top.y < b.header.top.y)
+  }
+}
+
+// The survivors are all the bands of a picture of this size, but for the one that was changed.
+spec fn are_all_spared(
+  survivors: [Survivor],
+  width: Side,
+  height: Side,
+  mishap: Mishap,
+  packed: [u8],
+) -> Bool {
+  opaque
+
+  mishap.led_to(packed)
+    and mishap.width == width
+    and mishap.height == height
+    and are_spared(survivors, height, mishap, packed)
+}
+
+proof fn the_next_is_good(survivors: [Survivor], i: Int, width: Side, height: Side, packed: [u8]) {
+  spec next = survivors[i]
+
+  require 0 <= i < survivors.size
+
+  claim every mishap: Mishap {
+    if are_all_spared(survivors, width, height, mishap, packed) {
+      mishap.led_to(packed)
+        and next.is_next(edge_below(mishap, survivors, i), mishap, packed)
+        and mishap.lost_top < mishap.lost_bottom
+        and mishap.width == width
+        and mishap.height == height
+    }
+  }
+}
+
+proof fn own_rows_are_laid(
+  packed: [u8],
+  survivor: Survivor,
+  edge: Edge,
+  before: [u8],
+  after: [u8],
+  lost_before: [RowRange],
+  lost: [RowRange],
+) {
+  spec top = survivor.header.top
+
+  require has_band_laid(packed, survivor, before, after), are_apart(lost_before, edge.y)
+  require edge.y <= top.y
+  require every y: Int {
+    is_lost(lost, y) == (is_lost(lost_before, y) or edge.y <= y < top.y)
+  }
+
+  claim every mishap: Mishap {
+    if survivor.is_next(edge, mishap, packed)
+        and has_own_rows(mishap, before, lost_before, edge.y) {
+      has_own_rows(mishap, after, lost, survivor.header.bottom.y)
+    }
+  }
+}
+
+proof fn the_rest_is_lost(
+  survivors: [Survivor],
+  edge: Edge,
+  bytes: [u8],
+  lost_before: [RowRange],
+  lost: [RowRange],
+  packed: [u8],
+) {
+  require every y: Int {
+    is_lost(lost, y) == (is_lost(lost_before, y) or edge.y <= y < edge.height)
+  }
+
+  claim every mishap: Mishap {
+    if are_all_spared(survivors, edge.width, edge.height, mishap, packed)
+        and edge == edge_below(mishap, survivors, survivors.size)
+        and has_own_rows(mishap, bytes, lost_before, edge.y) {
+      has_own_rows(mishap, bytes, lost, edge.height)
+        and mishap.width == edge.width
+        and mishap.height == edge.height
+    }
+  }
+}
+
+// Two changed bytes can only turn one form's signature into the other's if they're the last two.
+pub proof fn the_form_is_seldom_in_doubt(original: [u8], packed: [u8], at: Int, max_bytes: Size) {
+  spec twin = "WCT1" + packed[4..]
+
+  require band_format.damage_in_header(original) is none,
+    not band_format.is_too_large(original, max_bytes)
+  require 0 <= at < packed.size == original.size, packed[at] != original[at]
+  require packed == original.with_item_at(at, packed[at])
+
+  claim container.damage_in_header(packed) is not none and not forms.is_too_large(packed, max_bytes)
+  claim is_nearly_unbanded(packed, max_bytes)
+    == ((packed[..4] == "WCT2".bytes or packed[..4] == "WCB1".bytes)
+      and format.damage_in(twin) is none)
+
+  band_format.a_changed_header_shows(original, at, packed[at])
+  prove container.width_in(twin) == top_in(original).width or at >= 4
+  prove container.height_in(twin) == top_in(original).height or at >= 4
+  is_between = packed[..4] == "WCT2".bytes or packed[..4] == "WCB1".bytes
+  prove every place in 0..16 {
+    if can_be_mended_at(packed, place, max_bytes) { is_between and format.damage_in(twin) is none }
+  } by {
+    prove every byte: u8 {
+      if passes_as_unbanded(packed.with_item_at(place, byte), max_bytes) {
+        is_between and format.damage_in(twin) is none
+      }
+    } by {
+      prove packed.with_item_at(place, byte)[..4] == "WCT1".bytes
+      prove is_between and at < 4 and packed.with_item_at(place, byte) == twin
+      prove not container.is_too_large(twin, max_bytes)
+    }
+  }
+
+  if is_between and format.damage_in(twin) is none {
+    format.good_data_is_sealed(twin)
+    place = if packed[2] == 'T' { 3 } else { 2 }
+    prove packed.with_item_at(place, twin[place]) == twin
+    a_byte_mends_it(packed, place, twin[place], max_bytes)
+  }
 }
