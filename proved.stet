@@ -202,7 +202,6 @@ pub proof fn a_changed_byte_is_not_salvaged(
   forms.a_changed_byte_shows(packed, at, changed[at])
   prove changed.with_item_at(at, packed[at]) == packed
   format.a_picture_reads_back(picture.width, picture.height, picture.bytes)
-  format.good_data_is_sealed(packed)
   if at < 16 {
     salvaging.a_byte_mends_it(changed, at, packed[at], max_bytes)
   }

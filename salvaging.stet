@@ -194,7 +194,6 @@ fn is_unbanded_but_for_a_byte(packed: [u8], max_bytes: Size) -> Bool {
   size = container.header_size
   var header = copy (packed.slice(0, size) else return false)
   for at in 0..size {
-    invariant header == packed[..size]
     invariant every earlier in 0..at { not can_be_mended_at(packed, earlier, max_bytes) }
 
     for byte in 0..256 {
@@ -204,7 +203,6 @@ fn is_unbanded_but_for_a_byte(packed: [u8], max_bytes: Size) -> Bool {
       }
 
       header[at] = u8(byte)
-      prove header + packed[size..] == packed.with_item_at(at, u8(byte))
       if is_unbanded(header, packed[size..], max_bytes) {
         proof a_byte_mends_it(packed, at, u8(byte), max_bytes)
         return true
@@ -225,7 +223,6 @@ fn is_unbanded(header: [u8], rest: [u8], max_bytes: Size) -> Bool {
   claim never panics
   claim result == passes_as_unbanded(header + rest, max_bytes)
 
-  proof container.header_with_more(header, rest)
   if not has_unbanded_header(header) { return false }
   packed = concat([header, rest])
   if not container.has_good_seal(packed) { return false }
@@ -402,9 +399,7 @@ fn assemble(
     edge = bottom
   }
 
-  spec lost_before = lost
   lose(edit lost, edge.y, height)
-  proof the_rest_is_lost(survivors, edge, bytes, lost_before, lost, packed)
   found = Picture.of_bytes(width, height, bytes) else panic("it was made at its full size")
   Salvaged { picture: found, lost, is_damaged: true }
 }

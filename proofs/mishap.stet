@@ -1,6 +1,6 @@
 part of mishap
 
-// Why any changed byte of a packed picture is a Mishap, and what it does to each band.
+// Why any changed byte of a packed picture is a Mishap.
 
 proof fn a_band_has_rows(mishap: Mishap, now: Progress) {
   require now.can_go_on(), now.finished().rows == mishap.rows
@@ -10,14 +10,8 @@ proof fn a_band_has_rows(mishap: Mishap, now: Progress) {
   claim mishap.has_band(now.unread)
   claim now.next().rows.size == (mishap.width + 7) / 8 * now.next().edge.y
 
-  (size, top, bottom) = ((mishap.width + 7) / 8, now.edge.y, now.next().edge.y)
-  rows = rows_in_band(now.unread)
   band_format.a_band_has_its_rows(now.unread)
   prove now.next().rows.is_prefix_of(mishap.rows)
-  prove bottom * size <= mishap.rows.size and rows == mishap.rows[top * size..bottom * size]
-  prove every y in top..bottom {
-    row_in(rows, mishap.width, y - top) == row_in(mishap.rows, mishap.width, y)
-  }
 }
 
 proof fn bands_go_on(mishap: Mishap, now: Progress, start: Int, band_height: BandHeight) {
@@ -43,21 +37,12 @@ proof fn bands_go_on(mishap: Mishap, now: Progress, start: Int, band_height: Ban
       and mishap.lost_bottom == min(mishap.lost_top + band_height, mishap.height)
   }
 
-  prove now.can_go_on()
   a_band_has_rows(mishap, now)
   (next, size) = (now.next(), size_in(now.unread))
   prove next.finished() == end and next.unread == mishap.original[start + size..]
-  if mishap.at < start + size {
-    prove start > mishap.at or hit == now.unread
-  } else {
-    prove hit == next.unread[band_format.start_of_band(next.unread, mishap.at - start - size)..]
-  }
+  if mishap.at < start + size { prove start > mishap.at or hit == now.unread }
 
-  if next.unread.size > 0 {
-    bands_go_on(mishap, next, start + size, band_height)
-  } else {
-    prove end == next
-  }
+  if next.unread.size > 0 { bands_go_on(mishap, next, start + size, band_height) }
 }
 
 pub proof fn any_change_is_one(mishap: Mishap, band_height: BandHeight, packed: [u8]) {

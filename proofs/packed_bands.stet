@@ -19,10 +19,9 @@ proof fn stuffing_leaves_no_signature(bytes: [u8]) {
   if bytes.size > 0 {
     earlier = bytes[..bytes.size - 1]
     stuffing_leaves_no_signature(earlier)
+
+    // The earlier bytes don't end with a marker, so the last can't complete a signature.
     stuffing_comes_out(earlier)
-    prove every at in 0..stuffed(bytes).size { not appears_at(stuffed(bytes), "WCB2", at) } by {
-      prove not appears_at(stuffed(earlier), "WCB2", at)
-    }
   }
 }
 
@@ -33,9 +32,6 @@ proof fn packed_bands_join(upper: [u8], lower: [u8], band_height: Int) {
 
   if upper.size > 0 {
     (all, size) = (upper + lower, size_in(upper))
-    prove size_in(all) == size and body_in(all) == body_in(upper)
-    prove top_in(all) == top_in(upper) and bottom_in(all) == bottom_in(upper)
-    prove all[size..] == upper[size..] + lower
     packed_bands_join(upper[size..], lower, band_height)
   }
 }
@@ -49,7 +45,6 @@ proof fn a_band_is_as_packed(top: Edge, bottom: Edge, coded: [u8], band_height: 
 
   stuffing_leaves_no_signature(coded)
   prove size_in(bytes) == bytes.size and body_in(bytes) == stuffed(coded)
-  prove top_in(bytes) == top and bottom_in(bytes).y == bottom.y
 }
 
 proof fn rows_are_as_packed(first: Banding, bytes: [u8], count: Int) {

@@ -60,14 +60,6 @@ proof fn sorting_moves_none(survivors: [Survivor], sorted: [Survivor], packed: [
     if mishap.led_to(packed) and are_spared(survivors, mishap.height, mishap, packed) {
       identical(sorted, survivors)
     }
-  } by {
-    prove every i in 1..survivors.size {
-      survivors[i - 1].header.top.y < survivors[i].header.top.y
-    } by {
-      prove survivors[i].is_next(survivors[i - 1].header.bottom, mishap, packed)
-    }
-
-    permutation_sorted(sorted, survivors, (a, b) => a.header.top.y < b.header.top.y)
   }
 }
 
@@ -128,29 +120,6 @@ proof fn own_rows_are_laid(
   }
 }
 
-proof fn the_rest_is_lost(
-  survivors: [Survivor],
-  edge: Edge,
-  bytes: [u8],
-  lost_before: [RowRange],
-  lost: [RowRange],
-  packed: [u8],
-) {
-  require every y: Int {
-    is_lost(lost, y) == (is_lost(lost_before, y) or edge.y <= y < edge.height)
-  }
-
-  claim every mishap: Mishap {
-    if are_all_spared(survivors, edge.width, edge.height, mishap, packed)
-        and edge == edge_below(mishap, survivors, survivors.size)
-        and has_own_rows(mishap, bytes, lost_before, edge.y) {
-      has_own_rows(mishap, bytes, lost, edge.height)
-        and mishap.width == edge.width
-        and mishap.height == edge.height
-    }
-  }
-}
-
 // Two changed bytes can only turn one form's signature into the other's if they're the last two.
 pub proof fn the_form_is_seldom_in_doubt(original: [u8], packed: [u8], at: Int, max_bytes: Size) {
   spec twin = "WCT1" + packed[4..]
@@ -167,7 +136,6 @@ pub proof fn the_form_is_seldom_in_doubt(original: [u8], packed: [u8], at: Int, 
 
   band_format.a_changed_header_shows(original, at, packed[at])
   prove container.width_in(twin) == top_in(original).width or at >= 4
-  prove container.height_in(twin) == top_in(original).height or at >= 4
   is_between = packed[..4] == "WCT2".bytes or packed[..4] == "WCB1".bytes
   prove every place in 0..16 {
     if can_be_mended_at(packed, place, max_bytes) { is_between and format.damage_in(twin) is none }
@@ -186,7 +154,6 @@ pub proof fn the_form_is_seldom_in_doubt(original: [u8], packed: [u8], at: Int, 
   if is_between and format.damage_in(twin) is none {
     format.good_data_is_sealed(twin)
     place = if packed[2] == 'T' { 3 } else { 2 }
-    prove packed.with_item_at(place, twin[place]) == twin
     a_byte_mends_it(packed, place, twin[place], max_bytes)
   }
 }

@@ -66,6 +66,7 @@ spec fn Finds.are_above(
     }
 }
 
+// The walk has found all that the changed byte left.
 spec fn Finds.are_all(self, mishap: Mishap, packed: [u8]) -> Bool {
   are_spared(@survivors, mishap.height, mishap, packed)
     and if @sizing_edge() is some(edge) {
@@ -101,8 +102,6 @@ proof fn a_byte_makes_one_signature(original: [u8], body: [u8], at: Int) {
 
   prove every start in 0..body.size {
     if appears_at(body, "WCB2", start) { start <= at < start + 4 }
-  } by {
-    prove not appears_at(original, "WCB2", start)
   }
 }
 
@@ -118,7 +117,6 @@ proof fn another_band_is_spared(original: [u8], bytes: [u8]) {
 
   band_format.band_alone(original, top_in(original))
   band_format.band_with_more(original[..size], top_in(original), bytes[size..])
-  prove original[..size] + bytes[size..] == bytes
 }
 
 proof fn a_changed_body_shows(original: [u8], bytes: [u8], at: Int) {
@@ -133,12 +131,11 @@ proof fn a_changed_body_shows(original: [u8], bytes: [u8], at: Int) {
 
   prove bytes[..48] == original[..48]
   band_format.header_with_more(original[..48], original[48..])
-  band_format.header_with_more(original[..48], bytes[48..])
-  prove original[..48] + original[48..] == original and original[..48] + bytes[48..] == bytes
   band_format.a_changed_header_shows(original, at, bytes[at])
-  prove body_in(bytes) == body_in(original).with_item_at(at - 48, bytes[at])
-  crc.crc32_shows_change(0, body_in(original), at - 48, bytes[at])
   a_byte_makes_one_signature(body_in(original), bytes[48..size], at - 48)
+
+  // Whatever the dots are, one changed byte can't keep the body's checksum.
+  crc.crc32_shows_change(0, body_in(original), at - 48, bytes[at])
 }
 
 spec fn has_same_header(original: [u8], bytes: [u8]) -> Bool {
@@ -171,18 +168,12 @@ proof fn a_band_is_met(mishap: Mishap, packed: [u8], start: Size) {
 
   claim if at < 0 or size <= at { mishap.has_band(bytes) }
 
-  prove packed.size == mishap.original.size
-  prove mishap.has_band(original) and not body_in(original).contains("WCB2")
   if at < 0 or size <= at {
-    prove bytes[..size] == original[..size]
     another_band_is_spared(original, bytes)
   } else {
-    prove bytes[at] != original[at] and bytes == original.with_item_at(at, bytes[at])
     if at < 48 {
       band_format.a_changed_header_shows(original, at, bytes[at])
       prove size == original.size or mishap.has_bands_from(start + size)
-      prove size == original.size or mishap.has_band(mishap.original[start + size..])
-      prove original[size..] == mishap.original[start + size..]
       a_changed_header_is_passed(original, bytes, at)
     } else {
       a_changed_body_shows(original, bytes, at)
@@ -190,7 +181,7 @@ proof fn a_band_is_met(mishap: Mishap, packed: [u8], start: Size) {
   }
 }
 
-// The walk takes a step over a header that's damaged.
+// A damaged header is the one that was changed, and the next signature is the next band's.
 proof fn a_header_is_passed(finds: Finds, at: Size, y: Side?, had_passed: Bool, packed: [u8]) {
   spec size = size_with_changed_header(packed[at..])
 
@@ -229,10 +220,10 @@ proof fn a_band_is_passed(
     }
   } by {
     a_band_is_met(mishap, packed, at)
-    prove packed[at..][48..48 + header.body_size] == packed[at + 48..end]
   }
 }
 
+// That band is kept just if its body is whole.
 proof fn a_step_is_taken(
   before: Finds,
   after: Finds,
@@ -257,13 +248,5 @@ proof fn a_step_is_taken(
     }
   } by {
     a_band_is_met(mishap, packed, met.at)
-    if is_whole {
-      prove met.is_next(edge_below(mishap, before.survivors, before.survivors.size), mishap, packed)
-      prove every i in 0..after.survivors.size {
-        after.survivors[i].is_next(edge_below(mishap, after.survivors, i), mishap, packed)
-      } by {
-        prove edge_below(mishap, after.survivors, i) == edge_below(mishap, before.survivors, i)
-      }
-    }
   }
 }
