@@ -2,7 +2,7 @@
 //
 // Coded dots can be any bytes at all, so some pictures' would spell out a whole band. Without this,
 // salvage would find that band, and give rows that were never packed. Dots can still spell out one
-// that borrows its signatures from real headers, or from damage, which is left to salvaging.stet.
+// that borrows its signatures from real headers, or from damage, which is left to finding.stet.
 
 import ./band_format { ends_with_marker, stuffed, unstuffed }
 
