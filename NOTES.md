@@ -1,11 +1,6 @@
 # Notes
 
 ## Open questions
-- Is it enough that a strip checks all the packed bytes, but not the dots that it skips? The ticket
-  doesn't mention damage, so rule 2 stands, and damage anywhere refuses a strip. But only decoding
-  can check the rows' own checksum, or without bands, find where the data should end, and decoding
-  it all would take as long as unpacking. So if damaged bytes still match their checksums, by
-  forgery or by a chance of one in four billion, a strip can pass where `unpack` refuses.
 - Is a refusal right if the same bytes fit both rule 11 and rule 14? The two signatures are two
   bytes apart, so "WCT2" and "WCB1" are one changed byte from each. If dots could be chosen so that
   all the rest is a good picture in both forms, salvage couldn't keep both rules. It then fails,
@@ -18,7 +13,8 @@
    good picture.
 3. Unpacking always ends, and never crashes, whatever bytes I give it.
 4. What I pack today can be unpacked by every later version.
-5. A print with solid areas, outlines and regular hatching costs me well under a bit a dot.
+5. A print with solid areas, outlines and regular hatching costs me well under a bit a dot. That
+   isn't promised for bands of a few rows.
 6. Twenty million dots pack or unpack in seconds, in the memory of a few rows and the estimates.
    With bands, it may take about one band more, as rows and as packed bytes.
 7. I can release a program that imports the package.
@@ -32,7 +28,7 @@
     can take their place. Whatever the dots are, one changed byte costs me only the band that it's
     in, and every other row is the very row that I packed there.
 12. All that must hold for a picture without bands holds for one with them, but for that band of
-    memory.
+    memory, and rule 5's limit.
 13. A strip has the very rows that I packed there, dot for dot, with any band height or none.
 14. Whatever its dots are, a picture without bands that has one changed byte is never salvaged as
     some other picture.

@@ -62,7 +62,22 @@ is. **Always give it `max_bytes` for a stranger's data.**
 A band takes at least 56 bytes and about a microsecond, and has to learn its estimates afresh. In
 bands of 256, a scanned woodcut of 5000 by 4000 takes 368,336 bytes in place of 363,823, which is
 1.2% more, and about the same time. Tiny bands cost far more. At worst, a picture of 1 by 20,000,000
-in bands of one row takes 1.1 GB, and 10 to 25 seconds to pack, unpack or salvage.
+in bands of one row takes 1.1 GB, and 10 to 25 seconds to pack, unpack or salvage. In bands of one
+row, even regular hatching can cost over a bit a dot.
+
+### When dots spell out a band
+A stranger can choose a picture's dots so that its packed bytes hold a false band, which passes
+every check. A real print won't do that by chance.
+
+**One changed byte is safe, whatever the dots are.** With bands, it costs just the band that it's
+in. Without them, salvage fails as `unpack` does.
+
+If such dots meet damage to more than one byte, the bytes can't always show what was packed. Salvage
+then believes any band that passes its checksums, unless two of them overlap. Of those, it keeps the
+earlier if the signature and size of another of its picture's bands come right after it, and
+otherwise the later. So a false band can still get in, and then **you may get wrong rows that aren't
+listed as lost, or lose bands that weren't touched.** That goes for a picture without bands too, if
+its header is among the damage. You're still told that the data is damaged.
 
 ### When two pictures are mixed
 A band is written before the rows below it are known, so it can only name its picture by the size
@@ -78,6 +93,12 @@ rows or below rows that the two share, and then costs you your own band just bel
 that picture is there too, it can replace all the rest of yours, with no row listed as lost. So
 **give salvage one print's bytes at a time.** Data that starts with the intact header of a picture
 without bands counts as that picture, whatever follows.
+
+Two copies of one print with different band heights count as mixed. A band from one can cost you
+rows that the other has whole.
+
+Another picture's band is passed over if it's inside one of yours, and could be a false band that
+one changed byte has made there.
 
 ## Just a strip
 For a quick look, `unpack_strip` takes packed bytes of either form, a first row and a last row. It
@@ -160,6 +181,12 @@ If the source fails, you get its own failure. `next_row` loses nothing, and can 
     tmp/pbm pack --band-height 256 tmp/landscape.pbm tmp/banded.wct
     tmp/pbm unpack --first-row 31 --last-row 32 tmp/banded.wct tmp/strip.pbm
     tmp/pbm salvage tmp/banded.wct tmp/saved.pbm  # prints the lost rows, and exits with 1 on damage
+    tmp/pbm salvage --max-bytes 2500000 tmp/banded.wct tmp/saved.pbm
+
+The converter's `salvage` and `unpack`, whole or a strip, take `--max-bytes`, which means what
+`max_bytes` does. If it isn't given, `salvage` uses 1073741824, and `unpack` has no limit. For a
+picture that's over the limit, the converter prints its size and the limit, saves nothing, and exits
+with 1.
 
 ## Size and speed
 These are made-up prints of about 5000 by 4000 dots (2,500,000 bytes), on one core of a Xeon server,
@@ -213,6 +240,14 @@ the main claims.
   the data that passes all its checks and names that place in a picture of that size. The lost
   ranges are in order, and don't touch. It says that the data is damaged just when `unpack` does,
   and gives an undamaged picture whole.
+- **One changed byte costs just its own band,** whatever the dots are. Salvage gives the picture's
+  size, lists that band's rows as lost and no others, and gives every other row as you packed it.
+  It only fails if the byte is in the header of the only band, or if the very same bytes are also a
+  good picture without bands that has a changed byte in its signature. No such bytes are known.
+- **Without bands, one changed byte makes salvage fail,** just as `unpack` does, whatever the dots
+  are.
+- **The converter always gives salvage its limit.** Reading that limit from the command line, and
+  its default, are only tested.
 - **A Picture keeps its dots.** `set` changes one dot and no other, `is_black` reads it, and
   `of_bytes` keeps every dot of the rows that it's given.
 
@@ -220,10 +255,10 @@ Where the proofs stop:
 - Damage to more than one byte can pass the checksums by chance, and a forger can make it pass. A
   strip checks less than `unpack` does, as "Just a strip" says.
 - A band that passes its checks needn't be yours. It may be from another picture of the same size,
-  as "When two pictures are mixed" says.
+  as "When two pictures are mixed" says, or a false one, as "When dots spell out a band" does.
 - Without bands, an Unpacker can give you wrong rows before it reports the damage.
-- For damaged data, it's only tested that salvage finds the picture's size and every band that
-  survives, and that it doesn't give up when it could save something.
+- For any damage but one changed byte, it's only tested that salvage finds the picture's size and
+  every band that survives, and that it doesn't give up when it could save something.
 - It's only tested that a strip is refused if the data is cut short, has bytes added, or has bands
   missing or out of order.
 - `unpack_strip` and `Unpacker.open` are proved to refuse only data that's damaged or too large.
@@ -245,8 +280,8 @@ Where the proofs stop:
   and a changed byte are tried at generated places. Each is unpacked whole and a row at a time.
 - Salvage loses just the bands that damage touched, and neither it nor an Unpacker gives a wrong
   row. That's tried with generated damage that changes, zeroes, drops, inserts, repeats and moves
-  bytes. Salvage is also tried with every flipped bit of one picture, and with dots that spell out a
-  band.
+  bytes. It's also tried with dots that spell out a band, and with generated false bands that
+  overlap a whole one.
 - A band that's missing, repeated, out of order or from another picture is refused, and what
   salvage makes of two pictures.
 - A strip reports the same damage as `unpack`. That's tried with every cut, flipped bit and lost or

@@ -164,6 +164,7 @@ pub fn unpack_strip(
 // Recovers every band whose bytes have survived, and says which rows are lost. It fails as `unpack`
 // does if the picture has no bands, or if nothing intact gives its size. `max_bytes` counts the
 // lost rows too, and one header can ask for a huge picture, so pass it if the data is a stranger's.
+// A stranger's dots can also mislead it, if more than one byte is damaged. README.md says how.
 pub fn salvage(packed: [u8], max_bytes: Size = system.default_decode_limit) -> Salvaged
     fails Damaged | TooLarge {
   claim terminates
