@@ -180,3 +180,45 @@ test "the limit counts lost rows, and nothing is saved over it" with scenarios {
     expect read_file_bytes("out") is none
   })
 }
+
+test "--max-bytes 0 passes a picture with no rows, and not one with an empty row" with scenarios {
+  command = each("unpack", "salvage")
+  scenarios.run(main, autostart: false, () => {
+    write_file("in", woodcut.pack(Picture.blank(0, 1)))
+    expect run_command("{command} --max-bytes 0 in out") == refusal_of("0 by 1", 0)
+    expect read_file_bytes("out") is none
+
+    write_file("in", woodcut.pack(Picture.blank(9, 0)))
+    expect run_command("{command} --max-bytes 0 in out") == CommandResult {}
+    expect read_file_bytes("out") == some(copy "P4\n9 0\n".bytes)
+  })
+}
+
+test "--max-bytes can be 2^56, and no more" with scenarios {
+  command = each("unpack", "salvage")
+  scenarios.run(main, autostart: false, () => {
+    write_file("in", woodcut.pack(pattern(), 32))
+    refusal = run_command("{command} --max-bytes 72057594037927937 in out")
+    expect refusal.exit_code == 2 and refusal.stderr.contains("--max-bytes")
+    expect read_file_bytes("out") is none
+
+    expect run_command("{command} --max-bytes 72057594037927936 in out") == CommandResult {}
+    expect read_file_bytes("out") == some(concat(["P4\n64 100\n", pattern().bytes]))
+  })
+}
+
+test "data that's refused for its checksum leaves an older output file as it was" with scenarios {
+  (command, band_height) = each(("unpack", some(32)), ("salvage", none))
+  var packed = woodcut.pack(pattern(), band_height)
+  packed[packed.size - 1] ^= 1
+  scenarios.run(main, autostart: false, () => {
+    write_file("in", packed)
+    write_file("out", "old")
+    expect run_command("{command} in out") == CommandResult {
+      exit_code: 1,
+      stderr: "error: the packed woodcut is damaged: it fails its checksum\n",
+    }
+
+    expect read_file_bytes("out") == some(copy "old".bytes)
+  })
+}

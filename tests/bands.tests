@@ -51,3 +51,11 @@ test "a picture with no dots has no bands, and comes back at once" {
   expect salvage(packed)
     == Salvaged { picture: Picture.blank(width, height), lost: [], is_damaged: false }
 }
+
+test "bits past the right edge don't reach a band's bytes" {
+  var packer = Packer.new(3, 2, band_height: 1)
+  packed = packer.add_row([0xbf]) + packer.add_row([0x55]) + packer.finish()
+  picture = Picture.of_bytes(3, 2, [0xa0, 0x40]) else panic("the size is right")
+  expect packed.size == 112 and packed == bands_of(picture, 1).join([])
+  expect unpack(packed).bytes == [0xa0, 0x40]
+}

@@ -161,3 +161,17 @@ test "that's so even if it has been written over the other's first band" {
 test "bands aren't looked for after the header of a picture without them" {
   expect salvage(pack(pattern()) + pack(pattern(), 32)) fails Damaged(:trailing_bytes)
 }
+
+test "a band from a copy with another band height can cost rows that the data has whole" {
+  first = bands_of(pattern(), 20)[0]
+  expect first.size == 86
+  expect salvage(first + pack(pattern(), 32)) == without(pattern(), [(20, 31)])
+}
+
+test "of two pictures of one size, the second replaces the first if that loses its top band" {
+  var packed = pack(pattern(), 32) + pack(negative(pattern()), 32)
+  expect salvage(packed) == without(pattern(), [])
+
+  packed[50] ^= 1
+  expect salvage(packed) == without(negative(pattern()), [])
+}
