@@ -147,33 +147,18 @@ fn Header.decode_dots(self, coded: [u8]) -> List<u8>? {
     rows == rows_between(@top, @bottom, coded) and are_rows(rows, @top.width, @bottom.y - @top.y)
   }
 
-  (rows, used) = try decode_rows(@top.width, @bottom.y - @top.y, coded)
-  if used != coded.size or crc.crc32(@top.checksum, rows) != @bottom.checksum { return none }
-  rows
+  decoded = try decode_rows(@top.width, @bottom.y - @top.y, coded, checksum_above: @top.checksum)
+  if decoded.used != coded.size or decoded.checksum != @bottom.checksum { return none }
+  take decoded.rows
 }
 
-// A band that has passed its checks. `size` is how many bytes it took.
+// A band that has passed its checks. `rows` has those that were kept, and `size` is how many bytes
+// it took.
 pub data Band { rows: List<u8>, bottom: Edge, size: Size }
 
-// Reads the band that `bytes` starts with, which has to be the one below `top`.
-pub fn read_below(bytes: [u8], top: Edge) -> Band fails Damaged {
-  claim if fails Damaged(damage) { band_format.damage_in_band(bytes, top) == damage }
-  claim if succeeds { band_format.damage_in_band(bytes, top) is none }
-  claim if succeeds {
-    result.rows == band_format.rows_in_band(bytes)
-      and result.bottom == band_format.bottom_in(bytes)
-      and result.size == band_format.size_in(bytes)
-      and are_rows(result.rows, top.width, result.bottom.y - top.y)
-  }
-
-  (header, body) = parts_below(bytes, top)
-  rows = header.decode(body) else fail :bad_checksum
-  Band { rows, bottom: header.bottom, size: header_size + body.size }
-}
-
-// Like `read_below`, but only keeps the strip's rows. If the band has none of them, its bytes are
-// checked and not decoded.
-pub fn read_strip_below(bytes: [u8], top: Edge, strip: Strip) -> Band fails Damaged {
+// Reads the band that `bytes` starts with, which has to be the one below `top`, and keeps the
+// strip's rows. If the band has none of them, its bytes are checked and not decoded.
+pub fn read_below(bytes: [u8], top: Edge, strip: Strip) -> Band fails Damaged {
   claim if fails Damaged(damage) { band_format.damage_in_band(bytes, top) == damage }
   claim if succeeds {
     band_format.is_sealed_band(bytes) and band_format.top_in(bytes) == top
@@ -190,7 +175,15 @@ pub fn read_strip_below(bytes: [u8], top: Edge, strip: Strip) -> Band fails Dama
       )
   }
 
-  (header, body) = parts_below(bytes, top)
+  // With all the rows, no damage goes unseen.
+  claim if succeeds and strip.covers(top.height) {
+    band_format.damage_in_band(bytes, top) is none
+      and result.rows == band_format.rows_in_band(bytes)
+  }
+
+  header = read_header(bytes)
+  if header.top != top { fail :bad_checksum }
+  body = header.body_in(bytes) else fail :truncated
   (bottom, size) = (header.bottom, header_size + body.size)
   if strip.last < top.y or bottom.y <= strip.first {
     if not header.matches(body) { fail :bad_checksum }
@@ -200,14 +193,6 @@ pub fn read_strip_below(bytes: [u8], top: Edge, strip: Strip) -> Band fails Dama
 
   rows = header.decode(body) else fail :bad_checksum
   Band { rows: strip.cut_from(rows, top.width, top.y, bottom.y), bottom, size }
-}
-
-// Returns that band's header, and its body, unchecked.
-fn parts_below(bytes: [u8], top: Edge) -> (Header, [u8]) fails Damaged {
-  header = read_header(bytes)
-  if header.top != top { fail :bad_checksum }
-  body = header.body_in(bytes) else fail :truncated
-  (header, body)
 }
 
 // Returns how many bytes that band takes, or none if its header is enough to refuse it.

@@ -4,7 +4,7 @@ import ./band { Band, Edge }
 import ./band_format { Progress }
 import ./container { Damaged, TooLarge }
 import ./intake { Intake, RowOutcome }
-import ./picture { Side, are_rows, row_size }
+import ./picture { Picture, Side, are_rows, row_size }
 import ./strip { Strip, parts_join }
 
 // Returns the top of the picture whose data starts with these bytes.
@@ -20,61 +20,31 @@ fn read_start(bytes: [u8], max_bytes: Size) -> Edge fails Damaged | TooLarge {
   Edge.top_of(width, height)
 }
 
-// Returns the width, the height and the rows.
-pub fn unpack(packed: [u8], max_bytes: Size) -> (Side, Side, List<u8>) fails Damaged | TooLarge {
-  claim terminates
-  claim never panics
-  claim (fails TooLarge) == band_format.is_too_large(packed, max_bytes)
-  claim if fails Damaged(damage) { band_format.damage_in(packed) == damage }
-  claim if succeeds {
-    band_format.damage_in(packed) is none
-      and result.0 == band_format.top_in(packed).width
-      and result.1 == band_format.top_in(packed).height
-      and result.2 == band_format.rows_in(packed)
-      and are_rows(result.2, result.0, result.1)
-  }
+// Returns the strip's rows, which may be all of them.
+pub fn unpack(packed: [u8], strip: Strip, max_bytes: Size) -> Picture fails Damaged | TooLarge {
+  spec top = band_format.top_in(packed)
 
-  var edge = read_start(packed, max_bytes), used: Size = 0, bytes = List<u8>()
-  while edge.y < edge.height {
-    invariant used <= packed.size
-      and edge.y <= edge.height
-      and band_format.has_size_of(packed, edge)
-    invariant are_rows(bytes, edge.width, edge.y)
-    invariant Progress { edge, rows: bytes, unread: packed[used..] }.finished()
-      == band_format.end_of(packed)
-    decreases edge.height - edge.y
-
-    next = band.read_below(packed[used..], edge)
-    proof picture.rows_join(bytes, next.rows, edge.width, edge.y, next.bottom.y - edge.y)
-    bytes.extend(next.rows)
-    (edge, used) = (next.bottom, used + next.size)
-  }
-
-  if used < packed.size { fail Damaged.trailing_bytes }
-  (edge.width, edge.height, bytes)
-}
-
-// Returns the picture's width and height, and the strip's rows.
-pub fn unpack_strip(packed: [u8], strip: Strip, max_bytes: Size) -> (Side, Side, List<u8>)
-    fails Damaged | TooLarge {
   claim terminates
   claim never panics
   claim (fails TooLarge) == band_format.is_too_large(packed, max_bytes)
 
   // A band that's skipped may hide dots that fail their checksum.
-  spec may_be_hidden = band_format.damage_in(packed) == :bad_checksum
+  spec may_be_hidden =
+    not strip.covers(top.height) and band_format.damage_in(packed) == :bad_checksum
   claim if fails Damaged(damage) { band_format.damage_in(packed) == damage or may_be_hidden }
   claim if succeeds { band_format.damage_in(packed) is none or may_be_hidden }
-  claim if succeeds { band_format.is_sealed(packed) }
-
   claim if succeeds {
-    band_format.has_size_of(packed, Edge.top_of(result.0, result.1))
-      and are_rows(result.2, result.0, strip.count_above(result.1))
+    band_format.is_sealed(packed)
+      and band_format.damage_in_header(packed) is none
+      and result.width == top.width
+      and result.height == strip.count_above(top.height)
   }
 
   claim if succeeds and band_format.damage_in(packed) is none {
-    result.2 == strip.part_of(band_format.rows_in(packed), result.0, 0)
+    result.bytes == strip.part_of(band_format.rows_in(packed), result.width, 0)
   }
+
+  claim if succeeds and strip.covers(top.height) { result.bytes == band_format.rows_in(packed) }
 
   spec var rows: List<u8> = []
   var edge = read_start(packed, max_bytes), used: Size = 0, bytes = List<u8>()
@@ -89,7 +59,7 @@ pub fn unpack_strip(packed: [u8], strip: Strip, max_bytes: Size) -> (Side, Side,
         and bytes == strip.part_of(rows, edge.width, 0)
     decreases edge.height - edge.y
 
-    next = band.read_strip_below(packed[used..], edge, strip)
+    next = band.read_below(packed[used..], edge, strip)
     proof {
       count = strip.count_above(edge.y)
       picture.rows_join(
@@ -111,7 +81,8 @@ pub fn unpack_strip(packed: [u8], strip: Strip, max_bytes: Size) -> (Side, Side,
   }
 
   if used < packed.size { fail Damaged.trailing_bytes }
-  (edge.width, edge.height, bytes)
+  Picture.of_bytes(edge.width, strip.count_above(edge.height), bytes)
+    else panic("each of the strip's rows has been unpacked")
 }
 
 // How far an Unpacker has got. `rows` has the latest band, which ends at `edge`.
@@ -260,7 +231,7 @@ fn Reader.read_band(edit self, edit intake: Intake, above: ProofOnly<List<u8>>) 
   claim if succeeds { @edge.y > old @edge.y and @is_at(intake, old @edge.y, above) }
 
   proof band_format.reached_with_more(intake.consumed, @edge, above, intake.buffered())
-  Band { rows, bottom, size } = band.read_below(intake.buffered(), @edge)
+  Band { rows, bottom, size } = band.read_below(intake.buffered(), @edge, Strip.whole())
   proof band_format.a_band_is_read(intake.consumed, @edge, above, intake.buffered())
   intake.consume(size)
   (@edge, @rows) = (bottom, rows)

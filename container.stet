@@ -211,12 +211,8 @@ pub fn Checksums.add_rows(edit self, bytes: [u8]) { @rows = crc.crc32(@rows, byt
 
 pub fn Checksums.add_packed(edit self, bytes: [u8]) { @packed = crc.crc32(@packed, bytes) }
 
-pub fn Checksums.of(rows: [u8], packed: [u8]) -> Checksums {
-  Checksums { rows: crc.crc32(0, rows), packed: crc.crc32(0, packed) }
-}
-
-// The same, given the checksum of rows that weren't kept.
-pub fn Checksums.with_rows(rows: u32, packed: [u8]) -> Checksums {
+// Takes the rows' checksum, since the rows themselves may not have been kept.
+pub fn Checksums.of(rows: u32, packed: [u8]) -> Checksums {
   Checksums { rows, packed: crc.crc32(0, packed) }
 }
 

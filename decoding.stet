@@ -13,86 +13,69 @@ pub spec fn Model.unpacking(self, decoder: Decoder, unread: [u8]) -> Unpacking {
   }
 }
 
-// Returns the rows that `coded` starts with and how many of its bytes they took, or none if it has
-// too few.
-pub fn decode_rows(width: Side, height: Side, coded: [u8]) -> (List<u8>, Size)? {
-  spec first = Unpacking.at_first(coded)
+// `rows` has the rows that were kept, `used` is how many bytes were read, and `checksum` covers
+// every row that was decoded.
+pub data Decoded { rows: List<u8>, used: Size, checksum: u32 }
 
-  claim terminates
-  claim never panics
-  claim (result is none) == (coded.size < 8 or first.at_row(width, height).reader.is_short)
-  claim if result is some((rows, used)) {
-    rows == first.first_rows(width, height)
-      and are_rows(rows, width, height)
-      and used >= window_size
-      and used + first.at_row(width, height).reader.unread.size == coded.size
-  }
-
-  var decoder = Decoder.new(try coded.be64(0)), input = Input { bytes: coded, used: window_size }
-  var model = Model.new(width), bytes = List<u8>()
-
-  // There's no need to go through what could be billions of empty rows.
-  if width > 0 {
-    for y in 0..height {
-      invariant bytes.size == row_size(width) * y and are_clean(bytes, width, y)
-      invariant model.width == width and model.row.size == 0 and input.bytes == coded
-      invariant model.unpacking(decoder, input.unread()) == first.at_row(width, y)
-      invariant bytes == first.first_rows(width, y) and input.used >= window_size
-
-      proof format.short_rows_stay_short(first, width, y + 1, height)
-      model.decode_to(row_size(width), edit decoder, edit input) catch _ { return none }
-      bytes.extend(model.row)
-      model.start_row()
-    }
-  }
-
-  proof format.empty_rows_read_nothing(first, height)
-  (bytes, input.used)
-}
-
-// Like `decode_rows`, but only keeps the strip's rows. It also returns the checksum of all the rows
-// that it decoded.
-pub fn decode_strip(width: Side, depth: Side, coded: [u8], strip: Strip) -> (List<u8>, Size, u32)? {
+// Decodes the first `depth` rows of `coded`, and keeps those that are in the strip. Their checksum
+// goes on from `checksum_above`. Returns none if there are too few bytes.
+pub fn decode_rows(
+  width: Side,
+  depth: Side,
+  coded: [u8],
+  strip: Strip = Strip.whole(),
+  checksum_above: u32 = 0,
+) -> Decoded? {
   spec first = Unpacking.at_first(coded)
 
   claim terminates
   claim never panics
   claim (result is none) == (coded.size < 8 or first.at_row(width, depth).reader.is_short)
-  claim if result is some((rows, used, checksum)) {
+  claim if result is some(Decoded { rows, used, checksum }) {
     rows == strip.part_of(first.first_rows(width, depth), width, 0)
+      and (not strip.covers(depth) or rows == first.first_rows(width, depth))
       and are_rows(rows, width, strip.count_above(depth))
       and used >= window_size
       and used + first.at_row(width, depth).reader.unread.size == coded.size
-      and checksum == crc.crc32_of(0, first.first_rows(width, depth))
+      and checksum == crc.crc32_of(checksum_above, first.first_rows(width, depth))
   }
 
   var decoder = Decoder.new(try coded.be64(0)), input = Input { bytes: coded, used: window_size }
-  var model = Model.new(width), bytes = List<u8>(), checksum: u32 = 0
+  var model = Model.new(width), rows = List<u8>(), checksum = checksum_above
+
+  // If the rows are all kept, one pass at the end gets their checksum faster than a call for each.
+  keeps_all = strip.covers(depth)
+
+  // There's no need to go through what could be billions of empty rows.
   if width > 0 {
     for y in 0..depth {
       invariant model.width == width and model.row.size == 0 and input.bytes == coded
       invariant model.unpacking(decoder, input.unread()) == first.at_row(width, y)
-      invariant are_rows(bytes, width, strip.count_above(y))
-      invariant bytes == strip.part_of(first.first_rows(width, y), width, 0)
-      invariant checksum == crc.crc32_of(0, first.first_rows(width, y))
-        and input.used >= window_size
+      invariant are_rows(rows, width, strip.count_above(y)) and input.used >= window_size
+      invariant rows == strip.part_of(first.first_rows(width, y), width, 0)
+      invariant if keeps_all {
+        rows == first.first_rows(width, y) and checksum == checksum_above
+      } else {
+        checksum == crc.crc32_of(checksum_above, first.first_rows(width, y))
+      }
 
       proof format.short_rows_stay_short(first, width, y + 1, depth)
       model.decode_to(row_size(width), edit decoder, edit input) catch _ { return none }
       proof {
         format.rows_only_grow(first, width, y, y)
         parts_join(strip, first.first_rows(width, y), model.row, width, y)
-        picture.rows_join(bytes, model.row, width, strip.count_above(y), 1)
+        picture.rows_join(rows, model.row, width, strip.count_above(y), 1)
       }
 
-      checksum = crc.crc32(checksum, model.row)
-      if strip.first <= y <= strip.last { bytes.extend(model.row) }
+      if keeps_all or strip.first <= y <= strip.last { rows.extend(model.row) }
+      if not keeps_all { checksum = crc.crc32(checksum, model.row) }
       model.start_row()
     }
   }
 
   proof format.empty_rows_read_nothing(first, depth)
-  (bytes, input.used, checksum)
+  if keeps_all { checksum = crc.crc32(checksum, rows) }
+  Decoded { rows, used: input.used, checksum }
 }
 
 // Decodes the current row from where it left off until it has `end` bytes.

@@ -11,6 +11,7 @@ import ./format
 import ./forms
 import ./mishap { Mishap }
 import ./picture { Picture, Side, are_rows, row_in, row_size }
+import ./strip { Strip }
 import ./unbanded
 
 // The rows from `first` to `last`, both included.
@@ -202,7 +203,10 @@ fn is_unbanded(header: [u8], rest: [u8], max_bytes: Size) -> Bool {
   if not has_unbanded_header(header) { return false }
   packed = concat([header, rest])
   if not container.has_good_seal(packed) { return false }
-  _ = unbanded.unpack(packed, max_bytes) catch failure { return failure is TooLarge(_) }
+  _ = unbanded.unpack(packed, Strip.whole(), max_bytes) catch failure {
+    return failure is TooLarge(_)
+  }
+
   true
 }
 

@@ -4,50 +4,30 @@ import ./coder { Decoder, Input, window_size }
 import ./container { Checksums, Damaged, TooLarge, header_size }
 import ./format { Unpacking }
 import ./intake { Intake, RowOutcome }
-import ./model { Model, decode_rows, decode_strip }
-import ./picture { Side, are_rows, row_size }
+import ./model { Model, decode_rows }
+import ./picture { Picture, Side, row_size }
 import ./strip { Strip }
 
-// Returns the width, the height and the rows.
-pub fn unpack(packed: [u8], max_bytes: Size) -> (Side, Side, List<u8>) fails Damaged | TooLarge {
-  claim terminates
-  claim never panics
-  claim (fails TooLarge) == container.is_too_large(packed, max_bytes)
-  claim if fails Damaged(damage) { format.damage_in(packed) == damage }
-  claim if succeeds { container.is_intact(packed, result.0, result.1, result.2) }
-  claim if succeeds {
-    format.damage_in(packed) is none
-      and result.0 == container.width_in(packed)
-      and result.1 == container.height_in(packed)
-      and result.2 == format.rows_in(packed)
-      and are_rows(result.2, result.0, result.1)
-  }
+// Returns the strip's rows, which may be all of them.
+pub fn unpack(packed: [u8], strip: Strip, max_bytes: Size) -> Picture fails Damaged | TooLarge {
+  spec height_in = container.height_in(packed)
 
-  (width, height) = container.read_header(packed)
-  container.check_limit(width, height, max_bytes)
-  (bytes, coded_size) =
-    decode_rows(width, height, packed[header_size..]) else fail Damaged.truncated
-
-  used = header_size + coded_size
-  checksums = Checksums.of(bytes, packed[..used])
-  proof container.damage_is_found(checksums, bytes, packed, used)
-  if checksums.damage_in(packed[used..]) is some(damage) { fail damage }
-  (width, height, bytes)
-}
-
-// Returns the picture's width and height, and the strip's rows.
-pub fn unpack_strip(packed: [u8], strip: Strip, max_bytes: Size) -> (Side, Side, List<u8>)
-    fails Damaged | TooLarge {
   claim terminates
   claim never panics
   claim (fails TooLarge) == container.is_too_large(packed, max_bytes)
   claim if fails Damaged(damage) { format.damage_in(packed) == damage }
   claim if succeeds {
     container.is_sealed(packed)
-      and result.0 == container.width_in(packed)
-      and result.1 == container.height_in(packed)
-      and result.2 == strip.part_of(format.rows_in(packed), result.0, 0)
-      and are_rows(result.2, result.0, strip.count_above(result.1))
+      and result.width == container.width_in(packed)
+      and result.height == strip.count_above(height_in)
+      and result.bytes == strip.part_of(format.rows_in(packed), result.width, 0)
+  }
+
+  // With all the rows, no damage goes unseen.
+  claim if succeeds and strip.covers(height_in) {
+    format.damage_in(packed) is none
+      and result.bytes == format.rows_in(packed)
+      and container.is_intact(packed, result.width, result.height, result.bytes)
   }
 
   (width, height) = container.read_header(packed)
@@ -55,24 +35,23 @@ pub fn unpack_strip(packed: [u8], strip: Strip, max_bytes: Size) -> (Side, Side,
 
   // The last checksum vouches for the bytes below the strip. If it fails, only decoding them can
   // tell what the damage is. With no width, there's no time to save.
-  can_stop_early = width > 0 and container.has_good_seal(packed)
+  can_stop_early = strip.depth_in(height) < height and width > 0 and container.has_good_seal(packed)
   depth = if can_stop_early { strip.depth_in(height) } else { height }
   proof if packed.size >= 24 {
     format.short_rows_stay_short(Unpacking.at_first(packed[16..]), width, depth, height)
   }
 
-  (bytes, coded_size, checksum) =
-    decode_strip(width, depth, packed[header_size..], strip) else fail Damaged.truncated
-
+  decoded = decode_rows(width, depth, packed[header_size..], strip) else fail Damaged.truncated
   proof format.rows_only_grow(Unpacking.at_first(packed[16..]), width, depth, height)
   if depth == height {
-    used = header_size + coded_size
-    checksums = Checksums.with_rows(checksum, packed[..used])
-    proof container.damage_is_found(checksums, format.rows_in(packed), packed, used)
-    if checksums.damage_in(packed[used..]) is some(damage) { fail damage }
+    end = header_size + decoded.used
+    checksums = Checksums.of(decoded.checksum, packed[..end])
+    proof container.damage_is_found(checksums, format.rows_in(packed), packed, end)
+    if checksums.damage_in(packed[end..]) is some(damage) { fail damage }
   }
 
-  (width, height, bytes)
+  Picture.of_bytes(width, strip.count_above(height), take decoded.rows)
+    else panic("each of the strip's rows has been unpacked")
 }
 
 // A row is decoded in stretches of this many of its bytes. Before each, enough input is read for

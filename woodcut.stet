@@ -4,6 +4,7 @@ pub module
 
 must only panic explicitly
 
+import crc
 import system
 import ./band
 import ./band_format
@@ -85,7 +86,7 @@ fn pack_without_bands(picture: Picture) -> List<u8> {
 
   proof format.empty_rows_write_nothing(first, picture.bytes, picture.height)
   encoder.finish(edit packed)
-  checksums = Checksums.of(picture.bytes, packed)
+  checksums = Checksums.of(crc.crc32(0, picture.bytes), packed)
   packed.extend(checksums.trailer())
   packed
 }
@@ -111,13 +112,7 @@ pub fn unpack(packed: [u8], max_bytes: Size = system.default_decode_limit) -> Pi
   claim if fails Damaged(damage) { forms.damage_in(packed) == damage }
   claim if succeeds { forms.holds(packed, result) }
 
-  (width, height, bytes) = if band.starts(packed) {
-    banded.unpack(packed, max_bytes)
-  } else {
-    unbanded.unpack(packed, max_bytes)
-  }
-
-  Picture.of_bytes(width, height, bytes) else panic("every row has been unpacked")
+  unpack_either_form(packed, Strip.whole(), max_bytes)
 }
 
 // Unpacks just the rows from `first` to `last`, which count from 0 and are both included. A strip
@@ -150,15 +145,16 @@ pub fn unpack_strip(
       and result.bytes == Strip { first, last }.part_of(forms.rows_in(packed), result.width, 0)
   }
 
-  strip = Strip { first, last }
-  (width, height, bytes) = if band.starts(packed) {
-    banded.unpack_strip(packed, strip, max_bytes)
-  } else {
-    unbanded.unpack_strip(packed, strip, max_bytes)
-  }
+  unpack_either_form(packed, Strip { first, last }, max_bytes)
+}
 
-  Picture.of_bytes(width, strip.count_above(height), bytes)
-    else panic("each of its rows has been unpacked")
+fn unpack_either_form(packed: [u8], strip: Strip, max_bytes: Size) -> Picture
+    fails Damaged | TooLarge {
+  if band.starts(packed) {
+    banded.unpack(packed, strip, max_bytes)
+  } else {
+    unbanded.unpack(packed, strip, max_bytes)
+  }
 }
 
 // Recovers every band whose bytes have survived, and says which rows are lost. It fails as `unpack`

@@ -3,7 +3,7 @@
 import crc
 import random
 import ../band { Edge }
-import ../model { decode_rows }
+import ../model { Decoded, decode_rows }
 import ../woodcut { Damaged, Picture, RowRange, pack, salvage, unpack, unpack_strip }
 import ./samples { Sample, SmallBandHeight, bands_of, pattern, read_by_rows }
 
@@ -106,7 +106,8 @@ test "two bands that share a byte both survive" {
 fn picture_that_spells(bytes: [u8]) -> Picture {
   var rng = random.new(1)
   for _ in 0..1000 {
-    (rows, used) = decode_rows(64, 50, rng.bytes(100) + bytes + rng.bytes(1000)) else continue
+    Decoded { rows, used, .. } =
+      decode_rows(64, 50, rng.bytes(100) + bytes + rng.bytes(1000)) else continue
     if used < 120 + bytes.size { continue }
     return Picture.of_bytes(64, 100, rows + rows) else panic("the size is right")
   }
@@ -139,7 +140,7 @@ fn false_band_over(next: [u8], body_size: Size, edit rng: random.Rng) -> List<u8
   }
 
   (body, count) = (next[4..4 + body_size], 1 + rng.below(2) * rng.below(height - top.y))
-  (rows, _) = decode_rows(top.width, count, body) else (List<u8>(), 0)
+  rows = decode_rows(top.width, count, body)?.rows else []
   band.write(top, Edge { ..top, y: top.y + count, checksum: crc.crc32(0, rows) }, body)
 }
 
