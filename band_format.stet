@@ -4,7 +4,7 @@
 // Like format.stet, it calls none of the code that it judges, and keeps its own copy of each
 // number.
 
-part proofs/band_round_trip, proofs/more_bands, proofs/packed_bands, proofs/skipped_bands
+part proofs/band_round_trip, proofs/band_seals, proofs/more_bands, proofs/packed_bands
 
 import crc
 import ./band { BandHeight, Edge }

@@ -117,18 +117,6 @@ pub proof fn header_with_more(packed: [u8], more: [u8]) {
     or width_in(packed + more) == width_in(packed) and height_in(packed + more) == height_in(packed)
 }
 
-pub proof fn a_changed_byte_shows(packed: [u8], at: Int, byte: u8, rows: [u8], other_rows: [u8]) {
-  spec changed = packed.with_item_at(at, byte)
-
-  require packed.size >= 8, 0 <= at < packed.size, byte != packed[at]
-  require packed == with_trailer(packed[..packed.size - 8], rows)
-
-  claim changed != with_trailer(changed[..packed.size - 8], other_rows)
-
-  end = packed.size - 4
-  if at < end { crc.crc32_shows_change(0, packed[..end], at, byte) }
-}
-
 pub proof fn a_changed_byte_unseals(packed: [u8], at: Int, byte: u8) {
   require packed.size >= 4, packed == sealed(packed[..packed.size - 4])
   require 0 <= at < packed.size, byte != packed[at]

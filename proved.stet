@@ -122,7 +122,7 @@ pub proof fn a_changed_byte_refuses_a_strip(
   claim unpack_strip(changed, first, last, max_bytes) fails
 
   forms.a_picture_reads_back(picture, band_height, packed)
-  forms.a_changed_byte_unseals(packed, at, changed[at])
+  forms.a_changed_byte_shows(packed, at, changed[at])
 }
 
 // Whatever the dots are, a changed byte loses just the band that it's in, and every other row is

@@ -1,6 +1,6 @@
 part of band_format
 
-// Why the bands that are written read back, and why they don't once a byte has changed.
+// Why the bands that are written read back.
 
 // Stuffing leaves the start of a marker at the end alone, and never leaves a whole one there.
 proof fn stuffing_comes_out(bytes: [u8]) {
@@ -116,53 +116,19 @@ pub proof fn a_picture_reads_back(width: Side, height: Side, bytes: [u8], band_h
   prove Progress.at_first(width, height, packed).can_go_on()
 }
 
-pub proof fn a_changed_header_shows(bytes: [u8], at: Int, byte: u8) {
-  spec changed = bytes.with_item_at(at, byte)
+pub proof fn a_band_has_its_rows(bytes: [u8]) {
+  spec top = top_in(bytes)
+  spec count = bottom_in(bytes).y - top.y
 
-  require 0 <= at < bytes.size, byte != bytes[at], damage_in_header(bytes) is none
+  require damage_in_header(bytes) is none
 
-  claim if at < 48 {
-    damage_in_header(changed) is not none
-  } else {
-    top_in(changed) == top_in(bytes)
-      and size_in(changed) == size_in(bytes)
-      and word_at(changed, 36) == word_at(bytes, 36)
+  claim rows_in_band(bytes).size <= (top.width + 7) / 8 * count
+  claim if damage_in_band(bytes, top) is none {
+    rows_in_band(bytes).size == (top.width + 7) / 8 * count
   }
 
-  if at < 40 { crc.crc32_shows_change(0, bytes[..40], at, byte) }
-}
-
-proof fn a_changed_band_shows(start: Progress, at: Int, byte: u8) {
-  spec changed = Progress { ..start, unread: start.unread.with_item_at(at, byte) }
-
-  require 0 <= at < start.unread.size, byte != start.unread[at], start.finished().unread == []
-  decreases start.unread.size
-
-  claim changed.finished().unread != []
-
-  size = size_in(start.unread)
-  if at < size {
-    a_changed_header_shows(start.unread, at, byte)
-    if at >= 48 {
-      crc.crc32_shows_change(0, body_in(start.unread), at - 48, byte)
-    }
-  } else {
-    band_alone(start.unread, start.edge)
-    band_with_more(start.unread[..size], start.edge, changed.unread[size..])
-    next = start.next()
-    prove changed.next() == Progress { ..next, unread: next.unread.with_item_at(at - size, byte) }
-    a_changed_band_shows(next, at - size, byte)
+  coded = unstuffed(body_in(bytes))
+  if coded.size >= 8 {
+    format.rows_only_grow(Unpacking.at_first(coded), top.width, 0, count)
   }
-}
-
-pub proof fn a_changed_byte_shows(packed: [u8], at: Int, byte: u8) {
-  require 0 <= at < packed.size, byte != packed[at], damage_in(packed) is none
-  claim damage_in(packed.with_item_at(at, byte)) is not none
-
-  a_changed_header_shows(packed, at, byte)
-  a_changed_band_shows(
-    Progress.at_first(top_in(packed).width, top_in(packed).height, packed),
-    at,
-    byte,
-  )
 }

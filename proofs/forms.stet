@@ -32,44 +32,33 @@ pub proof fn limit_with_more(packed: [u8], more: [u8], max_bytes: Size) {
   if band_format.damage_in_header(packed) is none { band_format.header_with_more(packed, more) }
 }
 
+// The changed data fails the checksums that even a strip looks at, and so it's damaged.
 pub proof fn a_changed_byte_shows(packed: [u8], at: Int, byte: u8) {
   spec changed = packed.with_item_at(at, byte)
 
   require 0 <= at < packed.size, byte != packed[at], damage_in(packed) is none
 
-  claim damage_in(changed) is not none
+  claim not is_sealed(changed) and damage_in(changed) is not none
 
-  if damage_in(changed) is none {
-    good_data_has_its_form(packed)
-
-    // The signatures differ in two bytes, so changing one can't make good data of the other form.
-    prove is_banded(changed) == is_banded(packed) by {
-      good_data_has_its_form(changed)  // It would have to have the other form's fourth byte too.
-    }
-
-    if is_banded(packed) {
-      band_format.a_changed_byte_shows(packed, at, byte)
-    } else {
-      container.a_changed_byte_shows(packed, at, byte, rows_in(packed), rows_in(changed))
-    }
-  }
-}
-
-pub proof fn a_changed_byte_unseals(packed: [u8], at: Int, byte: u8) {
-  require 0 <= at < packed.size, byte != packed[at], damage_in(packed) is none
-  claim not is_sealed(packed.with_item_at(at, byte))
-
-  good_data_has_its_form(packed)
+  good_data_is_sealed(packed)
   if is_banded(packed) {
     band_format.a_changed_byte_unseals(packed, at, byte)
   } else {
     container.a_changed_byte_unseals(packed, at, byte)
   }
+
+  if damage_in(changed) is none { good_data_is_sealed(changed) }
 }
 
-proof fn good_data_has_its_form(packed: [u8]) {
+// The signatures also differ in their last byte, so changing one can't give the other form's.
+proof fn good_data_is_sealed(packed: [u8]) {
   require damage_in(packed) is none
+  claim is_sealed(packed)
   claim packed.size >= 8 and packed[3] == if is_banded(packed) { '2' } else { '1' }
-  claim is_banded(packed)
-    or packed == container.with_trailer(packed[..packed.size - 8], rows_in(packed))
+
+  if is_banded(packed) {
+    band_format.good_data_is_sealed(packed)
+  } else {
+    format.good_data_is_sealed(packed)
+  }
 }
