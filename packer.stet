@@ -1,13 +1,12 @@
-// Packs a picture a row at a time.
+// Packs a picture a row at a time, in either form.
 
-import ./band { BandHeight, Edge }
+import ./band { BandHeight }
 import ./band_format { Banding }
-import ./coder { Encoder }
-import ./container { Checksums }
+import ./banded_packing { BandedPacker, band_height_for }
+import ./container
 import ./format { Packing }
-import ./model { Model }
 import ./picture { Side, is_clean, row_size }
-import ./stuffing
+import ./unbanded_packing { UnbandedPacker }
 
 // The packed data is what `add_row` returns for each row, and then what `finish` returns. A Packer
 // holds only three rows, the estimates and, if it packs in bands, one band's packed bytes.
@@ -15,38 +14,28 @@ pub unique type Packer {
   pub readonly width: Side,
   pub readonly height: Side,
   pub readonly rows_added: Side,
-  band_height: BandHeight?,
-  top: Edge,  // This is where the current band starts.
-  model: Model,
-  encoder: Encoder,
-  checksums: Checksums,
-  output: List<u8>,  // These bytes haven't been returned yet.
-  all_rows: ProofOnly<List<u8>>,
-  returned: ProofOnly<List<u8>>,
+  form: FormPacker,
 }
-  claim @model.width == @width and @checksums.are_of(@all_rows, @returned)
-  claim @top.width == @width and @top.height == @height
+  claim match @form {
+    :banded(packer) =>
+      packer.top.width == @width and packer.top.height == @height and packer.y == @rows_added
+    :unbanded(packer) => packer.width() == @width
+  }
+
+type FormPacker = banded(BandedPacker) | unbanded(UnbandedPacker)
 
 // This Packer has no bands. It has been given these rows, has returned these bytes, and has got
 // this far.
 internal spec fn Packer.is_at(self, rows: [u8], returned: [u8], packing: Packing) -> Bool {
-  @band_height is none
-    and @all_rows == rows
-    and @returned == returned
-    and @model.packing(@encoder, @output).behind(returned) == packing
+  @form is :unbanded(packer)
+    and packer.all_rows == rows
+    and packer.returned == returned
+    and packer.packing() == packing
 }
 
 // Returns how far this Packer has got, if it packs in bands.
 internal spec fn Packer.banding(self) -> Banding? {
-  band_height = try @band_height
-  Banding {
-    band_height,
-    top: @top,
-    y: @rows_added,
-    rows: @all_rows,
-    packing: @model.packing(@encoder, @output),
-    written: @returned,
-  }
+  if @form is :banded(packer) { packer.banding() } else { none }
 }
 
 // With a `band_height`, it packs in bands of that many rows, so that damage only costs the bands
@@ -59,22 +48,13 @@ pub fn Packer.new(width: Side, height: Side, band_height: BandHeight? = none) ->
     result.is_at([], [], Packing.at_first(width, height))
   }
 
-  has_bands = band_height is not none and width > 0 and height > 0
-  var output = List<u8>()
-  if not has_bands { container.put_header(edit output, width, height) }
-  Packer {
-    width,
-    height,
-    rows_added: 0,
-    band_height: if has_bands { band_height } else { none },
-    top: Edge.top_of(width, height),
-    model: Model.new(width),
-    encoder: Encoder.new(),
-    checksums: Checksums.new(),
-    output,
-    all_rows: proof_only([]),
-    returned: proof_only([]),
+  form: FormPacker = if band_height_for(width, height, band_height) is some(rows) {
+    :banded(BandedPacker.new(width, height, rows))
+  } else {
+    :unbanded(UnbandedPacker.new(width, height))
   }
+
+  Packer { width, height, rows_added: 0, form }
 }
 
 // Packs the next row down, and returns the bytes that are ready, which may be none. Bits past the
@@ -82,61 +62,35 @@ pub fn Packer.new(width: Side, height: Side, band_height: BandHeight? = none) ->
 pub fn Packer.add_row(edit self, row: [u8]) -> List<u8> {
   require row.size == row_size(@width), @rows_added < @height
 
-  spec before = (old self).model.packing(old @encoder, old @output)
   claim @width == old @width and @height == old @height and @rows_added == old @rows_added + 1
-  claim if is_clean(row, @width) and (old self).banding() is some(banding) {
-    @banding() == banding.after_row(row) and @returned == old @returned + result
+  claim if is_clean(row, @width) and (old self).banding() is some(before) {
+    @banding() == before.after_row(row) and before.after_row(row).written == before.written + result
   }
 
-  claim if is_clean(row, @width) and old @band_height is none {
-    @is_at(
-      old @all_rows + row,
-      old @returned + result,
-      before.behind(old @returned).after_row(row, @width),
-    )
+  claim if is_clean(row, @width) and old @form is :unbanded(before) {
+    @is_at(before.all_rows + row, before.returned + result, before.packing().after_row(row, @width))
   }
 
-  @model.encode_row(row, edit @encoder, edit @output)
-  proof format.a_row_only_adds(before, @model.row, @width, @returned)
   @rows_added += 1
-  @checksums.add_rows(@model.row)  // This has none of the spare bits that `row` may have.
-  @all_rows = proof_only(@all_rows + @model.row)
-  if @band_height is some(band_height) {
-    end = min(@top.y + band_height, @height)
-    if @rows_added < end { return [] }
-
-    bottom = Edge { ..@top, y: end, checksum: @checksums.rows }
-    @encoder.finish(edit @output)
-    prove @output == before.after_row(@model.row, @width).writer.finished()
-    @output = stuffing.stuff(@output)
-    @output = band.write(@top, bottom, @output)
-    (@top, @model, @encoder) = (bottom, Model.new(@width), Encoder.new())
-    prove @model.packing(@encoder, []) == band_format.fresh_packing()
+  match edit @form {
+    :banded(packer) => packer.add_row(row)
+    :unbanded(packer) => packer.add_row(row)
   }
-
-  @checksums.add_packed(@output)
-  @returned = proof_only(@returned + @output)
-  replace(edit @output, [])
 }
 
 // Returns the last of the packed bytes. Every row has to have been added, unless they're all empty.
 pub fn Packer.finish(take self) -> List<u8> {
   require @rows_added == @height or @width == 0
 
-  claim if old @band_height is none {
-    old @returned + result == container.with_trailer(
-      old @returned + (old @encoder).writer(old @output).finished(),
-      old @all_rows,
-    )
+  claim if old @form is :unbanded(before) {
+    before.returned + result
+      == container.with_trailer(before.packing().writer.finished(), before.all_rows)
   } else {
     result == []
   }
 
-  if @band_height is not none { return [] }
-
-  @encoder.finish(edit @output)
-  @checksums.add_packed(@output)
-  proof container.pieces_add_up(@returned, @output)
-  @output.extend(@checksums.trailer())
-  @output
+  match take @form {
+    :banded(_) => []
+    :unbanded(packer) => packer.finish()
+  }
 }

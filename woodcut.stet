@@ -4,21 +4,18 @@ pub module
 
 must only panic explicitly
 
-import crc
 import system
 import ./band
-import ./band_format
 import ./banded
-import ./coder { Encoder }
-import ./container { Checksums }
-import ./format
+import ./banded_packing
+import ./container
 import ./forms
-import ./model { Model }
 import ./packer
 import ./picture as pictures
 import ./salvaging { is_nearly_unbanded }
 import ./strip { Strip }
 import ./unbanded
+import ./unbanded_packing
 import ./unpacker
 
 pub type Picture = pictures.Picture
@@ -42,53 +39,11 @@ pub fn pack(picture: Picture, band_height: BandHeight? = none) -> List<u8> {
   claim never panics
   claim result == forms.packed_form(picture, band_height)
 
-  if band_height is some(rows) and picture.width > 0 and picture.height > 0 {
-    pack_in_bands(picture, rows)
+  if banded_packing.band_height_for(picture.width, picture.height, band_height) is some(rows) {
+    banded_packing.pack(picture, rows)
   } else {
-    pack_without_bands(picture)
+    unbanded_packing.pack(picture)
   }
-}
-
-fn pack_in_bands(picture: Picture, band_height: BandHeight) -> List<u8> {
-  proved require picture.width > 0 and picture.height > 0
-  claim terminates
-  claim never panics
-  claim result == band_format.packed_form(picture.width, picture.height, picture.bytes, band_height)
-
-  spec first = band_format.Banding.at_first(picture.width, picture.height, band_height)
-  var rows = Packer.new(picture.width, picture.height, band_height), packed = List<u8>()
-  for y in 0..picture.height {
-    invariant rows.banding() == first.after_rows(picture.bytes, y)
-    invariant packed == first.after_rows(picture.bytes, y).written
-
-    packed.extend(rows.add_row(picture.row(y)))
-  }
-
-  packed.extend(rows.finish())
-  packed
-}
-
-fn pack_without_bands(picture: Picture) -> List<u8> {
-  claim terminates
-  claim never panics
-  claim result == format.packed_form(picture.width, picture.height, picture.bytes)
-
-  spec first = format.Packing.at_first(picture.width, picture.height)
-  var model = Model.new(picture.width), encoder = Encoder.new(), packed = List<u8>()
-  container.put_header(edit packed, picture.width, picture.height)
-  if picture.width > 0 {
-    for y in 0..picture.height {
-      invariant model.packing(encoder, packed) == first.after_rows(picture.bytes, picture.width, y)
-
-      model.encode_row(picture.row(y), edit encoder, edit packed)
-    }
-  }
-
-  proof format.empty_rows_write_nothing(first, picture.bytes, picture.height)
-  encoder.finish(edit packed)
-  checksums = Checksums.of(crc.crc32(0, picture.bytes), packed)
-  packed.extend(checksums.trailer())
-  packed
 }
 
 // Unpacks a whole picture, with bands or without. To unpack one a row at a time, use an Unpacker. A

@@ -1,0 +1,97 @@
+// Packs a picture without bands, whole or a row at a time.
+
+import crc
+import ./coder { Encoder }
+import ./container { Checksums }
+import ./format { Packing }
+import ./model { Model }
+import ./picture { Picture, Side, is_clean, row_size }
+
+// This doesn't use an UnbandedPacker, which updates two checksums and hands over its bytes at every
+// row. Doing that once is much faster for a narrow picture. Bands are handed over whole either way.
+pub fn pack(picture: Picture) -> List<u8> {
+  claim terminates
+  claim never panics
+  claim result == format.packed_form(picture.width, picture.height, picture.bytes)
+
+  spec first = Packing.at_first(picture.width, picture.height)
+  var model = Model.new(picture.width), encoder = Encoder.new(), packed = List<u8>()
+  container.put_header(edit packed, picture.width, picture.height)
+  if picture.width > 0 {
+    for y in 0..picture.height {
+      invariant model.packing(encoder, packed) == first.after_rows(picture.bytes, picture.width, y)
+
+      model.encode_row(picture.row(y), edit encoder, edit packed)
+    }
+  }
+
+  proof format.empty_rows_write_nothing(first, picture.bytes, picture.height)
+  encoder.finish(edit packed)
+  checksums = Checksums.of(crc.crc32(0, picture.bytes), packed)
+  packed.extend(checksums.trailer())
+  packed
+}
+
+// A Packer's state, for a picture without bands.
+pub type UnbandedPacker {
+  model: Model,
+  encoder: Encoder,
+  checksums: Checksums,
+  output: List<u8>,  // These bytes haven't been returned yet.
+  pub readonly all_rows: ProofOnly<List<u8>>,
+  pub readonly returned: ProofOnly<List<u8>>,
+}
+  claim @checksums.are_of(@all_rows, @returned)
+
+pub spec fn UnbandedPacker.width(self) -> Side { @model.width }
+
+// Returns how far it has got, counting the bytes that it has returned.
+pub spec fn UnbandedPacker.packing(self) -> Packing {
+  @model.packing(@encoder, @output).behind(@returned)
+}
+
+pub fn UnbandedPacker.new(width: Side, height: Side) -> UnbandedPacker {
+  claim result.width() == width and result.all_rows == [] and result.returned == []
+  claim result.packing() == Packing.at_first(width, height)
+
+  var output = List<u8>()
+  container.put_header(edit output, width, height)
+  UnbandedPacker {
+    model: Model.new(width),
+    encoder: Encoder.new(),
+    checksums: Checksums.new(),
+    output,
+    all_rows: proof_only([]),
+    returned: proof_only([]),
+  }
+}
+
+// Packs the next row down, and returns the bytes that are ready, which may be none.
+pub fn UnbandedPacker.add_row(edit self, row: [u8]) -> List<u8> {
+  proved require row.size == row_size(@width())
+  claim @width() == (old self).width() and @returned == old @returned + result
+  claim if is_clean(row, @width()) {
+    @all_rows == old @all_rows + row and @packing() == (old self).packing().after_row(row, @width())
+  }
+
+  spec before = @model.packing(@encoder, @output)
+  @model.encode_row(row, edit @encoder, edit @output)
+  proof format.a_row_only_adds(before, @model.row, @width(), @returned)
+  @checksums.add_rows(@model.row)  // This has none of the spare bits that `row` may have.
+  @all_rows = proof_only(@all_rows + @model.row)
+  @checksums.add_packed(@output)
+  @returned = proof_only(@returned + @output)
+  replace(edit @output, [])
+}
+
+// Returns the last of the packed bytes.
+pub fn UnbandedPacker.finish(take self) -> List<u8> {
+  claim old @returned + result
+    == container.with_trailer((old self).packing().writer.finished(), old @all_rows)
+
+  @encoder.finish(edit @output)
+  @checksums.add_packed(@output)
+  proof container.pieces_add_up(@returned, @output)
+  @output.extend(@checksums.trailer())
+  @output
+}
