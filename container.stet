@@ -171,7 +171,7 @@ pub fn has_good_seal(packed: [u8]) -> Bool {
 }
 
 // The checksums of the rows and of the packed bytes so far.
-pub type Checksums { pub readonly rows: u32, packed: u32 }
+pub type Checksums { rows: u32, packed: u32 }
 
 pub spec fn Checksums.are_of(self, rows: [u8], packed: [u8]) -> Bool {
   @rows == crc.crc32_of(0, rows) and @packed == crc.crc32_of(0, packed)

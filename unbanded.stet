@@ -1,7 +1,7 @@
 // Unpacks a picture that has no bands.
 
 import ./coder { Decoder, Input, window_size }
-import ./container { Checksums, Damaged, TooLarge, header_size }
+import ./container { Checksums, Damaged, TooLarge, header_size, trailer_size }
 import ./format { Unpacking }
 import ./intake { Intake, RowOutcome }
 import ./model { Model, decode_rows }
@@ -88,19 +88,31 @@ fn read_start(bytes: [u8], max_bytes: Size) -> (Side, Side, Decoder) fails Damag
 }
 
 // How far an Unpacker has got.
-pub type Reader { model: Model, decoder: Decoder }
+pub type Reader { model: Model, decoder: Decoder, checksums: Checksums }
+
+// The data really has this damage. It only counts as truncated if the source has no more.
+pub spec fn shows(intake: Intake, damage: Damaged) -> Bool {
+  format.damage_in(intake.received()) == damage and (damage != :truncated or intake.has_ended)
+}
+
+// The source has no more, and what it gave is a whole packed picture with these rows.
+spec fn is_whole(intake: Intake, rows: [u8]) -> Bool {
+  intake.has_ended
+    and format.damage_in(intake.received()) is none
+    and rows == format.rows_in(intake.received())
+}
 
 // It has read just what the format says, down to row `y`, and if it has read every dot, the data is
 // whole. `returned` has the rows above.
 pub spec fn Reader.is_at(self, intake: Intake, y: Int, returned: [u8]) -> Bool {
   consumed = intake.consumed
-  is_row_done = @model.row.size == row_size(@model.width)
+  decoded = returned + (if @model.row.size == row_size(@model.width) { @model.row } else { [] })
   format.is_reached(consumed, y, @model.unpacking(@decoder, []))
     and @model.width == container.width_in(consumed)
     and returned == format.rows_above(consumed, y)
-    and intake.rows == returned + (if is_row_done { @model.row } else { [] })
+    and @checksums.are_of(decoded, consumed)
     and (@model.width > 0 and y < container.height_in(consumed)
-      or intake.is_whole() and format.ends_dots(consumed, intake.rows) and @model.row.size == 0)
+      or is_whole(intake, decoded) and format.ends_dots(consumed, decoded) and @model.row.size == 0)
 }
 
 // Consumes all that comes before the first dot. Returns the width, the height and a Reader.
@@ -109,11 +121,11 @@ pub fn read_opening<E>(
   source: fn() -> List<u8>? fails E,
   max_bytes: Size,
 ) -> (Side, Side, Reader) fails Damaged | TooLarge | E {
-  proved require intake.consumed == [] and intake.rows == []
+  proved require intake.consumed == []
   proved require intake.has_ended or intake.buffered().size >= start_size
   claim (old intake).received().is_prefix_of(intake.received())
   claim (old intake).buffered().size >= start_size or intake.received() == (old intake).received()
-  claim if fails Damaged(damage) { intake.shows(damage) }
+  claim if fails Damaged(damage) { shows(intake, damage) }
   claim if fails Damaged(_) or fails TooLarge(_) {
     (fails TooLarge) == container.is_too_large(intake.received(), max_bytes)
   }
@@ -131,15 +143,16 @@ pub fn read_opening<E>(
 
   (width, height, decoder) = read_start(intake.buffered(), max_bytes)
   proof format.the_start_is_read(intake.buffered())
+  checksums = Checksums.of(0, intake.buffered()[..start_size])
   intake.consume(start_size)
 
   // The trailer is checked right after the last dot, and this picture has none.
   if width == 0 or height == 0 {
-    if intake.damage_at_end(source) is some(damage) { fail damage }
+    if damage_at_end(edit intake, checksums, proof_only([]), source) is some(damage) { fail damage }
   }
 
   prove format.rows_above(intake.consumed, 0) == []
-  (width, height, Reader { model: Model.new(width), decoder })
+  (width, height, Reader { model: Model.new(width), decoder, checksums })
 }
 
 // Reads row `y`. If the source fails, this can be called again.
@@ -156,7 +169,7 @@ pub fn Reader.read_row<E>(
   claim (old intake).received().is_prefix_of(intake.received())
   claim @model.width == old @model.width and height == container.height_in(intake.consumed)
   claim if fails { @is_at(intake, y, returned) }
-  claim if succeeds and result is :damaged(damage) { intake.shows(damage) }
+  claim if succeeds and result is :damaged(damage) { shows(intake, damage) }
   claim if succeeds and result is :row(row) {
     row.size == row_size(@model.width) and @is_at(intake, y + 1, returned + row)
   }
@@ -177,7 +190,10 @@ pub fn Reader.read_row<E>(
   spec row_end = @model.unpacking(@decoder, [])
   proof format.a_row_is_read(intake.consumed, y, row_end)
   if @model.width > 0 and y == height - 1 {
-    if intake.damage_at_end(source) is some(damage) { return :damaged(damage) }
+    spec rows = returned + @model.row
+    if damage_at_end(edit intake, @checksums, proof_only(rows), source) is some(damage) {
+      return :damaged(damage)
+    }
   }
 
   row = copy @model.row
@@ -200,7 +216,7 @@ fn Reader.decode_to(edit self, end: Size, edit intake: Intake, y: ProofOnly<Int>
   claim intake.received() == (old intake).received()
   claim @model.width == old @model.width
   claim container.height_in(intake.consumed) == container.height_in(old intake.consumed)
-  claim if fails { intake.shows(:truncated) }
+  claim if fails { shows(intake, :truncated) }
   claim if succeeds { @is_at(intake, y, returned) and @model.row.size == end }
 
   spec now = @model.unpacking(@decoder, [])
@@ -223,6 +239,31 @@ fn Reader.decode_to(edit self, end: Size, edit intake: Intake, y: ProofOnly<Int>
     intake.buffered(),
     input.used,
   )
-  intake.consume(input.used)
-  if end == row_size(@model.width) { intake.add_row(@model.row) }
+  used = input.used
+  @checksums.add_packed(intake.buffered()[..used])
+  intake.consume(used)
+  if end == row_size(@model.width) { @checksums.add_rows(@model.row) }
+}
+
+// Returns what's wrong with the rest of the data, once the coded dots of all its rows are consumed.
+fn damage_at_end<E>(
+  edit intake: Intake,
+  checksums: Checksums,
+  rows: ProofOnly<List<u8>>,
+  source: fn() -> List<u8>? fails E,
+) -> Damaged? fails E {
+  proved require format.ends_dots(intake.consumed, rows) and checksums.are_of(rows, intake.consumed)
+  claim intake.consumed == old intake.consumed
+  claim (old intake).buffered().is_prefix_of(intake.buffered())
+  claim if succeeds {
+    if result is some(damage) { shows(intake, damage) } else { is_whole(intake, rows) }
+  }
+
+  intake.fill(trailer_size + 1, source)  // One more byte shows whether the data ends there.
+  proof {
+    format.only_the_trailer_is_left(intake.consumed, rows, intake.buffered())
+    container.damage_is_found(checksums, rows, intake.received(), intake.consumed.size)
+  }
+
+  checksums.damage_in(intake.buffered())
 }

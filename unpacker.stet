@@ -35,7 +35,7 @@ spec fn shows(intake: Intake, damage: Damaged, returned: [u8]) -> Bool {
   if forms.is_banded(intake.received()) {
     banded.shows(intake, damage, returned)
   } else {
-    intake.shows(damage)
+    unbanded.shows(intake, damage)
   }
 }
 
@@ -166,7 +166,7 @@ fn read_opening<E>(
   source: fn() -> List<u8>? fails E,
   max_bytes: Size,
 ) -> (Side, Side, Reader) fails Damaged | TooLarge | E {
-  proved require intake.consumed == [] and intake.rows == []
+  proved require intake.consumed == []
   claim if fails Damaged(damage) { shows(intake, damage, []) }
   claim if fails Damaged(_) or fails TooLarge(_) {
     (fails TooLarge) == forms.is_too_large(intake.received(), max_bytes)
