@@ -85,11 +85,11 @@ pub fn unpack(packed: [u8], strip: Strip, max_bytes: Size) -> Picture fails Dama
     else panic("each of the strip's rows has been unpacked")
 }
 
-// How far an Unpacker has got. `rows` has the latest band, which ends at `edge`.
-pub type Reader { pub readonly edge: Edge, rows: List<u8> }
+// An Unpacker's state, for a picture with bands. `rows` has the latest band, which ends at `edge`.
+pub type BandedUnpacker { pub readonly edge: Edge, rows: List<u8> }
 
 // Returns the rows from row `y` down to `edge`.
-spec fn Reader.waiting(self, y: Int) -> [u8] {
+spec fn BandedUnpacker.waiting(self, y: Int) -> [u8] {
   start = @rows.size - (@edge.y - y) * ((@edge.width + 7) / 8)
   if 0 <= start <= @rows.size { @rows[start..] } else { [] }
 }
@@ -102,7 +102,7 @@ pub spec fn has_read(intake: Intake, edge: Edge, rows: [u8]) -> Bool {
 }
 
 // It has returned these rows, which are those above row `y`, and holds the rest of their band.
-pub spec fn Reader.is_at(self, intake: Intake, y: Int, returned: [u8]) -> Bool {
+pub spec fn BandedUnpacker.is_at(self, intake: Intake, y: Int, returned: [u8]) -> Bool {
   y <= @edge.y <= @edge.height
     and (@edge.y - y) * ((@edge.width + 7) / 8) <= @rows.size
     and has_read(intake, @edge, returned + @waiting(y))
@@ -116,14 +116,19 @@ pub spec fn shows(intake: Intake, damage: Damaged, returned: [u8]) -> Bool {
     and (damage == :trailing_bytes or returned == band_format.rows_in(intake.received()))
 }
 
-pub proof fn only_good_rows_are_returned(reader: Reader, intake: Intake, y: Int, returned: [u8]) {
+pub proof fn only_good_rows_are_returned(
+  unpacker: BandedUnpacker,
+  intake: Intake,
+  y: Int,
+  returned: [u8],
+) {
   spec received = intake.received()
 
-  require reader.is_at(intake, y, returned)
+  require unpacker.is_at(intake, y, returned)
 
-  claim band_format.has_size_of(received, reader.edge)
+  claim band_format.has_size_of(received, unpacker.edge)
   claim returned.is_prefix_of(band_format.rows_in(received))
-  claim if y == reader.edge.height {
+  claim if y == unpacker.edge.height {
     intake.has_ended
       and band_format.damage_in(received) is none
       and returned == band_format.rows_in(received)
@@ -131,19 +136,18 @@ pub proof fn only_good_rows_are_returned(reader: Reader, intake: Intake, y: Int,
 
   band_format.reached_with_more(
     intake.consumed,
-    reader.edge,
-    returned + reader.waiting(y),
+    unpacker.edge,
+    returned + unpacker.waiting(y),
     intake.buffered(),
   )
 }
 
-// Reads the first band's header, and leaves it buffered. Returns the width, the height and a
-// Reader.
-pub fn read_opening<E>(
+// Reads the first band's header, and leaves it buffered.
+pub fn BandedUnpacker.open<E>(
   edit intake: Intake,
   source: fn() -> List<u8>? fails E,
   max_bytes: Size,
-) -> (Side, Side, Reader) fails Damaged | TooLarge | E {
+) -> BandedUnpacker fails Damaged | TooLarge | E {
   proved require intake.consumed == []
   claim (old intake).received().is_prefix_of(intake.received())
   claim if fails Damaged(damage) { shows(intake, damage, []) }
@@ -152,23 +156,22 @@ pub fn read_opening<E>(
   }
 
   claim if succeeds {
-    row_size(result.0) * result.1 <= max_bytes and result.1 <= max_bytes
+    row_size(result.edge.width) * result.edge.height <= max_bytes
+      and result.edge.height <= max_bytes
   }
 
   claim if succeeds {
-    result.0 == result.2.edge.width > 0 and result.1 == result.2.edge.height > 0
+    result.edge.width > 0 and result.edge.height > 0 and result.is_at(intake, 0, [])
   }
-
-  claim if succeeds { result.2.is_at(intake, 0, []) }
 
   intake.fill(band.header_size, source)
   edge = read_start(intake.buffered(), max_bytes)
   proof band_format.the_start_is_read(intake.buffered(), edge)
-  (edge.width, edge.height, Reader { edge, rows: [] })
+  BandedUnpacker { edge, rows: [] }
 }
 
 // Reads row `y`. If the source fails, this can be called again.
-pub fn Reader.read_row<E>(
+pub fn BandedUnpacker.read_row<E>(
   edit self,
   edit intake: Intake,
   y: Side,
@@ -221,7 +224,8 @@ fn buffer_band<E>(edit intake: Intake, edge: Edge, source: fn() -> List<u8>? fai
   intake.fill(size, source)
 }
 
-fn Reader.read_band(edit self, edit intake: Intake, above: ProofOnly<List<u8>>) fails Damaged {
+fn BandedUnpacker.read_band(edit self, edit intake: Intake, above: ProofOnly<List<u8>>)
+    fails Damaged {
   proved require has_read(intake, @edge, above) and @edge.y < @edge.height
   proved require intake.has_ended
     or band_format.damage_in_band(intake.buffered(), @edge) != :truncated

@@ -136,11 +136,15 @@ pub fn put_header(edit output: List<u8>, width: Side, height: Side) {
   output.put_be32(crc.crc32(0, output[start..]))
 }
 
-// Returns the width and height from the header that `bytes` starts with.
-pub fn read_header(bytes: [u8]) -> (Side, Side) fails Damaged {
+pub data Header { width: Side, height: Side }
+
+// Reads the header that `bytes` starts with.
+pub fn read_header(bytes: [u8]) -> Header fails Damaged {
   claim if fails Damaged(damage) { damage_in_header(bytes) == damage }
   claim if succeeds {
-    damage_in_header(bytes) is none and result == (width_in(bytes), height_in(bytes))
+    damage_in_header(bytes) is none
+      and result.width == width_in(bytes)
+      and result.height == height_in(bytes)
   }
 
   if not signature.starts_with(bytes.first_items(signature.size)) { fail :bad_signature }
@@ -152,7 +156,7 @@ pub fn read_header(bytes: [u8]) -> (Side, Side) fails Damaged {
   }
 
   if bytes.load_be32(12) != crc.crc32(0, bytes[..12]) { fail :bad_checksum }
-  (Int(bytes.load_be32(4)), Int(bytes.load_be32(8)))
+  Header { width: Int(bytes.load_be32(4)), height: Int(bytes.load_be32(8)) }
 }
 
 proof fn word_is_its_bytes(bytes: [u8], at: Size) {

@@ -278,12 +278,13 @@ pub fn read_rows<E>(edit rows: Unpacker, source: fn() -> List<u8>? fails E) -> L
   bytes
 }
 
-// Whatever the data is, an Unpacker gives no more than `max_bytes` rows, or bytes of rows. Returns
-// how many of each it gave.
-pub fn unpack_rows(packed: [u8], max_bytes: Size) -> (Int, Int) {
+pub data Given { rows: Int, bytes: Int }
+
+// Whatever the data is, an Unpacker gives no more than `max_bytes` rows, or bytes of rows.
+pub fn unpack_rows(packed: [u8], max_bytes: Size) -> Given {
   claim terminates
   claim never panics
-  claim if succeeds { result.0 <= max_bytes and result.1 <= max_bytes }
+  claim if succeeds { result.rows <= max_bytes and result.bytes <= max_bytes }
 
   var at: Size = 0, count = 0, size = 0
   var rows = Unpacker.open(() => streams.next_from(packed, edit at), max_bytes)
@@ -298,5 +299,5 @@ pub fn unpack_rows(packed: [u8], max_bytes: Size) -> (Int, Int) {
     prove count <= max_bytes and size <= max_bytes
   }
 
-  (count, size)
+  Given { rows: count, bytes: size }
 }

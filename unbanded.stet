@@ -1,7 +1,7 @@
 // Unpacks a picture that has no bands.
 
 import ./coder { Decoder, Input, window_size }
-import ./container { Checksums, Damaged, TooLarge, header_size, trailer_size }
+import ./container { Checksums, Damaged, Header, TooLarge, header_size, trailer_size }
 import ./format { Unpacking }
 import ./intake { Intake, RowOutcome }
 import ./model { Model, decode_rows }
@@ -30,7 +30,7 @@ pub fn unpack(packed: [u8], strip: Strip, max_bytes: Size) -> Picture fails Dama
       and container.is_intact(packed, result.width, result.height, result.bytes)
   }
 
-  (width, height) = container.read_header(packed)
+  Header { width, height } = container.read_header(packed)
   container.check_limit(width, height, max_bytes)
 
   // The last checksum vouches for the bytes below the strip. If it fails, only decoding them can
@@ -61,8 +61,10 @@ const stretch_size = 256
 // How many bytes come before the first dot can be decoded.
 pub const start_size = header_size + window_size
 
-// Returns the width, the height and a decoder, from the bytes that packed data starts with.
-fn read_start(bytes: [u8], max_bytes: Size) -> (Side, Side, Decoder) fails Damaged | TooLarge {
+data Start { width: Side, height: Side, decoder: Decoder }
+
+// Reads the bytes that packed data starts with.
+fn read_start(bytes: [u8], max_bytes: Size) -> Start fails Damaged | TooLarge {
   claim if fails Damaged(damage) {
     format.damage_in(bytes) == damage and (damage != :truncated or bytes.size < start_size)
   }
@@ -73,22 +75,29 @@ fn read_start(bytes: [u8], max_bytes: Size) -> (Side, Side, Decoder) fails Damag
   }
 
   claim if succeeds {
-    result.0 == container.width_in(bytes) and result.1 == container.height_in(bytes)
+    result.width == container.width_in(bytes) and result.height == container.height_in(bytes)
   }
 
   claim if succeeds {
-    result.2.reader(bytes[24..]) == Unpacking.at_first(bytes[16..]).reader
+    result.decoder.reader(bytes[24..]) == Unpacking.at_first(bytes[16..]).reader
   }
 
-  (width, height) = container.read_header(bytes)
+  Header { width, height } = container.read_header(bytes)
   container.check_limit(width, height, max_bytes)
   number = bytes.be64(header_size) else fail Damaged.truncated
   prove bytes[16..][..8] == bytes[16..24] and number == big_endian(bytes[16..24])
-  (width, height, Decoder.new(number))
+  Start { width, height, decoder: Decoder.new(number) }
 }
 
-// How far an Unpacker has got.
-pub type Reader { model: Model, decoder: Decoder, checksums: Checksums }
+// An Unpacker's state, for a picture without bands.
+pub type UnbandedUnpacker {
+  pub readonly height: Side,
+  model: Model,
+  decoder: Decoder,
+  checksums: Checksums,
+}
+
+pub fn UnbandedUnpacker.width(self) -> Side { @model.width }
 
 // The data really has this damage. It only counts as truncated if the source has no more.
 pub spec fn shows(intake: Intake, damage: Damaged) -> Bool {
@@ -104,23 +113,24 @@ spec fn is_whole(intake: Intake, rows: [u8]) -> Bool {
 
 // It has read just what the format says, down to row `y`, and if it has read every dot, the data is
 // whole. `returned` has the rows above.
-pub spec fn Reader.is_at(self, intake: Intake, y: Int, returned: [u8]) -> Bool {
+pub spec fn UnbandedUnpacker.is_at(self, intake: Intake, y: Int, returned: [u8]) -> Bool {
   consumed = intake.consumed
   decoded = returned + (if @model.row.size == row_size(@model.width) { @model.row } else { [] })
   format.is_reached(consumed, y, @model.unpacking(@decoder, []))
     and @model.width == container.width_in(consumed)
+    and @height == container.height_in(consumed)
     and returned == format.rows_above(consumed, y)
     and @checksums.are_of(decoded, consumed)
-    and (@model.width > 0 and y < container.height_in(consumed)
+    and (@model.width > 0 and y < @height
       or is_whole(intake, decoded) and format.ends_dots(consumed, decoded) and @model.row.size == 0)
 }
 
-// Consumes all that comes before the first dot. Returns the width, the height and a Reader.
-pub fn read_opening<E>(
+// Consumes all that comes before the first dot.
+pub fn UnbandedUnpacker.open<E>(
   edit intake: Intake,
   source: fn() -> List<u8>? fails E,
   max_bytes: Size,
-) -> (Side, Side, Reader) fails Damaged | TooLarge | E {
+) -> UnbandedUnpacker fails Damaged | TooLarge | E {
   proved require intake.consumed == []
   proved require intake.has_ended or intake.buffered().size >= start_size
   claim (old intake).received().is_prefix_of(intake.received())
@@ -131,17 +141,12 @@ pub fn read_opening<E>(
   }
 
   claim if succeeds {
-    row_size(result.0) * result.1 <= max_bytes and result.1 <= max_bytes
+    row_size(result.width()) * result.height <= max_bytes and result.height <= max_bytes
   }
 
-  claim if succeeds {
-    result.0 == container.width_in(intake.consumed)
-      and result.1 == container.height_in(intake.consumed)
-  }
+  claim if succeeds { result.is_at(intake, 0, []) }
 
-  claim if succeeds { result.2.is_at(intake, 0, []) }
-
-  (width, height, decoder) = read_start(intake.buffered(), max_bytes)
+  Start { width, height, decoder } = read_start(intake.buffered(), max_bytes)
   proof format.the_start_is_read(intake.buffered())
   checksums = Checksums.of(0, intake.buffered()[..start_size])
   intake.consume(start_size)
@@ -152,22 +157,21 @@ pub fn read_opening<E>(
   }
 
   prove format.rows_above(intake.consumed, 0) == []
-  (width, height, Reader { model: Model.new(width), decoder, checksums })
+  UnbandedUnpacker { height, model: Model.new(width), decoder, checksums }
 }
 
 // Reads row `y`. If the source fails, this can be called again.
-pub fn Reader.read_row<E>(
+pub fn UnbandedUnpacker.read_row<E>(
   edit self,
   edit intake: Intake,
   y: Side,
-  height: Side,
   source: fn() -> List<u8>? fails E,
 ) -> RowOutcome fails E {
   spec returned = format.rows_above(old intake.consumed, y)
 
-  proved require @is_at(intake, y, returned) and y < height == container.height_in(intake.consumed)
+  proved require @is_at(intake, y, returned) and y < @height
   claim (old intake).received().is_prefix_of(intake.received())
-  claim @model.width == old @model.width and height == container.height_in(intake.consumed)
+  claim @model.width == old @model.width and @height == old @height
   claim if fails { @is_at(intake, y, returned) }
   claim if succeeds and result is :damaged(damage) { shows(intake, damage) }
   claim if succeeds and result is :row(row) {
@@ -189,7 +193,7 @@ pub fn Reader.read_row<E>(
 
   spec row_end = @model.unpacking(@decoder, [])
   proof format.a_row_is_read(intake.consumed, y, row_end)
-  if @model.width > 0 and y == height - 1 {
+  if @model.width > 0 and y == @height - 1 {
     spec rows = returned + @model.row
     if damage_at_end(edit intake, @checksums, proof_only(rows), source) is some(damage) {
       return :damaged(damage)
@@ -205,17 +209,16 @@ pub fn Reader.read_row<E>(
 }
 
 // Decodes row `y` until it has `end` bytes. It fails if the data is truncated.
-fn Reader.decode_to(edit self, end: Size, edit intake: Intake, y: ProofOnly<Int>) {
+fn UnbandedUnpacker.decode_to(edit self, end: Size, edit intake: Intake, y: ProofOnly<Int>) {
   require @model.row.size < end <= row_size(@model.width)
 
   spec returned = format.rows_above(old intake.consumed, y)
 
   // If the bytes run out, it isn't for want of asking.
   proved require intake.has_ended or intake.buffered().size >= 64 * (end - @model.row.size)
-  proved require @is_at(intake, y, returned) and 0 <= y < container.height_in(intake.consumed)
+  proved require @is_at(intake, y, returned) and 0 <= y < @height
   claim intake.received() == (old intake).received()
-  claim @model.width == old @model.width
-  claim container.height_in(intake.consumed) == container.height_in(old intake.consumed)
+  claim @model.width == old @model.width and @height == old @height
   claim if fails { shows(intake, :truncated) }
   claim if succeeds { @is_at(intake, y, returned) and @model.row.size == end }
 

@@ -2,12 +2,12 @@
 
 import system
 import ./band
-import ./banded
+import ./banded { BandedUnpacker }
 import ./container { Damaged, TooLarge }
 import ./forms
 import ./intake { Intake, RowOutcome }
 import ./picture { Side, row_size }
-import ./unbanded
+import ./unbanded { UnbandedUnpacker }
 
 // An Unpacker gets the packed data from a `source`, which returns the next piece, of any size, or
 // none at the end. As in std/streams, an empty piece isn't the end, and the source is asked again.
@@ -18,7 +18,7 @@ pub unique type Unpacker {
   pub readonly height: Side,
   pub readonly rows_read: Side,
   intake: Intake,
-  reader: Reader,
+  form: FormUnpacker,
   damage: Damaged?,
   all_rows: ProofOnly<List<u8>>,
 } where rows_read <= height
@@ -40,7 +40,7 @@ spec fn shows(intake: Intake, damage: Damaged, returned: [u8]) -> Bool {
 }
 
 spec fn Unpacker.is_on_track(self) -> Bool {
-  @reader.is_at(@intake, @width, @height, @rows_read, @all_rows)
+  @form.is_at(@intake, @width, @height, @rows_read, @all_rows)
 }
 
 // Returns the rows that `next_row` has returned, one after another.
@@ -79,8 +79,9 @@ pub fn Unpacker.open<E>(
   claim read_opening.calls.size == 1 and succeeds == (read_opening returned _)
 
   var intake = Intake.new()
-  (width, height, reader) = read_opening(edit intake, source, max_bytes)
-  Unpacker { width, height, rows_read: 0, intake, reader, damage: none, all_rows: proof_only([]) }
+  form = read_opening(edit intake, source, max_bytes)
+  (width, height) = (form.width(), form.height())
+  Unpacker { width, height, rows_read: 0, intake, form, damage: none, all_rows: proof_only([]) }
 }
 
 // Returns the next row down, or none after the last.
@@ -141,10 +142,10 @@ pub fn Unpacker.next_row<E>(edit self, source: fn() -> List<u8>? fails E) -> Lis
   }
 
   if @damage is some(damage) { fail damage }
-  proof the_data_agrees(@reader, @intake, @width, @height, @rows_read, @all_rows)
+  proof the_data_agrees(@form, @intake, @width, @height, @rows_read, @all_rows)
   if @rows_read == @height { return none }
 
-  match take @reader.read_row(edit @intake, @rows_read, @height, @all_rows, source) {
+  match take @form.read_row(edit @intake, @rows_read, @all_rows, source) {
     :damaged(damage) => {
       @damage = damage
       fail damage
@@ -152,20 +153,34 @@ pub fn Unpacker.next_row<E>(edit self, source: fn() -> List<u8>? fails E) -> Lis
 
     :row(row) => {
       (@rows_read, @all_rows) = (@rows_read + 1, proof_only(@all_rows + row))
-      proof the_data_agrees(@reader, @intake, @width, @height, @rows_read, @all_rows)
+      proof the_data_agrees(@form, @intake, @width, @height, @rows_read, @all_rows)
       row
     }
   }
 }
 
-type Reader = banded(banded.Reader) | unbanded(unbanded.Reader)
+type FormUnpacker = banded(BandedUnpacker) | unbanded(UnbandedUnpacker)
 
-// Returns the width, the height and a Reader for whichever form the data has.
+fn FormUnpacker.width(self) -> Side {
+  match self {
+    :banded(unpacker) => unpacker.edge.width
+    :unbanded(unpacker) => unpacker.width()
+  }
+}
+
+fn FormUnpacker.height(self) -> Side {
+  match self {
+    :banded(unpacker) => unpacker.edge.height
+    :unbanded(unpacker) => unpacker.height
+  }
+}
+
+// Starts to read whichever form the data has.
 fn read_opening<E>(
   edit intake: Intake,
   source: fn() -> List<u8>? fails E,
   max_bytes: Size,
-) -> (Side, Side, Reader) fails Damaged | TooLarge | E {
+) -> FormUnpacker fails Damaged | TooLarge | E {
   proved require intake.consumed == []
   claim if fails Damaged(damage) { shows(intake, damage, []) }
   claim if fails Damaged(_) or fails TooLarge(_) {
@@ -173,30 +188,28 @@ fn read_opening<E>(
   }
 
   claim if succeeds {
-    row_size(result.0) * result.1 <= max_bytes and result.1 <= max_bytes
+    row_size(result.width()) * result.height() <= max_bytes and result.height() <= max_bytes
   }
 
-  claim if succeeds { result.2.is_at(intake, result.0, result.1, 0, []) }
+  claim if succeeds { result.is_at(intake, result.width(), result.height(), 0, []) }
 
   intake.fill(unbanded.start_size, source)
   if band.starts(intake.buffered()) {
-    (width, height, reader) = banded.read_opening(edit intake, source, max_bytes)
-    (width, height, :banded(reader))
+    :banded(BandedUnpacker.open(edit intake, source, max_bytes))
   } else {
-    (width, height, reader) = unbanded.read_opening(edit intake, source, max_bytes)
-    (width, height, :unbanded(reader))
+    :unbanded(UnbandedUnpacker.open(edit intake, source, max_bytes))
   }
 }
 
-fn Reader.read_row<E>(
+fn FormUnpacker.read_row<E>(
   edit self,
   edit intake: Intake,
   y: Side,
-  height: Side,
   returned: ProofOnly<List<u8>>,
   source: fn() -> List<u8>? fails E,
 ) -> RowOutcome fails E {
-  spec width = forms.width_in((old intake).received())
+  spec width = (old self).width()
+  spec height = (old self).height()
 
   proved require @is_at(intake, width, height, y, returned) and y < height
   claim (old intake).received().is_prefix_of(intake.received())
@@ -207,14 +220,14 @@ fn Reader.read_row<E>(
   }
 
   match edit self {
-    :banded(reader) => reader.read_row(edit intake, y, returned, source)
-    :unbanded(reader) => reader.read_row(edit intake, y, height, source)
+    :banded(unpacker) => unpacker.read_row(edit intake, y, returned, source)
+    :unbanded(unpacker) => unpacker.read_row(edit intake, y, source)
   }
 }
 
 // It has read just what the format says, and has returned these rows, which are those above row
 // `y`.
-spec fn Reader.is_at(
+spec fn FormUnpacker.is_at(
   self,
   intake: Intake,
   width: Side,
@@ -224,18 +237,16 @@ spec fn Reader.is_at(
 ) -> Bool {
   intake.received().size >= 3
     and forms.is_banded(intake.received()) == (self is :banded(_))
+    and width == @width()
+    and height == @height()
     and match self {
-      :banded(reader) => reader.is_at(intake, y, returned)
-        and width == reader.edge.width
-        and height == reader.edge.height
-      :unbanded(reader) => reader.is_at(intake, y, returned)
-        and width == container.width_in(intake.consumed)
-        and height == container.height_in(intake.consumed)
+      :banded(unpacker) => unpacker.is_at(intake, y, returned)
+      :unbanded(unpacker) => unpacker.is_at(intake, y, returned)
     }
 }
 
 proof fn the_data_agrees(
-  reader: Reader,
+  form: FormUnpacker,
   intake: Intake,
   width: Side,
   height: Side,
@@ -244,14 +255,14 @@ proof fn the_data_agrees(
 ) {
   spec received = intake.received()
 
-  require reader.is_at(intake, width, height, y, returned)
+  require form.is_at(intake, width, height, y, returned)
 
   claim width == forms.width_in(received) and height == forms.height_in(received)
   claim if forms.is_banded(received) { returned.is_prefix_of(forms.rows_in(received)) }
   claim if y == height or width == 0 { intake.has_ended and forms.damage_in(received) is none }
   claim if y == height { returned == forms.rows_in(received) }
 
-  if reader is :banded(bands) {
+  if form is :banded(bands) {
     banded.only_good_rows_are_returned(bands, intake, y, returned)
   }
 }
