@@ -5,6 +5,7 @@ part proofs/mishap
 import ./band { BandHeight }
 import ./band_format { Progress, body_in, bottom_in, rows_in_band, size_in, top_in }
 import ./picture { Side, are_rows, row_in }
+import ./salvaged { RowRange, Salvaged, is_lost }
 
 // A picture with these `rows` was packed into `original`. The byte at `at` is the one that changes,
 // and its band has the rows from `lost_top` to just above `lost_bottom`.
@@ -80,5 +81,23 @@ pub spec fn Mishap.is_in_place(self, start: Int, end: Int, top: Int, bottom: Int
     @lost_bottom <= top
   } else {
     top == @lost_top and bottom == @lost_bottom
+  }
+}
+
+// Just the changed byte's band is lost, and every other row is the one that was packed there.
+pub spec fn is_all_but_band(found: Salvaged, mishap: Mishap) -> Bool {
+  found.picture.width == mishap.width
+    and found.picture.height == mishap.height
+    and has_own_rows(mishap, found.picture.bytes, found.lost, mishap.height)
+}
+
+// That's so above row `end`.
+pub spec fn has_own_rows(mishap: Mishap, bytes: [u8], lost: [RowRange], end: Int) -> Bool {
+  opaque
+
+  every y in 0..end {
+    is_lost(lost, y) == (mishap.lost_top <= y < mishap.lost_bottom)
+      and (is_lost(lost, y)
+        or row_in(bytes, mishap.width, y) == row_in(mishap.rows, mishap.width, y))
   }
 }

@@ -5,7 +5,8 @@ import ./band_format { Banding }
 import ./format
 import ./forms
 import ./mishap { Mishap }
-import ./salvaging { is_lost }
+import ./salvaged { is_lost }
+import ./unbanded_detection
 import ./woodcut {
   BandHeight, Damaged, Packer, Picture, Salvaged, TooLarge, Unpacker, pack, salvage, unpack,
   unpack_strip,
@@ -174,7 +175,7 @@ pub fn a_changed_byte_costs_its_band(
     mishap.any_change_is_one(change, band_height, changed)
     forms.a_picture_reads_back(picture, band_height, packed)
     forms.a_changed_byte_shows(packed, at, changed[at])
-    salvaging.the_form_is_seldom_in_doubt(packed, changed, at, max_bytes)
+    unbanded_detection.the_form_is_seldom_in_doubt(packed, changed, at, max_bytes)
   }
 
   salvage(changed, max_bytes)
@@ -203,7 +204,7 @@ pub proof fn a_changed_byte_is_not_salvaged(
   prove changed.with_item_at(at, packed[at]) == packed
   format.a_picture_reads_back(picture.width, picture.height, picture.bytes)
   if at < 16 {
-    salvaging.a_byte_mends_it(changed, at, packed[at], max_bytes)
+    unbanded_detection.a_byte_mends_it(changed, at, packed[at], max_bytes)
   }
 }
 

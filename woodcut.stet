@@ -12,9 +12,11 @@ import ./container
 import ./forms
 import ./packer
 import ./picture as pictures
-import ./salvaging { is_nearly_unbanded }
+import ./salvaged
+import ./salvaging
 import ./strip { Strip }
 import ./unbanded
+import ./unbanded_detection { is_nearly_unbanded }
 import ./unbanded_packing
 import ./unpacker
 
@@ -25,8 +27,8 @@ pub type Packer = packer.Packer
 pub type Unpacker = unpacker.Unpacker
 pub type Damaged = container.Damaged
 pub type TooLarge = container.TooLarge
-pub type Salvaged = salvaging.Salvaged
-pub type RowRange = salvaging.RowRange
+pub type Salvaged = salvaged.Salvaged
+pub type RowRange = salvaged.RowRange
 
 // Returns how many bytes a row takes. A row has eight dots in each byte, with the leftmost in the
 // highest bit and 1 for black, as in a PBM file.
