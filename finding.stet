@@ -53,8 +53,10 @@ fn walk(packed: [u8]) -> Finds? {
 
     header = band.read_header(packed[at..]) catch _ {
       proof a_header_is_passed(finds, at, y, has_passed_damage, packed)
-      if has_passed_damage { return none }
-      at += try size_with_changed_header(packed[at..])
+      if has_passed_damage { return none }  // This is a second damaged place.
+
+      // A header that's cut short, or out of place, doesn't show where the next band starts.
+      at += size_with_changed_header(packed[at..]) else return none
       (y, has_passed_damage) = (none, true)
       continue
     }
@@ -62,14 +64,18 @@ fn walk(packed: [u8]) -> Finds? {
     spec before = finds
     spec had_passed = has_passed_damage
     proof a_band_is_passed(finds, at, y, has_passed_damage, header, packed)
+
+    // A band is missing, repeated or out of order.
     if y is not none and y != header.top.y { return none }
     if finds.first_header is none { finds.first_header = header }
 
-    body = try header.body_in(packed[at..])
+    // The data has been cut short, or has lost bytes.
+    body = header.body_in(packed[at..]) else return none
     if header.matches(body) {
       finds.survivors.push(Survivor { header, body, at })
     } else {
-      if has_passed_damage or has_two_signatures(body) { return none }
+      if has_passed_damage { return none }         // This is a second damaged place.
+      if has_two_signatures(body) { return none }  // Another band has ended up inside this one.
       has_passed_damage = true
     }
 
@@ -77,6 +83,7 @@ fn walk(packed: [u8]) -> Finds? {
     (at, y) = (at + band.header_size + body.size, header.bottom.y)
   }
 
+  // The bands stop above the bottom, so the rest may be hidden in what was passed.
   if y is not none and y != finds.first_header?.top.height { return none }
   finds
 }

@@ -43,6 +43,8 @@ pub fn recover(packed: [u8], max_bytes: Size) -> Salvaged? fails TooLarge {
 
   if has_unbanded_header(packed) { return none }
 
+  // The search copes with any damage, but chosen dots can fool it with a false band. The walk never
+  // looks inside a band, so it's tried first, but it only copes with the likes of one changed byte.
   finds = walk(packed) else search(packed)
   Edge { width, height, .. } = try finds.sizing_edge()
 
