@@ -17,7 +17,7 @@
 
 import crc
 import ./band_format { leads_down, rows_between, unstuffed }
-import ./container { Damaged }
+import ./failures { Damaged }
 import ./forms
 import ./model { decode_rows }
 import ./picture { Side, are_rows, row_size }

@@ -8,7 +8,8 @@ part proofs/band_round_trip, proofs/band_seals, proofs/more_bands, proofs/packed
 
 import crc
 import ./band { BandHeight, Edge }
-import ./container { Damaged, sealed }
+import ./container { sealed }
+import ./failures { Damaged }
 import ./format { Bounds, Packing, Unpacking, Writer }
 import ./picture { Side, are_clean, are_rows, row_in }
 

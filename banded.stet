@@ -2,9 +2,9 @@
 
 import ./band { Band, Edge }
 import ./band_format { Progress }
-import ./container { Damaged, TooLarge }
+import ./failures { Damaged, TooLarge }
 import ./intake { Intake, RowOutcome }
-import ./picture { Picture, Side, are_rows, row_size }
+import ./picture { Picture, Side, row_size }
 import ./strip { Strip, parts_join }
 
 // Returns the top of the picture whose data starts with these bytes.
@@ -16,7 +16,7 @@ fn read_start(bytes: [u8], max_bytes: Size) -> Edge fails Damaged | TooLarge {
   }
 
   Edge { width, height, .. } = band.read_header(bytes).top
-  container.check_limit(width, height, max_bytes)
+  failures.check_limit(width, height, max_bytes)
   Edge.top_of(width, height)
 }
 

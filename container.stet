@@ -9,41 +9,14 @@
 //   4 bytes   the CRC-32 of all the bytes before it, which shows damage even if no dot changed
 
 import crc
-import ./picture { Side, row_size }
+import ./failures { Damaged }
+import ./picture { Side }
 
 const signature = "WCT1"
 
 pub const header_size = 16
 pub const trailer_size = 8
 const least_size = header_size + 8 + trailer_size
-
-// Why packed data was refused. Damage among the coded dots can show as any of the last three,
-// since it also hides where they end.
-pub type Damaged = bad_signature | truncated | bad_checksum | trailing_bytes
-
-pub Damaged is Shown {
-  fn text(self) -> Text {
-    match self {
-      :bad_signature => "the data is damaged, or isn't a packed woodcut"
-      :truncated => "the packed woodcut is damaged: it ends too soon"
-      :bad_checksum => "the packed woodcut is damaged: it fails its checksum"
-      :trailing_bytes => "the packed woodcut is damaged: there's more data after its end"
-    }
-  }
-}
-
-// The picture's rows would take more than `max_bytes`, with each counted as at least one byte.
-pub data TooLarge { width: Side, height: Side, max_bytes: Size }
-
-pub TooLarge is Shown {
-  fn text(self) -> Text {
-    "a picture of {@width} by {@height} dots takes more than max_bytes, which is {@max_bytes}"
-  }
-}
-
-pub fn check_limit(width: Side, height: Side, max_bytes: Size) fails TooLarge {
-  if max(row_size(width), 1) * height > max_bytes { fail TooLarge { width, height, max_bytes } }
-}
 
 // Returns these bytes with their CRC-32 after them.
 pub spec fn sealed(bytes: [u8]) -> [u8] { bytes + big_endian_bytes(crc.crc32_of(0, bytes), 4) }

@@ -7,7 +7,8 @@
 
 part proofs/format, proofs/more_data, proofs/round_trip, proofs/streaming
 
-import ./container { Damaged }
+import ./container
+import ./failures { Damaged }
 import ./picture { Side, dot_at, is_clean, row_in }
 
 // The row that's being coded, and the two before it.

@@ -4,7 +4,8 @@ part proofs/forms
 
 import ./band { BandHeight }
 import ./band_format
-import ./container { Damaged }
+import ./container
+import ./failures { Damaged }
 import ./format
 import ./picture as pictures { Picture, Side }
 

@@ -1,7 +1,7 @@
 // The packed bytes that an Unpacker has been given, in either form.
 
 import streams
-import ./container { Damaged }
+import ./failures { Damaged }
 
 // What came of reading a row. Damage isn't a failure here, so that it can't be mistaken for one of
 // the source's.

@@ -6,7 +6,8 @@ import crc
 import ./band { Edge, Header }
 import ./band_format { body_in, bottom_in, size_in, top_in }
 import ./coder { window_size }
-import ./container { TooLarge }
+import ./container
+import ./failures { TooLarge }
 import ./mishap { Mishap, has_own_rows, is_all_but_band }
 import ./picture { Picture, Side, are_rows, row_in, row_size }
 import ./salvaged { RowRange, Salvaged, are_apart, is_found, is_laid_out, is_lost, vouches_for }
@@ -51,7 +52,7 @@ pub fn recover(packed: [u8], max_bytes: Size) -> Salvaged? fails TooLarge {
   // This may decode a whole picture, so it waits until there's a band to be wrong about.
   if is_unbanded_but_for_a_byte(packed, max_bytes) { return none }
 
-  container.check_limit(width, height, max_bytes)
+  failures.check_limit(width, height, max_bytes)
   assemble(width, height, take finds.survivors, proof_only(packed))
 }
 

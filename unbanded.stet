@@ -1,7 +1,8 @@
 // Unpacks a picture that has no bands.
 
 import ./coder { Decoder, Input, window_size }
-import ./container { Checksums, Damaged, Header, TooLarge, header_size, trailer_size }
+import ./container { Checksums, Header, header_size, trailer_size }
+import ./failures { Damaged, TooLarge }
 import ./format { Unpacking }
 import ./intake { Intake, RowOutcome }
 import ./model { Model, decode_rows }
@@ -31,7 +32,7 @@ pub fn unpack(packed: [u8], strip: Strip, max_bytes: Size) -> Picture fails Dama
   }
 
   Header { width, height } = container.read_header(packed)
-  container.check_limit(width, height, max_bytes)
+  failures.check_limit(width, height, max_bytes)
 
   // The last checksum vouches for the bytes below the strip. If it fails, only decoding them can
   // tell what the damage is. With no width, there's no time to save.
@@ -83,7 +84,7 @@ fn read_start(bytes: [u8], max_bytes: Size) -> Start fails Damaged | TooLarge {
   }
 
   Header { width, height } = container.read_header(bytes)
-  container.check_limit(width, height, max_bytes)
+  failures.check_limit(width, height, max_bytes)
   number = bytes.be64(header_size) else fail Damaged.truncated
   prove bytes[16..][..8] == bytes[16..24] and number == big_endian(bytes[16..24])
   Start { width, height, decoder: Decoder.new(number) }

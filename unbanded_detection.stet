@@ -7,7 +7,8 @@
 part proofs/unbanded_detection
 
 import ./band_format
-import ./container { TooLarge }
+import ./container
+import ./failures { TooLarge }
 import ./format
 import ./forms
 import ./strip { Strip }

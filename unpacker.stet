@@ -3,7 +3,7 @@
 import system
 import ./band
 import ./banded { BandedUnpacker }
-import ./container { Damaged, TooLarge }
+import ./failures { Damaged, TooLarge }
 import ./forms
 import ./intake { Intake, RowOutcome }
 import ./picture { Side, row_size }

@@ -9,6 +9,7 @@ import ./band
 import ./banded
 import ./banded_packing
 import ./container
+import ./failures
 import ./forms
 import ./packer
 import ./picture as pictures
@@ -25,8 +26,8 @@ pub type Side = pictures.Side
 pub type BandHeight = band.BandHeight
 pub type Packer = packer.Packer
 pub type Unpacker = unpacker.Unpacker
-pub type Damaged = container.Damaged
-pub type TooLarge = container.TooLarge
+pub type Damaged = failures.Damaged
+pub type TooLarge = failures.TooLarge
 pub type Salvaged = salvaged.Salvaged
 pub type RowRange = salvaged.RowRange
 
