@@ -190,8 +190,8 @@ with 1.
 
 ## Size and speed
 These are made-up prints of about 5000 by 4000 dots (2,500,000 bytes), on one core of a Xeon server,
-from test/full_size.stet. They have no bands. That format, which is described in container.stet,
-takes 32 of the packed bytes. band.stet describes the other.
+from test/full_size.stet. They have no bands. That format, which is described in unbanded_layout.stet,
+takes 32 of the packed bytes. banded_layout.stet describes the other.
 
 | Print | Packed bytes | Bits a dot | Pack | Unpack |
 |-|-:|-:|-:|-:|
@@ -223,7 +223,7 @@ the main claims.
 - **The limit holds.** Whatever the data is, you never get more than `max_bytes` bytes of rows, or
   more than that many rows. `unpack` and `unpack_strip` fail with `TooLarge` just when an intact
   header asks for more of either.
-- **The shortcuts change nothing.** format.stet and band_format.stet write the formats out a dot at
+- **The shortcuts change nothing.** format.stet and banded_format.stet write the formats out a dot at
   a time. `pack` writes just the bytes that they ask for, and `unpack` finds just the picture or the
   damage that they do.
 - **A Packer writes the same bytes as `pack`** when it's given a Picture's rows, and doesn't panic.

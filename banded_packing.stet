@@ -1,8 +1,8 @@
 // Packs a picture in bands, whole or a row at a time.
 
 import crc
-import ./band { BandHeight, Edge }
-import ./band_format { Banding }
+import ./banded_format { Banding }
+import ./banded_layout { BandHeight, Edge }
 import ./coder { Encoder }
 import ./model { Model }
 import ./picture { Picture, Side, is_clean, row_size }
@@ -18,7 +18,8 @@ pub fn pack(picture: Picture, band_height: BandHeight) -> List<u8> {
   proved require picture.width > 0 and picture.height > 0
   claim terminates
   claim never panics
-  claim result == band_format.packed_form(picture.width, picture.height, picture.bytes, band_height)
+  claim result
+    == banded_format.packed_form(picture.width, picture.height, picture.bytes, band_height)
 
   spec first = Banding.at_first(picture.width, picture.height, band_height)
   var packer = BandedPacker.new(picture.width, picture.height, band_height), packed = List<u8>()
@@ -98,21 +99,21 @@ fn BandedPacker.close_band(edit self, end: Side) -> List<u8> {
   spec before = (old self).banding()
 
   claim @top == Edge { ..before.top, y: end, checksum: crc.crc32_of(0, before.rows) }
-  claim result == band_format.band_form(
+  claim result == banded_format.band_form(
     before.top,
     @top,
-    band_format.stuffed(before.packing.writer.finished()),
+    banded_format.stuffed(before.packing.writer.finished()),
   )
   claim @banding() == Banding {
     ..before,
     top: @top,
-    packing: band_format.fresh_packing(),
+    packing: banded_format.fresh_packing(),
     written: before.written + result,
   }
 
   bottom = Edge { ..@top, y: end, checksum: @checksum }
   @encoder.finish(edit @coded)
-  bytes = band.write(@top, bottom, stuffing.stuff(@coded))
+  bytes = banded_layout.write(@top, bottom, stuffing.stuff(@coded))
   (@top, @model, @encoder, @coded) = (bottom, Model.new(@top.width), Encoder.new(), [])
   @returned = proof_only(@returned + bytes)
   bytes

@@ -11,16 +11,16 @@ type Survivor { header: Header, body: [u8], at: Size }
 spec fn Survivor.is_in(self, packed: [u8]) -> Bool {
   0 <= @at <= packed.size - 48 - @header.body_size
     and @header.is_start_of(packed[@at..])
-    and @body == band_format.body_in(packed[@at..])
+    and @body == banded_format.body_in(packed[@at..])
 }
 
-fn Survivor.end(self) -> Int { @at + band.header_size + @body.size }
+fn Survivor.end(self) -> Int { @at + banded_layout.header_size + @body.size }
 
 // Returns whether what comes right after it starts as a band of the same picture would.
 fn Survivor.is_followed_in(self, packed: [u8]) -> Bool {
   proved require @is_in(packed)
 
-  packed[@end()..].starts_with(packed[@at..@at + band.shared_size])
+  packed[@end()..].starts_with(packed[@at..@at + banded_layout.shared_size])
 }
 
 // The first header that's intact, and the survivors in the order that they come.
@@ -51,7 +51,7 @@ fn walk(packed: [u8]) -> Finds? {
 
     decreases packed.size - at
 
-    header = band.read_header(packed[at..]) catch _ {
+    header = banded_layout.read_header(packed[at..]) catch _ {
       proof a_header_is_passed(finds, at, y, has_passed_damage, packed)
       if has_passed_damage { return none }  // This is a second damaged place.
 
@@ -80,7 +80,7 @@ fn walk(packed: [u8]) -> Finds? {
     }
 
     proof a_step_is_taken(before, finds, Survivor { header, body, at }, y, had_passed, packed)
-    (at, y) = (at + band.header_size + body.size, header.bottom.y)
+    (at, y) = (at + banded_layout.header_size + body.size, header.bottom.y)
   }
 
   // The bands stop above the bottom, so the rest may be hidden in what was passed.
@@ -92,17 +92,17 @@ fn walk(packed: [u8]) -> Finds? {
 // header's signatures show more damage than that. The body has no signature, so the next starts a
 // band.
 fn size_with_changed_header(bytes: [u8]) -> Size? {
-  header = try bytes.slice(0, band.header_size)
+  header = try bytes.slice(0, banded_layout.header_size)
   if changes_in(header.first_items(4)) + changes_in(header.last_items(4)) > 1 { return none }
-  rest = bytes[band.header_size..]
-  band.header_size + (rest.find_bytes(band.signature) else rest.size)
+  rest = bytes[banded_layout.header_size..]
+  banded_layout.header_size + (rest.find_bytes(banded_layout.signature) else rest.size)
 }
 
 fn changes_in(signature: [u8]) -> Size {
-  require signature.size == band.signature.size
+  require signature.size == banded_layout.signature.size
 
   var count = 0
-  for at, byte in band.signature.bytes {
+  for at, byte in banded_layout.signature.bytes {
     if signature[at] != byte { count += 1 }
   }
 
@@ -111,8 +111,8 @@ fn changes_in(signature: [u8]) -> Size {
 
 // A changed byte can only make one. A band that has been written over this body brings two.
 fn has_two_signatures(body: [u8]) -> Bool {
-  at = body.find_bytes(band.signature) else return false
-  body[at + band.signature.size..].contains(band.signature)
+  at = body.find_bytes(banded_layout.signature) else return false
+  body[at + banded_layout.signature.size..].contains(banded_layout.signature)
 }
 
 // Looks for bands at every signature in the data.
@@ -121,21 +121,21 @@ fn search(packed: [u8]) -> Finds {
   claim every survivor in result.survivors { survivor.is_in(packed) }
 
   var finds = Finds {}, at: Size = 0
-  while packed[at..].find_bytes(band.signature) is some(offset) {
+  while packed[at..].find_bytes(banded_layout.signature) is some(offset) {
     decreases packed.size - at
 
     // The search goes on from here, and not from the band's end. A band that has lost its last byte
     // can be made whole by the first byte of the next.
     start = at + offset
-    at = start + band.signature.size
+    at = start + banded_layout.signature.size
 
-    header = band.read_header(packed[start..]) catch _ { continue }
+    header = banded_layout.read_header(packed[start..]) catch _ { continue }
     if finds.first_header is none { finds.first_header = header }
 
     // No real body is that short, or has a signature in it. Looking for one first keeps the search
     // linear, even if a long band's header has been repeated thousands of times.
     body = header.body_in(packed[start..]) else continue
-    if body.size < window_size or body.contains(band.signature) { continue }
+    if body.size < window_size or body.contains(banded_layout.signature) { continue }
     if not header.matches(body) { continue }
 
     // If this signature is inside the last survivor, one of the two was spelled out by dots. A

@@ -1,15 +1,15 @@
 // What the coded dots mean, written out a dot at a time, for the claims to use. None of it runs.
 //
-// The header and the trailer are in container.stet.
+// The header and the trailer are in unbanded_layout.stet.
 //
 // It calls none of the code that it judges, and keeps its own copy of each number. Packed data
 // depends on all of it, so if the code and this file disagree, mend the code.
 
 part proofs/format, proofs/more_data, proofs/round_trip, proofs/streaming
 
-import ./container
 import ./failures { Damaged }
 import ./picture { Side, dot_at, is_clean, row_in }
+import ./unbanded_layout
 
 // The row that's being coded, and the two before it.
 pub spec data Rows { two_above: List<u8>, above: List<u8>, row: List<u8> }
@@ -187,7 +187,7 @@ pub spec fn Packing.after_rows(self, bytes: [u8], width: Side, count: Int) -> Pa
 pub spec fn Packing.at_first(width: Side, height: Side) -> Packing {
   Packing {
     learned: Learned.at_first(),
-    writer: Writer { bounds: Bounds.at_first(), bytes: container.header(width, height) },
+    writer: Writer { bounds: Bounds.at_first(), bytes: unbanded_layout.header(width, height) },
     rows: Rows { two_above: [], above: [], row: [] },
     x: 0,
   }
@@ -196,7 +196,7 @@ pub spec fn Packing.at_first(width: Side, height: Side) -> Packing {
 // Returns the bytes that a picture packs into.
 pub spec fn packed_form(width: Side, height: Side, bytes: [u8]) -> [u8] {
   end = Packing.at_first(width, height).after_rows(bytes, width, height)
-  container.with_trailer(end.writer.finished(), bytes)
+  unbanded_layout.with_trailer(end.writer.finished(), bytes)
 }
 
 // `number` has the eight bytes that line up with the bounds. A reader that has run out of bytes is
@@ -308,16 +308,16 @@ pub spec fn Unpacking.at_first(coded: [u8]) -> Unpacking {
 pub spec fn rows_in(packed: [u8]) -> [u8] {
   if packed.size < 24 { return [] }
   Unpacking.at_first(packed[16..])
-    .first_rows(container.width_in(packed), container.height_in(packed))
+    .first_rows(unbanded_layout.width_in(packed), unbanded_layout.height_in(packed))
 }
 
 // Returns what's wrong with some data, or none if it's a packed picture.
 pub spec fn damage_in(packed: [u8]) -> Damaged? {
-  if container.damage_in_header(packed) is some(damage) { return damage }
+  if unbanded_layout.damage_in_header(packed) is some(damage) { return damage }
   if packed.size < 24 { return :truncated }
 
   end = Unpacking.at_first(packed[16..])
-    .at_row(container.width_in(packed), container.height_in(packed))
+    .at_row(unbanded_layout.width_in(packed), unbanded_layout.height_in(packed))
   if end.reader.is_short { return :truncated }
-  container.damage_in_trailer(packed, end.reader.unread.size, rows_in(packed))
+  unbanded_layout.damage_in_trailer(packed, end.reader.unread.size, rows_in(packed))
 }

@@ -2,8 +2,8 @@
 
 part proofs/mishap
 
-import ./band { BandHeight }
-import ./band_format { Progress, body_in, bottom_in, rows_in_band, size_in, top_in }
+import ./banded_format { Progress, body_in, bottom_in, rows_in_band, size_in, top_in }
+import ./banded_layout { BandHeight }
 import ./picture { Side, are_rows, row_in }
 import ./salvaged { RowRange, Salvaged, is_lost }
 
@@ -41,7 +41,7 @@ pub spec fn Mishap.hides_size(self) -> Bool { @at < 48 and @lost_bottom == @heig
 // `bytes` starts with a good band, which has the picture's own rows.
 pub spec fn Mishap.has_band(self, bytes: [u8]) -> Bool {
   top = top_in(bytes)
-  band_format.damage_in_band(bytes, top) is none
+  banded_format.damage_in_band(bytes, top) is none
     and top.width == @width
     and top.height == @height
     and @has_rows(rows_in_band(bytes), top.y, bottom_in(bytes).y)

@@ -1,11 +1,11 @@
 // Packs a picture a row at a time, in either form.
 
-import ./band { BandHeight }
-import ./band_format { Banding }
+import ./banded_format { Banding }
+import ./banded_layout { BandHeight }
 import ./banded_packing { BandedPacker, band_height_for }
-import ./container
 import ./format { Packing }
 import ./picture { Side, is_clean, row_size }
+import ./unbanded_layout
 import ./unbanded_packing { UnbandedPacker }
 
 // The packed data is what `add_row` returns for each row, and then what `finish` returns. A Packer
@@ -84,7 +84,7 @@ pub fn Packer.finish(take self) -> List<u8> {
 
   claim if old @form is :unbanded(before) {
     before.returned + result
-      == container.with_trailer(before.packing().writer.finished(), before.all_rows)
+      == unbanded_layout.with_trailer(before.packing().writer.finished(), before.all_rows)
   } else {
     result == []
   }

@@ -1,9 +1,9 @@
 // The rules that a user relies on. Each takes several calls, and makes them as a user would.
 
 import streams
-import ./band_format { Banding }
+import ./banded_format { Banding }
+import ./either_format
 import ./format
-import ./forms
 import ./mishap { Mishap }
 import ./salvaged { is_lost }
 import ./unbanded_detection
@@ -21,7 +21,7 @@ pub proof fn a_picture_comes_back(picture: Picture, band_height: BandHeight?, ma
   require is_within(picture, max_bytes)
   claim unpack(pack(picture, band_height), max_bytes) == picture
 
-  forms.a_picture_reads_back(picture, band_height, pack(picture, band_height))
+  either_format.a_picture_reads_back(picture, band_height, pack(picture, band_height))
 }
 
 // A strip has the very rows that were packed there, and stops at the picture's bottom.
@@ -42,7 +42,7 @@ pub fn a_strip_comes_back(
   }
 
   packed = pack(picture, band_height)
-  proof forms.a_picture_reads_back(picture, band_height, packed)
+  proof either_format.a_picture_reads_back(picture, band_height, packed)
   unpack_strip(packed, first, last, max_bytes)
 }
 
@@ -59,13 +59,13 @@ pub proof fn a_cut_is_reported(
 
   claim unpack(packed[..size], max_bytes) fails Damaged(:truncated)
 
-  forms.a_picture_reads_back(picture, band_height, packed)
+  either_format.a_picture_reads_back(picture, band_height, packed)
   prove packed[..size] + packed[size..] == packed
-  if forms.damage_in(packed[..size]) != :truncated {
-    forms.damage_with_more(packed[..size], packed[size..])
+  if either_format.damage_in(packed[..size]) != :truncated {
+    either_format.damage_with_more(packed[..size], packed[size..])
   }
 
-  forms.limit_with_more(packed[..size], packed[size..], max_bytes)
+  either_format.limit_with_more(packed[..size], packed[size..], max_bytes)
 }
 
 // So are any bytes after the end.
@@ -81,9 +81,9 @@ pub proof fn extra_bytes_are_reported(
 
   claim unpack(longer, max_bytes) fails Damaged(:trailing_bytes)
 
-  forms.a_picture_reads_back(picture, band_height, packed)
-  forms.damage_with_more(packed, longer[packed.size..])
-  forms.limit_with_more(packed, longer[packed.size..], max_bytes)
+  either_format.a_picture_reads_back(picture, band_height, packed)
+  either_format.damage_with_more(packed, longer[packed.size..])
+  either_format.limit_with_more(packed, longer[packed.size..], max_bytes)
 }
 
 // Data with one byte changed, in any of its bits, never passes for a picture.
@@ -101,8 +101,8 @@ pub proof fn a_changed_byte_is_refused(
 
   claim unpack(changed, max_bytes) fails
 
-  forms.a_picture_reads_back(picture, band_height, packed)
-  forms.a_changed_byte_shows(packed, at, changed[at])
+  either_format.a_picture_reads_back(picture, band_height, packed)
+  either_format.a_changed_byte_shows(packed, at, changed[at])
 }
 
 // Nor does it give a strip, however far the byte is from the strip's rows.
@@ -122,8 +122,8 @@ pub proof fn a_changed_byte_refuses_a_strip(
 
   claim unpack_strip(changed, first, last, max_bytes) fails
 
-  forms.a_picture_reads_back(picture, band_height, packed)
-  forms.a_changed_byte_shows(packed, at, changed[at])
+  either_format.a_picture_reads_back(picture, band_height, packed)
+  either_format.a_changed_byte_shows(packed, at, changed[at])
 }
 
 // Whatever the dots are, a changed byte loses just the band that it's in, and every other row is
@@ -135,9 +135,9 @@ pub fn a_changed_byte_costs_its_band(
   at: Size,
   max_bytes: Size,
 ) -> Salvaged {
-  spec packed = forms.packed_form(picture, band_height)
-  spec hit = packed[band_format.start_of_band(packed, at)..]
-  spec top = band_format.top_in(hit).y
+  spec packed = either_format.packed_form(picture, band_height)
+  spec hit = packed[banded_format.start_of_band(packed, at)..]
+  spec top = banded_format.top_in(hit).y
 
   proved require is_within(picture, max_bytes) and picture.width > 0 and picture.height > 0
   proved require at < changed.size == packed.size and changed != packed
@@ -168,13 +168,13 @@ pub fn a_changed_byte_costs_its_band(
     original: packed,
     at,
     lost_top: top,
-    lost_bottom: band_format.bottom_in(hit).y,
+    lost_bottom: banded_format.bottom_in(hit).y,
   }
 
   proof {
     mishap.any_change_is_one(change, band_height, changed)
-    forms.a_picture_reads_back(picture, band_height, packed)
-    forms.a_changed_byte_shows(packed, at, changed[at])
+    either_format.a_picture_reads_back(picture, band_height, packed)
+    either_format.a_changed_byte_shows(packed, at, changed[at])
     unbanded_detection.the_form_is_seldom_in_doubt(packed, changed, at, max_bytes)
   }
 
@@ -199,8 +199,8 @@ pub proof fn a_changed_byte_is_not_salvaged(
     salvage(changed, max_bytes) fails TooLarge(_)
   }
 
-  forms.a_picture_reads_back(picture, none, packed)
-  forms.a_changed_byte_shows(packed, at, changed[at])
+  either_format.a_picture_reads_back(picture, none, packed)
+  either_format.a_changed_byte_shows(packed, at, changed[at])
   prove changed.with_item_at(at, packed[at]) == packed
   format.a_picture_reads_back(picture.width, picture.height, picture.bytes)
   if at < 16 {
@@ -261,17 +261,18 @@ pub fn read_rows<E>(edit rows: Unpacker, source: fn() -> List<u8>? fails E) -> L
   require rows.rows_read == 0
 
   claim if succeeds {
-    rows.has_source_ended() and forms.damage_in(rows.received()) is none
+    rows.has_source_ended() and either_format.damage_in(rows.received()) is none
   }
 
-  claim if succeeds { result == forms.rows_in(rows.received()) }
+  claim if succeeds { result == either_format.rows_in(rows.received()) }
   claim if succeeds {
-    rows.width == forms.width_in(rows.received())
-      and rows.height == forms.height_in(rows.received())
+    rows.width == either_format.width_in(rows.received())
+      and rows.height == either_format.height_in(rows.received())
   }
 
   claim if fails Damaged(damage) {
-    forms.damage_in(rows.received()) == damage and (damage != :truncated or rows.has_source_ended())
+    either_format.damage_in(rows.received()) == damage
+      and (damage != :truncated or rows.has_source_ended())
   }
 
   var bytes = List<u8>()

@@ -1,6 +1,6 @@
 // What salvage returns, and what the claims mean when they say that it makes up no rows.
 
-import ./band_format { bottom_in, top_in }
+import ./banded_format { bottom_in, top_in }
 import ./picture { Picture, Side, row_in }
 
 // The rows from `first` to `last`, both included.
@@ -25,11 +25,11 @@ pub spec fn are_apart(lost: [RowRange], end: Int) -> Bool {
 // of this size.
 pub spec fn vouches_for(bytes: [u8], width: Side, height: Side, y: Int, row: [u8]) -> Bool {
   top = top_in(bytes)
-  band_format.damage_in_band(bytes, top) is none
+  banded_format.damage_in_band(bytes, top) is none
     and top.width == width
     and top.height == height
     and top.y <= y < bottom_in(bytes).y
-    and row == row_in(band_format.rows_in_band(bytes), width, y - top.y)
+    and row == row_in(banded_format.rows_in_band(bytes), width, y - top.y)
 }
 
 pub spec fn is_found(packed: [u8], width: Side, height: Side, y: Int, row: [u8]) -> Bool {

@@ -3,22 +3,23 @@
 part finding, proofs/salvaging, proofs/walking
 
 import crc
-import ./band { Edge, Header }
-import ./band_format { body_in, bottom_in, size_in, top_in }
+import ./banded_format { body_in, bottom_in, size_in, top_in }
+import ./banded_layout { Edge, Header }
 import ./coder { window_size }
-import ./container
 import ./failures { TooLarge }
 import ./mishap { Mishap, has_own_rows, is_all_but_band }
 import ./picture { Picture, Side, are_rows, row_in, row_size }
 import ./salvaged { RowRange, Salvaged, are_apart, is_found, is_laid_out, is_lost, vouches_for }
 import ./unbanded_detection { has_unbanded_header, is_nearly_unbanded, is_unbanded_but_for_a_byte }
+import ./unbanded_layout
 
 // Takes data that unpacking has called damaged. Returns none if it's a picture without bands, or if
 // no band's header is intact.
 pub fn recover(packed: [u8], max_bytes: Size) -> Salvaged? fails TooLarge {
   claim terminates
   claim never panics
-  claim if container.damage_in_header(packed) is none or is_nearly_unbanded(packed, max_bytes) {
+  claim if unbanded_layout.damage_in_header(packed) is none
+      or is_nearly_unbanded(packed, max_bytes) {
     succeeds and result is none
   }
 
@@ -37,7 +38,7 @@ pub fn recover(packed: [u8], max_bytes: Size) -> Salvaged? fails TooLarge {
         and if result is some(found) {
           not mishap.hides_size() and is_all_but_band(found, mishap)
         } else {
-          mishap.hides_size() or container.damage_in_header(packed) is none
+          mishap.hides_size() or unbanded_layout.damage_in_header(packed) is none
         }
     }
   }

@@ -4,7 +4,7 @@
 // salvage would find that band, and give rows that were never packed. Dots can still spell out one
 // that borrows its signatures from real headers, or from damage, which is left to finding.stet.
 
-import ./band_format { ends_with_marker, stuffed, unstuffed }
+import ./banded_format { ends_with_marker, stuffed, unstuffed }
 
 // The signature is these bytes and then a digit.
 pub const marker = "WCB"

@@ -6,16 +6,16 @@
 
 part proofs/unbanded_detection
 
-import ./band_format
-import ./container
+import ./banded_format
+import ./either_format
 import ./failures { TooLarge }
 import ./format
-import ./forms
 import ./strip { Strip }
-import ./unbanded
+import ./unbanded_layout
+import ./unbanded_unpacking
 
 pub fn has_unbanded_header(packed: [u8]) -> Bool {
-  _ = container.read_header(packed) catch _ { return false }
+  _ = unbanded_layout.read_header(packed) catch _ { return false }
   true
 }
 
@@ -25,7 +25,7 @@ pub fn is_unbanded_but_for_a_byte(packed: [u8], max_bytes: Size) -> Bool {
   claim never panics
   claim result == is_nearly_unbanded(packed, max_bytes)
 
-  size = container.header_size
+  size = unbanded_layout.header_size
   var header = copy (packed.slice(0, size) else return false)
   for at in 0..size {
     invariant every earlier in 0..at { not can_be_mended_at(packed, earlier, max_bytes) }
@@ -60,8 +60,8 @@ fn is_good_with(header: [u8], rest: [u8], max_bytes: Size) -> Bool {
 
   if not has_unbanded_header(header) { return false }
   packed = concat([header, rest])
-  if not container.has_good_seal(packed) { return false }
-  _ = unbanded.unpack(packed, Strip.whole(), max_bytes) catch failure {
+  if not unbanded_layout.has_good_seal(packed) { return false }
+  _ = unbanded_unpacking.unpack(packed, Strip.whole(), max_bytes) catch failure {
     return failure is TooLarge(_)
   }
 
@@ -84,6 +84,6 @@ spec fn can_be_mended_at(packed: [u8], at: Int, max_bytes: Size) -> Bool {
 spec fn passes_as_unbanded(packed: [u8], max_bytes: Size) -> Bool {
   opaque
 
-  container.is_sealed(packed)
-    and (container.is_too_large(packed, max_bytes) or format.damage_in(packed) is none)
+  unbanded_layout.is_sealed(packed)
+    and (unbanded_layout.is_too_large(packed, max_bytes) or format.damage_in(packed) is none)
 }

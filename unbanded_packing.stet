@@ -2,10 +2,10 @@
 
 import crc
 import ./coder { Encoder }
-import ./container { Checksums }
 import ./format { Packing }
 import ./model { Model }
 import ./picture { Picture, Side, is_clean, row_size }
+import ./unbanded_layout { Checksums }
 
 // This doesn't use an UnbandedPacker, which updates two checksums and hands over its bytes at every
 // row. Doing that once is much faster for a narrow picture. Bands are handed over whole either way.
@@ -16,7 +16,7 @@ pub fn pack(picture: Picture) -> List<u8> {
 
   spec first = Packing.at_first(picture.width, picture.height)
   var model = Model.new(picture.width), encoder = Encoder.new(), packed = List<u8>()
-  container.put_header(edit packed, picture.width, picture.height)
+  unbanded_layout.put_header(edit packed, picture.width, picture.height)
   if picture.width > 0 {
     for y in 0..picture.height {
       invariant model.packing(encoder, packed) == first.after_rows(picture.bytes, picture.width, y)
@@ -55,7 +55,7 @@ pub fn UnbandedPacker.new(width: Side, height: Side) -> UnbandedPacker {
   claim result.packing() == Packing.at_first(width, height)
 
   var output = List<u8>()
-  container.put_header(edit output, width, height)
+  unbanded_layout.put_header(edit output, width, height)
   UnbandedPacker {
     model: Model.new(width),
     encoder: Encoder.new(),
@@ -87,11 +87,11 @@ pub fn UnbandedPacker.add_row(edit self, row: [u8]) -> List<u8> {
 // Returns the last of the packed bytes.
 pub fn UnbandedPacker.finish(take self) -> List<u8> {
   claim old @returned + result
-    == container.with_trailer((old self).packing().writer.finished(), old @all_rows)
+    == unbanded_layout.with_trailer((old self).packing().writer.finished(), old @all_rows)
 
   @encoder.finish(edit @output)
   @checksums.add_packed(@output)
-  proof container.pieces_add_up(@returned, @output)
+  proof unbanded_layout.pieces_add_up(@returned, @output)
   @output.extend(@checksums.trailer())
   @output
 }

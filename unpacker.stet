@@ -1,13 +1,13 @@
 // Unpacks a picture a row at a time.
 
 import system
-import ./band
-import ./banded { BandedUnpacker }
+import ./banded_layout
+import ./banded_unpacking { BandedUnpacker }
+import ./either_format
 import ./failures { Damaged, TooLarge }
-import ./forms
 import ./intake { Intake, RowOutcome }
 import ./picture { Side, row_size }
-import ./unbanded { UnbandedUnpacker }
+import ./unbanded_unpacking { UnbandedUnpacker }
 
 // An Unpacker gets the packed data from a `source`, which returns the next piece, of any size, or
 // none at the end. As in std/streams, an empty piece isn't the end, and the source is asked again.
@@ -32,10 +32,10 @@ pub unique type Unpacker {
 // The data really has this damage. It only counts as truncated if the source has no more. If it's
 // in a band, these are all the rows above that band.
 spec fn shows(intake: Intake, damage: Damaged, returned: [u8]) -> Bool {
-  if forms.is_banded(intake.received()) {
-    banded.shows(intake, damage, returned)
+  if either_format.is_banded(intake.received()) {
+    banded_unpacking.shows(intake, damage, returned)
   } else {
-    unbanded.shows(intake, damage)
+    unbanded_unpacking.shows(intake, damage)
   }
 }
 
@@ -71,7 +71,7 @@ pub fn Unpacker.open<E>(
   }
 
   claim if succeeds and (result.width == 0 or result.height == 0) {
-    result.has_source_ended() and forms.damage_in(result.received()) is none
+    result.has_source_ended() and either_format.damage_in(result.received()) is none
   }
 
   // The bytes are gone if this fails, so it's `read_opening` that says when it may.
@@ -97,7 +97,8 @@ pub fn Unpacker.next_row<E>(edit self, source: fn() -> List<u8>? fails E) -> Lis
   claim @width == old @width and @height == old @height
   claim (old self).received().is_prefix_of(@received())
   claim if succeeds {
-    @width == forms.width_in(@received()) and @height == forms.height_in(@received())
+    @width == either_format.width_in(@received())
+      and @height == either_format.height_in(@received())
   }
 
   claim if succeeds and result is some(row) {
@@ -113,22 +114,22 @@ pub fn Unpacker.next_row<E>(edit self, source: fn() -> List<u8>? fails E) -> Lis
   // The last row only comes once the source has ended, and only if the data is whole.
   claim if succeeds and @rows_read == @height {
     @has_source_ended()
-      and forms.damage_in(@received()) is none
-      and @returned() == forms.rows_in(@received())
+      and either_format.damage_in(@received()) is none
+      and @returned() == either_format.rows_in(@received())
   }
 
   // With bands, only the rows above the first damaged band are returned, and all of them are.
-  claim if succeeds and forms.is_banded(@received()) {
-    @returned().is_prefix_of(forms.rows_in(@received()))
+  claim if succeeds and either_format.is_banded(@received()) {
+    @returned().is_prefix_of(either_format.rows_in(@received()))
   }
 
-  claim if fails Damaged(damage) and forms.is_banded(@received()) {
-    damage == :trailing_bytes or @returned() == forms.rows_in(@received())
+  claim if fails Damaged(damage) and either_format.is_banded(@received()) {
+    damage == :trailing_bytes or @returned() == either_format.rows_in(@received())
   }
 
   // Damage is only reported if it's there.
   claim if fails Damaged(damage) {
-    forms.damage_in(@received()) == damage and (damage != :truncated or @has_source_ended())
+    either_format.damage_in(@received()) == damage and (damage != :truncated or @has_source_ended())
   }
 
   // Damage is remembered, and from then on every call fails in the same way.
@@ -184,7 +185,7 @@ fn read_opening<E>(
   proved require intake.consumed == []
   claim if fails Damaged(damage) { shows(intake, damage, []) }
   claim if fails Damaged(_) or fails TooLarge(_) {
-    (fails TooLarge) == forms.is_too_large(intake.received(), max_bytes)
+    (fails TooLarge) == either_format.is_too_large(intake.received(), max_bytes)
   }
 
   claim if succeeds {
@@ -193,8 +194,8 @@ fn read_opening<E>(
 
   claim if succeeds { result.is_at(intake, result.width(), result.height(), 0, []) }
 
-  intake.fill(unbanded.start_size, source)
-  if band.starts(intake.buffered()) {
+  intake.fill(unbanded_unpacking.start_size, source)
+  if banded_layout.starts(intake.buffered()) {
     :banded(BandedUnpacker.open(edit intake, source, max_bytes))
   } else {
     :unbanded(UnbandedUnpacker.open(edit intake, source, max_bytes))
@@ -236,7 +237,7 @@ spec fn FormUnpacker.is_at(
   returned: [u8],
 ) -> Bool {
   intake.received().size >= 3
-    and forms.is_banded(intake.received()) == (self is :banded(_))
+    and either_format.is_banded(intake.received()) == (self is :banded(_))
     and width == @width()
     and height == @height()
     and match self {
@@ -257,12 +258,18 @@ proof fn the_data_agrees(
 
   require form.is_at(intake, width, height, y, returned)
 
-  claim width == forms.width_in(received) and height == forms.height_in(received)
-  claim if forms.is_banded(received) { returned.is_prefix_of(forms.rows_in(received)) }
-  claim if y == height or width == 0 { intake.has_ended and forms.damage_in(received) is none }
-  claim if y == height { returned == forms.rows_in(received) }
+  claim width == either_format.width_in(received) and height == either_format.height_in(received)
+  claim if either_format.is_banded(received) {
+    returned.is_prefix_of(either_format.rows_in(received))
+  }
+
+  claim if y == height or width == 0 {
+    intake.has_ended and either_format.damage_in(received) is none
+  }
+
+  claim if y == height { returned == either_format.rows_in(received) }
 
   if form is :banded(bands) {
-    banded.only_good_rows_are_returned(bands, intake, y, returned)
+    banded_unpacking.only_good_rows_are_returned(bands, intake, y, returned)
   }
 }

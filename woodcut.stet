@@ -5,25 +5,25 @@ pub module
 must only panic explicitly
 
 import system
-import ./band
-import ./banded
+import ./banded_layout
 import ./banded_packing
-import ./container
+import ./banded_unpacking
+import ./either_format
 import ./failures
-import ./forms
 import ./packer
 import ./picture as pictures
 import ./salvaged
 import ./salvaging
 import ./strip { Strip }
-import ./unbanded
 import ./unbanded_detection { is_nearly_unbanded }
+import ./unbanded_layout
 import ./unbanded_packing
+import ./unbanded_unpacking
 import ./unpacker
 
 pub type Picture = pictures.Picture
 pub type Side = pictures.Side
-pub type BandHeight = band.BandHeight
+pub type BandHeight = banded_layout.BandHeight
 pub type Packer = packer.Packer
 pub type Unpacker = unpacker.Unpacker
 pub type Damaged = failures.Damaged
@@ -40,7 +40,7 @@ pub fn row_size(width: Side) -> Size { pictures.row_size(width) }
 pub fn pack(picture: Picture, band_height: BandHeight? = none) -> List<u8> {
   claim terminates
   claim never panics
-  claim result == forms.packed_form(picture, band_height)
+  claim result == either_format.packed_form(picture, band_height)
 
   if banded_packing.band_height_for(picture.width, picture.height, band_height) is some(rows) {
     banded_packing.pack(picture, rows)
@@ -61,14 +61,14 @@ pub fn unpack(packed: [u8], max_bytes: Size = system.default_decode_limit) -> Pi
   }
 
   // Without bands, data is only accepted if all three checksums match, and nothing follows them.
-  claim if succeeds and not forms.is_banded(packed) {
-    container.is_intact(packed, result.width, result.height, result.bytes)
+  claim if succeeds and not either_format.is_banded(packed) {
+    unbanded_layout.is_intact(packed, result.width, result.height, result.bytes)
   }
 
   // It refuses just what the format refuses, or what's too large, and reads the rest as it says.
-  claim (fails TooLarge) == forms.is_too_large(packed, max_bytes)
-  claim if fails Damaged(damage) { forms.damage_in(packed) == damage }
-  claim if succeeds { forms.holds(packed, result) }
+  claim (fails TooLarge) == either_format.is_too_large(packed, max_bytes)
+  claim if fails Damaged(damage) { either_format.damage_in(packed) == damage }
+  claim if succeeds { either_format.holds(packed, result) }
 
   unpack_either_form(packed, Strip.whole(), max_bytes)
 }
@@ -87,20 +87,21 @@ pub fn unpack_strip(
 
   claim terminates
   claim never panics
-  claim (fails TooLarge) == forms.is_too_large(packed, max_bytes)
+  claim (fails TooLarge) == either_format.is_too_large(packed, max_bytes)
   claim if succeeds {
     result.bytes.size <= max_bytes and result.height <= max_bytes
   }
 
   // Every byte is checked, even if it's far from the strip.
-  claim if succeeds { forms.is_sealed(packed) }
+  claim if succeeds { either_format.is_sealed(packed) }
 
   // Good data is never called damaged, and gives just the rows that were asked for.
-  claim if fails Damaged(_) { forms.damage_in(packed) is not none }
-  claim if succeeds and forms.damage_in(packed) is none {
-    result.width == forms.width_in(packed)
-      and result.height == max(min(last + 1, forms.height_in(packed)) - first, 0)
-      and result.bytes == Strip { first, last }.part_of(forms.rows_in(packed), result.width, 0)
+  claim if fails Damaged(_) { either_format.damage_in(packed) is not none }
+  claim if succeeds and either_format.damage_in(packed) is none {
+    result.width == either_format.width_in(packed)
+      and result.height == max(min(last + 1, either_format.height_in(packed)) - first, 0)
+      and result.bytes
+        == Strip { first, last }.part_of(either_format.rows_in(packed), result.width, 0)
   }
 
   unpack_either_form(packed, Strip { first, last }, max_bytes)
@@ -108,10 +109,10 @@ pub fn unpack_strip(
 
 fn unpack_either_form(packed: [u8], strip: Strip, max_bytes: Size) -> Picture
     fails Damaged | TooLarge {
-  if band.starts(packed) {
-    banded.unpack(packed, strip, max_bytes)
+  if banded_layout.starts(packed) {
+    banded_unpacking.unpack(packed, strip, max_bytes)
   } else {
-    unbanded.unpack(packed, strip, max_bytes)
+    unbanded_unpacking.unpack(packed, strip, max_bytes)
   }
 }
 
@@ -128,22 +129,26 @@ pub fn salvage(packed: [u8], max_bytes: Size = system.default_decode_limit) -> S
   }
 
   // It finds damage just when `unpack` does, and otherwise comes to the same answer.
-  claim if succeeds { result.is_damaged == (forms.damage_in(packed) is not none) }
-  claim if fails Damaged(damage) { forms.damage_in(packed) == damage }
-  claim if forms.is_too_large(packed, max_bytes) {
+  claim if succeeds {
+    result.is_damaged == (either_format.damage_in(packed) is not none)
+  }
+
+  claim if fails Damaged(damage) { either_format.damage_in(packed) == damage }
+  claim if either_format.is_too_large(packed, max_bytes) {
     fails TooLarge
-  } else if forms.damage_in(packed) is none {
-    succeeds and forms.holds(packed, result.picture) and result.lost == []
+  } else if either_format.damage_in(packed) is none {
+    succeeds and either_format.holds(packed, result.picture) and result.lost == []
   }
 
   // It makes up no rows, and gives a picture without bands whole or not at all.
   claim if succeeds and result.is_damaged {
-    result.is_from(packed) and container.damage_in_header(packed) is not none
+    result.is_from(packed) and unbanded_layout.damage_in_header(packed) is not none
   }
 
-  claim if not forms.is_too_large(packed, max_bytes)
-      and forms.damage_in(packed) is not none
-      and (container.damage_in_header(packed) is none or is_nearly_unbanded(packed, max_bytes)) {
+  claim if not either_format.is_too_large(packed, max_bytes)
+      and either_format.damage_in(packed) is not none
+      and (unbanded_layout.damage_in_header(packed) is none
+        or is_nearly_unbanded(packed, max_bytes)) {
     fails Damaged
   }
 

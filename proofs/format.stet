@@ -172,8 +172,8 @@ proof fn rows_only_use_bytes(start: Unpacking, width: Side, count: Int) {
 
 pub proof fn good_data_is_sealed(packed: [u8]) {
   require damage_in(packed) is none
-  claim container.is_sealed(packed)
+  claim unbanded_layout.is_sealed(packed)
 
   start = Unpacking.at_first(packed[16..])
-  rows_only_use_bytes(start, container.width_in(packed), container.height_in(packed))
+  rows_only_use_bytes(start, unbanded_layout.width_in(packed), unbanded_layout.height_in(packed))
 }

@@ -10,16 +10,16 @@ proof fn a_band_has_rows(mishap: Mishap, now: Progress) {
   claim mishap.has_band(now.unread)
   claim now.next().rows.size == (mishap.width + 7) / 8 * now.next().edge.y
 
-  band_format.a_band_has_its_rows(now.unread)
+  banded_format.a_band_has_its_rows(now.unread)
   prove now.next().rows.is_prefix_of(mishap.rows)
 }
 
 proof fn bands_go_on(mishap: Mishap, now: Progress, start: Int, band_height: BandHeight) {
-  spec hit = now.unread[band_format.start_of_band(now.unread, mishap.at - start)..]
+  spec hit = now.unread[banded_format.start_of_band(now.unread, mishap.at - start)..]
   spec end = now.finished()
 
   require 0 <= start < mishap.original.size, now.unread == mishap.original[start..]
-  require mishap.at < mishap.original.size, band_format.are_as_packed(now.unread, band_height)
+  require mishap.at < mishap.original.size, banded_format.are_as_packed(now.unread, band_height)
   require end.rows == mishap.rows, end.unread == [], end.edge.y >= end.edge.height
   require now.edge.width == mishap.width, now.edge.height == mishap.height
   require now.rows.size == (mishap.width + 7) / 8 * now.edge.y
@@ -47,10 +47,11 @@ proof fn bands_go_on(mishap: Mishap, now: Progress, start: Int, band_height: Ban
 
 pub proof fn any_change_is_one(mishap: Mishap, band_height: BandHeight, packed: [u8]) {
   spec original = mishap.original
-  spec hit = original[band_format.start_of_band(original, mishap.at)..]
+  spec hit = original[banded_format.start_of_band(original, mishap.at)..]
 
   require mishap.width > 0, mishap.height > 0, are_rows(mishap.rows, mishap.width, mishap.height)
-  require original == band_format.packed_form(mishap.width, mishap.height, mishap.rows, band_height)
+  require original
+    == banded_format.packed_form(mishap.width, mishap.height, mishap.rows, band_height)
   require 0 <= mishap.at < packed.size == original.size, packed.size <= 1 << 56, packed != original
   require packed == original.with_item_at(mishap.at, packed[mishap.at])
   require mishap.lost_top == top_in(hit).y, mishap.lost_bottom == bottom_in(hit).y
@@ -58,7 +59,7 @@ pub proof fn any_change_is_one(mishap: Mishap, band_height: BandHeight, packed: 
   claim mishap.led_to(packed) and (mishap.at >= 48 or mishap.lost_top == 0)
   claim mishap.lost_bottom == min(mishap.lost_top + band_height, mishap.height)
 
-  band_format.a_picture_reads_back(mishap.width, mishap.height, mishap.rows, band_height)
-  band_format.a_picture_is_as_packed(mishap.width, mishap.height, mishap.rows, band_height)
+  banded_format.a_picture_reads_back(mishap.width, mishap.height, mishap.rows, band_height)
+  banded_format.a_picture_is_as_packed(mishap.width, mishap.height, mishap.rows, band_height)
   bands_go_on(mishap, Progress.at_first(mishap.width, mishap.height, original), 0, band_height)
 }

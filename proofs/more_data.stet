@@ -76,9 +76,9 @@ pub proof fn damage_with_more(packed: [u8], more: [u8]) {
   require more.size > 0, damage_in(packed) != :truncated
   claim damage_in(packed + more) == (damage_in(packed) else :trailing_bytes)
 
-  container.header_with_more(packed, more)
-  if container.damage_in_header(packed) is none {
-    (width, height) = (container.width_in(packed), container.height_in(packed))
+  unbanded_layout.header_with_more(packed, more)
+  if unbanded_layout.damage_in_header(packed) is none {
+    (width, height) = (unbanded_layout.width_in(packed), unbanded_layout.height_in(packed))
     rows_with_more(packed, width, height, more)
     left = Unpacking.at_first(packed[16..]).at_row(width, height).reader.unread.size
     prove (packed + more)[..packed.size - left] == packed[..packed.size - left]

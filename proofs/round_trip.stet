@@ -99,7 +99,7 @@ proof fn rows_read_back(width: Side, height: Side, bytes: [u8], count: Int, pack
   require count * ((width + 7) / 8) <= bytes.size
   require packing.writer.leads_to(packed)
 
-  claim packed[..16] == container.header(width, height)
+  claim packed[..16] == unbanded_layout.header(width, height)
   claim first.at_row(width, count).mirrors(packing.moved_down([]), packed)
   claim first.first_rows(width, count) == bytes[..count * ((width + 7) / 8)]
 
@@ -121,7 +121,7 @@ pub proof fn a_picture_reads_back(width: Side, height: Side, bytes: [u8]) {
   require bytes.size == (width + 7) / 8 * height, picture.are_clean(bytes, width, height)
 
   claim damage_in(packed) is none
-  claim container.width_in(packed) == width and container.height_in(packed) == height
+  claim unbanded_layout.width_in(packed) == width and unbanded_layout.height_in(packed) == height
   claim rows_in(packed) == bytes
 
   header_stays(width, height, bytes, height)
@@ -142,7 +142,7 @@ pub proof fn bare_rows_read_back(start: Packing, bytes: [u8], width: Side, count
   spec coded = start.after_rows(bytes, width, count).writer.finished()
   spec end = Unpacking.at_first(coded).at_row(width, count).reader
 
-  require start.behind(container.header(width, 0)) == Packing.at_first(width, 0)
+  require start.behind(unbanded_layout.header(width, 0)) == Packing.at_first(width, 0)
   require count >= 0,
     picture.are_clean(bytes, width, count),
     count * ((width + 7) / 8) <= bytes.size
@@ -150,7 +150,7 @@ pub proof fn bare_rows_read_back(start: Packing, bytes: [u8], width: Side, count
   claim not end.is_short and end.unread.size == 0
   claim Unpacking.at_first(coded).first_rows(width, count) == bytes[..count * ((width + 7) / 8)]
 
-  packed = container.header(width, 0) + coded
-  rows_only_add(start, bytes, width, count, container.header(width, 0))
+  packed = unbanded_layout.header(width, 0) + coded
+  rows_only_add(start, bytes, width, count, unbanded_layout.header(width, 0))
   rows_read_back(width, 0, bytes, count, packed)
 }

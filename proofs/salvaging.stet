@@ -7,7 +7,7 @@ spec fn has_band_laid(packed: [u8], survivor: Survivor, before: [u8], after: [u8
   survivor.at <= packed.size and every y in 0..top.height {
     row_in(after, top.width, y)
       == if top.y <= y < bottom.y {
-        row_in(band_format.rows_in_band(packed[survivor.at..]), top.width, y - top.y)
+        row_in(banded_format.rows_in_band(packed[survivor.at..]), top.width, y - top.y)
       } else {
         row_in(before, top.width, y)
       }
@@ -25,9 +25,9 @@ proof fn a_band_is_laid(
   spec top = survivor.header.top
   spec end = survivor.header.bottom.y
   spec size = (top.width + 7) / 8
-  spec rows = band_format.rows_in_band(packed[survivor.at..])
+  spec rows = banded_format.rows_in_band(packed[survivor.at..])
 
-  require survivor.is_in(packed), band_format.damage_in_band(packed[survivor.at..], top) is none
+  require survivor.is_in(packed), banded_format.damage_in_band(packed[survivor.at..], top) is none
   require are_rows(before, top.width, top.height), are_rows(rows, top.width, end - top.y)
   require are_apart(lost, top.y), is_laid_out(packed, top.width, top.height, before, lost, top.y)
   require after == before[..top.y * size] + rows + before[end * size..]

@@ -5,9 +5,11 @@ part of format
 // Reading `consumed` as far as a dot of row `y` takes all of its bytes, and leads to `now`.
 pub spec fn is_reached(consumed: [u8], y: Int, now: Unpacking) -> Bool {
   consumed.size >= 24
-    and container.damage_in_header(consumed) is none
+    and unbanded_layout.damage_in_header(consumed) is none
     and now
-      == Unpacking.at_first(consumed[16..]).at_row(container.width_in(consumed), y).after(now.x)
+      == Unpacking.at_first(consumed[16..])
+        .at_row(unbanded_layout.width_in(consumed), y)
+        .after(now.x)
     and now.reader.unread == []
     and not now.reader.is_short
 }
@@ -17,13 +19,13 @@ pub spec fn rows_above(packed: [u8], y: Int) -> [u8] {
   if packed.size < 24 {
     []
   } else {
-    Unpacking.at_first(packed[16..]).first_rows(container.width_in(packed), y)
+    Unpacking.at_first(packed[16..]).first_rows(unbanded_layout.width_in(packed), y)
   }
 }
 
 // `consumed` stops just after the last dot, and has these rows.
 pub spec fn ends_dots(consumed: [u8], rows: [u8]) -> Bool {
-  (width, height) = (container.width_in(consumed), container.height_in(consumed))
+  (width, height) = (unbanded_layout.width_in(consumed), unbanded_layout.height_in(consumed))
   consumed.size >= 24
     and is_reached(consumed, height, Unpacking.at_first(consumed[16..]).at_row(width, height))
     and rows == rows_in(consumed)
@@ -34,14 +36,14 @@ pub proof fn reached_with_more(consumed: [u8], y: Int, now: Unpacking, more: [u8
 
   require is_reached(consumed, y, now)
 
-  claim container.damage_in_header(all) is none
-  claim container.width_in(all) == container.width_in(consumed)
-    and container.height_in(all) == container.height_in(consumed)
-  claim Unpacking.at_first(all[16..]).at_row(container.width_in(all), y).after(now.x)
+  claim unbanded_layout.damage_in_header(all) is none
+  claim unbanded_layout.width_in(all) == unbanded_layout.width_in(consumed)
+    and unbanded_layout.height_in(all) == unbanded_layout.height_in(consumed)
+  claim Unpacking.at_first(all[16..]).at_row(unbanded_layout.width_in(all), y).after(now.x)
     == now.with_more(more)
   claim rows_above(all, y) == rows_above(consumed, y)
 
-  width = container.width_in(consumed)
+  width = unbanded_layout.width_in(consumed)
   rows_with_more(consumed, width, y, more)
   dots_with_more(Unpacking.at_first(consumed[16..]).at_row(width, y), now.x, more)
 }
@@ -62,15 +64,15 @@ pub proof fn a_stretch_is_read(
   require now.with_more(buffered).after(next.x - now.x) == next.with_more(buffered[used..])
 
   claim is_reached(all, y, next) and rows_above(all, y) == rows_above(consumed, y)
-  claim container.width_in(all) == container.width_in(consumed)
-    and container.height_in(all) == container.height_in(consumed)
+  claim unbanded_layout.width_in(all) == unbanded_layout.width_in(consumed)
+    and unbanded_layout.height_in(all) == unbanded_layout.height_in(consumed)
 
   reached_with_more(consumed, y, now, buffered[..used])
   prove now.with_more(buffered[..used]).with_more(buffered[used..]) == now.with_more(buffered)
   dots_with_more(now.with_more(buffered[..used]), next.x - now.x, buffered[used..])
   prove now.with_more(buffered[..used]).after(next.x - now.x) == next
   unpackings_join(
-    Unpacking.at_first(all[16..]).at_row(container.width_in(all), y),
+    Unpacking.at_first(all[16..]).at_row(unbanded_layout.width_in(all), y),
     now.x,
     next.x - now.x,
   )
@@ -108,13 +110,14 @@ pub proof fn running_short_is_truncation(
   count: Int,
   buffered: [u8],
 ) {
-  require is_reached(consumed, y, now), 0 <= y < container.height_in(consumed)
-  require 0 <= count <= container.width_in(consumed) - now.x
+  require is_reached(consumed, y, now), 0 <= y < unbanded_layout.height_in(consumed)
+  require 0 <= count <= unbanded_layout.width_in(consumed) - now.x
   claim if now.with_more(buffered).after(count).reader.is_short {
     damage_in(consumed + buffered) == :truncated and buffered.size < 8 * count
   }
 
-  (first, width) = (Unpacking.at_first((consumed + buffered)[16..]), container.width_in(consumed))
+  (first, width) =
+    (Unpacking.at_first((consumed + buffered)[16..]), unbanded_layout.width_in(consumed))
   if buffered.size >= 8 * count {
     a_dot_takes_at_most_eight_bytes(now.with_more(buffered), count)
   }
@@ -122,25 +125,27 @@ pub proof fn running_short_is_truncation(
   reached_with_more(consumed, y, now, buffered)
   unpackings_join(first.at_row(width, y), now.x, count)
   short_stays_short(first.at_row(width, y), now.x + count, width)
-  short_rows_stay_short(first, width, y + 1, container.height_in(consumed))
+  short_rows_stay_short(first, width, y + 1, unbanded_layout.height_in(consumed))
 }
 
 pub proof fn a_row_is_read(consumed: [u8], y: Int, now: Unpacking) {
-  require is_reached(consumed, y, now), y >= 0, now.x == container.width_in(consumed)
+  require is_reached(consumed, y, now), y >= 0, now.x == unbanded_layout.width_in(consumed)
   claim is_reached(consumed, y + 1, now.moved_down())
   claim rows_above(consumed, y + 1) == rows_above(consumed, y) + now.rows.row
-  claim y + 1 != container.height_in(consumed) or ends_dots(consumed, rows_above(consumed, y + 1))
+  claim y + 1 != unbanded_layout.height_in(consumed)
+    or ends_dots(consumed, rows_above(consumed, y + 1))
 }
 
 pub proof fn only_the_trailer_is_left(consumed: [u8], rows: [u8], rest: [u8]) {
   require ends_dots(consumed, rows)
-  claim damage_in(consumed + rest) == container.damage_in_trailer(consumed + rest, rest.size, rows)
+  claim damage_in(consumed + rest)
+    == unbanded_layout.damage_in_trailer(consumed + rest, rest.size, rows)
   claim rows_in(consumed + rest) == rows
-  claim container.width_in(consumed + rest) == container.width_in(consumed)
-  claim container.height_in(consumed + rest) == container.height_in(consumed)
+  claim unbanded_layout.width_in(consumed + rest) == unbanded_layout.width_in(consumed)
+  claim unbanded_layout.height_in(consumed + rest) == unbanded_layout.height_in(consumed)
 
-  height = container.height_in(consumed)
-  end = Unpacking.at_first(consumed[16..]).at_row(container.width_in(consumed), height)
+  height = unbanded_layout.height_in(consumed)
+  end = Unpacking.at_first(consumed[16..]).at_row(unbanded_layout.width_in(consumed), height)
   reached_with_more(consumed, height, end, rest)
 }
 
@@ -148,13 +153,13 @@ pub proof fn the_start_is_read(buffered: [u8]) {
   spec consumed = buffered[..24]
   spec first = Unpacking.at_first(consumed[16..])
 
-  require buffered.size >= 24, container.damage_in_header(buffered) is none
+  require buffered.size >= 24, unbanded_layout.damage_in_header(buffered) is none
 
-  claim container.width_in(consumed) == container.width_in(buffered)
-    and container.height_in(consumed) == container.height_in(buffered)
+  claim unbanded_layout.width_in(consumed) == unbanded_layout.width_in(buffered)
+    and unbanded_layout.height_in(consumed) == unbanded_layout.height_in(buffered)
   claim is_reached(consumed, 0, first)
     and first.with_more(buffered[24..]) == Unpacking.at_first(buffered[16..])
-  claim container.size_in(buffered) > 0 or ends_dots(consumed, [])
+  claim unbanded_layout.size_in(buffered) > 0 or ends_dots(consumed, [])
 
-  empty_rows_read_nothing(first, container.height_in(buffered))
+  empty_rows_read_nothing(first, unbanded_layout.height_in(buffered))
 }

@@ -12,18 +12,19 @@ pub proof fn a_byte_mends_it(packed: [u8], at: Int, byte: u8, max_bytes: Size) {
 pub proof fn the_form_is_seldom_in_doubt(original: [u8], packed: [u8], at: Int, max_bytes: Size) {
   spec twin = "WCT1" + packed[4..]
 
-  require band_format.damage_in_header(original) is none,
-    not band_format.is_too_large(original, max_bytes)
+  require banded_format.damage_in_header(original) is none,
+    not banded_format.is_too_large(original, max_bytes)
   require 0 <= at < packed.size == original.size, packed[at] != original[at]
   require packed == original.with_item_at(at, packed[at])
 
-  claim container.damage_in_header(packed) is not none and not forms.is_too_large(packed, max_bytes)
+  claim unbanded_layout.damage_in_header(packed) is not none
+    and not either_format.is_too_large(packed, max_bytes)
   claim is_nearly_unbanded(packed, max_bytes)
     == ((packed[..4] == "WCT2".bytes or packed[..4] == "WCB1".bytes)
       and format.damage_in(twin) is none)
 
-  band_format.a_changed_header_shows(original, at, packed[at])
-  prove container.width_in(twin) == band_format.top_in(original).width or at >= 4
+  banded_format.a_changed_header_shows(original, at, packed[at])
+  prove unbanded_layout.width_in(twin) == banded_format.top_in(original).width or at >= 4
   is_between = packed[..4] == "WCT2".bytes or packed[..4] == "WCB1".bytes
   prove every place in 0..16 {
     if can_be_mended_at(packed, place, max_bytes) { is_between and format.damage_in(twin) is none }
@@ -35,7 +36,7 @@ pub proof fn the_form_is_seldom_in_doubt(original: [u8], packed: [u8], at: Int, 
     } by {
       prove packed.with_item_at(place, byte)[..4] == "WCT1".bytes
       prove is_between and at < 4 and packed.with_item_at(place, byte) == twin
-      prove not container.is_too_large(twin, max_bytes)
+      prove not unbanded_layout.is_too_large(twin, max_bytes)
     }
   }
 

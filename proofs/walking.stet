@@ -79,9 +79,9 @@ spec fn Finds.are_all(self, mishap: Mishap, packed: [u8]) -> Bool {
 proof fn a_changed_header_is_passed(original: [u8], bytes: [u8], at: Int) {
   spec size = size_in(original)
 
-  require band_format.damage_in_header(original) is none, size <= original.size
+  require banded_format.damage_in_header(original) is none, size <= original.size
   require not body_in(original).contains("WCB2")
-  require size == original.size or band_format.damage_in_header(original[size..]) is none
+  require size == original.size or banded_format.damage_in_header(original[size..]) is none
   require 0 <= at < 48, bytes.size == original.size, bytes == original.with_item_at(at, bytes[at])
 
   claim size_with_changed_header(bytes) == size
@@ -108,30 +108,30 @@ proof fn a_byte_makes_one_signature(original: [u8], body: [u8], at: Int) {
 proof fn another_band_is_spared(original: [u8], bytes: [u8]) {
   spec size = size_in(original)
 
-  require band_format.damage_in_band(original, top_in(original)) is none
+  require banded_format.damage_in_band(original, top_in(original)) is none
   require size <= bytes.size, bytes[..size] == original[..size]
 
-  claim band_format.damage_in_band(bytes, top_in(original)) is none
-  claim band_format.rows_in_band(bytes) == band_format.rows_in_band(original)
+  claim banded_format.damage_in_band(bytes, top_in(original)) is none
+  claim banded_format.rows_in_band(bytes) == banded_format.rows_in_band(original)
   claim bottom_in(bytes) == bottom_in(original) and size_in(bytes) == size
 
-  band_format.band_alone(original, top_in(original))
-  band_format.band_with_more(original[..size], top_in(original), bytes[size..])
+  banded_format.band_alone(original, top_in(original))
+  banded_format.band_with_more(original[..size], top_in(original), bytes[size..])
 }
 
 proof fn a_changed_body_shows(original: [u8], bytes: [u8], at: Int) {
   spec size = size_in(original)
 
-  require band_format.is_sealed_band(original), not body_in(original).contains("WCB2")
+  require banded_format.is_sealed_band(original), not body_in(original).contains("WCB2")
   require 48 <= at < size, bytes.size == original.size, bytes[at] != original[at]
   require bytes == original.with_item_at(at, bytes[at])
 
   claim has_same_header(original, bytes) and not has_two_signatures(bytes[48..size])
-  claim band_format.word_at(bytes, 36) != crc.crc32_of(0, body_in(bytes))
+  claim banded_format.word_at(bytes, 36) != crc.crc32_of(0, body_in(bytes))
 
   prove bytes[..48] == original[..48]
-  band_format.header_with_more(original[..48], original[48..])
-  band_format.a_changed_header_shows(original, at, bytes[at])
+  banded_format.header_with_more(original[..48], original[48..])
+  banded_format.a_changed_header_shows(original, at, bytes[at])
   a_byte_makes_one_signature(body_in(original), bytes[48..size], at - 48)
 
   // Whatever the dots are, one changed byte can't keep the body's checksum.
@@ -139,7 +139,7 @@ proof fn a_changed_body_shows(original: [u8], bytes: [u8], at: Int) {
 }
 
 spec fn has_same_header(original: [u8], bytes: [u8]) -> Bool {
-  band_format.damage_in_header(bytes) is none
+  banded_format.damage_in_header(bytes) is none
     and top_in(bytes) == top_in(original)
     and bottom_in(bytes) == bottom_in(original)
     and size_in(bytes) == size_in(original)
@@ -156,13 +156,13 @@ proof fn a_band_is_met(mishap: Mishap, packed: [u8], start: Size) {
 
   claim size <= bytes.size
   claim if 0 <= at < 48 {
-    band_format.damage_in_header(bytes) is not none and size_with_changed_header(bytes) == size
+    banded_format.damage_in_header(bytes) is not none and size_with_changed_header(bytes) == size
   } else {
     has_same_header(original, bytes)
   }
 
   claim if 48 <= at < size {
-    band_format.word_at(bytes, 36) != crc.crc32_of(0, body_in(bytes))
+    banded_format.word_at(bytes, 36) != crc.crc32_of(0, body_in(bytes))
       and not has_two_signatures(bytes[48..size])
   }
 
@@ -172,7 +172,7 @@ proof fn a_band_is_met(mishap: Mishap, packed: [u8], start: Size) {
     another_band_is_spared(original, bytes)
   } else {
     if at < 48 {
-      band_format.a_changed_header_shows(original, at, bytes[at])
+      banded_format.a_changed_header_shows(original, at, bytes[at])
       prove size == original.size or mishap.has_bands_from(start + size)
       a_changed_header_is_passed(original, bytes, at)
     } else {
@@ -185,7 +185,7 @@ proof fn a_band_is_met(mishap: Mishap, packed: [u8], start: Size) {
 proof fn a_header_is_passed(finds: Finds, at: Size, y: Side?, had_passed: Bool, packed: [u8]) {
   spec size = size_with_changed_header(packed[at..])
 
-  require at < packed.size, band_format.damage_in_header(packed[at..]) is not none
+  require at < packed.size, banded_format.damage_in_header(packed[at..]) is not none
 
   claim every mishap: Mishap {
     if mishap.led_to(packed) and finds.are_above(at, y, had_passed, mishap, packed) {

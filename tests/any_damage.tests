@@ -2,7 +2,7 @@
 
 import crc
 import random
-import ../band { Edge }
+import ../banded_layout { Edge }
 import ../model { Decoded, decode_rows }
 import ../woodcut { Damaged, Picture, RowRange, pack, salvage, unpack, unpack_strip }
 import ./samples { Sample, SmallBandHeight, bands_of, pattern, read_by_rows }
@@ -50,7 +50,7 @@ fn expect_survivors(picture: Picture, bands: [List<u8>], bytes: [u8]) {
     return
   }
 
-  (salvaged, band_height) = (salvage(bytes), band.read_header(bands[0]).bottom.y)
+  (salvaged, band_height) = (salvage(bytes), banded_layout.read_header(bands[0]).bottom.y)
   expect salvaged.is_damaged == (bytes != bands.join([]))
   expect (salvaged.picture.width, salvaged.picture.height) == (picture.width, picture.height)
   for y in 0..picture.height {
@@ -131,7 +131,7 @@ test "dots that spell out a band aren't taken for one" {
 // Returns a band's bytes, with a body that starts as the next band's fields do. It may name any
 // size and any rows, and passes every check if that body happens to decode to them.
 fn false_band_over(next: [u8], body_size: Size, edit rng: random.Rng) -> List<u8> {
-  Edge { width, height, .. } = band.read_header(next).top
+  Edge { width, height, .. } = banded_layout.read_header(next).top
   top = Edge {
     width: if rng.below(4) == 0 { 1 + rng.below(40) } else { width },
     height,
@@ -141,7 +141,7 @@ fn false_band_over(next: [u8], body_size: Size, edit rng: random.Rng) -> List<u8
 
   (body, count) = (next[4..4 + body_size], 1 + rng.below(2) * rng.below(height - top.y))
   rows = decode_rows(top.width, count, body)?.rows else []
-  band.write(top, Edge { ..top, y: top.y + count, checksum: crc.crc32(0, rows) }, body)
+  banded_layout.write(top, Edge { ..top, y: top.y + count, checksum: crc.crc32(0, rows) }, body)
 }
 
 // Finding dots for a given body takes a long search, so this just writes it into a band. That band
@@ -151,11 +151,11 @@ test "a false band that overlaps a whole one costs no other rows" (sample: Sampl
   var rng = random.new(seed)
   bands = bands_of(picture, 1 + rng.below(6))
   number = rng.below(bands.size - 1)
-  (header, next) = (band.read_header(bands[number]), bands[number + 1])
+  (header, next) = (banded_layout.read_header(bands[number]), bands[number + 1])
   false_band = false_band_over(next, [8, 40, rng.below(41)][rng.below(3)], edit rng)
 
   var written = copy bands
-  written[number] = band.write(header.top, header.bottom, false_band[4..44])
+  written[number] = banded_layout.write(header.top, header.bottom, false_band[4..44])
   expect written.join([]).contains(false_band)
 
   with_each_damage(written, edit rng, bytes => {

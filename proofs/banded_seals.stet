@@ -1,4 +1,4 @@
-part of band_format
+part of banded_format
 
 // Why good data passes its checksums, and doesn't once a byte has changed.
 

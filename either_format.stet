@@ -1,18 +1,18 @@
 // What packed data means, whichever of the two forms it has. This is for the claims to use.
 
-part proofs/forms
+part proofs/either_format
 
-import ./band { BandHeight }
-import ./band_format
-import ./container
+import ./banded_format
+import ./banded_layout { BandHeight }
 import ./failures { Damaged }
 import ./format
 import ./picture as pictures { Picture, Side }
+import ./unbanded_layout
 
 // A picture with no dots has no bands.
 pub spec fn packed_form(picture: Picture, band_height: BandHeight?) -> [u8] {
   if band_height is some(rows) and picture.width > 0 and picture.height > 0 {
-    band_format.packed_form(picture.width, picture.height, picture.bytes, rows)
+    banded_format.packed_form(picture.width, picture.height, picture.bytes, rows)
   } else {
     format.packed_form(picture.width, picture.height, picture.bytes)
   }
@@ -23,31 +23,43 @@ pub spec fn is_banded(packed: [u8]) -> Bool {
 }
 
 pub spec fn width_in(packed: [u8]) -> Side {
-  if is_banded(packed) { band_format.top_in(packed).width } else { container.width_in(packed) }
+  if is_banded(packed) {
+    banded_format.top_in(packed).width
+  } else {
+    unbanded_layout.width_in(packed)
+  }
 }
 
 pub spec fn height_in(packed: [u8]) -> Side {
-  if is_banded(packed) { band_format.top_in(packed).height } else { container.height_in(packed) }
+  if is_banded(packed) {
+    banded_format.top_in(packed).height
+  } else {
+    unbanded_layout.height_in(packed)
+  }
 }
 
 pub spec fn rows_in(packed: [u8]) -> [u8] {
-  if is_banded(packed) { band_format.rows_in(packed) } else { format.rows_in(packed) }
+  if is_banded(packed) { banded_format.rows_in(packed) } else { format.rows_in(packed) }
 }
 
 pub spec fn damage_in(packed: [u8]) -> Damaged? {
-  if is_banded(packed) { band_format.damage_in(packed) } else { format.damage_in(packed) }
+  if is_banded(packed) { banded_format.damage_in(packed) } else { format.damage_in(packed) }
 }
 
 // The packed bytes pass their own checksums. Only decoding them can show whether their rows do.
 pub spec fn is_sealed(packed: [u8]) -> Bool {
-  if is_banded(packed) { band_format.is_sealed(packed) } else { container.is_sealed(packed) }
+  if is_banded(packed) {
+    banded_format.is_sealed(packed)
+  } else {
+    unbanded_layout.is_sealed(packed)
+  }
 }
 
 pub spec fn is_too_large(packed: [u8], max_bytes: Size) -> Bool {
   if is_banded(packed) {
-    band_format.is_too_large(packed, max_bytes)
+    banded_format.is_too_large(packed, max_bytes)
   } else {
-    container.is_too_large(packed, max_bytes)
+    unbanded_layout.is_too_large(packed, max_bytes)
   }
 }
 

@@ -1,4 +1,4 @@
-part of band_format
+part of banded_format
 
 // What's true of the bands that `pack` writes, though unpacking doesn't ask for it.
 

@@ -1,17 +1,17 @@
-// The banded form, written out for the claims to use. None of it runs. band.stet describes a band's
-// bytes, and format.stet says what its coded dots mean.
+// The banded form, written out for the claims to use. None of it runs. banded_layout.stet describes
+// a band's bytes, and format.stet says what its coded dots mean.
 //
 // Like format.stet, it calls none of the code that it judges, and keeps its own copy of each
 // number.
 
-part proofs/band_round_trip, proofs/band_seals, proofs/more_bands, proofs/packed_bands
+part proofs/banded_round_trip, proofs/banded_seals, proofs/banded_more_data, proofs/banded_as_packed
 
 import crc
-import ./band { BandHeight, Edge }
-import ./container { sealed }
+import ./banded_layout { BandHeight, Edge }
 import ./failures { Damaged }
 import ./format { Bounds, Packing, Unpacking, Writer }
 import ./picture { Side, are_clean, are_rows, row_in }
+import ./unbanded_layout { sealed }
 
 pub spec fn ends_with_marker(bytes: [u8]) -> Bool {
   end = bytes.size

@@ -1,4 +1,4 @@
-part of band_format
+part of banded_format
 
 // Why the bands that are written read back.
 
@@ -81,7 +81,7 @@ proof fn a_row_is_banded(now: Banding, bytes: [u8]) {
   prove packing == fresh_packing().after_rows(below, width, count)
   if next.top.y > now.top.y {
     added = band_form(now.top, next.top, stuffed(packing.writer.finished()))
-    container.pieces_add_up(above, rows)
+    unbanded_layout.pieces_add_up(above, rows)
     a_band_reads_back(now.top, next.top, below)
     a_band_is_read(now.written, now.top, above, added)
   }

@@ -1,4 +1,4 @@
-part of band_format
+part of banded_format
 
 // What difference it makes to have more bytes at the end of banded data. A band says where it ends,
 // so they only matter to one that was cut short.

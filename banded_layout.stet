@@ -16,9 +16,9 @@
 //             stuffing.stet says
 
 import crc
-import ./band_format { leads_down, rows_between, unstuffed }
+import ./banded_format { leads_down, rows_between, unstuffed }
+import ./either_format
 import ./failures { Damaged }
-import ./forms
 import ./model { decode_rows }
 import ./picture { Side, are_rows, row_size }
 import ./strip { Strip }
@@ -40,7 +40,7 @@ pub fn Edge.top_of(width: Side, height: Side) -> Edge { Edge { width, height, y:
 
 // Returns the bytes of the band between two edges, given its body.
 pub fn write(top: Edge, bottom: Edge, body: [u8]) -> List<u8> {
-  claim result == band_format.band_form(top, bottom, body)
+  claim result == banded_format.band_form(top, bottom, body)
 
   var output = List<u8>()
   output.reserve(header_size + body.size)
@@ -61,7 +61,7 @@ pub fn write(top: Edge, bottom: Edge, body: [u8]) -> List<u8> {
 
 // Returns whether data is in the banded form, going by its first three bytes.
 pub fn starts(bytes: [u8]) -> Bool {
-  claim result == forms.is_banded(bytes)
+  claim result == either_format.is_banded(bytes)
 
   bytes.starts_with(stuffing.marker)
 }
@@ -73,16 +73,16 @@ pub data Header { top: Edge, bottom: Edge, body_size: Size, body_checksum: u32 }
     and top.width > 0
 
 pub spec fn Header.is_start_of(self, bytes: [u8]) -> Bool {
-  band_format.damage_in_header(bytes) is none
-    and @top == band_format.top_in(bytes)
-    and @bottom == band_format.bottom_in(bytes)
-    and 48 + @body_size == band_format.size_in(bytes)
-    and @body_checksum == band_format.word_at(bytes, 36)
+  banded_format.damage_in_header(bytes) is none
+    and @top == banded_format.top_in(bytes)
+    and @bottom == banded_format.bottom_in(bytes)
+    and 48 + @body_size == banded_format.size_in(bytes)
+    and @body_checksum == banded_format.word_at(bytes, 36)
 }
 
 // Reads the header that `bytes` starts with.
 pub fn read_header(bytes: [u8]) -> Header fails Damaged {
-  claim if fails Damaged(damage) { band_format.damage_in_header(bytes) == damage }
+  claim if fails Damaged(damage) { banded_format.damage_in_header(bytes) == damage }
   claim if succeeds { result.is_start_of(bytes) }
 
   if not signature.starts_with(bytes.first_items(signature.size)) { fail :bad_signature }
@@ -103,7 +103,7 @@ pub fn read_header(bytes: [u8]) -> Header fails Damaged {
 
 fn read_edge(header: [u8], at: Size) -> Edge {
   require 4 <= at <= header.size - 8
-  claim result == band_format.edge_at(header, at)
+  claim result == banded_format.edge_at(header, at)
 
   Edge {
     width: Int(header.load_be32(4)),
@@ -136,7 +136,7 @@ pub fn Header.decode(self, body: [u8]) -> List<u8>? {
   if body.contains(stuffing.marker) {
     @decode_dots(stuffing.unstuff(body))
   } else {
-    proof band_format.unmarked_bytes_stay(body, body.size)
+    proof banded_format.unmarked_bytes_stay(body, body.size)
     @decode_dots(body)
   }
 }
@@ -159,15 +159,15 @@ pub data Band { rows: List<u8>, bottom: Edge, size: Size }
 // Reads the band that `bytes` starts with, which has to be the one below `top`, and keeps the
 // strip's rows. If the band has none of them, its bytes are checked and not decoded.
 pub fn read_below(bytes: [u8], top: Edge, strip: Strip) -> Band fails Damaged {
-  claim if fails Damaged(damage) { band_format.damage_in_band(bytes, top) == damage }
+  claim if fails Damaged(damage) { banded_format.damage_in_band(bytes, top) == damage }
   claim if succeeds {
-    band_format.is_sealed_band(bytes) and band_format.top_in(bytes) == top
+    banded_format.is_sealed_band(bytes) and banded_format.top_in(bytes) == top
   }
 
   claim if succeeds {
-    result.rows == strip.part_of(band_format.rows_in_band(bytes), top.width, top.y)
-      and result.bottom == band_format.bottom_in(bytes)
-      and result.size == band_format.size_in(bytes)
+    result.rows == strip.part_of(banded_format.rows_in_band(bytes), top.width, top.y)
+      and result.bottom == banded_format.bottom_in(bytes)
+      and result.size == banded_format.size_in(bytes)
       and are_rows(
         result.rows,
         top.width,
@@ -177,8 +177,8 @@ pub fn read_below(bytes: [u8], top: Edge, strip: Strip) -> Band fails Damaged {
 
   // With all the rows, no damage goes unseen.
   claim if succeeds and strip.covers(top.height) {
-    band_format.damage_in_band(bytes, top) is none
-      and result.rows == band_format.rows_in_band(bytes)
+    banded_format.damage_in_band(bytes, top) is none
+      and result.rows == banded_format.rows_in_band(bytes)
   }
 
   header = read_header(bytes)
@@ -187,7 +187,7 @@ pub fn read_below(bytes: [u8], top: Edge, strip: Strip) -> Band fails Damaged {
   (bottom, size) = (header.bottom, header_size + body.size)
   if strip.last < top.y or bottom.y <= strip.first {
     if not header.matches(body) { fail :bad_checksum }
-    proof band_format.a_band_has_its_rows(bytes)
+    proof banded_format.a_band_has_its_rows(bytes)
     return Band { rows: [], bottom, size }
   }
 
@@ -198,8 +198,8 @@ pub fn read_below(bytes: [u8], top: Edge, strip: Strip) -> Band fails Damaged {
 // Returns how many bytes that band takes, or none if its header is enough to refuse it.
 pub fn size_below(bytes: [u8], top: Edge) -> Int? {
   claim (result is not none)
-    == (band_format.damage_in_header(bytes) is none and band_format.top_in(bytes) == top)
-  claim if result is some(size) { size == band_format.size_in(bytes) }
+    == (banded_format.damage_in_header(bytes) is none and banded_format.top_in(bytes) == top)
+  claim if result is some(size) { size == banded_format.size_in(bytes) }
 
   header = read_header(bytes) catch _ { return none }
   if header.top != top { return none }

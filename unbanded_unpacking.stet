@@ -1,25 +1,25 @@
 // Unpacks a picture that has no bands.
 
 import ./coder { Decoder, Input, window_size }
-import ./container { Checksums, Header, header_size, trailer_size }
 import ./failures { Damaged, TooLarge }
 import ./format { Unpacking }
 import ./intake { Intake, RowOutcome }
 import ./model { Model, decode_rows }
 import ./picture { Picture, Side, row_size }
 import ./strip { Strip }
+import ./unbanded_layout { Checksums, Header, header_size, trailer_size }
 
 // Returns the strip's rows, which may be all of them.
 pub fn unpack(packed: [u8], strip: Strip, max_bytes: Size) -> Picture fails Damaged | TooLarge {
-  spec height_in = container.height_in(packed)
+  spec height_in = unbanded_layout.height_in(packed)
 
   claim terminates
   claim never panics
-  claim (fails TooLarge) == container.is_too_large(packed, max_bytes)
+  claim (fails TooLarge) == unbanded_layout.is_too_large(packed, max_bytes)
   claim if fails Damaged(damage) { format.damage_in(packed) == damage }
   claim if succeeds {
-    container.is_sealed(packed)
-      and result.width == container.width_in(packed)
+    unbanded_layout.is_sealed(packed)
+      and result.width == unbanded_layout.width_in(packed)
       and result.height == strip.count_above(height_in)
       and result.bytes == strip.part_of(format.rows_in(packed), result.width, 0)
   }
@@ -28,15 +28,16 @@ pub fn unpack(packed: [u8], strip: Strip, max_bytes: Size) -> Picture fails Dama
   claim if succeeds and strip.covers(height_in) {
     format.damage_in(packed) is none
       and result.bytes == format.rows_in(packed)
-      and container.is_intact(packed, result.width, result.height, result.bytes)
+      and unbanded_layout.is_intact(packed, result.width, result.height, result.bytes)
   }
 
-  Header { width, height } = container.read_header(packed)
+  Header { width, height } = unbanded_layout.read_header(packed)
   failures.check_limit(width, height, max_bytes)
 
   // The last checksum vouches for the bytes below the strip. If it fails, only decoding them can
   // tell what the damage is. With no width, there's no time to save.
-  can_stop_early = strip.depth_in(height) < height and width > 0 and container.has_good_seal(packed)
+  can_stop_early =
+    strip.depth_in(height) < height and width > 0 and unbanded_layout.has_good_seal(packed)
   depth = if can_stop_early { strip.depth_in(height) } else { height }
   proof if packed.size >= 24 {
     format.short_rows_stay_short(Unpacking.at_first(packed[16..]), width, depth, height)
@@ -47,7 +48,7 @@ pub fn unpack(packed: [u8], strip: Strip, max_bytes: Size) -> Picture fails Dama
   if depth == height {
     end = header_size + decoded.used
     checksums = Checksums.of(decoded.checksum, packed[..end])
-    proof container.damage_is_found(checksums, format.rows_in(packed), packed, end)
+    proof unbanded_layout.damage_is_found(checksums, format.rows_in(packed), packed, end)
     if checksums.damage_in(packed[end..]) is some(damage) { fail damage }
   }
 
@@ -70,20 +71,21 @@ fn read_start(bytes: [u8], max_bytes: Size) -> Start fails Damaged | TooLarge {
     format.damage_in(bytes) == damage and (damage != :truncated or bytes.size < start_size)
   }
 
-  claim (fails TooLarge) == container.is_too_large(bytes, max_bytes)
+  claim (fails TooLarge) == unbanded_layout.is_too_large(bytes, max_bytes)
   claim if succeeds {
-    bytes.size >= start_size and container.damage_in_header(bytes) is none
+    bytes.size >= start_size and unbanded_layout.damage_in_header(bytes) is none
   }
 
   claim if succeeds {
-    result.width == container.width_in(bytes) and result.height == container.height_in(bytes)
+    result.width == unbanded_layout.width_in(bytes)
+      and result.height == unbanded_layout.height_in(bytes)
   }
 
   claim if succeeds {
     result.decoder.reader(bytes[24..]) == Unpacking.at_first(bytes[16..]).reader
   }
 
-  Header { width, height } = container.read_header(bytes)
+  Header { width, height } = unbanded_layout.read_header(bytes)
   failures.check_limit(width, height, max_bytes)
   number = bytes.be64(header_size) else fail Damaged.truncated
   prove bytes[16..][..8] == bytes[16..24] and number == big_endian(bytes[16..24])
@@ -118,8 +120,8 @@ pub spec fn UnbandedUnpacker.is_at(self, intake: Intake, y: Int, returned: [u8])
   consumed = intake.consumed
   decoded = returned + (if @model.row.size == row_size(@model.width) { @model.row } else { [] })
   format.is_reached(consumed, y, @model.unpacking(@decoder, []))
-    and @model.width == container.width_in(consumed)
-    and @height == container.height_in(consumed)
+    and @model.width == unbanded_layout.width_in(consumed)
+    and @height == unbanded_layout.height_in(consumed)
     and returned == format.rows_above(consumed, y)
     and @checksums.are_of(decoded, consumed)
     and (@model.width > 0 and y < @height
@@ -138,7 +140,7 @@ pub fn UnbandedUnpacker.open<E>(
   claim (old intake).buffered().size >= start_size or intake.received() == (old intake).received()
   claim if fails Damaged(damage) { shows(intake, damage) }
   claim if fails Damaged(_) or fails TooLarge(_) {
-    (fails TooLarge) == container.is_too_large(intake.received(), max_bytes)
+    (fails TooLarge) == unbanded_layout.is_too_large(intake.received(), max_bytes)
   }
 
   claim if succeeds {
@@ -266,7 +268,7 @@ fn damage_at_end<E>(
   intake.fill(trailer_size + 1, source)  // One more byte shows whether the data ends there.
   proof {
     format.only_the_trailer_is_left(intake.consumed, rows, intake.buffered())
-    container.damage_is_found(checksums, rows, intake.received(), intake.consumed.size)
+    unbanded_layout.damage_is_found(checksums, rows, intake.received(), intake.consumed.size)
   }
 
   checksums.damage_in(intake.buffered())

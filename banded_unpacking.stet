@@ -1,7 +1,7 @@
 // Unpacks a picture that has bands. Each has to follow from the one before it.
 
-import ./band { Band, Edge }
-import ./band_format { Progress }
+import ./banded_format { Progress }
+import ./banded_layout { Band, Edge }
 import ./failures { Damaged, TooLarge }
 import ./intake { Intake, RowOutcome }
 import ./picture { Picture, Side, row_size }
@@ -9,57 +9,57 @@ import ./strip { Strip, parts_join }
 
 // Returns the top of the picture whose data starts with these bytes.
 fn read_start(bytes: [u8], max_bytes: Size) -> Edge fails Damaged | TooLarge {
-  claim (fails TooLarge) == band_format.is_too_large(bytes, max_bytes)
-  claim if fails Damaged(damage) { band_format.damage_in_header(bytes) == damage }
+  claim (fails TooLarge) == banded_format.is_too_large(bytes, max_bytes)
+  claim if fails Damaged(damage) { banded_format.damage_in_header(bytes) == damage }
   claim if succeeds {
-    band_format.has_size_of(bytes, result) and result.y == 0 and result.checksum == 0
+    banded_format.has_size_of(bytes, result) and result.y == 0 and result.checksum == 0
   }
 
-  Edge { width, height, .. } = band.read_header(bytes).top
+  Edge { width, height, .. } = banded_layout.read_header(bytes).top
   failures.check_limit(width, height, max_bytes)
   Edge.top_of(width, height)
 }
 
 // Returns the strip's rows, which may be all of them.
 pub fn unpack(packed: [u8], strip: Strip, max_bytes: Size) -> Picture fails Damaged | TooLarge {
-  spec top = band_format.top_in(packed)
+  spec top = banded_format.top_in(packed)
 
   claim terminates
   claim never panics
-  claim (fails TooLarge) == band_format.is_too_large(packed, max_bytes)
+  claim (fails TooLarge) == banded_format.is_too_large(packed, max_bytes)
 
   // A band that's skipped may hide dots that fail their checksum.
   spec may_be_hidden =
-    not strip.covers(top.height) and band_format.damage_in(packed) == :bad_checksum
-  claim if fails Damaged(damage) { band_format.damage_in(packed) == damage or may_be_hidden }
-  claim if succeeds { band_format.damage_in(packed) is none or may_be_hidden }
+    not strip.covers(top.height) and banded_format.damage_in(packed) == :bad_checksum
+  claim if fails Damaged(damage) { banded_format.damage_in(packed) == damage or may_be_hidden }
+  claim if succeeds { banded_format.damage_in(packed) is none or may_be_hidden }
   claim if succeeds {
-    band_format.is_sealed(packed)
-      and band_format.damage_in_header(packed) is none
+    banded_format.is_sealed(packed)
+      and banded_format.damage_in_header(packed) is none
       and result.width == top.width
       and result.height == strip.count_above(top.height)
   }
 
-  claim if succeeds and band_format.damage_in(packed) is none {
-    result.bytes == strip.part_of(band_format.rows_in(packed), result.width, 0)
+  claim if succeeds and banded_format.damage_in(packed) is none {
+    result.bytes == strip.part_of(banded_format.rows_in(packed), result.width, 0)
   }
 
-  claim if succeeds and strip.covers(top.height) { result.bytes == band_format.rows_in(packed) }
+  claim if succeeds and strip.covers(top.height) { result.bytes == banded_format.rows_in(packed) }
 
   spec var rows: List<u8> = []
   var edge = read_start(packed, max_bytes), used: Size = 0, bytes = List<u8>()
   while edge.y < edge.height {
     invariant used <= packed.size
       and edge.y <= edge.height
-      and band_format.has_size_of(packed, edge)
-    invariant band_format.is_sealed(packed[used..]) == band_format.is_sealed(packed)
+      and banded_format.has_size_of(packed, edge)
+    invariant banded_format.is_sealed(packed[used..]) == banded_format.is_sealed(packed)
     invariant may_be_hidden
-      or Progress { edge, rows, unread: packed[used..] }.finished() == band_format.end_of(packed)
+      or Progress { edge, rows, unread: packed[used..] }.finished() == banded_format.end_of(packed)
         and rows.size == (edge.width + 7) / 8 * edge.y
         and bytes == strip.part_of(rows, edge.width, 0)
     decreases edge.height - edge.y
 
-    next = band.read_below(packed[used..], edge, strip)
+    next = banded_layout.read_below(packed[used..], edge, strip)
     proof {
       count = strip.count_above(edge.y)
       picture.rows_join(
@@ -69,13 +69,13 @@ pub fn unpack(packed: [u8], strip: Strip, max_bytes: Size) -> Picture fails Dama
         count,
         strip.count_above(next.bottom.y) - count,
       )
-      band_format.a_band_has_its_rows(packed[used..])
+      banded_format.a_band_has_its_rows(packed[used..])
       if not may_be_hidden {
-        parts_join(strip, rows, band_format.rows_in_band(packed[used..]), edge.width, edge.y)
+        parts_join(strip, rows, banded_format.rows_in_band(packed[used..]), edge.width, edge.y)
       }
     }
 
-    spec rows = rows + band_format.rows_in_band(packed[used..])
+    spec rows = rows + banded_format.rows_in_band(packed[used..])
     bytes.extend(next.rows)
     (edge, used) = (next.bottom, used + next.size)
   }
@@ -97,8 +97,8 @@ spec fn BandedUnpacker.waiting(self, y: Int) -> [u8] {
 // The intake has consumed just the good bands above `edge`, which have these rows.
 pub spec fn has_read(intake: Intake, edge: Edge, rows: [u8]) -> Bool {
   intake.received().size >= 48
-    and band_format.has_size_of(intake.received()[..48], edge)
-    and band_format.is_reached(intake.consumed, edge, rows)
+    and banded_format.has_size_of(intake.received()[..48], edge)
+    and banded_format.is_reached(intake.consumed, edge, rows)
 }
 
 // It has returned these rows, which are those above row `y`, and holds the rest of their band.
@@ -111,9 +111,9 @@ pub spec fn BandedUnpacker.is_at(self, intake: Intake, y: Int, returned: [u8]) -
 
 // The data really has this damage. If it's in a band, these are all the rows above that band.
 pub spec fn shows(intake: Intake, damage: Damaged, returned: [u8]) -> Bool {
-  band_format.damage_in(intake.received()) == damage
+  banded_format.damage_in(intake.received()) == damage
     and (damage != :truncated or intake.has_ended)
-    and (damage == :trailing_bytes or returned == band_format.rows_in(intake.received()))
+    and (damage == :trailing_bytes or returned == banded_format.rows_in(intake.received()))
 }
 
 pub proof fn only_good_rows_are_returned(
@@ -126,15 +126,15 @@ pub proof fn only_good_rows_are_returned(
 
   require unpacker.is_at(intake, y, returned)
 
-  claim band_format.has_size_of(received, unpacker.edge)
-  claim returned.is_prefix_of(band_format.rows_in(received))
+  claim banded_format.has_size_of(received, unpacker.edge)
+  claim returned.is_prefix_of(banded_format.rows_in(received))
   claim if y == unpacker.edge.height {
     intake.has_ended
-      and band_format.damage_in(received) is none
-      and returned == band_format.rows_in(received)
+      and banded_format.damage_in(received) is none
+      and returned == banded_format.rows_in(received)
   }
 
-  band_format.reached_with_more(
+  banded_format.reached_with_more(
     intake.consumed,
     unpacker.edge,
     returned + unpacker.waiting(y),
@@ -152,7 +152,7 @@ pub fn BandedUnpacker.open<E>(
   claim (old intake).received().is_prefix_of(intake.received())
   claim if fails Damaged(damage) { shows(intake, damage, []) }
   claim if fails Damaged(_) or fails TooLarge(_) {
-    (fails TooLarge) == band_format.is_too_large(intake.received(), max_bytes)
+    (fails TooLarge) == banded_format.is_too_large(intake.received(), max_bytes)
   }
 
   claim if succeeds {
@@ -164,9 +164,9 @@ pub fn BandedUnpacker.open<E>(
     result.edge.width > 0 and result.edge.height > 0 and result.is_at(intake, 0, [])
   }
 
-  intake.fill(band.header_size, source)
+  intake.fill(banded_layout.header_size, source)
   edge = read_start(intake.buffered(), max_bytes)
-  proof band_format.the_start_is_read(intake.buffered(), edge)
+  proof banded_format.the_start_is_read(intake.buffered(), edge)
   BandedUnpacker { edge, rows: [] }
 }
 
@@ -195,7 +195,7 @@ pub fn BandedUnpacker.read_row<E>(
 
   if y == @edge.height - 1 {
     intake.fill(1, source)
-    proof band_format.reached_with_more(
+    proof banded_format.reached_with_more(
       intake.consumed,
       @edge,
       returned + @waiting(y),
@@ -216,11 +216,11 @@ fn buffer_band<E>(edit intake: Intake, edge: Edge, source: fn() -> List<u8>? fai
   claim intake.consumed == old intake.consumed
   claim (old intake).buffered().is_prefix_of(intake.buffered())
   claim if succeeds {
-    intake.has_ended or band_format.damage_in_band(intake.buffered(), edge) != :truncated
+    intake.has_ended or banded_format.damage_in_band(intake.buffered(), edge) != :truncated
   }
 
-  intake.fill(band.header_size, source)
-  size = band.size_below(intake.buffered(), edge) else return
+  intake.fill(banded_layout.header_size, source)
+  size = banded_layout.size_below(intake.buffered(), edge) else return
   intake.fill(size, source)
 }
 
@@ -228,15 +228,15 @@ fn BandedUnpacker.read_band(edit self, edit intake: Intake, above: ProofOnly<Lis
     fails Damaged {
   proved require has_read(intake, @edge, above) and @edge.y < @edge.height
   proved require intake.has_ended
-    or band_format.damage_in_band(intake.buffered(), @edge) != :truncated
+    or banded_format.damage_in_band(intake.buffered(), @edge) != :truncated
   claim intake.received() == (old intake).received()
   claim @edge.width == old @edge.width and @edge.height == old @edge.height
   claim if fails Damaged(damage) { shows(intake, damage, above) }
   claim if succeeds { @edge.y > old @edge.y and @is_at(intake, old @edge.y, above) }
 
-  proof band_format.reached_with_more(intake.consumed, @edge, above, intake.buffered())
-  Band { rows, bottom, size } = band.read_below(intake.buffered(), @edge, Strip.whole())
-  proof band_format.a_band_is_read(intake.consumed, @edge, above, intake.buffered())
+  proof banded_format.reached_with_more(intake.consumed, @edge, above, intake.buffered())
+  Band { rows, bottom, size } = banded_layout.read_below(intake.buffered(), @edge, Strip.whole())
+  proof banded_format.a_band_is_read(intake.consumed, @edge, above, intake.buffered())
   intake.consume(size)
   (@edge, @rows) = (bottom, rows)
 }

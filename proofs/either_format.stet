@@ -1,4 +1,4 @@
-part of forms
+part of either_format
 
 // Each form has its own proof of these.
 
@@ -7,7 +7,7 @@ pub proof fn a_picture_reads_back(picture: Picture, band_height: BandHeight?, pa
   claim holds(packed, picture)
 
   if band_height is some(rows) and picture.width > 0 and picture.height > 0 {
-    band_format.a_picture_reads_back(picture.width, picture.height, picture.bytes, rows)
+    banded_format.a_picture_reads_back(picture.width, picture.height, picture.bytes, rows)
   } else {
     format.a_picture_reads_back(picture.width, picture.height, picture.bytes)
   }
@@ -18,7 +18,7 @@ pub proof fn damage_with_more(packed: [u8], more: [u8]) {
   claim damage_in(packed + more) == (damage_in(packed) else :trailing_bytes)
 
   if is_banded(packed) {
-    band_format.damage_with_more(packed, more)
+    banded_format.damage_with_more(packed, more)
   } else {
     format.damage_with_more(packed, more)
   }
@@ -29,7 +29,7 @@ pub proof fn limit_with_more(packed: [u8], more: [u8], max_bytes: Size) {
     is_too_large(packed + more, max_bytes) == is_too_large(packed, max_bytes)
   }
 
-  if band_format.damage_in_header(packed) is none { band_format.header_with_more(packed, more) }
+  if banded_format.damage_in_header(packed) is none { banded_format.header_with_more(packed, more) }
 }
 
 // The changed data fails the checksums that even a strip looks at, and so it's damaged.
@@ -42,9 +42,9 @@ pub proof fn a_changed_byte_shows(packed: [u8], at: Int, byte: u8) {
 
   good_data_is_sealed(packed)
   if is_banded(packed) {
-    band_format.a_changed_byte_unseals(packed, at, byte)
+    banded_format.a_changed_byte_unseals(packed, at, byte)
   } else {
-    container.a_changed_byte_unseals(packed, at, byte)
+    unbanded_layout.a_changed_byte_unseals(packed, at, byte)
   }
 
   if damage_in(changed) is none { good_data_is_sealed(changed) }
@@ -57,7 +57,7 @@ proof fn good_data_is_sealed(packed: [u8]) {
   claim packed.size >= 8 and packed[3] == if is_banded(packed) { '2' } else { '1' }
 
   if is_banded(packed) {
-    band_format.good_data_is_sealed(packed)
+    banded_format.good_data_is_sealed(packed)
   } else {
     format.good_data_is_sealed(packed)
   }
