@@ -1,17 +1,16 @@
 // The banded form, written out for the claims to use. None of it runs. banded_layout.stet describes
-// a band's bytes, and format.stet says what its coded dots mean.
+// a band's bytes, and dots_format.stet says what its coded dots mean.
 //
-// Like format.stet, it calls none of the code that it judges, and keeps its own copy of each
+// Like dots_format.stet, it calls none of the code that it judges, and keeps its own copy of each
 // number.
 
-part proofs/banded_round_trip, proofs/banded_seals, proofs/banded_more_data, proofs/banded_as_packed
+part proofs/banded_as_packed, proofs/banded_more_data, proofs/banded_round_trip, proofs/banded_seals
 
 import crc
 import ./banded_layout { BandHeight, Edge }
+import ./dots_format { Packing, Unpacking }
 import ./failures { Damaged }
-import ./format { Bounds, Packing, Unpacking, Writer }
 import ./picture { Side, are_clean, are_rows, row_in }
-import ./unbanded_layout { sealed }
 
 pub spec fn ends_with_marker(bytes: [u8]) -> Bool {
   end = bytes.size
@@ -44,13 +43,11 @@ pub spec fn band_form(top: Edge, bottom: Edge, body: [u8]) -> [u8] {
     + big_endian_bytes(bottom.checksum, 4)
     + big_endian_bytes(body.size, 8)
     + big_endian_bytes(crc.crc32_of(0, body), 4)
-  sealed(fields) + "WCB2" + body
+  fields + big_endian_bytes(crc.crc32_of(0, fields), 4) + "WCB2" + body
 }
 
 // A band's dots are coded with nothing learned, and nothing above them.
-pub spec fn fresh_packing() -> Packing {
-  Packing { ..Packing.at_first(0, 0), writer: Writer { bounds: Bounds.at_first(), bytes: [] } }
-}
+pub spec fn fresh_packing() -> Packing { Packing.at_first([]) }
 
 // How far packing has got, after `y` rows. `written` has the bands above `top`.
 pub spec data Banding {

@@ -5,7 +5,7 @@
 // ends of the interval agree on it. So a byte that's been written never changes, and there's no
 // carry to keep track of.
 
-import ./format { Bounds, Reader, Writer }
+import ./dots_format { Bounds, Reader, Writer }
 
 // A color is a mask, so that code can choose by it without a branch.
 pub type Color = i8 where -1 <= it <= 0

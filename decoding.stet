@@ -59,10 +59,10 @@ pub fn decode_rows(
         checksum == crc.crc32_of(checksum_above, first.first_rows(width, y))
       }
 
-      proof format.short_rows_stay_short(first, width, y + 1, depth)
+      proof dots_format.short_rows_stay_short(first, width, y + 1, depth)
       model.decode_to(row_size(width), edit decoder, edit input) catch _ { return none }
       proof {
-        format.rows_only_grow(first, width, y, y)
+        dots_format.rows_only_grow(first, width, y, y)
         parts_join(strip, first.first_rows(width, y), model.row, width, y)
         picture.rows_join(rows, model.row, width, strip.count_above(y), 1)
       }
@@ -73,7 +73,7 @@ pub fn decode_rows(
     }
   }
 
-  proof format.empty_rows_read_nothing(first, depth)
+  proof dots_format.empty_rows_read_nothing(first, depth)
   if keeps_all { checksum = crc.crc32(checksum, rows) }
   Decoded { rows, used: input.used, checksum }
 }
@@ -99,12 +99,12 @@ pub simd fn Model.decode_to(edit self, end: Size, edit decoder: Decoder, edit in
 
     spec start = @dots_in(@row.size)
     @decode_solid(end, edit decoder, proof_only(input.unread()))
-    proof format.unpackings_join(first, start - first.x, @dots_in(@row.size) - start)
+    proof dots_format.unpackings_join(first, start - first.x, @dots_in(@row.size) - start)
     if @row.size < end {
       spec middle = @dots_in(@row.size)
-      proof format.unpackings_join(first, middle - first.x, @dots_in(end) - middle)
+      proof dots_format.unpackings_join(first, middle - first.x, @dots_in(end) - middle)
       @decode_mixed(end, edit decoder, edit input)
-      proof format.unpackings_join(first, middle - first.x, @dots_in(@row.size) - middle)
+      proof dots_format.unpackings_join(first, middle - first.x, @dots_in(@row.size) - middle)
     }
   }
 }
@@ -208,7 +208,7 @@ inline fn Model.decode_mixed(edit self, end: Size, edit decoder: Decoder, edit i
   }
 
   spec read = min(count, most)
-  proof format.short_stays_short(before, read, @dots_in(end) - before.x)
+  proof dots_format.short_stays_short(before, read, @dots_in(end) - before.x)
   @tables.decode_span(min(count, most), @left(), edit decoder, edit input, proof_only(before))
   for first in 0..count by block_dots {
     invariant first % block_dots == 0 and @row.size == start + first / 8
@@ -227,7 +227,7 @@ inline fn Model.decode_mixed(edit self, end: Size, edit decoder: Decoder, edit i
   prove every x in 0..8 * start { dot_at(@row, x) == dot_at(before.rows.row, x) }
   prove every i in 0..read { dot_at(@row, 8 * start + i) == before.after(i).is_black() }
   if @row.size == row_size(@width) { clear_spare_bits(edit @row, @width) }
-  proof format.row_is_its_dots(before, read, @row)
+  proof dots_format.row_is_its_dots(before, read, @row)
 }
 
 // Returns whether a solid area has lately gone on in its color for 15 dots out of 16. If it hasn't,
@@ -376,7 +376,7 @@ inline fn Tables.decode_streak(
     decreases count - next.at
 
     proof {
-      format.short_stays_short(before, next.at + 1, count)
+      dots_format.short_stays_short(before, next.at + 1, count)
       prove chance_of(next.estimate) == before.after(next.at).chance()
       prove before.after(next.at + 1) == before.after(next.at).next()
       if next.at + 1 < count {

@@ -5,16 +5,15 @@ part proofs/either_format
 import ./banded_format
 import ./banded_layout { BandHeight }
 import ./failures { Damaged }
-import ./format
 import ./picture as pictures { Picture, Side }
-import ./unbanded_layout
+import ./unbanded_format
 
 // A picture with no dots has no bands.
 pub spec fn packed_form(picture: Picture, band_height: BandHeight?) -> [u8] {
   if band_height is some(rows) and picture.width > 0 and picture.height > 0 {
     banded_format.packed_form(picture.width, picture.height, picture.bytes, rows)
   } else {
-    format.packed_form(picture.width, picture.height, picture.bytes)
+    unbanded_format.packed_form(picture.width, picture.height, picture.bytes)
   }
 }
 
@@ -26,7 +25,7 @@ pub spec fn width_in(packed: [u8]) -> Side {
   if is_banded(packed) {
     banded_format.top_in(packed).width
   } else {
-    unbanded_layout.width_in(packed)
+    unbanded_format.width_in(packed)
   }
 }
 
@@ -34,16 +33,20 @@ pub spec fn height_in(packed: [u8]) -> Side {
   if is_banded(packed) {
     banded_format.top_in(packed).height
   } else {
-    unbanded_layout.height_in(packed)
+    unbanded_format.height_in(packed)
   }
 }
 
 pub spec fn rows_in(packed: [u8]) -> [u8] {
-  if is_banded(packed) { banded_format.rows_in(packed) } else { format.rows_in(packed) }
+  if is_banded(packed) { banded_format.rows_in(packed) } else { unbanded_format.rows_in(packed) }
 }
 
 pub spec fn damage_in(packed: [u8]) -> Damaged? {
-  if is_banded(packed) { banded_format.damage_in(packed) } else { format.damage_in(packed) }
+  if is_banded(packed) {
+    banded_format.damage_in(packed)
+  } else {
+    unbanded_format.damage_in(packed)
+  }
 }
 
 // The packed bytes pass their own checksums. Only decoding them can show whether their rows do.
@@ -51,7 +54,7 @@ pub spec fn is_sealed(packed: [u8]) -> Bool {
   if is_banded(packed) {
     banded_format.is_sealed(packed)
   } else {
-    unbanded_layout.is_sealed(packed)
+    unbanded_format.is_sealed(packed)
   }
 }
 
@@ -59,7 +62,7 @@ pub spec fn is_too_large(packed: [u8], max_bytes: Size) -> Bool {
   if is_banded(packed) {
     banded_format.is_too_large(packed, max_bytes)
   } else {
-    unbanded_layout.is_too_large(packed, max_bytes)
+    unbanded_format.is_too_large(packed, max_bytes)
   }
 }
 

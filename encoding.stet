@@ -35,7 +35,7 @@ pub simd fn Model.encode_row(edit self, row: [u8], edit encoder: Encoder, edit o
 
     spec before = at
     at += @encode_solid(at, edit encoder, proof_only(first.after(8 * at)))
-    proof format.packings_join(first, 8 * before, 8 * (at - before))
+    proof dots_format.packings_join(first, 8 * before, 8 * (at - before))
     if at < row.size {
       at += @encode_mixed(at, edit encoder, edit output, proof_only(first.after(8 * at)))
     }

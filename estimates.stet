@@ -6,7 +6,7 @@
 part proofs/estimates
 
 import ./coder { Chance, Color, black }
-import ./format { Learned, chance_from, moved }
+import ./dots_format { Learned, chance_from, moved }
 
 // A dot's twelve neighbours, as bits in reading order.
 pub type Pattern = u16 where it < pattern_count

@@ -17,11 +17,9 @@ part decoding, encoding, proofs/solid_areas, proofs/windows
 import crc
 import masks
 import ./coder { Color, Decoder, Encoder, Input, black, white, window_size }
+import ./dots_format { Learned, Packing, Rows, Unpacking, around, bit_at }
 import ./estimates { Estimate, Estimates, Pattern, chance_of, estimate_after }
-import ./format { Bounds, Learned, Packing, Rows, Unpacking, around, bit_at }
-import ./picture {
-  Side, are_clean, are_rows, byte_at, clear_spare_bits, dot_at, is_clean, row_size,
-}
+import ./picture { Side, are_rows, byte_at, clear_spare_bits, dot_at, is_clean, row_size }
 import ./solid { Crossing, range_after }
 import ./strip { Strip, parts_join }
 

@@ -3,9 +3,9 @@
 import ./banded_format { Banding }
 import ./banded_layout { BandHeight }
 import ./banded_packing { BandedPacker, band_height_for }
-import ./format { Packing }
+import ./dots_format { Packing }
 import ./picture { Side, is_clean, row_size }
-import ./unbanded_layout
+import ./unbanded_format
 import ./unbanded_packing { UnbandedPacker }
 
 // The packed data is what `add_row` returns for each row, and then what `finish` returns. A Packer
@@ -45,7 +45,7 @@ pub fn Packer.new(width: Side, height: Side, band_height: BandHeight? = none) ->
   claim if band_height is some(rows) and width > 0 and height > 0 {
     result.banding() == Banding.at_first(width, height, rows)
   } else {
-    result.is_at([], [], Packing.at_first(width, height))
+    result.is_at([], [], unbanded_format.first_packing(width, height))
   }
 
   form: FormPacker = if band_height_for(width, height, band_height) is some(rows) {
@@ -84,7 +84,7 @@ pub fn Packer.finish(take self) -> List<u8> {
 
   claim if old @form is :unbanded(before) {
     before.returned + result
-      == unbanded_layout.with_trailer(before.packing().writer.finished(), before.all_rows)
+      == unbanded_format.with_trailer(before.packing().writer.finished(), before.all_rows)
   } else {
     result == []
   }

@@ -3,10 +3,10 @@
 import streams
 import ./banded_format { Banding }
 import ./either_format
-import ./format
 import ./mishap { Mishap }
 import ./salvaged { is_lost }
 import ./unbanded_detection
+import ./unbanded_format
 import ./woodcut {
   BandHeight, Damaged, Packer, Picture, Salvaged, TooLarge, Unpacker, pack, salvage, unpack,
   unpack_strip,
@@ -148,7 +148,7 @@ pub fn a_changed_byte_costs_its_band(
   spec is_in_only_header = at < 48 and picture.height <= band_height
   spec is_either_form = changed.size >= 4
     and (changed[..4] == "WCT2".bytes or changed[..4] == "WCB1".bytes)
-    and format.damage_in("WCT1" + changed[4..]) is none
+    and unbanded_format.damage_in("WCT1" + changed[4..]) is none
   claim fails == (is_in_only_header or is_either_form)
   claim if succeeds {
     result.picture.width == picture.width and result.picture.height == picture.height
@@ -202,7 +202,7 @@ pub proof fn a_changed_byte_is_not_salvaged(
   either_format.a_picture_reads_back(picture, none, packed)
   either_format.a_changed_byte_shows(packed, at, changed[at])
   prove changed.with_item_at(at, packed[at]) == packed
-  format.a_picture_reads_back(picture.width, picture.height, picture.bytes)
+  unbanded_format.a_picture_reads_back(picture.width, picture.height, picture.bytes)
   if at < 16 {
     unbanded_detection.a_byte_mends_it(changed, at, packed[at], max_bytes)
   }
@@ -214,7 +214,7 @@ pub fn pack_rows(picture: Picture) -> List<u8> {
   claim never panics
   claim result == pack(picture)
 
-  spec first = format.Packing.at_first(picture.width, picture.height)
+  spec first = unbanded_format.first_packing(picture.width, picture.height)
   var rows = Packer.new(picture.width, picture.height), packed = List<u8>()
   for y in 0..picture.height {
     invariant rows.is_at(
@@ -236,7 +236,7 @@ pub fn pack_rows_in_bands(picture: Picture, band_height: BandHeight) -> List<u8>
   claim never panics
   claim result == pack(picture, band_height)
 
-  spec first = format.Packing.at_first(picture.width, picture.height)
+  spec first = unbanded_format.first_packing(picture.width, picture.height)
   spec bands = Banding.at_first(picture.width, picture.height, band_height)
   var rows = Packer.new(picture.width, picture.height, band_height), packed = List<u8>()
   for y in 0..picture.height {

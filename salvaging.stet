@@ -11,14 +11,14 @@ import ./mishap { Mishap, has_own_rows, is_all_but_band }
 import ./picture { Picture, Side, are_rows, row_in, row_size }
 import ./salvaged { RowRange, Salvaged, are_apart, is_found, is_laid_out, is_lost, vouches_for }
 import ./unbanded_detection { has_unbanded_header, is_nearly_unbanded, is_unbanded_but_for_a_byte }
-import ./unbanded_layout
+import ./unbanded_format
 
 // Takes data that unpacking has called damaged. Returns none if it's a picture without bands, or if
 // no band's header is intact.
 pub fn recover(packed: [u8], max_bytes: Size) -> Salvaged? fails TooLarge {
   claim terminates
   claim never panics
-  claim if unbanded_layout.damage_in_header(packed) is none
+  claim if unbanded_format.damage_in_header(packed) is none
       or is_nearly_unbanded(packed, max_bytes) {
     succeeds and result is none
   }
@@ -38,7 +38,7 @@ pub fn recover(packed: [u8], max_bytes: Size) -> Salvaged? fails TooLarge {
         and if result is some(found) {
           not mishap.hides_size() and is_all_but_band(found, mishap)
         } else {
-          mishap.hides_size() or unbanded_layout.damage_in_header(packed) is none
+          mishap.hides_size() or unbanded_format.damage_in_header(packed) is none
         }
     }
   }

@@ -6,10 +6,10 @@
 part proofs/solid
 
 import ./coder { Chance, Color, black, share, white }
+import ./dots_format { chance_from, share_of }
 import ./estimates {
   Estimate, after_sure_bytes, chance_of, estimate_after, is_sure, settled_step, surest_chance,
 }
-import ./format { chance_from, share_of }
 import ./leap { least_leap_range, likely_strides, most_strides, stride_dots }
 
 const stride_size = stride_dots / 8

@@ -9,8 +9,8 @@ part proofs/unbanded_detection
 import ./banded_format
 import ./either_format
 import ./failures { TooLarge }
-import ./format
 import ./strip { Strip }
+import ./unbanded_format
 import ./unbanded_layout
 import ./unbanded_unpacking
 
@@ -84,6 +84,7 @@ spec fn can_be_mended_at(packed: [u8], at: Int, max_bytes: Size) -> Bool {
 spec fn passes_as_unbanded(packed: [u8], max_bytes: Size) -> Bool {
   opaque
 
-  unbanded_layout.is_sealed(packed)
-    and (unbanded_layout.is_too_large(packed, max_bytes) or format.damage_in(packed) is none)
+  unbanded_format.is_sealed(packed)
+    and (unbanded_format.is_too_large(packed, max_bytes)
+      or unbanded_format.damage_in(packed) is none)
 }

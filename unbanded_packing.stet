@@ -2,9 +2,10 @@
 
 import crc
 import ./coder { Encoder }
-import ./format { Packing }
+import ./dots_format { Packing }
 import ./model { Model }
 import ./picture { Picture, Side, is_clean, row_size }
+import ./unbanded_format
 import ./unbanded_layout { Checksums }
 
 // This doesn't use an UnbandedPacker, which updates two checksums and hands over its bytes at every
@@ -12,9 +13,9 @@ import ./unbanded_layout { Checksums }
 pub fn pack(picture: Picture) -> List<u8> {
   claim terminates
   claim never panics
-  claim result == format.packed_form(picture.width, picture.height, picture.bytes)
+  claim result == unbanded_format.packed_form(picture.width, picture.height, picture.bytes)
 
-  spec first = Packing.at_first(picture.width, picture.height)
+  spec first = unbanded_format.first_packing(picture.width, picture.height)
   var model = Model.new(picture.width), encoder = Encoder.new(), packed = List<u8>()
   unbanded_layout.put_header(edit packed, picture.width, picture.height)
   if picture.width > 0 {
@@ -25,7 +26,7 @@ pub fn pack(picture: Picture) -> List<u8> {
     }
   }
 
-  proof format.empty_rows_write_nothing(first, picture.bytes, picture.height)
+  proof dots_format.empty_rows_write_nothing(first, picture.bytes, picture.height)
   encoder.finish(edit packed)
   checksums = Checksums.of(crc.crc32(0, picture.bytes), packed)
   packed.extend(checksums.trailer())
@@ -52,7 +53,7 @@ pub spec fn UnbandedPacker.packing(self) -> Packing {
 
 pub fn UnbandedPacker.new(width: Side, height: Side) -> UnbandedPacker {
   claim result.width() == width and result.all_rows == [] and result.returned == []
-  claim result.packing() == Packing.at_first(width, height)
+  claim result.packing() == unbanded_format.first_packing(width, height)
 
   var output = List<u8>()
   unbanded_layout.put_header(edit output, width, height)
@@ -76,7 +77,7 @@ pub fn UnbandedPacker.add_row(edit self, row: [u8]) -> List<u8> {
 
   spec before = @model.packing(@encoder, @output)
   @model.encode_row(row, edit @encoder, edit @output)
-  proof format.a_row_only_adds(before, @model.row, @width(), @returned)
+  proof dots_format.a_row_only_adds(before, @model.row, @width(), @returned)
   @checksums.add_rows(@model.row)  // This has none of the spare bits that `row` may have.
   @all_rows = proof_only(@all_rows + @model.row)
   @checksums.add_packed(@output)
@@ -87,11 +88,11 @@ pub fn UnbandedPacker.add_row(edit self, row: [u8]) -> List<u8> {
 // Returns the last of the packed bytes.
 pub fn UnbandedPacker.finish(take self) -> List<u8> {
   claim old @returned + result
-    == unbanded_layout.with_trailer((old self).packing().writer.finished(), old @all_rows)
+    == unbanded_format.with_trailer((old self).packing().writer.finished(), old @all_rows)
 
   @encoder.finish(edit @output)
   @checksums.add_packed(@output)
-  proof unbanded_layout.pieces_add_up(@returned, @output)
+  proof crc.crc32_of_concatenation(0, @returned, @output)
   @output.extend(@checksums.trailer())
   @output
 }

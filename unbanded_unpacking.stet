@@ -1,34 +1,35 @@
 // Unpacks a picture that has no bands.
 
 import ./coder { Decoder, Input, window_size }
+import ./dots_format { Unpacking }
 import ./failures { Damaged, TooLarge }
-import ./format { Unpacking }
 import ./intake { Intake, RowOutcome }
 import ./model { Model, decode_rows }
 import ./picture { Picture, Side, row_size }
 import ./strip { Strip }
+import ./unbanded_format
 import ./unbanded_layout { Checksums, Header, header_size, trailer_size }
 
 // Returns the strip's rows, which may be all of them.
 pub fn unpack(packed: [u8], strip: Strip, max_bytes: Size) -> Picture fails Damaged | TooLarge {
-  spec height_in = unbanded_layout.height_in(packed)
+  spec height_in = unbanded_format.height_in(packed)
 
   claim terminates
   claim never panics
-  claim (fails TooLarge) == unbanded_layout.is_too_large(packed, max_bytes)
-  claim if fails Damaged(damage) { format.damage_in(packed) == damage }
+  claim (fails TooLarge) == unbanded_format.is_too_large(packed, max_bytes)
+  claim if fails Damaged(damage) { unbanded_format.damage_in(packed) == damage }
   claim if succeeds {
-    unbanded_layout.is_sealed(packed)
-      and result.width == unbanded_layout.width_in(packed)
+    unbanded_format.is_sealed(packed)
+      and result.width == unbanded_format.width_in(packed)
       and result.height == strip.count_above(height_in)
-      and result.bytes == strip.part_of(format.rows_in(packed), result.width, 0)
+      and result.bytes == strip.part_of(unbanded_format.rows_in(packed), result.width, 0)
   }
 
   // With all the rows, no damage goes unseen.
   claim if succeeds and strip.covers(height_in) {
-    format.damage_in(packed) is none
-      and result.bytes == format.rows_in(packed)
-      and unbanded_layout.is_intact(packed, result.width, result.height, result.bytes)
+    unbanded_format.damage_in(packed) is none
+      and result.bytes == unbanded_format.rows_in(packed)
+      and unbanded_format.is_intact(packed, result.width, result.height, result.bytes)
   }
 
   Header { width, height } = unbanded_layout.read_header(packed)
@@ -40,15 +41,15 @@ pub fn unpack(packed: [u8], strip: Strip, max_bytes: Size) -> Picture fails Dama
     strip.depth_in(height) < height and width > 0 and unbanded_layout.has_good_seal(packed)
   depth = if can_stop_early { strip.depth_in(height) } else { height }
   proof if packed.size >= 24 {
-    format.short_rows_stay_short(Unpacking.at_first(packed[16..]), width, depth, height)
+    dots_format.short_rows_stay_short(Unpacking.at_first(packed[16..]), width, depth, height)
   }
 
   decoded = decode_rows(width, depth, packed[header_size..], strip) else fail Damaged.truncated
-  proof format.rows_only_grow(Unpacking.at_first(packed[16..]), width, depth, height)
+  proof dots_format.rows_only_grow(Unpacking.at_first(packed[16..]), width, depth, height)
   if depth == height {
     end = header_size + decoded.used
     checksums = Checksums.of(decoded.checksum, packed[..end])
-    proof unbanded_layout.damage_is_found(checksums, format.rows_in(packed), packed, end)
+    proof unbanded_layout.damage_is_found(checksums, unbanded_format.rows_in(packed), packed, end)
     if checksums.damage_in(packed[end..]) is some(damage) { fail damage }
   }
 
@@ -68,17 +69,17 @@ data Start { width: Side, height: Side, decoder: Decoder }
 // Reads the bytes that packed data starts with.
 fn read_start(bytes: [u8], max_bytes: Size) -> Start fails Damaged | TooLarge {
   claim if fails Damaged(damage) {
-    format.damage_in(bytes) == damage and (damage != :truncated or bytes.size < start_size)
+    unbanded_format.damage_in(bytes) == damage and (damage != :truncated or bytes.size < start_size)
   }
 
-  claim (fails TooLarge) == unbanded_layout.is_too_large(bytes, max_bytes)
+  claim (fails TooLarge) == unbanded_format.is_too_large(bytes, max_bytes)
   claim if succeeds {
-    bytes.size >= start_size and unbanded_layout.damage_in_header(bytes) is none
+    bytes.size >= start_size and unbanded_format.damage_in_header(bytes) is none
   }
 
   claim if succeeds {
-    result.width == unbanded_layout.width_in(bytes)
-      and result.height == unbanded_layout.height_in(bytes)
+    result.width == unbanded_format.width_in(bytes)
+      and result.height == unbanded_format.height_in(bytes)
   }
 
   claim if succeeds {
@@ -104,14 +105,15 @@ pub fn UnbandedUnpacker.width(self) -> Side { @model.width }
 
 // The data really has this damage. It only counts as truncated if the source has no more.
 pub spec fn shows(intake: Intake, damage: Damaged) -> Bool {
-  format.damage_in(intake.received()) == damage and (damage != :truncated or intake.has_ended)
+  unbanded_format.damage_in(intake.received()) == damage
+    and (damage != :truncated or intake.has_ended)
 }
 
 // The source has no more, and what it gave is a whole packed picture with these rows.
 spec fn is_whole(intake: Intake, rows: [u8]) -> Bool {
   intake.has_ended
-    and format.damage_in(intake.received()) is none
-    and rows == format.rows_in(intake.received())
+    and unbanded_format.damage_in(intake.received()) is none
+    and rows == unbanded_format.rows_in(intake.received())
 }
 
 // It has read just what the format says, down to row `y`, and if it has read every dot, the data is
@@ -119,13 +121,15 @@ spec fn is_whole(intake: Intake, rows: [u8]) -> Bool {
 pub spec fn UnbandedUnpacker.is_at(self, intake: Intake, y: Int, returned: [u8]) -> Bool {
   consumed = intake.consumed
   decoded = returned + (if @model.row.size == row_size(@model.width) { @model.row } else { [] })
-  format.is_reached(consumed, y, @model.unpacking(@decoder, []))
-    and @model.width == unbanded_layout.width_in(consumed)
-    and @height == unbanded_layout.height_in(consumed)
-    and returned == format.rows_above(consumed, y)
+  unbanded_format.is_reached(consumed, y, @model.unpacking(@decoder, []))
+    and @model.width == unbanded_format.width_in(consumed)
+    and @height == unbanded_format.height_in(consumed)
+    and returned == unbanded_format.rows_above(consumed, y)
     and @checksums.are_of(decoded, consumed)
     and (@model.width > 0 and y < @height
-      or is_whole(intake, decoded) and format.ends_dots(consumed, decoded) and @model.row.size == 0)
+      or is_whole(intake, decoded)
+        and unbanded_format.ends_dots(consumed, decoded)
+        and @model.row.size == 0)
 }
 
 // Consumes all that comes before the first dot.
@@ -140,7 +144,7 @@ pub fn UnbandedUnpacker.open<E>(
   claim (old intake).buffered().size >= start_size or intake.received() == (old intake).received()
   claim if fails Damaged(damage) { shows(intake, damage) }
   claim if fails Damaged(_) or fails TooLarge(_) {
-    (fails TooLarge) == unbanded_layout.is_too_large(intake.received(), max_bytes)
+    (fails TooLarge) == unbanded_format.is_too_large(intake.received(), max_bytes)
   }
 
   claim if succeeds {
@@ -150,7 +154,7 @@ pub fn UnbandedUnpacker.open<E>(
   claim if succeeds { result.is_at(intake, 0, []) }
 
   Start { width, height, decoder } = read_start(intake.buffered(), max_bytes)
-  proof format.the_start_is_read(intake.buffered())
+  proof unbanded_format.the_start_is_read(intake.buffered())
   checksums = Checksums.of(0, intake.buffered()[..start_size])
   intake.consume(start_size)
 
@@ -159,7 +163,7 @@ pub fn UnbandedUnpacker.open<E>(
     if damage_at_end(edit intake, checksums, proof_only([]), source) is some(damage) { fail damage }
   }
 
-  prove format.rows_above(intake.consumed, 0) == []
+  prove unbanded_format.rows_above(intake.consumed, 0) == []
   UnbandedUnpacker { height, model: Model.new(width), decoder, checksums }
 }
 
@@ -170,7 +174,7 @@ pub fn UnbandedUnpacker.read_row<E>(
   y: Side,
   source: fn() -> List<u8>? fails E,
 ) -> RowOutcome fails E {
-  spec returned = format.rows_above(old intake.consumed, y)
+  spec returned = unbanded_format.rows_above(old intake.consumed, y)
 
   proved require @is_at(intake, y, returned) and y < @height
   claim (old intake).received().is_prefix_of(intake.received())
@@ -195,7 +199,7 @@ pub fn UnbandedUnpacker.read_row<E>(
   }
 
   spec row_end = @model.unpacking(@decoder, [])
-  proof format.a_row_is_read(intake.consumed, y, row_end)
+  proof unbanded_format.a_row_is_read(intake.consumed, y, row_end)
   if @model.width > 0 and y == @height - 1 {
     spec rows = returned + @model.row
     if damage_at_end(edit intake, @checksums, proof_only(rows), source) is some(damage) {
@@ -215,7 +219,7 @@ pub fn UnbandedUnpacker.read_row<E>(
 fn UnbandedUnpacker.decode_to(edit self, end: Size, edit intake: Intake, y: ProofOnly<Int>) {
   require @model.row.size < end <= row_size(@model.width)
 
-  spec returned = format.rows_above(old intake.consumed, y)
+  spec returned = unbanded_format.rows_above(old intake.consumed, y)
 
   // If the bytes run out, it isn't for want of asking.
   proved require intake.has_ended or intake.buffered().size >= 64 * (end - @model.row.size)
@@ -226,7 +230,7 @@ fn UnbandedUnpacker.decode_to(edit self, end: Size, edit intake: Intake, y: Proo
   claim if succeeds { @is_at(intake, y, returned) and @model.row.size == end }
 
   spec now = @model.unpacking(@decoder, [])
-  proof format.running_short_is_truncation(
+  proof unbanded_format.running_short_is_truncation(
     intake.consumed,
     y,
     now,
@@ -237,7 +241,7 @@ fn UnbandedUnpacker.decode_to(edit self, end: Size, edit intake: Intake, y: Proo
 
   var input = Input { bytes: intake.buffered(), used: 0 }
   @model.decode_to(end, edit @decoder, edit input)
-  proof format.a_stretch_is_read(
+  proof unbanded_format.a_stretch_is_read(
     intake.consumed,
     y,
     now,
@@ -258,7 +262,8 @@ fn damage_at_end<E>(
   rows: ProofOnly<List<u8>>,
   source: fn() -> List<u8>? fails E,
 ) -> Damaged? fails E {
-  proved require format.ends_dots(intake.consumed, rows) and checksums.are_of(rows, intake.consumed)
+  proved require unbanded_format.ends_dots(intake.consumed, rows)
+    and checksums.are_of(rows, intake.consumed)
   claim intake.consumed == old intake.consumed
   claim (old intake).buffered().is_prefix_of(intake.buffered())
   claim if succeeds {
@@ -267,7 +272,7 @@ fn damage_at_end<E>(
 
   intake.fill(trailer_size + 1, source)  // One more byte shows whether the data ends there.
   proof {
-    format.only_the_trailer_is_left(intake.consumed, rows, intake.buffered())
+    unbanded_format.only_the_trailer_is_left(intake.consumed, rows, intake.buffered())
     unbanded_layout.damage_is_found(checksums, rows, intake.received(), intake.consumed.size)
   }
 

@@ -16,7 +16,7 @@ import ./salvaged
 import ./salvaging
 import ./strip { Strip }
 import ./unbanded_detection { is_nearly_unbanded }
-import ./unbanded_layout
+import ./unbanded_format
 import ./unbanded_packing
 import ./unbanded_unpacking
 import ./unpacker
@@ -62,7 +62,7 @@ pub fn unpack(packed: [u8], max_bytes: Size = system.default_decode_limit) -> Pi
 
   // Without bands, data is only accepted if all three checksums match, and nothing follows them.
   claim if succeeds and not either_format.is_banded(packed) {
-    unbanded_layout.is_intact(packed, result.width, result.height, result.bytes)
+    unbanded_format.is_intact(packed, result.width, result.height, result.bytes)
   }
 
   // It refuses just what the format refuses, or what's too large, and reads the rest as it says.
@@ -142,12 +142,12 @@ pub fn salvage(packed: [u8], max_bytes: Size = system.default_decode_limit) -> S
 
   // It makes up no rows, and gives a picture without bands whole or not at all.
   claim if succeeds and result.is_damaged {
-    result.is_from(packed) and unbanded_layout.damage_in_header(packed) is not none
+    result.is_from(packed) and unbanded_format.damage_in_header(packed) is not none
   }
 
   claim if not either_format.is_too_large(packed, max_bytes)
       and either_format.damage_in(packed) is not none
-      and (unbanded_layout.damage_in_header(packed) is none
+      and (unbanded_format.damage_in_header(packed) is none
         or is_nearly_unbanded(packed, max_bytes)) {
     fails Damaged
   }

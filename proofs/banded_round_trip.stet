@@ -41,10 +41,10 @@ proof fn a_band_reads_back(top: Edge, bottom: Edge, below: [u8]) {
   claim damage_in_band(bytes, top) is none and size_in(bytes) == bytes.size
   claim bottom_in(bytes) == bottom and rows_in_band(bytes) == rows
 
-  format.rows_write_few_bytes(fresh_packing(), below, top.width, count)
+  dots_format.rows_write_few_bytes(fresh_packing(), below, top.width, count)
   fields_read_back(top, bottom, stuffed(coded))
   stuffing_comes_out(coded)
-  format.bare_rows_read_back(fresh_packing(), below, top.width, count)
+  dots_format.coded_rows_read_back([], below, top.width, count, [])
 }
 
 spec fn Banding.size_above(self) -> Int { @top.y * ((@top.width + 7) / 8) }
@@ -81,7 +81,7 @@ proof fn a_row_is_banded(now: Banding, bytes: [u8]) {
   prove packing == fresh_packing().after_rows(below, width, count)
   if next.top.y > now.top.y {
     added = band_form(now.top, next.top, stuffed(packing.writer.finished()))
-    unbanded_layout.pieces_add_up(above, rows)
+    crc.crc32_of_concatenation(0, above, rows)
     a_band_reads_back(now.top, next.top, below)
     a_band_is_read(now.written, now.top, above, added)
   }
@@ -129,6 +129,6 @@ pub proof fn a_band_has_its_rows(bytes: [u8]) {
 
   coded = unstuffed(body_in(bytes))
   if coded.size >= 8 {
-    format.rows_only_grow(Unpacking.at_first(coded), top.width, 0, count)
+    dots_format.rows_only_grow(Unpacking.at_first(coded), top.width, 0, count)
   }
 }

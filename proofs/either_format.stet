@@ -9,7 +9,7 @@ pub proof fn a_picture_reads_back(picture: Picture, band_height: BandHeight?, pa
   if band_height is some(rows) and picture.width > 0 and picture.height > 0 {
     banded_format.a_picture_reads_back(picture.width, picture.height, picture.bytes, rows)
   } else {
-    format.a_picture_reads_back(picture.width, picture.height, picture.bytes)
+    unbanded_format.a_picture_reads_back(picture.width, picture.height, picture.bytes)
   }
 }
 
@@ -20,7 +20,7 @@ pub proof fn damage_with_more(packed: [u8], more: [u8]) {
   if is_banded(packed) {
     banded_format.damage_with_more(packed, more)
   } else {
-    format.damage_with_more(packed, more)
+    unbanded_format.damage_with_more(packed, more)
   }
 }
 
@@ -44,7 +44,7 @@ pub proof fn a_changed_byte_shows(packed: [u8], at: Int, byte: u8) {
   if is_banded(packed) {
     banded_format.a_changed_byte_unseals(packed, at, byte)
   } else {
-    unbanded_layout.a_changed_byte_unseals(packed, at, byte)
+    unbanded_format.a_changed_byte_unseals(packed, at, byte)
   }
 
   if damage_in(changed) is none { good_data_is_sealed(changed) }
@@ -59,6 +59,6 @@ proof fn good_data_is_sealed(packed: [u8]) {
   if is_banded(packed) {
     banded_format.good_data_is_sealed(packed)
   } else {
-    format.good_data_is_sealed(packed)
+    unbanded_format.good_data_is_sealed(packed)
   }
 }

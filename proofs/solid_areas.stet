@@ -61,7 +61,7 @@ proof fn packing_solid(start: Packing, color: Color, at: Size, size: Size, count
 
   claim start.after(count).learned
     == learned_by(start.learned, color, estimate_after(crossing.estimate, color == black, count))
-  claim start.after(count).writer == format.Writer { ..start.writer, bounds }
+  claim start.after(count).writer == dots_format.Writer { ..start.writer, bounds }
 
   if count > 0 {
     packing_solid(start, color, at, size, count - 1)
@@ -92,7 +92,7 @@ proof fn unpacking_solid(start: Unpacking, color: Color, at: Size, size: Size, c
 
   claim end.learned
     == learned_by(start.learned, color, estimate_after(crossing.estimate, color == black, count))
-  claim end.reader == format.Reader { ..start.reader, bounds }
+  claim end.reader == dots_format.Reader { ..start.reader, bounds }
   claim end.rows.left(end.x) == solid_pattern(color) % 4
   claim every i in 0..count { start.after(i).is_black() == (color == black) }
 
@@ -117,5 +117,5 @@ proof fn solid_bytes_are_read(start: Unpacking, color: Color, row: [u8], size: S
 
   claim row == start.after(8 * size).rows.row
 
-  format.row_is_its_dots(start, 8 * size, row)
+  dots_format.row_is_its_dots(start, 8 * size, row)
 }

@@ -1,4 +1,4 @@
-part of format
+part of dots_format
 
 // Why reading gives back what was written. Each dot narrows the bounds, so the number that's
 // written in the end is within all the bounds on the way. So at each dot, it's in the share of that
@@ -91,66 +91,53 @@ spec fn Packing.moved_down(self, row: [u8]) -> Packing {
   Packing { ..self, rows: @rows.moved_down(row), x: 0 }
 }
 
-proof fn rows_read_back(width: Side, height: Side, bytes: [u8], count: Int, packed: [u8]) {
-  spec packing = Packing.at_first(width, height).after_rows(bytes, width, count)
-  spec first = Unpacking.at_first(packed[16..])
+proof fn rows_read_back(start: [u8], bytes: [u8], width: Side, count: Int, packed: [u8]) {
+  spec packing = Packing.at_first(start).after_rows(bytes, width, count)
+  spec first = Unpacking.at_first(packed[start.size..])
 
-  require packed.size >= 24, 0 <= count, picture.are_clean(bytes, width, count)
+  require packed.size >= start.size + 8, 0 <= count, picture.are_clean(bytes, width, count)
   require count * ((width + 7) / 8) <= bytes.size
   require packing.writer.leads_to(packed)
 
-  claim packed[..16] == unbanded_layout.header(width, height)
+  claim packed[..start.size] == start
   claim first.at_row(width, count).mirrors(packing.moved_down([]), packed)
   claim first.first_rows(width, count) == bytes[..count * ((width + 7) / 8)]
 
   if count > 0 {
     row = row_in(bytes, width, count - 1)
-    last = Packing.at_first(width, height).after_rows(bytes, width, count - 1).moved_down(row)
+    last = Packing.at_first(start).after_rows(bytes, width, count - 1).moved_down(row)
     read = first.at_row(width, count - 1)
-    there_is_always_room(Packing.at_first(width, height), bytes, width, count - 1)
+    there_is_always_room(Packing.at_first(start), bytes, width, count - 1)
     dots_read_back(last, read, width, packed)
-    rows_read_back(width, height, bytes, count - 1, packed)
+    rows_read_back(start, bytes, width, count - 1, packed)
     picture.same_dots_same_row(read.after(width).rows.row, row, width)
   }
 }
 
-// What a picture packs into isn't damaged, and holds that very picture.
-pub proof fn a_picture_reads_back(width: Side, height: Side, bytes: [u8]) {
-  spec packed = packed_form(width, height, bytes)
+proof fn written_bytes_stay(start: [u8], bytes: [u8], width: Side, count: Int) {
+  claim Packing.at_first(start).after_rows(bytes, width, count).writer.bytes.size >= start.size
 
-  require bytes.size == (width + 7) / 8 * height, picture.are_clean(bytes, width, height)
+  if count > 0 { written_bytes_stay(start, bytes, width, count - 1) }
+}
 
-  claim damage_in(packed) is none
-  claim unbanded_layout.width_in(packed) == width and unbanded_layout.height_in(packed) == height
-  claim rows_in(packed) == bytes
+// Whatever comes before the coded dots and after them, they give back their rows, and take just
+// their own bytes.
+pub proof fn coded_rows_read_back(start: [u8], bytes: [u8], width: Side, count: Int, rest: [u8]) {
+  spec writer = Packing.at_first(start).after_rows(bytes, width, count).writer
+  spec packed = writer.finished() + rest
+  spec first = Unpacking.at_first(packed[start.size..])
 
-  header_stays(width, height, bytes, height)
+  require count >= 0, picture.are_clean(bytes, width, count)
+  require count * ((width + 7) / 8) <= bytes.size
+
+  claim packed.size >= start.size + 8 + rest.size and packed[..start.size] == start
+  claim not first.at_row(width, count).reader.is_short
+  claim first.at_row(width, count).reader.unread.size == rest.size
+  claim first.first_rows(width, count) == bytes[..count * ((width + 7) / 8)]
+
+  written_bytes_stay(start, bytes, width, count)
 
   // The last eight coded bytes are the low end of the last bounds, which is within them.
-  prove Packing.at_first(width, height).after_rows(bytes, width, height).writer.leads_to(packed)
-  rows_read_back(width, height, bytes, height, packed)
-}
-
-proof fn header_stays(width: Side, height: Side, bytes: [u8], count: Int) {
-  claim Packing.at_first(width, height).after_rows(bytes, width, count).writer.bytes.size >= 16
-
-  if count > 0 { header_stays(width, height, bytes, count - 1) }
-}
-
-// A band's coded dots have no header before them, and read back just the same.
-pub proof fn bare_rows_read_back(start: Packing, bytes: [u8], width: Side, count: Int) {
-  spec coded = start.after_rows(bytes, width, count).writer.finished()
-  spec end = Unpacking.at_first(coded).at_row(width, count).reader
-
-  require start.behind(unbanded_layout.header(width, 0)) == Packing.at_first(width, 0)
-  require count >= 0,
-    picture.are_clean(bytes, width, count),
-    count * ((width + 7) / 8) <= bytes.size
-
-  claim not end.is_short and end.unread.size == 0
-  claim Unpacking.at_first(coded).first_rows(width, count) == bytes[..count * ((width + 7) / 8)]
-
-  packed = unbanded_layout.header(width, 0) + coded
-  rows_only_add(start, bytes, width, count, unbanded_layout.header(width, 0))
-  rows_read_back(width, 0, bytes, count, packed)
+  prove writer.leads_to(packed)
+  rows_read_back(start, bytes, width, count, packed)
 }

@@ -1,4 +1,4 @@
-part of format
+part of dots_format
 
 pub proof fn packings_join(start: Packing, first: Int, second: Int) {
   require first >= 0, second >= 0
@@ -49,21 +49,6 @@ pub proof fn a_row_only_adds(start: Packing, row: [u8], width: Side, earlier: [u
   claim start.behind(earlier).after_row(row, width) == start.after_row(row, width).behind(earlier)
 
   dots_only_add(Packing { ..start, rows: start.rows.moved_down(row), x: 0 }, width, earlier)
-}
-
-proof fn rows_only_add(start: Packing, bytes: [u8], width: Side, count: Int, earlier: [u8]) {
-  claim start.behind(earlier).after_rows(bytes, width, count)
-    == start.after_rows(bytes, width, count).behind(earlier)
-
-  if count > 0 {
-    rows_only_add(start, bytes, width, count - 1, earlier)
-    a_row_only_adds(
-      start.after_rows(bytes, width, count - 1),
-      row_in(bytes, width, count - 1),
-      width,
-      earlier,
-    )
-  }
 }
 
 // Each byte that's written makes the range 256 times as large, so a dot writes at most eight.
@@ -164,16 +149,33 @@ pub proof fn rows_only_grow(start: Unpacking, width: Side, fewer: Int, count: In
   }
 }
 
-proof fn rows_only_use_bytes(start: Unpacking, width: Side, count: Int) {
+pub proof fn rows_only_use_bytes(start: Unpacking, width: Side, count: Int) {
   claim start.at_row(width, count).reader.unread.size <= start.reader.unread.size
 
   if count > 0 { rows_only_use_bytes(start, width, count - 1) }
 }
 
-pub proof fn good_data_is_sealed(packed: [u8]) {
-  require damage_in(packed) is none
-  claim unbanded_layout.is_sealed(packed)
+// Each byte that's taken makes the range 256 times as large.
+proof fn refilling_takes_few_bytes(start: Reader, most: Int) {
+  require 0 <= most <= 8, start.bounds.range + 1 >= 1 << (64 - 8 * most)
+  require not start.is_short, start.unread.size >= most
+  decreases most
+  claim not start.refilled().is_short and start.refilled().unread.size >= start.unread.size - most
 
-  start = Unpacking.at_first(packed[16..])
-  rows_only_use_bytes(start, unbanded_layout.width_in(packed), unbanded_layout.height_in(packed))
+  if start.bounds.is_settled() { refilling_takes_few_bytes(start.shifted(), most - 1) }
+}
+
+pub proof fn a_dot_takes_at_most_eight_bytes(start: Unpacking, count: Int) {
+  require count >= 0, not start.reader.is_short, start.reader.unread.size >= 8 * count
+  claim not start.after(count).reader.is_short
+  claim start.after(count).reader.unread.size >= start.reader.unread.size - 8 * count
+
+  if count > 0 {
+    a_dot_takes_at_most_eight_bytes(start, count - 1)
+    last = start.after(count - 1)
+    refilling_takes_few_bytes(
+      Reader { ..last.reader, bounds: last.reader.bounds.narrowed(last.is_black(), last.chance()) },
+      8,
+    )
+  }
 }

@@ -1,15 +1,14 @@
 // What the coded dots mean, written out a dot at a time, for the claims to use. None of it runs.
 //
-// The header and the trailer are in unbanded_layout.stet.
+// Both forms code their dots this way. banded_format.stet and unbanded_format.stet say what goes
+// around them, and either_format.stet chooses between those two.
 //
 // It calls none of the code that it judges, and keeps its own copy of each number. Packed data
 // depends on all of it, so if the code and this file disagree, mend the code.
 
-part proofs/format, proofs/more_data, proofs/round_trip, proofs/streaming
+part proofs/dots_format, proofs/dots_more_data, proofs/dots_round_trip
 
-import ./failures { Damaged }
 import ./picture { Side, dot_at, is_clean, row_in }
-import ./unbanded_layout
 
 // The row that's being coded, and the two before it.
 pub spec data Rows { two_above: List<u8>, above: List<u8>, row: List<u8> }
@@ -184,19 +183,14 @@ pub spec fn Packing.after_rows(self, bytes: [u8], width: Side, count: Int) -> Pa
   @after_rows(bytes, width, count - 1).after_row(row_in(bytes, width, count - 1), width)
 }
 
-pub spec fn Packing.at_first(width: Side, height: Side) -> Packing {
+// Takes the bytes that come before the coded dots.
+pub spec fn Packing.at_first(start: [u8]) -> Packing {
   Packing {
     learned: Learned.at_first(),
-    writer: Writer { bounds: Bounds.at_first(), bytes: unbanded_layout.header(width, height) },
+    writer: Writer { bounds: Bounds.at_first(), bytes: start },
     rows: Rows { two_above: [], above: [], row: [] },
     x: 0,
   }
-}
-
-// Returns the bytes that a picture packs into.
-pub spec fn packed_form(width: Side, height: Side, bytes: [u8]) -> [u8] {
-  end = Packing.at_first(width, height).after_rows(bytes, width, height)
-  unbanded_layout.with_trailer(end.writer.finished(), bytes)
 }
 
 // `number` has the eight bytes that line up with the bounds. A reader that has run out of bytes is
@@ -302,22 +296,4 @@ pub spec fn Unpacking.at_first(coded: [u8]) -> Unpacking {
     rows: Rows { two_above: [], above: [], row: [] },
     x: 0,
   }
-}
-
-// Returns the rows that some data holds, if it isn't damaged.
-pub spec fn rows_in(packed: [u8]) -> [u8] {
-  if packed.size < 24 { return [] }
-  Unpacking.at_first(packed[16..])
-    .first_rows(unbanded_layout.width_in(packed), unbanded_layout.height_in(packed))
-}
-
-// Returns what's wrong with some data, or none if it's a packed picture.
-pub spec fn damage_in(packed: [u8]) -> Damaged? {
-  if unbanded_layout.damage_in_header(packed) is some(damage) { return damage }
-  if packed.size < 24 { return :truncated }
-
-  end = Unpacking.at_first(packed[16..])
-    .at_row(unbanded_layout.width_in(packed), unbanded_layout.height_in(packed))
-  if end.reader.is_short { return :truncated }
-  unbanded_layout.damage_in_trailer(packed, end.reader.unread.size, rows_in(packed))
 }
