@@ -158,7 +158,7 @@ pub data Band { rows: List<u8>, bottom: Edge, size: Size }
 
 // Reads the band that `bytes` starts with, which has to be the one below `top`, and keeps the
 // strip's rows. If the band has none of them, its bytes are checked and not decoded.
-pub fn read_below(bytes: [u8], top: Edge, strip: Strip) -> Band fails Damaged {
+pub inline fn read_below(bytes: [u8], top: Edge, strip: Strip) -> Band fails Damaged {
   claim if fails Damaged(damage) { banded_format.damage_in_band(bytes, top) == damage }
   claim if succeeds {
     banded_format.is_sealed_band(bytes) and banded_format.top_in(bytes) == top

@@ -67,8 +67,13 @@ pub fn decode_rows(
         picture.rows_join(rows, model.row, width, strip.count_above(y), 1)
       }
 
-      if keeps_all or strip.first <= y <= strip.last { rows.extend(model.row) }
-      if not keeps_all { checksum = crc.crc32(checksum, model.row) }
+      if keeps_all {
+        rows.extend(model.row)
+      } else {
+        checksum = crc.crc32(checksum, model.row)
+        if strip.first <= y <= strip.last { rows.extend(model.row) }
+      }
+
       model.start_row()
     }
   }

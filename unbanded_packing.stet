@@ -9,7 +9,8 @@ import ./unbanded_format
 import ./unbanded_layout { Checksums }
 
 // This doesn't use an UnbandedPacker, which updates two checksums and hands over its bytes at every
-// row. Doing that once is much faster for a narrow picture. Bands are handed over whole either way.
+// row. That takes about a third longer for a narrow picture. Bands have less to gain, since their
+// bytes are only checked and handed over once for each band.
 pub fn pack(picture: Picture) -> List<u8> {
   claim terminates
   claim never panics

@@ -249,9 +249,8 @@ fn UnbandedUnpacker.decode_to(edit self, end: Size, edit intake: Intake, y: Proo
     intake.buffered(),
     input.used,
   )
-  used = input.used
-  @checksums.add_packed(intake.buffered()[..used])
-  intake.consume(used)
+  @checksums.add_packed(input.bytes[..input.used])
+  intake.consume(input.used)
   if end == row_size(@model.width) { @checksums.add_rows(@model.row) }
 }
 
