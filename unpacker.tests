@@ -1,7 +1,8 @@
 import random
 import streams
 import ./picture { Picture }
-import ./tests/samples { PieceSize, Sample, SmallBandHeight, bands_of }
+import ./tests/reading { PieceSize, next_piece }
+import ./tests/samples { Sample, SmallBandHeight, bands_of }
 import ./woodcut { BandHeight, Packer, pack }
 
 data Hiccup {}
@@ -19,10 +20,7 @@ fn Trickle.next(edit self) -> List<u8>? {
   @calls += 1
   if @calls % 3 == 1 { return some([]) }
   if @calls % 3 == 2 and @can_fail { fail Hiccup {} }
-  if @at == @bytes.size { return none }
-  piece = copy @bytes[@at..].first_items(@piece_size)
-  @at += piece.size
-  piece
+  next_piece(@bytes, edit @at, @piece_size)
 }
 
 fn expect_rows_from_trickle(picture: Picture, piece_size: Size, band_height: BandHeight? = none) {

@@ -5,7 +5,8 @@ import random
 import ../banded_layout { Edge }
 import ../model { Decoded, decode_rows }
 import ../woodcut { Damaged, Picture, RowRange, pack, salvage, unpack, unpack_strip }
-import ./samples { Sample, SmallBandHeight, bands_of, pattern, read_by_rows }
+import ./reading { read_by_rows }
+import ./samples { Sample, SmallBandHeight, bands_of, pattern }
 
 type Kind = flip | zero | drop | cut | insert_noise | repeat | move
 

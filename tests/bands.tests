@@ -3,7 +3,8 @@
 import random
 import ../woodcut { BandHeight, Packer, Picture, Salvaged, pack, salvage, unpack }
 import ./plain
-import ./samples { Sample, SmallBandHeight, bands_of, dots_of, pattern, read_by_rows }
+import ./reading { read_by_rows }
+import ./samples { Sample, SmallBandHeight, bands_of, dots_of, pattern }
 
 test "bands have the plain version's bytes, whole and by rows" (
   any_sample: Sample,

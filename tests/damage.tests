@@ -1,7 +1,9 @@
 import random
-import ../woodcut { Damaged, Picture, Unpacker, pack, unpack }
+import ../woodcut { Picture, Unpacker, pack }
+import ./forging { forged, forged_header }
 import ./plain
-import ./samples { Sample, next_piece }
+import ./reading { damage_in }
+import ./samples { Sample }
 
 fn small_picture() -> Picture {
   (width, height, percent_black) = each((13, 9, 30), (20, 12, 0), (1, 1, 100), (0, 3, 0), (3, 0, 0))
@@ -18,37 +20,6 @@ fn wide_picture() -> Picture {
 
 fn any_picture() -> Picture {
   if each(false, true) { wide_picture() } else { small_picture() }
-}
-
-// Unpacking whole and a row at a time have to find the same damage, however the bytes arrive.
-fn damage_in(bytes: [u8]) -> Damaged? {
-  damage = damage_in_whole(bytes)
-  for piece_size in [7, 1 << 16] { expect damage_in_rows(bytes, piece_size) == damage }
-  damage
-}
-
-fn damage_in_rows(bytes: [u8], piece_size: Size) -> Damaged? {
-  var at: Size = 0
-  var rows = Unpacker.open(() => next_piece(bytes, edit at, piece_size)) catch Damaged(damage) {
-    return damage
-  }
-
-  for _ in 0..rows.height {
-    _ = rows.next_row(() => next_piece(bytes, edit at, piece_size)) catch damage { return damage }
-  }
-
-  none
-}
-
-fn damage_in_whole(bytes: [u8]) -> Damaged? {
-  _ = unpack(bytes) catch Damaged(damage) { return damage }
-  none
-}
-
-// Returns a header that passes its checksum.
-fn header(width: u32, height: u32) -> List<u8> {
-  sizes = concat(["WCT1", width.be_bytes(), height.be_bytes()])
-  sizes + plain.checksum(sizes)
 }
 
 test "data that's cut short anywhere is truncated" (sample: Sample) {
@@ -134,10 +105,11 @@ test "other kinds of data are refused" {
 }
 
 test "a good header before arbitrary bytes is damaged" (width: u8, height: u8, rest: List<u8>) {
-  expect damage_in(header(width, height) + rest) is not none
+  expect damage_in(forged_header(width, height) + rest) is not none
 }
 
 test "a forged size takes only the work that its bytes pay for" {
   (width, height) = each((u32.max_value(), u32(1000)), (u32(1), u32.max_value()))
-  expect damage_in(header(width, height) + List.filled(9, each(u8(0), 0x55, 0xff))) == :truncated
+  expect damage_in(forged_header(width, height) + List.filled(9, each(u8(0), 0x55, 0xff)))
+    == :truncated
 }

@@ -1,26 +1,15 @@
 // What unpacking makes of a banded picture that's damaged.
 
-import ../woodcut { Damaged, Picture, pack, unpack }
-import ./plain { forged }
-import ./samples { Sample, SmallBandHeight, bands_of, negative, pattern, read_by_rows }
-
-// Unpacking whole and a row at a time have to find the same damage, however the bytes arrive.
-fn damage_in(bytes: [u8]) -> Damaged? {
-  damage = damage_in_whole(bytes)
-  for piece_size in [7, 1 << 16] { expect read_by_rows(bytes, piece_size).1 == damage }
-  damage
-}
+import ../woodcut { Damaged, Picture, pack }
+import ./forging { forged }
+import ./reading { damage_in, read_by_rows }
+import ./samples { Sample, SmallBandHeight, bands_of, negative, pattern }
 
 // Returns how many of the pattern's rows an Unpacker gives.
 fn good_rows_in(bytes: [u8]) -> Int {
   (rows, _) = read_by_rows(bytes, 7)
   expect pattern().bytes.starts_with(rows)
   rows.size / 8
-}
-
-fn damage_in_whole(bytes: [u8]) -> Damaged? {
-  _ = unpack(bytes) catch Damaged(damage) { return damage }
-  none
 }
 
 fn small_picture() -> Picture {

@@ -1,7 +1,8 @@
 // A strip is refused just as the whole picture is, even if the damage is far from its rows.
 
-import ../woodcut { Damaged, Picture, pack, unpack, unpack_strip }
-import ./plain { forged }
+import ../woodcut { Damaged, pack, unpack, unpack_strip }
+import ./forging { forged }
+import ./plain
 import ./samples { Sample, bands_of, negative, pattern }
 
 fn expect_the_same_damage(bytes: [u8]) {

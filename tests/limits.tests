@@ -1,14 +1,16 @@
 import codec
 import system { no_limit }
 import ../woodcut { Damaged, Picture, Side, TooLarge, Unpacker, pack, unpack }
-import ./samples { PieceSize, Sample, SmallBandHeight, next_piece, pattern }
+import ./reading { PieceSize, next_piece, unpack_by_rows }
+import ./samples { Sample, SmallBandHeight, pattern }
 
 type Outcome = unpacked(Picture) | damaged(Damaged) | too_large(TooLarge)
 
 // Unpacking whole and a row at a time have to end in the same way.
 fn outcome(bytes: [u8], max_bytes: Size, piece_size: Size) -> Outcome {
   whole = outcome_of(() => unpack(bytes, max_bytes))
-  expect outcome_of(() => unpack_in_pieces(bytes, max_bytes, piece_size)) == whole
+  var given = List<u8>()
+  expect outcome_of(() => unpack_by_rows(bytes, max_bytes, piece_size, edit given)) == whole
   whole
 }
 
@@ -30,18 +32,6 @@ fn outcome_of(unpacking: fn() -> Picture fails Damaged | TooLarge) -> Outcome {
       TooLarge(size) => :too_large(size)
     }
   }
-}
-
-fn unpack_in_pieces(bytes: [u8], max_bytes: Size, piece_size: Size) -> Picture {
-  var at: Size = 0, count = 0, found = List<u8>()
-  var rows = Unpacker.open(() => next_piece(bytes, edit at, piece_size), max_bytes)
-  while rows.next_row(() => next_piece(bytes, edit at, piece_size)) is some(row) {
-    count += 1
-    found.extend(row)
-  }
-
-  expect count == rows.height
-  Picture.of_bytes(rows.width, rows.height, found) else panic("every row has been read")
 }
 
 // Tries the sample with no width and with one dot's, as well as with its own.

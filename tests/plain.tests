@@ -107,9 +107,3 @@ pub fn checksum(bytes: [u8]) -> List<u8> {
 fn big_endian(number: i128, size: Size) -> List<u8> {
   List.filled_by(size, i => u8((number >> (8 * (size - 1 - i))) % 256))
 }
-
-// Returns a band with one of its header's words replaced, and a checksum to match.
-pub fn forged(band: [u8], at: Size, word: u32) -> List<u8> {
-  fields = concat([band[..at], word.be_bytes(), band[at + 4..40]])
-  concat([fields, checksum(fields), band[44..]])
-}

@@ -1,5 +1,6 @@
 import ../woodcut { Damaged, Picture, Salvaged, TooLarge, pack, salvage }
-import ./plain { checksum, forged }
+import ./forging { forged }
+import ./plain { checksum }
 import ./samples { Sample, bands_of, negative, pattern, without }
 
 test "any changed byte costs just its own band" {

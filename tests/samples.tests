@@ -1,7 +1,7 @@
-// Pictures and sources for tests with generated inputs.
+// Pictures for the tests, and what packing or salvage should make of them.
 
 import random
-import ../woodcut { BandHeight, Damaged, Packer, Picture, RowRange, Salvaged, Unpacker }
+import ../woodcut { BandHeight, Packer, Picture, RowRange, Salvaged }
 
 // Sparse and dense pictures repeat their patterns, so that their estimates settle.
 pub data Sample { width: Width, height: Height, percent_black: Percent, seed: u32 }
@@ -60,31 +60,4 @@ pub fn without(picture: Picture, ranges: List<(Int, Int)>) -> Salvaged {
     lost: ranges.map(((first, last)) => RowRange { first, last }),
     is_damaged: true,
   }
-}
-
-pub type PieceSize = Int where 1 <= it <= 50
-
-pub fn next_piece(bytes: [u8], edit at: Size, size: Size) -> List<u8>? {
-  if at == bytes.size { return none }
-  piece = copy bytes[at..].first_items(size)
-  at += piece.size
-  piece
-}
-
-// Returns the rows that an Unpacker gives, one after another, and the damage that it then reports.
-pub fn read_by_rows(bytes: [u8], piece_size: Size) -> (List<u8>, Damaged?) {
-  var at: Size = 0, found = List<u8>()
-  var rows = Unpacker.open(() => next_piece(bytes, edit at, piece_size)) catch Damaged(damage) {
-    return (found, damage)
-  }
-
-  for _ in 0..rows.height {
-    row = rows.next_row(() => next_piece(bytes, edit at, piece_size)) catch damage {
-      return (found, damage)
-    }
-
-    found.extend(row else panic("a row is missing"))
-  }
-
-  (found, none)
 }
