@@ -18,7 +18,7 @@ test "a leap ends where a dot at a time would" (bits: u64, shift: u8, length: u8
 
 // In these, many dots are right at a rounding, where a start that's off by one takes off the wrong
 // amount. So they need several tries.
-test "it does so from round numbers, and at the ends of its range" {
+test "a leap is exact from round numbers, and at the ends of its range" {
   round = each(least_leap_range + 0x2_0000, u64(1) << 48, u64(1) << 63, 0xffff_ffff_ffff_0000)
   expect_same_as_plain(
     round - 0x2_0000 + each(u64(0), 1, 100, 0x1_ffff, 0x2_0000, 0x2_ffff),

@@ -48,12 +48,12 @@ test "the model codes as the plain version does" (sample: Sample, stretch: Stret
   expect_same_as_plain(sample.picture(), stretch)
 }
 
-test "it does so at every width, wherever the row is broken off" {
+test "the model matches the plain version at every width, wherever the row is broken off" {
   sample = Sample { width: each(1..=40), height: 12, percent_black: each(5, 50, 95), seed: 1 }
   expect_same_as_plain(sample.picture(), each(1, 4))
 }
 
-test "it does so where a row ends near the end of a later block, or of a span" {
+test "the model matches the plain version where a row ends near the end of a block or a span" {
   width = each(64, 96, span_dots) + each(-9, -1, 0, 1, 2, 9, 17)
   expect_same_as_plain(Picture.drawn(width, 4, (x, y) => (x * x + 3 * y) % 7 < 4), each(1, 256))
 }
@@ -74,21 +74,24 @@ fn Marked.picture(self) -> Picture {
   picture
 }
 
-test "it does so on solid areas with marks in them" (marked: Marked, stretch: Stretch) {
+test "the model matches the plain version on solid areas with marks in them" (
+  marked: Marked,
+  stretch: Stretch,
+) {
   expect_same_as_plain(marked.picture(), stretch)
 }
 
-test "it does so wherever a speck falls in a solid area" {
+test "the model matches the plain version wherever a speck falls in a solid area" {
   marked = Marked { width: 101, is_ink: each(false, true), marks: [(u16(each(0..101)), 3, 0)] }
   expect_same_as_plain(marked.picture(), 256)
 }
 
-test "it does so on solid rows that are longer than a crossing" {
+test "the model matches the plain version on solid rows that are longer than a crossing" {
   is_ink = each(false, true)
   expect_same_as_plain(Picture.drawn(8 * crossing_size + 77, 3, (_, _) => is_ink), 256)
 }
 
-test "it does so on a woodcut, clean or scanned" {
+test "the model matches the plain version on a woodcut, clean or scanned" {
   print = Woodcut.new(701, 96, each(false, true), 3)
   expect_same_as_plain(Picture.drawn(701, 96, (x, y) => print.is_black(x, y)), 256)
 }

@@ -17,13 +17,13 @@ test "setting a dot changes no other" (width: Small, height: Small, marks: List<
   for at, is_black in dots { expect picture.is_black(at % width, at / width) == is_black }
 }
 
-test "bits past the right edge are ignored" {
+test "a Picture ignores bits past the right edge" {
   width = each(0..=17)
   bytes = List.filled(row_size(width) * 3, u8(0xff))
   expect Picture.of_bytes(width, 3, bytes) == Picture.drawn(width, 3, (_, _) => true)
 }
 
-test "the wrong number of bytes is refused" {
+test "a Picture isn't made from the wrong number of bytes" {
   expect Picture.of_bytes(9, 2, [0, 0, 0]) is none
   expect Picture.of_bytes(9, 2, [0, 0, 0, 0, 0]) is none
   expect Picture.of_bytes(0xffff_ffff, 0xffff_ffff, []) is none

@@ -40,7 +40,7 @@ test "a crossing ends as it would a dot at a time" (
   expect_same_as_plain(is_black, u32(doubt.number() >> 32), whole, size, least_range)
 }
 
-test "it stops just where the range would fall short" {
+test "a crossing stops just where the range would fall short" {
   (is_black, doubt, size) = (each(false, true), u32(each(63, 100_000, 1 << 26)), each(1, 40, 200))
   start = Crossing { estimate: if is_black { ~doubt } else { doubt }, range: u64.max_value() }
   reached = plain_cross(start, is_black, size, 1).range

@@ -49,7 +49,11 @@ test "rows come back from a source that trickles and fails" (sample: Sample, siz
   expect_rows_from_trickle(sample.picture(), size)
 }
 
-test "so do a banded picture's" (sample: Sample, size: PieceSize, band_height: SmallBandHeight) {
+test "a banded picture's rows come back from a source that trickles and fails" (
+  sample: Sample,
+  size: PieceSize,
+  band_height: SmallBandHeight,
+) {
   expect_rows_from_trickle(sample.picture(), size, band_height)
 }
 
@@ -73,7 +77,7 @@ test "an Unpacker reads at most 16 KB ahead, and to the end before its last row"
   expect source.at == source.bytes.size > 30_000
 }
 
-test "with bands, it reads no further than the band of the row that it returns" {
+test "with bands, an Unpacker reads no further than the band of the row that it returns" {
   picture = noise(100, 25)
   bands = bands_of(picture, 10)
   var source = Trickle { bytes: bands.join([]), piece_size: 1 }

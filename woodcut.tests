@@ -6,7 +6,7 @@ test "packing gives the plain version's bytes" (sample: Sample) {
   expect pack(sample.picture()) == plain.pack(sample.width, sample.dots())
 }
 
-test "so does packing a row at a time" (sample: Sample) {
+test "packing a row at a time gives the plain version's bytes" (sample: Sample) {
   picture = sample.picture()
   var rows = Packer.new(picture.width, picture.height), packed = List<u8>()
   for y in 0..picture.height { packed.extend(rows.add_row(picture.row(y))) }
@@ -14,7 +14,7 @@ test "so does packing a row at a time" (sample: Sample) {
   expect packed == plain.pack(sample.width, sample.dots())
 }
 
-test "one white dot, worked by hand" {
+test "one white dot packs into the bytes that were worked out by hand" {
   // The first chance is 0x8001, so white's share starts at 0xffff_ffff_ffff * 0x8001 + 1.
   packed = pack(Picture.blank(1, 1))
   expect packed.size == 32

@@ -22,7 +22,7 @@ test "a header may have comments, and a row may look like a space" with scenario
   })
 }
 
-test "bad input saves nothing" with scenarios {
+test "the converter saves nothing from bad input" with scenarios {
   packed = woodcut.pack(woodcut.Picture.blank(each(8, 0), 2))
   scenarios.run(main, autostart: false, () => {
     for pbm in ["P1\n1 1\n0", "P4\n8 x\n", "P4\n8 4294967296\n", "P4\n8 2\na", "P4\n8 2\nabc"] {
@@ -88,7 +88,7 @@ test "a band height of zero, or data with nothing to salvage, saves nothing" wit
   })
 }
 
-test "given a first and a last row, it saves just that strip" with scenarios {
+test "given a first and a last row, the converter saves just that strip" with scenarios {
   packed = woodcut.pack(pattern(), each(none, some(1), some(32), some(100)))
   rows = codec.from_hex("81020408102040813c78f1e3c78f1e3c") else panic("it's hex")
   scenarios.run(main, autostart: false, () => {

@@ -27,7 +27,7 @@ test "a banded picture comes back" (sample: Sample, band_height: SmallBandHeight
   expect_to_come_back(sample.picture(), band_height)
 }
 
-test "so does one that's blank, solid or noisy, however narrow or wide" {
+test "a banded picture comes back if it's blank, solid or noisy, however narrow or wide" {
   (width, percent_black) = (each(1, 8, 9, 2049), each(0, 50, 100))
   var rng = random.new(1)
   expect_to_come_back(Picture.drawn(width, 7, (_, _) => rng.below(100) < percent_black), each(1, 3))
@@ -39,7 +39,7 @@ test "the pattern packs into the same bytes both ways and comes back, at any ban
   expect_to_come_back(pattern(), band_height)
 }
 
-test "with no band height, it packs as it always has" {
+test "with no band height, a picture packs into the plain version's bytes without bands" {
   expect pack(pattern()) == plain.pack(64, dots_of(pattern()))
 }
 

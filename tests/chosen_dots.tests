@@ -56,7 +56,7 @@ test "a false band among whole ones doesn't take their place" {
   expect salvage(packed[56..]) == expected
 }
 
-test "nor does it wherever the data starts or ends" {
+test "a false band takes no whole band's place, wherever the data starts or ends" {
   picture = band_between_two_headers()
   packed = pack(picture, 33)
 

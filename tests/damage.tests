@@ -1,6 +1,6 @@
 import random
 import ../woodcut { Picture, Unpacker, pack }
-import ./forging { forged, forged_header }
+import ./forging { forged_header }
 import ./plain
 import ./reading { damage_in }
 import ./samples { Sample }
@@ -22,18 +22,18 @@ fn any_picture() -> Picture {
   if each(false, true) { wide_picture() } else { small_picture() }
 }
 
-test "data that's cut short anywhere is truncated" (sample: Sample) {
+test "without bands, data that's cut short anywhere is truncated" (sample: Sample) {
   packed = pack(sample.picture())
   for size in 0..packed.size { expect damage_in(packed[..size]) == :truncated }
 }
 
-test "so is a wide, solid picture's" {
+test "a wide, solid picture's data is truncated if it's cut short anywhere" {
   packed = pack(wide_picture())
   expect damage_in(packed) is none
   for size in 0..packed.size { expect damage_in(packed[..size]) == :truncated }
 }
 
-test "every flipped bit is reported" {
+test "without bands, every flipped bit is reported" {
   packed = pack(any_picture())
   for at in 0..packed.size {
     for bit in 0..8 {
@@ -86,7 +86,7 @@ test "damage is reported anywhere in more data than an Unpacker holds" (place: u
   expect damage_in(packed[..at]) == :truncated
 }
 
-test "that data is accepted whole, and not with a byte more" {
+test "more data than an Unpacker holds is accepted whole, and not with a byte more" {
   packed = pack(large_picture())
   expect damage_in(packed) is none
   expect damage_in(packed + [0]) == :trailing_bytes
@@ -99,7 +99,7 @@ test "the wrong dots are reported, even if the packed bytes pass their checksum"
   expect damage_in(mixed + plain.checksum(mixed)) == :bad_checksum
 }
 
-test "other kinds of data are refused" {
+test "data with another signature is refused" {
   expect damage_in("P4\n8 1\nU") == :bad_signature
   expect damage_in("WCT2") == :bad_signature
 }
@@ -108,7 +108,7 @@ test "a good header before arbitrary bytes is damaged" (width: u8, height: u8, r
   expect damage_in(forged_header(width, height) + rest) is not none
 }
 
-test "a forged size takes only the work that its bytes pay for" {
+test "without bands, a forged size takes only the work that its bytes pay for" {
   (width, height) = each((u32.max_value(), u32(1000)), (u32(1), u32.max_value()))
   expect damage_in(forged_header(width, height) + List.filled(9, each(u8(0), 0x55, 0xff)))
     == :truncated

@@ -16,12 +16,15 @@ fn small_picture() -> Picture {
   Sample { width: 13, height: 8, percent_black: 30, seed: 1 }.picture()
 }
 
-test "data that's cut short anywhere is truncated" (sample: Sample, band_height: SmallBandHeight) {
+test "with bands, data that's cut short anywhere is truncated" (
+  sample: Sample,
+  band_height: SmallBandHeight,
+) {
   packed = pack(sample.picture(), band_height)
   for size in 0..packed.size { expect damage_in(packed[..size]) == :truncated }
 }
 
-test "every flipped bit is reported" {
+test "with bands, every flipped bit is reported" {
   (bands, number) = (bands_of(small_picture(), 3), each(0..3))
   for at in 0..bands[number].size {
     for bit in 0..8 {
@@ -41,7 +44,7 @@ test "a changed or lost byte fails after the rows above its band" {
   expect good_rows_in(bands.join([])) == 32
 }
 
-test "so does a band that's missing, repeated or out of order" {
+test "a band that's missing, repeated or out of order fails after the rows above it" {
   bands = bands_of(pattern(), 32)
   cases: List<(List<Int>, Int)> = [
     ([1, 2, 3], 0),
@@ -66,14 +69,14 @@ test "a band from another picture is reported" {
   if number > 0 { expect good_rows_in(bands.join([])) == 32 * number }
 }
 
-test "so is one whose picture only differs by a dot, two bands higher" {
+test "a band is reported if it's from a picture that only differs by a dot, two bands higher" {
   var bands = bands_of(pattern(), 32), other = pattern()
   other.set(5, 5, not other.is_black(5, 5))
   bands[2] = bands_of(other, 32)[2]
   expect damage_in(bands.join([])) == :bad_checksum
 }
 
-test "a job that dies keeps the bands that it finished" {
+test "an Unpacker gives the bands that a job finished before it died" {
   kept = bands_of(pattern(), 32)[..2].join([])
   expect damage_in(kept) == :truncated
   expect good_rows_in(kept) == 64
@@ -85,7 +88,7 @@ test "data after the last band is reported in place of the last row" {
   expect good_rows_in(longer) == 99
 }
 
-test "a forged header is refused" {
+test "a band's forged header is refused" {
   (at, word) = each(
     (4, u32(0)),   // The picture has no width.
     (8, u32(99)),  // The band ends below the picture.
@@ -100,7 +103,7 @@ test "a forged header is refused" {
   expect good_rows_in(damaged) == 0
 }
 
-test "a forged size takes only the work that its bytes pay for" {
+test "with bands, a forged size takes only the work that its bytes pay for" {
   expect damage_in(forged(pack(pattern(), 100), 4, u32.max_value())) == :bad_checksum
   expect damage_in(forged(pack(pattern(), 100), 8, u32.max_value())) == :truncated
 }

@@ -29,7 +29,7 @@ test "a strip is refused if the data is cut short anywhere, or goes on after its
   expect_the_same_damage(packed + packed)
 }
 
-test "or if any bit is flipped, or any byte lost or repeated" {
+test "a strip is refused if any bit is flipped, or any byte lost or repeated" {
   packed = small_packed()
   for at in 0..packed.size {
     expect_the_same_damage(packed[..at] + packed[at + 1..])
@@ -42,7 +42,7 @@ test "or if any bit is flipped, or any byte lost or repeated" {
   }
 }
 
-test "or if a band is missing, repeated, out of order or from another picture" {
+test "a strip is refused if a band is missing, repeated, out of order or from another picture" {
   bands = bands_of(pattern(), 32) + bands_of(negative(pattern()), 32)
   orders: List<List<Int>> = [
     [1, 2, 3],

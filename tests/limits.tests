@@ -48,7 +48,7 @@ test "a picture that just fits the limit comes back" (sample: Sample, piece_size
   expect outcome(pack(picture), least_limit(picture), piece_size) == :unpacked(picture)
 }
 
-test "one that's a byte over is too large as soon as its header is whole" (
+test "a picture that's a byte over the limit is too large as soon as its header is whole" (
   sample: Sample,
   piece_size: PieceSize,
 ) {
@@ -86,7 +86,7 @@ test "32 bytes can't get four billion empty rows past a limit" {
   expect refusal_at_open(tallest_with_no_width(), 1000) == too_large(0, 0xffff_ffff, 1000)
 }
 
-test "with no limit, they're accepted at once" {
+test "with no limit, four billion empty rows are accepted at once" {
   packed = tallest_with_no_width()
   expect unpack(packed) == Picture.blank(0, 0xffff_ffff)
 
@@ -96,7 +96,7 @@ test "with no limit, they're accepted at once" {
   expect rows.next_row(() => next_piece(packed, edit at, 7)) == some([])
 }
 
-test "their height counts once the header is whole and intact, and before any later damage" {
+test "empty rows count against the limit once the header is intact, and before any later damage" {
   var packed = tallest_with_no_width()
   expect refusal_at_open(packed[..15], 1000) == :damaged(:truncated)
   expect refusal_at_open(packed[..16], 1000) == too_large(0, 0xffff_ffff, 1000)
@@ -108,7 +108,7 @@ test "their height counts once the header is whole and intact, and before any la
   expect refusal_at_open(packed, 1000) == :damaged(:bad_checksum)
 }
 
-test "a row counts as its bytes, or as one if it has none" {
+test "a row counts against the limit as its bytes, or as one if it has none" {
   (width, height, limit) =
     each((0, 1, 1), (0, 1000, 1000), (1, 1000, 1000), (8, 1000, 1000), (9, 5, 10))
   picture = Picture.blank(width, height)
@@ -121,7 +121,10 @@ test "a picture with no height passes any limit, however wide it is" {
   expect outcome(pack(picture), 0, 7) == :unpacked(picture)
 }
 
-test "a banded picture has the same limit" (sample: Sample, band_height: SmallBandHeight) {
+test "a banded picture is refused just when it's over the limit" (
+  sample: Sample,
+  band_height: SmallBandHeight,
+) {
   picture = in_each_width(sample)
   packed = pack(picture, band_height)
   expect outcome(packed, least_limit(picture), 7) == :unpacked(picture)
@@ -130,7 +133,7 @@ test "a banded picture has the same limit" (sample: Sample, band_height: SmallBa
   expect refusal_at_open(packed, max_bytes) == too_large(picture.width, picture.height, max_bytes)
 }
 
-test "it counts all the rows, as soon as the first band's header is whole" {
+test "the limit counts all of a banded picture's rows, as soon as its first header is whole" {
   packed = pack(pattern(), 32)
   expect outcome(packed, 800, 7) == :unpacked(pattern())
   expect refusal_at_open(packed, 799) == too_large(64, 100, 799)

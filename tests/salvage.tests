@@ -16,7 +16,7 @@ test "any changed byte costs just its own band" {
   }
 }
 
-test "that's so even if it leaves the header one byte from that of a picture without bands" {
+test "a changed byte costs just its band, even if the header then nearly fits the other form" {
   // For this size, such a header's checksum is 0, as are the same four bytes of a first band.
   picture = Picture.blank(75, 240_584)
   var packed = pack(picture, 200_000)
@@ -42,7 +42,7 @@ fn only_the_second_band() -> List<u8> {
   List.filled(bands[0].size, u8(0)) + bands[1] + bands[2][..bands[2].size / 2]
 }
 
-test "one band is enough, and lost ranges that touch are joined" {
+test "one band is enough to salvage, and lost ranges that touch are joined" {
   expect salvage(only_the_second_band()) == without(pattern(), [(0, 31), (64, 99)])
 }
 
@@ -52,7 +52,7 @@ test "swapped bands, a repeated one or an extra byte are damage that loses no ro
   expect salvage(damaged) == without(pattern(), [])
 }
 
-test "so is a start that looks like a picture without bands" {
+test "a start that only looks like a picture without bands is damage that loses no rows" {
   expect salvage(concat(["WCT1", pack(pattern(), 32)])) == without(pattern(), [])
 
   var unbanded = pack(pattern())
@@ -61,7 +61,7 @@ test "so is a start that looks like a picture without bands" {
   expect salvage(unbanded + pack(pattern(), 32), 799) fails TooLarge { max_bytes: 799, .. }
 }
 
-test "that's so even if the data also ends with such a picture's last checksum" {
+test "bands are salvaged even if the data starts and ends like a picture without them" {
   start = pack(pattern())[..16] + pack(pattern(), 32)
   var packed = start + checksum(start)
   packed[5] ^= 1
@@ -103,7 +103,7 @@ test "a real band is found if it has been moved to anywhere in another's place" 
   }
 }
 
-test "a job that dies keeps the bands that it finished" {
+test "salvage gives the bands that a job finished before it died" {
   expect salvage(bands_of(pattern(), 32)[..2].join([])) == without(pattern(), [(64, 99)])
 }
 
@@ -115,18 +115,18 @@ test "an intact header gives the size, and with none, salvage fails" {
   expect salvage(List.filled(1000, u8(0))) fails Damaged(:bad_signature)
 }
 
-test "the limit counts the lost rows too" {
+test "salvage's limit counts the lost rows too" {
   packed = each(pack(pattern(), 32), only_the_second_band())
   expect salvage(packed, 800) == salvage(packed)
   expect salvage(packed, 799) fails TooLarge { width: 64, height: 100, max_bytes: 799 }
 }
 
-test "it counts empty rows as well" {
+test "salvage's limit counts empty rows" {
   packed = pack(Picture.blank(0, 4_294_967_295), band_height: 1)
   expect salvage(packed, 1000) fails TooLarge { width: 0, height: 4_294_967_295, max_bytes: 1000 }
 }
 
-test "a picture without bands comes whole, or not at all" {
+test "a picture without bands is salvaged whole, or not at all" {
   var packed = pack(pattern())
   expect salvage(packed) == Salvaged { picture: pattern(), lost: [], is_damaged: false }
 
@@ -151,7 +151,7 @@ test "of two pictures, the first whole band's is the one that's meant" {
   expect salvage(other[..50] + pack(pattern(), 32) + other) == without(pattern(), [])
 }
 
-test "that's so even if it has been written over the other's first band" {
+test "a whole band's picture is the one that's meant, even inside another's first band" {
   other = Picture.blank(9, 2)
   var packed = pack(pattern(), 100)
   inner = pack(other, 2)
