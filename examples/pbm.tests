@@ -1,6 +1,6 @@
 import codec
 import server/scenarios { CommandResult, read_file_bytes, run_command, write_file }
-import ../tests/samples { pattern }
+import ../tests/samples { lattice }
 
 const landscape: [u8] = embed "../tests/kept/landscape.pbm"
 
@@ -89,7 +89,7 @@ test "a band height of zero, or data with nothing to salvage, saves nothing" wit
 }
 
 test "given a first and a last row, the converter saves just that strip" with scenarios {
-  packed = woodcut.pack(pattern(), each(none, some(1), some(32), some(100)))
+  packed = woodcut.pack(lattice(), each(none, some(1), some(32), some(100)))
   rows = codec.from_hex("81020408102040813c78f1e3c78f1e3c") else panic("it's hex")
   scenarios.run(main, autostart: false, () => {
     write_file("in", packed)
@@ -101,7 +101,7 @@ test "given a first and a last row, the converter saves just that strip" with sc
 }
 
 test "rows that make no strip are refused with a message, and nothing is saved" with scenarios {
-  packed = woodcut.pack(pattern(), each(none, some(1), some(32), some(100)))
+  packed = woodcut.pack(lattice(), each(none, some(1), some(32), some(100)))
   (options, message) = each(
     ("--first-row 5 --last-row 4", "--first-row can't be greater than --last-row"),
     ("--first-row 5", "--first-row and --last-row go together"),
@@ -118,7 +118,7 @@ test "rows that make no strip are refused with a message, and nothing is saved" 
 }
 
 test "a strip isn't saved if there's damage below it" with scenarios {
-  packed = woodcut.pack(pattern(), each(none, some(32)))
+  packed = woodcut.pack(lattice(), each(none, some(32)))
   scenarios.run(main, autostart: false, () => {
     write_file("in", packed[..packed.size - 1])
     expect run_command("unpack --first-row 0 --last-row 0 in out").exit_code == 1
@@ -155,7 +155,7 @@ test "unless it's given a limit, salvage has one and unpacking has none" with sc
 }
 
 test "a picture is saved only if it's within --max-bytes" with scenarios {
-  packed = woodcut.pack(pattern(), each(none, some(32)))
+  packed = woodcut.pack(lattice(), each(none, some(32)))
   (command, height) =
     each(("salvage", 100), ("unpack", 100), ("unpack --first-row 0 --last-row 0", 1))
 
@@ -168,12 +168,12 @@ test "a picture is saved only if it's within --max-bytes" with scenarios {
 
     expect run_command("{command} --max-bytes 800 in out") == CommandResult {}
     expect read_file_bytes("out")
-      == some(concat(["P4\n64 {height}\n", pattern().bytes[..8 * height]]))
+      == some(concat(["P4\n64 {height}\n", lattice().bytes[..8 * height]]))
   })
 }
 
 test "the limit counts lost rows, and nothing is saved over it" with scenarios {
-  packed = woodcut.pack(pattern(), 32)
+  packed = woodcut.pack(lattice(), 32)
   scenarios.run(main, autostart: false, () => {
     write_file("in", packed[1..])
     expect run_command("salvage --max-bytes 799 in out") == refusal_of("64 by 100", 799)
@@ -197,19 +197,19 @@ test "--max-bytes 0 passes a picture with no rows, and not one with an empty row
 test "--max-bytes can be 2^56, and no more" with scenarios {
   command = each("unpack", "salvage")
   scenarios.run(main, autostart: false, () => {
-    write_file("in", woodcut.pack(pattern(), 32))
+    write_file("in", woodcut.pack(lattice(), 32))
     refusal = run_command("{command} --max-bytes 72057594037927937 in out")
     expect refusal.exit_code == 2 and refusal.stderr.contains("--max-bytes")
     expect read_file_bytes("out") is none
 
     expect run_command("{command} --max-bytes 72057594037927936 in out") == CommandResult {}
-    expect read_file_bytes("out") == some(concat(["P4\n64 100\n", pattern().bytes]))
+    expect read_file_bytes("out") == some(concat(["P4\n64 100\n", lattice().bytes]))
   })
 }
 
 test "data that's refused for its checksum leaves an older output file as it was" with scenarios {
   (command, band_height) = each(("unpack", some(32)), ("salvage", none))
-  var packed = woodcut.pack(pattern(), band_height)
+  var packed = woodcut.pack(lattice(), band_height)
   packed[packed.size - 1] ^= 1
   scenarios.run(main, autostart: false, () => {
     write_file("in", packed)

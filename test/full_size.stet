@@ -102,10 +102,10 @@ fn check_picture(name: Str, picture: Picture, checksum: u32) {
 fn check_bands() {
   print = Woodcut.new(5000, 4000, true, 1)
   picture = Picture.drawn(5000, 4000, (x, y) => print.is_black(x, y))
-  plain_size = woodcut.pack(picture).size
+  unbanded_size = woodcut.pack(picture).size
   var packed = timed("packing in bands", () => woodcut.pack(picture, 256))
-  Console.print("{packed.size} bytes in bands, and {plain_size} without")
-  if 100 * packed.size > 103 * plain_size { fail error.other("bands cost too many bytes") }
+  Console.print("{packed.size} bytes in bands, and {unbanded_size} without")
+  if 100 * packed.size > 103 * unbanded_size { fail error.other("bands cost too many bytes") }
 
   // The first version with bands wrote these bytes. If they differ, mend the code.
   if crc.crc32c(0, packed) != 0x7901_8b29 { fail error.other("the packed bytes changed") }
@@ -149,10 +149,10 @@ fn check_strips() {
     check_strip("in bands", banded, picture, edge - 1, edge + 98, 25)
   }
 
-  plain = woodcut.pack(picture)
-  check_strip("without bands", plain, picture, 0, 99, 25)
-  check_strip("without bands", plain, picture, 3900, 3999, 150)
-  check_strip("without bands", plain, picture, 0, 3999, 150)
+  unbanded = woodcut.pack(picture)
+  check_strip("without bands", unbanded, picture, 0, 99, 25)
+  check_strip("without bands", unbanded, picture, 3900, 3999, 150)
+  check_strip("without bands", unbanded, picture, 0, 3999, 150)
 }
 
 fn check_strip(form: Str, packed: [u8], picture: Picture, first: Int, last: Int, max_percent: Int) {

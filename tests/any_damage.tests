@@ -6,7 +6,7 @@ import ../banded_layout { Edge }
 import ../model { Decoded, decode_rows }
 import ../woodcut { Damaged, Picture, RowRange, pack, salvage, unpack, unpack_strip }
 import ./reading { read_by_rows }
-import ./samples { Sample, SmallBandHeight, bands_of, pattern }
+import ./samples { Sample, SmallBandHeight, bands_of, lattice }
 
 type Kind = flip | zero | drop | cut | insert_noise | repeat | move
 
@@ -117,7 +117,7 @@ fn picture_that_spells(bytes: [u8]) -> Picture {
 }
 
 test "dots that spell out a band aren't taken for one" {
-  decoy = bands_of(pattern(), 4)[0]
+  decoy = bands_of(lattice(), 4)[0]
   picture = picture_that_spells(decoy)
   var packed = pack(picture, 50)
   expect unpack(packed) == picture

@@ -4,7 +4,7 @@ import random
 import ../woodcut { BandHeight, Packer, Picture, Salvaged, pack, salvage, unpack }
 import ./plain
 import ./reading { read_by_rows }
-import ./samples { Sample, SmallBandHeight, bands_of, dots_of, pattern }
+import ./samples { Sample, SmallBandHeight, bands_of, dots_of, lattice }
 
 test "bands have the plain version's bytes, whole and by rows" (
   any_sample: Sample,
@@ -33,14 +33,14 @@ test "a banded picture comes back if it's blank, solid or noisy, however narrow 
   expect_to_come_back(Picture.drawn(width, 7, (_, _) => rng.below(100) < percent_black), each(1, 3))
 }
 
-test "the pattern packs into the same bytes both ways and comes back, at any band height" {
+test "the lattice packs into the same bytes both ways and comes back, at any band height" {
   band_height = each(1, 32, 100, 4_294_967_295)
-  expect pack(pattern(), band_height) == bands_of(pattern(), band_height).join([])
-  expect_to_come_back(pattern(), band_height)
+  expect pack(lattice(), band_height) == bands_of(lattice(), band_height).join([])
+  expect_to_come_back(lattice(), band_height)
 }
 
 test "with no band height, a picture packs into the plain version's bytes without bands" {
-  expect pack(pattern()) == plain.pack(64, dots_of(pattern()))
+  expect pack(lattice()) == plain.pack(64, dots_of(lattice()))
 }
 
 test "a picture with no dots has no bands, and comes back at once" {

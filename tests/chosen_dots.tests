@@ -73,7 +73,7 @@ test "a false band takes no whole band's place, wherever the data starts or ends
 }
 
 // Without bands, its coded dots start with a whole band, of a picture that's all black.
-fn band_in_plain_dots() -> Picture {
+fn band_in_unbanded_dots() -> Picture {
   unpacked(
     "574354310000138800000200c3cb1145574342320000138800000200000000000000000000000200a1fd47b5"
       + "0000000000000012671bcf4d9e539591574342320000000000000000000000000000000000006c6b0854ab27"
@@ -82,7 +82,7 @@ fn band_in_plain_dots() -> Picture {
 }
 
 test "a picture without bands isn't searched when a byte of its header has changed" {
-  packed = pack(band_in_plain_dots())
+  packed = pack(band_in_unbanded_dots())
   expect packed.size == 109
   for at in 0..16 {
     var damaged = copy packed

@@ -3,7 +3,7 @@
 import ../woodcut { Damaged, pack, unpack, unpack_strip }
 import ./forging { forged }
 import ./plain
-import ./samples { Sample, bands_of, negative, pattern }
+import ./samples { Sample, bands_of, negative, lattice }
 
 fn expect_the_same_damage(bytes: [u8]) {
   _ = unpack(bytes) catch Damaged(damage) {
@@ -43,7 +43,7 @@ test "a strip is refused if any bit is flipped, or any byte lost or repeated" {
 }
 
 test "a strip is refused if a band is missing, repeated, out of order or from another picture" {
-  bands = bands_of(pattern(), 32) + bands_of(negative(pattern()), 32)
+  bands = bands_of(lattice(), 32) + bands_of(negative(lattice()), 32)
   orders: List<List<Int>> = [
     [1, 2, 3],
     [0, 1, 3],
@@ -60,16 +60,16 @@ test "a strip is refused if a band is missing, repeated, out of order or from an
 
 // In these, the packed bytes pass their checksums, so only decoding can show the damage.
 test "a band's rows are checked if the strip has any of them" {
-  var bands = bands_of(pattern(), 32)
+  var bands = bands_of(lattice(), 32)
   bands[3] = forged(bands[3], 24, 0)
   expect unpack_strip(bands.join([]), 95, 96) fails Damaged(:bad_checksum)
-  expect unpack_strip(bands.join([]), 95, 95).bytes == pattern().row(95)
+  expect unpack_strip(bands.join([]), 95, 95).bytes == lattice().row(95)
 }
 
 test "without bands, the rows are checked if the strip has the last of them" {
-  packed = pack(pattern())
+  packed = pack(lattice())
   unsealed = packed[..packed.size - 8] + [0, 0, 0, 0]
   damaged = unsealed + plain.checksum(unsealed)
   expect unpack_strip(damaged, 98, 99) fails Damaged(:bad_checksum)
-  expect unpack_strip(damaged, 98, 98).bytes == pattern().row(98)
+  expect unpack_strip(damaged, 98, 98).bytes == lattice().row(98)
 }

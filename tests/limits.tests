@@ -2,7 +2,7 @@ import codec
 import system { no_limit }
 import ../woodcut { Damaged, Picture, Side, TooLarge, Unpacker, pack, unpack }
 import ./reading { PieceSize, next_piece, unpack_by_rows }
-import ./samples { Sample, SmallBandHeight, pattern }
+import ./samples { Sample, SmallBandHeight, lattice }
 
 type Outcome = unpacked(Picture) | damaged(Damaged) | too_large(TooLarge)
 
@@ -134,8 +134,8 @@ test "a banded picture is refused just when it's over the limit" (
 }
 
 test "the limit counts all of a banded picture's rows, as soon as its first header is whole" {
-  packed = pack(pattern(), 32)
-  expect outcome(packed, 800, 7) == :unpacked(pattern())
+  packed = pack(lattice(), 32)
+  expect outcome(packed, 800, 7) == :unpacked(lattice())
   expect refusal_at_open(packed, 799) == too_large(64, 100, 799)
   expect refusal_at_open(packed[..48], 799) == too_large(64, 100, 799)
   expect refusal_at_open(packed[..47], 799) == :damaged(:truncated)

@@ -4,7 +4,7 @@
 import sim
 import tasks
 import ../woodcut { BandHeight, Packer, Picture, pack, unpack_strip }
-import ./samples { pattern }
+import ./samples { lattice }
 
 // Gives a Packer of 9 by 2 dots rows of these sizes, and returns whether it got through.
 fn can_pack(row_sizes: List<Size>, should_finish: Bool) -> Bool {
@@ -49,7 +49,7 @@ test "a band height is from 1 to 4294967295" {
 fn can_unpack_strip(first: Int, last: Int, band_height: BandHeight?) -> Bool {
   sim.allow_panics(1)
   tasks.isolated(() => {
-    _ = unpack_strip(pack(pattern(), band_height), first, last)
+    _ = unpack_strip(pack(lattice(), band_height), first, last)
     true
   }) catch _ {
     false

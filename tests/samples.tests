@@ -29,7 +29,7 @@ pub fn dots_of(picture: Picture) -> List<List<Bool>> {
 }
 
 // In bands of 32, this has three full bands and one of four rows.
-pub fn pattern() -> Picture { Picture.drawn(64, 100, (x, y) => (x * x + 3 * y) % 7 < 3) }
+pub fn lattice() -> Picture { Picture.drawn(64, 100, (x, y) => (x * x + 3 * y) % 7 < 3) }
 
 pub fn negative(picture: Picture) -> Picture {
   Picture.drawn(picture.width, picture.height, (x, y) => not picture.is_black(x, y))

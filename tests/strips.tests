@@ -2,7 +2,7 @@
 
 import codec
 import ../woodcut { Picture, TooLarge, pack, unpack_strip }
-import ./samples { Sample, SmallBandHeight, dots_of, pattern }
+import ./samples { Sample, SmallBandHeight, dots_of, lattice }
 
 fn packed_each_way(picture: Picture) -> List<u8> {
   if each(false, true) { pack(picture, each(1, 32, 100)) } else { pack(picture) }
@@ -29,22 +29,22 @@ test "every strip has the dots that were packed there" (
 }
 
 test "a strip may be all the rows, one row, or rows from two bands" {
-  packed = packed_each_way(pattern())
-  expect unpack_strip(packed, 0, 99) == pattern()
+  packed = packed_each_way(lattice())
+  expect unpack_strip(packed, 0, 99) == lattice()
   expect described(unpack_strip(packed, 0, 0)) == "64 by 1: dbb76eddbb76eddb"
   expect described(unpack_strip(packed, 31, 32)) == "64 by 2: 81020408102040813c78f1e3c78f1e3c"
 }
 
 test "a strip stops at the bottom" {
-  (packed, last) = (packed_each_way(pattern()), each(4_294_967_295, Int.max_value()))
+  (packed, last) = (packed_each_way(lattice()), each(4_294_967_295, Int.max_value()))
   expect described(unpack_strip(packed, 99, last)) == "64 by 1: 2448912244891224"
   expect unpack_strip(packed, 100, 200) == Picture.blank(64, 0)
   expect unpack_strip(packed, last, last) == Picture.blank(64, 0)
-  expect unpack_strip(packed, 0, last) == pattern()
+  expect unpack_strip(packed, 0, last) == lattice()
 }
 
 test "the limit counts the full picture, however few rows the strip has" {
-  packed = packed_each_way(pattern())
+  packed = packed_each_way(lattice())
   expect described(unpack_strip(packed, 0, 0, max_bytes: 800)) == "64 by 1: dbb76eddbb76eddb"
   for y in [0, 100] {
     expect unpack_strip(packed, y, y, 799) fails TooLarge { width: 64, height: 100, max_bytes: 799 }

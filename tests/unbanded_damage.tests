@@ -1,3 +1,5 @@
+// What unpacking makes of a picture without bands that's damaged.
+
 import random
 import ../woodcut { Picture, Unpacker, pack }
 import ./forging { forged_header }

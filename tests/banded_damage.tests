@@ -3,12 +3,12 @@
 import ../woodcut { Damaged, Picture, pack }
 import ./forging { forged }
 import ./reading { damage_in, read_by_rows }
-import ./samples { Sample, SmallBandHeight, bands_of, negative, pattern }
+import ./samples { Sample, SmallBandHeight, bands_of, negative, lattice }
 
-// Returns how many of the pattern's rows an Unpacker gives.
+// Returns how many of the lattice's rows an Unpacker gives.
 fn good_rows_in(bytes: [u8]) -> Int {
   (rows, _) = read_by_rows(bytes, 7)
-  expect pattern().bytes.starts_with(rows)
+  expect lattice().bytes.starts_with(rows)
   rows.size / 8
 }
 
@@ -37,7 +37,7 @@ test "with bands, every flipped bit is reported" {
 }
 
 test "a changed or lost byte fails after the rows above its band" {
-  var bands = bands_of(pattern(), 32)
+  var bands = bands_of(lattice(), 32)
   middle = bands[1].size / 2
   if each(false, true) { bands[1][middle] ^= 1 } else { _ = bands[1].remove(middle) }
   expect damage_in(bands.join([])) == :bad_checksum
@@ -45,7 +45,7 @@ test "a changed or lost byte fails after the rows above its band" {
 }
 
 test "a band that's missing, repeated or out of order fails after the rows above it" {
-  bands = bands_of(pattern(), 32)
+  bands = bands_of(lattice(), 32)
   cases: List<(List<Int>, Int)> = [
     ([1, 2, 3], 0),
     ([0, 2, 3], 32),
@@ -60,9 +60,9 @@ test "a band that's missing, repeated or out of order fails after the rows above
 }
 
 test "a band from another picture is reported" {
-  var bands = bands_of(pattern(), 32)
+  var bands = bands_of(lattice(), 32)
   number = each(0..4)
-  bands[number] = bands_of(negative(pattern()), 32)[number]
+  bands[number] = bands_of(negative(lattice()), 32)[number]
   expect damage_in(bands.join([])) == :bad_checksum
 
   // A first band can't be told from the start of its own picture.
@@ -70,20 +70,20 @@ test "a band from another picture is reported" {
 }
 
 test "a band is reported if it's from a picture that only differs by a dot, two bands higher" {
-  var bands = bands_of(pattern(), 32), other = pattern()
+  var bands = bands_of(lattice(), 32), other = lattice()
   other.set(5, 5, not other.is_black(5, 5))
   bands[2] = bands_of(other, 32)[2]
   expect damage_in(bands.join([])) == :bad_checksum
 }
 
 test "an Unpacker gives the bands that a job finished before it died" {
-  kept = bands_of(pattern(), 32)[..2].join([])
+  kept = bands_of(lattice(), 32)[..2].join([])
   expect damage_in(kept) == :truncated
   expect good_rows_in(kept) == 64
 }
 
 test "data after the last band is reported in place of the last row" {
-  longer = pack(pattern(), 32) + [0]
+  longer = pack(lattice(), 32) + [0]
   expect damage_in(longer) == :trailing_bytes
   expect good_rows_in(longer) == 99
 }
@@ -98,12 +98,12 @@ test "a band's forged header is refused" {
     (28, u32.max_value()),
   )
 
-  damaged = forged(pack(pattern(), 100), at, word)
+  damaged = forged(pack(lattice(), 100), at, word)
   expect damage_in(damaged) == :bad_checksum
   expect good_rows_in(damaged) == 0
 }
 
 test "with bands, a forged size takes only the work that its bytes pay for" {
-  expect damage_in(forged(pack(pattern(), 100), 4, u32.max_value())) == :bad_checksum
-  expect damage_in(forged(pack(pattern(), 100), 8, u32.max_value())) == :truncated
+  expect damage_in(forged(pack(lattice(), 100), 4, u32.max_value())) == :bad_checksum
+  expect damage_in(forged(pack(lattice(), 100), 8, u32.max_value())) == :truncated
 }
