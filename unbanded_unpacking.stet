@@ -64,7 +64,7 @@ const stretch_size = 256
 // How many bytes come before the first dot can be decoded.
 pub const start_size = header_size + window_size
 
-data Start { width: Side, height: Side, decoder: Decoder }
+data Start { width: Side, height: Side, decoder: Decoder, checksums: Checksums }
 
 // Reads the bytes that packed data starts with.
 fn read_start(bytes: [u8], max_bytes: Size) -> Start fails Damaged | TooLarge {
@@ -82,6 +82,7 @@ fn read_start(bytes: [u8], max_bytes: Size) -> Start fails Damaged | TooLarge {
       and result.height == unbanded_format.height_in(bytes)
   }
 
+  claim if succeeds { result.checksums.are_of([], bytes[..24]) }
   claim if succeeds {
     result.decoder.reader(bytes[24..]) == Unpacking.at_first(bytes[16..]).reader
   }
@@ -90,7 +91,8 @@ fn read_start(bytes: [u8], max_bytes: Size) -> Start fails Damaged | TooLarge {
   failures.check_limit(width, height, max_bytes)
   number = bytes.be64(header_size) else fail Damaged.truncated
   prove bytes[16..][..8] == bytes[16..24] and number == big_endian(bytes[16..24])
-  Start { width, height, decoder: Decoder.new(number) }
+  checksums = Checksums.of(0, bytes[..start_size])
+  Start { width, height, decoder: Decoder.new(number), checksums }
 }
 
 // An Unpacker's state, for a picture without bands.
@@ -153,9 +155,8 @@ pub fn UnbandedUnpacker.open<E>(
 
   claim if succeeds { result.is_at(intake, 0, []) }
 
-  Start { width, height, decoder } = read_start(intake.buffered(), max_bytes)
+  Start { width, height, decoder, checksums } = read_start(intake.buffered(), max_bytes)
   proof unbanded_format.the_start_is_read(intake.buffered())
-  checksums = Checksums.of(0, intake.buffered()[..start_size])
   intake.consume(start_size)
 
   // The trailer is checked right after the last dot, and this picture has none.
