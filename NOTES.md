@@ -40,7 +40,16 @@ These hold with any band height, and with none.
   bands, until it has that row's band.
 - With bytes after the last band, an Unpacker fails in place of the very last row.
 - With bands, a Packer's `finish` has no bytes left to return.
-- Any band's intact header gives salvage the picture's size, even if the rest of that band is lost.
+- Salvage takes the picture's size from the first whole band in the data, or if there's none, from
+  the first intact header.
+- It lays bands of that size from the top down, and leaves one out if its place is taken, or if it
+  doesn't follow from the band that was laid just above it.
+- Of two whole bands that overlap, it keeps the earlier if the signature and size of another of its
+  picture's bands come right after it, and otherwise the later.
+- It passes over another picture's band if that's inside one of mine, and could be a false band that
+  one changed byte has made there.
+- It takes data that starts with the intact header of a picture without bands as that picture,
+  whatever follows.
 - Salvage is `TooLarge` whenever unpacking is, and also if the size that it finds is over the limit.
 - A strip's row numbers have no upper limit.
 - Even a strip with no rows is refused if the data is damaged, or the picture is over the limit.

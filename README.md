@@ -1,10 +1,16 @@
 # woodcut
-Packs black-and-white pictures without losing a dot. Twelve neighbours pick a running estimate of
-how likely the next dot is to be black, and an arithmetic coder spends bits to match. Prints with
-solid areas, outlines and hatching take a small fraction of a bit a dot. Random speckle doesn't
-shrink.
+This Stet package packs black-and-white pictures, such as a printmaker's woodcuts, without losing a
+dot. It predicts each dot from twelve neighbours, so prints with solid areas, outlines and hatching
+take a small fraction of a bit a dot. Random speckle doesn't shrink.
 
-Add it to a program with `stet add DIR prints/woodcut`, where DIR is this folder.
+## Pack a print and get it back
+Start a program and add the package to it. DIR stands for this folder's full path.
+
+    stet new prints tool empty
+    cd prints
+    stet add DIR prints/woodcut
+
+Put this in src/main.stet, and run it with `stet run`.
 
 ```stet
 import prints/woodcut { Picture }
@@ -19,22 +25,42 @@ fn main() {
 }
 ```
 
-A Picture can also be made by `Picture.blank` and `set`, or from its rows by `Picture.of_bytes`. A
-row has eight dots in each byte, with the leftmost in the highest bit and 1 for black, as in a PBM
-file. Bits past the right edge are ignored, and come back as 0. Each side can be up to 2^32 - 1 dots.
+The first time, expect to wait about a minute while Stet checks the package. `stet build` also
+prints a `counted` note about guards in coder.stet. It's only about speed, and you can ignore it.
 
-A few bytes can stand for a huge picture, so for a stranger's data, pass `max_bytes` to `unpack`,
-`unpack_strip`, `salvage` or `Unpacker.open`. A picture whose rows would take more fails with
-`TooLarge`. Each row counts as at least one byte, so you never get more than `max_bytes` rows, even
-from a picture with no width. One with no height has no rows, and passes any limit.
+You can also make a Picture with `Picture.blank` and `set`, or from its rows with
+`Picture.of_bytes`. A row has eight dots in each byte, with the leftmost in the highest bit and 1
+for black, as in a PBM file. Bits past the right edge are ignored, and come back as 0. Each side can
+be from 0 to 4294967295 dots. Bytes after the end of a packed picture count as damage, so you can't
+join two in one file.
 
-If you set no limit, 32 bytes can stand for four billion empty rows, so look at the width before you
-loop over the rows, as examples/pbm.stet does.
+**Always pass `max_bytes` for a stranger's data.** A few bytes can stand for a picture that's larger
+than your memory, or for four billion empty rows. `unpack`, `unpack_strip`, `salvage` and
+`Unpacker.open` each take that limit, and have none without it. They fail with `TooLarge` if the
+full picture's rows would take more, counting each row as at least one byte. If you set no limit,
+check that the width isn't 0 before you loop over the rows.
+
+## Convert a PBM file
+If your print is a binary PBM file, you don't need to write a program. Run these in this folder.
+
+    stet build examples/pbm.stet
+    tmp/pbm pack tests/kept/landscape.pbm tmp/print.wct
+    tmp/pbm unpack tmp/print.wct tmp/print.pbm
+
+The converter also has the bands, strips and salvage that the next sections explain.
+
+    tmp/pbm pack --band-height 256 tmp/print.pbm tmp/banded.wct
+    tmp/pbm unpack --first-row 31 --last-row 32 tmp/banded.wct tmp/strip.pbm
+    tmp/pbm salvage --max-bytes 2500000 tmp/banded.wct tmp/saved.pbm
+
+Its `salvage` saves what it can, prints the lost rows, and exits with 1 if there was damage. Both
+`salvage` and `unpack` take `--max-bytes`. Without it, `salvage` uses 1073741824, and `unpack` has
+no limit. If the converter refuses a picture, it says why, saves nothing, and exits with 1.
 
 ## Bands and salvage
-One flipped bit costs you the whole picture, unless you pack it in bands. **256 rows is a good band
-height,** and it can be from 1 to 4294967295. Unpacking takes either form, and refuses any damage.
-`salvage` then recovers every band whose bytes have survived, wherever in the data they are.
+One flipped bit costs you the whole picture, unless you pack it in bands. `unpack` takes either
+form, and refuses any damage. `salvage` then recovers every band whose bytes have survived, wherever
+in the data they are.
 
 ```stet
 import prints/woodcut { Picture }
@@ -53,56 +79,28 @@ fn main() {
 The picture has its full size, with the lost rows white. They're listed from the top down, as ranges
 that include both ends and never touch. `is_damaged` is true just when `unpack` would call the data
 damaged, even if no row is lost. If the picture has no bands, or no band's header is intact to give
-its size, `salvage` fails as `unpack` does. A picture with no dots has no bands.
+its size, `salvage` fails as `unpack` does. A picture with no dots never has bands.
 
-`salvage` has to make the lost rows too, so one forged header can ask it for more memory than there
-is. **Always give it `max_bytes` for a stranger's data.**
+**256 rows is a good band height,** and it can be from 1 to 4294967295. That makes a scanned woodcut
+about 1.2% larger, and takes about the same time. Tiny bands cost far more, since each takes at
+least 56 bytes and has to learn the print afresh. In bands of one row, even hatching can cost over a
+bit a dot, and a picture of 1 by 20,000,000 takes 1.1 GB and 10 to 25 seconds.
 
-### What bands cost
-A band takes at least 56 bytes and about a microsecond, and has to learn its estimates afresh. In
-bands of 256, a scanned woodcut of 5000 by 4000 takes 368,336 bytes in place of 363,823, which is
-1.2% more, and about the same time. Tiny bands cost far more. At worst, a picture of 1 by 20,000,000
-in bands of one row takes 1.1 GB, and 10 to 25 seconds to pack, unpack or salvage. In bands of one
-row, even regular hatching can cost over a bit a dot.
+**Give salvage one print's bytes at a time.** It goes by the size in the first whole band, and can
+take another print's bands of that size for yours. They may even replace all of yours, with no row
+listed as lost. Two copies of one print with different band heights can also cost you rows that one
+of them has whole.
 
-### When dots spell out a band
-A stranger can choose a picture's dots so that its packed bytes hold a false band, which passes
-every check. A real print won't do that by chance.
-
-**One changed byte is safe, whatever the dots are.** With bands, it costs just the band that it's
-in. Without them, salvage fails as `unpack` does.
-
-If such dots meet damage to more than one byte, the bytes can't always show what was packed. Salvage
-then believes any band that passes its checksums, unless two of them overlap. Of those, it keeps the
-earlier if the signature and size of another of its picture's bands come right after it, and
-otherwise the later. So a false band can still get in, and then **you may get wrong rows that aren't
-listed as lost, or lose bands that weren't touched.** That goes for a picture without bands too, if
-its header is among the damage. You're still told that the data is damaged.
-
-### When two pictures are mixed
-A band is written before the rows below it are known, so it can only name its picture by the size
-and a checksum of the rows so far. Unpacking refuses a band that doesn't follow from those above it.
-But if another picture has the same size and the same rows above a band, as it always does above
-the first, its band only shows when the next one doesn't follow. By then an Unpacker has given you
-its rows.
-
-Salvage takes the size from the first whole band in the data, and lays bands of that size from the
-top down. It leaves one out if its place is taken, or if it doesn't follow from the band that was
-laid just above it. So another picture of the same size can get a band in, at the top, below lost
-rows or below rows that the two share, and then costs you your own band just below. If the rest of
-that picture is there too, it can replace all the rest of yours, with no row listed as lost. So
-**give salvage one print's bytes at a time.** Data that starts with the intact header of a picture
-without bands counts as that picture, whatever follows.
-
-Two copies of one print with different band heights count as mixed. A band from one can cost you
-rows that the other has whole.
-
-Another picture's band is passed over if it's inside one of yours, and could be a false band that
-one changed byte has made there.
+**A stranger's dots can mislead salvage if more than one byte is damaged.** Dots can be chosen so
+that their packed bytes spell out a false band, though a real print won't do that by chance. You may
+then get wrong rows that aren't listed as lost, or lose bands that weren't touched. That goes for a
+picture without bands too, if its header is among the damage. You're still told that the data is
+damaged.
 
 ## Just a strip
-For a quick look, `unpack_strip` takes packed bytes of either form, a first row and a last row. It
-gives a picture of the full width with just those rows. They count from 0, and both are included.
+For a quick look, `unpack_strip` gives a picture of the full width with just the rows that you ask
+for. They count from 0, and both the first and the last are included. A strip that runs past the
+bottom stops there, and one that starts below it has no rows.
 
 ```stet
 import prints/woodcut { Picture }
@@ -116,35 +114,19 @@ fn main() {
 }
 ```
 
-A strip that runs past the bottom stops there, and one that starts below it has no rows. `max_bytes`
-counts the full picture, as it does for `unpack`.
+With bands, it decodes just those that the strip touches. In bands of 256, any 100 rows of a scanned
+woodcut of 5000 by 4000 take up to 10 ms, against 60 ms for all of it. Without bands, it decodes
+from the top down to the strip's last row, and may go to the bottom if the data is damaged.
 
-Every packed byte is checked against its checksum, so damage refuses a strip even if it's far from
-those rows. But only decoding can check the rows themselves, or without bands, find where the data
-should end. So damage that still matches the bytes' checksums can give a strip where `unpack`
-refuses, and its rows may be wrong. That takes a forgery, or for random damage, a chance of one in
-four billion. But without bands, a header that's been replaced by another print's gets through about
-one time in 65,536. **To vouch for a print, unpack it whole.**
-
-### What a strip costs
-With bands, it decodes each band that the strip touches, in full. Without them, it decodes from the
-top down to the strip's last row, and may go to the bottom if the data is damaged. Checking the
-other bytes takes next to no time. These are for a scanned woodcut of 5000 by 4000, which unpacks
-whole in about 60 ms.
-
-| Packed | Strip | Time | Share of the whole |
-|-|-|-:|-:|
-| In bands of 256 | Any 100 rows | up to 10 ms | up to 16% |
-| Without bands | The top 100 rows | under 1 ms | 1% |
-| Without bands | The bottom 100 rows, or all of them | about 60 ms | about 100% |
+**To vouch for a print, unpack it whole.** A strip checks every packed byte against its checksum, so
+it's refused even if the damage is far from its rows. But damage that still matches those checksums
+can give you a wrong strip where `unpack` would refuse. That takes a forgery, or a chance of one in
+four billion. Without bands, a header that's been replaced by another print's gets through about one
+time in 65,536.
 
 ## A row at a time
-A Packer or an Unpacker holds three rows, 23 KB of estimates and scratch space, and a little of the
-packed data: a row's worth for a Packer, and some 16 KB and a piece of its source for an Unpacker.
-To pack in bands, write `Packer.new(width, height, band_height: 256)`. Each then holds about one
-band more, as rows and as packed bytes. A Packer hands back all of a band with its last row, so if
-you write the bytes out as they come, a job that dies keeps every band that it finished. The
-`io.save_with` below doesn't do that, since it saves a whole file or nothing.
+A Packer or an Unpacker holds only three rows, 23 KB of working space and a little of the packed
+data. This program writes a file, so run `stet needs --fix` first to allow that.
 
 ```stet
 import codec
@@ -164,34 +146,23 @@ fn main() {
 }
 ```
 
-Without bands, the checksums come at the end, so **don't trust any row until you have the last
-one.** With bands, a row only comes once its band has passed its checks, and you get all the rows
-above the first damaged band before the failure.
+To pack in bands, write `Packer.new(width, height, band_height: 256)`. Packing and unpacking then
+hold about one band more. A Packer hands back all of a band with its last row, so if you write the
+bytes out as they come, a job that dies keeps every band that it finished. `io.save_with` doesn't do
+that, since it saves a whole file or nothing.
 
-The source has to return none when its data ends. An empty piece only makes the Unpacker ask again.
+**Without bands, don't trust any row until you have the last one,** because the checksums come at
+the end. With bands, a row only comes once its band has passed its checks. But a band from another
+print with the same size, and the same rows above it, only shows when the next band doesn't follow.
+By then you have its rows.
 
-If the source fails, you get its own failure. `next_row` loses nothing, and can be called again. But
-`Unpacker.open` loses what it had read, so to try again, start the source from the first byte.
-
-## Examples
-    stet build examples/demo.stet && tmp/demo   # packs some made-up prints, and says what they cost
-    stet build examples/pbm.stet                # converts PBM files, a row at a time
-    tmp/pbm unpack tests/kept/landscape.wct tmp/landscape.pbm
-    tmp/pbm pack tmp/landscape.pbm tmp/landscape.wct
-    tmp/pbm pack --band-height 256 tmp/landscape.pbm tmp/banded.wct
-    tmp/pbm unpack --first-row 31 --last-row 32 tmp/banded.wct tmp/strip.pbm
-    tmp/pbm salvage tmp/banded.wct tmp/saved.pbm  # prints the lost rows, and exits with 1 on damage
-    tmp/pbm salvage --max-bytes 2500000 tmp/banded.wct tmp/saved.pbm
-
-The converter's `salvage` and `unpack`, whole or a strip, take `--max-bytes`, which means what
-`max_bytes` does. If it isn't given, `salvage` uses 1073741824, and `unpack` has no limit. For a
-picture that's over the limit, the converter prints its size and the limit, saves nothing, and exits
-with 1.
+The source has to return none when its data ends, since an empty piece only makes the Unpacker ask
+again. If the source fails, you get its own failure, and can call `next_row` again. But
+`Unpacker.open` loses what it had read, so to try that again, start the source from the first byte.
 
 ## Size and speed
-These are made-up prints of about 5000 by 4000 dots (2,500,000 bytes), on one core of a Xeon server,
-from test/full_size.stet. They have no bands. That format, which is described in unbanded_layout.stet,
-takes 32 of the packed bytes. banded_layout.stet describes the other.
+These are made-up prints of about 5000 by 4000 dots (2,500,000 bytes), packed without bands on one
+core of a Xeon server.
 
 | Print | Packed bytes | Bits a dot | Pack | Unpack |
 |-|-:|-:|-:|-:|
@@ -204,99 +175,59 @@ takes 32 of the packed bytes. banded_layout.stet describes the other.
 | Random speckle | 2,516,019 | 1.006 | 110 ms | 225 ms |
 
 Each row also costs up to about 50 ns, which only shows in a picture that's a few dots wide. The
-package uses one core, so to get through an archive sooner, pack several pictures at once.
+package uses one core, so to get through an archive sooner, pack several pictures at once. To try it
+on your machine, build and run examples/demo.stet for sizes, or bench/archive.stet for times.
 
-    stet build bench/archive.stet && tmp/archive   # times forty woodcuts, packed and unpacked
+## Mistakes that panic
+It's your mistake, and a panic, to ask a Picture for a dot or a row that it doesn't have, to give a
+band height of zero, or to ask for a strip whose first row is negative or greater than its last. So
+is giving a Packer a row of the wrong size or a row too many, or calling `finish` too soon.
+
+Your own function that calls `pack`, `unpack` or `unpack_strip` can still `claim never panics`. But
+a file that says `must not panic` can't call them or an Unpacker. It can say
+`must only panic explicitly`.
 
 ## What's proved
-These hold for the fast code that really runs, with any band height and with none. They assume that
+These hold for the code that really runs, with any band height and with none. They assume that
 memory doesn't run out, and rely on the standard library's own claims, such as for CRC-32. Where one
 promises a picture or names the damage, the picture has to be within `max_bytes`. proved.stet has
 the main claims.
 
-- **The picture comes back.** `unpack(pack(picture))` is that very picture.
-- **Damage is refused.** `unpack` only accepts data whose checksums all match, with nothing after
-  its end. A packed picture with any one byte changed is refused. It's `:truncated` when it's cut
-  short anywhere, and has `:trailing_bytes` when any are added at its end.
-- **They always end, and never panic.** That's `pack` for any picture, and `unpack`, `unpack_strip`
-  and `salvage` for any bytes. A strip's first row has to be from 0 to its last.
-- **The limit holds.** Whatever the data is, you never get more than `max_bytes` bytes of rows, or
-  more than that many rows. `unpack` and `unpack_strip` fail with `TooLarge` just when an intact
-  header asks for more of either.
-- **The shortcuts change nothing.** format.stet and banded_format.stet write the formats out a dot at
-  a time. `pack` writes just the bytes that they ask for, and `unpack` finds just the picture or the
-  damage that they do.
-- **A Packer writes the same bytes as `pack`** when it's given a Picture's rows, and doesn't panic.
-- **An Unpacker ends with the same answer as `unpack`,** however the data is cut into pieces. It
-  only returns the last row, or calls the data truncated, once the source has ended. If the picture
-  has no dots, `open` checks all of the data.
-- **An Unpacker remembers damage.** Once it has found some, every `next_row` fails in the same way.
-  With bands, you get all the rows above the first damaged band, and no others. If only the source
-  fails, `next_row` keeps its place and all that it has received.
-- **A strip has the rows that you packed there.** From undamaged data, `unpack_strip` gives the full
-  width and just the rows that you asked for, as far as the bottom. It only accepts packed bytes
-  that all match their checksums, and any one changed byte refuses it.
-- **Salvage makes up no rows.** Each row is either listed as lost and white, or comes from a band in
-  the data that passes all its checks and names that place in a picture of that size. The lost
-  ranges are in order, and don't touch. It says that the data is damaged just when `unpack` does,
-  and gives an undamaged picture whole.
-- **One changed byte costs just its own band,** whatever the dots are. Salvage gives the picture's
-  size, lists that band's rows as lost and no others, and gives every other row as you packed it.
-  It only fails if the byte is in the header of the only band, or if the very same bytes are also a
-  good picture without bands that has a changed byte in its signature. No such bytes are known.
-- **Without bands, one changed byte makes salvage fail,** just as `unpack` does, whatever the dots
-  are.
-- **The converter always gives salvage its limit.** Reading that limit from the command line, and
-  its default, are only tested.
-- **A Picture keeps its dots.** `set` changes one dot and no other, `is_black` reads it, and
-  `of_bytes` keeps every dot of the rows that it's given.
-
-Where the proofs stop:
-- Damage to more than one byte can pass the checksums by chance, and a forger can make it pass. A
-  strip checks less than `unpack` does, as "Just a strip" says.
-- A band that passes its checks needn't be yours. It may be from another picture of the same size,
-  as "When two pictures are mixed" says, or a false one, as "When dots spell out a band" does.
-- Without bands, an Unpacker can give you wrong rows before it reports the damage.
-- For any damage but one changed byte, it's only tested that salvage finds the picture's size and
-  every band that survives, and that it doesn't give up when it could save something.
-- It's only tested that a strip is refused if the data is cut short, has bytes added, or has bands
-  missing or out of order.
-- `unpack_strip` and `Unpacker.open` are proved to refuse only data that's damaged or too large.
-  That they name the same damage as `unpack` is only tested, as are the numbers in a `TooLarge`.
-- An Unpacker's proofs are about the bytes in its buffer. That the buffer gets every piece from the
-  source, up to the source's end, is left to std/streams and to tests.
-- That an Unpacker ends and never panics is only proved for one that reads from memory.
-- Your own function that calls `pack`, `unpack` or `unpack_strip` can `claim never panics`, as in
-  slow/everything.stet. But a file that says `must not panic` can't call them or an Unpacker. It
-  can say `must only panic explicitly`.
+- **The picture comes back.** `unpack(pack(picture))` is that very picture, and a strip has the very
+  rows that you packed there. A Picture keeps the dots that `set` and `of_bytes` give it.
+- **Damage is refused.** `unpack` only accepts data whose checksums all match, and a strip only
+  accepts packed bytes that match theirs. Any one changed byte makes both fail. For `unpack`, data
+  that's cut short is `:truncated`, and data with more at its end has `:trailing_bytes`. Other
+  damage can pass the checksums by chance, and a forger can make it pass.
+- **The calls end, and don't panic.** That holds for `pack` with any picture, for a Packer that's
+  given a Picture's rows, and for `unpack`, `salvage`, a valid strip and an Unpacker that reads from
+  memory, with any bytes.
+- **The limit holds.** You never get more than `max_bytes` rows, or bytes of rows. `unpack` and
+  `unpack_strip` fail with `TooLarge` just when an intact header asks for more. The converter always
+  gives salvage its limit.
+- **The shortcuts change nothing.** `pack` and `unpack` agree with a description of the two forms
+  that goes a dot at a time. A Packer that's given a Picture's rows writes the same bytes as `pack`.
+- **An Unpacker ends with the same answer as `unpack`** for the bytes that it has received, however
+  they were cut into pieces. It only returns the last row, or calls the data truncated, once the
+  source has ended. If the picture has no dots, `open` checks all of the data.
+- **An Unpacker remembers damage,** and fails in the same way from then on. With bands, you get the
+  rows above the first damaged band, and no others. If only the source fails, it keeps its place.
+- **Salvage makes up no rows.** Each is either listed as lost and white, or comes from a band in the
+  data that passes all its checks and names that place in a picture of that size. Salvage reports
+  damage just when `unpack` does, and gives an undamaged picture whole.
+- **One changed byte costs just its own band,** whatever the dots are. Salvage only fails if the
+  byte is in the header of the only band, or if the same bytes fit both forms, and no such bytes are
+  known. Without bands, one changed byte makes salvage fail just as `unpack` does.
 
 ## What's only tested
-- Today's format is the first version's. A change to both the code and format.stet would pass every
-  proof. So the packed bytes are compared with those of a slow, plain version, full-size prints pack
-  into the bytes that the first version wrote, going by their checksums, and a print that it packed
-  still unpacks.
-- A lost or repeated byte in the middle is reported. That's tried at every place in small pictures
-  and in wide, solid ones, as are every cut and flipped bit. In a large picture, a lost byte, a cut
-  and a changed byte are tried at generated places. Each is unpacked whole and a row at a time.
-- Salvage loses just the bands that damage touched, and neither it nor an Unpacker gives a wrong
-  row. That's tried with generated damage that changes, zeroes, drops, inserts, repeats and moves
-  bytes. It's also tried with dots that spell out a band, and with generated false bands that
-  overlap a whole one.
-- A band that's missing, repeated, out of order or from another picture is refused, and what
-  salvage makes of two pictures.
-- A strip reports the same damage as `unpack`. That's tried with every cut, flipped bit and lost or
-  repeated byte of small pictures, with bands out of place, and with salvage's generated damage.
-- A Packer hands back each band by its last row.
-- Sources that trickle or fail, starting again after `open` has failed, and how far an Unpacker
-  reads ahead.
-- A Packer ignores bits past the right edge, and needn't be given rows that have no width.
-- `Picture.drawn` and `Picture.blank` make the dots that they say.
-- The sizes, the speed and the memory.
-- A program that adds the package can be released. Its release proves some of the package's claims
-  again, so test/importers.sh tries the last program on this page. slow/everything.sh, which the
-  gate doesn't run, tries the other three, and one that calls every function.
-
-## What's checked as it runs
-A caller's mistakes panic: a band height of zero, a row of the wrong size, a row too many, `finish`
-before the last row, a dot or a row that a Picture doesn't have, or a strip whose first row is
-negative or greater than its last.
+- After any damage but one changed byte, salvage finds the size and every band that survives.
+- A lost or repeated byte is reported, as is a band that's missing, repeated, out of order or from
+  another picture. A strip is refused for those too, and if the data is cut short or too long.
+- A strip and `Unpacker.open` name the same damage as `unpack`, and `TooLarge` has the right size.
+- An Unpacker receives every piece from its source, and reads only a little ahead.
+- A Packer hands back each band with its last row, ignores bits past the right edge, and needn't be
+  given rows that have no width. `Picture.drawn` and `Picture.blank` make the dots that they say.
+- Today's packed bytes are the ones that the first version of each form wrote.
+- The converter reads its files and options, and exits, as this page says.
+- Prints pack small, and twenty million dots take little time and memory.
+- The programs on this page can be released, and so can one that calls every function.
