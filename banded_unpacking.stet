@@ -207,7 +207,6 @@ pub fn BandedUnpacker.read_row<E>(
   size = row_size(@edge.width)
   start = @rows.size - (@edge.y - y) * size
   row = @rows.slice(start, start + size) else panic("the latest band has this row")
-  prove returned + row + @waiting(y + 1) == returned + @waiting(y)
   :row(row)
 }
 

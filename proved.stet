@@ -60,11 +60,11 @@ pub proof fn a_cut_is_reported(
   claim unpack(packed[..size], max_bytes) fails Damaged(:truncated)
 
   either_format.a_picture_reads_back(picture, band_height, packed)
-  prove packed[..size] + packed[size..] == packed
   if either_format.damage_in(packed[..size]) != :truncated {
     either_format.damage_with_more(packed[..size], packed[size..])
   }
 
+  // A cut can't put the picture over the limit, so it isn't refused for that first.
   either_format.limit_with_more(packed[..size], packed[size..], max_bytes)
 }
 
@@ -201,9 +201,10 @@ pub proof fn a_changed_byte_is_not_salvaged(
 
   either_format.a_picture_reads_back(picture, none, packed)
   either_format.a_changed_byte_shows(packed, at, changed[at])
-  prove changed.with_item_at(at, packed[at]) == packed
   unbanded_format.a_picture_reads_back(picture.width, picture.height, picture.bytes)
   if at < 16 {
+    // Putting the byte back gives the good picture, which is how salvage knows its form.
+    prove changed.with_item_at(at, packed[at]) == packed
     unbanded_detection.a_byte_mends_it(changed, at, packed[at], max_bytes)
   }
 }

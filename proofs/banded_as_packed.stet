@@ -44,7 +44,6 @@ proof fn a_band_is_as_packed(top: Edge, bottom: Edge, coded: [u8], band_height: 
   claim are_as_packed(bytes, band_height)
 
   stuffing_leaves_no_signature(coded)
-  prove size_in(bytes) == bytes.size and body_in(bytes) == stuffed(coded)
 }
 
 proof fn rows_are_as_packed(first: Banding, bytes: [u8], count: Int) {

@@ -130,7 +130,6 @@ proof fn a_changed_body_shows(original: [u8], bytes: [u8], at: Int) {
   claim banded_format.word_at(bytes, 36) != crc.crc32_of(0, body_in(bytes))
 
   prove bytes[..48] == original[..48]
-  banded_format.header_with_more(original[..48], original[48..])
   banded_format.a_changed_header_shows(original, at, bytes[at])
   a_byte_makes_one_signature(body_in(original), bytes[48..size], at - 48)
 
