@@ -76,7 +76,7 @@ pub fn BandedPacker.new(width: Side, height: Side, band_height: BandHeight) -> B
   }
 }
 
-// Packs the next row down. Returns a band's bytes if this is its last row, and otherwise none.
+// Packs the next row down. Returns a band's bytes with its last row, and none before that.
 pub fn BandedPacker.add_row(edit self, row: [u8]) -> List<u8> {
   proved require row.size == row_size(@top.width) and @y < @top.height
   claim @top.width == old @top.width and @top.height == old @top.height and @y == old @y + 1
@@ -86,7 +86,7 @@ pub fn BandedPacker.add_row(edit self, row: [u8]) -> List<u8> {
 
   @model.encode_row(row, edit @encoder, edit @coded)
   @y += 1
-  @checksum = crc.crc32(@checksum, @model.row)  // This has none of the spare bits that `row` may.
+  @checksum = crc.crc32(@checksum, @model.row)  // Unlike `row`, this has no spare bits set.
   @all_rows = proof_only(@all_rows + @model.row)
 
   end = min(@top.y + @band_height, @top.height)
@@ -113,8 +113,10 @@ fn BandedPacker.close_band(edit self, end: Side) -> List<u8> {
 
   bottom = Edge { ..@top, y: end, checksum: @checksum }
   @encoder.finish(edit @coded)
-  bytes = banded_layout.write(@top, bottom, stuffing.stuff(@coded))
-  (@top, @model, @encoder, @coded) = (bottom, Model.new(@top.width), Encoder.new(), [])
+  body = stuffing.stuff(@coded)
+  @coded = []  // This frees one copy of the band before the next is made.
+  bytes = banded_layout.write(@top, bottom, body)
+  (@top, @model, @encoder) = (bottom, Model.new(@top.width), Encoder.new())
   @returned = proof_only(@returned + bytes)
   bytes
 }
